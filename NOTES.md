@@ -1,0 +1,14 @@
+# Notes
+
+## Open questions
+- **Does the "plain list" have to keep names in the order they were added?** We assume not. It's one block with no index, but it's already in hash order, so that a listing paused before the switch to a tree can resume after it.
+- **Should a directory shrink?** We assume not. Removing names frees room in their blocks, but blocks are never merged or given back, and a tree never turns back into a list.
+- **Do the simulated blocks have to be saved and loaded?** We assume not. They live in memory.
+
+## Rules that must always hold
+1. A name that exists throughout a listing appears in it exactly once, however many blocks split along the way.
+2. Names with equal hashes are never confused.
+3. A leaf splits only when the new entry won't fit after its gaps are closed.
+4. A name that was added is found, with its own inode, until it's removed.
+5. A call that's refused changes nothing.
+6. Finding a name among a million takes about three block reads.
