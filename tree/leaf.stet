@@ -1,0 +1,95 @@
+// A block that holds names. Its slots grow from the front, and their records from the back:
+//
+//   | header | slots ->      free      <- records, and gaps where records were removed |
+//
+// A slot's value has its record's offset in the low 16 bits, and its size in the high 16. A record
+// is a u64 inode and then the name. The header (slots.stet) goes on:
+//
+//   byte 4    u16  the bytes taken by records and gaps
+//   byte 6    u16  the bytes taken by gaps
+import ./entry_key { EntryKey }
+import ./slots { header_size, slot_size }
+
+const heap_size_at = 4
+const gap_size_at = 6
+const inode_size = 8
+
+pub data Entry { key: EntryKey, name: [u8], inode: u64 }
+
+pub fn format(edit block: [u8]) { slots.format(edit block, 0) }
+
+// An entry takes at most half of a leaf, so that a single split always makes room for it.
+pub fn max_name_size(block_size: slots.BlockSize) -> Size {
+  (block_size - header_size) / 2 - slot_size - inode_size
+}
+
+pub fn entry_at(block: [u8], slot: Size) -> Entry {
+  (start, size) = record_of(block, slot)
+  Entry {
+    key: slots.key_at(block, slot),
+    name: block[start + inode_size..start + size],
+    inode: block.load_le64(start),
+  }
+}
+
+// Whether an entry with this name would fit once the gaps were closed.
+pub fn has_room(block: [u8], name: [u8]) -> Bool {
+  space_for(name) <= free_size(block) + gap_size(block)
+}
+
+// Adds an entry at the slot where its key belongs, and closes the gaps first if it has to.
+pub fn insert(edit block: [u8], slot: Size, entry: Entry) {
+  require has_room(block, entry.name)
+
+  if space_for(entry.name) > free_size(block) { close_gaps(edit block) }
+  place(edit block, slot, entry)
+}
+
+// Removes an entry, and leaves a gap where its record was.
+pub fn remove(edit block: [u8], slot: Size) {
+  (_, size) = record_of(block, slot)
+  block.store_le16(gap_size_at, u16(gap_size(block) + size))
+  slots.remove(edit block, slot)
+}
+
+pub fn entries(block: [u8]) -> List<Entry> {
+  List.filled_by(slots.count(block), slot => entry_at(block, slot))
+}
+
+fn close_gaps(edit block: [u8]) {
+  before = copy block
+  refill(edit block, entries(before))
+}
+
+// Replaces a leaf's entries, and leaves no gaps.
+fn refill(edit block: [u8], sorted: [Entry]) {
+  slots.truncate(edit block, 0)
+  block.store_le16(heap_size_at, 0)
+  block.store_le16(gap_size_at, 0)
+  for slot, entry in sorted { place(edit block, slot, entry) }
+}
+
+fn place(edit block: [u8], slot: Size, entry: Entry) {
+  require space_for(entry.name) <= free_size(block)
+
+  size = inode_size + entry.name.size
+  start = block.size - heap_size(block) - size
+  block.store_le64(start, entry.inode)
+  block[start + inode_size..start + size].copy_from(entry.name)
+  block.store_le16(heap_size_at, u16(block.size - start))
+  slots.insert(edit block, slot, entry.key, u32((size << 16) | start))
+}
+
+// Returns the offset and size of a slot's record.
+fn record_of(block: [u8], slot: Size) -> (Int, Int) {
+  value = slots.value_at(block, slot)
+  (Int(value & 0xffff), Int(value >> 16))
+}
+
+fn space_for(name: [u8]) -> Int { slot_size + inode_size + name.size }
+
+fn free_size(block: [u8]) -> Int { block.size - heap_size(block) - slots.end(block) }
+
+fn heap_size(block: [u8]) -> Size { block.load_le16(heap_size_at) }
+
+fn gap_size(block: [u8]) -> Size { block.load_le16(gap_size_at) }

@@ -1,0 +1,67 @@
+// What every block has: a header, and then slots in order of their keys. All numbers are
+// little-endian.
+//
+//   byte 0    u16       how many slots there are
+//   byte 2    u16       the block's level: 0 for a leaf, and otherwise one more than its children's
+//   byte 4    16 bytes  the rest of a leaf's header (leaf.stet)
+//   byte 20             the slots. Each is a u64 key, and a u32 that says where the key leads
+import ./entry_key { EntryKey }
+
+const count_at = 0
+const level_at = 2
+const key_size = 8
+pub const header_size = 20
+pub const slot_size = 12
+
+// The smallest block holds three slots, so that an index block splits into two that both branch.
+// The largest is as far as a leaf's 16-bit offsets reach.
+pub type BlockSize = Int where 64 <= it <= 65536
+
+pub fn format(edit block: [u8], new_level: u16) {
+  block.fill(0)
+  block.store_le16(level_at, new_level)
+}
+
+pub fn count(block: [u8]) -> Size { block.load_le16(count_at) }
+
+pub fn level(block: [u8]) -> u16 { block.load_le16(level_at) }
+
+// Returns the offset of the first byte after the slots.
+pub fn end(block: [u8]) -> Int { offset_of(count(block)) }
+
+pub fn key_at(block: [u8], slot: Int) -> EntryKey { block.load_le64(offset_of(slot)) }
+
+pub fn value_at(block: [u8], slot: Int) -> u32 { block.load_le32(offset_of(slot) + key_size) }
+
+fn offset_of(slot: Int) -> Int { header_size + slot * slot_size }
+
+// Returns the first slot whose key is at least `key`, or the count of slots if there's none.
+pub fn first_from(block: [u8], key: EntryKey) -> Size {
+  var low: Size = 0, high = count(block)
+  while low < high {
+    middle = (low + high) / 2
+    if key_at(block, middle) < key { low = middle + 1 } else { high = middle }
+  }
+
+  low
+}
+
+pub fn insert(edit block: [u8], slot: Size, key: EntryKey, value: u32) {
+  at = offset_of(slot)
+  block.copy_items(at, at + slot_size, end(block) - at)
+  block.store_le64(at, key)
+  block.store_le32(at + key_size, value)
+  block.store_le16(count_at, u16(count(block) + 1))
+}
+
+pub fn remove(edit block: [u8], slot: Size) {
+  next = offset_of(slot + 1)
+  block.copy_items(next, next - slot_size, end(block) - next)
+  truncate(edit block, count(block) - 1)
+}
+
+pub fn truncate(edit block: [u8], kept: Size) {
+  require kept <= count(block)
+
+  block.store_le16(count_at, u16(kept))
+}
