@@ -1,0 +1,42 @@
+const seed = [u8(7); 16]
+
+fn same_hash(_name: [u8], hash: u32) -> u32 { hash }
+
+test "a name is found until it's removed" {
+  var directory = Directory(seed)
+  directory.insert("notes.txt", 12)
+  expect directory.insert("notes.txt", 13) fails :exists
+  expect directory.find("notes.txt") == 12 and directory.find("Notes.txt") is none
+  expect directory.size == 1 and directory.reads_to_find("notes.txt") == 1
+
+  expect directory.remove("notes.txt") == 12
+  expect directory.find("notes.txt") is none and directory.remove("notes.txt") is none
+  expect directory.size == 0
+}
+
+test "names with equal hashes are told apart by every byte" {
+  var directory = Directory.with_hash(same_hash(_, each(0, 5, 0xffff_ffff)))
+  names = ["", "a", "a\0", "ab", "b", "a/b", "é"]
+  for inode, name in names { directory.insert(name, u64(inode)) }
+  expect directory.remove("a") == 1
+  directory.insert("c", u64.max_value())
+
+  for inode, name in names {
+    expect directory.find(name) == if name == "a" { none } else { some(u64(inode)) }
+  }
+
+  expect directory.find("c") == u64.max_value() and directory.find("abc") is none
+}
+
+test "a name may take nearly half a block" {
+  (block_size, longest) = each((64, 2), (1024, 482), (4096, 2018), (65536, 32738))
+  var directory = Directory(seed, block_size)
+  expect directory.max_name_size() == longest
+  expect directory.insert("x".repeat(longest + 1), 1) fails :name_too_long
+  expect directory.find("x".repeat(100_000)) is none
+
+  directory.insert("x".repeat(longest), 1)
+  directory.insert("y".repeat(longest), 2)
+  expect directory.find("x".repeat(longest)) == 1 and directory.find("y".repeat(longest)) == 2
+  expect directory.block_count() == 1
+}

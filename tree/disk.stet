@@ -1,0 +1,36 @@
+// Simulated blocks. Code that doesn't edit the disk can only see them through a Reader, which holds
+// one block at a time and counts each that it reads.
+import ./slots { BlockSize }
+
+pub type BlockNumber = u32
+
+pub type Disk { pub readonly block_size: BlockSize, bytes: List<u8> }
+
+pub fn Disk.new(block_size: BlockSize) -> Disk { Disk { block_size, bytes: [] } }
+
+pub fn Disk.block_count(self) -> Size { @bytes.size / @block_size }
+
+pub fn Disk.allocate(edit self) -> BlockNumber {
+  number = u32(@block_count())
+  @bytes.grow_by(@block_size, 0)
+  number
+}
+
+pub fn Disk.edit_block(edit self, number: BlockNumber) -> edit [u8] {
+  @bytes.chunk(number, @block_size)
+}
+
+pub type Reader {
+  disk: read Disk,
+  pub readonly number: BlockNumber,
+  pub readonly block: [u8],
+  pub readonly reads: Int,
+}
+
+pub fn Disk.read(self, number: BlockNumber) -> Reader {
+  Reader { disk: self, number, block: @bytes.chunk(number, @block_size), reads: 1 }
+}
+
+pub fn Reader.move_to(edit self, number: BlockNumber) {
+  self = Reader { ..@disk.read(number), reads: @reads + 1 }
+}
