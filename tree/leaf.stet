@@ -7,16 +7,29 @@
 //
 //   byte 4    u16  the bytes taken by records and gaps
 //   byte 6    u16  the bytes taken by gaps
-import ./entry_key { EntryKey }
+//   byte 8    u64  the limit: the lowest key that belongs in the next leaf, or all ones in the last
+//   byte 16   u32  the next leaf's block number
+import ./disk { BlockNumber }
+import ./entry_key { EntryKey, separator }
 import ./slots { header_size, slot_size }
 
 const heap_size_at = 4
 const gap_size_at = 6
+const limit_at = 8
+const next_at = 16
 const inode_size = 8
+pub const no_limit: EntryKey = u64.max_value()
 
 pub data Entry { key: EntryKey, name: [u8], inode: u64 }
 
-pub fn format(edit block: [u8]) { slots.format(edit block, 0) }
+pub fn format(edit block: [u8]) {
+  slots.format(edit block, 0)
+  block.store_le64(limit_at, no_limit)
+}
+
+pub fn limit(block: [u8]) -> EntryKey { block.load_le64(limit_at) }
+
+pub fn next(block: [u8]) -> BlockNumber { block.load_le32(next_at) }
 
 // An entry takes at most half of a leaf, so that a single split always makes room for it.
 pub fn max_name_size(block_size: slots.BlockSize) -> Size {
@@ -50,6 +63,48 @@ pub fn remove(edit block: [u8], slot: Size) {
   (_, size) = record_of(block, slot)
   block.store_le16(gap_size_at, u16(gap_size(block) + size))
   slots.remove(edit block, slot)
+}
+
+// Adds an entry to a leaf that has no room for it, by moving the upper half of its bytes to a new
+// leaf, which is linked in after it. Returns the lowest key that belongs in the new one.
+pub fn split(
+  edit block: [u8],
+  edit upper: [u8],
+  upper_number: BlockNumber,
+  entry: Entry,
+) -> EntryKey {
+  require not has_room(block, entry.name)
+
+  before = copy block
+  var all = entries(before)
+  all.insert(slots.first_from(before, entry.key), entry)
+  cut = balanced_cut(all)
+  boundary = separator(all[cut - 1].key, all[cut].key)
+
+  format(edit upper)
+  refill(edit upper, all[cut..])
+  link(edit upper, limit(before), next(before))
+  refill(edit block, all[..cut])
+  link(edit block, boundary, upper_number)
+  boundary
+}
+
+// Puts each entry on the side that its middle byte is on. The entries come to at most one and a
+// half leaves, and the cut is off by at most a quarter of one, so each side fits in a leaf.
+fn balanced_cut(all: [Entry]) -> Size {
+  total = all.sum(entry => space_for(entry.name))
+  var cut: Size = 0, below = 0
+  while 2 * below + space_for(all[cut].name) <= total {
+    below += space_for(all[cut].name)
+    cut += 1
+  }
+
+  cut
+}
+
+fn link(edit block: [u8], new_limit: EntryKey, new_next: BlockNumber) {
+  block.store_le64(limit_at, new_limit)
+  block.store_le32(next_at, new_next)
 }
 
 pub fn entries(block: [u8]) -> List<Entry> {

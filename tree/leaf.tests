@@ -54,3 +54,31 @@ test "a leaf agrees with a sorted list" (steps: List<(FewKeys, NameSize)>) {
     expect entries(block).all(entry => entry.inode == entry.key + 100)
   }
 }
+
+test "one split makes room, whatever the sizes and wherever the new name goes" {
+  sizes = [0, 1, 7, 16, 33, max_name_size(128)]
+  for choice in 0..sizes.size.pow(4) {
+    var full = empty_leaf(128)
+    link(edit full, 99, 3)
+    for i in 0..4 {
+      name = "{i}".repeat(sizes[choice / sizes.size.pow(i) % sizes.size])
+      if has_room(full, name) { add(edit full, u64(2 * i + 1), name) }
+    }
+
+    for size in sizes {
+      name = "x".repeat(size)
+      if has_room(full, name) { continue }
+      for key in 0..=8 by 2 {
+        expect_sound_split(full, Entry { key: u64(key), name, inode: 1 })
+      }
+    }
+  }
+}
+
+fn expect_sound_split(full: [u8], added: Entry) {
+  var lower = copy full, upper = List.filled(full.size, u8(0xee))
+  boundary = split(edit lower, edit upper, 7, added)
+  expect entries(lower) + entries(upper) == (entries(full) + [added]).sorted_by(entry => entry.key)
+  expect entries(lower).all(entry => entry.key < boundary) and boundary <= entry_at(upper, 0).key
+  expect (limit(lower), next(lower), limit(upper), next(upper)) == (boundary, 7, 99, 3)
+}
