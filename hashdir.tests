@@ -40,3 +40,44 @@ test "a name may take nearly half a block" {
   expect directory.find("x".repeat(longest)) == 1 and directory.find("y".repeat(longest)) == 2
   expect directory.block_count() == 1
 }
+
+test "the list becomes a tree just when it outgrows its block" {
+  // Four of these entries fill the 108 bytes after the header.
+  var directory = Directory(seed, 128)
+  for n in 0..4 { directory.insert("name-0{n}", u64(n)) }
+  expect directory.block_count() == 1 and directory.reads_to_find("name-00") == 1
+
+  directory.insert("", 9)
+  expect directory.block_count() == 3 and directory.reads_to_find("name-00") == 2
+  for n in 0..4 { expect directory.find("name-0{n}") == u64(n) }
+  expect directory.find("") == 9
+}
+
+test "a leaf splits only for a name that won't fit in its gaps" {
+  // Five of these entries fill the block, and removing two frees 54 bytes.
+  var directory = Directory(seed, 155)
+  for n in 0..5 { directory.insert("name-0{n}", u64(n)) }
+  expect directory.remove("name-00") == 0 and directory.remove("name-02") == 2
+
+  (size, blocks) = each((34, 1), (35, 3))
+  directory.insert("x".repeat(size), 9)
+  expect directory.block_count() == blocks
+}
+
+test "names with one hash can fill many leaves, and their room is used again" {
+  var directory = Directory.with_hash(same_hash(_, each(0, 5, 0xffff_ffff)), 128)
+  for n in 100..300 { directory.insert("a{n}", u64(n)) }
+  blocks = directory.block_count()
+
+  // This empties whole leaves, which a lookup has to see past.
+  for n in 100..250 { expect directory.remove("a{n}") == u64(n) }
+  for n in 250..300 { expect directory.insert("a{n}", 0) fails :exists }
+  for n in 100..250 { directory.insert("b{n}", u64(n)) }
+
+  for n in 100..250 {
+    expect directory.find("a{n}") is none and directory.find("b{n}") == u64(n)
+  }
+
+  for n in 250..300 { expect directory.find("a{n}") == u64(n) }
+  expect directory.block_count() == blocks
+}

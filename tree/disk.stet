@@ -20,6 +20,20 @@ pub fn Disk.edit_block(edit self, number: BlockNumber) -> edit [u8] {
   @bytes.chunk(number, @block_size)
 }
 
+pub fn Disk.edit_pair<R>(
+  edit self,
+  first: BlockNumber,
+  second: BlockNumber,
+  change: fn(edit [u8], edit [u8]) -> R,
+) -> R {
+  require first < second
+
+  size = @block_size
+  @bytes.edit_split(Int(second) * size, (edit before, edit after) => {
+    change(edit before.chunk(first, size), edit after[..size])
+  })
+}
+
 pub type Reader {
   disk: read Disk,
   pub readonly number: BlockNumber,

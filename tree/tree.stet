@@ -1,6 +1,9 @@
-// A directory's blocks. So far there's only the root, which is a plain list of entries.
-import ./disk { BlockNumber, Disk }
-import ./entry_key { Ordinal, hash_of, key_of }
+// A directory's blocks, as a B+ tree of entry keys. The root is always block 0. It starts as a
+// leaf, so a small directory is just a list with no index, and becomes an index when that list
+// overflows.
+import ./disk { BlockNumber, Disk, Reader }
+import ./entry_key { EntryKey, Ordinal, hash_of, key_of }
+import ./index { Child }
 import ./leaf
 import ./slots { BlockSize }
 
@@ -32,13 +35,33 @@ pub fn Tree.block_count(self) -> Size { @disk.block_count() }
 
 pub fn Tree.max_name_size(self) -> Size { leaf.max_name_size(@disk.block_size) }
 
-// Compares a name with each entry that has its hash.
+// Reads its way down to the block at this level that a key belongs in or under.
+fn Tree.descend(self, key: EntryKey, level: u16 = 0) -> Reader {
+  var reader = @disk.read(root)
+  while slots.level(reader.block) > level { reader.move_to(index.child_for(reader.block, key)) }
+  reader
+}
+
+// Compares a name with each entry that has its hash, however many leaves those are spread over.
 pub fn Tree.search(self, hash: u32, name: [u8]) -> Search {
   first_key = key_of(hash, 0)
-  reader = @disk.read(root)
+  var reader = @descend(first_key)
   var slot = slots.first_from(reader.block, first_key)
   var vacancy = Vacancy { place: Place { number: reader.number, slot }, ordinal: 0 }
-  while slot < slots.count(reader.block) and hash_of(slots.key_at(reader.block, slot)) == hash {
+  loop {
+    if slot == slots.count(reader.block) {
+      limit = leaf.limit(reader.block)
+      if hash_of(limit) != hash { break }
+      reader.move_to(leaf.next(reader.block))
+      slot = 0
+      if first_key + vacancy.ordinal == limit {
+        vacancy.place = Place { number: reader.number, slot }
+      }
+
+      continue
+    }
+
+    if hash_of(slots.key_at(reader.block, slot)) != hash { break }
     entry = leaf.entry_at(reader.block, slot)
     if entry.name == name {
       found = Found { place: Place { number: reader.number, slot }, inode: entry.inode }
@@ -46,7 +69,7 @@ pub fn Tree.search(self, hash: u32, name: [u8]) -> Search {
     }
 
     slot += 1
-    if entry.key == first_key + vacancy.ordinal {
+    if first_key + vacancy.ordinal == entry.key {
       vacancy.ordinal += 1
       vacancy.place = Place { number: reader.number, slot }
     }
@@ -60,8 +83,53 @@ pub fn Tree.insert(edit self, vacancy: Vacancy, hash: u32, name: [u8], inode: u6
   ordinal = Ordinal.of(vacancy.ordinal) else fail NoSpace {}
   entry = leaf.Entry { key: key_of(hash, ordinal), name, inode }
   edit block = @disk.edit_block(vacancy.place.number)
-  if not leaf.has_room(block, name) { fail NoSpace {} }
-  leaf.insert(edit block, vacancy.place.slot, entry)
+  if leaf.has_room(block, name) {
+    leaf.insert(edit block, vacancy.place.slot, entry)
+    return
+  }
+
+  @split_for(entry)
+}
+
+// Splits the leaf that an entry belongs in, and then each full index block above that.
+fn Tree.split_for(edit self, entry: leaf.Entry) {
+  (lower, upper) = @prepare_split(@descend(entry.key).number)
+  lowest =
+    @disk.edit_pair(lower, upper, (edit a, edit b) => leaf.split(edit a, edit b, upper, entry))
+
+  var child = Child { lowest, number: upper }, level: u16 = 1
+  loop {
+    parent = @descend(entry.key, level).number
+    edit block = @disk.edit_block(parent)
+    if index.has_room(block) {
+      index.insert(edit block, child)
+      return
+    }
+
+    child = @split_index(parent, child)
+    level += 1
+  }
+}
+
+// Adds a child to a full index block, and returns the new block that its parent has to adopt.
+fn Tree.split_index(edit self, full: BlockNumber, child: Child) -> Child {
+  (lower, upper) = @prepare_split(full)
+  lowest = @disk.edit_pair(lower, upper, (edit a, edit b) => index.split(edit a, edit b, child))
+  Child { lowest, number: upper }
+}
+
+// Returns the number of a full block, and of a new one for its upper half. The root has no parent
+// to adopt a new block, so its contents first move down into an only child, which splits instead.
+fn Tree.prepare_split(edit self, full: BlockNumber) -> (BlockNumber, BlockNumber) {
+  if full != root { return (full, @disk.allocate()) }
+
+  moved = @disk.allocate()
+  @disk.edit_pair(root, moved, (edit top, edit below) => {
+    below.copy_from(top)
+    index.fill(edit top, slots.level(below) + 1, [Child { lowest: 0, number: moved }])
+  })
+
+  (moved, @disk.allocate())
 }
 
 pub fn Tree.remove(edit self, place: Place) {

@@ -1,0 +1,76 @@
+import random
+
+// A leaf, with the keys that the index sends to it and the bytes that its entries need.
+data LeafSummary { number: BlockNumber, lowest: EntryKey, limit: EntryKey, used: Int }
+
+// Checks the blocks under this one, whose keys have to be in lowest..limit, and lists their leaves.
+fn checked_leaves(
+  tree: Tree,
+  number: BlockNumber,
+  lowest: EntryKey,
+  limit: EntryKey,
+) -> List<LeafSummary> {
+  block = tree.disk.read(number).block
+  keys = List.filled_by(slots.count(block), slot => slots.key_at(block, slot)) + [limit]
+  expect lowest <= keys[0]
+  for i in 1..keys.size { expect keys[i - 1] < keys[i] }
+
+  if slots.level(block) == 0 {
+    expect leaf.limit(block) == limit
+    used = 20 + leaf.entries(block).sum(entry => 20 + entry.name.size)
+    return [LeafSummary { number, lowest, limit, used }]
+  }
+
+  expect keys[0] == lowest and slots.count(block) >= 2
+  var leaves = List<LeafSummary>()
+  for slot in 0..slots.count(block) {
+    child = slots.value_at(block, slot)
+    expect slots.level(tree.disk.read(child).block) + 1 == slots.level(block)
+    leaves.append(checked_leaves(tree, child, keys[slot], keys[slot + 1]))
+  }
+
+  for i in 1..leaves.size {
+    expect leaf.next(tree.disk.read(leaves[i - 1].number).block) == leaves[i].number
+  }
+
+  leaves
+}
+
+type SmallBlock = Int where 64 <= it <= 200
+type HashCount = Int where 1 <= it <= 300
+
+test "the tree stays sound, and grows exactly when a leaf overflows" (
+  seed: u64,
+  block_size: SmallBlock,
+  hashes: HashCount,
+) {
+  var rng = random.new(seed), tree = Tree(block_size)
+  names = List.filled_by(120, id => List.filled(1 + rng.below(tree.max_name_size()), u8(id)))
+  var leaves = checked_leaves(tree, root, 0, leaf.no_limit)
+  for _ in 0..200 {
+    id = rng.below(names.size)
+    hash = u32(id % hashes)
+    before = tree.block_count()
+    match tree.search(hash, names[id]).outcome {
+      :found(found) => {
+        expect found.inode == u64(id)
+        tree.remove(found.place)
+      }
+      :absent(vacancy) => {
+        key = key_of(hash, vacancy.ordinal)
+        home = try leaves.first_where(each => each.lowest <= key < each.limit)
+        tree.insert(vacancy, hash, names[id], u64(id))
+        expect (tree.block_count() > before) == (home.used + 20 + names[id].size > block_size)
+      }
+    }
+
+    leaves = checked_leaves(tree, root, 0, leaf.no_limit)
+  }
+}
+
+// No test can add this many names, so it makes up the vacancy.
+test "a name is refused once its hash has no ordinals left" {
+  var tree = Tree(64)
+  vacancy = Vacancy { place: Place { number: root, slot: 0 }, ordinal: (1 << 31) - 1 }
+  expect tree.insert(vacancy, 5, "a", 1) fails NoSpace {}
+}
