@@ -4,7 +4,7 @@ pub module
 
 import siphash
 import ./tree/slots
-import ./tree/tree { NoSpace, Search, Tree }
+import ./tree/tree { Cursor, NoSpace, Search, Tree }
 
 // Any number of bytes from 64 to 65,536.
 pub type BlockSize = slots.BlockSize
@@ -15,6 +15,31 @@ pub type Directory {
   tree: Tree,
   hash: fn([u8]) -> u32,
   pub readonly size: Size,  // How many names it has.
+}
+
+// Where a listing resumes. The directory keeps nothing for it, so it never expires and needn't be
+// closed. It's one number, which can be handed out as a `telldir` offset or an NFS cookie.
+pub data Bookmark { offset: Offset }
+
+// The lowest key (tree/entry_key.stet) that a listing hasn't passed.
+pub type Offset = Int where it >= 0
+
+pub fn Bookmark.start() -> Bookmark { Bookmark { offset: 0 } }
+
+// Checks an offset that has come back from outside. Only a negative one is refused.
+pub fn Bookmark.from_offset(offset: Int) -> Bookmark? { Bookmark { offset: try Offset.of(offset) } }
+
+// `name` borrows from the directory, and `resume` is the bookmark just after this entry.
+pub data Entry { name: [u8], inode: u64, resume: Bookmark }
+
+// Reads blocks only as its entries are asked for.
+pub type Listing { cursor: Cursor }
+
+pub Listing is Iterator {
+  fn next(edit self) -> Entry? {
+    entry = try @cursor.next()
+    Entry { name: entry.name, inode: entry.inode, resume: Bookmark { offset: Int(entry.key + 1) } }
+  }
 }
 
 pub type Refusal = exists | name_too_long | no_space
@@ -67,6 +92,13 @@ pub fn Directory.remove(edit self, name: [u8]) -> u64? {
   @tree.remove(found.place)
   @size -= 1
   found.inode
+}
+
+// Lists the names from a bookmark on, in hash order. To pause, keep the `resume` of the last entry
+// that you used. The directory may change in any way before you list from there, and a name that
+// it had throughout still appears exactly once.
+pub fn Directory.entries(self, bookmark: Bookmark = Bookmark.start()) -> Listing {
+  Listing { cursor: @tree.seek(u64(bookmark.offset)) }
 }
 
 // The longest name that it accepts, in bytes, which is a little under half a block.

@@ -78,6 +78,27 @@ pub fn Tree.search(self, hash: u32, name: [u8]) -> Search {
   Search { outcome: :absent(vacancy), reads: reader.reads }
 }
 
+// Goes through the entries in order of their keys.
+pub type Cursor { reader: Reader, slot: Size }
+
+// Returns a cursor at the first entry whose key is at least `key`.
+pub fn Tree.seek(self, key: EntryKey) -> Cursor {
+  reader = @descend(key)
+  Cursor { reader, slot: slots.first_from(reader.block, key) }
+}
+
+pub fn Cursor.next(edit self) -> leaf.Entry? {
+  while @slot == slots.count(@reader.block) {
+    if leaf.limit(@reader.block) == leaf.no_limit { return none }
+    @reader.move_to(leaf.next(@reader.block))
+    @slot = 0
+  }
+
+  entry = leaf.entry_at(@reader.block, @slot)
+  @slot += 1
+  entry
+}
+
 // Adds a name at the vacancy that a search for it has just returned. A failure changes nothing.
 pub fn Tree.insert(edit self, vacancy: Vacancy, hash: u32, name: [u8], inode: u64) fails NoSpace {
   ordinal = Ordinal.of(vacancy.ordinal) else fail NoSpace {}
