@@ -3,11 +3,15 @@
 pub module
 
 import siphash
+import ./tree/disk { most_blocks }
 import ./tree/slots
 import ./tree/tree { Cursor, NoSpace, Search, Tree }
 
 // Any number of bytes from 64 to 65,536.
 pub type BlockSize = slots.BlockSize
+
+// How many blocks a directory may grow to, from 1 to 2^32.
+pub type BlockLimit = disk.BlockLimit
 
 pub const default_block_size = 4096
 
@@ -49,15 +53,19 @@ Refusal is Shown {
     match self {
       :exists => "the directory already has that name"
       :name_too_long => "the name is too long for the directory's block_size"
-      :no_space => "the directory has no room for the name"
+      :no_space => "the directory has run out of blocks (max_blocks), or of keys for that hash"
     }
   }
 }
 
 // Returns an empty directory that hashes names with SipHash. Keep the seed secret if other people
 // choose the names, or they can slow the directory down with names that collide.
-pub fn Directory.new(seed: [u8; 16], block_size: BlockSize = default_block_size) -> Directory {
-  Directory.with_hash(seeded_hash(_, seed), block_size)
+pub fn Directory.new(
+  seed: [u8; 16],
+  block_size: BlockSize = default_block_size,
+  max_blocks: BlockLimit = most_blocks,
+) -> Directory {
+  Directory.with_hash(seeded_hash(_, seed), block_size, max_blocks)
 }
 
 // Returns an empty directory that uses your own hash. Any function gives right answers, but a
@@ -65,8 +73,9 @@ pub fn Directory.new(seed: [u8; 16], block_size: BlockSize = default_block_size)
 pub fn Directory.with_hash(
   take hash: fn([u8]) -> u32,
   block_size: BlockSize = default_block_size,
+  max_blocks: BlockLimit = most_blocks,
 ) -> Directory {
-  Directory { tree: Tree(block_size), hash, size: 0 }
+  Directory { tree: Tree(block_size, max_blocks), hash, size: 0 }
 }
 
 fn seeded_hash(name: [u8], seed: [u8; 16]) -> u32 { u32.wrap(siphash.siphash13(seed, 0, name)) }

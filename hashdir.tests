@@ -81,3 +81,25 @@ test "names with one hash can fill many leaves, and their room is used again" {
   for n in 250..300 { expect directory.find("a{n}") == u64(n) }
   expect directory.block_count() == blocks
 }
+
+test "a name is refused just when it needs too many blocks, and a refusal changes nothing" {
+  max_blocks = each(1..40)
+  var limited = Directory(seed, 64, max_blocks), unlimited = Directory(seed, 64)
+  for n in 0..100 {
+    var grown = copy unlimited
+    grown.insert("{n}", u64(n))
+    if grown.block_count() <= max_blocks {
+      limited.insert("{n}", u64(n))
+      unlimited = grown
+      continue
+    }
+
+    before = copy limited
+    expect limited.insert("{n}", u64(n)) fails :no_space
+    expect limited.insert("0", u64(n)) fails :exists
+    expect limited.insert("long", u64(n)) fails :name_too_long
+    expect limited == before
+  }
+
+  expect limited.entries().list() == unlimited.entries().list()
+}

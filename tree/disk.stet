@@ -4,13 +4,23 @@ import ./slots { BlockSize }
 
 pub type BlockNumber = u32
 
-pub type Disk { pub readonly block_size: BlockSize, bytes: List<u8> }
+// There's always a root block, and block numbers have 32 bits.
+pub const most_blocks = 1 << 32
+pub type BlockLimit = Int where 1 <= it <= most_blocks
 
-pub fn Disk.new(block_size: BlockSize) -> Disk { Disk { block_size, bytes: [] } }
+pub type Disk { pub readonly block_size: BlockSize, max_blocks: BlockLimit, bytes: List<u8> }
+
+pub fn Disk.new(block_size: BlockSize, max_blocks: BlockLimit) -> Disk {
+  Disk { block_size, max_blocks, bytes: [] }
+}
 
 pub fn Disk.block_count(self) -> Size { @bytes.size / @block_size }
 
+pub fn Disk.spare_blocks(self) -> Int { @max_blocks - @block_count() }
+
 pub fn Disk.allocate(edit self) -> BlockNumber {
+  require @spare_blocks() > 0
+
   number = u32(@block_count())
   @bytes.grow_by(@block_size, 0)
   number

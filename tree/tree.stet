@@ -1,7 +1,7 @@
 // A directory's blocks, as a B+ tree of entry keys. The root is always block 0. It starts as a
 // leaf, so a small directory is just a list with no index, and becomes an index when that list
 // overflows.
-import ./disk { BlockNumber, Disk, Reader }
+import ./disk { BlockLimit, BlockNumber, Disk, Reader }
 import ./entry_key { EntryKey, Ordinal, hash_of, key_of }
 import ./index { Child }
 import ./leaf
@@ -24,8 +24,8 @@ pub data Search { outcome: Outcome, reads: Int }
 
 pub data NoSpace {}
 
-pub fn Tree.new(block_size: BlockSize) -> Tree {
-  var disk = Disk(block_size)
+pub fn Tree.new(block_size: BlockSize, max_blocks: BlockLimit) -> Tree {
+  var disk = Disk(block_size, max_blocks)
   _ = disk.allocate()
   leaf.format(edit disk.edit_block(root))
   Tree { disk }
@@ -109,7 +109,19 @@ pub fn Tree.insert(edit self, vacancy: Vacancy, hash: u32, name: [u8], inode: u6
     return
   }
 
+  if @blocks_to_split(entry.key) > @disk.spare_blocks() { fail NoSpace {} }
   @split_for(entry)
+}
+
+// Counts the blocks that `split_for` would add: one for each that splits, and two for the root.
+fn Tree.blocks_to_split(self, key: EntryKey) -> Int {
+  var reader = @disk.read(root), needed = 2
+  while slots.level(reader.block) > 0 {
+    needed = if index.has_room(reader.block) { 1 } else { needed + 1 }
+    reader.move_to(index.child_for(reader.block, key))
+  }
+
+  needed
 }
 
 // Splits the leaf that an entry belongs in, and then each full index block above that.

@@ -44,7 +44,7 @@ test "the tree stays sound, and grows exactly when a leaf overflows" (
   block_size: SmallBlock,
   hashes: HashCount,
 ) {
-  var rng = random.new(seed), tree = Tree(block_size)
+  var rng = random.new(seed), tree = Tree(block_size, disk.most_blocks)
   names = List.filled_by(120, id => List.filled(1 + rng.below(tree.max_name_size()), u8(id)))
   var leaves = checked_leaves(tree, root, 0, leaf.no_limit)
   for _ in 0..200 {
@@ -70,7 +70,7 @@ test "the tree stays sound, and grows exactly when a leaf overflows" (
 
 // No test can add this many names, so it makes up the vacancy.
 test "a name is refused once its hash has no ordinals left" {
-  var tree = Tree(64)
+  var tree = Tree(64, disk.most_blocks)
   vacancy = Vacancy { place: Place { number: root, slot: 0 }, ordinal: (1 << 31) - 1 }
   expect tree.insert(vacancy, 5, "a", 1) fails NoSpace {}
 }
