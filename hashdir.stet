@@ -95,6 +95,15 @@ pub fn Directory.insert(edit self, name: [u8], inode: u64) fails Refusal {
   @size += 1
 }
 
+// Points a name at another inode, as renaming a file over it does, and returns the old one. Returns
+// none, and adds nothing, if the name isn't there. The name keeps its place in paused listings,
+// which it might not if you removed it and inserted it again.
+pub fn Directory.replace(edit self, name: [u8], inode: u64) -> u64? {
+  :found(found) = @search(name).outcome else return none
+  @tree.set_inode(found.place, inode)
+  found.inode
+}
+
 // Removes a name and returns its inode, or returns none if it isn't there.
 pub fn Directory.remove(edit self, name: [u8]) -> u64? {
   :found(found) = @search(name).outcome else return none

@@ -52,6 +52,18 @@ test "a listing paused anywhere in the list resumes in the tree, even if what it
   expect (first + rest).sorted() == [0, 1, 2, 3, 4, 5, 6, 7, 8, 9]
 }
 
+test "a name that's given a new inode keeps its place in a listing" {
+  var directory = Directory.with_hash(few_hashes(_, 1)), bookmark = Bookmark.start()
+  for id in 0..4 { directory.insert("{id}", u64(id)) }
+  expect read_page(directory, edit bookmark, 2) == [0, 1]
+
+  // A new name with this hash would now get a place before the bookmark.
+  expect directory.remove("0") == 0
+  expect directory.replace("2", 20) == 2 and directory.replace("0", 9) is none
+  expect read_page(directory, edit bookmark, 9) == [20, 3]
+  expect directory.find("2") == 20 and directory.find("1") == 1 and directory.size == 3
+}
+
 // No inode is used twice, so each stands for one name from when it's added until it's removed.
 // `owed` has those that have existed since the listing began.
 data Lister { bookmark: Bookmark, owed: Set<u64>, seen: Set<u64> }

@@ -58,6 +58,11 @@ pub fn insert(edit block: [u8], slot: Size, entry: Entry) {
   place(edit block, slot, entry)
 }
 
+pub fn set_inode(edit block: [u8], slot: Size, inode: u64) {
+  (start, _) = record_of(block, slot)
+  block.store_le64(start, inode)
+}
+
 // Removes an entry, and leaves a gap where its record was.
 pub fn remove(edit block: [u8], slot: Size) {
   (_, size) = record_of(block, slot)

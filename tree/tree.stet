@@ -165,6 +165,10 @@ fn Tree.prepare_split(edit self, full: BlockNumber) -> (BlockNumber, BlockNumber
   (moved, @disk.allocate())
 }
 
+pub fn Tree.set_inode(edit self, place: Place, inode: u64) {
+  leaf.set_inode(edit @disk.edit_block(place.number), place.slot, inode)
+}
+
 pub fn Tree.remove(edit self, place: Place) {
   leaf.remove(edit @disk.edit_block(place.number), place.slot)
 }
