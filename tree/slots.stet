@@ -10,6 +10,7 @@ import ./entry_key { EntryKey }
 const count_at = 0
 const level_at = 2
 const key_size = 8
+const cache_line_size = 64
 pub const header_size = 20
 pub const slot_size = 12
 
@@ -37,13 +38,20 @@ fn offset_of(slot: Int) -> Int { header_size + slot * slot_size }
 
 // Returns the first slot whose key is at least `key`, or the count of slots if there's none.
 pub fn first_from(block: [u8], key: EntryKey) -> Size {
-  var low: Size = 0, high = count(block)
-  while low < high {
-    middle = (low + high) / 2
-    if key_at(block, middle) < key { low = middle + 1 } else { high = middle }
+  var low: Size = 0, left = count(block)
+  if left == 0 { return 0 }
+
+  // Fetching all the slots at once is quicker than waiting for a cache miss at each probe.
+  for at in 0..end(block) by cache_line_size { block.prefetch(at) }
+
+  // Hashes make every comparison a coin toss, so this avoids branching on them.
+  while left > 1 {
+    half = left / 2
+    low += half * Int(key_at(block, low + half - 1) < key)
+    left -= half
   }
 
-  low
+  low + Int(key_at(block, low) < key)
 }
 
 pub fn insert(edit block: [u8], slot: Size, key: EntryKey, value: u32) {
