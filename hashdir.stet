@@ -88,6 +88,8 @@ pub fn Directory.find(self, name: [u8]) -> u64? {
 
 // Adds a name, which may be any bytes. If it's refused, nothing changes.
 pub fn Directory.insert(edit self, name: [u8], inode: u64) fails Refusal {
+  claim if fails { identical(self, old self) }
+
   if name.size > @max_name_size() { fail :name_too_long }
   hash = @hash(name)
   :absent(vacancy) = @tree.search(hash, name).outcome else fail :exists

@@ -58,3 +58,10 @@ pub fn Disk.read(self, number: BlockNumber) -> Reader {
 pub fn Reader.move_to(edit self, number: BlockNumber) {
   self = Reader { ..@disk.read(number), reads: @reads + 1 }
 }
+
+pub spec fn Disk.contents(self, number: BlockNumber) -> [u8] { @bytes.chunk(number, @block_size) }
+
+// Whether a reader holds the block of this disk that its number says.
+pub spec fn Reader.is_on(self, disk: Disk) -> Bool {
+  identical(@disk, disk) and @block == disk.contents(@number)
+}

@@ -37,18 +37,33 @@ pub fn Tree.max_name_size(self) -> Size { leaf.max_name_size(@disk.block_size) }
 
 // Reads its way down to the block at this level that a key belongs in or under.
 fn Tree.descend(self, key: EntryKey, level: u16 = 0) -> Reader {
+  claim result.is_on(@disk)
+
   var reader = @disk.read(root)
-  while slots.level(reader.block) > level { reader.move_to(index.child_for(reader.block, key)) }
+  while slots.level(reader.block) > level {
+    invariant reader.is_on(@disk)
+
+    reader.move_to(index.child_for(reader.block, key))
+  }
+
   reader
 }
 
 // Compares a name with each entry that has its hash, however many leaves those are spread over.
 pub fn Tree.search(self, hash: u32, name: [u8]) -> Search {
+  // Whatever the hashes are, it never answers with another name's entry.
+  claim if result.outcome is :found(found) {
+    stored = leaf.entry_at(@disk.contents(found.place.number), found.place.slot)
+    stored.name == name and stored.inode == found.inode
+  }
+
   first_key = key_of(hash, 0)
   var reader = @descend(first_key)
   var slot = slots.first_from(reader.block, first_key)
   var vacancy = Vacancy { place: Place { number: reader.number, slot }, ordinal: 0 }
   loop {
+    invariant reader.is_on(@disk)
+
     if slot == slots.count(reader.block) {
       limit = leaf.limit(reader.block)
       if hash_of(limit) != hash { break }
@@ -101,6 +116,13 @@ pub fn Cursor.next(edit self) -> leaf.Entry? {
 
 // Adds a name at the vacancy that a search for it has just returned. A failure changes nothing.
 pub fn Tree.insert(edit self, vacancy: Vacancy, hash: u32, name: [u8], inode: u64) fails NoSpace {
+  claim if fails { identical(self, old self) }
+
+  // Nothing splits while the leaf has room, counting its gaps.
+  claim if succeeds and leaf.has_room((old @disk).contents(vacancy.place.number), name) {
+    @block_count() == (old self).block_count()
+  }
+
   ordinal = Ordinal.of(vacancy.ordinal) else fail NoSpace {}
   entry = leaf.Entry { key: key_of(hash, ordinal), name, inode }
   edit block = @disk.edit_block(vacancy.place.number)
