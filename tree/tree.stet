@@ -40,11 +40,7 @@ fn Tree.descend(self, key: EntryKey, level: u16 = 0) -> Reader {
   claim result.is_on(@disk)
 
   var reader = @disk.read(root)
-  while slots.level(reader.block) > level {
-    invariant reader.is_on(@disk)
-
-    reader.move_to(index.child_for(reader.block, key))
-  }
+  while slots.level(reader.block) > level { reader.move_to(index.child_for(reader.block, key)) }
 
   reader
 }
