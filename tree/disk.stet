@@ -1,6 +1,6 @@
 // Simulated blocks. Code that doesn't edit the disk can only see them through a Reader, which holds
 // one block at a time and counts each that it reads.
-import ./slots { BlockSize }
+import ./slots { Block, BlockSize }
 
 pub type BlockNumber = u32
 
@@ -8,13 +8,13 @@ pub type BlockNumber = u32
 pub const most_blocks = 1 << 32
 pub type BlockLimit = Int where 1 <= it <= most_blocks
 
-pub type Disk { pub readonly block_size: BlockSize, max_blocks: BlockLimit, bytes: List<u8> }
+pub type Disk { pub readonly block_size: BlockSize, max_blocks: BlockLimit, blocks: List<Block> }
 
 pub fn Disk.new(block_size: BlockSize, max_blocks: BlockLimit) -> Disk {
-  Disk { block_size, max_blocks, bytes: [] }
+  Disk { block_size, max_blocks, blocks: [] }
 }
 
-pub fn Disk.block_count(self) -> Size { @bytes.size / @block_size }
+pub fn Disk.block_count(self) -> Size { @blocks.size }
 
 pub fn Disk.spare_blocks(self) -> Int { @max_blocks - @block_count() }
 
@@ -22,44 +22,37 @@ pub fn Disk.allocate(edit self) -> BlockNumber {
   require @spare_blocks() > 0
 
   number = u32(@block_count())
-  @bytes.grow_by(@block_size, 0)
+  @blocks.push(Block { bytes: List.filled(@block_size, u8(0)) })
   number
 }
 
-pub fn Disk.edit_block(edit self, number: BlockNumber) -> edit [u8] {
-  @bytes.chunk(number, @block_size)
-}
+pub fn Disk.edit_block(edit self, number: BlockNumber) -> edit Block { @blocks[number] }
 
 pub fn Disk.edit_pair<R>(
   edit self,
   first: BlockNumber,
   second: BlockNumber,
-  change: fn(edit [u8], edit [u8]) -> R,
+  change: fn(edit Block, edit Block) -> R,
 ) -> R {
-  require first < second
-
-  size = @block_size
-  @bytes.edit_split(Int(second) * size, (edit before, edit after) => {
-    change(edit before.chunk(first, size), edit after[..size])
-  })
+  @blocks.edit_two(first, second, change)
 }
 
 pub type Reader {
   disk: read Disk,
   pub readonly number: BlockNumber,
-  pub readonly block: [u8],
+  pub readonly block: read Block,
   pub readonly reads: Int,
 }
 
 pub fn Disk.read(self, number: BlockNumber) -> Reader {
-  Reader { disk: self, number, block: @bytes.chunk(number, @block_size), reads: 1 }
+  Reader { disk: self, number, block: @blocks[number], reads: 1 }
 }
 
 pub fn Reader.move_to(edit self, number: BlockNumber) {
   self = Reader { ..@disk.read(number), reads: @reads + 1 }
 }
 
-pub spec fn Disk.contents(self, number: BlockNumber) -> [u8] { @bytes.chunk(number, @block_size) }
+pub spec fn Disk.contents(self, number: BlockNumber) -> Block { @blocks[number] }
 
 // Whether a reader holds the block of this disk that its number says.
 pub spec fn Reader.is_on(self, disk: Disk) -> Bool {

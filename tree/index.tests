@@ -1,13 +1,13 @@
 fn child(lowest: u32) -> Child { Child { lowest, number: lowest + 100 } }
 
-fn full_block() -> List<u8> {
-  var block = List.filled(64, u8(0xee))
+fn full_block() -> Block {
+  var block = Block { bytes: List.filled(64, u8(0xee)) }
   fill(edit block, 2, [child(0), child(20)])
   insert(edit block, child(10))
   block
 }
 
-fn children(block: [u8]) -> List<Child> {
+fn children(block: Block) -> List<Child> {
   List.filled_by(slots.count(block), slot => child_at(block, slot))
 }
 
@@ -18,7 +18,7 @@ test "a key leads to the last child that starts at or below it" {
 
 test "a full block splits evenly, wherever the new child goes" {
   added = child(each(5, 15, 25))
-  var lower = full_block(), upper = List.filled(64, u8(0xee))
+  var lower = full_block(), upper = Block { bytes: List.filled(64, u8(0xee)) }
   boundary = split(edit lower, edit upper, added)
 
   all = (children(full_block()) + [added]).sorted_by(each => each.lowest)

@@ -1,21 +1,21 @@
-fn empty_leaf(size: Size) -> List<u8> {
-  var block = List.filled(size, u8(0xee))
+fn empty_leaf(size: Size) -> Block {
+  var block = Block { bytes: List.filled(size, u8(0xee)) }
   format(edit block)
   block
 }
 
-fn add(edit block: [u8], key: EntryKey, name: [u8]) {
+fn add(edit block: Block, key: EntryKey, name: [u8]) {
   insert(edit block, slots.first_from(block, key), Entry { key, name, inode: key + 100 })
 }
 
-fn names(block: [u8]) -> List<Text> { entries(block).map(entry => entry.name.utf8_lossy()) }
+fn names(block: Block) -> List<Text> { entries(block).map(entry => entry.name.utf8_lossy()) }
 
 test "a leaf's bytes, worked by hand" {
   var block = empty_leaf(64)
   add(edit block, 5, "ab")
-  expect block[..8] == [1, 0, 0, 0, 10, 0, 0, 0]
-  expect block[20..32] == [5, 0, 0, 0, 0, 0, 0, 0, 54, 0, 10, 0]
-  expect block[54..] == [105, 0, 0, 0, 0, 0, 0, 0, 'a', 'b']
+  expect block.bytes[..8] == [1, 0, 0, 0, 10, 0, 0, 0]
+  expect block.bytes[20..32] == [5, 0, 0, 0, 0, 0, 0, 0, 54, 0, 10, 0]
+  expect block.bytes[54..] == [105, 0, 0, 0, 0, 0, 0, 0, 'a', 'b']
 }
 
 test "two gaps are closed for a name that needs every byte of both" {
@@ -75,8 +75,8 @@ test "one split makes room, whatever the sizes and wherever the new name goes" {
   }
 }
 
-fn expect_sound_split(full: [u8], added: Entry) {
-  var lower = copy full, upper = List.filled(full.size, u8(0xee))
+fn expect_sound_split(full: Block, added: Entry) {
+  var lower = copy full, upper = Block { bytes: List.filled(full.bytes.size, u8(0xee)) }
   boundary = split(edit lower, edit upper, 7, added)
   expect entries(lower) + entries(upper) == (entries(full) + [added]).sorted_by(entry => entry.key)
   expect entries(lower).all(entry => entry.key < boundary) and boundary <= entry_at(upper, 0).key

@@ -18,31 +18,36 @@ pub const slot_size = 12
 // The largest is as far as a leaf's 16-bit offsets reach.
 pub type BlockSize = Int where 64 <= it <= 65536
 
-pub fn format(edit block: [u8], new_level: u16) {
-  block.fill(0)
-  block.store_le16(level_at, new_level)
+// Only this package writes blocks, so their contents are trusted, where a name may be any bytes.
+pub data Block { bytes: List<u8> }
+
+pub fn format(edit block: Block, new_level: u16) {
+  block.bytes.fill(0)
+  block.bytes.store_le16(level_at, new_level)
 }
 
-pub fn count(block: [u8]) -> Size { block.load_le16(count_at) }
+pub fn count(block: Block) -> Size { block.bytes.load_le16(count_at) }
 
-pub fn level(block: [u8]) -> u16 { block.load_le16(level_at) }
+pub fn level(block: Block) -> u16 { block.bytes.load_le16(level_at) }
 
 // Returns the offset of the first byte after the slots.
-pub fn end(block: [u8]) -> Int { offset_of(count(block)) }
+pub fn end(block: Block) -> Int { offset_of(count(block)) }
 
-pub fn key_at(block: [u8], slot: Int) -> EntryKey { block.load_le64(offset_of(slot)) }
+pub fn key_at(block: Block, slot: Int) -> EntryKey { block.bytes.load_le64(offset_of(slot)) }
 
-pub fn value_at(block: [u8], slot: Int) -> u32 { block.load_le32(offset_of(slot) + key_size) }
+pub fn value_at(block: Block, slot: Int) -> u32 {
+  block.bytes.load_le32(offset_of(slot) + key_size)
+}
 
 fn offset_of(slot: Int) -> Int { header_size + slot * slot_size }
 
 // Returns the first slot whose key is at least `key`, or the count of slots if there's none.
-pub fn first_from(block: [u8], key: EntryKey) -> Size {
+pub fn first_from(block: Block, key: EntryKey) -> Size {
   var low: Size = 0, left = count(block)
   if left == 0 { return 0 }
 
   // Fetching all the slots at once is quicker than waiting for a cache miss at each probe.
-  for at in 0..end(block) by cache_line_size { block.prefetch(at) }
+  for at in 0..end(block) by cache_line_size { block.bytes.prefetch(at) }
 
   // Hashes make every comparison a coin toss, so this avoids branching on them.
   while left > 1 {
@@ -54,22 +59,22 @@ pub fn first_from(block: [u8], key: EntryKey) -> Size {
   low + Int(key_at(block, low) < key)
 }
 
-pub fn insert(edit block: [u8], slot: Size, key: EntryKey, value: u32) {
+pub fn insert(edit block: Block, slot: Size, key: EntryKey, value: u32) {
   at = offset_of(slot)
-  block.copy_items(at, at + slot_size, end(block) - at)
-  block.store_le64(at, key)
-  block.store_le32(at + key_size, value)
-  block.store_le16(count_at, u16(count(block) + 1))
+  block.bytes.copy_items(at, at + slot_size, end(block) - at)
+  block.bytes.store_le64(at, key)
+  block.bytes.store_le32(at + key_size, value)
+  block.bytes.store_le16(count_at, u16(count(block) + 1))
 }
 
-pub fn remove(edit block: [u8], slot: Size) {
+pub fn remove(edit block: Block, slot: Size) {
   next = offset_of(slot + 1)
-  block.copy_items(next, next - slot_size, end(block) - next)
+  block.bytes.copy_items(next, next - slot_size, end(block) - next)
   truncate(edit block, count(block) - 1)
 }
 
-pub fn truncate(edit block: [u8], kept: Size) {
+pub fn truncate(edit block: Block, kept: Size) {
   require kept <= count(block)
 
-  block.store_le16(count_at, u16(kept))
+  block.bytes.store_le16(count_at, u16(kept))
 }

@@ -1,5 +1,5 @@
 test "the search agrees with a plain scan, at every count of slots" {
-  var block = List.filled(1024, u8(0xee))
+  var block = Block { bytes: List.filled(1024, u8(0xee)) }
   format(edit block, 0)
   var keys = List<EntryKey>()
   for slot in 0..80 {

@@ -176,7 +176,7 @@ fn Tree.prepare_split(edit self, full: BlockNumber) -> (BlockNumber, BlockNumber
 
   moved = @disk.allocate()
   @disk.edit_pair(root, moved, (edit top, edit below) => {
-    below.copy_from(top)
+    below.bytes.copy_from(top.bytes)
     index.fill(edit top, slots.level(below) + 1, [Child { lowest: 0, number: moved }])
   })
 
