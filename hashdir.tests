@@ -103,3 +103,16 @@ test "a name is refused just when it needs too many blocks, and a refusal change
 
   expect limited.entries().list() == unlimited.entries().list()
 }
+
+test "a refusal names the option that would avoid it" {
+  expect "{Refusal.name_too_long}".contains("block_size")
+  expect "{Refusal.no_space}".contains("max_blocks")
+}
+
+test "the largest blocks split too" {
+  var directory = Directory(seed, 65536)
+  names = List.filled_by(40, n => "{n}".pad_end(directory.max_name_size() / (1 + n % 3)))
+  for inode, name in names { directory.insert(name, u64(inode)) }
+  for inode, name in names { expect directory.find(name) == u64(inode) }
+  expect directory.entries().count() == names.size
+}
