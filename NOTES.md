@@ -12,3 +12,10 @@
 4. A name that was added is found, with its own inode, until it's removed.
 5. A call that's refused changes nothing.
 6. Finding a name among a million takes about three block reads.
+
+## Other rules
+- A name is any bytes, compared exactly. It may be empty or contain `/` or a zero byte, and `.` and `..` aren't special. Refusing those is left to the file system.
+- An inode is any 64-bit number, including 0, and several names may have the same one.
+- A name that's removed and inserted again is a new entry, so one listing may show it twice, or not at all.
+- A bookmark isn't tied to its directory. In another one it's accepted, and lists from an arbitrary place.
+- `:no_space` is about one name's leaf, so another name may still fit. It's also the answer once 2^31 - 1 names share a hash.

@@ -1,2 +1,77 @@
 # hashdir
-A directory for file systems, which finds one name among millions through a shallow tree of name hashes. SPEC.md describes it.
+A directory for file systems, as a Stet package. It maps names to inode numbers in simulated blocks. It starts as a list in one block, and becomes a tree ordered by name hash when that block overflows. Finding a name among a million takes about three block reads, and a listing can be paused while the directory changes.
+
+Add it to your program with `stet add DIR fs/hashdir`, where DIR is this folder.
+
+```stet
+import fs/hashdir { Bookmark, Directory }
+
+fn main() {
+  // A secret seed stops other people from choosing names that collide.
+  var seed = [u8(0); 16]
+  seed.copy_from(Random.bytes(16))
+
+  var directory = Directory.new(seed)
+  directory.insert("notes.txt", 12)
+  directory.insert("photo.jpg", 13)
+  if directory.find("notes.txt") is some(inode) { Console.print("notes.txt is inode {inode}") }
+
+  // List one name, and pause.
+  var bookmark = Bookmark.start()
+  if directory.entries(bookmark).first() is some(entry) {
+    Console.print(entry.name.utf8_lossy())
+    bookmark = entry.resume
+  }
+
+  for n in 100..1000 { directory.insert("file-{n}", u64(n)) }
+
+  // This lists the other old name exactly once, along with some of the new ones.
+  for entry in directory.entries(bookmark) { Console.print(entry.name.utf8_lossy()) }
+}
+```
+
+demo/main.stet lists a directory in pages. Build it with `stet build demo/main.stet -o tmp/demo`.
+
+| Call | What it does |
+|-|-|
+| `Directory.new(seed, block_size, max_blocks)` | Makes an empty directory that uses SipHash. By default, it has up to 2^32 blocks of 4,096 bytes. |
+| `Directory.with_hash(hash, block_size, max_blocks)` | The same, with your own `fn([u8]) -> u32`. |
+| `insert(name, inode)` | Adds a name, or fails with `:exists`, `:name_too_long` or `:no_space`. |
+| `find(name)` | Returns the name's inode, or none. |
+| `replace(name, inode)` | Changes an existing name's inode and returns the old one, without moving it in listings. |
+| `remove(name)` | Removes a name and returns its inode, or none. |
+| `entries(bookmark)` | Iterates in hash order. Each entry has a `name`, an `inode`, and a bookmark to `resume` after it. |
+| `Bookmark.from_offset(n)` | Rebuilds a bookmark from its `offset`, a 63-bit number that suits `telldir`. |
+| `reads_to_find(name)` | Counts the blocks that a lookup reads, with none of them cached. |
+| `size`, `block_count()`, `max_name_size()` | How many names and blocks it has, and the longest name that it accepts. |
+
+A block has 64 to 65,536 bytes. A name can take nearly half of one, which is 2,018 bytes by default. A name that's added or removed during a listing may or may not appear in it. A listing borrows the directory, so leave the loop before you change anything, and resume from the bookmark.
+
+## How it works
+Each entry has a key that never changes: its name's 32-bit hash, and then the lowest number that no other name with that hash is using. The blocks are a B+ tree of those keys, and a bookmark is just the next key. A split moves entries but doesn't reorder them, so a bookmark stays exact, even among names with equal hashes. The blocks' layout is at the top of tree/slots.stet and tree/leaf.stet.
+
+## Speed
+These are from bench/main.stet, with blocks of 4,096 bytes. The times are rough.
+
+| Names | Block reads | Blocks | Insert | Find |
+|-|-:|-:|-:|-:|
+| 1 million, of 20 bytes | 3 | 14,368 | 0.4 µs | 0.7 µs |
+| 1 million, of 180 bytes | 3 | 71,380 | 1.0 µs | 1.0 µs |
+| 1 million, of 255 bytes | 4 | 101,661 | 1.0 µs | 1.1 µs |
+| 5 million, of 20 bytes | 3 | 71,595 | 0.8 µs | 1.0 µs |
+| 30 million, of 20 bytes | 4 | 429,423 | 1.0 µs | 1.3 µs |
+
+Blocks of 8,192 bytes bring the third row down to three reads. Fewer than one name in 30,000 takes an extra read, because its hash spans two leaves. A poor hash of your own is slow, since the names that share a hash are compared one by one.
+
+## What's proved, and what's tested
+These are proved:
+- The search behind every call only ever matches an entry that has exactly the name asked for, whatever the hashes are. That it finds each name that's there, and that entries read back as they were written, is only tested.
+- An insert adds no block if its leaf reports that it has room. That this report is exact, and counts the gaps, is only tested.
+- An insert that's refused changes nothing. Which inserts are refused is only tested.
+
+The rest is only tested, including that a listing has each name exactly once:
+- Random changes are compared with a Map, while three paused listings take turns, with small blocks and hashes that collide heavily.
+- Another random test checks the whole tree after each change, and that it grew exactly when a leaf overflowed.
+- test/million.stet lists a directory as it grows to a million names, and then counts the reads of every lookup.
+
+Offsets within a block are checked at run time, so a bug there panics and can't touch another block.
