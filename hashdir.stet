@@ -2,8 +2,8 @@
 
 pub module
 
-import siphash
 import ./tree/disk { most_blocks }
+import ./tree/name_hash { NameHash }
 import ./tree/slots
 import ./tree/tree { Cursor, NoSpace, Search, Tree }
 
@@ -17,7 +17,7 @@ pub const default_block_size = 4096
 
 pub type Directory {
   tree: Tree,
-  hash: fn([u8]) -> u32,
+  hash: NameHash,
   pub readonly size: Size,  // How many names it has.
 }
 
@@ -65,7 +65,7 @@ pub fn Directory.new(
   block_size: BlockSize = default_block_size,
   max_blocks: BlockLimit = most_blocks,
 ) -> Directory {
-  Directory.with_hash(seeded_hash(_, seed), block_size, max_blocks)
+  Directory { tree: Tree(block_size, max_blocks), hash: NameHash.seeded(seed), size: 0 }
 }
 
 // Returns an empty directory that uses your own hash. Any function gives right answers, but a
@@ -75,10 +75,8 @@ pub fn Directory.with_hash(
   block_size: BlockSize = default_block_size,
   max_blocks: BlockLimit = most_blocks,
 ) -> Directory {
-  Directory { tree: Tree(block_size, max_blocks), hash, size: 0 }
+  Directory { tree: Tree(block_size, max_blocks), hash: :custom(hash), size: 0 }
 }
-
-fn seeded_hash(name: [u8], seed: [u8; 16]) -> u32 { u32.wrap(siphash.siphash13(seed, 0, name)) }
 
 // Returns a name's inode.
 pub fn Directory.find(self, name: [u8]) -> u64? {
@@ -91,7 +89,7 @@ pub fn Directory.insert(edit self, name: [u8], inode: u64) fails Refusal {
   claim if fails { identical(self, old self) }
 
   if name.size > @max_name_size() { fail :name_too_long }
-  hash = @hash(name)
+  hash = @hash.of(name)
   :absent(vacancy) = @tree.search(hash, name).outcome else fail :exists
   @tree.insert(vacancy, hash, name, inode) catch NoSpace(_) { fail :no_space }
   @size += 1
@@ -129,4 +127,4 @@ pub fn Directory.block_count(self) -> Size { @tree.block_count() }
 // Looks a name up as `find` does, and returns how many blocks that read, with none of them cached.
 pub fn Directory.reads_to_find(self, name: [u8]) -> Int { @search(name).reads }
 
-fn Directory.search(self, name: [u8]) -> Search { @tree.search(@hash(name), name) }
+fn Directory.search(self, name: [u8]) -> Search { @tree.search(@hash.of(name), name) }
