@@ -2,16 +2,15 @@
 
 pub module
 
-import ./tree/disk { most_blocks }
 import ./tree/name_hash { NameHash }
 import ./tree/slots
-import ./tree/tree { Cursor, NoSpace, Search, Tree }
+import ./tree/tree { Cursor, NoSpace, Search, Tree, most_blocks }
 
 // Any number of bytes from 64 to 65,536.
 pub type BlockSize = slots.BlockSize
 
 // How many blocks a directory may grow to, from 1 to 2^32.
-pub type BlockLimit = disk.BlockLimit
+pub type BlockLimit = tree.BlockLimit
 
 pub const default_block_size = 4096
 
@@ -86,7 +85,7 @@ pub fn Directory.find(self, name: [u8]) -> u64? {
 
 // Adds a name, which may be any bytes. If it's refused, nothing changes.
 pub fn Directory.insert(edit self, name: [u8], inode: u64) fails Refusal {
-  claim if fails { identical(self, old self) }
+  tested claim if fails { identical(self, old self) }
 
   if name.size > @max_name_size() { fail :name_too_long }
   hash = @hash.of(name)

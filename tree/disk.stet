@@ -1,26 +1,15 @@
-// Simulated blocks. Code that doesn't edit the disk can only see them through a Reader, which holds
+// Simulated leaves. Code that doesn't edit the disk can only see them through a Reader, which holds
 // one block at a time and counts each that it reads.
+import ./index { BlockNumber }
 import ./slots { Block, BlockSize }
 
-pub type BlockNumber = u32
+pub type Disk { pub readonly block_size: BlockSize, blocks: List<Block> }
 
-// There's always a root block, and block numbers have 32 bits.
-pub const most_blocks = 1 << 32
-pub type BlockLimit = Int where 1 <= it <= most_blocks
-
-pub type Disk { pub readonly block_size: BlockSize, max_blocks: BlockLimit, blocks: List<Block> }
-
-pub fn Disk.new(block_size: BlockSize, max_blocks: BlockLimit) -> Disk {
-  Disk { block_size, max_blocks, blocks: [] }
-}
+pub fn Disk.new(block_size: BlockSize) -> Disk { Disk { block_size, blocks: [] } }
 
 pub fn Disk.block_count(self) -> Size { @blocks.size }
 
-pub fn Disk.spare_blocks(self) -> Int { @max_blocks - @block_count() }
-
 pub fn Disk.allocate(edit self) -> BlockNumber {
-  require @spare_blocks() > 0
-
   number = u32(@block_count())
   @blocks.push(Block { bytes: List.filled(@block_size, u8(0)) })
   number
@@ -53,8 +42,3 @@ pub fn Reader.move_to(edit self, number: BlockNumber) {
 }
 
 pub spec fn Disk.contents(self, number: BlockNumber) -> Block { @blocks[number] }
-
-// Whether a reader holds the block of this disk that its number says.
-pub spec fn Reader.is_on(self, disk: Disk) -> Bool {
-  identical(@disk, disk) and @block == disk.contents(@number)
-}

@@ -6,7 +6,10 @@
 
 const ordinal_span: u64 = 1 << 31
 
-pub type EntryKey = u64
+pub type EntryKey = u64 where it <= Int.max_value()
+
+// This is above the key of any entry.
+pub const no_limit: EntryKey = (1 << 63) - 1
 
 // The top ordinal is left unused, so that one more than any key still fits in a signed 64-bit
 // directory offset.
@@ -19,7 +22,12 @@ pub fn key_of(hash: u32, ordinal: Ordinal) -> EntryKey {
   u64(hash) * ordinal_span + ordinal
 }
 
-pub fn hash_of(key: EntryKey) -> u64 { key / ordinal_span }
+pub fn hash_of(key: EntryKey) -> u32 { u32(key / ordinal_span) }
+
+// Returns the highest hash that a key below this one can have, or 0 if no key is below it.
+pub fn hash_below(key: EntryKey) -> u32 {
+  if key == 0 { 0 } else { hash_of(key - 1) }
+}
 
 // Returns the key at which to divide two neighboring entries between leaves.
 pub fn separator(below: EntryKey, above: EntryKey) -> EntryKey {
@@ -30,5 +38,5 @@ pub fn separator(below: EntryKey, above: EntryKey) -> EntryKey {
   // would read both leaves.
   claim if hash_of(below) != hash_of(above) { result % ordinal_span == 0 }
 
-  if hash_of(below) == hash_of(above) { above } else { hash_of(above) * ordinal_span }
+  if hash_of(below) == hash_of(above) { above } else { key_of(hash_of(above), 0) }
 }

@@ -1,44 +1,117 @@
-// A block above the leaves. Each slot has the lowest key that belongs under a child, and that
-// child's block number.
-import ./disk { BlockNumber }
-import ./entry_key { EntryKey }
-import ./slots { Block }
+// A block above the leaves. It lists its children in order, each with the lowest key that belongs
+// under it, and has a guide that takes a hash almost straight to its child.
+import hint
+import ./entry_key { EntryKey, hash_below, hash_of }
+
+pub type BlockNumber = u32
+
+// An index block holds as many children as fit after its header, at a key and a number each.
+const header_size = 20
+const child_size = 12
+
+// What a lookup needs of a child. `low` is the hash of the last key before the child's own.
+pub data Link { low: u32, number: BlockNumber }
 
 pub data Child { lowest: EntryKey, number: BlockNumber }
 
-pub fn child_at(block: Block, slot: Size) -> Child {
-  Child { lowest: slots.key_at(block, slot), number: slots.value_at(block, slot) }
+// A block, and the range of hashes that it may hold. Its neighbors may hold `low` and `high` too.
+pub data Reach { number: BlockNumber, low: u32, high: u32 }
+
+pub type Index {
+  // One for each child, and then one whose `low` is the block's highest hash.
+  links: List<Link>,
+  // The guide divides the hashes from `low` on into cells of 2^shift. For each, it has the first
+  // child that a hash in that cell could lead to.
+  guide: List<u16>,
+  low: u32,
+  shift: Shift,
+  // Lookups hardly ever need these, so they're kept out of the cache lines that they do need.
+  lowest_keys: List<EntryKey>,
+}
+
+type Shift = Int where 0 <= it <= 32
+
+pub fn max_children(block_size: Size) -> Int { (block_size - header_size) / child_size }
+
+pub fn Index.new(sorted: [Child], high: u32) -> Index {
+  var links = List<Link>()
+  links.reserve_exact(sorted.size + 1)
+  for child in sorted { links.push(link_to(child)) }
+  links.push(Link { low: high, number: 0 })
+
+  lowest_keys = sorted.map(child => child.lowest)
+  var index = Index { low: links[0].low, links, guide: [], shift: 0, lowest_keys }
+  index.rebuild_guide()
+  index
+}
+
+fn link_to(child: Child) -> Link { Link { low: hash_below(child.lowest), number: child.number } }
+
+pub fn Index.count(self) -> Size { @lowest_keys.size }
+
+pub fn Index.child_at(self, slot: Size) -> Child {
+  Child { lowest: @lowest_keys[slot], number: @links[slot].number }
+}
+
+pub inline fn Index.reach_at(self, slot: Size) -> Reach {
+  Reach { number: @links[slot].number, low: @links[slot].low, high: @links[slot + 1].low }
+}
+
+// Returns the child that a hash's first key belongs under.
+pub inline fn Index.slot_for_hash(self, hash: u32) -> Size {
+  var slot: Size = @guide[@cell_of(hash)]
+
+  // A cell seldom has more than two boundaries, and which side a hash is on is a coin toss.
+  for _ in 0..2 { slot += Int(@links[slot + 1].low < hash) }
+  if @links[slot + 1].low < hash { @search_for_hash(hash) } else { slot }
+}
+
+fn Index.search_for_hash(self, hash: u32) -> Size {
+  hint.no_inline()
+
+  @links[1..].partition_point(link => link.low < hash)
 }
 
 // Returns the child that a key belongs under.
-pub fn child_for(block: Block, key: EntryKey) -> BlockNumber {
-  slots.value_at(block, slots.first_from(block, key + 1) - 1)
+pub fn Index.slot_for_key(self, key: EntryKey) -> Size {
+  slot = @slot_for_hash(hash_of(key))
+  if @links[slot + 1].low > hash_of(key) { return slot }
+  @lowest_keys.partition_point(lowest => lowest <= key) - 1
 }
 
-pub fn has_room(block: Block) -> Bool { slots.end(block) + slots.slot_size <= block.bytes.size }
+// Adds a child, which takes over the upper part of another's keys.
+pub fn Index.insert(edit self, child: Child) {
+  slot = @slot_for_key(child.lowest) + 1
+  @links.insert(slot, link_to(child))
+  @lowest_keys.insert(slot, child.lowest)
 
-pub fn insert(edit block: Block, child: Child) {
-  require has_room(block)
-
-  slots.insert(edit block, slots.first_from(block, child.lowest), child.lowest, child.number)
+  if @best_shift() != @shift { return @rebuild_guide() }
+  for edit first in @guide[@cell_of(@links[slot].low) + 1..] { first += 1 }
 }
 
-// Adds a child to a full block, by moving the upper half of its children to a new block. Returns
-// the lowest key that belongs under the new one.
-pub fn split(edit block: Block, edit upper: Block, child: Child) -> EntryKey {
-  require not has_room(block)
-
-  var all = List.filled_by(slots.count(block), slot => child_at(block, slot))
-  all.insert(slots.first_from(block, child.lowest), child)
+// Moves the upper half of the children to a new block, and returns it.
+pub fn Index.split(edit self) -> Index {
+  all = List.filled_by(@count(), slot => @child_at(slot))
   cut = all.size / 2
-  level = slots.level(block)
-  fill(edit block, level, all[..cut])
-  fill(edit upper, level, all[cut..])
-  all[cut].lowest
+  upper = Index(all[cut..], @high())
+  self = Index(all[..cut], upper.low)
+  upper
 }
 
-// Makes a block into an index of just these children.
-pub fn fill(edit block: Block, level: u16, sorted: [Child]) {
-  slots.format(edit block, level)
-  for slot, child in sorted { slots.insert(edit block, slot, child.lowest, child.number) }
+fn Index.high(self) -> u32 { @links[@count()].low }
+
+inline fn Index.cell_of(self, hash: u32) -> Size { Int(hash - @low) >> @shift }
+
+// Gives the guide one or two cells for each child.
+fn Index.best_shift(self) -> Shift { (Int(@high() - @low) / (2 * @count())).bit_width() }
+
+fn Index.rebuild_guide(edit self) {
+  @shift = @best_shift()
+  var slot: Size = 0
+  guide = List.filled_by(@cell_of(@high()) + 1, cell => {
+    while @cell_of(@links[slot + 1].low) < cell { slot += 1 }
+    u16(slot)
+  })
+
+  @guide = guide
 }

@@ -7,10 +7,10 @@
 //
 //   byte 4    u16  the bytes taken by records and gaps
 //   byte 6    u16  the bytes taken by gaps
-//   byte 8    u64  the limit: the lowest key that belongs in the next leaf, or all ones in the last
+//   byte 8    u64  the limit: the lowest key that belongs in the next leaf, or no_limit
 //   byte 16   u32  the next leaf's block number
-import ./disk { BlockNumber }
-import ./entry_key { EntryKey, separator }
+import ./entry_key { EntryKey, no_limit, separator }
+import ./index { BlockNumber }
 import ./slots { Block, header_size, slot_size }
 
 const heap_size_at = 4
@@ -18,12 +18,11 @@ const gap_size_at = 6
 const limit_at = 8
 const next_at = 16
 const inode_size = 8
-pub const no_limit: EntryKey = u64.max_value()
 
 pub data Entry { key: EntryKey, name: [u8], inode: u64 }
 
 pub fn format(edit block: Block) {
-  slots.format(edit block, 0)
+  slots.format(edit block)
   block.bytes.store_le64(limit_at, no_limit)
 }
 

@@ -35,7 +35,7 @@ type NameSize = Int where 0 <= it <= 70
 
 // Each step removes its key if the leaf has it, and otherwise adds it if there's room.
 test "a leaf agrees with a sorted list" (steps: List<(FewKeys, NameSize)>) {
-  var block = empty_leaf(200), model = List<(u64, Text)>()
+  var block = empty_leaf(200), model = List<(EntryKey, Text)>()
   for (key, size) in steps {
     name = "{Char(u8('a' + key))}".repeat(size)
     fits = model.sum(each => 20 + each.1.size) + 20 + size <= 180

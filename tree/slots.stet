@@ -1,14 +1,12 @@
-// What every block has: a header, and then slots in order of their keys. All numbers are
+// What every leaf has: a header, and then slots in order of their keys. All numbers are
 // little-endian.
 //
 //   byte 0    u16       how many slots there are
-//   byte 2    u16       the block's level: 0 for a leaf, and otherwise one more than its children's
 //   byte 4    16 bytes  the rest of a leaf's header (leaf.stet)
 //   byte 20             the slots. Each is a u64 key, and a u32 that says where the key leads
 import ./entry_key { EntryKey }
 
 const count_at = 0
-const level_at = 2
 const key_size = 8
 const cache_line_size = 64
 pub const header_size = 20
@@ -21,14 +19,9 @@ pub type BlockSize = Int where 64 <= it <= 65536
 // Only this package writes blocks, so their contents are trusted, where a name may be any bytes.
 pub data Block { bytes: List<u8> }
 
-pub fn format(edit block: Block, new_level: u16) {
-  block.bytes.fill(0)
-  block.bytes.store_le16(level_at, new_level)
-}
+pub fn format(edit block: Block) { block.bytes.fill(0) }
 
 pub fn count(block: Block) -> Size { block.bytes.load_le16(count_at) }
-
-pub fn level(block: Block) -> u16 { block.bytes.load_le16(level_at) }
 
 // Returns the offset of the first byte after the slots.
 pub fn end(block: Block) -> Int { offset_of(count(block)) }

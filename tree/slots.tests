@@ -1,6 +1,6 @@
 test "the search agrees with a plain scan, at every count of slots" {
   var block = Block { bytes: List.filled(1024, u8(0xee)) }
-  format(edit block, 0)
+  format(edit block)
   var keys = List<EntryKey>()
   for slot in 0..80 {
     for key in 0..=2 * slot + 1 {

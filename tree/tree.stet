@@ -1,15 +1,22 @@
-// A directory's blocks, as a B+ tree of entry keys. The root is always block 0. It starts as a
-// leaf, so a small directory is just a list with no index, and becomes an index when that list
-// overflows.
-import ./disk { BlockLimit, BlockNumber, Disk, Reader }
-import ./entry_key { EntryKey, Ordinal, hash_of, key_of }
-import ./index { Child }
+// A directory's blocks, as a B+ tree of entry keys. The root starts as a leaf, so a small directory
+// is just a list with no index. Leaves and index blocks are numbered separately.
+import ./disk { Disk, Reader }
+import ./entry_key { EntryKey, Ordinal, hash_of, key_of, no_limit }
+import ./index { BlockNumber, Child, Index, Reach }
 import ./leaf
 import ./slots { BlockSize }
 
-const root: BlockNumber = 0
+// There's always a root block, and block numbers have 32 bits.
+pub const most_blocks = 1 << 32
+pub type BlockLimit = Int where 1 <= it <= most_blocks
 
-pub type Tree { disk: Disk }
+pub type Tree {
+  root: Reach,
+  height: Size,  // How many index blocks are above each leaf.
+  indexes: List<Index>,
+  disk: Disk,
+  max_blocks: BlockLimit,
+}
 
 // Where an entry is, until the tree next changes.
 pub data Place { number: BlockNumber, slot: Size }
@@ -25,44 +32,55 @@ pub data Search { outcome: Outcome, reads: Int }
 pub data NoSpace {}
 
 pub fn Tree.new(block_size: BlockSize, max_blocks: BlockLimit) -> Tree {
-  var disk = Disk(block_size, max_blocks)
-  _ = disk.allocate()
-  leaf.format(edit disk.edit_block(root))
-  Tree { disk }
+  var disk = Disk(block_size)
+  root = Reach { number: disk.allocate(), low: 0, high: u32.max_value() }
+  leaf.format(edit disk.edit_block(root.number))
+  Tree { root, height: 0, indexes: [], disk, max_blocks }
 }
 
-pub fn Tree.block_count(self) -> Size { @disk.block_count() }
+pub fn Tree.block_count(self) -> Size { @indexes.size + @disk.block_count() }
 
 pub fn Tree.max_name_size(self) -> Size { leaf.max_name_size(@disk.block_size) }
 
-// Reads its way down to the block at this level that a key belongs in or under.
-fn Tree.descend(self, key: EntryKey, level: u16 = 0) -> Reader {
-  claim result.is_on(@disk)
+// Reads its way down to the leaf that a hash's first key belongs in.
+inline fn Tree.leaf_for_hash(self, hash: u32) -> Reach {
+  var reach = @root
+  for _ in 0..@height {
+    block = @indexes[reach.number]
+    reach = block.reach_at(block.slot_for_hash(hash))
+  }
 
-  var reader = @disk.read(root)
-  while slots.level(reader.block) > level { reader.move_to(index.child_for(reader.block, key)) }
+  reach
+}
 
-  reader
+// Reads its way down to the block that a key belongs in or under, this many levels above the
+// leaves.
+fn Tree.block_for_key(self, key: EntryKey, level: Size = 0) -> Reach {
+  var reach = @root
+  for _ in level..@height {
+    block = @indexes[reach.number]
+    reach = block.reach_at(block.slot_for_key(key))
+  }
+
+  reach
 }
 
 // Compares a name with each entry that has its hash, however many leaves those are spread over.
 pub fn Tree.search(self, hash: u32, name: [u8]) -> Search {
   // Whatever the hashes are, it never answers with another name's entry.
-  claim if result.outcome is :found(found) {
+  tested claim if result.outcome is :found(found) {
     stored = leaf.entry_at(@disk.contents(found.place.number), found.place.slot)
     stored.name == name and stored.inode == found.inode
   }
 
   first_key = key_of(hash, 0)
-  var reader = @descend(first_key)
+  var reader = @disk.read(@leaf_for_hash(hash).number)
   var slot = slots.first_from(reader.block, first_key)
   var vacancy = Vacancy { place: Place { number: reader.number, slot }, ordinal: 0 }
   loop {
-    invariant reader.is_on(@disk)
-
     if slot == slots.count(reader.block) {
       limit = leaf.limit(reader.block)
-      if hash_of(limit) != hash { break }
+      if limit == no_limit or hash_of(limit) != hash { break }
       reader.move_to(leaf.next(reader.block))
       slot = 0
       if first_key + vacancy.ordinal == limit {
@@ -76,7 +94,7 @@ pub fn Tree.search(self, hash: u32, name: [u8]) -> Search {
     entry = leaf.entry_at(reader.block, slot)
     if entry.name == name {
       found = Found { place: Place { number: reader.number, slot }, inode: entry.inode }
-      return Search { outcome: :found(found), reads: reader.reads }
+      return Search { outcome: :found(found), reads: @height + reader.reads }
     }
 
     slot += 1
@@ -86,7 +104,7 @@ pub fn Tree.search(self, hash: u32, name: [u8]) -> Search {
     }
   }
 
-  Search { outcome: :absent(vacancy), reads: reader.reads }
+  Search { outcome: :absent(vacancy), reads: @height + reader.reads }
 }
 
 // Goes through the entries in order of their keys.
@@ -94,13 +112,13 @@ pub type Cursor { reader: Reader, slot: Size }
 
 // Returns a cursor at the first entry whose key is at least `key`.
 pub fn Tree.seek(self, key: EntryKey) -> Cursor {
-  reader = @descend(key)
+  reader = @disk.read(@block_for_key(key).number)
   Cursor { reader, slot: slots.first_from(reader.block, key) }
 }
 
 pub fn Cursor.next(edit self) -> leaf.Entry? {
   while @slot == slots.count(@reader.block) {
-    if leaf.limit(@reader.block) == leaf.no_limit { return none }
+    if leaf.limit(@reader.block) == no_limit { return none }
     @reader.move_to(leaf.next(@reader.block))
     @slot = 0
   }
@@ -112,10 +130,10 @@ pub fn Cursor.next(edit self) -> leaf.Entry? {
 
 // Adds a name at the vacancy that a search for it has just returned. A failure changes nothing.
 pub fn Tree.insert(edit self, vacancy: Vacancy, hash: u32, name: [u8], inode: u64) fails NoSpace {
-  claim if fails { identical(self, old self) }
+  tested claim if fails { identical(self, old self) }
 
   // Nothing splits while the leaf has room, counting its gaps.
-  claim if succeeds and leaf.has_room((old @disk).contents(vacancy.place.number), name) {
+  tested claim if succeeds and leaf.has_room((old @disk).contents(vacancy.place.number), name) {
     @block_count() == (old self).block_count()
   }
 
@@ -127,60 +145,43 @@ pub fn Tree.insert(edit self, vacancy: Vacancy, hash: u32, name: [u8], inode: u6
     return
   }
 
-  if @blocks_to_split(entry.key) > @disk.spare_blocks() { fail NoSpace {} }
+  if @blocks_to_split(entry.key) > @max_blocks - @block_count() { fail NoSpace {} }
   @split_for(entry)
 }
 
 // Counts the blocks that `split_for` would add: one for each that splits, and two for the root.
 fn Tree.blocks_to_split(self, key: EntryKey) -> Int {
-  var reader = @disk.read(root), needed = 2
-  while slots.level(reader.block) > 0 {
-    needed = if index.has_room(reader.block) { 1 } else { needed + 1 }
-    reader.move_to(index.child_for(reader.block, key))
+  for level in 1..=@height {
+    parent = @indexes[@block_for_key(key, level).number]
+    if parent.count() < index.max_children(@disk.block_size) { return level }
   }
 
-  needed
+  @height + 2
 }
 
 // Splits the leaf that an entry belongs in, and then each full index block above that.
 fn Tree.split_for(edit self, entry: leaf.Entry) {
-  (lower, upper) = @prepare_split(@descend(entry.key).number)
+  lower = @block_for_key(entry.key).number
+  upper = @disk.allocate()
   lowest =
     @disk.edit_pair(lower, upper, (edit a, edit b) => leaf.split(edit a, edit b, upper, entry))
 
-  var child = Child { lowest, number: upper }, level: u16 = 1
-  loop {
-    parent = @descend(entry.key, level).number
-    edit block = @disk.edit_block(parent)
-    if index.has_room(block) {
-      index.insert(edit block, child)
-      return
-    }
-
-    child = @split_index(parent, child)
-    level += 1
+  var child = Child { lowest, number: upper }
+  for level in 1..=@height {
+    edit parent = @indexes[@block_for_key(entry.key, level).number]
+    parent.insert(child)
+    if parent.count() <= index.max_children(@disk.block_size) { return }
+    sibling = parent.split()
+    child = Child { lowest: sibling.child_at(0).lowest, number: @add_index(sibling) }
   }
+
+  @root.number = @add_index(Index([Child { lowest: 0, number: @root.number }, child], @root.high))
+  @height += 1
 }
 
-// Adds a child to a full index block, and returns the new block that its parent has to adopt.
-fn Tree.split_index(edit self, full: BlockNumber, child: Child) -> Child {
-  (lower, upper) = @prepare_split(full)
-  lowest = @disk.edit_pair(lower, upper, (edit a, edit b) => index.split(edit a, edit b, child))
-  Child { lowest, number: upper }
-}
-
-// Returns the number of a full block, and of a new one for its upper half. The root has no parent
-// to adopt a new block, so its contents first move down into an only child, which splits instead.
-fn Tree.prepare_split(edit self, full: BlockNumber) -> (BlockNumber, BlockNumber) {
-  if full != root { return (full, @disk.allocate()) }
-
-  moved = @disk.allocate()
-  @disk.edit_pair(root, moved, (edit top, edit below) => {
-    below.bytes.copy_from(top.bytes)
-    index.fill(edit top, slots.level(below) + 1, [Child { lowest: 0, number: moved }])
-  })
-
-  (moved, @disk.allocate())
+fn Tree.add_index(edit self, take block: Index) -> BlockNumber {
+  @indexes.push(block)
+  u32(@indexes.size - 1)
 }
 
 pub fn Tree.set_inode(edit self, place: Place, inode: u64) {

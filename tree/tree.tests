@@ -6,27 +6,28 @@ data LeafSummary { number: BlockNumber, lowest: EntryKey, limit: EntryKey, used:
 // Checks the blocks under this one, whose keys have to be in lowest..limit, and lists their leaves.
 fn checked_leaves(
   tree: Tree,
-  number: BlockNumber,
+  reach: Reach,
+  level: Size,
   lowest: EntryKey,
   limit: EntryKey,
 ) -> List<LeafSummary> {
-  block = tree.disk.read(number).block
-  keys = List.filled_by(slots.count(block), slot => slots.key_at(block, slot)) + [limit]
-  expect lowest <= keys[0]
-  for i in 1..keys.size { expect keys[i - 1] < keys[i] }
-
-  if slots.level(block) == 0 {
+  expect reach.low == entry_key.hash_below(lowest) and reach.high == entry_key.hash_below(limit)
+  if level == 0 {
+    block = tree.disk.read(reach.number).block
+    entries = leaf.entries(block)
+    expect_in_order(lowest, entries.map(entry => entry.key) + [limit])
     expect leaf.limit(block) == limit
-    used = 20 + leaf.entries(block).sum(entry => 20 + entry.name.size)
-    return [LeafSummary { number, lowest, limit, used }]
+    used = 20 + entries.sum(entry => 20 + entry.name.size)
+    return [LeafSummary { number: reach.number, lowest, limit, used }]
   }
 
-  expect keys[0] == lowest and slots.count(block) >= 2
+  block = tree.indexes[reach.number]
+  keys = List.filled_by(block.count(), slot => block.child_at(slot).lowest) + [limit]
+  expect_in_order(lowest, keys)
+  expect keys[0] == lowest and 2 <= block.count() <= (tree.disk.block_size - 20) / 12
   var leaves = List<LeafSummary>()
-  for slot in 0..slots.count(block) {
-    child = slots.value_at(block, slot)
-    expect slots.level(tree.disk.read(child).block) + 1 == slots.level(block)
-    leaves.append(checked_leaves(tree, child, keys[slot], keys[slot + 1]))
+  for slot in 0..block.count() {
+    leaves.append(checked_leaves(tree, block.reach_at(slot), level - 1, keys[slot], keys[slot + 1]))
   }
 
   for i in 1..leaves.size {
@@ -34,6 +35,11 @@ fn checked_leaves(
   }
 
   leaves
+}
+
+fn expect_in_order(lowest: EntryKey, keys: [EntryKey]) {
+  expect lowest <= keys[0]
+  for i in 1..keys.size { expect keys[i - 1] < keys[i] }
 }
 
 type SmallBlock = Int where 64 <= it <= 200
@@ -44,9 +50,9 @@ test "the tree stays sound, and grows exactly when a leaf overflows" (
   block_size: SmallBlock,
   hashes: HashCount,
 ) {
-  var rng = random.new(seed), tree = Tree(block_size, disk.most_blocks)
+  var rng = random.new(seed), tree = Tree(block_size, most_blocks)
   names = List.filled_by(120, id => List.filled(1 + rng.below(tree.max_name_size()), u8(id)))
-  var leaves = checked_leaves(tree, root, 0, leaf.no_limit)
+  var leaves = checked_leaves(tree, tree.root, tree.height, 0, no_limit)
   for _ in 0..200 {
     id = rng.below(names.size)
     hash = u32(id % hashes)
@@ -64,13 +70,13 @@ test "the tree stays sound, and grows exactly when a leaf overflows" (
       }
     }
 
-    leaves = checked_leaves(tree, root, 0, leaf.no_limit)
+    leaves = checked_leaves(tree, tree.root, tree.height, 0, no_limit)
   }
 }
 
 // No test can add this many names, so it makes up the vacancy.
 test "a name is refused once its hash has no ordinals left" {
-  var tree = Tree(64, disk.most_blocks)
-  vacancy = Vacancy { place: Place { number: root, slot: 0 }, ordinal: (1 << 31) - 1 }
+  var tree = Tree(64, most_blocks)
+  vacancy = Vacancy { place: Place { number: 0, slot: 0 }, ordinal: (1 << 31) - 1 }
   expect tree.insert(vacancy, 5, "a", 1) fails NoSpace {}
 }
