@@ -2,12 +2,12 @@
 
 pub module
 
+import ./tree/leaf
 import ./tree/name_hash { NameHash }
-import ./tree/slots
 import ./tree/tree { Cursor, NoSpace, Search, Tree, most_blocks }
 
 // Any number of bytes from 64 to 65,536.
-pub type BlockSize = slots.BlockSize
+pub type BlockSize = leaf.BlockSize
 
 // How many blocks a directory may grow to, from 1 to 2^32.
 pub type BlockLimit = tree.BlockLimit
@@ -126,4 +126,4 @@ pub fn Directory.block_count(self) -> Size { @tree.block_count() }
 // Looks a name up as `find` does, and returns how many blocks that read, with none of them cached.
 pub fn Directory.reads_to_find(self, name: [u8]) -> Int { @search(name).reads }
 
-fn Directory.search(self, name: [u8]) -> Search { @tree.search(@hash.of(name), name) }
+inline fn Directory.search(self, name: [u8]) -> Search { @tree.search(@hash.of(name), name) }

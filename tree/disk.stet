@@ -1,44 +1,40 @@
-// Simulated leaves. Code that doesn't edit the disk can only see them through a Reader, which holds
-// one block at a time and counts each that it reads.
+// The simulated blocks that hold the leaves. They're in one list, so that finding one reads
+// nothing.
 import ./index { BlockNumber }
-import ./slots { Block, BlockSize }
+import ./leaf { BlockSize, Leaf }
 
-pub type Disk { pub readonly block_size: BlockSize, blocks: List<Block> }
+pub type Disk { pub readonly block_size: BlockSize, bytes: List<u8> }
 
-pub fn Disk.new(block_size: BlockSize) -> Disk { Disk { block_size, blocks: [] } }
+// Until there are this many blocks, no memory is kept for later ones.
+const few_blocks = 16
 
-pub fn Disk.block_count(self) -> Size { @blocks.size }
+pub fn Disk.new(block_size: BlockSize) -> Disk { Disk { block_size, bytes: [] } }
+
+pub fn Disk.block_count(self) -> Size { @bytes.size / @block_size }
 
 pub fn Disk.allocate(edit self) -> BlockNumber {
   number = u32(@block_count())
-  @blocks.push(Block { bytes: List.filled(@block_size, u8(0)) })
+  if number < few_blocks { @bytes.reserve_exact(@block_size) }
+  @bytes.grow_by(@block_size, 0)
   number
 }
 
-pub fn Disk.edit_block(edit self, number: BlockNumber) -> edit Block { @blocks[number] }
+pub inline fn Disk.read(self, number: BlockNumber) -> Leaf {
+  Leaf { bytes: @bytes.chunk(number, @block_size) }
+}
+
+pub inline fn Disk.edit_block(edit self, number: BlockNumber) -> edit [u8] {
+  @bytes.chunk(number, @block_size)
+}
 
 pub fn Disk.edit_pair<R>(
   edit self,
   first: BlockNumber,
-  second: BlockNumber,
-  change: fn(edit Block, edit Block) -> R,
+  later: BlockNumber,
+  change: fn(edit [u8], edit [u8]) -> R,
 ) -> R {
-  @blocks.edit_two(first, second, change)
+  size = @block_size
+  @bytes.edit_split(Int(later) * size, (edit front, edit back) => {
+    change(edit front.chunk(first, size), edit back[..size])
+  })
 }
-
-pub type Reader {
-  disk: read Disk,
-  pub readonly number: BlockNumber,
-  pub readonly block: read Block,
-  pub readonly reads: Int,
-}
-
-pub fn Disk.read(self, number: BlockNumber) -> Reader {
-  Reader { disk: self, number, block: @blocks[number], reads: 1 }
-}
-
-pub fn Reader.move_to(edit self, number: BlockNumber) {
-  self = Reader { ..@disk.read(number), reads: @reads + 1 }
-}
-
-pub spec fn Disk.contents(self, number: BlockNumber) -> Block { @blocks[number] }

@@ -24,6 +24,8 @@ pub fn key_of(hash: u32, ordinal: Ordinal) -> EntryKey {
 
 pub fn hash_of(key: EntryKey) -> u32 { u32(key / ordinal_span) }
 
+pub fn ordinal_of(key: EntryKey) -> u32 { u32(key % ordinal_span) }
+
 // Returns the highest hash that a key below this one can have, or 0 if no key is below it.
 pub fn hash_below(key: EntryKey) -> u32 {
   if key == 0 { 0 } else { hash_of(key - 1) }

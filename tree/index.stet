@@ -10,12 +10,13 @@ const header_size = 20
 const child_size = 12
 
 // What a lookup needs of a child. `low` is the hash of the last key before the child's own.
-pub data Link { low: u32, number: BlockNumber }
+data Link { low: u32, number: BlockNumber, scale: u32 }
 
-pub data Child { lowest: EntryKey, number: BlockNumber }
+// A leaf's `scale` turns a hash into a place in its table (leaf.stet). An index block's is 0.
+pub data Child { lowest: EntryKey, number: BlockNumber, scale: u32 = 0 }
 
 // A block, and the range of hashes that it may hold. Its neighbors may hold `low` and `high` too.
-pub data Reach { number: BlockNumber, low: u32, high: u32 }
+pub data Reach { number: BlockNumber, low: u32, high: u32, scale: u32 }
 
 pub type Index {
   // One for each child, and then one whose `low` is the block's highest hash.
@@ -37,7 +38,7 @@ pub fn Index.new(sorted: [Child], high: u32) -> Index {
   var links = List<Link>()
   links.reserve_exact(sorted.size + 1)
   for child in sorted { links.push(link_to(child)) }
-  links.push(Link { low: high, number: 0 })
+  links.push(Link { low: high, number: 0, scale: 0 })
 
   lowest_keys = sorted.map(child => child.lowest)
   var index = Index { low: links[0].low, links, guide: [], shift: 0, lowest_keys }
@@ -45,17 +46,22 @@ pub fn Index.new(sorted: [Child], high: u32) -> Index {
   index
 }
 
-fn link_to(child: Child) -> Link { Link { low: hash_below(child.lowest), number: child.number } }
+fn link_to(child: Child) -> Link {
+  Link { low: hash_below(child.lowest), number: child.number, scale: child.scale }
+}
 
 pub fn Index.count(self) -> Size { @lowest_keys.size }
 
 pub fn Index.child_at(self, slot: Size) -> Child {
-  Child { lowest: @lowest_keys[slot], number: @links[slot].number }
+  Child { lowest: @lowest_keys[slot], number: @links[slot].number, scale: @links[slot].scale }
 }
 
 pub inline fn Index.reach_at(self, slot: Size) -> Reach {
-  Reach { number: @links[slot].number, low: @links[slot].low, high: @links[slot + 1].low }
+  Link { low, number, scale } = @links[slot]
+  Reach { number, low, high: @links[slot + 1].low, scale }
 }
+
+pub fn Index.set_scale(edit self, slot: Size, scale: u32) { @links[slot].scale = scale }
 
 // Returns the child that a hash's first key belongs under.
 pub inline fn Index.slot_for_hash(self, hash: u32) -> Size {

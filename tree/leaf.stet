@@ -1,154 +1,191 @@
-// A block that holds names. Its slots grow from the front, and their records from the back:
+// A block that holds names. Its table grows from the front, and its records from the back:
 //
-//   | header | slots ->      free      <- records, and gaps where records were removed |
+//   | header | slots | limit ->     free     <- records, and gaps where records were removed |
 //
-// A slot's value has its record's offset in the low 16 bits, and its size in the high 16. A record
-// is a u64 inode and then the name. The header (slots.stet) goes on:
+// The slots (slot.stet) are in order of their keys, with empty ones between them. Each hash has a
+// home in the table, in proportion to where it lies in the leaf's range, and an entry is in the
+// first slot from its home on that keeps the order. The parent block has what's needed to find a
+// home, so a lookup goes straight there without reading the header, and waits for memory only
+// twice.
 //
-//   byte 4    u16  the bytes taken by records and gaps
-//   byte 6    u16  the bytes taken by gaps
-//   byte 8    u64  the limit: the lowest key that belongs in the next leaf, or no_limit
-//   byte 16   u32  the next leaf's block number
-import ./entry_key { EntryKey, no_limit, separator }
-import ./index { BlockNumber }
-import ./slots { Block, header_size, slot_size }
+// The limit is the lowest key that belongs in the next leaf, or no_limit. It's stored doubled, so
+// that it reads as a slot with its hash, and ends a search. A record is a u64 inode, the name, and
+// a u32 ordinal unless that's 0. All numbers are little-endian. The header has:
+//
+//   byte 0   u16  the bytes that the entries count for (space_for)
+//   byte 2   u16  the bytes taken by records and gaps
+//   byte 4   u16  how many slots there are, which is at least two more than the last home
+//   byte 6   u16  how many more entries the table takes before it's too crowded
+//   byte 8   u32  the next leaf's block number
 
-const heap_size_at = 4
-const gap_size_at = 6
-const limit_at = 8
-const next_at = 16
+part leaf_refill
+
+import ./entry_key { EntryKey, hash_below, hash_of, key_of, no_limit, ordinal_of, separator }
+import ./index { BlockNumber, Reach }
+import ./slot as slots { Slot, empty }
+
+const used_at = 0
+const heap_size_at = 2
+const slot_count_at = 4
+const spare_at = 6
+const next_at = 8
+const header_size = 12
+const slot_size = 8
 const inode_size = 8
+const ordinal_size = 4
+
+// The smallest block holds three children, so that an index block splits into two that both branch.
+// The largest is as far as a slot's offset reaches.
+pub type BlockSize = Int where 64 <= it <= 65536
+
+// A slot's number in its table.
+pub type Position = Int where 0 <= it < 1 << 33
 
 pub data Entry { key: EntryKey, name: [u8], inode: u64 }
 
-pub fn format(edit block: Block) {
-  slots.format(edit block)
-  block.bytes.store_le64(limit_at, no_limit)
-}
+// A block that's being read. Only this package writes blocks, so their contents are trusted.
+pub data Leaf { bytes: [u8] }
 
-pub fn limit(block: Block) -> EntryKey { block.bytes.load_le64(limit_at) }
+// An entry counts for an ordinal even if it needs none, and those bytes pay for the empty slots.
+fn space_for(name_size: Size) -> Int { slot_size + inode_size + ordinal_size + name_size }
 
-pub fn next(block: Block) -> BlockNumber { block.bytes.load_le32(next_at) }
+fn capacity(block_size: Size) -> Int { block_size - header_size - slot_size }
 
 // An entry takes at most half of a leaf, so that a single split always makes room for it.
-pub fn max_name_size(block_size: slots.BlockSize) -> Size {
-  (block_size - header_size) / 2 - slot_size - inode_size
+pub fn max_name_size(block_size: BlockSize) -> Size { capacity(block_size) / 2 - space_for(0) }
+
+fn offset_of(at: Position) -> Size { header_size + at * slot_size }
+
+fn record_size(slot: Slot) -> Size {
+  inode_size + slots.name_size(slot) + ordinal_size * Int(slots.has_ordinal(slot))
 }
 
-pub fn entry_at(block: Block, slot: Size) -> Entry {
-  (start, size) = record_of(block, slot)
-  Entry {
-    key: slots.key_at(block, slot),
-    name: block.bytes[start + inode_size..start + size],
-    inode: block.bytes.load_le64(start),
-  }
+fn home(reach: Reach, hash: u32) -> Position {
+  Int((u64(hash - reach.low) * u64(reach.scale)) >> 32)
+}
+
+fn Leaf.field(self, at: Size) -> Size { @bytes.load_le16(at) }
+
+pub fn Leaf.slot_count(self) -> Position { @field(slot_count_at) }
+
+pub inline fn Leaf.slot(self, at: Position) -> Slot { @bytes.load_le64(offset_of(at)) }
+
+pub fn Leaf.limit(self) -> EntryKey { @slot(@slot_count()) >> 1 }
+
+pub fn Leaf.next(self) -> BlockNumber { @bytes.load_le32(next_at) }
+
+pub inline fn Leaf.inode(self, slot: Slot) -> u64 { @bytes.load_le64(slots.offset(slot)) }
+
+pub inline fn Leaf.name(self, slot: Slot) -> [u8] {
+  start = slots.offset(slot) + inode_size
+  @bytes[start..start + slots.name_size(slot)]
+}
+
+pub inline fn Leaf.key(self, slot: Slot) -> EntryKey {
+  if not slots.has_ordinal(slot) { return key_of(slots.hash(slot), 0) }
+  ordinal = @bytes.load_le32(slots.offset(slot) + inode_size + slots.name_size(slot))
+  key_of(slots.hash(slot), ordinal)
+}
+
+pub inline fn Leaf.entry(self, slot: Slot) -> Entry {
+  Entry { key: @key(slot), name: @name(slot), inode: @inode(slot) }
+}
+
+// Returns where a hash's first entry is, or else where it would go.
+pub inline fn Leaf.position_of_hash(self, reach: Reach, hash: u32) -> Position {
+  target = slots.lowest_with(hash)
+  first = home(reach, hash)
+
+  // Every slot from the answer on is at least the target, so counting those below it needs no
+  // branch.
+  var at = first
+  for ahead in 0..3 { at += Int(@slot(first + ahead) < target) }
+  while @slot(at) < target { at += 1 }
+  at
+}
+
+// Returns where a key's entry is, or else where it would go.
+pub fn Leaf.position_of_key(self, reach: Reach, key: EntryKey) -> Position {
+  var at = @position_of_hash(reach, hash_of(key))
+  while at < @slot_count() and @slot(at) != empty and @key(@slot(at)) < key { at += 1 }
+  at
 }
 
 // Whether an entry with this name would fit once the gaps were closed.
-pub fn has_room(block: Block, name: [u8]) -> Bool {
-  space_for(name) <= free_size(block) + gap_size(block)
+pub fn Leaf.has_room(self, name: [u8]) -> Bool {
+  @field(used_at) + space_for(name.size) <= capacity(@bytes.size)
 }
 
-// Adds an entry at the slot where its key belongs, and closes the gaps first if it has to.
-pub fn insert(edit block: Block, slot: Size, entry: Entry) {
-  require has_room(block, entry.name)
-
-  if space_for(entry.name) > free_size(block) { close_gaps(edit block) }
-  place(edit block, slot, entry)
+// Whether an entry with this name can be added with the gaps and the homes left as they are.
+pub fn Leaf.is_ready_for(self, name: [u8]) -> Bool {
+  free_size = @bytes.size - @field(heap_size_at) - offset_of(@slot_count() + 1)
+  space_for(name.size) <= free_size and @field(spare_at) > 0
 }
 
-pub fn set_inode(edit block: Block, slot: Size, inode: u64) {
-  (start, _) = record_of(block, slot)
-  block.bytes.store_le64(start, inode)
+inline fn add_to_field(edit block: [u8], at: Size, change: Int) {
+  block.store_le16(at, u16(Int(block.load_le16(at)) + change))
+}
+
+// Makes an empty leaf for every key, with a table that suits names of about 30 bytes. Returns the
+// scale of its homes.
+pub fn format(edit block: [u8]) -> u32 {
+  homes = block.size / 40
+  block[..header_size].fill(0)
+  write_table(edit block, [], homes, Bounds { low: 0, limit: no_limit, next: 0 })
+}
+
+// Adds an entry at the position where its key belongs, in a leaf that's ready for it.
+pub inline fn insert(edit block: [u8], at: Position, entry: Entry) {
+  slot = slot_for(entry)
+  add_to_field(edit block, used_at, space_for(entry.name.size))
+  add_to_field(edit block, heap_size_at, record_size(slot))
+  add_to_field(edit block, spare_at, -1)
+  start = block.size - block.load_le16(heap_size_at)
+  write_record(edit block[start..start + record_size(slot)], entry)
+
+  // The slots move up as far as the first empty one. If there's none, the table grows.
+  var carried = slots.moved_to(slot, u16(start))
+  count = Leaf { bytes: block }.slot_count()
+  for position in at..=count {
+    displaced = block.load_le64(offset_of(position))
+    block.store_le64(offset_of(position), carried)
+    if displaced == empty { return }
+    carried = displaced
+  }
+
+  block.store_le64(offset_of(count + 1), carried)
+  add_to_field(edit block, slot_count_at, 1)
+}
+
+inline fn slot_for(entry: Entry) -> Slot {
+  slots.new(hash_of(entry.key), entry.name.size, ordinal_of(entry.key) != 0, 0)
+}
+
+inline fn write_record(edit record: [u8], entry: Entry) {
+  name_end = inode_size + entry.name.size
+  record.store_le64(0, entry.inode)
+  record[inode_size..name_end].copy_from(entry.name)
+  if ordinal_of(entry.key) != 0 { record.store_le32(name_end, ordinal_of(entry.key)) }
+}
+
+pub fn set_inode(edit block: [u8], at: Position, inode: u64) {
+  block.store_le64(slots.offset(block.load_le64(offset_of(at))), inode)
 }
 
 // Removes an entry, and leaves a gap where its record was.
-pub fn remove(edit block: Block, slot: Size) {
-  (_, size) = record_of(block, slot)
-  block.bytes.store_le16(gap_size_at, u16(gap_size(block) + size))
-  slots.remove(edit block, slot)
-}
+pub inline fn remove(edit block: [u8], reach: Reach, at: Position) {
+  add_to_field(edit block, used_at, -space_for(slots.name_size(block.load_le64(offset_of(at)))))
+  add_to_field(edit block, spare_at, 1)
 
-// Adds an entry to a leaf that has no room for it, by moving the upper half of its bytes to a new
-// leaf, which is linked in after it. Returns the lowest key that belongs in the new one.
-pub fn split(
-  edit block: Block,
-  edit upper: Block,
-  upper_number: BlockNumber,
-  entry: Entry,
-) -> EntryKey {
-  require not has_room(block, entry.name)
-
-  before = copy block
-  var all = entries(before)
-  all.insert(slots.first_from(before, entry.key), entry)
-  cut = balanced_cut(all)
-  boundary = separator(all[cut - 1].key, all[cut].key)
-
-  format(edit upper)
-  refill(edit upper, all[cut..])
-  link(edit upper, limit(before), next(before))
-  refill(edit block, all[..cut])
-  link(edit block, boundary, upper_number)
-  boundary
-}
-
-// Puts each entry on the side that its middle byte is on. The entries come to at most one and a
-// half leaves, and the cut is off by at most a quarter of one, so each side fits in a leaf.
-fn balanced_cut(all: [Entry]) -> Size {
-  total = all.sum(entry => space_for(entry.name))
-  var cut: Size = 0, below = 0
-  while 2 * below + space_for(all[cut].name) <= total {
-    below += space_for(all[cut].name)
-    cut += 1
+  // The entries that it kept from their homes move back.
+  var hole = at
+  count = Leaf { bytes: block }.slot_count()
+  while hole + 1 < count {
+    following = block.load_le64(offset_of(hole + 1))
+    if following == empty or home(reach, slots.hash(following)) > hole { break }
+    block.store_le64(offset_of(hole), following)
+    hole += 1
   }
 
-  cut
+  block.store_le64(offset_of(hole), empty)
 }
-
-fn link(edit block: Block, new_limit: EntryKey, new_next: BlockNumber) {
-  block.bytes.store_le64(limit_at, new_limit)
-  block.bytes.store_le32(next_at, new_next)
-}
-
-pub fn entries(block: Block) -> List<Entry> {
-  List.filled_by(slots.count(block), slot => entry_at(block, slot))
-}
-
-fn close_gaps(edit block: Block) {
-  before = copy block
-  refill(edit block, entries(before))
-}
-
-// Replaces a leaf's entries, and leaves no gaps.
-fn refill(edit block: Block, sorted: [Entry]) {
-  slots.truncate(edit block, 0)
-  block.bytes.store_le16(heap_size_at, 0)
-  block.bytes.store_le16(gap_size_at, 0)
-  for slot, entry in sorted { place(edit block, slot, entry) }
-}
-
-fn place(edit block: Block, slot: Size, entry: Entry) {
-  require space_for(entry.name) <= free_size(block)
-
-  size = inode_size + entry.name.size
-  start = block.bytes.size - heap_size(block) - size
-  block.bytes.store_le64(start, entry.inode)
-  block.bytes[start + inode_size..start + size].copy_from(entry.name)
-  block.bytes.store_le16(heap_size_at, u16(block.bytes.size - start))
-  slots.insert(edit block, slot, entry.key, u32((size << 16) | start))
-}
-
-// Returns the offset and size of a slot's record.
-fn record_of(block: Block, slot: Size) -> (Int, Int) {
-  value = slots.value_at(block, slot)
-  (Int(value & 0xffff), Int(value >> 16))
-}
-
-fn space_for(name: [u8]) -> Int { slot_size + inode_size + name.size }
-
-fn free_size(block: Block) -> Int { block.bytes.size - heap_size(block) - slots.end(block) }
-
-fn heap_size(block: Block) -> Size { block.bytes.load_le16(heap_size_at) }
-
-fn gap_size(block: Block) -> Size { block.bytes.load_le16(gap_size_at) }

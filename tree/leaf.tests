@@ -1,84 +1,153 @@
-fn empty_leaf(size: Size) -> Block {
-  var block = Block { bytes: List.filled(size, u8(0xee)) }
-  format(edit block)
-  block
+// A leaf, with what its parent would know of it.
+data Sample { bytes: List<u8>, reach: Reach }
+
+fn Sample.new(size: Size) -> Sample {
+  var bytes = List.filled(size, u8(0xee))
+  scale = format(edit bytes)
+  Sample { bytes, reach: Reach { number: 0, low: 0, high: u32.max_value(), scale } }
 }
 
-fn add(edit block: Block, key: EntryKey, name: [u8]) {
-  insert(edit block, slots.first_from(block, key), Entry { key, name, inode: key + 100 })
+fn Sample.leaf(self) -> Leaf { Leaf { bytes: @bytes } }
+
+fn Sample.position(self, key: EntryKey) -> Position { @leaf().position_of_key(@reach, key) }
+
+fn Sample.add(edit self, key: EntryKey, name: [u8]) {
+  entry = Entry { key, name, inode: key + 100 }
+  at = @position(key)
+  if @leaf().is_ready_for(name) {
+    insert(edit @bytes, at, entry)
+  } else {
+    @reach.scale = refill_with(edit @bytes, @reach, at, entry)
+  }
 }
 
-fn names(block: Block) -> List<Text> { entries(block).map(entry => entry.name.utf8_lossy()) }
+fn Sample.remove_key(edit self, key: EntryKey) {
+  at = @position(key)
+  remove(edit @bytes, @reach, at)
+}
+
+// Lists the entries, and checks that a search finds each of them.
+fn Sample.entries(self) -> List<Entry> {
+  var entries = List<Entry>()
+  for at in 0..@leaf().slot_count() {
+    slot = @leaf().slot(at)
+    if slot == empty { continue }
+    expect @position(@leaf().key(slot)) == at
+    entries.push(@leaf().entry(slot))
+  }
+
+  entries
+}
+
+fn Sample.names(self) -> List<Text> { @entries().map(entry => entry.name.utf8_lossy()) }
 
 test "a leaf's bytes, worked by hand" {
-  var block = empty_leaf(64)
-  add(edit block, 5, "ab")
-  expect block.bytes[..8] == [1, 0, 0, 0, 10, 0, 0, 0]
-  expect block.bytes[20..32] == [5, 0, 0, 0, 0, 0, 0, 0, 54, 0, 10, 0]
-  expect block.bytes[54..] == [105, 0, 0, 0, 0, 0, 0, 0, 'a', 'b']
+  var sample = Sample(80)
+  sample.add(key_of(0x8000_0000, 5), "ab")
+  expect sample.bytes[..12] == [22, 0, 14, 0, 3, 0, 0, 0, 0, 0, 0, 0]
+  expect sample.bytes[12..20] == [0xff; 8] and sample.bytes[28..36] == [0xff; 8]
+  expect sample.bytes[20..28] == [66, 0, 5, 0, 0, 0, 0, 0x80]
+  expect sample.bytes[36..44] == [0xfe, 0xff, 0xff, 0xff, 0xff, 0xff, 0xff, 0xff]
+  expect sample.bytes[66..] == [105, 0, 0, 0, 0, 0, 0, 0x40, 'a', 'b', 5, 0, 0, 0]
 }
 
 test "two gaps are closed for a name that needs every byte of both" {
-  var block = empty_leaf(128)
-  for key, name in ["aaaaaaa", "bbbbbbb", "ccccccc", "ddddddd"] { add(edit block, u64(key), name) }
-  expect not has_room(block, "")
+  var sample = Sample(128)
+  for key, name in ["aaaaaaa", "bbbbbbb", "ccccccc", "ddddddd"] { sample.add(u64(key), name) }
+  expect not sample.leaf().has_room("")
 
-  remove(edit block, 2)
-  remove(edit block, 0)
-  expect not has_room(block, "x".repeat(35))
-  add(edit block, 2, "x".repeat(34))
-  expect names(block) == ["bbbbbbb", "x".repeat(34), "ddddddd"]
+  sample.remove_key(2)
+  sample.remove_key(0)
+  expect not sample.leaf().has_room("x".repeat(35))
+  sample.add(2, "x".repeat(34))
+  expect sample.names() == ["bbbbbbb", "x".repeat(34), "ddddddd"]
 }
 
 type FewKeys = u64 where it < 12
 type NameSize = Int where 0 <= it <= 70
 
+// Keys that share the lowest hash, are spread over the range, or share the highest hash.
+fn key_among(number: u64, layout: Int) -> EntryKey {
+  match layout {
+    0 => number
+    1 => key_of(u32(number * 0x1555_5555), 0)
+    else => key_of(0xffff_ffff, number + 1)
+  }
+}
+
 // Each step removes its key if the leaf has it, and otherwise adds it if there's room.
 test "a leaf agrees with a sorted list" (steps: List<(FewKeys, NameSize)>) {
-  var block = empty_leaf(200), model = List<(EntryKey, Text)>()
-  for (key, size) in steps {
-    name = "{Char(u8('a' + key))}".repeat(size)
+  var sample = Sample(200), model = List<(EntryKey, Text)>()
+  layout = each(0..3)
+  for (number, size) in steps {
+    key = key_among(number, layout)
+    name = "{Char(u8('a' + number))}".repeat(size)
     fits = model.sum(each => 20 + each.1.size) + 20 + size <= 180
-    expect has_room(block, name) == fits
+    expect sample.leaf().has_room(name) == fits
 
-    if model.find_where(each => each.0 == key) is some(slot) {
-      remove(edit block, slot)
-      _ = model.remove(slot)
+    if model.find_where(each => each.0 == key) is some(at) {
+      sample.remove_key(key)
+      _ = model.remove(at)
     } else if fits {
-      add(edit block, key, name)
+      sample.add(key, name)
       model.push((key, name))
       model.sort()
     }
 
-    expect entries(block).map(entry => (entry.key, entry.name.utf8_lossy())) == model
-    expect entries(block).all(entry => entry.inode == entry.key + 100)
+    expect sample.entries().map(entry => (entry.key, entry.name.utf8_lossy())) == model
+    expect sample.entries().all(entry => entry.inode == entry.key + 100)
+  }
+}
+
+test "the search agrees with a plain scan, at every count of entries" {
+  (first, step) = each((0, 1), (0, 0x0199_0000), (0xffff_0000, 1))
+  var sample = Sample(2048), hashes = List<u32>()
+  for count in 0..80 {
+    for n in 0..=2 * count + 1 {
+      hash = u32(first + n * step)
+      at = sample.leaf().position_of_hash(sample.reach, hash)
+      before = List.filled_by(at, position => sample.leaf().slot(position))
+      expect before.count(slot => slot != empty) == hashes.count(each => each < hash)
+    }
+
+    hashes.push(u32(first + (2 * count + 1) * step))
+    sample.add(key_of(hashes[count], 0), "")
   }
 }
 
 test "one split makes room, whatever the sizes and wherever the new name goes" {
+  set_time_limit(120s)
   sizes = [0, 1, 7, 16, 33, max_name_size(128)]
+  layout = each(0..3)
   for choice in 0..sizes.size.pow(4) {
-    var full = empty_leaf(128)
-    link(edit full, 99, 3)
+    var full = Sample(128)
+    bounds = Bounds { low: 0, limit: key_among(11, layout), next: 3 }
+    full.reach.scale = write_table(edit full.bytes, [], 3, bounds)
     for i in 0..4 {
       name = "{i}".repeat(sizes[choice / sizes.size.pow(i) % sizes.size])
-      if has_room(full, name) { add(edit full, u64(2 * i + 1), name) }
+      if full.leaf().has_room(name) { full.add(key_among(u64(2 * i + 1), layout), name) }
     }
 
     for size in sizes {
       name = "x".repeat(size)
-      if has_room(full, name) { continue }
-      for key in 0..=8 by 2 {
-        expect_sound_split(full, Entry { key: u64(key), name, inode: 1 })
+      if full.leaf().has_room(name) { continue }
+      for number in 0..=8 by 2 {
+        expect_sound_split(full, Entry { key: key_among(u64(number), layout), name, inode: 1 })
       }
     }
   }
 }
 
-fn expect_sound_split(full: Block, added: Entry) {
-  var lower = copy full, upper = Block { bytes: List.filled(full.bytes.size, u8(0xee)) }
-  boundary = split(edit lower, edit upper, 7, added)
-  expect entries(lower) + entries(upper) == (entries(full) + [added]).sorted_by(entry => entry.key)
-  expect entries(lower).all(entry => entry.key < boundary) and boundary <= entry_at(upper, 0).key
-  expect (limit(lower), next(lower), limit(upper), next(upper)) == (boundary, 7, 99, 3)
+fn expect_sound_split(full: Sample, added: Entry) {
+  var lower = copy full, upper = Sample(full.bytes.size)
+  at = full.position(added.key)
+  Split { boundary, lower_scale, upper_scale } =
+    split(edit lower.bytes, full.reach, at, added, edit upper.bytes, 7)
+  lower.reach.scale = lower_scale
+  upper.reach = Reach { ..full.reach, low: hash_below(boundary), scale: upper_scale }
+
+  expect lower.entries() + upper.entries() == (full.entries() + [added]).sorted_by(each => each.key)
+  expect lower.entries().all(entry => entry.key < boundary) and boundary <= upper.entries()[0].key
+  expect (lower.leaf().limit(), lower.leaf().next()) == (boundary, 7)
+  expect (upper.leaf().limit(), upper.leaf().next()) == (full.leaf().limit(), 3)
 }

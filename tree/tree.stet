@@ -1,10 +1,11 @@
 // A directory's blocks, as a B+ tree of entry keys. The root starts as a leaf, so a small directory
 // is just a list with no index. Leaves and index blocks are numbered separately.
-import ./disk { Disk, Reader }
+import hint
+import ./disk { Disk }
 import ./entry_key { EntryKey, Ordinal, hash_of, key_of, no_limit }
 import ./index { BlockNumber, Child, Index, Reach }
-import ./leaf
-import ./slots { BlockSize }
+import ./leaf { BlockSize, Leaf, Position }
+import ./slot as slots { empty }
 
 // There's always a root block, and block numbers have 32 bits.
 pub const most_blocks = 1 << 32
@@ -19,7 +20,7 @@ pub type Tree {
 }
 
 // Where an entry is, until the tree next changes.
-pub data Place { number: BlockNumber, slot: Size }
+pub data Place { reach: Reach, at: Position }
 
 pub data Found { place: Place, inode: u64 }
 
@@ -33,8 +34,9 @@ pub data NoSpace {}
 
 pub fn Tree.new(block_size: BlockSize, max_blocks: BlockLimit) -> Tree {
   var disk = Disk(block_size)
-  root = Reach { number: disk.allocate(), low: 0, high: u32.max_value() }
-  leaf.format(edit disk.edit_block(root.number))
+  number = disk.allocate()
+  scale = leaf.format(edit disk.edit_block(number))
+  root = Reach { number, low: 0, high: u32.max_value(), scale }
   Tree { root, height: 0, indexes: [], disk, max_blocks }
 }
 
@@ -65,88 +67,129 @@ fn Tree.block_for_key(self, key: EntryKey, level: Size = 0) -> Reach {
   reach
 }
 
-// Compares a name with each entry that has its hash, however many leaves those are spread over.
-pub fn Tree.search(self, hash: u32, name: [u8]) -> Search {
+inline fn Tree.place_of(self, key: EntryKey) -> Place {
+  reach = @block_for_key(key)
+  Place { reach, at: @disk.read(reach.number).position_of_key(reach, key) }
+}
+
+// Looks for a name that has this hash.
+pub inline fn Tree.search(self, hash: u32, name: [u8]) -> Search {
   // Whatever the hashes are, it never answers with another name's entry.
-  tested claim if result.outcome is :found(found) {
-    stored = leaf.entry_at(@disk.contents(found.place.number), found.place.slot)
-    stored.name == name and stored.inode == found.inode
+  tested claim if result.outcome is :found(found) { @holds(found, name) }
+
+  reach = @leaf_for_hash(hash)
+  block = @disk.read(reach.number)
+  place = Place { reach, at: block.position_of_hash(reach, hash) }
+  slot = block.slot(place.at)
+
+  // Below the leaf's highest hash, neither the limit nor an empty slot can pass for a match.
+  if hash < reach.high {
+    if slots.hash(slot) != hash {
+      return Search { outcome: :absent(Vacancy { place, ordinal: 0 }), reads: @height + 1 }
+    }
+
+    if block.name(slot) == name {
+      return Search {
+        outcome: :found(Found { place, inode: block.inode(slot) }),
+        reads: @height + 1,
+      }
+    }
   }
 
+  @search_all_ordinals(hash, name)
+}
+
+spec fn Tree.holds(self, found: Found, name: [u8]) -> Bool {
+  block = @disk.read(found.place.reach.number)
+  slot = block.slot(found.place.at)
+  block.name(slot) == name and block.inode(slot) == found.inode
+}
+
+// Compares a name with each entry that has its hash, however many leaves those are spread over.
+fn Tree.search_all_ordinals(self, hash: u32, name: [u8]) -> Search {
+  tested claim if result.outcome is :found(found) { @holds(found, name) }
+
+  hint.no_inline()
   first_key = key_of(hash, 0)
-  var reader = @disk.read(@leaf_for_hash(hash).number)
-  var slot = slots.first_from(reader.block, first_key)
-  var vacancy = Vacancy { place: Place { number: reader.number, slot }, ordinal: 0 }
+  var reach = @leaf_for_hash(hash), reads = @height + 1, ordinal: u64 = 0
   loop {
-    if slot == slots.count(reader.block) {
-      limit = leaf.limit(reader.block)
-      if limit == no_limit or hash_of(limit) != hash { break }
-      reader.move_to(leaf.next(reader.block))
-      slot = 0
-      if first_key + vacancy.ordinal == limit {
-        vacancy.place = Place { number: reader.number, slot }
+    block = @disk.read(reach.number)
+    for at in block.position_of_hash(reach, hash)..block.slot_count() {
+      slot = block.slot(at)
+      if slot == empty or slots.hash(slot) != hash { break }
+      if block.name(slot) == name {
+        found = Found { place: Place { reach, at }, inode: block.inode(slot) }
+        return Search { outcome: :found(found), reads }
       }
 
-      continue
+      if block.key(slot) == first_key + ordinal { ordinal += 1 }
     }
 
-    if hash_of(slots.key_at(reader.block, slot)) != hash { break }
-    entry = leaf.entry_at(reader.block, slot)
-    if entry.name == name {
-      found = Found { place: Place { number: reader.number, slot }, inode: entry.inode }
-      return Search { outcome: :found(found), reads: @height + reader.reads }
-    }
-
-    slot += 1
-    if first_key + vacancy.ordinal == entry.key {
-      vacancy.ordinal += 1
-      vacancy.place = Place { number: reader.number, slot }
-    }
+    limit = block.limit()
+    if limit == no_limit or hash_of(limit) != hash { break }
+    reach = @block_for_key(limit)
+    reads += 1
   }
 
-  Search { outcome: :absent(vacancy), reads: @height + reader.reads }
+  Search { outcome: :absent(Vacancy { place: @place_of(first_key + ordinal), ordinal }), reads }
 }
 
 // Goes through the entries in order of their keys.
-pub type Cursor { reader: Reader, slot: Size }
+pub type Cursor { disk: read Disk, block: Leaf, at: Position }
 
 // Returns a cursor at the first entry whose key is at least `key`.
 pub fn Tree.seek(self, key: EntryKey) -> Cursor {
-  reader = @disk.read(@block_for_key(key).number)
-  Cursor { reader, slot: slots.first_from(reader.block, key) }
+  place = @place_of(key)
+  Cursor { disk: @disk, block: @disk.read(place.reach.number), at: place.at }
 }
 
 pub fn Cursor.next(edit self) -> leaf.Entry? {
-  while @slot == slots.count(@reader.block) {
-    if leaf.limit(@reader.block) == no_limit { return none }
-    @reader.move_to(leaf.next(@reader.block))
-    @slot = 0
-  }
+  loop {
+    while @at < @block.slot_count() {
+      slot = @block.slot(@at)
+      @at += 1
+      if slot != empty { return @block.entry(slot) }
+    }
 
-  entry = leaf.entry_at(@reader.block, @slot)
-  @slot += 1
-  entry
+    if @block.limit() == no_limit { return none }
+    @block = @disk.read(@block.next())
+    @at = 0
+  }
 }
 
 // Adds a name at the vacancy that a search for it has just returned. A failure changes nothing.
-pub fn Tree.insert(edit self, vacancy: Vacancy, hash: u32, name: [u8], inode: u64) fails NoSpace {
+pub inline fn Tree.insert(edit self, vacancy: Vacancy, hash: u32, name: [u8], inode: u64)
+    fails NoSpace {
   tested claim if fails { identical(self, old self) }
 
   // Nothing splits while the leaf has room, counting its gaps.
-  tested claim if succeeds and leaf.has_room((old @disk).contents(vacancy.place.number), name) {
+  tested claim if succeeds and (old @disk).read(vacancy.place.reach.number).has_room(name) {
     @block_count() == (old self).block_count()
   }
 
   ordinal = Ordinal.of(vacancy.ordinal) else fail NoSpace {}
   entry = leaf.Entry { key: key_of(hash, ordinal), name, inode }
-  edit block = @disk.edit_block(vacancy.place.number)
-  if leaf.has_room(block, name) {
-    leaf.insert(edit block, vacancy.place.slot, entry)
+  Place { reach, at } = vacancy.place
+  block = @disk.read(reach.number)
+  if not block.has_room(name) {
+    if @blocks_to_split(entry.key) > @max_blocks - @block_count() { fail NoSpace {} }
+    @split_for(vacancy.place, entry)
+  } else if block.is_ready_for(name) {
+    leaf.insert(edit @disk.edit_block(reach.number), at, entry)
+  } else {
+    @set_scale(entry.key, leaf.refill_with(edit @disk.edit_block(reach.number), reach, at, entry))
+  }
+}
+
+// Records that the leaf which a key belongs in has new homes.
+fn Tree.set_scale(edit self, key: EntryKey, scale: u32) {
+  if @height == 0 {
+    @root.scale = scale
     return
   }
 
-  if @blocks_to_split(entry.key) > @max_blocks - @block_count() { fail NoSpace {} }
-  @split_for(entry)
+  edit parent = @indexes[@block_for_key(key, 1).number]
+  parent.set_scale(parent.slot_for_key(key), scale)
 }
 
 // Counts the blocks that `split_for` would add: one for each that splits, and two for the root.
@@ -160,13 +203,14 @@ fn Tree.blocks_to_split(self, key: EntryKey) -> Int {
 }
 
 // Splits the leaf that an entry belongs in, and then each full index block above that.
-fn Tree.split_for(edit self, entry: leaf.Entry) {
-  lower = @block_for_key(entry.key).number
+fn Tree.split_for(edit self, place: Place, entry: leaf.Entry) {
   upper = @disk.allocate()
-  lowest =
-    @disk.edit_pair(lower, upper, (edit a, edit b) => leaf.split(edit a, edit b, upper, entry))
+  split = @disk.edit_pair(place.reach.number, upper, (edit full, edit new) => {
+    leaf.split(edit full, place.reach, place.at, entry, edit new, upper)
+  })
 
-  var child = Child { lowest, number: upper }
+  @set_scale(entry.key, split.lower_scale)
+  var child = Child { lowest: split.boundary, number: upper, scale: split.upper_scale }
   for level in 1..=@height {
     edit parent = @indexes[@block_for_key(entry.key, level).number]
     parent.insert(child)
@@ -175,7 +219,9 @@ fn Tree.split_for(edit self, entry: leaf.Entry) {
     child = Child { lowest: sibling.child_at(0).lowest, number: @add_index(sibling) }
   }
 
-  @root.number = @add_index(Index([Child { lowest: 0, number: @root.number }, child], @root.high))
+  old_root = Child { lowest: 0, number: @root.number, scale: @root.scale }
+  number = @add_index(Index([old_root, child], @root.high))
+  @root = Reach { ..@root, number, scale: 0 }
   @height += 1
 }
 
@@ -185,9 +231,9 @@ fn Tree.add_index(edit self, take block: Index) -> BlockNumber {
 }
 
 pub fn Tree.set_inode(edit self, place: Place, inode: u64) {
-  leaf.set_inode(edit @disk.edit_block(place.number), place.slot, inode)
+  leaf.set_inode(edit @disk.edit_block(place.reach.number), place.at, inode)
 }
 
-pub fn Tree.remove(edit self, place: Place) {
-  leaf.remove(edit @disk.edit_block(place.number), place.slot)
+pub inline fn Tree.remove(edit self, place: Place) {
+  leaf.remove(edit @disk.edit_block(place.reach.number), place.reach, place.at)
 }

@@ -13,10 +13,17 @@ fn checked_leaves(
 ) -> List<LeafSummary> {
   expect reach.low == entry_key.hash_below(lowest) and reach.high == entry_key.hash_below(limit)
   if level == 0 {
-    block = tree.disk.read(reach.number).block
-    entries = leaf.entries(block)
+    block = tree.disk.read(reach.number)
+    var entries = List<leaf.Entry>()
+    for at in 0..block.slot_count() {
+      if block.slot(at) == empty { continue }
+      entry = block.entry(block.slot(at))
+      expect block.position_of_key(reach, entry.key) == at
+      entries.push(entry)
+    }
+
     expect_in_order(lowest, entries.map(entry => entry.key) + [limit])
-    expect leaf.limit(block) == limit
+    expect block.limit() == limit
     used = 20 + entries.sum(entry => 20 + entry.name.size)
     return [LeafSummary { number: reach.number, lowest, limit, used }]
   }
@@ -31,7 +38,7 @@ fn checked_leaves(
   }
 
   for i in 1..leaves.size {
-    expect leaf.next(tree.disk.read(leaves[i - 1].number).block) == leaves[i].number
+    expect tree.disk.read(leaves[i - 1].number).next() == leaves[i].number
   }
 
   leaves
@@ -77,6 +84,6 @@ test "the tree stays sound, and grows exactly when a leaf overflows" (
 // No test can add this many names, so it makes up the vacancy.
 test "a name is refused once its hash has no ordinals left" {
   var tree = Tree(64, most_blocks)
-  vacancy = Vacancy { place: Place { number: 0, slot: 0 }, ordinal: (1 << 31) - 1 }
+  vacancy = Vacancy { place: Place { reach: tree.root, at: 0 }, ordinal: (1 << 31) - 1 }
   expect tree.insert(vacancy, 5, "a", 1) fails NoSpace {}
 }
