@@ -9,6 +9,9 @@ pub type BlockNumber = u32
 const header_size = 20
 const child_size = 12
 
+// A hash is nearly always within this many children of where the guide points.
+const max_skipped = 3
+
 // What a lookup needs of a child. `low` is the hash of the last key before the child's own.
 data Link { low: u32, number: BlockNumber, scale: u32 }
 
@@ -19,7 +22,7 @@ pub data Child { lowest: EntryKey, number: BlockNumber, scale: u32 = 0 }
 pub data Reach { number: BlockNumber, low: u32, high: u32, scale: u32 }
 
 pub type Index {
-  // One for each child, and then one whose `low` is the block's highest hash.
+  // One for each child, and then a few whose `low` is the block's highest hash.
   links: List<Link>,
   // The guide divides the hashes from `low` on into cells of 2^shift. For each, it has the first
   // child that a hash in that cell could lead to.
@@ -36,9 +39,9 @@ pub fn max_children(block_size: Size) -> Int { (block_size - header_size) / chil
 
 pub fn Index.new(sorted: [Child], high: u32) -> Index {
   var links = List<Link>()
-  links.reserve_exact(sorted.size + 1)
+  links.reserve_exact(sorted.size + max_skipped + 1)
   for child in sorted { links.push(link_to(child)) }
-  links.push(Link { low: high, number: 0, scale: 0 })
+  links.grow_by(max_skipped + 1, Link { low: high, number: 0, scale: 0 })
 
   lowest_keys = sorted.map(child => child.lowest)
   var index = Index { low: links[0].low, links, guide: [], shift: 0, lowest_keys }
@@ -56,25 +59,32 @@ pub fn Index.child_at(self, slot: Size) -> Child {
   Child { lowest: @lowest_keys[slot], number: @links[slot].number, scale: @links[slot].scale }
 }
 
-pub inline fn Index.reach_at(self, slot: Size) -> Reach {
-  Link { low, number, scale } = @links[slot]
-  Reach { number, low, high: @links[slot + 1].low, scale }
-}
+pub fn Index.reach_at(self, slot: Size) -> Reach { reach_of(@links[slot], @links[slot + 1]) }
 
 pub fn Index.set_scale(edit self, slot: Size, scale: u32) { @links[slot].scale = scale }
 
 // Returns the child that a hash's first key belongs under.
-pub inline fn Index.slot_for_hash(self, hash: u32) -> Size {
-  var slot: Size = @guide[@cell_of(hash)]
+pub inline fn Index.reach_for_hash(self, hash: u32) -> Reach {
+  first: Size = @guide[@cell_of(hash)]
+  near = @links[first..=first + max_skipped + 1]
+  if near[max_skipped + 1].low < hash { return @reach_at(@slot_for_hash(hash)) }
 
-  // A cell seldom has more than two boundaries, and which side a hash is on is a coin toss.
-  for _ in 0..2 { slot += Int(@links[slot + 1].low < hash) }
-  if @links[slot + 1].low < hash { @search_for_hash(hash) } else { slot }
+  // Which side of a boundary a hash is on is a coin toss, so this counts them without branching.
+  var skipped: Size = 0
+  for ahead in 1..=max_skipped { skipped += Int(near[ahead].low < hash) }
+  reach_of(near[skipped], near[skipped + 1])
 }
 
-fn Index.search_for_hash(self, hash: u32) -> Size {
+inline fn reach_of(link: Link, next: Link) -> Reach {
+  Reach { number: link.number, low: link.low, high: next.low, scale: link.scale }
+}
+
+fn Index.slot_for_hash(self, hash: u32) -> Size {
   hint.no_inline()
 
+  first: Size = @guide[@cell_of(hash)]
+  near = @links[first + 1..=first + max_skipped + 1]
+  if near.find_where(link => link.low >= hash) is some(skipped) { return first + skipped }
   @links[1..].partition_point(link => link.low < hash)
 }
 
@@ -108,8 +118,8 @@ fn Index.high(self) -> u32 { @links[@count()].low }
 
 inline fn Index.cell_of(self, hash: u32) -> Size { Int(hash - @low) >> @shift }
 
-// Gives the guide one or two cells for each child.
-fn Index.best_shift(self) -> Shift { (Int(@high() - @low) / (2 * @count())).bit_width() }
+// Gives the guide a cell for every one or two children. More would crowd the cache.
+fn Index.best_shift(self) -> Shift { (Int(@high() - @low) / @count()).bit_width() }
 
 fn Index.rebuild_guide(edit self) {
   @shift = @best_shift()

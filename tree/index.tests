@@ -18,7 +18,7 @@ fn children(index: Index) -> List<Child> {
 test "a key leads to the last child that starts at or below it" {
   (hash, number) = each((0, 100), (9, 100), (10, 110), (19, 110), (20, 120), (99, 120))
   index = full_block()
-  expect index.reach_at(index.slot_for_hash(u32(hash))).number == number
+  expect index.reach_for_hash(u32(hash)).number == number
   expect index.reach_at(index.slot_for_key(key_of(u32(hash), each(0, 7)))).number == number
 }
 
@@ -48,7 +48,8 @@ test "the guide agrees with a plain scan, at every count of children" (seed: u64
       for key in [boundary.saturating_sub(1), boundary, boundary + 1, rng.next() >> 1] {
         expect index.slot_for_key(key) + 1 == keys.count(each => each <= key)
         first_key = key_of(hash_of(key), 0)
-        expect index.slot_for_hash(hash_of(key)) + 1 == keys.count(each => each <= first_key)
+        slot = keys.count(each => each <= first_key) - 1
+        expect index.reach_for_hash(hash_of(key)) == index.reach_at(slot)
       }
     }
   }

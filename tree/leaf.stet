@@ -98,8 +98,9 @@ pub inline fn Leaf.position_of_hash(self, reach: Reach, hash: u32) -> Position {
 
   // Every slot from the answer on is at least the target, so counting those below it needs no
   // branch.
+  near = @bytes[offset_of(first)..offset_of(first + 3)]
   var at = first
-  for ahead in 0..3 { at += Int(@slot(first + ahead) < target) }
+  for ahead in 0..3 { at += Int(near.load_le64(ahead * slot_size) < target) }
   while @slot(at) < target { at += 1 }
   at
 }

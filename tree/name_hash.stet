@@ -27,11 +27,8 @@ pub inline fn NameHash.of(self, name: [u8]) -> u32 {
 pub type SipState { v0: u64, v1: u64, v2: u64, v3: u64 }
 
 inline fn SipState.finish(self, name: [u8]) -> u32 {
-  var state = copy self, at: Size = 0
-  while at + 8 <= name.size {
-    state.absorb(name.load_le64(at))
-    at += 8
-  }
+  var state = copy self
+  for word in 0..name.size / 8 { state.absorb(name.load_le64(8 * word)) }
 
   // The last word has the bytes that are left, and the low byte of the message's size.
   state.absorb(last_bytes(name) | (u64(u8.wrap(8 + name.size)) << 56))

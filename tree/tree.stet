@@ -47,11 +47,7 @@ pub fn Tree.max_name_size(self) -> Size { leaf.max_name_size(@disk.block_size) }
 // Reads its way down to the leaf that a hash's first key belongs in.
 inline fn Tree.leaf_for_hash(self, hash: u32) -> Reach {
   var reach = @root
-  for _ in 0..@height {
-    block = @indexes[reach.number]
-    reach = block.reach_at(block.slot_for_hash(hash))
-  }
-
+  for _ in 0..@height { reach = @indexes[reach.number].reach_for_hash(hash) }
   reach
 }
 
