@@ -89,7 +89,7 @@ pub fn Directory.insert(edit self, name: [u8], inode: u64) fails Refusal {
 
   if name.size > @max_name_size() { fail :name_too_long }
   hash = @hash.of(name)
-  :absent(vacancy) = @tree.search(hash, name).outcome else fail :exists
+  :absent(vacancy) = @tree.search(hash, name, will_insert: true).outcome else fail :exists
   @tree.insert(vacancy, hash, name, inode) catch NoSpace(_) { fail :no_space }
   @size += 1
 }

@@ -1,40 +1,37 @@
-// The simulated blocks that hold the leaves. They're in one list, so that finding one reads
-// nothing.
+// The simulated blocks that hold the leaves. Their bodies are in one list, so that finding one
+// reads nothing. Their headers are in another, which is small enough to stay in the processor's
+// cache.
 import ./index { BlockNumber }
-import ./leaf { BlockSize, Leaf }
+import ./leaf { BlockSize, Header, Leaf }
 
-pub type Disk { pub readonly block_size: BlockSize, bytes: List<u8> }
+pub type Disk { pub readonly block_size: BlockSize, headers: List<Header>, bodies: List<u8> }
 
 // Until there are this many blocks, no memory is kept for later ones.
 const few_blocks = 16
 
-pub fn Disk.new(block_size: BlockSize) -> Disk { Disk { block_size, bytes: [] } }
+pub fn Disk.new(block_size: BlockSize) -> Disk { Disk { block_size, headers: [], bodies: [] } }
 
-pub fn Disk.block_count(self) -> Size { @bytes.size / @block_size }
+pub fn Disk.block_count(self) -> Size { @headers.size }
+
+fn Disk.body_size(self) -> Size { leaf.body_size(@block_size) }
 
 pub fn Disk.allocate(edit self) -> BlockNumber {
   number = u32(@block_count())
-  if number < few_blocks { @bytes.reserve_exact(@block_size) }
-  @bytes.grow_by(@block_size, 0)
+  if number < few_blocks { @bodies.reserve_exact(@body_size()) }
+  @bodies.grow_by(@body_size(), 0)
+  @headers.push(Header.blank())
   number
 }
 
 pub inline fn Disk.read(self, number: BlockNumber) -> Leaf {
-  Leaf { bytes: @bytes.chunk(number, @block_size) }
+  Leaf { header: @headers[number], body: @bodies.chunk(number, @body_size()) }
 }
 
-pub inline fn Disk.edit_block(edit self, number: BlockNumber) -> edit [u8] {
-  @bytes.chunk(number, @block_size)
-}
-
-pub fn Disk.edit_pair<R>(
+pub inline fn Disk.edit_leaf<R: Owned>(
   edit self,
-  first: BlockNumber,
-  later: BlockNumber,
-  change: fn(edit [u8], edit [u8]) -> R,
+  number: BlockNumber,
+  change: fn(edit Header, edit [u8]) -> R,
 ) -> R {
-  size = @block_size
-  @bytes.edit_split(Int(later) * size, (edit front, edit back) => {
-    change(edit front.chunk(first, size), edit back[..size])
-  })
+  size = @body_size()
+  change(edit @headers[number], edit @bodies.chunk(number, size))
 }

@@ -1,13 +1,18 @@
 // A leaf, with what its parent would know of it.
-data Sample { bytes: List<u8>, reach: Reach }
+data Sample { header: Header, body: List<u8>, reach: Reach }
 
-fn Sample.new(size: Size) -> Sample {
-  var bytes = List.filled(size, u8(0xee))
-  scale = format(edit bytes)
-  Sample { bytes, reach: Reach { number: 0, low: 0, high: u32.max_value(), scale } }
+fn Sample.new(block_size: BlockSize) -> Sample {
+  var header = Header {}, body = List.filled(body_size(block_size), u8(0xee))
+  scale = format(edit header, edit body)
+  Sample { header, body, reach: Reach { number: 0, low: 0, high: u32.max_value(), scale } }
 }
 
-fn Sample.leaf(self) -> Leaf { Leaf { bytes: @bytes } }
+fn Sample.leaf(self) -> Leaf { Leaf { header: @header, body: @body } }
+
+fn Sample.write(edit self, edit all: Contents, share: Share) {
+  @reach.low = share.bounds.low
+  @reach.scale = all.write(share, edit @header, edit @body)
+}
 
 fn Sample.position(self, key: EntryKey) -> Position { @leaf().position_of_key(@reach, key) }
 
@@ -15,15 +20,17 @@ fn Sample.add(edit self, key: EntryKey, name: [u8]) {
   entry = Entry { key, name, inode: key + 100 }
   at = @position(key)
   if @leaf().is_ready_for(name) {
-    insert(edit @bytes, at, entry)
+    insert(edit @header, edit @body, at, entry)
   } else {
-    @reach.scale = refill_with(edit @bytes, @reach, at, entry)
+    var all = Contents(@leaf(), @reach, at, entry)
+    whole = all.whole()
+    @write(edit all, whole)
   }
 }
 
 fn Sample.remove_key(edit self, key: EntryKey) {
   at = @position(key)
-  remove(edit @bytes, @reach, at)
+  remove(edit @header, edit @body, @reach, at)
 }
 
 // Lists the entries, and checks that a search finds each of them.
@@ -42,13 +49,13 @@ fn Sample.entries(self) -> List<Entry> {
 fn Sample.names(self) -> List<Text> { @entries().map(entry => entry.name.utf8_lossy()) }
 
 test "a leaf's bytes, worked by hand" {
-  var sample = Sample(80)
+  var sample = Sample(92)
   sample.add(key_of(0x8000_0000, 5), "ab")
-  expect sample.bytes[..12] == [22, 0, 14, 0, 3, 0, 0, 0, 0, 0, 0, 0]
-  expect sample.bytes[12..20] == [0xff; 8] and sample.bytes[28..36] == [0xff; 8]
-  expect sample.bytes[20..28] == [66, 0, 5, 0, 0, 0, 0, 0x80]
-  expect sample.bytes[36..44] == [0xfe, 0xff, 0xff, 0xff, 0xff, 0xff, 0xff, 0xff]
-  expect sample.bytes[66..] == [105, 0, 0, 0, 0, 0, 0, 0x40, 'a', 'b', 5, 0, 0, 0]
+  expect sample.header == Header { room: 50, heap_start: 66, slot_count: 3 }
+  expect sample.body[..8] == [0xff; 8] and sample.body[16..24] == [0xff; 8]
+  expect sample.body[8..16] == [66, 0, 5, 0, 0, 0, 0, 0x80]
+  expect sample.body[24..32] == [0xfe, 0xff, 0xff, 0xff, 0xff, 0xff, 0xff, 0xff]
+  expect sample.body[66..] == [105, 0, 0, 0, 0, 0, 0, 0x40, 'a', 'b', 5, 0, 0, 0]
 }
 
 test "two gaps are closed for a name that needs every byte of both" {
@@ -121,8 +128,9 @@ test "one split makes room, whatever the sizes and wherever the new name goes" {
   layout = each(0..3)
   for choice in 0..sizes.size.pow(4) {
     var full = Sample(128)
-    bounds = Bounds { low: 0, limit: key_among(11, layout), next: 3 }
-    full.reach.scale = write_table(edit full.bytes, [], 3, bounds)
+    bounds = Bounds { low: 0, limit: key_among(11, layout) }
+    full.header.next = 3
+    full.reach.scale = write_table(edit full.header, edit full.body, [], 3, bounds)
     for i in 0..4 {
       name = "{i}".repeat(sizes[choice / sizes.size.pow(i) % sizes.size])
       if full.leaf().has_room(name) { full.add(key_among(u64(2 * i + 1), layout), name) }
@@ -139,13 +147,13 @@ test "one split makes room, whatever the sizes and wherever the new name goes" {
 }
 
 fn expect_sound_split(full: Sample, added: Entry) {
-  var lower = copy full, upper = Sample(full.bytes.size)
-  at = full.position(added.key)
-  Split { boundary, lower_scale, upper_scale } =
-    split(edit lower.bytes, full.reach, at, added, edit upper.bytes, 7)
-  lower.reach.scale = lower_scale
-  upper.reach = Reach { ..full.reach, low: hash_below(boundary), scale: upper_scale }
+  var lower = copy full, upper = Sample(header_size + full.body.size)
+  var all = Contents(full.leaf(), full.reach, full.position(added.key), added)
+  (below, above) = all.halves(7)
+  lower.write(edit all, below)
+  upper.write(edit all, above)
 
+  boundary = below.bounds.limit
   expect lower.entries() + upper.entries() == (full.entries() + [added]).sorted_by(each => each.key)
   expect lower.entries().all(entry => entry.key < boundary) and boundary <= upper.entries()[0].key
   expect (lower.leaf().limit(), lower.leaf().next()) == (boundary, 7)

@@ -6,47 +6,20 @@ part of leaf
 data Moved { slot: Slot, start: Size }
 
 // A copy of a leaf's entries, and of one that's being added.
-data Contents { records: List<u8>, sorted: List<Moved> }
+pub type Contents { records: List<u8>, sorted: List<Moved>, bounds: Bounds, next: BlockNumber }
 
-data Bounds { low: u32, limit: EntryKey, next: BlockNumber }
+// A leaf's lowest hash, as its parent has it, and its limit.
+pub data Bounds { low: u32, limit: EntryKey }
 
-pub data Split { boundary: EntryKey, lower_scale: u32, upper_scale: u32 }
+// The entries from `first` up to `end` of some Contents, which are to go in one leaf.
+pub data Share { first: Size, end: Size, bounds: Bounds, next: BlockNumber }
 
-// Adds an entry to a leaf that has room for it but isn't ready. Returns the new scale of its homes.
-pub fn refill_with(edit block: [u8], reach: Reach, at: Position, entry: Entry) -> u32 {
-  before = Leaf { bytes: block }
-  bounds = Bounds { low: reach.low, limit: before.limit(), next: before.next() }
-  var all = contents_with(before, at, entry)
-  refill(edit block, all.records, edit all.sorted, bounds)
-}
-
-// Adds an entry to a leaf that has no room for it, by moving the upper half of its bytes to a new
-// leaf, which is linked in after it.
-pub fn split(
-  edit block: [u8],
-  reach: Reach,
-  at: Position,
-  entry: Entry,
-  edit upper: [u8],
-  upper_number: BlockNumber,
-) -> Split {
-  before = Leaf { bytes: block }
-  var all = contents_with(before, at, entry)
-  cut = balanced_cut(all.sorted)
-  boundary = separator(all.key(cut - 1), all.key(cut))
-  above = Bounds { low: hash_below(boundary), limit: before.limit(), next: before.next() }
-  below = Bounds { low: reach.low, limit: boundary, next: upper_number }
-
-  lower_scale = refill(edit block, all.records, edit all.sorted[..cut], below)
-  upper_scale = refill(edit upper, all.records, edit all.sorted[cut..], above)
-  Split { boundary, lower_scale, upper_scale }
-}
-
-fn contents_with(leaf: Leaf, at: Position, entry: Entry) -> Contents {
-  added = Moved { slot: slot_for(entry), start: leaf.bytes.size }
+// Copies a leaf's entries, with a new one at the position where its key belongs.
+pub fn Contents.new(leaf: Leaf, reach: Reach, at: Position, entry: Entry) -> Contents {
+  added = Moved { slot: slot_for(entry), start: leaf.body.size }
   var records = List<u8>()
   records.reserve_exact(added.start + record_size(added.slot))
-  records.extend(leaf.bytes)
+  records.extend(leaf.body)
   records.grow_by(record_size(added.slot), 0)
   write_record(edit records[added.start..], entry)
 
@@ -64,12 +37,32 @@ fn contents_with(leaf: Leaf, at: Position, entry: Entry) -> Contents {
   }
 
   sorted.truncate(count - 1)  // The last is the limit.
-  Contents { records, sorted }
+  Contents {
+    records,
+    sorted,
+    bounds: Bounds { low: reach.low, limit: leaf.limit() },
+    next: leaf.next(),
+  }
+}
+
+// Keeps all the entries in one leaf, which has to have room for them.
+pub fn Contents.whole(self) -> Share {
+  Share { first: 0, end: @sorted.size, bounds: @bounds, next: @next }
+}
+
+// Gives the upper half of the bytes to a new leaf, which is linked in after the old one.
+pub fn Contents.halves(self, upper_number: BlockNumber) -> (Share, Share) {
+  cut = balanced_cut(@sorted)
+  boundary = separator(@key(cut - 1), @key(cut))
+  below = Bounds { ..@bounds, limit: boundary }
+  above = Bounds { ..@bounds, low: hash_below(boundary) }
+  lower = Share { first: 0, end: cut, bounds: below, next: upper_number }
+  (lower, Share { ..@whole(), first: cut, bounds: above })
 }
 
 fn Contents.key(self, number: Size) -> EntryKey {
   Moved { slot, start } = @sorted[number]
-  Leaf { bytes: @records[start..] }.key(slots.moved_to(slot, 0))
+  key_in(@records[start..], slots.moved_to(slot, 0))
 }
 
 // Puts each entry on the side that its middle byte is on. The entries come to at most one and a
@@ -87,25 +80,26 @@ fn balanced_cut(all: [Moved]) -> Size {
 
 fn Moved.space(self) -> Int { space_for(slots.name_size(@slot)) }
 
-// Replaces a leaf's entries, and leaves no gaps. Returns the scale of its homes.
-fn refill(edit block: [u8], records: [u8], edit sorted: [Moved], bounds: Bounds) -> u32 {
-  var heap_start = block.size, used = 0
+// Replaces a leaf's entries with a share of these, and leaves no gaps. Returns its homes' scale.
+pub fn Contents.write(edit self, share: Share, edit header: Header, edit body: [u8]) -> u32 {
+  edit sorted = @sorted[share.first..share.end]
+  var heap_start = body.size, used = 0
   for edit entry in sorted {
     size = record_size(entry.slot)
-    copy_last(edit block[..heap_start], records[..entry.start + size], size)
+    copy_last(edit body[..heap_start], @records[..entry.start + size], size)
     heap_start -= size
     used += entry.space()
     entry.slot = slots.moved_to(entry.slot, u16(heap_start))
   }
 
-  heap_size = block.size - heap_start
-  block.store_le16(used_at, u16(used))
-  block.store_le16(heap_size_at, u16(heap_size))
+  room = u16(capacity(body.size) - used)
+  header = Header { room, heap_start: u16(heap_start), next: share.next }
 
   // If the leaf filled up with entries like these, this is what their records would leave. A tenth
   // is held back, in case the names get longer.
-  table_size = capacity(block.size) * (used - heap_size) / used
-  write_table(edit block[..heap_start], sorted, max(table_size * 9 / 10 / slot_size - 1, 1), bounds)
+  table_size = capacity(body.size) * (used - (body.size - heap_start)) / used
+  homes = max(table_size * 9 / 10 / slot_size - 1, 1)
+  write_table(edit header, edit body[..heap_start], sorted, homes, share.bounds)
 }
 
 // Copies the last `size` bytes of `source` to the end of `target`, and may copy some before them
@@ -122,15 +116,27 @@ inline fn copy_last(edit target: [u8], source: [u8], size: Size) {
 // Writes the slots and the limit into the part of a block that's before its records, and returns
 // the scale of their homes. If hashes crowd the end of the table, it makes do with fewer homes. One
 // home always fits, as it leaves no slot empty.
-fn write_table(edit front: [u8], sorted: [Moved], most_homes: Size, bounds: Bounds) -> u32 {
+fn write_table(
+  edit header: Header,
+  edit front: [u8],
+  sorted: [Moved],
+  most_homes: Size,
+  bounds: Bounds,
+) -> u32 {
   var homes = most_homes
   loop {
-    if try_table(edit front, sorted, homes, bounds) is some(scale) { return scale }
+    if try_table(edit header, edit front, sorted, homes, bounds) is some(scale) { return scale }
     homes /= 2
   }
 }
 
-fn try_table(edit front: [u8], sorted: [Moved], homes: Size, bounds: Bounds) -> u32? {
+fn try_table(
+  edit header: Header,
+  edit front: [u8],
+  sorted: [Moved],
+  homes: Size,
+  bounds: Bounds,
+) -> u32? {
   require homes > 0
 
   // No hash gets more than one home.
@@ -138,7 +144,7 @@ fn try_table(edit front: [u8], sorted: [Moved], homes: Size, bounds: Bounds) -> 
   scale = u32(min((homes << 32) / (Int(high - bounds.low) + 1), u32.max_value()))
   reach = Reach { number: 0, low: bounds.low, high, scale }
 
-  front[header_size..offset_of(homes + 1)].fill(0xff)
+  front[..offset_of(homes + 1)].fill(0xff)
   var end: Position = 0
   for entry in sorted {
     at = max(end, home(reach, slots.hash(entry.slot)))
@@ -149,8 +155,7 @@ fn try_table(edit front: [u8], sorted: [Moved], homes: Size, bounds: Bounds) -> 
 
   slot_count = max(end, homes + 1)
   front.store_le64(offset_of(slot_count), bounds.limit << 1)
-  front.store_le16(slot_count_at, u16(slot_count))
-  front.store_le16(spare_at, u16(max(homes * 7 / 8 - sorted.size, sorted.size / 4 + 1)))
-  front.store_le32(next_at, bounds.next)
+  header.slot_count = u16(slot_count)
+  header.spare_slots = u16(max(homes * 7 / 8 - sorted.size, sorted.size / 4 + 1))
   scale
 }

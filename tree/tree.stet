@@ -4,7 +4,7 @@ import hint
 import ./disk { Disk }
 import ./entry_key { EntryKey, Ordinal, hash_of, key_of, no_limit }
 import ./index { BlockNumber, Child, Index, Reach }
-import ./leaf { BlockSize, Leaf, Position }
+import ./leaf { BlockSize, Contents, Leaf, Position, Share }
 import ./slot as slots { empty }
 
 // There's always a root block, and block numbers have 32 bits.
@@ -35,7 +35,7 @@ pub data NoSpace {}
 pub fn Tree.new(block_size: BlockSize, max_blocks: BlockLimit) -> Tree {
   var disk = Disk(block_size)
   number = disk.allocate()
-  scale = leaf.format(edit disk.edit_block(number))
+  scale = disk.edit_leaf(number, (edit header, edit body) => leaf.format(edit header, edit body))
   root = Reach { number, low: 0, high: u32.max_value(), scale }
   Tree { root, height: 0, indexes: [], disk, max_blocks }
 }
@@ -68,13 +68,14 @@ inline fn Tree.place_of(self, key: EntryKey) -> Place {
   Place { reach, at: @disk.read(reach.number).position_of_key(reach, key) }
 }
 
-// Looks for a name that has this hash.
-pub inline fn Tree.search(self, hash: u32, name: [u8]) -> Search {
+// Looks for a name that has this hash. `will_insert` only changes what's prefetched.
+pub inline fn Tree.search(self, hash: u32, name: [u8], will_insert: Bool = false) -> Search {
   // Whatever the hashes are, it never answers with another name's entry.
   tested claim if result.outcome is :found(found) { @holds(found, name) }
 
   reach = @leaf_for_hash(hash)
   block = @disk.read(reach.number)
+  if will_insert { block.prefetch_record(name) }
   place = Place { reach, at: block.position_of_hash(reach, hash) }
   slot = block.slot(place.at)
 
@@ -171,10 +172,23 @@ pub inline fn Tree.insert(edit self, vacancy: Vacancy, hash: u32, name: [u8], in
     if @blocks_to_split(entry.key) > @max_blocks - @block_count() { fail NoSpace {} }
     @split_for(vacancy.place, entry)
   } else if block.is_ready_for(name) {
-    leaf.insert(edit @disk.edit_block(reach.number), at, entry)
+    @disk.edit_leaf(reach.number, (edit header, edit body) => {
+      leaf.insert(edit header, edit body, at, entry)
+    })
   } else {
-    @set_scale(entry.key, leaf.refill_with(edit @disk.edit_block(reach.number), reach, at, entry))
+    @refill_for(vacancy.place, entry)
   }
+}
+
+// Adds an entry to a leaf that has room for it but isn't ready, by writing the leaf afresh.
+fn Tree.refill_for(edit self, place: Place, entry: leaf.Entry) {
+  var all = Contents(@disk.read(place.reach.number), place.reach, place.at, entry)
+  whole = all.whole()
+  @set_scale(entry.key, @write_leaf(place.reach.number, edit all, whole))
+}
+
+fn Tree.write_leaf(edit self, number: BlockNumber, edit all: Contents, share: Share) -> u32 {
+  @disk.edit_leaf(number, (edit header, edit body) => all.write(share, edit header, edit body))
 }
 
 // Records that the leaf which a key belongs in has new homes.
@@ -200,13 +214,13 @@ fn Tree.blocks_to_split(self, key: EntryKey) -> Int {
 
 // Splits the leaf that an entry belongs in, and then each full index block above that.
 fn Tree.split_for(edit self, place: Place, entry: leaf.Entry) {
-  upper = @disk.allocate()
-  split = @disk.edit_pair(place.reach.number, upper, (edit full, edit new) => {
-    leaf.split(edit full, place.reach, place.at, entry, edit new, upper)
-  })
+  var all = Contents(@disk.read(place.reach.number), place.reach, place.at, entry)
+  added = @disk.allocate()
+  (lower, upper) = all.halves(added)
+  @set_scale(entry.key, @write_leaf(place.reach.number, edit all, lower))
+  scale = @write_leaf(added, edit all, upper)
 
-  @set_scale(entry.key, split.lower_scale)
-  var child = Child { lowest: split.boundary, number: upper, scale: split.upper_scale }
+  var child = Child { lowest: lower.bounds.limit, number: added, scale }
   for level in 1..=@height {
     edit parent = @indexes[@block_for_key(entry.key, level).number]
     parent.insert(child)
@@ -227,9 +241,14 @@ fn Tree.add_index(edit self, take block: Index) -> BlockNumber {
 }
 
 pub fn Tree.set_inode(edit self, place: Place, inode: u64) {
-  leaf.set_inode(edit @disk.edit_block(place.reach.number), place.at, inode)
+  @disk.edit_leaf(
+    place.reach.number,
+    (edit _, edit body) => leaf.set_inode(edit body, place.at, inode),
+  )
 }
 
 pub inline fn Tree.remove(edit self, place: Place) {
-  leaf.remove(edit @disk.edit_block(place.reach.number), place.reach, place.at)
+  @disk.edit_leaf(place.reach.number, (edit header, edit body) => {
+    leaf.remove(edit header, edit body, place.reach, place.at)
+  })
 }
