@@ -2,9 +2,10 @@
 
 pub module
 
+import ./tree/cursor { Cursor }
 import ./tree/leaf
 import ./tree/name_hash { NameHash }
-import ./tree/tree { Cursor, NoSpace, Search, Tree, most_blocks }
+import ./tree/tree { NoSpace, Search, Tree, most_blocks }
 
 // Any number of bytes from 64 to 65,536.
 pub type BlockSize = leaf.BlockSize

@@ -22,6 +22,10 @@ const header_size = 12
 const slot_size = 8
 const inode_size = 8
 const ordinal_size = 4
+const cache_line_size = 64
+
+// How many slots a listing looks at together.
+pub const group_size = 32
 
 // The smallest block holds three children, so that an index block splits into two that both branch.
 // The largest is as far as a slot's offset reaches.
@@ -37,7 +41,7 @@ pub type Header {
   heap_start: u16 = 0,    // The offset of the first record or gap.
   slot_count: u16 = 0,    // This is at least two more than the last home.
   spare_slots: u16 = 0,   // How many more entries the table takes before it's too crowded.
-  next: BlockNumber = 0,  // The next leaf.
+  next: BlockNumber = 0,  // The next leaf, or 0 in the last, since leaf 0 is always the first.
 }
 
 // A block that's being read. `body` is all that follows its header, and offsets count from there.
@@ -75,6 +79,30 @@ pub inline fn Leaf.slot(self, at: Position) -> Slot { @body.load_le64(offset_of(
 pub fn Leaf.limit(self) -> EntryKey { @slot(@slot_count()) >> 1 }
 
 pub fn Leaf.next(self) -> BlockNumber { @header.next }
+
+pub fn Leaf.is_last(self) -> Bool { @header.next == 0 }
+
+pub fn Leaf.is_empty(self) -> Bool { @header.room == capacity(@body.size) }
+
+// Returns a bit for each entry in the group of slots that starts here.
+pub inline fn Leaf.entries_in_group(self, first: Position) -> u64 {
+  var bits: u64 = 0
+  group = @body[offset_of(first)..offset_of(min(first + group_size, @slot_count()))]
+  for at in reverse 0..group.size / slot_size {
+    bits = (bits <<% 1) | u64(Int(group.load_le64(at * slot_size) != empty))
+  }
+
+  bits
+}
+
+// Starts fetching a group of slots, and as large a part of the records as that is of `slot_count`.
+pub inline fn Leaf.prefetch_part(self, group: Position, slot_count: Position) {
+  for at in 0..offset_of(group_size) by cache_line_size { @body.prefetch(offset_of(group) + at) }
+
+  part = (@body.size - @header.heap_start) * group_size / slot_count
+  start = @header.heap_start + part * (group / group_size)
+  for at in start..min(start + part, @body.size) by cache_line_size { @body.prefetch(at) }
+}
 
 pub inline fn Leaf.inode(self, slot: Slot) -> u64 { @body.load_le64(slots.offset(slot)) }
 

@@ -1,10 +1,11 @@
 // A directory's blocks, as a B+ tree of entry keys. The root starts as a leaf, so a small directory
 // is just a list with no index. Leaves and index blocks are numbered separately.
 import hint
+import ./cursor { Cursor }
 import ./disk { Disk }
 import ./entry_key { EntryKey, Ordinal, hash_of, key_of, no_limit }
 import ./index { BlockNumber, Child, Index, Reach }
-import ./leaf { BlockSize, Contents, Leaf, Position, Share }
+import ./leaf { BlockSize, Contents, Position, Share }
 import ./slot as slots { empty }
 
 // There's always a root block, and block numbers have 32 bits.
@@ -131,27 +132,10 @@ fn Tree.search_all_ordinals(self, hash: u32, name: [u8]) -> Search {
   Search { outcome: :absent(Vacancy { place: @place_of(first_key + ordinal), ordinal }), reads }
 }
 
-// Goes through the entries in order of their keys.
-pub type Cursor { disk: read Disk, block: Leaf, at: Position }
-
 // Returns a cursor at the first entry whose key is at least `key`.
 pub fn Tree.seek(self, key: EntryKey) -> Cursor {
   place = @place_of(key)
-  Cursor { disk: @disk, block: @disk.read(place.reach.number), at: place.at }
-}
-
-pub fn Cursor.next(edit self) -> leaf.Entry? {
-  loop {
-    while @at < @block.slot_count() {
-      slot = @block.slot(@at)
-      @at += 1
-      if slot != empty { return @block.entry(slot) }
-    }
-
-    if @block.limit() == no_limit { return none }
-    @block = @disk.read(@block.next())
-    @at = 0
-  }
+  Cursor(@disk, @disk.read(place.reach.number), place.at)
 }
 
 // Adds a name at the vacancy that a search for it has just returned. A failure changes nothing.

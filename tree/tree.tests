@@ -23,7 +23,8 @@ fn checked_leaves(
     }
 
     expect_in_order(lowest, entries.map(entry => entry.key) + [limit])
-    expect block.limit() == limit
+    expect block.limit() == limit and block.is_last() == (limit == no_limit)
+    expect block.is_empty() == entries.is_empty()
     used = 20 + entries.sum(entry => 20 + entry.name.size)
     return [LeafSummary { number: reach.number, lowest, limit, used }]
   }
