@@ -1,33 +1,49 @@
-// The simulated blocks that hold the leaves. Their bodies are in one list, so that finding one
-// reads nothing. Their headers are in another, which is small enough to stay in the processor's
-// cache.
+// The simulated blocks that hold the leaves. Their headers are kept apart from their bodies, in a
+// list that's small enough to stay in the processor's cache.
 import ./index { BlockNumber }
-import ./leaf { BlockSize, Header, Leaf }
+import ./leaf { BlockSize, Contents, Header, Leaf, Share }
 
-pub type Disk { pub readonly block_size: BlockSize, headers: List<Header>, bodies: List<u8> }
+// Most directories have no more leaves than this.
+const few_leaves = 16
 
-// Until there are this many blocks, no memory is kept for later ones.
-const few_blocks = 16
+pub type Disk {
+  pub readonly block_size: BlockSize,
+  headers: List<Header>,
+  // The first few bodies. Each leaves out most of its free middle, until that's needed.
+  short_bodies: List<List<u8>>,
+  // The rest, at full size and in one list, so that finding one reads nothing.
+  bodies: List<u8>,
+}
 
-pub fn Disk.new(block_size: BlockSize) -> Disk { Disk { block_size, headers: [], bodies: [] } }
+// Returns a disk with one empty leaf, and the scale of that leaf's homes.
+pub fn Disk.with_first_leaf(block_size: BlockSize) -> (Disk, u32) {
+  (header, body, scale) = leaf.first(block_size)
+  (Disk { block_size, headers: [header], short_bodies: [body], bodies: [] }, scale)
+}
 
 pub fn Disk.block_count(self) -> Size { @headers.size }
 
 fn Disk.body_size(self) -> Size { leaf.body_size(@block_size) }
 
+// Adds a leaf, which has to be written before it's read.
 pub fn Disk.allocate(edit self) -> BlockNumber {
   number = u32(@block_count())
-  if number < few_blocks { @bodies.reserve_exact(@body_size()) }
-  @bodies.grow_by(@body_size(), 0)
+  if number < few_leaves { @short_bodies.push([]) } else { @bodies.grow_by(@body_size(), 0) }
   @headers.push(Header.blank())
   number
 }
 
 pub inline fn Disk.read(self, number: BlockNumber) -> Leaf {
-  Leaf { header: @headers[number], body: @bodies.chunk(number, @body_size()) }
+  body = if number < few_leaves {
+    @short_bodies[number][..]
+  } else {
+    @bodies.chunk(number - few_leaves, @body_size())
+  }
+
+  Leaf { header: @headers[number], body, block_size: @block_size }
 }
 
-// Returns the first leaf after this one that has an entry, or else the last. It only reads headers.
+// Returns the first leaf after this one that has an entry, or else the last leaf.
 pub inline fn Disk.next_with_entries(self, block: Leaf) -> Leaf {
   from self
 
@@ -42,5 +58,28 @@ pub inline fn Disk.edit_leaf<R: Owned>(
   change: fn(edit Header, edit [u8]) -> R,
 ) -> R {
   size = @body_size()
-  change(edit @headers[number], edit @bodies.chunk(number, size))
+  edit body = if number < few_leaves {
+    @short_bodies[number][..]
+  } else {
+    @bodies.chunk(number - few_leaves, size)
+  }
+
+  change(edit @headers[number], edit body)
+}
+
+// Gives a short body more of its free middle, if that's all it lacks for this name. Returns whether
+// the leaf is now ready for the name.
+pub fn Disk.widen_for(edit self, number: BlockNumber, name: [u8]) -> Bool {
+  if number >= few_leaves { return false }
+  leaf.widen_for(@headers[number], edit @short_bodies[number], name, @block_size)
+  @read(number).is_ready_for(name)
+}
+
+// Replaces a leaf's entries, and returns the scale of its homes.
+pub fn Disk.write(edit self, number: BlockNumber, edit all: Contents, share: Share) -> u32 {
+  if number < few_leaves {
+    @short_bodies[number] = List.filled(all.short_size(share), u8(0))
+  }
+
+  @edit_leaf(number, (edit header, edit body) => all.write(share, edit header, edit body))
 }

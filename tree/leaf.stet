@@ -28,7 +28,7 @@ const cache_line_size = 64
 pub const group_size = 32
 
 // The smallest block holds three children, so that an index block splits into two that both branch.
-// The largest is as far as a slot's offset reaches.
+// The largest is as far as a slot's depth reaches.
 pub type BlockSize = Int where 64 <= it <= 65536
 
 // A slot's number in its table.
@@ -37,15 +37,16 @@ pub type Position = Int where 0 <= it < 1 << 33
 pub data Entry { key: EntryKey, name: [u8], inode: u64 }
 
 pub type Header {
-  room: u16 = 0,          // The bytes that no entry counts for (space_for), which include the gaps.
-  heap_start: u16 = 0,    // The offset of the first record or gap.
+  used: u16 = 0,          // The bytes that the entries count for (space_for).
+  heap_size: u16 = 0,     // The bytes taken by records and gaps.
   slot_count: u16 = 0,    // This is at least two more than the last home.
   spare_slots: u16 = 0,   // How many more entries the table takes before it's too crowded.
   next: BlockNumber = 0,  // The next leaf, or 0 in the last, since leaf 0 is always the first.
 }
 
-// A block that's being read. `body` is all that follows its header, and offsets count from there.
-pub data Leaf { header: read Header, body: [u8] }
+// A block that's being read. `body` is all that follows its header and may be short, which means
+// that some of its free middle is left out.
+pub data Leaf { header: read Header, body: [u8], block_size: BlockSize }
 
 pub fn Header.blank() -> Header { Header {} }
 
@@ -55,14 +56,14 @@ pub fn body_size(block_size: BlockSize) -> Size { block_size - header_size }
 fn space_for(name_size: Size) -> Int { slot_size + inode_size + ordinal_size + name_size }
 
 // The bytes that a leaf's entries share, which is all but the header and the limit.
-fn capacity(body_size: Size) -> Int { body_size - slot_size }
+fn capacity(block_size: BlockSize) -> Size { body_size(block_size) - slot_size }
 
 // An entry takes at most half of a leaf, so that a single split always makes room for it.
-pub fn max_name_size(block_size: BlockSize) -> Size {
-  capacity(body_size(block_size)) / 2 - space_for(0)
-}
+pub fn max_name_size(block_size: BlockSize) -> Size { capacity(block_size) / 2 - space_for(0) }
 
 fn offset_of(at: Position) -> Size { at * slot_size }
+
+fn start_of(slot: Slot, body: [u8]) -> Int { body.size - slots.depth(slot) }
 
 fn record_size(slot: Slot) -> Size {
   inode_size + slots.name_size(slot) + ordinal_size * Int(slots.has_ordinal(slot))
@@ -82,7 +83,7 @@ pub fn Leaf.next(self) -> BlockNumber { @header.next }
 
 pub fn Leaf.is_last(self) -> Bool { @header.next == 0 }
 
-pub fn Leaf.is_empty(self) -> Bool { @header.room == capacity(@body.size) }
+pub fn Leaf.is_empty(self) -> Bool { @header.used == 0 }
 
 // Returns a bit for each entry in the group of slots that starts here.
 pub inline fn Leaf.entries_in_group(self, first: Position) -> u64 {
@@ -99,23 +100,23 @@ pub inline fn Leaf.entries_in_group(self, first: Position) -> u64 {
 pub inline fn Leaf.prefetch_part(self, group: Position, slot_count: Position) {
   for at in 0..offset_of(group_size) by cache_line_size { @body.prefetch(offset_of(group) + at) }
 
-  part = (@body.size - @header.heap_start) * group_size / slot_count
-  start = @header.heap_start + part * (group / group_size)
+  part = Int(@header.heap_size) * group_size / slot_count
+  start = @heap_start() + part * (group / group_size)
   for at in start..min(start + part, @body.size) by cache_line_size { @body.prefetch(at) }
 }
 
-pub inline fn Leaf.inode(self, slot: Slot) -> u64 { @body.load_le64(slots.offset(slot)) }
+pub inline fn Leaf.inode(self, slot: Slot) -> u64 { @body.load_le64(start_of(slot, @body)) }
 
 pub inline fn Leaf.name(self, slot: Slot) -> [u8] {
-  start = slots.offset(slot) + inode_size
+  start = start_of(slot, @body) + inode_size
   @body[start..start + slots.name_size(slot)]
 }
 
-pub inline fn Leaf.key(self, slot: Slot) -> EntryKey { key_in(@body, slot) }
+pub inline fn Leaf.key(self, slot: Slot) -> EntryKey { key_in(@body, start_of(slot, @body), slot) }
 
-inline fn key_in(records: [u8], slot: Slot) -> EntryKey {
+inline fn key_in(records: [u8], start: Int, slot: Slot) -> EntryKey {
   if not slots.has_ordinal(slot) { return key_of(slots.hash(slot), 0) }
-  ordinal = records.load_le32(slots.offset(slot) + inode_size + slots.name_size(slot))
+  ordinal = records.load_le32(start + inode_size + slots.name_size(slot))
   key_of(slots.hash(slot), ordinal)
 }
 
@@ -145,39 +146,69 @@ pub fn Leaf.position_of_key(self, reach: Reach, key: EntryKey) -> Position {
 }
 
 // Whether an entry with this name would fit once the gaps were closed.
-pub fn Leaf.has_room(self, name: [u8]) -> Bool { space_for(name.size) <= @header.room }
+pub fn Leaf.has_room(self, name: [u8]) -> Bool {
+  Int(@header.used) + space_for(name.size) <= capacity(@block_size)
+}
 
 // Whether an entry with this name can be added with the gaps and the homes left as they are.
 pub fn Leaf.is_ready_for(self, name: [u8]) -> Bool {
-  space_for(name.size) <= @header.free_size() and @header.spare_slots > 0
+  space_for(name.size) <= @free_size() and @header.spare_slots > 0
 }
 
-fn Header.free_size(self) -> Int { Int(@heap_start) - offset_of(Int(@slot_count) + 1) }
+fn Leaf.heap_start(self) -> Int { @body.size - @header.heap_size }
+
+fn Leaf.free_size(self) -> Int { @heap_start() - offset_of(@slot_count() + 1) }
 
 // Starts fetching the memory that this name's record would be written to.
 pub inline fn Leaf.prefetch_record(self, name: [u8]) {
-  @body.prefetch(Int(@header.heap_start) - 1)
-  @body.prefetch(Int(@header.heap_start) - inode_size - name.size)
+  @body.prefetch(@heap_start() - 1)
+  @body.prefetch(@heap_start() - inode_size - name.size)
 }
 
-// Makes an empty leaf for every key, with a table that suits names of about 30 bytes. Returns the
-// scale of its homes.
-pub fn format(edit header: Header, edit body: [u8]) -> u32 {
-  header = Header { room: u16(capacity(body.size)), heap_start: u16(body.size) }
-  write_table(edit header, edit body, [], body.size / 40, Bounds { low: 0, limit: no_limit })
+// Returns an empty leaf for every key, with a short body, and the scale of its homes. Its table
+// suits names of about 30 bytes.
+pub fn first(block_size: BlockSize) -> (Header, List<u8>, u32) {
+  homes = block_size / 40
+  var body = List.filled(with_room_to_grow(offset_of(homes + 2), block_size), u8(0))
+  var header = Header {}
+  scale = write_table(edit header, edit body, [], homes, Bounds { low: 0, limit: no_limit })
+  (header, body, scale)
+}
+
+// Returns the size for a short body that needs this many bytes. It grows by quarters of a block,
+// since each step costs a copy.
+fn with_room_to_grow(needed: Size, block_size: BlockSize) -> Size {
+  min((needed + 1).round_up(block_size / 4), body_size(block_size))
+}
+
+// Adds enough of a short body's free middle for this name, or as much as there is.
+pub fn widen_for(header: Header, edit body: List<u8>, name: [u8], block_size: BlockSize) {
+  lacking = space_for(name.size) - Leaf { header, body, block_size }.free_size()
+  if lacking <= 0 { return }
+
+  added = with_room_to_grow(body.size + lacking, block_size) - body.size
+  if added == 0 { return }
+
+  heap_start = body.size - header.heap_size
+  var wider = List<u8>()
+  wider.reserve_exact(body.size + added)
+  wider.extend(body[..heap_start])
+  wider.grow_by(added, 0)
+  wider.extend(body[heap_start..])
+  body = wider
 }
 
 // Adds an entry at the position where its key belongs, in a leaf that's ready for it.
 pub inline fn insert(edit header: Header, edit body: [u8], at: Position, entry: Entry) {
   slot = slot_for(entry)
-  start = header.heap_start - u16(record_size(slot))
-  write_record(edit body[start..header.heap_start], entry)
-  header.heap_start = start
-  header.room -= u16(space_for(entry.name.size))
+  end = body.size - header.heap_size
+  write_record(edit body[end - record_size(slot)..end], entry)
+  header.heap_size += u16(record_size(slot))
+  header.used += u16(space_for(entry.name.size))
   header.spare_slots -= 1
 
   // The slots move up as far as the first empty one. If there's none, the table grows.
-  var carried = slots.moved_to(slot, start)
+  var carried = slots.moved_to(slot, header.heap_size)
   for position in at..=Int(header.slot_count) {
     displaced = body.load_le64(offset_of(position))
     body.store_le64(offset_of(position), carried)
@@ -201,12 +232,13 @@ inline fn write_record(edit record: [u8], entry: Entry) {
 }
 
 pub fn set_inode(edit body: [u8], at: Position, inode: u64) {
-  body.store_le64(slots.offset(body.load_le64(offset_of(at))), inode)
+  start = start_of(body.load_le64(offset_of(at)), body)
+  body.store_le64(start, inode)
 }
 
 // Removes an entry, and leaves a gap where its record was.
 pub inline fn remove(edit header: Header, edit body: [u8], reach: Reach, at: Position) {
-  header.room += u16(space_for(slots.name_size(body.load_le64(offset_of(at)))))
+  header.used -= u16(space_for(slots.name_size(body.load_le64(offset_of(at)))))
   header.spare_slots += 1
 
   // The entries that it kept from their homes move back.

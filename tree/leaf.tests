@@ -1,15 +1,18 @@
 // A leaf, with what its parent would know of it.
-data Sample { header: Header, body: List<u8>, reach: Reach }
+data Sample { header: Header, body: List<u8>, block_size: BlockSize, reach: Reach }
 
 fn Sample.new(block_size: BlockSize) -> Sample {
-  var header = Header {}, body = List.filled(body_size(block_size), u8(0xee))
-  scale = format(edit header, edit body)
-  Sample { header, body, reach: Reach { number: 0, low: 0, high: u32.max_value(), scale } }
+  (header, body, scale) = first(block_size)
+  reach = Reach { number: 0, low: 0, high: u32.max_value(), scale }
+  Sample { header, body, block_size, reach }
 }
 
-fn Sample.leaf(self) -> Leaf { Leaf { header: @header, body: @body } }
+fn Sample.leaf(self) -> Leaf {
+  Leaf { header: @header, body: @body, block_size: @block_size }
+}
 
 fn Sample.write(edit self, edit all: Contents, share: Share) {
+  @body = List.filled(all.short_size(share), u8(0xee))
   @reach.low = share.bounds.low
   @reach.scale = all.write(share, edit @header, edit @body)
 }
@@ -19,6 +22,7 @@ fn Sample.position(self, key: EntryKey) -> Position { @leaf().position_of_key(@r
 fn Sample.add(edit self, key: EntryKey, name: [u8]) {
   entry = Entry { key, name, inode: key + 100 }
   at = @position(key)
+  widen_for(@header, edit @body, name, @block_size)
   if @leaf().is_ready_for(name) {
     insert(edit @header, edit @body, at, entry)
   } else {
@@ -49,13 +53,25 @@ fn Sample.entries(self) -> List<Entry> {
 fn Sample.names(self) -> List<Text> { @entries().map(entry => entry.name.utf8_lossy()) }
 
 test "a leaf's bytes, worked by hand" {
-  var sample = Sample(92)
+  var sample = Sample(80)
   sample.add(key_of(0x8000_0000, 5), "ab")
-  expect sample.header == Header { room: 50, heap_start: 66, slot_count: 3 }
+  expect sample.header == Header { used: 22, heap_size: 14, slot_count: 3 }
   expect sample.body[..8] == [0xff; 8] and sample.body[16..24] == [0xff; 8]
-  expect sample.body[8..16] == [66, 0, 5, 0, 0, 0, 0, 0x80]
+  expect sample.body[8..16] == [14, 0, 5, 0, 0, 0, 0, 0x80]
   expect sample.body[24..32] == [0xfe, 0xff, 0xff, 0xff, 0xff, 0xff, 0xff, 0xff]
-  expect sample.body[66..] == [105, 0, 0, 0, 0, 0, 0, 0x40, 'a', 'b', 5, 0, 0, 0]
+  expect sample.body[46..] == [105, 0, 0, 0, 0, 0, 0, 0x40, 'a', 'b', 5, 0, 0, 0]
+}
+
+test "a short body grows with its names, but never past its block" {
+  var sample = Sample(4096)
+  expect sample.body.size == 1024
+  for n in 0..75 {
+    sample.add(key_of(u32(n * 0x0333_3333), 0), "{n}".pad_end(34))
+    expect sample.body.size <= min(2048 + 42 * n, 4096 - 12)
+  }
+
+  expect not sample.leaf().has_room("x".repeat(34))
+  expect sample.names() == List.filled_by(75, n => "{n}".pad_end(34))
 }
 
 test "two gaps are closed for a name that needs every byte of both" {
@@ -107,17 +123,17 @@ test "a leaf agrees with a sorted list" (steps: List<(FewKeys, NameSize)>) {
 }
 
 test "the search agrees with a plain scan, at every count of entries" {
-  (first, step) = each((0, 1), (0, 0x0199_0000), (0xffff_0000, 1))
+  (lowest, step) = each((0, 1), (0, 0x0199_0000), (0xffff_0000, 1))
   var sample = Sample(2048), hashes = List<u32>()
   for count in 0..80 {
     for n in 0..=2 * count + 1 {
-      hash = u32(first + n * step)
+      hash = u32(lowest + n * step)
       at = sample.leaf().position_of_hash(sample.reach, hash)
       before = List.filled_by(at, position => sample.leaf().slot(position))
       expect before.count(slot => slot != empty) == hashes.count(each => each < hash)
     }
 
-    hashes.push(u32(first + (2 * count + 1) * step))
+    hashes.push(u32(lowest + (2 * count + 1) * step))
     sample.add(key_of(hashes[count], 0), "")
   }
 }
@@ -147,7 +163,7 @@ test "one split makes room, whatever the sizes and wherever the new name goes" {
 }
 
 fn expect_sound_split(full: Sample, added: Entry) {
-  var lower = copy full, upper = Sample(header_size + full.body.size)
+  var lower = copy full, upper = Sample(full.block_size)
   var all = Contents(full.leaf(), full.reach, full.position(added.key), added)
   (below, above) = all.halves(7)
   lower.write(edit all, below)

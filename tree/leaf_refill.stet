@@ -2,11 +2,17 @@
 
 part of leaf
 
-// An entry that's being moved. Its record is at `start`, and not at its slot's offset.
-data Moved { slot: Slot, start: Size }
+// An entry that's being moved. Its record is at `start`, and not where its slot says.
+data Moved { slot: Slot, start: Int }
 
 // A copy of a leaf's entries, and of one that's being added.
-pub type Contents { records: List<u8>, sorted: List<Moved>, bounds: Bounds, next: BlockNumber }
+pub type Contents {
+  records: List<u8>,
+  sorted: List<Moved>,
+  bounds: Bounds,
+  next: BlockNumber,
+  block_size: BlockSize,
+}
 
 // A leaf's lowest hash, as its parent has it, and its limit.
 pub data Bounds { low: u32, limit: EntryKey }
@@ -32,7 +38,7 @@ pub fn Contents.new(leaf: Leaf, reach: Reach, at: Position, entry: Entry) -> Con
     }
 
     slot = leaf.slot(position)
-    sorted[count] = Moved { slot, start: slots.offset(slot) }
+    sorted[count] = Moved { slot, start: start_of(slot, leaf.body) }
     count += Int(slot != empty)
   }
 
@@ -42,6 +48,7 @@ pub fn Contents.new(leaf: Leaf, reach: Reach, at: Position, entry: Entry) -> Con
     sorted,
     bounds: Bounds { low: reach.low, limit: leaf.limit() },
     next: leaf.next(),
+    block_size: leaf.block_size,
   }
 }
 
@@ -62,7 +69,7 @@ pub fn Contents.halves(self, upper_number: BlockNumber) -> (Share, Share) {
 
 fn Contents.key(self, number: Size) -> EntryKey {
   Moved { slot, start } = @sorted[number]
-  key_in(@records[start..], slots.moved_to(slot, 0))
+  key_in(@records, start, slot)
 }
 
 // Puts each entry on the side that its middle byte is on. The entries come to at most one and a
@@ -80,6 +87,21 @@ fn balanced_cut(all: [Moved]) -> Size {
 
 fn Moved.space(self) -> Int { space_for(slots.name_size(@slot)) }
 
+// Returns the size of a short body for a share.
+pub fn Contents.short_size(self, share: Share) -> Size {
+  sorted = @sorted[share.first..share.end]
+  heap_size = sorted.sum(entry => record_size(entry.slot))
+  homes = homes_for(sorted.sum(entry => entry.space()), heap_size, @block_size)
+  with_room_to_grow(offset_of(max(homes + 1, sorted.size) + 1) + heap_size, @block_size)
+}
+
+// If a leaf filled up with entries like those that it has, their records would leave a certain size
+// for its table. A tenth of that is held back, in case the names get longer.
+fn homes_for(used: Size, heap_size: Size, block_size: BlockSize) -> Size {
+  table_size = capacity(block_size) * (used - heap_size) / used
+  max(table_size * 9 / 10 / slot_size - 1, 1)
+}
+
 // Replaces a leaf's entries with a share of these, and leaves no gaps. Returns its homes' scale.
 pub fn Contents.write(edit self, share: Share, edit header: Header, edit body: [u8]) -> u32 {
   edit sorted = @sorted[share.first..share.end]
@@ -89,16 +111,12 @@ pub fn Contents.write(edit self, share: Share, edit header: Header, edit body: [
     copy_last(edit body[..heap_start], @records[..entry.start + size], size)
     heap_start -= size
     used += entry.space()
-    entry.slot = slots.moved_to(entry.slot, u16(heap_start))
+    entry.slot = slots.moved_to(entry.slot, u16(body.size - heap_start))
   }
 
-  room = u16(capacity(body.size) - used)
-  header = Header { room, heap_start: u16(heap_start), next: share.next }
-
-  // If the leaf filled up with entries like these, this is what their records would leave. A tenth
-  // is held back, in case the names get longer.
-  table_size = capacity(body.size) * (used - (body.size - heap_start)) / used
-  homes = max(table_size * 9 / 10 / slot_size - 1, 1)
+  heap_size = body.size - heap_start
+  header = Header { used: u16(used), heap_size: u16(heap_size), next: share.next }
+  homes = homes_for(used, heap_size, @block_size)
   write_table(edit header, edit body[..heap_start], sorted, homes, share.bounds)
 }
 

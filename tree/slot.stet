@@ -1,5 +1,6 @@
 // One word of a leaf's table. From the top, it has an entry's hash (32 bits), its name's size (15),
-// whether it has an ordinal other than 0 (1), and its record's offset (16). So slots sort by hash.
+// whether it has an ordinal other than 0 (1), and how far its record starts from the end of the
+// block (16). So slots sort by hash.
 
 pub type Slot = u64
 
@@ -8,8 +9,8 @@ pub const empty: Slot = u64.max_value()
 
 pub type NameSize = Int where 0 <= it < 0x7fff
 
-pub fn new(hash: u32, name_size: NameSize, has_ordinal: Bool, offset: u16) -> Slot {
-  lowest_with(hash) | (u64(name_size) << 17) | (u64(Int(has_ordinal)) << 16) | u64(offset)
+pub fn new(hash: u32, name_size: NameSize, has_ordinal: Bool, depth: u16) -> Slot {
+  lowest_with(hash) | (u64(name_size) << 17) | (u64(Int(has_ordinal)) << 16) | u64(depth)
 }
 
 // Only the slots with lower hashes are below this.
@@ -21,6 +22,6 @@ pub fn name_size(slot: Slot) -> Size { Int((slot >> 17) & 0x7fff) }
 
 pub fn has_ordinal(slot: Slot) -> Bool { (slot & 0x1_0000) != 0 }
 
-pub fn offset(slot: Slot) -> Size { Int(slot & 0xffff) }
+pub fn depth(slot: Slot) -> Size { Int(slot & 0xffff) }
 
-pub fn moved_to(slot: Slot, offset: u16) -> Slot { (slot & ~0xffff) | u64(offset) }
+pub fn moved_to(slot: Slot, depth: u16) -> Slot { (slot & ~0xffff) | u64(depth) }

@@ -5,7 +5,7 @@ import ./cursor { Cursor }
 import ./disk { Disk }
 import ./entry_key { EntryKey, Ordinal, hash_of, key_of, no_limit }
 import ./index { BlockNumber, Child, Index, Reach }
-import ./leaf { BlockSize, Contents, Position, Share }
+import ./leaf { BlockSize, Contents, Position }
 import ./slot as slots { empty }
 
 // There's always a root block, and block numbers have 32 bits.
@@ -34,10 +34,8 @@ pub data Search { outcome: Outcome, reads: Int }
 pub data NoSpace {}
 
 pub fn Tree.new(block_size: BlockSize, max_blocks: BlockLimit) -> Tree {
-  var disk = Disk(block_size)
-  number = disk.allocate()
-  scale = disk.edit_leaf(number, (edit header, edit body) => leaf.format(edit header, edit body))
-  root = Reach { number, low: 0, high: u32.max_value(), scale }
+  (disk, scale) = Disk.with_first_leaf(block_size)
+  root = Reach { number: 0, low: 0, high: u32.max_value(), scale }
   Tree { root, height: 0, indexes: [], disk, max_blocks }
 }
 
@@ -155,7 +153,7 @@ pub inline fn Tree.insert(edit self, vacancy: Vacancy, hash: u32, name: [u8], in
   if not block.has_room(name) {
     if @blocks_to_split(entry.key) > @max_blocks - @block_count() { fail NoSpace {} }
     @split_for(vacancy.place, entry)
-  } else if block.is_ready_for(name) {
+  } else if block.is_ready_for(name) or @disk.widen_for(reach.number, name) {
     @disk.edit_leaf(reach.number, (edit header, edit body) => {
       leaf.insert(edit header, edit body, at, entry)
     })
@@ -168,11 +166,7 @@ pub inline fn Tree.insert(edit self, vacancy: Vacancy, hash: u32, name: [u8], in
 fn Tree.refill_for(edit self, place: Place, entry: leaf.Entry) {
   var all = Contents(@disk.read(place.reach.number), place.reach, place.at, entry)
   whole = all.whole()
-  @set_scale(entry.key, @write_leaf(place.reach.number, edit all, whole))
-}
-
-fn Tree.write_leaf(edit self, number: BlockNumber, edit all: Contents, share: Share) -> u32 {
-  @disk.edit_leaf(number, (edit header, edit body) => all.write(share, edit header, edit body))
+  @set_scale(entry.key, @disk.write(place.reach.number, edit all, whole))
 }
 
 // Records that the leaf which a key belongs in has new homes.
@@ -201,8 +195,8 @@ fn Tree.split_for(edit self, place: Place, entry: leaf.Entry) {
   var all = Contents(@disk.read(place.reach.number), place.reach, place.at, entry)
   added = @disk.allocate()
   (lower, upper) = all.halves(added)
-  @set_scale(entry.key, @write_leaf(place.reach.number, edit all, lower))
-  scale = @write_leaf(added, edit all, upper)
+  @set_scale(entry.key, @disk.write(place.reach.number, edit all, lower))
+  scale = @disk.write(added, edit all, upper)
 
   var child = Child { lowest: lower.bounds.limit, number: added, scale }
   for level in 1..=@height {
@@ -220,7 +214,9 @@ fn Tree.split_for(edit self, place: Place, entry: leaf.Entry) {
 }
 
 fn Tree.add_index(edit self, take block: Index) -> BlockNumber {
-  @indexes.push(block)
+  // Most trees only ever have a root.
+  if @indexes.is_empty() { @indexes = [block] } else { @indexes.push(block) }
+
   u32(@indexes.size - 1)
 }
 
