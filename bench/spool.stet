@@ -1,5 +1,9 @@
-// Times a busy server's spool directory, and many small directories beside it. Its argument is how
-// many names the spool grows to. The checksums cover every answer, so two builds can be compared.
+// Times a busy server's spool directory, and many small directories beside it. The checksums cover
+// every answer, so two builds can be compared.
+//
+// Its first argument is how many names the spool grows to. Each name is spelled out just before
+// it's used, so the program's memory is nearly all the directories', but a call can't start until
+// the one before has ended. With `stored` as a second argument, they're all put in a list first.
 import hashdir { Bookmark, Directory }
 import random
 
@@ -12,20 +16,24 @@ type Usage {}
 
 Usage is Shown {
   fn text(self) -> Text {
-    "give no argument, or a count of names from 100 to 10,000,000"
+    "give a count of names from 100 to 10,000,000, and optionally `stored`"
   }
 }
 
-// Spells out names as they're needed, so that the program's memory is nearly all the directories'.
-type Names { padded_prefixes: List<List<u8>> }
+type Names { padded_prefixes: List<List<u8>>, stored: List<List<u8>> = [] }
 
-fn Names.new() -> Names {
-  Names { padded_prefixes: prefixes.map(prefix => prefix.pad_end(longest_name, '_').into_bytes()) }
+fn Names.new(stored_count: Int) -> Names {
+  padded_prefixes = prefixes.map(prefix => prefix.pad_end(longest_name, '_').into_bytes())
+  var names = Names { padded_prefixes }
+  stored = List.filled_by(stored_count, id => names.spell(id, name => copy name))
+  Names { ..names, stored }
 }
 
 // Visits an id's name, which is a shared prefix and then the id. One in a hundred has up to 255
 // bytes, and the rest have 8 to 60.
 inline fn Names.spell<R: Owned, E>(edit self, id: Int, visit: fn([u8]) -> R fails E) -> R fails E {
+  if id < @stored.size { return visit(@stored[id]) }
+
   mixed = scramble(u64(id))
   sizes = if (mixed >> 48) % 100 == 0 { longest_name - 7 } else { 53 }
   size = 8 + ((Int((mixed >> 32) & 0xffff) * sizes) >> 16)
@@ -132,8 +140,8 @@ fn Spool.empty(edit self) -> u64 {
   checksum +% u64(@directory.size)
 }
 
-fn fill_small(count: Int, edit kept: List<Directory>) -> u64 {
-  var names = Names(), rng = random.new(2), checksum: u64 = 0
+fn fill_small(count: Int, edit names: Names, edit kept: List<Directory>) -> u64 {
+  var rng = random.new(2), checksum: u64 = 0
   for number in 0..count {
     var directory = Directory.new(seed: [7; 16]), bookmark = Bookmark.start()
     first = number * 200
@@ -159,21 +167,27 @@ fn time<E>(label: Str, work: fn() -> u64 fails E) fails E {
   Console.print("{label.pad_end(8)}{checksum.hex(16)}")
 }
 
-fn name_count() -> Int {
+// Returns how many names the spool grows to, and whether they're stored.
+fn options() -> (Int, Bool) {
   args = Env.args()
-  if args.is_empty() { return 2_000_000 }
-  [some(count)] = args.map(arg => arg.to_int()) else fail Usage {}
-  if count < 100 or count > 10_000_000 { fail Usage {} }
-  count
+  count = match args.first() {
+    some(arg) => arg.to_int() else fail Usage {}
+    none => 2_000_000
+  }
+
+  are_stored = args.size == 2 and args[1] == "stored"
+  if count < 100 or count > 10_000_000 or (args.size > 1 and not are_stored) { fail Usage {} }
+  (count, are_stored)
 }
 
 fn main() {
-  count = name_count()
+  (count, are_stored) = options()
+  names = Names(if are_stored { count * 22 / 10 } else { 0 })
   directory = Directory.new(seed: [7; 16])
-  var spool = Spool { directory, names: Names(), ids: [], next_id: 0, rng: random.new(1) }
+  var spool = Spool { directory, names, ids: [], next_id: 0, rng: random.new(1) }
   var small = List<Directory>()
   time("grow", () => spool.grow(count))
-  time("small", () => fill_small(count / 100, edit small))
+  time("small", () => fill_small(count / 100, edit spool.names, edit small))
   time("find", () => spool.look_up(5 * count))
   time("churn", () => spool.churn())
   time("list", () => {
