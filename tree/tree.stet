@@ -6,6 +6,7 @@ import ./disk { Disk }
 import ./entry_key { EntryKey, Ordinal, hash_of, key_of, no_limit }
 import ./index { BlockNumber, Child, Index, Reach }
 import ./leaf { BlockSize, Contents, Position }
+import ./root_guide { RootGuide }
 import ./slot as slots { empty }
 
 // There's always a root block, and block numbers have 32 bits.
@@ -16,6 +17,7 @@ pub type Tree {
   root: Reach,
   height: Size,  // How many index blocks are above each leaf.
   indexes: List<Index>,
+  root_guide: RootGuide,  // This is used from a height of 2.
   disk: Disk,
   max_blocks: BlockLimit,
 }
@@ -36,7 +38,7 @@ pub data NoSpace {}
 pub fn Tree.new(block_size: BlockSize, max_blocks: BlockLimit) -> Tree {
   (disk, scale) = Disk.with_first_leaf(block_size)
   root = Reach { number: 0, low: 0, high: u32.max_value(), scale }
-  Tree { root, height: 0, indexes: [], disk, max_blocks }
+  Tree { root, height: 0, indexes: [], root_guide: RootGuide.unused(), disk, max_blocks }
 }
 
 pub fn Tree.block_count(self) -> Size { @indexes.size + @disk.block_count() }
@@ -45,9 +47,23 @@ pub fn Tree.max_name_size(self) -> Size { leaf.max_name_size(@disk.block_size) }
 
 // Reads its way down to the leaf that a hash's first key belongs in.
 inline fn Tree.leaf_for_hash(self, hash: u32) -> Reach {
-  var reach = @root
-  for _ in 0..@height { reach = @indexes[reach.number].reach_for_hash(hash) }
-  reach
+  if @height == 0 { return @root }
+  @indexes[@parent_for_hash(hash)].reach_for_hash(hash)
+}
+
+// Returns the index block that's just above that leaf.
+inline fn Tree.parent_for_hash(self, hash: u32) -> BlockNumber {
+  if @height == 1 { return @root.number }
+  if @height == 2 and @root_guide.child_for(hash) is some(number) { return number }
+  @descend_to_parent(hash)
+}
+
+fn Tree.descend_to_parent(self, hash: u32) -> BlockNumber {
+  hint.no_inline()
+
+  var number = @root_guide.child_for(hash) else @indexes[@root.number].reach_for_hash(hash).number
+  for _ in 2..@height { number = @indexes[number].reach_for_hash(hash).number }
+  number
 }
 
 // Reads its way down to the block that a key belongs in or under, this many levels above the
@@ -202,7 +218,11 @@ fn Tree.split_for(edit self, place: Place, entry: leaf.Entry) {
   for level in 1..=@height {
     edit parent = @indexes[@block_for_key(entry.key, level).number]
     parent.insert(child)
-    if parent.count() <= index.max_children(@disk.block_size) { return }
+    if parent.count() <= index.max_children(@disk.block_size) {
+      if level == @height { @update_root_guide() }
+      return
+    }
+
     sibling = parent.split()
     child = Child { lowest: sibling.child_at(0).lowest, number: @add_index(sibling) }
   }
@@ -211,6 +231,11 @@ fn Tree.split_for(edit self, place: Place, entry: leaf.Entry) {
   number = @add_index(Index([old_root, child], @root.high))
   @root = Reach { ..@root, number, scale: 0 }
   @height += 1
+  @update_root_guide()
+}
+
+fn Tree.update_root_guide(edit self) {
+  if @height >= 2 { @root_guide = RootGuide(@indexes[@root.number]) }
 }
 
 fn Tree.add_index(edit self, take block: Index) -> BlockNumber {

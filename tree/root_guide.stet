@@ -1,0 +1,37 @@
+// A finer guide for the root, once its children are index blocks. Every lookup passes through the
+// root, and this takes most hashes straight to a block's number, with nothing to compare.
+import ./index { BlockNumber, Index }
+
+// About one cell in this many has a boundary between two children.
+const cells_per_child = 32
+
+// Any cell may hold this, so it doesn't matter if a block has the same number.
+const undecided: BlockNumber = u32.max_value()
+
+// It divides all the hashes into cells of 2^shift.
+pub type RootGuide { cells: List<BlockNumber> = [], shift: Shift = 0 }
+
+type Shift = Int where 0 <= it < 32
+
+pub fn RootGuide.unused() -> RootGuide { RootGuide {} }
+
+pub fn RootGuide.new(root: Index) -> RootGuide {
+  bits = (cells_per_child * root.count()).bit_width() - 1
+  shift = 32 - bits
+  var cells = List.filled(1 << bits, undecided)
+  for slot in 0..root.count() {
+    // A hash above `low`, up to `high`, leads to this child.
+    child = root.reach_at(slot)
+    first = (Int(child.low) >> shift) + 1
+    end = (Int(child.high) + 1) >> shift
+    if first < end { cells[first..end].fill(child.number) }
+  }
+
+  RootGuide { cells, shift }
+}
+
+// Returns the child that a hash's first key belongs under, unless it's too close to a boundary.
+pub inline fn RootGuide.child_for(self, hash: u32) -> BlockNumber? {
+  number = @cells[hash >> @shift]
+  if number == undecided { none } else { number }
+}
