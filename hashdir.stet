@@ -79,13 +79,13 @@ pub fn Directory.with_hash(
 }
 
 // Returns a name's inode.
-pub fn Directory.find(self, name: [u8]) -> u64? {
+pub simd fn Directory.find(self, name: [u8]) -> u64? {
   :found(found) = @search(name).outcome else return none
   found.inode
 }
 
 // Adds a name, which may be any bytes. If it's refused, nothing changes.
-pub fn Directory.insert(edit self, name: [u8], inode: u64) fails Refusal {
+pub simd fn Directory.insert(edit self, name: [u8], inode: u64) fails Refusal {
   tested claim if fails { identical(self, old self) }
 
   if name.size > @max_name_size() { fail :name_too_long }
@@ -98,14 +98,14 @@ pub fn Directory.insert(edit self, name: [u8], inode: u64) fails Refusal {
 // Points a name at another inode, as renaming a file over it does, and returns the old one. Returns
 // none, and adds nothing, if the name isn't there. The name keeps its place in paused listings,
 // which it might not if you removed it and inserted it again.
-pub fn Directory.replace(edit self, name: [u8], inode: u64) -> u64? {
+pub simd fn Directory.replace(edit self, name: [u8], inode: u64) -> u64? {
   :found(found) = @search(name).outcome else return none
   @tree.set_inode(found.place, inode)
   found.inode
 }
 
 // Removes a name and returns its inode, or returns none if it isn't there.
-pub fn Directory.remove(edit self, name: [u8]) -> u64? {
+pub simd fn Directory.remove(edit self, name: [u8]) -> u64? {
   :found(found) = @search(name).outcome else return none
   @tree.remove(found.place)
   @size -= 1

@@ -1,7 +1,7 @@
 // The simulated blocks that hold the leaves. Their headers are kept apart from their bodies, in a
 // list that's small enough to stay in the processor's cache.
 import ./index { BlockNumber }
-import ./leaf { BlockSize, Contents, Header, Leaf, Share }
+import ./leaf { BlockSize, BodySize, Contents, Header, Leaf, Share }
 
 // Most directories have no more leaves than this.
 const few_leaves = 16
@@ -23,7 +23,7 @@ pub fn Disk.with_first_leaf(block_size: BlockSize) -> (Disk, u32) {
 
 pub fn Disk.block_count(self) -> Size { @headers.size }
 
-fn Disk.body_size(self) -> Size { leaf.body_size(@block_size) }
+fn Disk.body_size(self) -> BodySize { leaf.body_size(@block_size) }
 
 // Adds a leaf, which has to be written before it's read.
 pub fn Disk.allocate(edit self) -> BlockNumber {
@@ -37,7 +37,8 @@ pub inline fn Disk.read(self, number: BlockNumber) -> Leaf {
   body = if number < few_leaves {
     @short_bodies[number][..]
   } else {
-    @bodies.chunk(number - few_leaves, @body_size())
+    start = (Int(number) - few_leaves) * @body_size()
+    @bodies[start..start + @body_size()]
   }
 
   Leaf { header: @headers[number], body, block_size: @block_size }

@@ -31,6 +31,8 @@ pub const group_size = 32
 // The largest is as far as a slot's depth reaches.
 pub type BlockSize = Int where 64 <= it <= 65536
 
+pub type BodySize = Int where 0 <= it < 65536
+
 // A slot's number in its table.
 pub type Position = Int where 0 <= it < 1 << 33
 
@@ -50,7 +52,7 @@ pub data Leaf { header: read Header, body: [u8], block_size: BlockSize }
 
 pub fn Header.blank() -> Header { Header {} }
 
-pub fn body_size(block_size: BlockSize) -> Size { block_size - header_size }
+pub fn body_size(block_size: BlockSize) -> BodySize { block_size - header_size }
 
 // An entry counts for an ordinal even if it needs none, and those bytes pay for the empty slots.
 fn space_for(name_size: Size) -> Int { slot_size + inode_size + ordinal_size + name_size }
@@ -69,8 +71,8 @@ fn record_size(slot: Slot) -> Size {
   inode_size + slots.name_size(slot) + ordinal_size * Int(slots.has_ordinal(slot))
 }
 
-fn home(reach: Reach, hash: u32) -> Position {
-  Int((u64(hash - reach.low) * u64(reach.scale)) >> 32)
+inline fn home(reach: Reach, hash: u32) -> Position {
+  Int(u32((u64(hash - reach.low) * u64(reach.scale)) >> 32))
 }
 
 pub fn Leaf.slot_count(self) -> Position { @header.slot_count }
@@ -112,6 +114,14 @@ pub inline fn Leaf.name(self, slot: Slot) -> [u8] {
   @body[start..start + slots.name_size(slot)]
 }
 
+// Returns an entry's inode if it has this name.
+pub inline fn Leaf.inode_if_named(self, slot: Slot, name: [u8]) -> u64? {
+  if slots.name_size(slot) != name.size { return none }
+  start = start_of(slot, @body)
+  record = @body[start..start + inode_size + name.size]
+  if record[inode_size..] == name { record.load_le64(0) } else { none }
+}
+
 pub inline fn Leaf.key(self, slot: Slot) -> EntryKey { key_in(@body, start_of(slot, @body), slot) }
 
 inline fn key_in(records: [u8], start: Int, slot: Slot) -> EntryKey {
@@ -124,19 +134,26 @@ pub inline fn Leaf.entry(self, slot: Slot) -> Entry {
   Entry { key: @key(slot), name: @name(slot), inode: @inode(slot) }
 }
 
-// Returns where a hash's first entry is, or else where it would go.
-pub inline fn Leaf.position_of_hash(self, reach: Reach, hash: u32) -> Position {
+// Returns where a hash's first entry is, or else where it would go, and the slot that's there.
+pub inline fn Leaf.probe(self, reach: Reach, hash: u32) -> (Position, Slot) {
   target = slots.lowest_with(hash)
   first = home(reach, hash)
+  near = @body[first * slot_size..(first + 4) * slot_size]
 
-  // Every slot from the answer on is at least the target, so counting those below it needs no
-  // branch.
-  near = @body[offset_of(first)..offset_of(first + 3)]
-  var at = first
-  for ahead in 0..3 { at += Int(near.load_le64(ahead * slot_size) < target) }
-  while @slot(at) < target { at += 1 }
-  at
+  // Every slot from the answer on is at least the target, so this counts those below it, which
+  // needs no branch. The fourth only matters if the other three are entries.
+  var passed: Size = 0
+  for ahead in 0..3 { passed += Int(near.load_le64(ahead * slot_size) < target) }
+  var at = first + passed, slot = near.load_le64(passed * slot_size)
+  while slot < target {
+    at += 1
+    slot = @slot(at)
+  }
+
+  (at, slot)
 }
+
+pub fn Leaf.position_of_hash(self, reach: Reach, hash: u32) -> Position { @probe(reach, hash).0 }
 
 // Returns where a key's entry is, or else where it would go.
 pub fn Leaf.position_of_key(self, reach: Reach, key: EntryKey) -> Position {
@@ -176,9 +193,9 @@ pub fn first(block_size: BlockSize) -> (Header, List<u8>, u32) {
 }
 
 // Returns the size for a short body that needs this many bytes. It grows by quarters of a block,
-// since each step costs a copy.
+// since each step costs a copy. It has at least a word to spare, which `probe` may read.
 fn with_room_to_grow(needed: Size, block_size: BlockSize) -> Size {
-  min((needed + 1).round_up(block_size / 4), body_size(block_size))
+  min((needed + slot_size).round_up(block_size / 4), body_size(block_size))
 }
 
 // Adds enough of a short body's free middle for this name, or as much as there is.

@@ -59,7 +59,7 @@ test "a leaf's bytes, worked by hand" {
   expect sample.body[..8] == [0xff; 8] and sample.body[16..24] == [0xff; 8]
   expect sample.body[8..16] == [14, 0, 5, 0, 0, 0, 0, 0x80]
   expect sample.body[24..32] == [0xfe, 0xff, 0xff, 0xff, 0xff, 0xff, 0xff, 0xff]
-  expect sample.body[46..] == [105, 0, 0, 0, 0, 0, 0, 0x40, 'a', 'b', 5, 0, 0, 0]
+  expect sample.body[54..] == [105, 0, 0, 0, 0, 0, 0, 0x40, 'a', 'b', 5, 0, 0, 0]
 }
 
 test "a short body grows with its names, but never past its block" {

@@ -1,4 +1,5 @@
 // The hash that orders a directory's names.
+import cpu/simd512
 
 pub type NameHash = sip(SipState) | custom(fn([u8]) -> u32)
 
@@ -27,10 +28,11 @@ pub inline fn NameHash.of(self, name: [u8]) -> u32 {
   }
 }
 
-// Each pair is a vector. That's no quicker by itself, but it takes fewer instructions and
-// registers, so the processor gets as far as the next lookup while this one is still waiting for
-// memory.
-simd fn SipState.finish(self, name: [u8]) -> u32 {
+// In a caller that's a `simd fn`, each pair is a vector. That's no quicker by itself, but it takes
+// fewer instructions and registers, so the processor gets as far as the next lookup while this one
+// is still waiting for memory.
+inline fn SipState.finish(self, name: [u8]) -> u32 {
+  simd512.enable()  // AVX-512 can rotate a vector.
   var state = copy self
   for word in 0..name.size / 8 { state.absorb(name.load_le64(8 * word)) }
 

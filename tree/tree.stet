@@ -91,8 +91,8 @@ pub inline fn Tree.search(self, hash: u32, name: [u8], will_insert: Bool = false
   reach = @leaf_for_hash(hash)
   block = @disk.read(reach.number)
   if will_insert { block.prefetch_record(name) }
-  place = Place { reach, at: block.position_of_hash(reach, hash) }
-  slot = block.slot(place.at)
+  (at, slot) = block.probe(reach, hash)
+  place = Place { reach, at }
 
   // Below the leaf's highest hash, neither the limit nor an empty slot can pass for a match.
   if hash < reach.high {
@@ -100,11 +100,8 @@ pub inline fn Tree.search(self, hash: u32, name: [u8], will_insert: Bool = false
       return Search { outcome: :absent(Vacancy { place, ordinal: 0 }), reads: @height + 1 }
     }
 
-    if block.name(slot) == name {
-      return Search {
-        outcome: :found(Found { place, inode: block.inode(slot) }),
-        reads: @height + 1,
-      }
+    if block.inode_if_named(slot, name) is some(inode) {
+      return Search { outcome: :found(Found { place, inode }), reads: @height + 1 }
     }
   }
 
