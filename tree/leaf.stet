@@ -24,6 +24,9 @@ const inode_size = 8
 const ordinal_size = 4
 const cache_line_size = 64
 
+// An entry is seldom this far from its home, unless a caller's own hash is uneven.
+const long_run = 16
+
 // How many slots a listing looks at together.
 pub const group_size = 32
 
@@ -146,11 +149,22 @@ pub inline fn Leaf.probe(self, reach: Reach, hash: u32) -> (Position, Slot) {
   for ahead in 0..3 { passed += Int(near.load_le64(ahead * slot_size) < target) }
   var at = first + passed, slot = near.load_le64(passed * slot_size)
   while slot < target {
-    at += 1
+    at = if at - first < long_run { at + 1 } else { @end_of_long_run(at, target) }
     slot = @slot(at)
   }
 
   (at, slot)
+}
+
+// Returns the first slot after `below` that's at least the target, by a binary search.
+inline fn Leaf.end_of_long_run(self, below: Position, target: Slot) -> Position {
+  var low = below, high = @slot_count()
+  while high - low > 1 {
+    middle = (low + high) / 2
+    if @slot(middle) < target { low = middle } else { high = middle }
+  }
+
+  high
 }
 
 pub fn Leaf.position_of_hash(self, reach: Reach, hash: u32) -> Position { @probe(reach, hash).0 }
@@ -183,9 +197,9 @@ pub inline fn Leaf.prefetch_record(self, name: [u8]) {
 }
 
 // Returns an empty leaf for every key, with a short body, and the scale of its homes. Its table
-// suits names of about 30 bytes.
+// is small, as most directories are, and is replaced once there are names to judge by.
 pub fn first(block_size: BlockSize) -> (Header, List<u8>, u32) {
-  homes = block_size / 40
+  homes = max(block_size / 200, 2)
   var body = List.filled(with_room_to_grow(offset_of(homes + 2), block_size), u8(0))
   var header = Header {}
   scale = write_table(edit header, edit body, [], homes, Bounds { low: 0, limit: no_limit })

@@ -1,4 +1,5 @@
 // The hash that orders a directory's names.
+import hint
 import cpu/simd512
 
 pub type NameHash = sip(SipState) | custom(fn([u8]) -> u32)
@@ -22,8 +23,9 @@ pub fn NameHash.seeded(seed: [u8; 16]) -> NameHash {
 }
 
 pub inline fn NameHash.of(self, name: [u8]) -> u32 {
+  simd512.enable()  // AVX-512 can rotate a vector.
   match self {
-    :sip(state) => state.finish(name)
+    :sip(state) => if name.size <= 256 { state.finish(name) } else { state.finish_long(name) }
     :custom(hash) => hash(name)
   }
 }
@@ -32,7 +34,6 @@ pub inline fn NameHash.of(self, name: [u8]) -> u32 {
 // fewer instructions and registers, so the processor gets as far as the next lookup while this one
 // is still waiting for memory.
 inline fn SipState.finish(self, name: [u8]) -> u32 {
-  simd512.enable()  // AVX-512 can rotate a vector.
   var state = copy self
   for word in 0..name.size / 8 { state.absorb(name.load_le64(8 * word)) }
 
@@ -42,6 +43,13 @@ inline fn SipState.finish(self, name: [u8]) -> u32 {
   for _ in 0..3 { state.round() }
   both = xor(state.even, state.odd)
   u32.wrap(both[0] ^ both[1])
+}
+
+// A long name leaves nothing to overlap, and is quicker without vectors.
+fn SipState.finish_long(self, name: [u8]) -> u32 {
+  hint.no_inline()
+
+  @finish(name)
 }
 
 // Returns the bytes after a name's last whole word, without a branch on how many there are.

@@ -3,7 +3,7 @@
 import hint
 import ./cursor { Cursor }
 import ./disk { Disk }
-import ./entry_key { EntryKey, Ordinal, hash_of, key_of, no_limit }
+import ./entry_key { EntryKey, Ordinal, hash_of, key_of }
 import ./index { BlockNumber, Child, Index, Reach }
 import ./leaf { BlockSize, Contents, Position }
 import ./root_guide { RootGuide }
@@ -120,23 +120,24 @@ fn Tree.search_all_ordinals(self, hash: u32, name: [u8]) -> Search {
 
   hint.no_inline()
   first_key = key_of(hash, 0)
-  var reach = @leaf_for_hash(hash), reads = @height + 1, ordinal: u64 = 0
+  first_leaf = @leaf_for_hash(hash)
+  var number = first_leaf.number, start = @disk.read(number).position_of_hash(first_leaf, hash)
+  var reads = @height + 1, ordinal: u64 = 0
   loop {
-    block = @disk.read(reach.number)
-    for at in block.position_of_hash(reach, hash)..block.slot_count() {
+    block = @disk.read(number)
+    for at in start..block.slot_count() {
       slot = block.slot(at)
       if slot == empty or slots.hash(slot) != hash { break }
-      if block.name(slot) == name {
-        found = Found { place: Place { reach, at }, inode: block.inode(slot) }
-        return Search { outcome: :found(found), reads }
+      if block.inode_if_named(slot, name) is some(inode) {
+        reach = Reach { ..@block_for_key(block.key(slot)), number }
+        return Search { outcome: :found(Found { place: Place { reach, at }, inode }), reads }
       }
 
       if block.key(slot) == first_key + ordinal { ordinal += 1 }
     }
 
-    limit = block.limit()
-    if limit == no_limit or hash_of(limit) != hash { break }
-    reach = @block_for_key(limit)
+    if block.is_last() or hash_of(block.limit()) != hash { break }
+    (number, start) = (block.next(), 0)
     reads += 1
   }
 

@@ -1,4 +1,5 @@
 import random
+import ./entry_key { no_limit }
 
 // A leaf, with the keys that the index sends to it and the bytes that its entries need.
 data LeafSummary { number: BlockNumber, lowest: EntryKey, limit: EntryKey, used: Int }
