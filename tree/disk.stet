@@ -1,6 +1,6 @@
 // The simulated blocks that hold the leaves. Their headers are kept apart from their bodies, in a
 // list that's small enough to stay in the processor's cache.
-import ./index { BlockNumber }
+import ./index { BlockNumber, Scales }
 import ./leaf { BlockSize, BodySize, Contents, Header, Leaf, Share }
 
 // Most directories have no more leaves than this.
@@ -15,10 +15,10 @@ pub type Disk {
   bodies: List<u8>,
 }
 
-// Returns a disk with one empty leaf, and the scale of that leaf's homes.
-pub fn Disk.with_first_leaf(block_size: BlockSize) -> (Disk, u32) {
-  (header, body, scale) = leaf.first(block_size)
-  (Disk { block_size, headers: [header], short_bodies: [body], bodies: [] }, scale)
+// Returns a disk with one empty leaf, and that leaf's scales.
+pub fn Disk.with_first_leaf(block_size: BlockSize) -> (Disk, Scales) {
+  (header, body, scales) = leaf.first(block_size)
+  (Disk { block_size, headers: [header], short_bodies: [body], bodies: [] }, scales)
 }
 
 pub fn Disk.block_count(self) -> Size { @headers.size }
@@ -76,8 +76,8 @@ pub fn Disk.widen_for(edit self, number: BlockNumber, name: [u8]) -> Bool {
   @read(number).is_ready_for(name)
 }
 
-// Replaces a leaf's entries, and returns the scale of its homes.
-pub fn Disk.write(edit self, number: BlockNumber, edit all: Contents, share: Share) -> u32 {
+// Replaces a leaf's entries, and returns its scales.
+pub fn Disk.write(edit self, number: BlockNumber, edit all: Contents, share: Share) -> Scales {
   if number < few_leaves {
     @short_bodies[number] = List.filled(all.short_size(share), u8(0))
   }

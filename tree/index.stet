@@ -13,13 +13,16 @@ const child_size = 12
 const max_skipped = 3
 
 // What a lookup needs of a child. `low` is the hash of the last key before the child's own.
-data Link { low: u32, number: BlockNumber, scale: u32 }
+data Link { low: u32, number: BlockNumber, scales: Scales }
 
-// A leaf's `scale` turns a hash into a place in its table (leaf.stet). An index block's is 0.
-pub data Child { lowest: EntryKey, number: BlockNumber, scale: u32 = 0 }
+// These turn a hash into places in a leaf (leaf.stet): its home in the table, and the depth that
+// its record is likely to have. Each is in 2^-32 parts for each hash. An index block's are 0.
+pub data Scales { home: u32 = 0, depth: u32 = 0 }
+
+pub data Child { lowest: EntryKey, number: BlockNumber, scales: Scales = Scales {} }
 
 // A block, and the range of hashes that it may hold. Its neighbors may hold `low` and `high` too.
-pub data Reach { number: BlockNumber, low: u32, high: u32, scale: u32 }
+pub data Reach { number: BlockNumber, low: u32, high: u32, scales: Scales }
 
 pub type Index {
   // One for each child, and then a few whose `low` is the block's highest hash.
@@ -41,7 +44,7 @@ pub fn Index.new(sorted: [Child], high: u32) -> Index {
   var links = List<Link>()
   links.reserve_exact(sorted.size + max_skipped + 1)
   for child in sorted { links.push(link_to(child)) }
-  links.grow_by(max_skipped + 1, Link { low: high, number: 0, scale: 0 })
+  links.grow_by(max_skipped + 1, Link { low: high, number: 0, scales: Scales {} })
 
   lowest_keys = sorted.map(child => child.lowest)
   var index = Index { low: links[0].low, links, guide: [], shift: 0, lowest_keys }
@@ -50,18 +53,18 @@ pub fn Index.new(sorted: [Child], high: u32) -> Index {
 }
 
 fn link_to(child: Child) -> Link {
-  Link { low: hash_below(child.lowest), number: child.number, scale: child.scale }
+  Link { low: hash_below(child.lowest), number: child.number, scales: child.scales }
 }
 
 pub fn Index.count(self) -> Size { @lowest_keys.size }
 
 pub fn Index.child_at(self, slot: Size) -> Child {
-  Child { lowest: @lowest_keys[slot], number: @links[slot].number, scale: @links[slot].scale }
+  Child { lowest: @lowest_keys[slot], number: @links[slot].number, scales: @links[slot].scales }
 }
 
 pub fn Index.reach_at(self, slot: Size) -> Reach { reach_of(@links[slot], @links[slot + 1]) }
 
-pub fn Index.set_scale(edit self, slot: Size, scale: u32) { @links[slot].scale = scale }
+pub fn Index.set_scales(edit self, slot: Size, scales: Scales) { @links[slot].scales = scales }
 
 // Returns the child that a hash's first key belongs under.
 pub inline fn Index.reach_for_hash(self, hash: u32) -> Reach {
@@ -76,7 +79,7 @@ pub inline fn Index.reach_for_hash(self, hash: u32) -> Reach {
 }
 
 inline fn reach_of(link: Link, next: Link) -> Reach {
-  Reach { number: link.number, low: link.low, high: next.low, scale: link.scale }
+  Reach { number: link.number, low: link.low, high: next.low, scales: link.scales }
 }
 
 fn Index.slot_for_hash(self, hash: u32) -> Size {

@@ -5,8 +5,11 @@
 // The slots (slot.stet) are in order of their keys, with empty ones between them. Each hash has a
 // home in the table, in proportion to where it lies in the leaf's range, and an entry is in the
 // first slot from its home on that keeps the order. The parent block has what's needed to find a
-// home, so a lookup goes straight there without reading the header, and waits for memory only
-// twice.
+// home, so a lookup goes straight there without reading the header.
+//
+// When a leaf is written afresh, its records go in order too. So the parent can also say roughly
+// where one of those is, and a lookup fetches it while it waits for the slot. Records that were
+// added since then cost a second wait.
 //
 // The limit is the lowest key that belongs in the next leaf, or no_limit. It's stored doubled, so
 // that it reads as a slot with its hash, and ends a search. A record is a u64 inode, the name, and
@@ -14,8 +17,9 @@
 
 part leaf_refill
 
+import hint
 import ./entry_key { EntryKey, hash_below, hash_of, key_of, no_limit, ordinal_of, separator }
-import ./index { BlockNumber, Reach }
+import ./index { BlockNumber, Reach, Scales }
 import ./slot as slots { Slot, empty }
 
 const header_size = 12
@@ -26,6 +30,9 @@ const cache_line_size = 64
 
 // An entry is seldom this far from its home, unless a caller's own hash is uneven.
 const long_run = 16
+
+// A record is usually within this many bytes of its likely depth, in a block of 4,096.
+const depth_margin = 3 * cache_line_size
 
 // How many slots a listing looks at together.
 pub const group_size = 32
@@ -74,9 +81,13 @@ fn record_size(slot: Slot) -> Size {
   inode_size + slots.name_size(slot) + ordinal_size * Int(slots.has_ordinal(slot))
 }
 
-inline fn home(reach: Reach, hash: u32) -> Position {
-  Int(u32((u64(hash - reach.low) * u64(reach.scale)) >> 32))
+inline fn home(reach: Reach, hash: u32) -> Position { scaled(hash - reach.low, reach.scales.home) }
+
+inline fn likely_depth(reach: Reach, hash: u32) -> Size {
+  scaled(hash - reach.low, reach.scales.depth)
 }
+
+inline fn scaled(hashes: u32, scale: u32) -> u32 { u32((u64(hashes) * u64(scale)) >> 32) }
 
 pub fn Leaf.slot_count(self) -> Position { @header.slot_count }
 
@@ -149,7 +160,7 @@ pub inline fn Leaf.probe(self, reach: Reach, hash: u32) -> (Position, Slot) {
   for ahead in 0..3 { passed += Int(near.load_le64(ahead * slot_size) < target) }
   var at = first + passed, slot = near.load_le64(passed * slot_size)
   while slot < target {
-    at = if at - first < long_run { at + 1 } else { @end_of_long_run(at, target) }
+    at = if at - first < long_run { at + 1 } else { end_of_long_run(@header, @body, at, target) }
     slot = @slot(at)
   }
 
@@ -157,11 +168,13 @@ pub inline fn Leaf.probe(self, reach: Reach, hash: u32) -> (Position, Slot) {
 }
 
 // Returns the first slot after `below` that's at least the target, by a binary search.
-inline fn Leaf.end_of_long_run(self, below: Position, target: Slot) -> Position {
-  var low = below, high = @slot_count()
+fn end_of_long_run(header: Header, body: [u8], below: Position, target: Slot) -> Position {
+  hint.no_inline()  // Otherwise every lookup would read the header.
+
+  var low = below, high: Position = header.slot_count
   while high - low > 1 {
     middle = (low + high) / 2
-    if @slot(middle) < target { low = middle } else { high = middle }
+    if body.load_le64(offset_of(middle)) < target { low = middle } else { high = middle }
   }
 
   high
@@ -190,20 +203,32 @@ fn Leaf.heap_start(self) -> Int { @body.size - @header.heap_size }
 
 fn Leaf.free_size(self) -> Int { @heap_start() - offset_of(@slot_count() + 1) }
 
+// Starts fetching the slots that `probe` reads for a hash, and where its record is likely to be.
+pub inline fn Leaf.prefetch_entry(self, reach: Reach, hash: u32) {
+  first = home(reach, hash)
+  @body.prefetch(offset_of(first))
+  @body.prefetch(offset_of(first + 3))
+
+  start = @body.size - likely_depth(reach, hash) - depth_margin
+  for line in 0..=2 * depth_margin / cache_line_size {
+    @body.prefetch(start + line * cache_line_size)
+  }
+}
+
 // Starts fetching the memory that this name's record would be written to.
-pub inline fn Leaf.prefetch_record(self, name: [u8]) {
+pub inline fn Leaf.prefetch_new_record(self, name: [u8]) {
   @body.prefetch(@heap_start() - 1)
   @body.prefetch(@heap_start() - inode_size - name.size)
 }
 
-// Returns an empty leaf for every key, with a short body, and the scale of its homes. Its table
+// Returns an empty leaf for every key, with a short body, and its scales. Its table
 // is small, as most directories are, and is replaced once there are names to judge by.
-pub fn first(block_size: BlockSize) -> (Header, List<u8>, u32) {
+pub fn first(block_size: BlockSize) -> (Header, List<u8>, Scales) {
   homes = max(block_size / 200, 2)
   var body = List.filled(with_room_to_grow(offset_of(homes + 2), block_size), u8(0))
   var header = Header {}
-  scale = write_table(edit header, edit body, [], homes, Bounds { low: 0, limit: no_limit })
-  (header, body, scale)
+  scales = write_table(edit header, edit body, [], homes, Bounds { low: 0, limit: no_limit })
+  (header, body, scales)
 }
 
 // Returns the size for a short body that needs this many bytes. It grows by quarters of a block,

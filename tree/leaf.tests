@@ -1,9 +1,11 @@
+import random
+
 // A leaf, with what its parent would know of it.
 data Sample { header: Header, body: List<u8>, block_size: BlockSize, reach: Reach }
 
 fn Sample.new(block_size: BlockSize) -> Sample {
-  (header, body, scale) = first(block_size)
-  reach = Reach { number: 0, low: 0, high: u32.max_value(), scale }
+  (header, body, scales) = first(block_size)
+  reach = Reach { number: 0, low: 0, high: u32.max_value(), scales }
   Sample { header, body, block_size, reach }
 }
 
@@ -14,7 +16,7 @@ fn Sample.leaf(self) -> Leaf {
 fn Sample.write(edit self, edit all: Contents, share: Share) {
   @body = List.filled(all.short_size(share), u8(0xee))
   @reach.low = share.bounds.low
-  @reach.scale = all.write(share, edit @header, edit @body)
+  @reach.scales = all.write(share, edit @header, edit @body)
 }
 
 fn Sample.position(self, key: EntryKey) -> Position { @leaf().position_of_key(@reach, key) }
@@ -26,10 +28,14 @@ fn Sample.add(edit self, key: EntryKey, name: [u8]) {
   if @leaf().is_ready_for(name) {
     insert(edit @header, edit @body, at, entry)
   } else {
-    var all = Contents(@leaf(), @reach, at, entry)
-    whole = all.whole()
-    @write(edit all, whole)
+    @refill_for(entry)
   }
+}
+
+fn Sample.refill_for(edit self, entry: Entry) {
+  var all = Contents(@leaf(), @reach, @position(entry.key), entry)
+  whole = all.whole()
+  @write(edit all, whole)
 }
 
 fn Sample.remove_key(edit self, key: EntryKey) {
@@ -84,6 +90,27 @@ test "two gaps are closed for a name that needs every byte of both" {
   expect not sample.leaf().has_room("x".repeat(35))
   sample.add(2, "x".repeat(34))
   expect sample.names() == ["bbbbbbb", "x".repeat(34), "ddddddd"]
+}
+
+// A bad guess would only be slow, so no other test would notice one.
+test "most records of a leaf that's written afresh are near their likely depths" {
+  var rng = random.new(1), near = 0
+  for _ in 0..20 {
+    var sample = Sample(4096)
+    for _ in 0..39 {
+      sample.add(key_of(u32.wrap(rng.next()), 0), "x".repeat(8 + rng.below(53)))
+    }
+
+    sample.refill_for(Entry { key: 0, name: "first", inode: 1 })
+    for at in 0..sample.leaf().slot_count() {
+      slot = sample.leaf().slot(at)
+      if slot == empty { continue }
+      error = slots.depth(slot) - likely_depth(sample.reach, slots.hash(slot))
+      near += Int(error.abs() <= depth_margin)
+    }
+  }
+
+  expect near >= 20 * 40 * 3 / 4
 }
 
 type FewKeys = u64 where it < 12
@@ -146,7 +173,7 @@ test "one split makes room, whatever the sizes and wherever the new name goes" {
     var full = Sample(128)
     bounds = Bounds { low: 0, limit: key_among(11, layout) }
     full.header.next = 3
-    full.reach.scale = write_table(edit full.header, edit full.body, [], 3, bounds)
+    full.reach.scales = write_table(edit full.header, edit full.body, [], 3, bounds)
     for i in 0..4 {
       name = "{i}".repeat(sizes[choice / sizes.size.pow(i) % sizes.size])
       if full.leaf().has_room(name) { full.add(key_among(u64(2 * i + 1), layout), name) }

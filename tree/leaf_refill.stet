@@ -102,8 +102,8 @@ fn homes_for(used: Size, heap_size: Size, block_size: BlockSize) -> Size {
   max(table_size * 9 / 10 / slot_size - 1, 1)
 }
 
-// Replaces a leaf's entries with a share of these, and leaves no gaps. Returns its homes' scale.
-pub fn Contents.write(edit self, share: Share, edit header: Header, edit body: [u8]) -> u32 {
+// Replaces a leaf's entries with a share of these, and leaves no gaps. Returns its scales.
+pub fn Contents.write(edit self, share: Share, edit header: Header, edit body: [u8]) -> Scales {
   edit sorted = @sorted[share.first..share.end]
   var heap_start = body.size, used = 0
   for edit entry in sorted {
@@ -132,18 +132,18 @@ inline fn copy_last(edit target: [u8], source: [u8], size: Size) {
 }
 
 // Writes the slots and the limit into the part of a block that's before its records, and returns
-// the scale of their homes. If hashes crowd the end of the table, it makes do with fewer homes. One
-// home always fits, as it leaves no slot empty.
+// the leaf's scales. If hashes crowd the end of the table, it makes do with fewer homes. One home
+// always fits, as it leaves no slot empty.
 fn write_table(
   edit header: Header,
   edit front: [u8],
   sorted: [Moved],
   most_homes: Size,
   bounds: Bounds,
-) -> u32 {
+) -> Scales {
   var homes = most_homes
   loop {
-    if try_table(edit header, edit front, sorted, homes, bounds) is some(scale) { return scale }
+    if try_table(edit header, edit front, sorted, homes, bounds) is some(scales) { return scales }
     homes /= 2
   }
 }
@@ -154,13 +154,13 @@ fn try_table(
   sorted: [Moved],
   homes: Size,
   bounds: Bounds,
-) -> u32? {
+) -> Scales? {
   require homes > 0
 
-  // No hash gets more than one home.
   high = hash_below(bounds.limit)
-  scale = u32(min((homes << 32) / (Int(high - bounds.low) + 1), u32.max_value()))
-  reach = Reach { number: 0, low: bounds.low, high, scale }
+  hashes = Int(high - bounds.low) + 1
+  scales = Scales { home: scale_for(homes, hashes), depth: scale_for(header.heap_size, hashes) }
+  reach = Reach { number: 0, low: bounds.low, high, scales }
 
   front[..offset_of(homes + 1)].fill(0xff)
   var end: Position = 0
@@ -175,5 +175,10 @@ fn try_table(
   front.store_le64(offset_of(slot_count), bounds.limit << 1)
   header.slot_count = u16(slot_count)
   header.spare_slots = u16(max(homes * 7 / 8 - sorted.size, sorted.size / 4 + 1))
-  scale
+  scales
+}
+
+// Returns the scale that spreads some hashes evenly over some places. No hash gets more than one.
+fn scale_for(places: Size, hashes: Size) -> u32 {
+  u32(min((places << 32) / hashes, u32.max_value()))
 }

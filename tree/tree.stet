@@ -4,7 +4,7 @@ import hint
 import ./cursor { Cursor }
 import ./disk { Disk }
 import ./entry_key { EntryKey, Ordinal, hash_of, key_of }
-import ./index { BlockNumber, Child, Index, Reach }
+import ./index { BlockNumber, Child, Index, Reach, Scales }
 import ./leaf { BlockSize, Contents, Position }
 import ./root_guide { RootGuide }
 import ./slot as slots { empty }
@@ -36,8 +36,8 @@ pub data Search { outcome: Outcome, reads: Int }
 pub data NoSpace {}
 
 pub fn Tree.new(block_size: BlockSize, max_blocks: BlockLimit) -> Tree {
-  (disk, scale) = Disk.with_first_leaf(block_size)
-  root = Reach { number: 0, low: 0, high: u32.max_value(), scale }
+  (disk, scales) = Disk.with_first_leaf(block_size)
+  root = Reach { number: 0, low: 0, high: u32.max_value(), scales }
   Tree { root, height: 0, indexes: [], root_guide: RootGuide.unused(), disk, max_blocks }
 }
 
@@ -90,7 +90,7 @@ pub inline fn Tree.search(self, hash: u32, name: [u8], will_insert: Bool = false
 
   reach = @leaf_for_hash(hash)
   block = @disk.read(reach.number)
-  if will_insert { block.prefetch_record(name) }
+  if will_insert { block.prefetch_new_record(name) } else { block.prefetch_entry(reach, hash) }
   (at, slot) = block.probe(reach, hash)
   place = Place { reach, at }
 
@@ -180,18 +180,18 @@ pub inline fn Tree.insert(edit self, vacancy: Vacancy, hash: u32, name: [u8], in
 fn Tree.refill_for(edit self, place: Place, entry: leaf.Entry) {
   var all = Contents(@disk.read(place.reach.number), place.reach, place.at, entry)
   whole = all.whole()
-  @set_scale(entry.key, @disk.write(place.reach.number, edit all, whole))
+  @set_scales(entry.key, @disk.write(place.reach.number, edit all, whole))
 }
 
-// Records that the leaf which a key belongs in has new homes.
-fn Tree.set_scale(edit self, key: EntryKey, scale: u32) {
+// Records that the leaf which a key belongs in has been written afresh.
+fn Tree.set_scales(edit self, key: EntryKey, scales: Scales) {
   if @height == 0 {
-    @root.scale = scale
+    @root.scales = scales
     return
   }
 
   edit parent = @indexes[@block_for_key(key, 1).number]
-  parent.set_scale(parent.slot_for_key(key), scale)
+  parent.set_scales(parent.slot_for_key(key), scales)
 }
 
 // Counts the blocks that `split_for` would add: one for each that splits, and two for the root.
@@ -209,10 +209,10 @@ fn Tree.split_for(edit self, place: Place, entry: leaf.Entry) {
   var all = Contents(@disk.read(place.reach.number), place.reach, place.at, entry)
   added = @disk.allocate()
   (lower, upper) = all.halves(added)
-  @set_scale(entry.key, @disk.write(place.reach.number, edit all, lower))
-  scale = @disk.write(added, edit all, upper)
+  @set_scales(entry.key, @disk.write(place.reach.number, edit all, lower))
+  scales = @disk.write(added, edit all, upper)
 
-  var child = Child { lowest: lower.bounds.limit, number: added, scale }
+  var child = Child { lowest: lower.bounds.limit, number: added, scales }
   for level in 1..=@height {
     edit parent = @indexes[@block_for_key(entry.key, level).number]
     parent.insert(child)
@@ -225,9 +225,9 @@ fn Tree.split_for(edit self, place: Place, entry: leaf.Entry) {
     child = Child { lowest: sibling.child_at(0).lowest, number: @add_index(sibling) }
   }
 
-  old_root = Child { lowest: 0, number: @root.number, scale: @root.scale }
+  old_root = Child { lowest: 0, number: @root.number, scales: @root.scales }
   number = @add_index(Index([old_root, child], @root.high))
-  @root = Reach { ..@root, number, scale: 0 }
+  @root = Reach { ..@root, number, scales: Scales {} }
   @height += 1
   @update_root_guide()
 }
