@@ -86,7 +86,7 @@ pub simd fn Directory.find(self, name: [u8]) -> u64? {
 
 // Adds a name, which may be any bytes. If it's refused, nothing changes.
 pub simd fn Directory.insert(edit self, name: [u8], inode: u64) fails Refusal {
-  tested claim if fails { identical(self, old self) }
+  claim if fails { identical(self, old self) }
 
   if name.size > @max_name_size() { fail :name_too_long }
   hash = @hash.of(name)

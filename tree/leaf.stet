@@ -128,8 +128,24 @@ pub inline fn Leaf.name(self, slot: Slot) -> [u8] {
   @body[start..start + slots.name_size(slot)]
 }
 
+// Whether the slot at this position leads to a record with just this name and inode.
+pub spec fn Leaf.holds(self, at: Position, name: [u8], inode: u64) -> Bool {
+  @body.le64(offset_of(at)) is some(slot) and @is_record_of(slot, name, inode)
+}
+
+spec fn Leaf.is_record_of(self, slot: Slot, name: [u8], inode: u64) -> Bool {
+  start = start_of(slot, @body)
+  end = start + inode_size + slots.name_size(slot)
+  0 <= start
+    and end <= @body.size
+    and @body[start + inode_size..end] == name
+    and @body.load_le64(start) == inode
+}
+
 // Returns an entry's inode if it has this name.
 pub inline fn Leaf.inode_if_named(self, slot: Slot, name: [u8]) -> u64? {
+  claim if result is some(inode) { @is_record_of(slot, name, inode) }
+
   if slots.name_size(slot) != name.size { return none }
   start = start_of(slot, @body)
   record = @body[start..start + inode_size + name.size]
@@ -150,6 +166,8 @@ pub inline fn Leaf.entry(self, slot: Slot) -> Entry {
 
 // Returns where a hash's first entry is, or else where it would go, and the slot that's there.
 pub inline fn Leaf.probe(self, reach: Reach, hash: u32) -> (Position, Slot) {
+  claim @body.le64(offset_of(result.0)) == result.1
+
   target = slots.lowest_with(hash)
   first = home(reach, hash)
   near = @body[first * slot_size..(first + 4) * slot_size]

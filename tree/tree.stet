@@ -86,7 +86,7 @@ inline fn Tree.place_of(self, key: EntryKey) -> Place {
 // Looks for a name that has this hash. `will_insert` only changes what's prefetched.
 pub inline fn Tree.search(self, hash: u32, name: [u8], will_insert: Bool = false) -> Search {
   // Whatever the hashes are, it never answers with another name's entry.
-  tested claim if result.outcome is :found(found) { @holds(found, name) }
+  claim if result.outcome is :found(found) { @holds(found, name) }
 
   reach = @leaf_for_hash(hash)
   block = @disk.read(reach.number)
@@ -109,14 +109,12 @@ pub inline fn Tree.search(self, hash: u32, name: [u8], will_insert: Bool = false
 }
 
 spec fn Tree.holds(self, found: Found, name: [u8]) -> Bool {
-  block = @disk.read(found.place.reach.number)
-  slot = block.slot(found.place.at)
-  block.name(slot) == name and block.inode(slot) == found.inode
+  @disk.read(found.place.reach.number).holds(found.place.at, name, found.inode)
 }
 
 // Compares a name with each entry that has its hash, however many leaves those are spread over.
 fn Tree.search_all_ordinals(self, hash: u32, name: [u8]) -> Search {
-  tested claim if result.outcome is :found(found) { @holds(found, name) }
+  claim if result.outcome is :found(found) { @holds(found, name) }
 
   hint.no_inline()
   first_key = key_of(hash, 0)
@@ -153,10 +151,10 @@ pub fn Tree.seek(self, key: EntryKey) -> Cursor {
 // Adds a name at the vacancy that a search for it has just returned. A failure changes nothing.
 pub inline fn Tree.insert(edit self, vacancy: Vacancy, hash: u32, name: [u8], inode: u64)
     fails NoSpace {
-  tested claim if fails { identical(self, old self) }
+  claim if fails { identical(self, old self) }
 
   // Nothing splits while the leaf has room, counting its gaps.
-  tested claim if succeeds and (old @disk).read(vacancy.place.reach.number).has_room(name) {
+  claim if succeeds and (old @disk).read(vacancy.place.reach.number).has_room(name) {
     @block_count() == (old self).block_count()
   }
 
