@@ -48,20 +48,37 @@ demo/main.stet lists a directory in pages. Build it with `stet build demo/main.s
 A block has 64 to 65,536 bytes. A name can take nearly half of one, which is 2,018 bytes by default. A name that's added or removed during a listing may or may not appear in it. A listing borrows the directory, so leave the loop before you change anything, and resume from the bookmark.
 
 ## How it works
-Each entry has a key that never changes: its name's 32-bit hash, and then the lowest number that no other name with that hash is using. The blocks are a B+ tree of those keys, and a bookmark is just the next key. A split moves entries but doesn't reorder them, so a bookmark stays exact, even among names with equal hashes. The blocks' layout is at the top of tree/slots.stet and tree/leaf.stet.
+Each entry has a key that never changes: its name's 32-bit hash, and then the lowest number that no other name with that hash is using. The blocks are a B+ tree of those keys, and a bookmark is just the next key. A split moves entries but doesn't reorder them, so a bookmark stays exact, even among names with equal hashes.
+
+Hashes are evenly spread, so a lookup works out where to look, and hardly searches. Each index block has a guide from a hash to its child (tree/index.stet). The child's link says where in the leaf that hash's slot is, and roughly where its record is, so both are fetched at once. A leaf's layout is at the top of tree/leaf.stet.
+
+A block's size sets how much it holds, and not how it's kept in memory. An entry counts for 20 bytes and its name, a child for 12, and each block has 20 of its own. Index blocks and a directory's first 16 leaves take only about as much memory as they need.
 
 ## Speed
-These are from bench/main.stet, with blocks of 4,096 bytes. The times are rough.
+The times are rough, and are for blocks of 4,096 bytes on a processor with AVX-512. These are from bench/main.stet.
 
 | Names | Block reads | Blocks | Insert | Find |
 |-|-:|-:|-:|-:|
-| 1 million, of 20 bytes | 3 | 14,368 | 0.4 µs | 0.7 µs |
-| 1 million, of 180 bytes | 3 | 71,380 | 1.0 µs | 1.0 µs |
-| 1 million, of 255 bytes | 4 | 101,661 | 1.0 µs | 1.1 µs |
-| 5 million, of 20 bytes | 3 | 71,595 | 0.8 µs | 1.0 µs |
-| 30 million, of 20 bytes | 4 | 429,423 | 1.0 µs | 1.3 µs |
+| 1 million, of 20 bytes | 3 | 14,368 | 0.2 µs | 0.1 µs |
+| 1 million, of 180 bytes | 3 | 71,380 | 0.5 µs | 0.5 µs |
+| 1 million, of 255 bytes | 4 | 101,661 | 0.6 µs | 0.6 µs |
+| 5 million, of 20 bytes | 3 | 71,595 | 0.3 µs | 0.2 µs |
+| 30 million, of 20 bytes | 4 | 429,423 | 0.4 µs | 0.4 µs |
 
 Blocks of 8,192 bytes bring the third row down to three reads. Fewer than one name in 30,000 takes an extra read, because its hash spans two leaves. A poor hash of your own is slow, since the names that share a hash are compared one by one.
+
+bench/spool.stet times a busy server's spool directory, with 20,000 small directories beside it. Most of its names have 8 to 60 bytes.
+
+| Step | Before tuning | Now |
+|-|-:|-:|
+| Grow to 2 million names | 1.2 s | 0.7 s |
+| Fill, look up and list the small directories | 0.7 s | 0.5 s |
+| Look up 10 million names | 6.2 s | 3.3 s |
+| Swap 2 million names for new ones | 3.1 s | 1.6 s |
+| List it five times, in pages of 100 | 0.6 s | 0.3 s |
+| Empty it | 1.3 s | 0.7 s |
+| In all | 13.1 s | 7.1 s |
+| Peak memory | 440 MB | 364 MB |
 
 ## What's proved, and what's tested
 These are proved:
@@ -72,6 +89,8 @@ These are proved:
 The rest is only tested, including that a listing has each name exactly once:
 - Random changes are compared with a Map, while three paused listings take turns, with small blocks and hashes that collide heavily.
 - Another random test checks the whole tree after each change, and that it grew exactly when a leaf overflowed.
+- tests/same_answers.tests makes the same calls on this package and on the untuned one in tests/plain. It compares every answer, bookmark and count of blocks or reads.
+- The hash is compared with std's SipHash.
 - test/million.stet lists a directory as it grows to a million names, and then counts the reads of every lookup.
 
 Offsets within a block are checked at run time, so a bug there panics and can't touch another block.
