@@ -22,6 +22,8 @@ fn Sample.write(edit self, edit all: Contents, share: Share) {
 fn Sample.position(self, key: EntryKey) -> Position { @leaf().position_of_key(@reach, key) }
 
 fn Sample.add(edit self, key: EntryKey, name: [u8]) {
+  require @leaf().has_room(name)  // Otherwise the tree splits the leaf, or has refused the name.
+
   entry = Entry { key, name, inode: key + 100 }
   at = @position(key)
   widen_for(@header, edit @body, name, @block_size)
