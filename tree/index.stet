@@ -1,6 +1,5 @@
 // A block above the leaves. It lists its children in order, each with the lowest key that belongs
 // under it, and has a guide that takes a hash almost straight to its child.
-import hint
 import ./entry_key { EntryKey, hash_below, hash_of }
 
 pub type BlockNumber = u32
@@ -83,8 +82,6 @@ inline fn reach_of(link: Link, next: Link) -> Reach {
 }
 
 fn Index.slot_for_hash(self, hash: u32) -> Size {
-  hint.no_inline()
-
   first: Size = @guide[@cell_of(hash)]
   near = @links[first + 1..=first + max_skipped + 1]
   if near.find_where(link => link.low >= hash) is some(skipped) { return first + skipped }

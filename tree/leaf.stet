@@ -17,7 +17,6 @@
 
 part leaf_refill
 
-import hint
 import ./entry_key { EntryKey, hash_below, hash_of, key_of, no_limit, ordinal_of, separator }
 import ./index { BlockNumber, Reach, Scales }
 import ./slot as slots { Slot, empty }
@@ -187,8 +186,6 @@ pub inline fn Leaf.probe(self, reach: Reach, hash: u32) -> (Position, Slot) {
 
 // Returns the first slot after `below` that's at least the target, by a binary search.
 fn end_of_long_run(header: Header, body: [u8], below: Position, target: Slot) -> Position {
-  hint.no_inline()  // Otherwise every lookup would read the header.
-
   var low = below, high: Position = header.slot_count
   while high - low > 1 {
     middle = (low + high) / 2

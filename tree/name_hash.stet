@@ -1,8 +1,8 @@
 // The hash that orders a directory's names.
-import hint
+import siphash
 import cpu/simd512
 
-pub type NameHash = sip(SipState) | custom(fn([u8]) -> u32)
+pub type NameHash = sip(SipState, [u8; 16]) | custom(fn([u8]) -> u32)
 
 // SipHash's four words, as the pairs that each half of a round treats alike: [v0, v2] and [v1, v3].
 pub type SipState { even: Pair, odd: Pair }
@@ -19,13 +19,15 @@ pub fn NameHash.seeded(seed: [u8; 16]) -> NameHash {
   }
 
   state.absorb(0)
-  :sip(state)
+  :sip(state, seed)
 }
 
 pub inline fn NameHash.of(self, name: [u8]) -> u32 {
   simd512.enable()  // AVX-512 can rotate a vector.
   match self {
-    :sip(state) => if name.size <= 256 { state.finish(name) } else { state.finish_long(name) }
+    :sip(state, _) if name.size <= 256 => state.finish(name)
+    // A long name leaves nothing to overlap, and is quicker without vectors.
+    :sip(_, seed) => u32.wrap(siphash.siphash13(seed, 0, name))
     :custom(hash) => hash(name)
   }
 }
@@ -43,13 +45,6 @@ inline fn SipState.finish(self, name: [u8]) -> u32 {
   for _ in 0..3 { state.round() }
   both = xor(state.even, state.odd)
   u32.wrap(both[0] ^ both[1])
-}
-
-// A long name leaves nothing to overlap, and is quicker without vectors.
-fn SipState.finish_long(self, name: [u8]) -> u32 {
-  hint.no_inline()
-
-  @finish(name)
 }
 
 // Returns the bytes after a name's last whole word, without a branch on how many there are.

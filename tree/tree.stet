@@ -1,6 +1,5 @@
 // A directory's blocks, as a B+ tree of entry keys. The root starts as a leaf, so a small directory
 // is just a list with no index. Leaves and index blocks are numbered separately.
-import hint
 import ./cursor { Cursor }
 import ./disk { Disk }
 import ./entry_key { EntryKey, Ordinal, hash_of, key_of }
@@ -59,8 +58,6 @@ inline fn Tree.parent_for_hash(self, hash: u32) -> BlockNumber {
 }
 
 fn Tree.descend_to_parent(self, hash: u32) -> BlockNumber {
-  hint.no_inline()
-
   var number = @root_guide.child_for(hash) else @indexes[@root.number].reach_for_hash(hash).number
   for _ in 2..@height { number = @indexes[number].reach_for_hash(hash).number }
   number
@@ -116,7 +113,6 @@ spec fn Tree.holds(self, found: Found, name: [u8]) -> Bool {
 fn Tree.search_all_ordinals(self, hash: u32, name: [u8]) -> Search {
   claim if result.outcome is :found(found) { @holds(found, name) }
 
-  hint.no_inline()
   first_key = key_of(hash, 0)
   first_leaf = @leaf_for_hash(hash)
   var number = first_leaf.number, start = @disk.read(number).position_of_hash(first_leaf, hash)
