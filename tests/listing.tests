@@ -64,25 +64,34 @@ test "a name that's given a new inode keeps its place in a listing" {
   expect directory.find("2") == 20 and directory.find("1") == 1 and directory.size == 3
 }
 
-// No inode is used twice, so each stands for one name from when it's added until it's removed.
-// `owed` has those that have existed since the listing began.
-data Lister { bookmark: Bookmark, owed: Set<u64>, seen: Set<u64> }
+// `owed` has the names that have existed since the listing began, and `seen` has those that it has
+// listed since they were last added.
+data Lister { bookmark: Bookmark, owed: Set<Text>, seen: Set<Text> }
 
 fn Lister.new(model: Map<Text, u64>) -> Lister {
-  Lister { bookmark: Bookmark.start(), owed: Set.of(model.values()), seen: Set() }
+  Lister { bookmark: Bookmark.start(), owed: Set.of(model.keys()), seen: Set() }
+}
+
+fn Lister.forget(edit self, name: Str) {
+  _ = @owed.swap_remove(name)
+  _ = @seen.swap_remove(name)
 }
 
 // Lists a few more names, and starts again if that was the end.
 fn Lister.advance(edit self, directory: Directory, model: Map<Text, u64>, limit: Int) {
-  page = read_page(directory, edit @bookmark, limit)
-  for inode in page {
-    expect model.any((_, each) => each == inode) and not @seen.has(inode)
-    @seen.add(inode)
-  }
+  var listing = directory.entries(@bookmark)
+  for _ in 0..limit {
+    entry = listing.next() else {
+      expect @seen.has_all(@owed) and listing.next() is none
+      self = Lister(model)
+      return
+    }
 
-  if page.size < limit {
-    expect @seen.has_all(@owed)
-    self = Lister(model)
+    name = entry.name.utf8_lossy()
+    expect model.get(name) == entry.inode and not @seen.has(name)
+    expect entry.resume.offset > @bookmark.offset
+    @seen.add(name)
+    @bookmark = entry.resume
   }
 }
 
@@ -101,7 +110,7 @@ test "it agrees with a Map while three listings take turns with its changes" (
 
   for step in 0..600 {
     name = names[rng.below(names.size)]
-    match rng.below(8) {
+    match rng.below(9) {
       0..=3 => if model.has(name) {
         expect directory.insert(name, u64(step)) fails :exists
       } else {
@@ -109,11 +118,13 @@ test "it agrees with a Map while three listings take turns with its changes" (
         model[name] = u64(step)
       }
       4 | 5 => {
-        removed = model.swap_remove(name)
-        expect directory.remove(name) == removed
-        if removed is some(inode) {
-          for edit lister in listers { _ = lister.owed.swap_remove(inode) }
-        }
+        expect directory.remove(name) == model.swap_remove(name)
+        for edit lister in listers { lister.forget(name) }
+      }
+      6 => {
+        inode = rng.next()
+        expect directory.replace(name, inode) == model.get(name)
+        if model.has(name) { model[name] = inode }
       }
       else => listers[rng.below(3)].advance(directory, model, 1 + rng.below(6))
     }
