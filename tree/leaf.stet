@@ -15,9 +15,11 @@
 // that it reads as a slot with its hash, and ends a search. A record is a u64 inode, the name, and
 // a u32 ordinal unless that's 0. All numbers are little-endian.
 
-part leaf_refill
+part leaf_model, leaf_refill, proofs/leaf_search
 
-import ./entry_key { EntryKey, hash_below, hash_of, key_of, no_limit, ordinal_of, separator }
+import ./entry_key {
+  EntryKey, Ordinal, hash_below, hash_of, key_of, no_limit, ordinal_of, separator,
+}
 import ./index { BlockNumber, Reach, Scales }
 import ./slot as slots { Slot, empty }
 
@@ -80,7 +82,11 @@ fn record_size(slot: Slot) -> Size {
   inode_size + slots.name_size(slot) + ordinal_size * Int(slots.has_ordinal(slot))
 }
 
-inline fn home(reach: Reach, hash: u32) -> Position { scaled(hash - reach.low, reach.scales.home) }
+inline fn home(reach: Reach, hash: u32) -> Position {
+  claim result == homes_of(reach).home(hash) by { unfold homes_of(reach).home(hash) }
+
+  scaled(hash - reach.low, reach.scales.home)
+}
 
 inline fn likely_depth(reach: Reach, hash: u32) -> Size {
   scaled(hash - reach.low, reach.scales.depth)
@@ -90,7 +96,11 @@ inline fn scaled(hashes: u32, scale: u32) -> u32 { u32((u64(hashes) * u64(scale)
 
 pub fn Leaf.slot_count(self) -> Position { @header.slot_count }
 
-pub inline fn Leaf.slot(self, at: Position) -> Slot { @body.load_le64(offset_of(at)) }
+pub inline fn Leaf.slot(self, at: Position) -> Slot {
+  claim if at < @slot_count() { result == @page().table[at] }
+
+  @body.load_le64(offset_of(at))
+}
 
 pub fn Leaf.limit(self) -> EntryKey { @slot(@slot_count()) >> 1 }
 
@@ -127,49 +137,70 @@ pub inline fn Leaf.name(self, slot: Slot) -> [u8] {
   @body[start..start + slots.name_size(slot)]
 }
 
-// Whether the slot at this position leads to a record with just this name and inode.
-pub spec fn Leaf.holds(self, at: Position, name: [u8], inode: u64) -> Bool {
-  @body.le64(offset_of(at)) is some(slot) and @is_record_of(slot, name, inode)
-}
-
-spec fn Leaf.is_record_of(self, slot: Slot, name: [u8], inode: u64) -> Bool {
-  start = start_of(slot, @body)
-  end = start + inode_size + slots.name_size(slot)
-  0 <= start
-    and end <= @body.size
-    and @body[start + inode_size..end] == name
-    and @body.load_le64(start) == inode
+// Whether a slot leads to a record in this leaf's heap.
+pub spec fn Leaf.can_read(self, slot: Slot) -> Bool {
+  @page().is_whole and is_in_heap(slot, @page().heap.size)
 }
 
 // Returns an entry's inode if it has this name.
 pub inline fn Leaf.inode_if_named(self, slot: Slot, name: [u8]) -> u64? {
-  claim if result is some(inode) { @is_record_of(slot, name, inode) }
+  spec entry = @page().entry(slot)
+  proved require @can_read(slot)
+  claim result == if entry.name == name { some(entry.inode) } else { none }
 
+  proof heap_ends_body(@body, @header.heap_size, slot)
+  proof unfold decoded(slot, record_at(@body, start_of(slot, @body), slot))
   if slots.name_size(slot) != name.size { return none }
   start = start_of(slot, @body)
   record = @body[start..start + inode_size + name.size]
   if record[inode_size..] == name { record.load_le64(0) } else { none }
 }
 
-pub inline fn Leaf.key(self, slot: Slot) -> EntryKey { key_in(@body, start_of(slot, @body), slot) }
+pub inline fn Leaf.key(self, slot: Slot) -> EntryKey {
+  proved require @can_read(slot)
+  claim result == @page().entry(slot).key
+
+  proof heap_ends_body(@body, @header.heap_size, slot)
+
+  key_in(@body, start_of(slot, @body), slot)
+}
 
 inline fn key_in(records: [u8], start: Int, slot: Slot) -> EntryKey {
+  proved require 0 <= start <= records.size - record_size(slot)
+  claim result == decoded(slot, record_at(records, start, slot)).key
+
+  proof unfold decoded(slot, record_at(records, start, slot))
+
   if not slots.has_ordinal(slot) { return key_of(slots.hash(slot), 0) }
   ordinal = records.load_le32(start + inode_size + slots.name_size(slot))
   key_of(slots.hash(slot), ordinal)
 }
 
 pub inline fn Leaf.entry(self, slot: Slot) -> Entry {
+  proved require @can_read(slot)
+  claim result.stored() == @page().entry(slot)
+
+  proof heap_ends_body(@body, @header.heap_size, slot)
+  proof unfold decoded(slot, record_at(@body, start_of(slot, @body), slot))
+
   Entry { key: @key(slot), name: @name(slot), inode: @inode(slot) }
 }
 
 // Returns where a hash's first entry is, or else where it would go, and the slot that's there.
 pub inline fn Leaf.probe(self, reach: Reach, hash: u32) -> (Position, Slot) {
-  claim @body.le64(offset_of(result.0)) == result.1
+  spec page = @page()
+  proved require page.is_sound(homes_of(reach)) and hash <= hash_below(page.limit())
+  claim page.is_place_for(homes_of(reach), result.0, key_of(hash, 0))
+  claim result.1 == (page.table.get(result.0) else page.limit_slot)
 
   target = slots.lowest_with(hash)
   first = home(reach, hash)
   near = @body[first * slot_size..(first + 4) * slot_size]
+  proof lower_hashes_come_first(page, homes_of(reach), hash)
+  prove page.limit_slot >= target
+  prove every ahead in 0..4 {
+    near.load_le64(ahead * slot_size) == slot_at(@body, first + ahead)
+  }
 
   // Every slot from the answer on is at least the target, so this counts those below it, which
   // needs no branch. The fourth only matters if the other three are entries.
@@ -177,15 +208,24 @@ pub inline fn Leaf.probe(self, reach: Reach, hash: u32) -> (Position, Slot) {
   for ahead in 0..3 { passed += Int(near.load_le64(ahead * slot_size) < target) }
   var at = first + passed, slot = near.load_le64(passed * slot_size)
   while slot < target {
+    invariant first <= at <= page.table.size and slot == slot_at(@body, at)
+    invariant at == first or slot_at(@body, at - 1) < target
+
     at = if at - first < long_run { at + 1 } else { end_of_long_run(@header, @body, at, target) }
     slot = @slot(at)
   }
 
+  proof run_ends_at_place(page, homes_of(reach), hash, at)
   (at, slot)
 }
 
 // Returns the first slot after `below` that's at least the target, by a binary search.
 fn end_of_long_run(header: Header, body: [u8], below: Position, target: Slot) -> Position {
+  proved require below < header.slot_count
+  proved require slot_at(body, below) < target <= slot_at(body, header.slot_count)
+  claim below < result <= header.slot_count
+  claim slot_at(body, result - 1) < target <= slot_at(body, result)
+
   var low = below, high: Position = header.slot_count
   while high - low > 1 {
     middle = (low + high) / 2
@@ -195,12 +235,30 @@ fn end_of_long_run(header: Header, body: [u8], below: Position, target: Slot) ->
   high
 }
 
-pub fn Leaf.position_of_hash(self, reach: Reach, hash: u32) -> Position { @probe(reach, hash).0 }
+pub fn Leaf.position_of_hash(self, reach: Reach, hash: u32) -> Position {
+  proved require @page().is_sound(homes_of(reach)) and hash <= hash_below(@page().limit())
+  claim @page().is_place_for(homes_of(reach), result, key_of(hash, 0))
+
+  @probe(reach, hash).0
+}
 
 // Returns where a key's entry is, or else where it would go.
 pub fn Leaf.position_of_key(self, reach: Reach, key: EntryKey) -> Position {
+  spec page = @page()
+  proved require page.is_sound(homes_of(reach)) and hash_of(key) <= hash_below(page.limit())
+  claim page.is_place_for(homes_of(reach), result, key)
+
   var at = @position_of_hash(reach, hash_of(key))
-  while at < @slot_count() and @slot(at) != empty and @key(@slot(at)) < key { at += 1 }
+  spec start = at
+  while at < @slot_count() and @slot(at) != empty and @key(@slot(at)) < key {
+    invariant start <= at <= page.table.size
+    invariant every i in start..at {
+      page.table[i] != empty and page.entry(page.table[i]).key < key
+    }
+
+    at += 1
+  }
+
   at
 }
 

@@ -13,6 +13,9 @@ pub fn new(hash: u32, name_size: NameSize, has_ordinal: Bool, depth: u16) -> Slo
   lowest_with(hash) | (u64(name_size) << 17) | (u64(Int(has_ordinal)) << 16) | u64(depth)
 }
 
+// Whether a slot can't be taken for an empty one, wherever its record moves.
+pub spec fn is_entry(slot: Slot) -> Bool { name_size(slot) < 0x7fff }
+
 // Only the slots with lower hashes are below this.
 pub fn lowest_with(hash: u32) -> Slot { u64(hash) << 32 }
 

@@ -106,7 +106,10 @@ pub inline fn Tree.search(self, hash: u32, name: [u8], will_insert: Bool = false
 }
 
 spec fn Tree.holds(self, found: Found, name: [u8]) -> Bool {
-  @disk.read(found.place.reach.number).holds(found.place.at, name, found.inode)
+  page = @disk.read(found.place.reach.number).page()
+  any key: EntryKey {
+    page.has_at(found.place.at, leaf.Stored { key, name, inode: found.inode })
+  }
 }
 
 // Compares a name with each entry that has its hash, however many leaves those are spread over.
