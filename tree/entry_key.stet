@@ -4,7 +4,7 @@
 // No two entries have the same key, and an entry keeps its key for as long as it exists, whichever
 // block it moves to. That's why a paused listing only has to remember a key.
 
-const ordinal_span: u64 = 1 << 31
+pub const ordinal_span: u64 = 1 << 31
 
 pub type EntryKey = u64 where it <= Int.max_value()
 

@@ -15,10 +15,10 @@
 // that it reads as a slot with its hash, and ends a search. A record is a u64 inode, the name, and
 // a u32 ordinal unless that's 0. All numbers are little-endian.
 
-part leaf_model, leaf_refill, proofs/leaf_search
+part leaf_model, leaf_refill, proofs/leaf_search, proofs/leaf_edits, proofs/leaf_lists
 
 import ./entry_key {
-  EntryKey, Ordinal, hash_below, hash_of, key_of, no_limit, ordinal_of, separator,
+  EntryKey, hash_below, hash_of, key_of, no_limit, ordinal_of, ordinal_span, separator,
 }
 import ./index { BlockNumber, Reach, Scales }
 import ./slot as slots { Slot, empty }
@@ -99,7 +99,7 @@ pub fn Leaf.slot_count(self) -> Position { @header.slot_count }
 pub inline fn Leaf.slot(self, at: Position) -> Slot {
   claim if at < @slot_count() { result == @page().table[at] }
 
-  @body.load_le64(offset_of(at))
+  load_slot(@body, at)
 }
 
 pub fn Leaf.limit(self) -> EntryKey { @slot(@slot_count()) >> 1 }
@@ -264,11 +264,24 @@ pub fn Leaf.position_of_key(self, reach: Reach, key: EntryKey) -> Position {
 
 // Whether an entry with this name would fit once the gaps were closed.
 pub fn Leaf.has_room(self, name: [u8]) -> Bool {
+  // This is exact. Only the live entries count, and not the gaps that others have left.
+  claim every homes: Homes {
+    if @page().is_sound(homes) {
+      result == (20 + space_for_all(@page().entries()) + 20 + name.size <= @block_size)
+    }
+  } by {
+    if has_own_records(@page().table, @page().heap.size) {
+      list_keeps_space(@page().table, @page().heap)
+    }
+  }
+
   Int(@header.used) + space_for(name.size) <= capacity(@block_size)
 }
 
 // Whether an entry with this name can be added with the gaps and the homes left as they are.
 pub fn Leaf.is_ready_for(self, name: [u8]) -> Bool {
+  claim if result { has_free_space(@header, @body, name) }
+
   space_for(name.size) <= @free_size() and @header.spare_slots > 0
 }
 
@@ -297,10 +310,15 @@ pub inline fn Leaf.prefetch_new_record(self, name: [u8]) {
 // Returns an empty leaf for every key, with a short body, and its scales. Its table
 // is small, as most directories are, and is replaced once there are names to judge by.
 pub fn first(block_size: BlockSize) -> (Header, List<u8>, Scales) {
+  spec page = page_of(result.0, result.1)
+  claim page.is_sound(Homes { low: 0, scale: result.2.home })
+  claim page.entries().is_empty() and page.limit() == no_limit and page.next == 0
+
   homes = max(block_size / 200, 2)
   var body = List.filled(with_room_to_grow(offset_of(homes + 2), block_size), u8(0))
   var header = Header {}
   scales = write_table(edit header, edit body, [], homes, Bounds { low: 0, limit: no_limit })
+  proof fresh_page_is_sound(page_of(header, body), Homes { low: 0, scale: scales.home }, [])
   (header, body, scales)
 }
 
@@ -312,6 +330,9 @@ fn with_room_to_grow(needed: Size, block_size: BlockSize) -> Size {
 
 // Adds enough of a short body's free middle for this name, or as much as there is.
 pub fn widen_for(header: Header, edit body: List<u8>, name: [u8], block_size: BlockSize) {
+  proved require page_of(header, body).is_whole
+  claim page_of(header, body) == page_of(header, old body)
+
   lacking = space_for(name.size) - Leaf { header, body, block_size }.free_size()
   if lacking <= 0 { return }
 
@@ -324,60 +345,200 @@ pub fn widen_for(header: Header, edit body: List<u8>, name: [u8], block_size: Bl
   wider.extend(body[..heap_start])
   wider.grow_by(added, 0)
   wider.extend(body[heap_start..])
+  proof same_front_same_table(wider, body, header.slot_count)
   body = wider
 }
 
 // Adds an entry at the position where its key belongs, in a leaf that's ready for it.
-pub inline fn insert(edit header: Header, edit body: [u8], at: Position, entry: Entry) {
+pub inline fn insert(
+  edit header: Header,
+  edit body: [u8],
+  homes: ProofOnly<Homes>,
+  at: Position,
+  entry: Entry,
+) {
+  spec before = page_of(old header, old body)
+  proved require before.is_sound(homes) and before.is_vacancy(homes, at, entry.key)
+  proved require has_free_space(header, body, entry.name)
+  claim page_of(header, body).is_sound(homes) and page_of(header, body).is_linked_like(before)
+  claim page_of(header, body).adds(before, entry.stored())
+
+  slot = push_record(edit header, edit body, entry)
+  header.used += u16(space_for(entry.name.size))
+  header.spare_slots -= 1
+  gap = shift_up(edit header, edit body, at, slot)
+  proof inserting_is_sound(page_of(header, body), before, homes, at, gap, slot)
+}
+
+// Whether an entry with this name fits between the table and the heap.
+pub spec fn has_free_space(header: Header, body: [u8], name: [u8]) -> Bool {
+  slot_size * (header.slot_count + 1) + space_for(0) + name.size + header.heap_size <= body.size
+}
+
+// Adds an entry's record to the heap, and returns its slot.
+inline fn push_record(edit header: Header, edit body: [u8], entry: Entry) -> Slot {
+  spec before = page_of(old header, old body)
+  proved require has_free_space(header, body, entry.name)
+  claim page_of(header, body) == Page { ..before, heap: page_of(header, body).heap }
+  claim header.heap_size == old header.heap_size + record_size(result)
+  claim page_of(header, body).heap[record_size(result)..] == before.heap
+  claim slots.is_entry(result) and slots.name_size(result) == entry.name.size
+  claim slots.depth(result) == header.heap_size
+  claim page_of(header, body).entry(result) == entry.stored()
+
   slot = slot_for(entry)
   end = body.size - header.heap_size
   write_record(edit body[end - record_size(slot)..end], entry)
   header.heap_size += u16(record_size(slot))
-  header.used += u16(space_for(entry.name.size))
-  header.spare_slots -= 1
+  proof {
+    same_front_same_table(body, old body, header.slot_count)
+    moving_keeps_entry(slot, header.heap_size, body[end - record_size(slot)..end])
+    heap_ends_body(body, header.heap_size, slots.moved_to(slot, header.heap_size))
+  }
 
-  // The slots move up as far as the first empty one. If there's none, the table grows.
-  var carried = slots.moved_to(slot, header.heap_size)
-  for position in at..=Int(header.slot_count) {
-    displaced = body.load_le64(offset_of(position))
-    body.store_le64(offset_of(position), carried)
-    if displaced == empty { return }
+  slots.moved_to(slot, header.heap_size)
+}
+
+// Puts a slot in the table. The others move up as far as the first empty one, whose position is
+// returned. If there's none, the table grows.
+inline fn shift_up(
+  edit header: Header,
+  edit body: [u8],
+  at: Position,
+  slot: Slot,
+) -> ProofOnly<Int> {
+  spec before = page_of(old header, old body)
+  proved require at <= before.table.size and before.limit_slot != empty
+  proved require slot_size * (before.table.size + 2) + header.heap_size <= body.size
+  claim page_of(header, body) == Page { ..before, table: page_of(header, body).table }
+  claim is_shifted_up(page_of(header, body).table, before.table, at, result, slot)
+
+  var carried = slot
+  for position in at..Int(header.slot_count) + 1 {
+    invariant body[body.size - header.heap_size..] == before.heap
+    invariant carried == if position == at { slot } else { slot_at(old body, position - 1) }
+    invariant every i in at..position { slot_at(old body, i) != empty }
+    invariant every i in 0..header.slot_count + 1 {
+      slot_at(body, i)
+        == if i < at or i >= position {
+          slot_at(old body, i)
+        } else if i == at {
+          slot
+        } else {
+          slot_at(old body, i - 1)
+        }
+    }
+
+    displaced = load_slot(body, position)
+    store_slot(edit body, position, carried)
+    if displaced == empty { return proof_only(position) }
     carried = displaced
   }
 
   header.slot_count += 1
-  body.store_le64(offset_of(header.slot_count), carried)
+  store_slot(edit body, header.slot_count, carried)
+  proof_only(before.table.size)
+}
+
+inline fn load_slot(body: [u8], at: Position) -> Slot {
+  claim result == slot_at(body, at) by { unfold slot_at(body, at) }
+
+  body.load_le64(offset_of(at))
+}
+
+inline fn store_slot(edit body: [u8], at: Position, slot: Slot) {
+  claim slot_at(body, at) == slot
+  claim every other: Position {
+    other == at or slot_at(body, other) == slot_at(old body, other)
+  }
+
+  claim every i in slot_size * (at + 1)..body.size { body[i] == (old body)[i] }
+
+  body.store_le64(offset_of(at), slot)
 }
 
 inline fn slot_for(entry: Entry) -> Slot {
+  claim slots.is_entry(result) and slots.name_size(result) == entry.name.size
+
   slots.new(hash_of(entry.key), entry.name.size, ordinal_of(entry.key) != 0, 0)
 }
 
 inline fn write_record(edit record: [u8], entry: Entry) {
+  proved require entry.name.size < 0x7fff and record.size == record_size(slot_for(entry))
+  claim decoded(slot_for(entry), record) == entry.stored() by {
+    unfold decoded(slot_for(entry), record)
+  }
+
   name_end = inode_size + entry.name.size
   record.store_le64(0, entry.inode)
   record[inode_size..name_end].copy_from(entry.name)
   if ordinal_of(entry.key) != 0 { record.store_le32(name_end, ordinal_of(entry.key)) }
 }
 
-pub fn set_inode(edit body: [u8], at: Position, inode: u64) {
-  start = start_of(body.load_le64(offset_of(at)), body)
+pub fn set_inode(
+  header: Header,
+  edit body: [u8],
+  homes: ProofOnly<Homes>,
+  at: Position,
+  inode: u64,
+) {
+  spec before = page_of(header, old body)
+  proved require before.is_sound(homes) and before.is_live(at)
+  claim page_of(header, body).is_sound(homes) and page_of(header, body).is_linked_like(before)
+  claim page_of(header, body).repoints(before, before.entry(before.table[at]), inode)
+
+  start = start_of(load_slot(body, at), body)
+  prove is_in_heap(before.table[at], header.heap_size)
   body.store_le64(start, inode)
+  proof {
+    same_front_same_table(body, old body, header.slot_count)
+    repointing_is_sound(page_of(header, body), before, homes, at, inode)
+  }
 }
 
 // Removes an entry, and leaves a gap where its record was.
 pub inline fn remove(edit header: Header, edit body: [u8], reach: Reach, at: Position) {
-  header.used -= u16(space_for(slots.name_size(body.load_le64(offset_of(at)))))
-  header.spare_slots += 1
+  spec before = page_of(old header, old body)
+  spec homes = homes_of(reach)
+  proved require before.is_sound(homes) and before.is_live(at)
+  claim page_of(header, body).is_sound(homes) and page_of(header, body).is_linked_like(before)
+  claim page_of(header, body).drops(before, before.entry(before.table[at]))
 
-  // The entries that it kept from their homes move back.
+  header.used -= u16(space_for(slots.name_size(load_slot(body, at))))
+  header.spare_slots += 1
+  hole = shift_back(header, edit body, reach, at)
+  proof removing_is_sound(page_of(header, body), before, homes, at, hole)
+}
+
+// Takes a slot out of the table. The entries that it kept from their homes move back. Returns the
+// position that's left empty.
+inline fn shift_back(
+  header: Header,
+  edit body: [u8],
+  reach: Reach,
+  at: Position,
+) -> ProofOnly<Int> {
+  spec before = page_of(header, old body)
+  proved require before.is_whole and at < before.table.size
+  claim page_of(header, body) == Page { ..before, table: page_of(header, body).table }
+  claim is_shifted_back(page_of(header, body).table, before.table, at, result)
+  claim is_displaced_run(before.table, homes_of(reach), at, result)
+
   var hole = at
   while hole + 1 < header.slot_count {
-    following = body.load_le64(offset_of(hole + 1))
+    invariant at <= hole < header.slot_count and body[body.size - header.heap_size..] == before.heap
+    invariant every i in at + 1..hole + 1 { is_displaced(before.table[i], homes_of(reach), i) }
+    invariant every i in 0..header.slot_count + 1 {
+      slot_at(body, i)
+        == if at <= i < hole { slot_at(old body, i + 1) } else { slot_at(old body, i) }
+    }
+
+    following = load_slot(body, hole + 1)
     if following == empty or home(reach, slots.hash(following)) > hole { break }
-    body.store_le64(offset_of(hole), following)
+    store_slot(edit body, hole, following)
     hole += 1
   }
 
-  body.store_le64(offset_of(hole), empty)
+  store_slot(edit body, hole, empty)
+  proof_only(hole)
 }

@@ -28,7 +28,7 @@ fn Sample.add(edit self, key: EntryKey, name: [u8]) {
   at = @position(key)
   widen_for(@header, edit @body, name, @block_size)
   if @leaf().is_ready_for(name) {
-    insert(edit @header, edit @body, at, entry)
+    insert(edit @header, edit @body, proof_only(homes_of(@reach)), at, entry)
   } else {
     @refill_for(entry)
   }

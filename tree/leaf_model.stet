@@ -31,6 +31,8 @@ pub spec fn page_of(header: Header, body: [u8]) -> Page {
 pub spec fn Leaf.page(self) -> Page { page_of(@header, @body) }
 
 spec fn slot_at(body: [u8], at: Int) -> Slot {
+  opaque
+
   if 0 <= at and slot_size * (at + 1) <= body.size { body.load_le64(slot_size * at) } else { empty }
 }
 
@@ -61,7 +63,7 @@ spec fn decoded(slot: Slot, record: [u8]) -> Stored {
 
   name_end = inode_size + slots.name_size(slot)
   ordinal = if slots.has_ordinal(slot) { record.load_le32(name_end) } else { 0 }
-  key = key_of(slots.hash(slot), Ordinal.of(ordinal) else 0)
+  key = key_of(slots.hash(slot), 0) + u64(ordinal) % ordinal_span
   Stored { key, name: record[inode_size..name_end], inode: record.load_le64(0) }
 }
 
@@ -89,6 +91,8 @@ pub spec fn Page.has(self, entry: Stored) -> Bool {
 pub spec data Homes { low: u32, scale: u32 }
 
 pub spec fn homes_of(reach: Reach) -> Homes { Homes { low: reach.low, scale: reach.scales.home } }
+
+pub fn known_homes(reach: Reach) -> ProofOnly<Homes> { proof_only(homes_of(reach)) }
 
 pub spec fn Homes.home(self, hash: u32) -> Int {
   opaque
@@ -182,3 +186,41 @@ pub spec fn Page.is_vacancy(self, homes: Homes, at: Int, key: EntryKey) -> Bool 
 pub spec fn Page.is_linked_like(self, other: Page) -> Bool {
   @limit_slot == other.limit_slot and @next == other.next
 }
+
+// Whether this has the entries of an earlier page, and one more.
+pub spec fn Page.adds(self, before: Page, added: Stored) -> Bool {
+  every entry: Stored { @has(entry) == (before.has(entry) or entry == added) }
+}
+
+// Whether this has the entries of an earlier page, but for one.
+pub spec fn Page.drops(self, before: Page, dropped: Stored) -> Bool {
+  every entry: Stored { @has(entry) == (before.has(entry) and entry != dropped) }
+}
+
+// Whether this has the entries of an earlier page, with a new inode in one.
+pub spec fn Page.repoints(self, before: Page, changed: Stored, inode: u64) -> Bool {
+  every entry: Stored {
+    @has(entry)
+      == ((before.has(entry) and entry != changed) or entry == Stored { ..changed, inode })
+  }
+}
+
+pub spec fn Page.is_live(self, at: Int) -> Bool { 0 <= at < @table.size and @table[at] != empty }
+
+// The entries in the order of their slots.
+pub spec fn Page.entries(self) -> [Stored] { entries_in(@table, @heap) }
+
+spec fn entries_in(table: [Slot], heap: [u8]) -> [Stored] {
+  last = table.last() else return []
+  earlier = entries_in(table[..table.size - 1], heap)
+  if last == empty { earlier } else { earlier + [entry_in(heap, last)] }
+}
+
+pub spec fn do_keys_rise(entries: [Stored]) -> Bool {
+  every j in 0..entries.size {
+    every i in 0..j { entries[i].key < entries[j].key }
+  }
+}
+
+// The bytes of a block that some entries count for.
+pub spec fn space_for_all(entries: [Stored]) -> Int { entries.sum(entry => 20 + entry.name.size) }

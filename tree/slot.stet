@@ -9,8 +9,11 @@ pub const empty: Slot = u64.max_value()
 
 pub type NameSize = Int where 0 <= it < 0x7fff
 
-pub fn new(hash: u32, name_size: NameSize, has_ordinal: Bool, depth: u16) -> Slot {
-  lowest_with(hash) | (u64(name_size) << 17) | (u64(Int(has_ordinal)) << 16) | u64(depth)
+pub fn new(name_hash: u32, size: NameSize, with_ordinal: Bool, depth: u16) -> Slot {
+  claim hash(result) == name_hash and name_size(result) == size
+  claim has_ordinal(result) == with_ordinal
+
+  lowest_with(name_hash) | (u64(size) << 17) | (u64(Int(with_ordinal)) << 16) | u64(depth)
 }
 
 // Whether a slot can't be taken for an empty one, wherever its record moves.
@@ -27,4 +30,9 @@ pub fn has_ordinal(slot: Slot) -> Bool { (slot & 0x1_0000) != 0 }
 
 pub fn depth(slot: Slot) -> Size { Int(slot & 0xffff) }
 
-pub fn moved_to(slot: Slot, depth: u16) -> Slot { (slot & ~0xffff) | u64(depth) }
+pub fn moved_to(slot: Slot, new_depth: u16) -> Slot {
+  claim hash(result) == hash(slot) and name_size(result) == name_size(slot)
+  claim has_ordinal(result) == has_ordinal(slot) and depth(result) == new_depth
+
+  (slot & ~0xffff) | u64(new_depth)
+}

@@ -166,7 +166,7 @@ pub inline fn Tree.insert(edit self, vacancy: Vacancy, hash: u32, name: [u8], in
     @split_for(vacancy.place, entry)
   } else if block.is_ready_for(name) or @disk.widen_for(reach.number, name) {
     @disk.edit_leaf(reach.number, (edit header, edit body) => {
-      leaf.insert(edit header, edit body, at, entry)
+      leaf.insert(edit header, edit body, leaf.known_homes(reach), at, entry)
     })
   } else {
     @refill_for(vacancy.place, entry)
@@ -243,7 +243,13 @@ fn Tree.add_index(edit self, take block: Index) -> BlockNumber {
 pub fn Tree.set_inode(edit self, place: Place, inode: u64) {
   @disk.edit_leaf(
     place.reach.number,
-    (edit _, edit body) => leaf.set_inode(edit body, place.at, inode),
+    (edit header, edit body) => leaf.set_inode(
+      header,
+      edit body,
+      leaf.known_homes(place.reach),
+      place.at,
+      inode,
+    ),
   )
 }
 
