@@ -1,6 +1,9 @@
 // A block above the leaves. It lists its children in order, each with the lowest key that belongs
 // under it, and has a guide that takes a hash almost straight to its child.
-import ./entry_key { EntryKey, hash_below, hash_of }
+
+part index_model
+
+import ./entry_key { EntryKey, hash_below, hash_of, key_of }
 
 pub type BlockNumber = u32
 
@@ -40,9 +43,17 @@ type Shift = Int where 0 <= it <= 32
 pub fn max_children(block_size: Size) -> Int { (block_size - header_size) / child_size }
 
 pub fn Index.new(sorted: [Child], high: u32) -> Index {
+  proved require are_in_order(sorted, high)
+  claim result.is_sound() and result.children() == sorted and result.highest_hash() == high
+
   var links = List<Link>()
   links.reserve_exact(sorted.size + max_skipped + 1)
-  for child in sorted { links.push(link_to(child)) }
+  for done, child in sorted {
+    invariant links.size == done and every slot in 0..done { links[slot] == link_to(sorted[slot]) }
+
+    links.push(link_to(child))
+  }
+
   links.grow_by(max_skipped + 1, Link { low: high, number: 0, scales: Scales {} })
 
   lowest_keys = sorted.map(child => child.lowest)
@@ -58,15 +69,32 @@ fn link_to(child: Child) -> Link {
 pub fn Index.count(self) -> Size { @lowest_keys.size }
 
 pub fn Index.child_at(self, slot: Size) -> Child {
+  claim slot < @children().size and result == @children()[slot]
+
   Child { lowest: @lowest_keys[slot], number: @links[slot].number, scales: @links[slot].scales }
 }
 
-pub fn Index.reach_at(self, slot: Size) -> Reach { reach_of(@links[slot], @links[slot + 1]) }
+pub fn Index.reach_at(self, slot: Size) -> Reach {
+  proved require @is_sound() and slot < @count()
+  claim result == @reach_of_child(slot)
 
-pub fn Index.set_scales(edit self, slot: Size, scales: Scales) { @links[slot].scales = scales }
+  reach_of(@links[slot], @links[slot + 1])
+}
+
+pub fn Index.set_scales(edit self, slot: Size, scales: Scales) {
+  proved require @is_sound() and slot < @count()
+  spec before = (old self).children()
+  claim @is_sound() and @highest_hash() == (old self).highest_hash()
+  claim @children() == before.with_item_at(slot, Child { ..before[slot], scales })
+
+  @links[slot].scales = scales
+}
 
 // Returns the child that a hash's first key belongs under.
 pub inline fn Index.reach_for_hash(self, hash: u32) -> Reach {
+  proved require @is_sound() and @covers(key_of(hash, 0))
+  claim result == @reach_of_child(@slot_of(key_of(hash, 0)))
+
   first: Size = @guide[@cell_of(hash)]
   near = @links[first..=first + max_skipped + 1]
   if near[max_skipped + 1].low < hash { return @reach_at(@slot_for_hash(hash)) }
@@ -82,6 +110,11 @@ inline fn reach_of(link: Link, next: Link) -> Reach {
 }
 
 fn Index.slot_for_hash(self, hash: u32) -> Size {
+  proved require @is_sound() and hash <= @highest_hash()
+  claim result < @count()
+    and (result == 0 or @links[result].low < hash)
+    and hash <= @links[result + 1].low
+
   first: Size = @guide[@cell_of(hash)]
   near = @links[first + 1..=first + max_skipped + 1]
   if near.find_where(link => link.low >= hash) is some(skipped) { return first + skipped }
@@ -90,6 +123,9 @@ fn Index.slot_for_hash(self, hash: u32) -> Size {
 
 // Returns the child that a key belongs under.
 pub fn Index.slot_for_key(self, key: EntryKey) -> Size {
+  proved require @is_sound() and @covers(key)
+  claim result == @slot_of(key)
+
   slot = @slot_for_hash(hash_of(key))
   if @links[slot + 1].low > hash_of(key) { return slot }
   @lowest_keys.partition_point(lowest => lowest <= key) - 1
@@ -97,9 +133,17 @@ pub fn Index.slot_for_key(self, key: EntryKey) -> Size {
 
 // Adds a child, which takes over the upper part of another's keys.
 pub fn Index.insert(edit self, child: Child) {
+  spec before = (old self).children()
+  spec at = (old self).slot_of(child.lowest) + 1
+  proved require @is_sound() and @covers(child.lowest) and before[at - 1].lowest < child.lowest
+  claim @is_sound() and @highest_hash() == (old self).highest_hash()
+  claim @children() == before[..at] + [child] + before[at..]
+
   slot = @slot_for_key(child.lowest) + 1
   @links.insert(slot, link_to(child))
   @lowest_keys.insert(slot, child.lowest)
+  prove @has_sound_links()
+  prove @children() == before[..at] + [child] + before[at..]
 
   if @best_shift() != @shift { return @rebuild_guide() }
   for edit first in @guide[@cell_of(@links[slot].low) + 1..] { first += 1 }
@@ -107,6 +151,13 @@ pub fn Index.insert(edit self, child: Child) {
 
 // Moves the upper half of the children to a new block, and returns it.
 pub fn Index.split(edit self) -> Index {
+  spec before = (old self).children()
+  proved require @is_sound() and @count() >= 2
+  claim @is_sound() and @children() == before[..before.size / 2]
+  claim result.is_sound() and result.children() == before[before.size / 2..]
+  claim @highest_hash() == hash_below(before[before.size / 2].lowest)
+  claim result.highest_hash() == (old self).highest_hash()
+
   all = List.filled_by(@count(), slot => @child_at(slot))
   cut = all.size / 2
   upper = Index(all[cut..], @high())
@@ -122,12 +173,23 @@ inline fn Index.cell_of(self, hash: u32) -> Size { Int(hash - @low) >> @shift }
 fn Index.best_shift(self) -> Shift { (Int(@high() - @low) / @count()).bit_width() }
 
 fn Index.rebuild_guide(edit self) {
+  proved require @has_sound_links()
+  claim @is_sound() and self == Index { ..old self, guide: @guide, shift: @shift }
+
   @shift = @best_shift()
-  var slot: Size = 0
-  guide = List.filled_by(@cell_of(@high()) + 1, cell => {
-    while @cell_of(@links[slot + 1].low) < cell { slot += 1 }
-    u16(slot)
-  })
+  var guide = List.filled(@cell_of(@high()) + 1, u16(0)), slot: Size = 0
+  for cell in 0..guide.size {
+    invariant slot < @count() and (slot == 0 or @cell(@links[slot].low) < cell)
+    invariant every done in 0..cell { @is_first_for(done, guide[done]) }
+
+    while @cell_of(@links[slot + 1].low) < cell {
+      invariant slot < @count() and (slot == 0 or @cell(@links[slot].low) < cell)
+
+      slot += 1
+    }
+
+    guide[cell] = u16(slot)
+  }
 
   @guide = guide
 }

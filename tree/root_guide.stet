@@ -1,5 +1,6 @@
 // A finer guide for the root, once its children are index blocks. Every lookup passes through the
 // root, and this takes most hashes straight to a block's number, with nothing to compare.
+import ./entry_key { key_of }
 import ./index { BlockNumber, Index }
 
 // About one cell in this many has a boundary between two children.
@@ -15,15 +16,39 @@ type Shift = Int where 0 <= it < 32
 
 pub fn RootGuide.unused() -> RootGuide { RootGuide {} }
 
+// Whether each cell that has a block's number has the right one for all of its hashes.
+pub spec fn RootGuide.is_for(self, root: Index) -> Bool { are_right(@cells, @shift, root) }
+
+spec fn are_right(cells: [BlockNumber], shift: Shift, root: Index) -> Bool {
+  every hash: u32 {
+    if cells.get(hash >> shift) is some(number) {
+      number == undecided or number == root.child_of(key_of(hash, 0)).number
+    }
+  }
+}
+
 pub fn RootGuide.new(root: Index) -> RootGuide {
+  proved require root.is_sound()
+  claim result.is_for(root)
+
   bits = (cells_per_child * root.count()).bit_width() - 1
-  shift = 32 - bits
+  shift: Shift = 32 - bits
   var cells = List.filled(1 << bits, undecided)
   for slot in 0..root.count() {
+    invariant are_right(cells, shift, root)
+
     // A hash above `low`, up to `high`, leads to this child.
     child = root.reach_at(slot)
     first = (Int(child.low) >> shift) + 1
     end = (Int(child.high) + 1) >> shift
+    prove every hash: u32 {
+      if first <= hash >> shift < end { child.low < hash <= child.high }
+    }
+
+    prove every hash: u32 {
+      if child.low < hash <= child.high { root.slot_of(key_of(hash, 0)) == slot }
+    }
+
     if first < end { cells[first..end].fill(child.number) }
   }
 
@@ -32,6 +57,10 @@ pub fn RootGuide.new(root: Index) -> RootGuide {
 
 // Returns the child that a hash's first key belongs under, unless it's too close to a boundary.
 pub inline fn RootGuide.child_for(self, hash: u32) -> BlockNumber? {
+  claim every root: Index {
+    if @is_for(root) and result is some(child) { child == root.child_of(key_of(hash, 0)).number }
+  }
+
   number = @cells[hash >> @shift]
   if number == undecided { none } else { number }
 }
