@@ -1,7 +1,14 @@
 // The simulated blocks that hold the leaves. Their headers are kept apart from their bodies, in a
 // list that's small enough to stay in the processor's cache.
-import ./index { BlockNumber, Scales }
-import ./leaf { BlockSize, BodySize, Contents, Header, Leaf, Share }
+
+part disk_model
+
+import ./entry_key { EntryKey, hash_below, no_limit }
+import ./index { BlockNumber, Child, Reach, Scales }
+import ./leaf {
+  BlockSize, BodySize, Contents, Entry, Header, Homes, Leaf, Page, Position, Share, Stored,
+  homes_of, page_of,
+}
 
 // Most directories have no more leaves than this.
 const few_leaves = 16
@@ -17,8 +24,19 @@ pub type Disk {
 
 // Returns a disk with one empty leaf, and that leaf's scales.
 pub fn Disk.with_first_leaf(block_size: BlockSize) -> (Disk, Scales) {
+  spec page = result.0.page(0)
+  claim result.0.is_laid_out() and result.0.block_count() == 1 and result.0.block_size == block_size
+  claim page.is_sound(Homes { low: 0, scale: result.1.home })
+  claim page.limit() == no_limit and page.next == 0 and every entry: Stored { not page.has(entry) }
+
   (header, body, scales) = leaf.first(block_size)
-  (Disk { block_size, headers: [header], short_bodies: [body], bodies: [] }, scales)
+  disk = Disk { block_size, headers: [header], short_bodies: [body], bodies: [] }
+  proof {
+    unfold disk.page(0)
+    leaf.page_has_its_entries(disk.page(0))
+  }
+
+  (disk, scales)
 }
 
 pub fn Disk.block_count(self) -> Size { @headers.size }
@@ -26,7 +44,13 @@ pub fn Disk.block_count(self) -> Size { @headers.size }
 fn Disk.body_size(self) -> BodySize { leaf.body_size(@block_size) }
 
 // Adds a leaf, which has to be written before it's read.
-pub fn Disk.allocate(edit self) -> BlockNumber {
+fn Disk.allocate(edit self) -> BlockNumber {
+  proved require @is_laid_out()
+  claim @is_laid_out() and result == (old self).block_count() and @block_count() == result + 1
+  claim every other in 0..Int(result) { @page(other) == (old self).page(other) } by {
+    growing_spares_page(self, old self, other)
+  }
+
   number = u32(@block_count())
   if number < few_leaves { @short_bodies.push([]) } else { @bodies.grow_by(@body_size(), 0) }
   @headers.push(Header.blank())
@@ -34,6 +58,9 @@ pub fn Disk.allocate(edit self) -> BlockNumber {
 }
 
 pub inline fn Disk.read(self, number: BlockNumber) -> Leaf {
+  claim number < @block_count() and result.block_size == @block_size
+  claim result.page() == @page(number) by { unfold @page(number) }
+
   body = if number < few_leaves {
     @short_bodies[number][..]
   } else {
@@ -53,7 +80,7 @@ pub inline fn Disk.next_with_entries(self, block: Leaf) -> Leaf {
   next
 }
 
-pub inline fn Disk.edit_leaf<R: Owned>(
+inline fn Disk.edit_leaf<R: Owned>(
   edit self,
   number: BlockNumber,
   change: fn(edit Header, edit [u8]) -> R,
@@ -68,19 +95,160 @@ pub inline fn Disk.edit_leaf<R: Owned>(
   change(edit @headers[number], edit body)
 }
 
-// Gives a short body more of its free middle, if that's all it lacks for this name. Returns whether
-// the leaf is now ready for the name.
-pub fn Disk.widen_for(edit self, number: BlockNumber, name: [u8]) -> Bool {
+// Adds an entry to a leaf that's ready for it.
+pub inline fn Disk.insert(edit self, reach: Reach, at: Position, entry: Entry) {
+  spec before = (old self).page(reach.number)
+  proved require @has_vacancy(reach, at, entry.key) and @has_free_space(reach.number, entry.name)
+  claim @is_edit_of(old self, reach) and @page(reach.number).adds(before, entry.stored())
+
+  homes: ProofOnly<Homes> = proof_only(homes_of(reach))
+  proof unfold @page(reach.number)
+  @edit_leaf(
+    reach.number,
+    (edit header, edit body) => leaf.insert(edit header, edit body, homes, at, entry),
+  )
+  proof {
+    unfold @page(reach.number)
+    editing_spares_pages(self, old self, reach.number)
+  }
+}
+
+pub inline fn Disk.remove(edit self, reach: Reach, at: Position) {
+  spec before = (old self).page(reach.number)
+  proved require @has_sound_leaf(reach) and before.is_live(at)
+  claim @is_edit_of(old self, reach)
+    and @page(reach.number).drops(before, before.entry(before.table[at]))
+
+  proof unfold @page(reach.number)
+  @edit_leaf(
+    reach.number,
+    (edit header, edit body) => leaf.remove(edit header, edit body, reach, at),
+  )
+  proof {
+    unfold @page(reach.number)
+    editing_spares_pages(self, old self, reach.number)
+  }
+}
+
+pub fn Disk.set_inode(edit self, reach: Reach, at: Position, inode: u64) {
+  spec before = (old self).page(reach.number)
+  proved require @has_sound_leaf(reach) and before.is_live(at)
+  claim @is_edit_of(old self, reach)
+    and @page(reach.number).repoints(before, before.entry(before.table[at]), inode)
+
+  homes: ProofOnly<Homes> = proof_only(homes_of(reach))
+  proof unfold @page(reach.number)
+  @edit_leaf(
+    reach.number,
+    (edit header, edit body) => leaf.set_inode(header, edit body, homes, at, inode),
+  )
+  proof {
+    unfold @page(reach.number)
+    editing_spares_pages(self, old self, reach.number)
+  }
+}
+
+// Returns whether a leaf is ready for this name. A short body first gets more of its free middle,
+// if that's all it lacks.
+pub inline fn Disk.make_ready(edit self, number: BlockNumber, name: [u8]) -> Bool {
+  proved require @is_laid_out() and @page(number).is_whole
+  claim @differs_only_in(old self, number) and @page(number) == (old self).page(number)
+  claim if result { @has_free_space(number, name) }
+
+  @read(number).is_ready_for(name) or @widen_for(number, name)
+}
+
+fn Disk.widen_for(edit self, number: BlockNumber, name: [u8]) -> Bool {
+  proved require @is_laid_out() and @page(number).is_whole
+  claim @differs_only_in(old self, number) and @page(number) == (old self).page(number)
+  claim if result { @has_free_space(number, name) }
+
   if number >= few_leaves { return false }
+  proof unfold @page(number)
   leaf.widen_for(@headers[number], edit @short_bodies[number], name, @block_size)
+  proof {
+    unfold @page(number)
+    editing_spares_pages(self, old self, number)
+  }
+
   @read(number).is_ready_for(name)
 }
 
+// Writes a leaf afresh with one more entry, and returns its scales.
+pub fn Disk.refill(edit self, reach: Reach, at: Position, entry: Entry) -> Scales {
+  proved require @has_vacancy(reach, at, entry.key)
+  claim @is_edit_of(old self, Reach { ..reach, scales: result })
+
+  // Every entry is kept, with its key.
+  claim @page(reach.number).adds((old self).page(reach.number), entry.stored())
+
+  var all = Contents(@read(reach.number), reach, at, entry)
+  whole = all.whole()
+  prove every each in all.entries() { all.entries().has(each) and each.key < whole.bounds.limit }
+  scales = @write(reach.number, edit all, whole)
+  proof leaf.page_has_its_entries(@page(reach.number))
+  scales
+}
+
+// Divides a leaf's entries, and one more, between it and a new leaf. Returns the old leaf's scales,
+// and the new leaf.
+pub fn Disk.split(edit self, reach: Reach, at: Position, entry: Entry) -> (Scales, Child) {
+  spec count = (old self).block_count()
+  proved require @has_vacancy(reach, at, entry.key)
+  claim @is_laid_out() and @block_count() == count + 1 and result.1.number == count
+  claim every other in 0..count {
+    other == reach.number or @page(other) == (old self).page(other)
+  }
+
+  claim @page(reach.number).is_sound(Homes { low: reach.low, scale: result.0.home })
+  claim @page(count)
+    .is_sound(Homes { low: hash_below(result.1.lowest), scale: result.1.scales.home })
+  claim @page(reach.number).next == count and @page(reach.number).limit() == result.1.lowest
+
+  // Every entry is kept, with its key.
+  claim leaf.is_split_of(
+    @page(reach.number),
+    @page(count),
+    (old self).page(reach.number),
+    entry.stored(),
+  )
+
+  var all = Contents(@read(reach.number), reach, at, entry)
+  prove every each in all.entries() {
+    all.entries().has(each) and each.key < all.whole().bounds.limit
+  }
+
+  added = @allocate()
+  (lower, upper) = all.halves(added)
+  lower_scales = @write(reach.number, edit all, lower)
+  scales = @write(added, edit all, upper)
+  proof leaf.halves_keep_entries(
+    @page(reach.number),
+    @page(added),
+    (old self).page(reach.number),
+    entry.stored(),
+    all.entries(),
+    lower.end,
+  )
+  (lower_scales, Child { lowest: lower.bounds.limit, number: added, scales })
+}
+
 // Replaces a leaf's entries, and returns its scales.
-pub fn Disk.write(edit self, number: BlockNumber, edit all: Contents, share: Share) -> Scales {
+fn Disk.write(edit self, number: BlockNumber, edit all: Contents, share: Share) -> Scales {
+  proved require @is_laid_out() and all.is_sound() and share.is_part_of(all.entries())
+  claim all.is_sound() and all.entries() == (old all).entries()
+  claim @differs_only_in(old self, number)
+    and @page(number).holds_share(share, all.entries(), result)
+
   if number < few_leaves {
     @short_bodies[number] = List.filled(all.short_size(share), u8(0))
   }
 
-  @edit_leaf(number, (edit header, edit body) => all.write(share, edit header, edit body))
+  scales = @edit_leaf(number, (edit header, edit body) => all.write(share, edit header, edit body))
+  proof {
+    unfold @page(number)
+    editing_spares_pages(self, old self, number)
+  }
+
+  scales
 }

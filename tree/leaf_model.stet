@@ -92,8 +92,6 @@ pub spec data Homes { low: u32, scale: u32 }
 
 pub spec fn homes_of(reach: Reach) -> Homes { Homes { low: reach.low, scale: reach.scales.home } }
 
-pub fn known_homes(reach: Reach) -> ProofOnly<Homes> { proof_only(homes_of(reach)) }
-
 pub spec fn Homes.home(self, hash: u32) -> Int {
   opaque
 
@@ -224,3 +222,16 @@ pub spec fn do_keys_rise(entries: [Stored]) -> Bool {
 
 // The bytes of a block that some entries count for.
 pub spec fn space_for_all(entries: [Stored]) -> Int { entries.sum(entry => 20 + entry.name.size) }
+
+// Whether two pages have an earlier one's entries and one more, divided at the lower one's limit.
+pub spec fn is_split_of(lower: Page, upper: Page, before: Page, added: Stored) -> Bool {
+  upper.is_linked_like(before)
+    and lower.limit() < upper.limit()
+    and (any entry: Stored { lower.has(entry) })
+    and (every entry: Stored {
+      lower.has(entry) == ((before.has(entry) or entry == added) and entry.key < lower.limit())
+    })
+    and every entry: Stored {
+      upper.has(entry) == ((before.has(entry) or entry == added) and entry.key >= lower.limit())
+    }
+}

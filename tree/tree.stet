@@ -4,7 +4,7 @@ import ./cursor { Cursor }
 import ./disk { Disk }
 import ./entry_key { EntryKey, Ordinal, hash_of, key_of }
 import ./index { BlockNumber, Child, Index, Reach, Scales }
-import ./leaf { BlockSize, Contents, Position }
+import ./leaf { BlockSize, Position }
 import ./root_guide { RootGuide }
 import ./slot as slots { empty }
 
@@ -164,10 +164,8 @@ pub inline fn Tree.insert(edit self, vacancy: Vacancy, hash: u32, name: [u8], in
   if not block.has_room(name) {
     if @blocks_to_split(entry.key) > @max_blocks - @block_count() { fail NoSpace {} }
     @split_for(vacancy.place, entry)
-  } else if block.is_ready_for(name) or @disk.widen_for(reach.number, name) {
-    @disk.edit_leaf(reach.number, (edit header, edit body) => {
-      leaf.insert(edit header, edit body, leaf.known_homes(reach), at, entry)
-    })
+  } else if @disk.make_ready(reach.number, name) {
+    @disk.insert(reach, at, entry)
   } else {
     @refill_for(vacancy.place, entry)
   }
@@ -175,9 +173,7 @@ pub inline fn Tree.insert(edit self, vacancy: Vacancy, hash: u32, name: [u8], in
 
 // Adds an entry to a leaf that has room for it but isn't ready, by writing the leaf afresh.
 fn Tree.refill_for(edit self, place: Place, entry: leaf.Entry) {
-  var all = Contents(@disk.read(place.reach.number), place.reach, place.at, entry)
-  whole = all.whole()
-  @set_scales(entry.key, @disk.write(place.reach.number, edit all, whole))
+  @set_scales(entry.key, @disk.refill(place.reach, place.at, entry))
 }
 
 // Records that the leaf which a key belongs in has been written afresh.
@@ -203,13 +199,10 @@ fn Tree.blocks_to_split(self, key: EntryKey) -> Int {
 
 // Splits the leaf that an entry belongs in, and then each full index block above that.
 fn Tree.split_for(edit self, place: Place, entry: leaf.Entry) {
-  var all = Contents(@disk.read(place.reach.number), place.reach, place.at, entry)
-  added = @disk.allocate()
-  (lower, upper) = all.halves(added)
-  @set_scales(entry.key, @disk.write(place.reach.number, edit all, lower))
-  scales = @disk.write(added, edit all, upper)
+  (scales, upper) = @disk.split(place.reach, place.at, entry)
+  @set_scales(entry.key, scales)
 
-  var child = Child { lowest: lower.bounds.limit, number: added, scales }
+  var child = upper
   for level in 1..=@height {
     edit parent = @indexes[@block_for_key(entry.key, level).number]
     parent.insert(child)
@@ -241,20 +234,7 @@ fn Tree.add_index(edit self, take block: Index) -> BlockNumber {
 }
 
 pub fn Tree.set_inode(edit self, place: Place, inode: u64) {
-  @disk.edit_leaf(
-    place.reach.number,
-    (edit header, edit body) => leaf.set_inode(
-      header,
-      edit body,
-      leaf.known_homes(place.reach),
-      place.at,
-      inode,
-    ),
-  )
+  @disk.set_inode(place.reach, place.at, inode)
 }
 
-pub inline fn Tree.remove(edit self, place: Place) {
-  @disk.edit_leaf(place.reach.number, (edit header, edit body) => {
-    leaf.remove(edit header, edit body, place.reach, place.at)
-  })
-}
+pub inline fn Tree.remove(edit self, place: Place) { @disk.remove(place.reach, place.at) }

@@ -208,3 +208,30 @@ proof fn fresh_page_is_sound(page: Page, homes: Homes, entries: [Stored]) {
   list_keeps_order(page.table, page.heap)
   list_keeps_space(page.table, page.heap)
 }
+
+pub proof fn halves_keep_entries(
+  lower: Page,
+  upper: Page,
+  before: Page,
+  added: Stored,
+  all: [Stored],
+  cut: Int,
+) {
+  require do_keys_rise(all), 0 < cut < all.size, upper.is_linked_like(before)
+  require every entry: Stored { all.has(entry) == (before.has(entry) or entry == added) }
+  require lower.entries() == all[..cut], upper.entries() == all[cut..]
+  require all[cut - 1].key < lower.limit() <= all[cut].key < upper.limit()
+  claim is_split_of(lower, upper, before, added)
+
+  prove every entry: Stored {
+    all[..cut].has(entry) == (all.has(entry) and entry.key < lower.limit())
+  }
+
+  prove every entry: Stored {
+    all[cut..].has(entry) == (all.has(entry) and entry.key >= lower.limit())
+  }
+
+  page_has_its_entries(lower)
+  page_has_its_entries(upper)
+  prove lower.has(all[0])
+}

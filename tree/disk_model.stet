@@ -1,0 +1,92 @@
+// The disk as a row of pages, and why writing one leaves the others alone. Only claims use this.
+
+part of disk
+
+pub spec fn Disk.page(self, number: Int) -> Page {
+  opaque
+
+  page_of(@headers.get(number) else Header.blank(), @body_of(number))
+}
+
+spec fn Disk.body_of(self, number: Int) -> [u8] {
+  if number < few_leaves { return @short_bodies.get(number) else [] }
+  start = @start_of(number)
+  if start + @body_size() <= @bodies.size { @bodies[start..start + @body_size()] } else { [] }
+}
+
+spec fn Disk.start_of(self, number: Int) -> Int { (number - few_leaves) * @body_size() }
+
+// Whether there's a body for each header.
+pub spec fn Disk.is_laid_out(self) -> Bool {
+  @short_bodies.size == min(@headers.size, few_leaves)
+    and @bodies.size == max(@start_of(@headers.size), 0)
+}
+
+pub spec fn Disk.has_sound_leaf(self, reach: Reach) -> Bool {
+  @is_laid_out() and reach.number < @block_count() and @page(reach.number).is_sound(homes_of(reach))
+}
+
+pub spec fn Disk.has_vacancy(self, reach: Reach, at: Int, key: EntryKey) -> Bool {
+  @has_sound_leaf(reach) and @page(reach.number).is_vacancy(homes_of(reach), at, key)
+}
+
+pub spec fn Disk.has_free_space(self, number: BlockNumber, name: [u8]) -> Bool {
+  number < @headers.size and leaf.has_free_space(@headers[number], @body_of(number), name)
+}
+
+pub spec fn Disk.differs_only_in(self, before: Disk, number: BlockNumber) -> Bool {
+  @is_laid_out()
+    and @block_count() == before.block_count()
+    and every other in 0..@block_count() { other == number or @page(other) == before.page(other) }
+}
+
+// Whether just one leaf has changed, and it's still sound and in its place in the chain.
+pub spec fn Disk.is_edit_of(self, before: Disk, reach: Reach) -> Bool {
+  @differs_only_in(before, reach.number)
+    and @has_sound_leaf(reach)
+    and @page(reach.number).is_linked_like(before.page(reach.number))
+}
+
+// Whether every byte outside one leaf is as it was.
+spec fn Disk.has_other_bytes_of(self, before: Disk, number: BlockNumber) -> Bool {
+  start = before.start_of(number)
+  @block_size == before.block_size
+    and @headers.size == before.headers.size
+    and @short_bodies.size == before.short_bodies.size
+    and @bodies.size == before.bodies.size
+    and (every i in 0..@headers.size { i == number or @headers[i] == before.headers[i] })
+    and (every i in 0..@short_bodies.size {
+      i == number or @short_bodies[i] == before.short_bodies[i]
+    })
+    and every i in 0..@bodies.size {
+      start <= i < start + @body_size() or @bodies[i] == before.bodies[i]
+    }
+}
+
+proof fn editing_spares_pages(after: Disk, before: Disk, number: BlockNumber) {
+  require before.is_laid_out(), after.has_other_bytes_of(before, number)
+  claim after.differs_only_in(before, number)
+
+  prove every other in 0..after.block_count() {
+    if other != number { after.page(other) == before.page(other) }
+  } by {
+    prove (before.start_of(other) - before.start_of(number)).abs() >= before.body_size()
+    prove after.body_of(other) == before.body_of(other)
+    unfold after.page(other)
+    unfold before.page(other)
+  }
+}
+
+proof fn growing_spares_page(after: Disk, before: Disk, number: Int) {
+  require before.is_laid_out(),
+    0 <= number < before.block_count(),
+    after.block_size == before.block_size
+  require before.headers.is_prefix_of(after.headers), before.bodies.is_prefix_of(after.bodies)
+  require before.short_bodies.is_prefix_of(after.short_bodies)
+  claim after.page(number) == before.page(number)
+
+  prove after.body_of(number) == before.body_of(number)
+
+  unfold after.page(number)
+  unfold before.page(number)
+}
