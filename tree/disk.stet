@@ -1,7 +1,7 @@
 // The simulated blocks that hold the leaves. Their headers are kept apart from their bodies, in a
 // list that's small enough to stay in the processor's cache.
 
-part disk_model
+part disk_model, disk_chain, proofs/disk_walks
 
 import ./entry_key { EntryKey, hash_below, no_limit }
 import ./index { BlockNumber, Child, Reach, Scales }
@@ -9,6 +9,8 @@ import ./leaf {
   BlockSize, BodySize, Contents, Entry, Header, Homes, Leaf, Page, Position, Share, Stored,
   homes_of, page_of,
 }
+import ./shape { Area, are_apart }
+import ./slot as slots { empty }
 
 // Most directories have no more leaves than this.
 const few_leaves = 16

@@ -1,11 +1,15 @@
 // A directory's blocks, as a B+ tree of entry keys. The root starts as a leaf, so a small directory
 // is just a list with no index. Leaves and index blocks are numbered separately.
+
+part tree_model
+
 import ./cursor { Cursor }
-import ./disk { Disk }
+import ./disk as disks { Disk }
 import ./entry_key { EntryKey, Ordinal, hash_of, key_of }
 import ./index { BlockNumber, Child, Index, Reach, Scales }
-import ./leaf { BlockSize, Position }
+import ./leaf { BlockSize, Position, Stored, homes_of }
 import ./root_guide { RootGuide }
+import ./shape as shapes { Shape }
 import ./slot as slots { empty }
 
 // There's always a root block, and block numbers have 32 bits.
@@ -19,6 +23,14 @@ pub type Tree {
   root_guide: RootGuide,  // This is used from a height of 2.
   disk: Disk,
   max_blocks: BlockLimit,
+  plan: Plan,
+}
+
+// The shape that proofs follow the tree by. It takes no memory, so `==` has nothing to compare.
+type Plan { shape: ProofOnly<Shape> }
+
+pub Plan is Equal {
+  fn equals(self, _other: Plan) -> Bool { true }
 }
 
 // Where an entry is, until the tree next changes.
@@ -35,9 +47,13 @@ pub data Search { outcome: Outcome, reads: Int }
 pub data NoSpace {}
 
 pub fn Tree.new(block_size: BlockSize, max_blocks: BlockLimit) -> Tree {
+  claim result.is_sound() and every entry: Stored { not result.has(entry) }
+
   (disk, scales) = Disk.with_first_leaf(block_size)
   root = Reach { number: 0, low: 0, high: u32.max_value(), scales }
-  Tree { root, height: 0, indexes: [], root_guide: RootGuide.unused(), disk, max_blocks }
+  plan = Plan { shape: proof_only(Shape.of_one_leaf(scales)) }
+  proof unfold Shape.of_one_leaf(scales).is_sound()
+  Tree { root, height: 0, indexes: [], root_guide: RootGuide.unused(), disk, max_blocks, plan }
 }
 
 pub fn Tree.block_count(self) -> Size { @indexes.size + @disk.block_count() }
@@ -46,29 +62,73 @@ pub fn Tree.max_name_size(self) -> Size { leaf.max_name_size(@disk.block_size) }
 
 // Reads its way down to the leaf that a hash's first key belongs in.
 inline fn Tree.leaf_for_hash(self, hash: u32) -> Reach {
+  proved require @is_sound()
+  claim @shape().is_leaf_for(result, key_of(hash, 0))
+
+  proof shapes.root_covers_every_key(@shape(), key_of(hash, 0))
   if @height == 0 { return @root }
-  @indexes[@parent_for_hash(hash)].reach_for_hash(hash)
+  @child_for_hash(@parent_for_hash(hash), hash)
 }
 
 // Returns the index block that's just above that leaf.
 inline fn Tree.parent_for_hash(self, hash: u32) -> BlockNumber {
+  proved require @is_sound() and @height >= 1
+  claim @shape().is_branch_for(result, key_of(hash, 0), 1)
+
+  proof shapes.root_covers_every_key(@shape(), key_of(hash, 0))
   if @height == 1 { return @root.number }
-  if @height == 2 and @root_guide.child_for(hash) is some(number) { return number }
+  if @height == 2 and @guided_child(hash) is some(number) { return number }
   @descend_to_parent(hash)
 }
 
 fn Tree.descend_to_parent(self, hash: u32) -> BlockNumber {
-  var number = @root_guide.child_for(hash) else @indexes[@root.number].reach_for_hash(hash).number
-  for _ in 2..@height { number = @indexes[number].reach_for_hash(hash).number }
+  proved require @is_sound() and @height >= 2
+  claim @shape().is_branch_for(result, key_of(hash, 0), 1)
+
+  proof shapes.root_covers_every_key(@shape(), key_of(hash, 0))
+  var number = @guided_child(hash) else @child_for_hash(@root.number, hash).number
+  for depth in 2..@height {
+    invariant @shape().is_branch_for(number, key_of(hash, 0), @height + 1 - depth)
+
+    number = @child_for_hash(number, hash).number
+  }
+
   number
+}
+
+inline fn Tree.guided_child(self, hash: u32) -> BlockNumber? {
+  proved require @is_sound() and @height >= 2
+  claim if result is some(number) { @shape().is_branch_for(number, key_of(hash, 0), @height - 1) }
+
+  proof shapes.root_covers_every_key(@shape(), key_of(hash, 0))
+  proof shapes.descending(@shape(), @root.number, @indexes[@root.number], key_of(hash, 0), @height)
+  @root_guide.child_for(hash)
+}
+
+inline fn Tree.child_for_hash(self, parent: BlockNumber, hash: u32) -> Reach {
+  spec level = @shape().branches[parent].level
+  proved require @is_sound()
+    and parent < @indexes.size
+    and @shape().is_branch_for(parent, key_of(hash, 0), level)
+  claim @shape().is_block_for(result, key_of(hash, 0), level - 1)
+
+  proof shapes.descending(@shape(), parent, @indexes[parent], key_of(hash, 0), level)
+  @indexes[parent].reach_for_hash(hash)
 }
 
 // Reads its way down to the block that a key belongs in or under, this many levels above the
 // leaves.
 fn Tree.block_for_key(self, key: EntryKey, level: Size = 0) -> Reach {
+  proved require @follows_shape() and @shape().is_settled_to(level) and level <= @height
+  claim @shape().is_block_for(result, key, level)
+
+  proof shapes.root_covers_every_key(@shape(), key)
   var reach = @root
-  for _ in level..@height {
+  for depth in 0..@height - level {
+    invariant @shape().is_block_for(reach, key, @height - depth)
+
     block = @indexes[reach.number]
+    proof shapes.descending(@shape(), reach.number, block, key, @height - depth)
     reach = block.reach_at(block.slot_for_key(key))
   }
 
@@ -76,27 +136,38 @@ fn Tree.block_for_key(self, key: EntryKey, level: Size = 0) -> Reach {
 }
 
 inline fn Tree.place_of(self, key: EntryKey) -> Place {
+  proved require @is_sound()
+  claim @is_place_for(result, key)
+
   reach = @block_for_key(key)
   Place { reach, at: @disk.read(reach.number).position_of_key(reach, key) }
 }
 
 // Looks for a name that has this hash. `will_insert` only changes what's prefetched.
 pub inline fn Tree.search(self, hash: u32, name: [u8], will_insert: Bool = false) -> Search {
-  // Whatever the hashes are, it never answers with another name's entry.
-  claim if result.outcome is :found(found) { @holds(found, name) }
+  proved require @is_sound()
+  claim @is_outcome(result.outcome, hash, name)
 
   reach = @leaf_for_hash(hash)
   block = @disk.read(reach.number)
   if will_insert { block.prefetch_new_record(name) } else { block.prefetch_entry(reach, hash) }
   (at, slot) = block.probe(reach, hash)
   place = Place { reach, at }
+  prove @disk.divides_at(@shape().areas, reach.number, at, key_of(hash, 0))
 
   // Below the leaf's highest hash, neither the limit nor an empty slot can pass for a match.
   if hash < reach.high {
     if slots.hash(slot) != hash {
+      proof leaf.hash_ends_at(block.page(), homes_of(reach), hash, at, at)
+      proof disks.rest_lies_ahead(@disk, @shape().areas, reach.number, at, key_of(hash, 0))
+      prove every entry: Stored {
+        if @has(entry) { hash_of(entry.key) != hash }
+      }
+
       return Search { outcome: :absent(Vacancy { place, ordinal: 0 }), reads: @height + 1 }
     }
 
+    proof disks.passing_an_entry(@disk, @shape().areas, reach.number, at, key_of(hash, 0))
     if block.inode_if_named(slot, name) is some(inode) {
       return Search { outcome: :found(Found { place, inode }), reads: @height + 1 }
     }
@@ -105,40 +176,61 @@ pub inline fn Tree.search(self, hash: u32, name: [u8], will_insert: Bool = false
   @search_all_ordinals(hash, name)
 }
 
-spec fn Tree.holds(self, found: Found, name: [u8]) -> Bool {
-  page = @disk.read(found.place.reach.number).page()
-  any key: EntryKey {
-    page.has_at(found.place.at, leaf.Stored { key, name, inode: found.inode })
-  }
-}
-
 // Compares a name with each entry that has its hash, however many leaves those are spread over.
 fn Tree.search_all_ordinals(self, hash: u32, name: [u8]) -> Search {
-  claim if result.outcome is :found(found) { @holds(found, name) }
+  proved require @is_sound()
+  claim @is_outcome(result.outcome, hash, name)
 
+  spec areas = @shape().areas
   first_key = key_of(hash, 0)
   first_leaf = @leaf_for_hash(hash)
   var number = first_leaf.number, start = @disk.read(number).position_of_hash(first_leaf, hash)
   var reads = @height + 1, ordinal: u64 = 0
+  spec var bound: Int = first_key
   loop {
+    invariant @disk.divides_at(areas, number, start, bound)
+    invariant @disk.page(number).is_place_for(areas[number].homes(), start, first_key)
+      and first_key <= bound
+    invariant @is_ruled_out_below(bound, hash, name, ordinal)
+
     block = @disk.read(number)
-    for at in start..block.slot_count() {
+    var at = start
+    while at < block.slot_count() {
+      invariant start <= at and first_key <= bound and @disk.divides_at(areas, number, at, bound)
+      invariant @is_ruled_out_below(bound, hash, name, ordinal)
+
       slot = block.slot(at)
       if slot == empty or slots.hash(slot) != hash { break }
+      proof disks.passing_an_entry(@disk, areas, number, at, bound)
       if block.inode_if_named(slot, name) is some(inode) {
-        reach = Reach { ..@block_for_key(block.key(slot)), number }
-        return Search { outcome: :found(Found { place: Place { reach, at }, inode }), reads }
+        place = Place { reach: @block_for_key(block.key(slot)), at }
+        prove block.page().has(block.page().entry(slot))
+        prove place.reach.number == number
+        return Search { outcome: :found(Found { place, inode }), reads }
       }
 
-      if block.key(slot) == first_key + ordinal { ordinal += 1 }
+      key = block.key(slot)
+      prove @has_key(key)
+      if key == first_key + ordinal { ordinal += 1 }
+      spec bound = key + 1
+      at += 1
     }
 
-    if block.is_last() or hash_of(block.limit()) != hash { break }
+    proof leaf.hash_ends_at(block.page(), areas[number].homes(), hash, start, at)
+    if block.is_last() or hash_of(block.limit()) != hash {
+      proof disks.rest_lies_ahead(@disk, areas, number, at, bound)
+      prove every entry: Stored {
+        if @has(entry) and hash_of(entry.key) == hash { entry.key < bound }
+      }
+
+      vacancy = Vacancy { place: @place_of(first_key + ordinal), ordinal }
+      return Search { outcome: :absent(vacancy), reads }
+    }
+
+    proof disks.passing_a_leaf(@disk, areas, number, at, bound)
     (number, start) = (block.next(), 0)
     reads += 1
   }
-
-  Search { outcome: :absent(Vacancy { place: @place_of(first_key + ordinal), ordinal }), reads }
 }
 
 // Returns a cursor at the first entry whose key is at least `key`.

@@ -43,3 +43,12 @@ proof fn run_ends_at_place(page: Page, homes: Homes, hash: u32, at: Int) {
   prove every i in 0..at { page.table[i] == empty or slots.hash(page.table[i]) < hash }
   prove every i in at..page.table.size { slots.hash(page.table[i]) >= hash }
 }
+
+// The entries that share a hash are side by side, so there are no more after a slot that isn't one.
+pub proof fn hash_ends_at(page: Page, homes: Homes, hash: u32, start: Int, at: Int) {
+  require page.is_sound(homes), page.is_place_for(homes, start, key_of(hash, 0)), start <= at
+  require at >= page.table.size or page.table[at] == empty or slots.hash(page.table[at]) != hash
+  claim every i in at..page.table.size {
+    page.table[i] == empty or slots.hash(page.table[i]) > hash
+  }
+}

@@ -1,0 +1,43 @@
+// The leaves as a chain that's in order of their keys. Only claims use this.
+
+part of disk
+
+pub spec fn Disk.has(self, entry: Stored) -> Bool {
+  any number in 0..@block_count() { @page(number).has(entry) }
+}
+
+// Whether each leaf is sound, has only the keys of its area, and leads to the area after that.
+pub spec fn Disk.is_chain(self, areas: [Area]) -> Bool {
+  @is_laid_out()
+    and areas.size == @block_count()
+    and are_apart(areas)
+    and every number in 0..areas.size {
+      fills(@page(number), areas[number]) and leads_on(@page(number), areas)
+    }
+}
+
+spec fn fills(page: Page, area: Area) -> Bool {
+  page.is_sound(area.homes()) and page.limit() == area.span.limit and every entry: Stored {
+    if page.has(entry) { area.span.lowest <= entry.key }
+  }
+}
+
+spec fn leads_on(page: Page, areas: [Area]) -> Bool {
+  if page.next == 0 { return page.limit() == no_limit }
+  page.next < areas.size and areas[page.next].span.lowest == page.limit()
+}
+
+// Whether the entries before this slot, in this leaf and the earlier ones, are just those with keys
+// below `bound`.
+pub spec fn Disk.divides_at(self, areas: [Area], number: Int, at: Int, bound: Int) -> Bool {
+  page = @page(number)
+  0 <= number < areas.size
+    and 0 <= at
+    and bound <= areas[number].span.limit
+    and (every i in 0..page.table.size {
+      page.table[i] == empty or (i < at) == (page.entry(page.table[i]).key < bound)
+    })
+    and every entry: Stored {
+      if @has(entry) and entry.key < areas[number].span.lowest { entry.key < bound }
+    }
+}

@@ -1,0 +1,81 @@
+// What a tree holds, and what has to be true of it. Only claims use this.
+
+part of tree
+
+pub spec fn Tree.has(self, entry: Stored) -> Bool { @disk.has(entry) }
+
+pub spec fn Tree.has_key(self, key: Int) -> Bool {
+  any entry: Stored { @has(entry) and entry.key == key }
+}
+
+// Every change to a tree keeps this true.
+pub spec fn Tree.is_sound(self) -> Bool {
+  @follows_shape() and @shape().is_settled() and @has_right_guide()
+}
+
+spec fn Tree.shape(self) -> Shape { @plan.shape }
+
+// This also holds partway through an insert.
+spec fn Tree.follows_shape(self) -> Bool {
+  @shape().is_sound()
+    and @height == @shape().height
+    and @root == @shape().root_reach()
+    and @disk.is_chain(@shape().areas)
+    and @indexes.size == @shape().branches.size
+    and every number in 0..@indexes.size { @shape().branches[number].is_held_by(@indexes[number]) }
+}
+
+spec fn Tree.has_right_guide(self) -> Bool {
+  @height < 2 or (@root.number < @indexes.size and @root_guide.is_for(@indexes[@root.number]))
+}
+
+pub spec fn Tree.entry_at(self, place: Place) -> Stored {
+  page = @disk.page(place.reach.number)
+  page.entry(page.table.get(place.at) else empty)
+}
+
+pub spec fn Tree.has_entry_at(self, place: Place) -> Bool {
+  @disk.page(place.reach.number).is_live(place.at)
+    and @shape().is_leaf_for(place.reach, @entry_at(place).key)
+    and @has(@entry_at(place))
+}
+
+// Whether this is where a key's entry is, or else where it would go.
+spec fn Tree.is_place_for(self, place: Place, key: EntryKey) -> Bool {
+  @shape().is_leaf_for(place.reach, key)
+    and @disk.page(place.reach.number).is_place_for(homes_of(place.reach), place.at, key)
+}
+
+// Whether the vacancy has a hash's lowest free ordinal, and the place for that key.
+pub spec fn Tree.is_vacancy(self, vacancy: Vacancy, hash: u32) -> Bool {
+  (every taken in 0..vacancy.ordinal { @has_key(key_of(hash, 0) + taken) })
+    and if Ordinal.of(vacancy.ordinal) is some(ordinal) {
+      not @has_key(key_of(hash, ordinal)) and @is_place_for(vacancy.place, key_of(hash, ordinal))
+    }
+}
+
+// Whether a search found the entry with this hash and name, or rightly found that there's none.
+pub spec fn Tree.is_outcome(self, outcome: Outcome, hash: u32, name: [u8]) -> Bool {
+  match outcome {
+    :found(found) => {
+      entry = @entry_at(found.place)
+      @has_entry_at(found.place)
+        and hash_of(entry.key) == hash
+        and entry.name == name
+        and entry.inode == found.inode
+    }
+    :absent(vacancy) => @is_vacancy(vacancy, hash) and every entry: Stored {
+      if @has(entry) and hash_of(entry.key) == hash { entry.name != name }
+    }
+  }
+}
+
+// Whether no entry with this hash and a key below `bound` has the name or the ordinal, and every
+// lower ordinal is taken.
+spec fn Tree.is_ruled_out_below(self, bound: Int, hash: u32, name: [u8], ordinal: u64) -> Bool {
+  (every taken in 0..ordinal { @has_key(key_of(hash, 0) + taken) }) and every entry: Stored {
+    if @has(entry) and hash_of(entry.key) == hash and entry.key < bound {
+      entry.name != name and entry.key != key_of(hash, 0) + ordinal
+    }
+  }
+}
