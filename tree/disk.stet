@@ -1,7 +1,7 @@
 // The simulated blocks that hold the leaves. Their headers are kept apart from their bodies, in a
 // list that's small enough to stay in the processor's cache.
 
-part disk_model, disk_chain, proofs/disk_walks
+part disk_model, disk_chain, proofs/disk_walks, proofs/disk_edits
 
 import ./entry_key { EntryKey, hash_below, no_limit }
 import ./index { BlockNumber, Child, Reach, Scales }
@@ -9,7 +9,7 @@ import ./leaf {
   BlockSize, BodySize, Contents, Entry, Header, Homes, Leaf, Page, Position, Share, Stored,
   homes_of, page_of,
 }
-import ./shape { Area, are_apart }
+import ./shape { Area, are_apart, split_areas }
 import ./slot as slots { empty }
 
 // Most directories have no more leaves than this.
@@ -195,25 +195,10 @@ pub fn Disk.refill(edit self, reach: Reach, at: Position, entry: Entry) -> Scale
 // Divides a leaf's entries, and one more, between it and a new leaf. Returns the old leaf's scales,
 // and the new leaf.
 pub fn Disk.split(edit self, reach: Reach, at: Position, entry: Entry) -> (Scales, Child) {
-  spec count = (old self).block_count()
   proved require @has_vacancy(reach, at, entry.key)
-  claim @is_laid_out() and @block_count() == count + 1 and result.1.number == count
-  claim every other in 0..count {
-    other == reach.number or @page(other) == (old self).page(other)
-  }
-
-  claim @page(reach.number).is_sound(Homes { low: reach.low, scale: result.0.home })
-  claim @page(count)
-    .is_sound(Homes { low: hash_below(result.1.lowest), scale: result.1.scales.home })
-  claim @page(reach.number).next == count and @page(reach.number).limit() == result.1.lowest
 
   // Every entry is kept, with its key.
-  claim leaf.is_split_of(
-    @page(reach.number),
-    @page(count),
-    (old self).page(reach.number),
-    entry.stored(),
-  )
+  claim @is_split_of(old self, reach, entry.stored(), result.0, result.1)
 
   var all = Contents(@read(reach.number), reach, at, entry)
   prove every each in all.entries() {

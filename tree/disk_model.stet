@@ -47,6 +47,29 @@ pub spec fn Disk.is_edit_of(self, before: Disk, reach: Reach) -> Bool {
     and @page(reach.number).is_linked_like(before.page(reach.number))
 }
 
+// Whether just one leaf has changed, by sharing its entries and one more with a new leaf after it.
+pub spec fn Disk.is_split_of(
+  self,
+  before: Disk,
+  reach: Reach,
+  added: Stored,
+  scales: Scales,
+  upper: Child,
+) -> Bool {
+  (below, above) = (@page(reach.number), @page(upper.number))
+  @is_laid_out()
+    and upper.number == before.block_count()
+    and @block_count() == upper.number + 1
+    and (every other in 0..before.block_count() {
+      other == reach.number or @page(other) == before.page(other)
+    })
+    and below.is_sound(Homes { low: reach.low, scale: scales.home })
+    and above.is_sound(Homes { low: hash_below(upper.lowest), scale: upper.scales.home })
+    and below.next == upper.number
+    and below.limit() == upper.lowest
+    and leaf.is_split_of(below, above, before.page(reach.number), added)
+}
+
 // Whether every byte outside one leaf is as it was.
 spec fn Disk.has_other_bytes_of(self, before: Disk, number: BlockNumber) -> Bool {
   start = before.start_of(number)

@@ -1,4 +1,7 @@
 // Which keys belong under each block of the tree. Only claims use this, and it takes no memory.
+
+part shape_changes
+
 import ./entry_key { EntryKey, hash_below, no_limit }
 import ./index { BlockNumber, Child, Index, Reach, Scales }
 import ./leaf { Homes }

@@ -9,7 +9,7 @@ import ./entry_key { EntryKey, Ordinal, hash_of, key_of }
 import ./index { BlockNumber, Child, Index, Reach, Scales }
 import ./leaf { BlockSize, Position, Stored, homes_of }
 import ./root_guide { RootGuide }
-import ./shape as shapes { Shape }
+import ./shape as shapes { News, Shape }
 import ./slot as slots { empty }
 
 // There's always a root block, and block numbers have 32 bits.
@@ -242,45 +242,90 @@ pub fn Tree.seek(self, key: EntryKey) -> Cursor {
 // Adds a name at the vacancy that a search for it has just returned. A failure changes nothing.
 pub inline fn Tree.insert(edit self, vacancy: Vacancy, hash: u32, name: [u8], inode: u64)
     fails NoSpace {
+  spec key = key_of(hash, Ordinal.of(vacancy.ordinal) else 0)
+  spec had_room = (old self).has_room(key, name)
+  proved require @is_sound() and @is_vacancy(vacancy, hash)
+  claim @is_sound()
+  claim if succeeds { @adds(old self, Stored { key, name, inode }) }
   claim if fails { identical(self, old self) }
+  claim if fails {
+    Ordinal.of(vacancy.ordinal) is none or (not had_room and @is_nearly_full())
+  }
 
   // Nothing splits while the leaf has room, counting its gaps.
-  claim if succeeds and (old @disk).read(vacancy.place.reach.number).has_room(name) {
-    @block_count() == (old self).block_count()
-  }
+  claim if succeeds { (@block_count() == (old self).block_count()) == had_room }
 
   ordinal = Ordinal.of(vacancy.ordinal) else fail NoSpace {}
   entry = leaf.Entry { key: key_of(hash, ordinal), name, inode }
-  Place { reach, at } = vacancy.place
-  block = @disk.read(reach.number)
+  place = vacancy.place
+  block = @disk.read(place.reach.number)
+  prove every slot in block.page().table { slot == empty or @has(block.page().entry(slot)) }
+  prove @has_vacancy(place, entry.key)
+  prove had_room == block.has_room(name)
   if not block.has_room(name) {
     if @blocks_to_split(entry.key) > @max_blocks - @block_count() { fail NoSpace {} }
-    @split_for(vacancy.place, entry)
-  } else if @disk.make_ready(reach.number, name) {
-    @disk.insert(reach, at, entry)
-  } else {
-    @refill_for(vacancy.place, entry)
+    @split_for(place, entry)
+  } else if not @insert_in_place(place, entry) {
+    @refill_for(place, entry)
   }
+}
+
+// Adds an entry to its leaf as that stands. Returns false if the leaf isn't ready for it.
+inline fn Tree.insert_in_place(edit self, place: Place, entry: leaf.Entry) -> Bool {
+  proved require @is_sound() and @has_vacancy(place, entry.key)
+  claim @is_sound() and @block_count() == (old self).block_count()
+  claim if result {
+    @adds(old self, entry.stored())
+  } else {
+    @has_vacancy(place, entry.key) and every each: Stored { @has(each) == (old self).has(each) }
+  }
+
+  is_ready = @disk.make_ready(place.reach.number, entry.name)
+  if is_ready { @disk.insert(place.reach, place.at, entry) }
+  proof editing_is_sound(self, old self, place.reach, entry.key)
+  is_ready
 }
 
 // Adds an entry to a leaf that has room for it but isn't ready, by writing the leaf afresh.
 fn Tree.refill_for(edit self, place: Place, entry: leaf.Entry) {
-  @set_scales(entry.key, @disk.refill(place.reach, place.at, entry))
+  proved require @is_sound() and @has_vacancy(place, entry.key)
+  claim @is_sound() and @adds(old self, entry.stored())
+  claim @block_count() == (old self).block_count()
+
+  scales = @disk.refill(place.reach, place.at, entry)
+  proof disks.editing_keeps_chain(@disk, old @disk, @shape().areas, place.reach.number, scales)
+  proof shapes.refilling_is_sound(@shape(), place.reach, entry.key, scales)
+  @plan.shape = proof_only(@shape().refilled(place.reach.number, entry.key, scales))
+  @set_scales(entry.key, scales)
 }
 
 // Records that the leaf which a key belongs in has been written afresh.
 fn Tree.set_scales(edit self, key: EntryKey, scales: Scales) {
+  spec sibling = (old self).shape().news.sibling
+  proved require @has_news(News { key, scales, sibling })
+  claim @has_news(News { key, sibling }) and @indexes.size == old @indexes.size
+
   if @height == 0 {
     @root.scales = scales
+    proof shapes.scaling_root_is_sound(@shape(), scales)
+    @plan.shape = proof_only(@shape().with_root_scales(scales))
     return
   }
 
-  edit parent = @indexes[@block_for_key(key, 1).number]
-  parent.set_scales(parent.slot_for_key(key), scales)
+  number = @block_for_key(key, 1).number
+  proof shapes.descending(@shape(), number, @indexes[number], key, 1)
+  proof shapes.root_is_on_top(@shape())
+  slot = @indexes[number].slot_for_key(key)
+  @indexes[number].set_scales(slot, scales)
+  proof shapes.scaling_is_sound(@shape(), number, slot, scales)
+  @plan.shape = proof_only(@shape().with_scales(number, slot, scales))
 }
 
 // Counts the blocks that `split_for` would add: one for each that splits, and two for the root.
 fn Tree.blocks_to_split(self, key: EntryKey) -> Int {
+  proved require @is_sound()
+  claim result <= @height + 2
+
   for level in 1..=@height {
     parent = @indexes[@block_for_key(key, level).number]
     if parent.count() < index.max_children(@disk.block_size) { return level }
@@ -291,34 +336,113 @@ fn Tree.blocks_to_split(self, key: EntryKey) -> Int {
 
 // Splits the leaf that an entry belongs in, and then each full index block above that.
 fn Tree.split_for(edit self, place: Place, entry: leaf.Entry) {
+  proved require @is_sound() and @has_vacancy(place, entry.key)
+  claim @is_sound() and @adds(old self, entry.stored())
+  claim @block_count() > (old self).block_count()
+
   (scales, upper) = @disk.split(place.reach, place.at, entry)
+  proof disks.splitting_keeps_chain(
+    @disk,
+    old @disk,
+    @shape().areas,
+    place.reach,
+    entry.stored(),
+    scales,
+    upper,
+  )
+  proof shapes.splitting_leaf_is_sound(@shape(), place.reach, entry.key, scales, upper)
+  @plan.shape = proof_only(@shape().with_leaf_split(place.reach.number, entry.key, scales, upper))
   @set_scales(entry.key, scales)
+  @link_new_leaf(entry.key, upper)
+}
 
-  var child = upper
-  for level in 1..=@height {
-    edit parent = @indexes[@block_for_key(entry.key, level).number]
-    parent.insert(child)
-    if parent.count() <= index.max_children(@disk.block_size) {
-      if level == @height { @update_root_guide() }
-      return
-    }
+// Gives a parent to the upper half of the leaf that this key belonged in.
+fn Tree.link_new_leaf(edit self, key: EntryKey, upper: Child) {
+  proved require @has_news(News { key, sibling: upper })
+  claim @is_sound() and @indexes.size >= old @indexes.size
 
-    sibling = parent.split()
-    child = Child { lowest: sibling.child_at(0).lowest, number: @add_index(sibling) }
+  var sibling = upper
+  for level in 1..@height + 1 {
+    invariant @has_news(News { level: level - 1, key, sibling })
+      and @indexes.size >= old @indexes.size
+
+    number = @adopt(key, level, sibling)
+    if @indexes[number].count() <= index.max_children(@disk.block_size) { return }
+    sibling = @split_index(number, proof_only(key), proof_only(level))
   }
 
+  @add_root(sibling)
+}
+
+// Adds a child's new sibling to the index block that has this key and level, and returns its
+// number.
+fn Tree.adopt(edit self, key: EntryKey, level: Size, sibling: Child) -> BlockNumber {
+  proved require @has_news(News { level: level - 1, key, sibling }) and 1 <= level <= @height
+  claim @is_sound()
+    and @shape().is_branch_for(result, key, level)
+    and @indexes.size == old @indexes.size
+
+  number = @block_for_key(key, level).number
+  spec slot = @indexes[number].slot_of(key)
+  proof {
+    shapes.descending(@shape(), number, @indexes[number], key, level)
+    shapes.sibling_starts_within_link(@shape(), number, slot, sibling)
+    shapes.adopting_is_sound(@shape(), number, slot, sibling)
+    shapes.root_is_on_top(@shape())
+    prove @indexes[number].slot_of(sibling.lowest) == slot
+  }
+
+  @indexes[number].insert(sibling)
+  @plan.shape = proof_only(@shape().with_sibling(number, slot, sibling))
+  if level == @height { @update_root_guide() }
+  number
+}
+
+// Moves the upper half of an index block to a new one, which has no parent yet.
+fn Tree.split_index(
+  edit self,
+  number: BlockNumber,
+  key: ProofOnly<EntryKey>,
+  level: ProofOnly<Size>,
+) -> Child {
+  proved require @is_sound()
+    and @shape().is_branch_for(number, key, level)
+    and @indexes[number].count() >= 2
+  claim @has_news(News { level, key, sibling: result }) and @indexes.size == old @indexes.size + 1
+
+  upper = @indexes[number].split()
+  sibling = Child { lowest: upper.child_at(0).lowest, number: @add_index(upper) }
+  proof shapes.splitting_branch_is_sound(@shape(), number, key, level, sibling)
+  proof if @height > 0 { shapes.root_is_on_top(@shape()) }
+  @plan.shape = proof_only(@shape().with_branch_split(number, key, sibling))
+  sibling
+}
+
+// Puts a new root above the two halves of the old one.
+fn Tree.add_root(edit self, sibling: Child) {
+  proved require @follows_shape() and @shape().has_split_root(sibling)
+  claim @is_sound() and @indexes.size == old @indexes.size + 1
+
+  proof shapes.sibling_starts_within_root(@shape(), sibling)
   old_root = Child { lowest: 0, number: @root.number, scales: @root.scales }
-  number = @add_index(Index([old_root, child], @root.high))
+  number = @add_index(Index([old_root, sibling], @root.high))
   @root = Reach { ..@root, number, scales: Scales {} }
   @height += 1
+  proof shapes.growing_is_sound(@shape(), number, sibling)
+  @plan.shape = proof_only(@shape().with_new_root(number, sibling))
   @update_root_guide()
 }
 
 fn Tree.update_root_guide(edit self) {
+  proved require @follows_shape()
+  claim @has_right_guide()
+
   if @height >= 2 { @root_guide = RootGuide(@indexes[@root.number]) }
 }
 
 fn Tree.add_index(edit self, take block: Index) -> BlockNumber {
+  claim @indexes == old @indexes + [block] and result == old @indexes.size
+
   // Most trees only ever have a root.
   if @indexes.is_empty() { @indexes = [block] } else { @indexes.push(block) }
 
@@ -326,7 +450,24 @@ fn Tree.add_index(edit self, take block: Index) -> BlockNumber {
 }
 
 pub fn Tree.set_inode(edit self, place: Place, inode: u64) {
+  spec changed = (old self).entry_at(place)
+  proved require @is_sound() and @has_entry_at(place)
+  claim @is_sound()
+  claim every entry: Stored {
+    @has(entry)
+      == (((old self).has(entry) and entry != changed) or entry == Stored { ..changed, inode })
+  }
+
   @disk.set_inode(place.reach, place.at, inode)
+  proof editing_is_sound(self, old self, place.reach, changed.key)
 }
 
-pub inline fn Tree.remove(edit self, place: Place) { @disk.remove(place.reach, place.at) }
+pub inline fn Tree.remove(edit self, place: Place) {
+  spec removed = (old self).entry_at(place)
+  proved require @is_sound() and @has_entry_at(place)
+  claim @is_sound()
+  claim every entry: Stored { @has(entry) == ((old self).has(entry) and entry != removed) }
+
+  @disk.remove(place.reach, place.at)
+  proof editing_is_sound(self, old self, place.reach, removed.key)
+}

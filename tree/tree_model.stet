@@ -25,6 +25,11 @@ spec fn Tree.follows_shape(self) -> Bool {
     and every number in 0..@indexes.size { @shape().branches[number].is_held_by(@indexes[number]) }
 }
 
+// Whether this news is all that keeps it from being sound. A root that has split needs no guide.
+spec fn Tree.has_news(self, news: News) -> Bool {
+  @follows_shape() and @shape().news == news and (news.level == @height or @has_right_guide())
+}
+
 spec fn Tree.has_right_guide(self) -> Bool {
   @height < 2 or (@root.number < @indexes.size and @root_guide.is_for(@indexes[@root.number]))
 }
@@ -78,4 +83,48 @@ spec fn Tree.is_ruled_out_below(self, bound: Int, hash: u32, name: [u8], ordinal
       entry.name != name and entry.key != key_of(hash, 0) + ordinal
     }
   }
+}
+
+// Whether a key is new, and belongs at this place.
+spec fn Tree.has_vacancy(self, place: Place, key: EntryKey) -> Bool {
+  @shape().is_leaf_for(place.reach, key) and @disk.has_vacancy(place.reach, place.at, key)
+}
+
+// Whether this has the entries of an earlier tree, and one more.
+pub spec fn Tree.adds(self, before: Tree, added: Stored) -> Bool {
+  every entry: Stored { @has(entry) == (before.has(entry) or entry == added) }
+}
+
+// Whether the leaf that a key belongs in has room for this name, once its gaps are closed. A block
+// has 20 bytes of its own, and each entry counts for 20 and its name.
+pub spec fn Tree.has_room(self, key: EntryKey, name: [u8]) -> Bool {
+  any number, area in @shape().areas {
+    area.span.covers(key)
+      and 20 + leaf.space_for_all(@disk.page(number).entries()) + 20 + name.size <= @disk.block_size
+  }
+}
+
+// Whether there are too few blocks left to split one at every level, and add a root.
+pub spec fn Tree.is_nearly_full(self) -> Bool { @block_count() + @height + 2 > @max_blocks }
+
+// An edit within one leaf leaves the tree sound, and the other leaves' entries alone.
+proof fn editing_is_sound(after: Tree, before: Tree, reach: Reach, key: EntryKey) {
+  spec now = after.disk.page(reach.number)
+  spec was = before.disk.page(reach.number)
+
+  require before.is_sound(), before.shape().is_leaf_for(reach, key)
+  require identical(after, Tree { ..before, disk: after.disk }),
+    after.disk.is_edit_of(before.disk, reach)
+  require every entry: Stored {
+    if now.has(entry) { was.has(entry) or entry.key == key }
+  }
+
+  claim after.is_sound()
+  claim every entry: Stored {
+    after.has(entry) == (now.has(entry) or (before.has(entry) and not was.has(entry)))
+  }
+
+  areas = before.shape().areas
+  disks.editing_keeps_chain(after.disk, before.disk, areas, reach.number, reach.scales)
+  prove areas.with_item_at(reach.number, areas[reach.number]) == areas
 }

@@ -1,0 +1,58 @@
+// Lemmas that the leaves stay a chain when one is edited or split.
+
+part of disk
+
+pub proof fn editing_keeps_chain(
+  after: Disk,
+  before: Disk,
+  areas: [Area],
+  number: BlockNumber,
+  scales: Scales,
+) {
+  spec area = Area { ..areas[number], scales }
+
+  require before.is_chain(areas), number < areas.size, after.is_edit_of(before, area.reach(number))
+  require every entry: Stored {
+    if after.page(number).has(entry) { area.span.lowest <= entry.key }
+  }
+
+  claim after.is_chain(areas.with_item_at(number, area))
+  claim every entry: Stored {
+    after.has(entry)
+      == (after.page(number).has(entry)
+        or (before.has(entry) and not before.page(number).has(entry)))
+  }
+
+  prove every other in 0..areas.size {
+    every entry: Stored {
+      if before.page(other).has(entry) {
+        areas[other].span.lowest <= entry.key < areas[other].span.limit
+      }
+    }
+  }
+}
+
+pub proof fn splitting_keeps_chain(
+  after: Disk,
+  before: Disk,
+  areas: [Area],
+  reach: Reach,
+  added: Stored,
+  scales: Scales,
+  upper: Child,
+) {
+  spec span = areas[reach.number].span
+
+  require before.is_chain(areas), reach.number < areas.size, reach.low == hash_below(span.lowest)
+  require span.covers(added.key), after.is_split_of(before, reach, added, scales, upper)
+
+  claim span.lowest < upper.lowest < span.limit
+  claim after.is_chain(split_areas(areas, reach.number, scales, upper))
+  claim every entry: Stored { after.has(entry) == (before.has(entry) or entry == added) }
+
+  split = split_areas(areas, reach.number, scales, upper)
+  prove fills(before.page(reach.number), areas[reach.number])
+  prove span.lowest < upper.lowest < span.limit
+  prove fills(after.page(reach.number), split[reach.number])
+  prove fills(after.page(upper.number), split[upper.number])
+}
