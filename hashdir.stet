@@ -3,6 +3,7 @@
 pub module
 
 import ./tree/cursor { Cursor }
+import ./tree/entry_key { hash_of }
 import ./tree/leaf
 import ./tree/name_hash { NameHash }
 import ./tree/tree { NoSpace, Search, Tree, most_blocks }
@@ -19,6 +20,38 @@ pub type Directory {
   tree: Tree,
   hash: NameHash,
   pub readonly size: Size,  // How many names it has.
+}
+  claim @tree.is_sound()
+  // Each name is kept under its own hash, and only once.
+  claim every entry: Stored {
+    if @tree.has(entry) { has_hash(entry.name, hash_of(entry.key), @hash) }
+  }
+  claim every a: Stored {
+    every b: Stored {
+      if @tree.has(a) and @tree.has(b) and a.name == b.name { a == b }
+    }
+  }
+
+// A name as claims see it, with its `inode`, and the `key` that gives it its place in listings.
+pub type Stored = leaf.Stored
+pub type EntryKey = entry_key.EntryKey
+
+// Whether one of the directory's blocks has this entry. The claims below are in these terms.
+pub spec fn Directory.has(self, entry: Stored) -> Bool { @tree.has(entry) }
+
+pub spec fn Directory.has_name(self, name: [u8]) -> Bool {
+  any entry: Stored { @has(entry) and entry.name == name }
+}
+
+// Whether this is the name's inode, or is none for a name that isn't there.
+pub spec fn Directory.maps(self, name: [u8], inode: u64?) -> Bool {
+  (inode is not none) == @has_name(name) and every entry: Stored {
+    if @has(entry) and entry.name == name { inode == entry.inode }
+  }
+}
+
+spec fn has_hash(name: [u8], value: u32, hash: NameHash) -> Bool {
+  name.size <= u16.max_value() and if hash.of(name) returns actual { actual == value }
 }
 
 // Where a listing resumes. The directory keeps nothing for it, so it never expires and needn't be
@@ -65,6 +98,8 @@ pub fn Directory.new(
   block_size: BlockSize = default_block_size,
   max_blocks: BlockLimit = most_blocks,
 ) -> Directory {
+  claim result.size == 0 and every entry: Stored { not result.has(entry) }
+
   Directory { tree: Tree(block_size, max_blocks), hash: NameHash.seeded(seed), size: 0 }
 }
 
@@ -75,17 +110,43 @@ pub fn Directory.with_hash(
   block_size: BlockSize = default_block_size,
   max_blocks: BlockLimit = most_blocks,
 ) -> Directory {
+  claim result.size == 0 and every entry: Stored { not result.has(entry) }
+
   Directory { tree: Tree(block_size, max_blocks), hash: :custom(hash), size: 0 }
 }
 
 // Returns a name's inode.
 pub simd fn Directory.find(self, name: [u8]) -> u64? {
+  claim @maps(name, result)
+
   :found(found) = @search(name).outcome else return none
   found.inode
 }
 
 // Adds a name, which may be any bytes. If it's refused, nothing changes.
 pub simd fn Directory.insert(edit self, name: [u8], inode: u64) fails Refusal {
+  // It adds just this name, and every other keeps its inode and its key.
+  claim if succeeds {
+    any key: EntryKey {
+      every entry: Stored {
+        @has(entry) == ((old self).has(entry) or entry == Stored { key, name, inode })
+      }
+    }
+  }
+
+  claim if succeeds { @size == old @size + 1 }
+
+  // It takes no new block if its leaf has room once the gaps are closed, and otherwise it does.
+  claim every entry: Stored {
+    if succeeds and @has(entry) and entry.name == name {
+      (@block_count() == (old self).block_count()) == (old @tree).has_room(entry.key, name)
+    }
+  }
+
+  // Each refusal has its reason, and changes nothing.
+  claim (fails :name_too_long) == (name.size > @max_name_size())
+  claim (fails :exists) == (name.size <= @max_name_size() and (old self).has_name(name))
+  claim if fails :no_space { @tree.lacks_space(@hash.of(name), name) }
   claim if fails { identical(self, old self) }
 
   if name.size > @max_name_size() { fail :name_too_long }
@@ -99,6 +160,23 @@ pub simd fn Directory.insert(edit self, name: [u8], inode: u64) fails Refusal {
 // none, and adds nothing, if the name isn't there. The name keeps its place in paused listings,
 // which it might not if you removed it and inserted it again.
 pub simd fn Directory.replace(edit self, name: [u8], inode: u64) -> u64? {
+  claim (old self).maps(name, result)
+  claim if result is none { identical(self, old self) }
+
+  // Only this name's inode changes, and every name keeps its key.
+  claim if result is some(replaced) {
+    every entry: Stored {
+      @has(entry)
+        == if entry.name == name {
+          entry.inode == inode and (old self).has(Stored { ..entry, inode: replaced })
+        } else {
+          (old self).has(entry)
+        }
+    }
+  }
+
+  claim @size == old @size and @block_count() == (old self).block_count()
+
   :found(found) = @search(name).outcome else return none
   @tree.set_inode(found.place, inode)
   found.inode
@@ -106,6 +184,17 @@ pub simd fn Directory.replace(edit self, name: [u8], inode: u64) -> u64? {
 
 // Removes a name and returns its inode, or returns none if it isn't there.
 pub simd fn Directory.remove(edit self, name: [u8]) -> u64? {
+  claim (old self).maps(name, result)
+  claim if result is none { identical(self, old self) }
+
+  // Only this name goes, and every other keeps its inode and its key.
+  claim every entry: Stored {
+    @has(entry) == ((old self).has(entry) and entry.name != name)
+  }
+
+  claim if result is not none { @size == old @size - 1 }
+  claim @block_count() == (old self).block_count()
+
   :found(found) = @search(name).outcome else return none
   @tree.remove(found.place)
   @size -= 1

@@ -235,6 +235,8 @@ fn Tree.search_all_ordinals(self, hash: u32, name: [u8]) -> Search {
 
 // Returns a cursor at the first entry whose key is at least `key`.
 pub fn Tree.seek(self, key: EntryKey) -> Cursor {
+  proved require @is_sound()
+
   place = @place_of(key)
   Cursor(@disk, @disk.read(place.reach.number), place.at)
 }
@@ -248,9 +250,7 @@ pub inline fn Tree.insert(edit self, vacancy: Vacancy, hash: u32, name: [u8], in
   claim @is_sound()
   claim if succeeds { @adds(old self, Stored { key, name, inode }) }
   claim if fails { identical(self, old self) }
-  claim if fails {
-    Ordinal.of(vacancy.ordinal) is none or (not had_room and @is_nearly_full())
-  }
+  claim if fails { @lacks_space(hash, name) }
 
   // Nothing splits while the leaf has room, counting its gaps.
   claim if succeeds { (@block_count() == (old self).block_count()) == had_room }
@@ -452,7 +452,7 @@ fn Tree.add_index(edit self, take block: Index) -> BlockNumber {
 pub fn Tree.set_inode(edit self, place: Place, inode: u64) {
   spec changed = (old self).entry_at(place)
   proved require @is_sound() and @has_entry_at(place)
-  claim @is_sound()
+  claim @is_sound() and @block_count() == (old self).block_count()
   claim every entry: Stored {
     @has(entry)
       == (((old self).has(entry) and entry != changed) or entry == Stored { ..changed, inode })
@@ -465,7 +465,7 @@ pub fn Tree.set_inode(edit self, place: Place, inode: u64) {
 pub inline fn Tree.remove(edit self, place: Place) {
   spec removed = (old self).entry_at(place)
   proved require @is_sound() and @has_entry_at(place)
-  claim @is_sound()
+  claim @is_sound() and @block_count() == (old self).block_count()
   claim every entry: Stored { @has(entry) == ((old self).has(entry) and entry != removed) }
 
   @disk.remove(place.reach, place.at)

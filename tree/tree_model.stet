@@ -104,8 +104,14 @@ pub spec fn Tree.has_room(self, key: EntryKey, name: [u8]) -> Bool {
   }
 }
 
-// Whether there are too few blocks left to split one at every level, and add a root.
-pub spec fn Tree.is_nearly_full(self) -> Bool { @block_count() + @height + 2 > @max_blocks }
+// Whether a hash has no ordinal left, or else the leaf for a free one has no room for this name,
+// and there are too few blocks left to split one at every level and add a root.
+pub spec fn Tree.lacks_space(self, hash: u32, name: [u8]) -> Bool {
+  if every ordinal: Ordinal { @has_key(key_of(hash, ordinal)) } { return true }
+  @block_count() + @height + 2 > @max_blocks and any ordinal: Ordinal {
+    not @has_key(key_of(hash, ordinal)) and not @has_room(key_of(hash, ordinal), name)
+  }
+}
 
 // An edit within one leaf leaves the tree sound, and the other leaves' entries alone.
 proof fn editing_is_sound(after: Tree, before: Tree, reach: Reach, key: EntryKey) {
