@@ -72,8 +72,29 @@ pub data Entry { name: [u8], inode: u64, resume: Bookmark }
 // Reads blocks only as its entries are asked for.
 pub type Listing { cursor: Cursor }
 
+// Whether an entry is still to come.
+pub spec fn Listing.has(self, entry: Stored) -> Bool { @cursor.has(entry) }
+
+// A listed entry's key is just below its bookmark.
+pub spec fn Entry.stored(self) -> Stored {
+  Stored { key: u64(max(@resume.offset - 1, 0)), name: @name, inode: @inode }
+}
+
 pub Listing is Iterator {
   fn next(edit self) -> Entry? {
+    // It takes out one of the entries that were still to come, whose bookmark leads to the rest.
+    claim if result is some(listed) {
+      (old self).has(listed.stored()) and listed.resume.offset > 0 and every other: Stored {
+        @has(other) == ((old self).has(other) and other != listed.stored())
+          and if @has(other) { other.key >= listed.resume.offset }
+      }
+    }
+
+    // It only ends when none is left.
+    claim if result is none {
+      every other: Stored { not (old self).has(other) and not @has(other) }
+    }
+
     entry = try @cursor.next()
     Entry { name: entry.name, inode: entry.inode, resume: Bookmark { offset: Int(entry.key + 1) } }
   }
@@ -205,6 +226,10 @@ pub simd fn Directory.remove(edit self, name: [u8]) -> u64? {
 // that you used. The directory may change in any way before you list from there, and a name that
 // it had throughout still appears exactly once.
 pub fn Directory.entries(self, bookmark: Bookmark = Bookmark.start()) -> Listing {
+  claim every entry: Stored {
+    result.has(entry) == (@has(entry) and entry.key >= bookmark.offset)
+  }
+
   Listing { cursor: @tree.seek(u64(bookmark.offset)) }
 }
 

@@ -1,39 +1,114 @@
 // Goes through the entries in order of their keys, a group of slots at a time.
 import masks
-import ./disk { Disk }
-import ./leaf { Entry, Leaf, Position, group_size }
+import ./disk as disks { Disk }
+import ./index { BlockNumber }
+import ./leaf { Entry, Leaf, Position, Stored, group_size }
+import ./shape { Area }
 
 pub type Cursor {
   disk: read Disk,
   block: Leaf,
   group: Position,  // The group's first slot.
   unlisted: u64,    // A bit for each of the group's entries that's still to come.
+  progress: ProofOnly<Progress>,
+}
+  claim @progress.is_on(@disk) and @block.page() == @disk.page(@progress.number)
+  claim @group <= @progress.at <= @group + group_size
+  claim every k in 0..64 {
+    has_bit(@unlisted, k)
+      == (k < group_size and @group + k >= @progress.at and @block.page().is_live(@group + k))
+  }
+
+// How far a cursor has got: its leaf, the first slot that it hasn't passed, and the lowest key.
+pub spec data Progress { areas: List<Area>, number: Int, at: Int, key: Int }
+
+pub spec fn Progress.is_on(self, disk: Disk) -> Bool {
+  disk.is_chain(@areas) and disk.divides_at(@areas, @number, @at, @key)
+}
+
+// Whether an entry is still to come.
+pub spec fn Cursor.has(self, entry: Stored) -> Bool {
+  @disk.has(entry) and entry.key >= @progress.key
 }
 
 // Returns a cursor at the first entry from this position on.
-pub fn Cursor.new(disk: Disk, block: Leaf, at: Position) -> Cursor {
+pub fn Cursor.new(disk: Disk, block: Leaf, at: Position, progress: ProofOnly<Progress>) -> Cursor {
+  proved require progress.is_on(disk)
+    and progress.at == at
+    and block.page() == disk.page(progress.number)
+  claim every entry: Stored {
+    result.has(entry) == (disk.has(entry) and entry.key >= progress.key)
+  }
+
   passed = at % group_size
   group = at - passed
-  Cursor { disk, block, group, unlisted: (block.entries_in_group(group) >> passed) << passed }
+  Cursor {
+    disk,
+    block,
+    group,
+    unlisted: without_lowest(block.entries_in_group(group), passed),
+    progress,
+  }
+}
+
+inline fn without_lowest(bits: u64, count: Size) -> u64 {
+  claim every k in 0..64 { has_bit(result, k) == (k >= count and has_bit(bits, k)) }
+
+  (bits >> count) << count
 }
 
 pub inline fn Cursor.next(edit self) -> Entry? {
+  claim if result is some(listed) {
+    (old self).has(listed.stored()) and every entry: Stored {
+      @has(entry) == ((old self).has(entry) and entry != listed.stored())
+        and if @has(entry) { entry.key > listed.key }
+    }
+  }
+
+  claim if result is none {
+    every entry: Stored { not (old self).has(entry) and not @has(entry) }
+  }
+
   while @unlisted == 0 {
+    invariant @progress.key == old @progress.key and identical(@disk, old @disk)
+
     if not @next_group() { return none }
   }
 
-  slot = @block.slot(@group + masks.first_set_bit(@unlisted))
+  at = @group + masks.first_set_bit(@unlisted)
+  slot = @block.slot(at)
+  prove every i in @progress.at..at {
+    not has_bit(@unlisted, i - @group) and not @block.page().is_live(i)
+  }
+
+  proof disks.passing_an_entry(@disk, @progress.areas, @progress.number, at, @progress.key)
+  next = @block.entry(slot)
   @unlisted = masks.clear_first_set_bit(@unlisted)
-  @block.entry(slot)
+  @progress = proof_only(Progress { ..@progress, at: at + 1, key: Int(next.key) + 1 })
+  next
 }
 
 // Returns false at the end of the directory.
 fn Cursor.next_group(edit self) -> Bool {
+  proved require @unlisted == 0
+  claim @progress.key == old @progress.key and identical(@disk, old @disk)
+  claim result or every entry: Stored { not @has(entry) }
+
+  spec now = @progress
+  prove every i in now.at..@group + group_size {
+    not has_bit(@unlisted, i - @group) and not @block.page().is_live(i)
+  }
+
+  spec var number = now.number
   if @group + group_size < @block.slot_count() {
     @group += group_size
   } else {
+    proof disks.rest_lies_ahead(@disk, now.areas, now.number, now.at, now.key)
     if @block.is_last() { return false }
-    @block = @disk.next_with_entries(@block)
+    proof disks.passing_a_leaf(@disk, now.areas, now.number, now.at, now.key)
+    next = first_with_entries(@disk, @block.next(), proof_only(now))
+    spec number = Int(next)
+    @block = @disk.read(next)
     @group = 0
   }
 
@@ -43,5 +118,26 @@ fn Cursor.next_group(edit self) -> Bool {
   }
 
   @unlisted = @block.entries_in_group(@group)
+  @progress = proof_only(Progress { ..now, number, at: @group })
   true
+}
+
+// Returns the first leaf from this one on that has an entry, or else the last leaf.
+inline fn first_with_entries(
+  disk: Disk,
+  first: BlockNumber,
+  progress: ProofOnly<Progress>,
+) -> BlockNumber {
+  proved require Progress { ..progress, number: first, at: 0 }.is_on(disk)
+  claim disk.divides_at(progress.areas, result, 0, progress.key)
+
+  var number = first
+  loop {
+    invariant disk.divides_at(progress.areas, number, 0, progress.key)
+
+    block = disk.read(number)
+    if block.is_last() or not block.is_empty() { return number }
+    proof disks.passing_a_leaf(disk, progress.areas, number, 0, progress.key)
+    number = block.next()
+  }
 }

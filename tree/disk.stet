@@ -73,15 +73,6 @@ pub inline fn Disk.read(self, number: BlockNumber) -> Leaf {
   Leaf { header: @headers[number], body, block_size: @block_size }
 }
 
-// Returns the first leaf after this one that has an entry, or else the last leaf.
-pub inline fn Disk.next_with_entries(self, block: Leaf) -> Leaf {
-  from self
-
-  var next = @read(block.next())
-  while next.is_empty() and not next.is_last() { next = @read(next.next()) }
-  next
-}
-
 inline fn Disk.edit_leaf<R: Owned>(
   edit self,
   number: BlockNumber,

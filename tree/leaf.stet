@@ -108,17 +108,41 @@ pub fn Leaf.next(self) -> BlockNumber { @header.next }
 
 pub fn Leaf.is_last(self) -> Bool { @header.next == 0 }
 
-pub fn Leaf.is_empty(self) -> Bool { @header.used == 0 }
+pub fn Leaf.is_empty(self) -> Bool {
+  claim if result and @page().used == space_of(@page().table) {
+    every slot in @page().table { slot == empty }
+  }
+
+  @header.used == 0
+}
 
 // Returns a bit for each entry in the group of slots that starts here.
 pub inline fn Leaf.entries_in_group(self, first: Position) -> u64 {
+  claim every k in 0..64 {
+    has_bit(result, k) == (k < group_size and @page().is_live(first + k))
+  }
+
   var bits: u64 = 0
   group = @body[offset_of(first)..offset_of(min(first + group_size, @slot_count()))]
   for at in reverse 0..group.size / slot_size {
-    bits = (bits <<% 1) | u64(Int(group.load_le64(at * slot_size) != empty))
+    invariant every k in 0..64 {
+      has_bit(bits, k) == (at + k < group_size and @page().is_live(first + at + k))
+    }
+
+    slot = group.load_le64(at * slot_size)
+    prove slot == @page().table[first + at] by { unfold slot_at(@body, first + at) }
+    bits = shifted_in(bits, slot != empty)
   }
 
   bits
+}
+
+inline fn shifted_in(bits: u64, lowest: Bool) -> u64 {
+  claim every k in 0..64 {
+    has_bit(result, k) == if k == 0 { lowest } else { has_bit(bits, k - 1) }
+  }
+
+  (bits <<% 1) | u64(Int(lowest))
 }
 
 // Starts fetching a group of slots, and as large a part of the records as that is of `slot_count`.

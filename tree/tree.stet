@@ -3,7 +3,7 @@
 
 part tree_model
 
-import ./cursor { Cursor }
+import ./cursor { Cursor, Progress }
 import ./disk as disks { Disk }
 import ./entry_key { EntryKey, Ordinal, hash_of, key_of }
 import ./index { BlockNumber, Child, Index, Reach, Scales }
@@ -236,9 +236,11 @@ fn Tree.search_all_ordinals(self, hash: u32, name: [u8]) -> Search {
 // Returns a cursor at the first entry whose key is at least `key`.
 pub fn Tree.seek(self, key: EntryKey) -> Cursor {
   proved require @is_sound()
+  claim every entry: Stored { result.has(entry) == (@has(entry) and entry.key >= key) }
 
-  place = @place_of(key)
-  Cursor(@disk, @disk.read(place.reach.number), place.at)
+  Place { reach, at } = @place_of(key)
+  spec progress = Progress { areas: @shape().areas, number: reach.number, at, key: Int(key) }
+  Cursor(@disk, @disk.read(reach.number), at, proof_only(progress))
 }
 
 // Adds a name at the vacancy that a search for it has just returned. A failure changes nothing.
