@@ -1,0 +1,29 @@
+// The claims only cover calls that return, so these run the same calls to see that they do.
+
+fn hash_by_size(name: [u8]) -> u32 { u32.wrap(name.size) *% 0x5555_5555 }
+
+// Adds 200 names that share three hashes, and then replaces or removes two thirds of them.
+fn churn() -> List<Change> {
+  var changes = List.filled_by(200, n => Change.insert("{n}".into_bytes(), u64(n)))
+  for n in 0..200 by 3 {
+    changes.push(:replace("{n}".into_bytes(), 0))
+    changes.push(:remove("{n + 1}".into_bytes()))
+  }
+
+  changes
+}
+
+test "a lasting name is listed once, even if the blocks run out meanwhile" {
+  var directory = Directory.with_hash(hash_by_size, 80, each(20, 1000))
+  name = each("", "a", "ab", "abc")
+  directory.insert(name, 7)
+
+  var steps = List<Step>()
+  for n, change in churn() { steps.extend([:change(change), :list(Int(n % 4 == 0))]) }
+  expect times_listed(edit directory, name, steps) == 1
+}
+
+test "a name keeps its inode while others with its hash come and go" {
+  var directory = Directory.with_hash(hash_by_size, 80, each(20, 1000))
+  expect find_after(edit directory, each("", "a", "ab", "abc"), 7, churn()) == 7
+}
