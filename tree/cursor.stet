@@ -70,16 +70,11 @@ pub inline fn Cursor.next(edit self) -> Entry? {
   }
 
   while @unlisted == 0 {
-    invariant @progress.key == old @progress.key and identical(@disk, old @disk)
-
     if not @next_group() { return none }
   }
 
   at = @group + masks.first_set_bit(@unlisted)
   slot = @block.slot(at)
-  prove every i in @progress.at..at {
-    not has_bit(@unlisted, i - @group) and not @block.page().is_live(i)
-  }
 
   proof disks.passing_an_entry(@disk, @progress.areas, @progress.number, at, @progress.key)
   next = @block.entry(slot)
@@ -95,17 +90,11 @@ fn Cursor.next_group(edit self) -> Bool {
   claim result or every entry: Stored { not @has(entry) }
 
   spec now = @progress
-  prove every i in now.at..@group + group_size {
-    not has_bit(@unlisted, i - @group) and not @block.page().is_live(i)
-  }
-
   spec var number = now.number
   if @group + group_size < @block.slot_count() {
     @group += group_size
   } else {
-    proof disks.rest_lies_ahead(@disk, now.areas, now.number, now.at, now.key)
     if @block.is_last() { return false }
-    proof disks.passing_a_leaf(@disk, now.areas, now.number, now.at, now.key)
     next = first_with_entries(@disk, @block.next(), proof_only(now))
     spec number = Int(next)
     @block = @disk.read(next)
@@ -137,7 +126,6 @@ inline fn first_with_entries(
 
     block = disk.read(number)
     if block.is_last() or not block.is_empty() { return number }
-    proof disks.passing_a_leaf(disk, progress.areas, number, 0, progress.key)
     number = block.next()
   }
 }

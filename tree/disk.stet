@@ -32,13 +32,7 @@ pub fn Disk.with_first_leaf(block_size: BlockSize) -> (Disk, Scales) {
   claim page.limit() == no_limit and page.next == 0 and every entry: Stored { not page.has(entry) }
 
   (header, body, scales) = leaf.first(block_size)
-  disk = Disk { block_size, headers: [header], short_bodies: [body], bodies: [] }
-  proof {
-    unfold disk.page(0)
-    leaf.page_has_its_entries(disk.page(0))
-  }
-
-  (disk, scales)
+  (Disk { block_size, headers: [header], short_bodies: [body], bodies: [] }, scales)
 }
 
 pub fn Disk.block_count(self) -> Size { @headers.size }
@@ -49,9 +43,7 @@ fn Disk.body_size(self) -> BodySize { leaf.body_size(@block_size) }
 fn Disk.allocate(edit self) -> BlockNumber {
   proved require @is_laid_out()
   claim @is_laid_out() and result == (old self).block_count() and @block_count() == result + 1
-  claim every other in 0..Int(result) { @page(other) == (old self).page(other) } by {
-    growing_spares_page(self, old self, other)
-  }
+  claim every other in 0..Int(result) { @page(other) == (old self).page(other) }
 
   number = u32(@block_count())
   if number < few_leaves { @short_bodies.push([]) } else { @bodies.grow_by(@body_size(), 0) }
@@ -61,7 +53,7 @@ fn Disk.allocate(edit self) -> BlockNumber {
 
 pub inline fn Disk.read(self, number: BlockNumber) -> Leaf {
   claim number < @block_count() and result.block_size == @block_size
-  claim result.page() == @page(number) by { unfold @page(number) }
+  claim result.page() == @page(number)
 
   body = if number < few_leaves {
     @short_bodies[number][..]
@@ -157,13 +149,7 @@ fn Disk.widen_for(edit self, number: BlockNumber, name: [u8]) -> Bool {
   claim if result { @has_free_space(number, name) }
 
   if number >= few_leaves { return false }
-  proof unfold @page(number)
   leaf.widen_for(@headers[number], edit @short_bodies[number], name, @block_size)
-  proof {
-    unfold @page(number)
-    editing_spares_pages(self, old self, number)
-  }
-
   @read(number).is_ready_for(name)
 }
 

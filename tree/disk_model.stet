@@ -92,24 +92,5 @@ proof fn editing_spares_pages(after: Disk, before: Disk, number: BlockNumber) {
 
   prove every other in 0..after.block_count() {
     if other != number { after.page(other) == before.page(other) }
-  } by {
-    prove (before.start_of(other) - before.start_of(number)).abs() >= before.body_size()
-    prove after.body_of(other) == before.body_of(other)
-    unfold after.page(other)
-    unfold before.page(other)
   }
-}
-
-proof fn growing_spares_page(after: Disk, before: Disk, number: Int) {
-  require before.is_laid_out(),
-    0 <= number < before.block_count(),
-    after.block_size == before.block_size
-  require before.headers.is_prefix_of(after.headers), before.bodies.is_prefix_of(after.bodies)
-  require before.short_bodies.is_prefix_of(after.short_bodies)
-  claim after.page(number) == before.page(number)
-
-  prove after.body_of(number) == before.body_of(number)
-
-  unfold after.page(number)
-  unfold before.page(number)
 }

@@ -83,7 +83,7 @@ fn record_size(slot: Slot) -> Size {
 }
 
 inline fn home(reach: Reach, hash: u32) -> Position {
-  claim result == homes_of(reach).home(hash) by { unfold homes_of(reach).home(hash) }
+  claim result == homes_of(reach).home(hash)
 
   scaled(hash - reach.low, reach.scales.home)
 }
@@ -130,7 +130,7 @@ pub inline fn Leaf.entries_in_group(self, first: Position) -> u64 {
     }
 
     slot = group.load_le64(at * slot_size)
-    prove slot == @page().table[first + at] by { unfold slot_at(@body, first + at) }
+    prove slot == @page().table[first + at]
     bits = shifted_in(bits, slot != empty)
   }
 
@@ -172,8 +172,6 @@ pub inline fn Leaf.inode_if_named(self, slot: Slot, name: [u8]) -> u64? {
   proved require @can_read(slot)
   claim result == if entry.name == name { some(entry.inode) } else { none }
 
-  proof heap_ends_body(@body, @header.heap_size, slot)
-  proof unfold decoded(slot, record_at(@body, start_of(slot, @body), slot))
   if slots.name_size(slot) != name.size { return none }
   start = start_of(slot, @body)
   record = @body[start..start + inode_size + name.size]
@@ -184,16 +182,12 @@ pub inline fn Leaf.key(self, slot: Slot) -> EntryKey {
   proved require @can_read(slot)
   claim result == @page().entry(slot).key
 
-  proof heap_ends_body(@body, @header.heap_size, slot)
-
   key_in(@body, start_of(slot, @body), slot)
 }
 
 inline fn key_in(records: [u8], start: Int, slot: Slot) -> EntryKey {
   proved require 0 <= start <= records.size - record_size(slot)
   claim result == decoded(slot, record_at(records, start, slot)).key
-
-  proof unfold decoded(slot, record_at(records, start, slot))
 
   if not slots.has_ordinal(slot) { return key_of(slots.hash(slot), 0) }
   ordinal = records.load_le32(start + inode_size + slots.name_size(slot))
@@ -203,9 +197,6 @@ inline fn key_in(records: [u8], start: Int, slot: Slot) -> EntryKey {
 pub inline fn Leaf.entry(self, slot: Slot) -> Entry {
   proved require @can_read(slot)
   claim result.stored() == @page().entry(slot)
-
-  proof heap_ends_body(@body, @header.heap_size, slot)
-  proof unfold decoded(slot, record_at(@body, start_of(slot, @body), slot))
 
   Entry { key: @key(slot), name: @name(slot), inode: @inode(slot) }
 }
@@ -273,15 +264,7 @@ pub fn Leaf.position_of_key(self, reach: Reach, key: EntryKey) -> Position {
   claim page.is_place_for(homes_of(reach), result, key)
 
   var at = @position_of_hash(reach, hash_of(key))
-  spec start = at
-  while at < @slot_count() and @slot(at) != empty and @key(@slot(at)) < key {
-    invariant start <= at <= page.table.size
-    invariant every i in start..at {
-      page.table[i] != empty and page.entry(page.table[i]).key < key
-    }
-
-    at += 1
-  }
+  while at < @slot_count() and @slot(at) != empty and @key(@slot(at)) < key { at += 1 }
 
   at
 }
@@ -369,7 +352,6 @@ pub fn widen_for(header: Header, edit body: List<u8>, name: [u8], block_size: Bl
   wider.extend(body[..heap_start])
   wider.grow_by(added, 0)
   wider.extend(body[heap_start..])
-  proof same_front_same_table(wider, body, header.slot_count)
   body = wider
 }
 
@@ -417,7 +399,6 @@ inline fn push_record(edit header: Header, edit body: [u8], entry: Entry) -> Slo
   proof {
     same_front_same_table(body, old body, header.slot_count)
     moving_keeps_entry(slot, header.heap_size, body[end - record_size(slot)..end])
-    heap_ends_body(body, header.heap_size, slots.moved_to(slot, header.heap_size))
   }
 
   slots.moved_to(slot, header.heap_size)
@@ -465,7 +446,7 @@ inline fn shift_up(
 }
 
 inline fn load_slot(body: [u8], at: Position) -> Slot {
-  claim result == slot_at(body, at) by { unfold slot_at(body, at) }
+  claim result == slot_at(body, at)
 
   body.load_le64(offset_of(at))
 }
@@ -489,9 +470,7 @@ inline fn slot_for(entry: Entry) -> Slot {
 
 inline fn write_record(edit record: [u8], entry: Entry) {
   proved require entry.name.size < 0x7fff and record.size == record_size(slot_for(entry))
-  claim decoded(slot_for(entry), record) == entry.stored() by {
-    unfold decoded(slot_for(entry), record)
-  }
+  claim decoded(slot_for(entry), record) == entry.stored()
 
   name_end = inode_size + entry.name.size
   record.store_le64(0, entry.inode)
@@ -512,7 +491,6 @@ pub fn set_inode(
   claim page_of(header, body).repoints(before, before.entry(before.table[at]), inode)
 
   start = start_of(load_slot(body, at), body)
-  prove is_in_heap(before.table[at], header.heap_size)
   body.store_le64(start, inode)
   proof {
     same_front_same_table(body, old body, header.slot_count)
@@ -551,7 +529,6 @@ inline fn shift_back(
   var hole = at
   while hole + 1 < header.slot_count {
     invariant at <= hole < header.slot_count and body[body.size - header.heap_size..] == before.heap
-    invariant every i in at + 1..hole + 1 { is_displaced(before.table[i], homes_of(reach), i) }
     invariant every i in 0..header.slot_count + 1 {
       slot_at(body, i)
         == if at <= i < hole { slot_at(old body, i + 1) } else { slot_at(old body, i) }

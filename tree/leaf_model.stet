@@ -221,6 +221,7 @@ pub spec fn do_keys_rise(entries: [Stored]) -> Bool {
 }
 
 // The bytes of a block that some entries count for.
+// It spells out README.md's 20 bytes, so that it doesn't share a slip in space_for.
 pub spec fn space_for_all(entries: [Stored]) -> Int { entries.sum(entry => 20 + entry.name.size) }
 
 // Whether two pages have an earlier one's entries and one more, divided at the lower one's limit.

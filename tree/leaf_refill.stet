@@ -72,7 +72,6 @@ pub fn Contents.new(leaf: Leaf, reach: Reach, at: Position, entry: Entry) -> Con
   added = Moved { slot: slot_for(entry), start: leaf.body.size }
   records = body_with_record(leaf.body, entry)
   proof {
-    unfold added.stored(records)
     merging_keeps_order(page, homes_of(reach), at, entry.stored())
     merging_adds_entry(page, at, entry.stored())
   }
@@ -117,11 +116,8 @@ inline fn merged_slots(
 
   var sorted = List.filled(leaf.slot_count() + 1, added), count: Size = 0
   copy_slots(leaf, 0, at, edit sorted, edit count, records)
-  spec lower = sorted[..count]
   sorted[count] = added
   count += 1
-  prove entries_among(records, sorted[..count])
-    == entries_among(records, lower) + [added.stored(records)]
   copy_slots(leaf, at, leaf.slot_count(), edit sorted, edit count, records)
   sorted.truncate(count)
   sorted
@@ -148,24 +144,16 @@ inline fn copy_slots(
 
   // Whether a slot is empty is a coin toss, so each is stored, and then counted or overwritten.
   for position in first..end {
-    invariant count <= sorted.size and every i in 0..count { sorted[i].is_in(records) }
+    // Those that are counted are the entries of the slots so far.
     invariant entries_among(records, sorted[..count])
       == earlier + entries_in(page.table[first..position], page.heap)
 
-    spec done = sorted[..count]
     slot = leaf.slot(position)
     moved = Moved { slot, start: start_of(slot, leaf.body) }
     sorted[count] = moved
     count += Int(slot != empty)
-    proof {
-      list_takes_next_slot(page.table, page.heap, first, position)
-      if slot == empty {
-        prove sorted[..count] == done
-      } else {
-        copied_record_reads_back(leaf.body, leaf.header.heap_size, records, moved)
-        prove entries_among(records, sorted[..count])
-          == entries_among(records, done) + [moved.stored(records)]
-      }
+    proof if slot != empty {
+      copied_record_reads_back(leaf.body, leaf.header.heap_size, records, moved)
     }
   }
 }
@@ -207,9 +195,7 @@ pub spec fn are_halves(lower: Share, upper: Share, whole: Share, entries: [Store
 
 fn Contents.key(self, number: Size) -> EntryKey {
   proved require @is_sound()
-  claim number < @sorted.size and result == @entries()[number].key by {
-    unfold @sorted[number].stored(@records)
-  }
+  claim number < @sorted.size and result == @entries()[number].key
 
   Moved { slot, start } = @sorted[number]
   key_in(@records, start, slot)
@@ -255,14 +241,12 @@ pub fn Contents.write(edit self, share: Share, edit header: Header, edit body: [
   edit sorted = @sorted[share.first..share.end]
   prove entries_among(@records, sorted) == entries
   (heap_start, used) = pack_records(@records, edit sorted, edit body)
-  spec heap = body[heap_start..]
   heap_size = body.size - heap_start
   header = Header { used: u16(used), heap_size: u16(heap_size), next: share.next }
   homes = homes_for(used, heap_size, @block_size)
   scales = write_table(edit header, edit body[..heap_start], sorted, homes, share.bounds)
   proof {
     same_front_same_table(body, body[..heap_start], header.slot_count)
-    prove page_of(header, body).heap == heap
     fresh_page_is_sound(
       page_of(header, body),
       Homes { low: share.bounds.low, scale: scales.home },
@@ -316,8 +300,6 @@ inline fn pack_records(records: [u8], edit sorted: [Moved], edit body: [u8]) -> 
     heap_start -= record_size(entry.slot)
     used += entry.space()
     sorted[at] = entry
-    prove slots_among(sorted)[..at + 1] == packed + [entry.slot]
-    prove entries[..at + 1] == entries[..at] + [entry.stored(records)]
   }
 
   (heap_start, used)
@@ -350,9 +332,6 @@ inline fn pack_record(
   moved = Moved { ..entry, slot: slots.moved_to(entry.slot, depth) }
   proof {
     record = record_at(records, entry.start, entry.slot)
-    unfold entry.stored(records)
-    unfold moved.stored(records)
-    moving_keeps_entry(entry.slot, depth, record)
     packing_one_more(
       body[heap_start - size..],
       (old body)[heap_start..],
@@ -446,7 +425,7 @@ fn try_table(
   scales = Scales { home: scale_for(homes, hashes), depth: scale_for(header.heap_size, hashes) }
   reach = Reach { number: 0, low: bounds.low, high, scales }
 
-  prove homes_of(reach).home(high) < homes by { unfold homes_of(reach).home(high) }
+  prove homes_of(reach).home(high) < homes
   clear_slots(edit front, homes + 1)
   var end: Position = 0
   for done, entry in sorted {
@@ -474,7 +453,7 @@ fn try_table(
 }
 
 inline fn clear_slots(edit front: [u8], count: Position) {
-  claim every at in 0..count { slot_at(front, at) == empty } by { unfold slot_at(front, at) }
+  claim every at in 0..count { slot_at(front, at) == empty }
 
   front[..offset_of(count)].fill(0xff)
 }

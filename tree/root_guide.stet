@@ -35,20 +35,10 @@ pub fn RootGuide.new(root: Index) -> RootGuide {
   shift: Shift = 32 - bits
   var cells = List.filled(1 << bits, undecided)
   for slot in 0..root.count() {
-    invariant are_right(cells, shift, root)
-
     // A hash above `low`, up to `high`, leads to this child.
     child = root.reach_at(slot)
     first = (Int(child.low) >> shift) + 1
     end = (Int(child.high) + 1) >> shift
-    prove every hash: u32 {
-      if first <= hash >> shift < end { child.low < hash <= child.high }
-    }
-
-    prove every hash: u32 {
-      if child.low < hash <= child.high { root.slot_of(key_of(hash, 0)) == slot }
-    }
-
     if first < end { cells[first..end].fill(child.number) }
   }
 

@@ -158,8 +158,6 @@ pub spec fn Shape.is_settled_to(self, level: Int) -> Bool { @is_settled() or @ne
 pub proof fn root_covers_every_key(shape: Shape, key: EntryKey) {
   require shape.is_sound(), shape.is_settled_to(shape.height)
   claim shape.is_block_for(shape.root_reach(), key, shape.height)
-
-  unfold shape.is_sound()
 }
 
 pub spec fn Shape.root_reach(self) -> Reach {
@@ -184,10 +182,4 @@ pub proof fn descending(shape: Shape, number: Int, block: Index, key: EntryKey, 
   }
 
   unfold shape.is_sound()
-  branch = shape.branches[number]
-  prove shape.is_link(
-    level - 1,
-    branch.children[block.slot_of(key)],
-    branch.span_of(block.slot_of(key)),
-  )
 }

@@ -16,9 +16,6 @@ pub spec fn Shape.refilled(self, number: BlockNumber, key: EntryKey, scales: Sca
 pub proof fn refilling_is_sound(shape: Shape, reach: Reach, key: EntryKey, scales: Scales) {
   require shape.is_sound(), shape.is_settled(), shape.is_leaf_for(reach, key)
   claim shape.refilled(reach.number, key, scales).is_sound()
-
-  unfold shape.is_sound()
-  unfold shape.refilled(reach.number, key, scales).is_sound()
 }
 
 // A leaf has given its upper keys to a new one.
@@ -64,9 +61,6 @@ pub proof fn splitting_leaf_is_sound(
   require upper.number == shape.areas.size, span.lowest < upper.lowest < span.limit
 
   claim shape.with_leaf_split(reach.number, key, scales, upper).is_sound()
-
-  unfold shape.is_sound()
-  unfold shape.with_leaf_split(reach.number, key, scales, upper).is_sound()
 }
 
 // The tree has been told the new scales of its only leaf.
@@ -77,9 +71,6 @@ pub spec fn Shape.with_root_scales(self, scales: Scales) -> Shape {
 pub proof fn scaling_root_is_sound(shape: Shape, scales: Scales) {
   require shape.is_sound(), shape.height == 0, shape.news.level == 0, shape.news.scales == scales
   claim shape.with_root_scales(scales).is_sound()
-
-  unfold shape.is_sound()
-  unfold shape.with_root_scales(scales).is_sound()
 }
 
 // Whether this is the link to the block that the news is about.
@@ -142,9 +133,6 @@ pub proof fn sibling_starts_within_link(shape: Shape, number: Int, slot: Int, si
   require shape.is_sound(), shape.awaits_news(number, slot), shape.news.sibling == sibling
 
   claim span.lowest < sibling.lowest < span.limit <= shape.branches[number].span.limit
-
-  unfold shape.is_sound()
-  prove shape.is_link(shape.news.level, shape.branches[number].children[slot], span)
 }
 
 pub proof fn adopting_is_sound(shape: Shape, number: Int, slot: Int, sibling: Child) {
@@ -164,8 +152,6 @@ pub proof fn adopting_is_sound(shape: Shape, number: Int, slot: Int, sibling: Ch
     earlier = if j <= slot { j } else { j - 1 }
     prove shape.is_link(was.level - 1, was.children[earlier], was.span_of(earlier))
   }
-
-  unfold after.is_sound()
 }
 
 // An index block has given the upper half of its children to a new one.
@@ -200,7 +186,6 @@ pub proof fn splitting_branch_is_sound(
   claim shape.with_branch_split(number, key, upper).is_sound()
 
   after = shape.with_branch_split(number, key, upper)
-  unfold shape.is_sound()
   prove after.has_sound_blocks()
   prove every i in 0..after.branches.size {
     every j in 0..after.branches[i].children.size {
@@ -211,8 +196,6 @@ pub proof fn splitting_branch_is_sound(
       )
     }
   }
-
-  unfold after.is_sound()
 }
 
 // The root has split, and both halves are under a new root.
@@ -235,20 +218,10 @@ pub spec fn Shape.with_new_root(self, number: BlockNumber, sibling: Child) -> Sh
 pub proof fn growing_is_sound(shape: Shape, number: BlockNumber, sibling: Child) {
   require shape.is_sound(), shape.has_split_root(sibling), number == shape.branches.size
   claim shape.with_new_root(number, sibling).is_sound()
-
-  unfold shape.is_sound()
-  unfold shape.with_new_root(number, sibling).is_sound()
 }
 
 pub spec fn Shape.has_split_root(self, sibling: Child) -> Bool {
   @height >= 0 and @news.level == @height and @news.scales is none and @news.sibling == sibling
-}
-
-pub proof fn sibling_starts_within_root(shape: Shape, sibling: Child) {
-  require shape.is_sound(), shape.has_split_root(sibling)
-  claim shape.root.lowest == 0 and 0 < sibling.lowest
-
-  unfold shape.is_sound()
 }
 
 // The root stays the one block at the top level, whatever the news.
@@ -256,6 +229,4 @@ pub proof fn root_is_on_top(shape: Shape) {
   require shape.is_sound(), shape.height > 0
   claim shape.root.number < shape.branches.size
     and shape.branches[shape.root.number].level == shape.height
-
-  unfold shape.is_sound()
 }

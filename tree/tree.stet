@@ -52,7 +52,6 @@ pub fn Tree.new(block_size: BlockSize, max_blocks: BlockLimit) -> Tree {
   (disk, scales) = Disk.with_first_leaf(block_size)
   root = Reach { number: 0, low: 0, high: u32.max_value(), scales }
   plan = Plan { shape: proof_only(Shape.of_one_leaf(scales)) }
-  proof unfold Shape.of_one_leaf(scales).is_sound()
   Tree { root, height: 0, indexes: [], root_guide: RootGuide.unused(), disk, max_blocks, plan }
 }
 
@@ -65,7 +64,6 @@ inline fn Tree.leaf_for_hash(self, hash: u32) -> Reach {
   proved require @is_sound()
   claim @shape().is_leaf_for(result, key_of(hash, 0))
 
-  proof shapes.root_covers_every_key(@shape(), key_of(hash, 0))
   if @height == 0 { return @root }
   @child_for_hash(@parent_for_hash(hash), hash)
 }
@@ -75,7 +73,6 @@ inline fn Tree.parent_for_hash(self, hash: u32) -> BlockNumber {
   proved require @is_sound() and @height >= 1
   claim @shape().is_branch_for(result, key_of(hash, 0), 1)
 
-  proof shapes.root_covers_every_key(@shape(), key_of(hash, 0))
   if @height == 1 { return @root.number }
   if @height == 2 and @guided_child(hash) is some(number) { return number }
   @descend_to_parent(hash)
@@ -100,8 +97,6 @@ inline fn Tree.guided_child(self, hash: u32) -> BlockNumber? {
   proved require @is_sound() and @height >= 2
   claim if result is some(number) { @shape().is_branch_for(number, key_of(hash, 0), @height - 1) }
 
-  proof shapes.root_covers_every_key(@shape(), key_of(hash, 0))
-  proof shapes.descending(@shape(), @root.number, @indexes[@root.number], key_of(hash, 0), @height)
   @root_guide.child_for(hash)
 }
 
@@ -125,6 +120,7 @@ fn Tree.block_for_key(self, key: EntryKey, level: Size = 0) -> Reach {
   proof shapes.root_covers_every_key(@shape(), key)
   var reach = @root
   for depth in 0..@height - level {
+    // Each block on the way down covers the key.
     invariant @shape().is_block_for(reach, key, @height - depth)
 
     block = @indexes[reach.number]
@@ -146,6 +142,8 @@ inline fn Tree.place_of(self, key: EntryKey) -> Place {
 // Looks for a name that has this hash. `will_insert` only changes what's prefetched.
 pub inline fn Tree.search(self, hash: u32, name: [u8], will_insert: Bool = false) -> Search {
   proved require @is_sound()
+
+  // Whatever the hashes are, it finds the name if it's there, and never another's entry.
   claim @is_outcome(result.outcome, hash, name)
 
   reach = @leaf_for_hash(hash)
@@ -153,21 +151,16 @@ pub inline fn Tree.search(self, hash: u32, name: [u8], will_insert: Bool = false
   if will_insert { block.prefetch_new_record(name) } else { block.prefetch_entry(reach, hash) }
   (at, slot) = block.probe(reach, hash)
   place = Place { reach, at }
-  prove @disk.divides_at(@shape().areas, reach.number, at, key_of(hash, 0))
 
   // Below the leaf's highest hash, neither the limit nor an empty slot can pass for a match.
   if hash < reach.high {
     if slots.hash(slot) != hash {
       proof leaf.hash_ends_at(block.page(), homes_of(reach), hash, at, at)
       proof disks.rest_lies_ahead(@disk, @shape().areas, reach.number, at, key_of(hash, 0))
-      prove every entry: Stored {
-        if @has(entry) { hash_of(entry.key) != hash }
-      }
 
       return Search { outcome: :absent(Vacancy { place, ordinal: 0 }), reads: @height + 1 }
     }
 
-    proof disks.passing_an_entry(@disk, @shape().areas, reach.number, at, key_of(hash, 0))
     if block.inode_if_named(slot, name) is some(inode) {
       return Search { outcome: :found(Found { place, inode }), reads: @height + 1 }
     }
@@ -197,20 +190,17 @@ fn Tree.search_all_ordinals(self, hash: u32, name: [u8]) -> Search {
     var at = start
     while at < block.slot_count() {
       invariant start <= at and first_key <= bound and @disk.divides_at(areas, number, at, bound)
-      invariant @is_ruled_out_below(bound, hash, name, ordinal)
 
       slot = block.slot(at)
       if slot == empty or slots.hash(slot) != hash { break }
       proof disks.passing_an_entry(@disk, areas, number, at, bound)
       if block.inode_if_named(slot, name) is some(inode) {
         place = Place { reach: @block_for_key(block.key(slot)), at }
-        prove block.page().has(block.page().entry(slot))
         prove place.reach.number == number
         return Search { outcome: :found(Found { place, inode }), reads }
       }
 
       key = block.key(slot)
-      prove @has_key(key)
       if key == first_key + ordinal { ordinal += 1 }
       spec bound = key + 1
       at += 1
@@ -262,7 +252,6 @@ pub inline fn Tree.insert(edit self, vacancy: Vacancy, hash: u32, name: [u8], in
   place = vacancy.place
   block = @disk.read(place.reach.number)
   prove every slot in block.page().table { slot == empty or @has(block.page().entry(slot)) }
-  prove @has_vacancy(place, entry.key)
   prove had_room == block.has_room(name)
   if not block.has_room(name) {
     if @blocks_to_split(entry.key) > @max_blocks - @block_count() { fail NoSpace {} }
@@ -309,14 +298,12 @@ fn Tree.set_scales(edit self, key: EntryKey, scales: Scales) {
 
   if @height == 0 {
     @root.scales = scales
-    proof shapes.scaling_root_is_sound(@shape(), scales)
     @plan.shape = proof_only(@shape().with_root_scales(scales))
     return
   }
 
   number = @block_for_key(key, 1).number
   proof shapes.descending(@shape(), number, @indexes[number], key, 1)
-  proof shapes.root_is_on_top(@shape())
   slot = @indexes[number].slot_for_key(key)
   @indexes[number].set_scales(slot, scales)
   proof shapes.scaling_is_sound(@shape(), number, slot, scales)
@@ -365,8 +352,8 @@ fn Tree.link_new_leaf(edit self, key: EntryKey, upper: Child) {
 
   var sibling = upper
   for level in 1..@height + 1 {
+    // The tree is sound, but for one block at the level below that has no parent.
     invariant @has_news(News { level: level - 1, key, sibling })
-      and @indexes.size >= old @indexes.size
 
     number = @adopt(key, level, sibling)
     if @indexes[number].count() <= index.max_children(@disk.block_size) { return }
@@ -387,7 +374,6 @@ fn Tree.adopt(edit self, key: EntryKey, level: Size, sibling: Child) -> BlockNum
   number = @block_for_key(key, level).number
   spec slot = @indexes[number].slot_of(key)
   proof {
-    shapes.descending(@shape(), number, @indexes[number], key, level)
     shapes.sibling_starts_within_link(@shape(), number, slot, sibling)
     shapes.adopting_is_sound(@shape(), number, slot, sibling)
     shapes.root_is_on_top(@shape())
@@ -415,7 +401,6 @@ fn Tree.split_index(
   upper = @indexes[number].split()
   sibling = Child { lowest: upper.child_at(0).lowest, number: @add_index(upper) }
   proof shapes.splitting_branch_is_sound(@shape(), number, key, level, sibling)
-  proof if @height > 0 { shapes.root_is_on_top(@shape()) }
   @plan.shape = proof_only(@shape().with_branch_split(number, key, sibling))
   sibling
 }
@@ -425,7 +410,6 @@ fn Tree.add_root(edit self, sibling: Child) {
   proved require @follows_shape() and @shape().has_split_root(sibling)
   claim @is_sound() and @indexes.size == old @indexes.size + 1
 
-  proof shapes.sibling_starts_within_root(@shape(), sibling)
   old_root = Child { lowest: 0, number: @root.number, scales: @root.scales }
   number = @add_index(Index([old_root, sibling], @root.high))
   @root = Reach { ..@root, number, scales: Scales {} }

@@ -132,5 +132,4 @@ proof fn editing_is_sound(after: Tree, before: Tree, reach: Reach, key: EntryKey
 
   areas = before.shape().areas
   disks.editing_keeps_chain(after.disk, before.disk, areas, reach.number, reach.scales)
-  prove areas.with_item_at(reach.number, areas[reach.number]) == areas
 }

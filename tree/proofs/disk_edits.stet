@@ -22,14 +22,6 @@ pub proof fn editing_keeps_chain(
       == (after.page(number).has(entry)
         or (before.has(entry) and not before.page(number).has(entry)))
   }
-
-  prove every other in 0..areas.size {
-    every entry: Stored {
-      if before.page(other).has(entry) {
-        areas[other].span.lowest <= entry.key < areas[other].span.limit
-      }
-    }
-  }
 }
 
 pub proof fn splitting_keeps_chain(
@@ -52,7 +44,6 @@ pub proof fn splitting_keeps_chain(
 
   split = split_areas(areas, reach.number, scales, upper)
   prove fills(before.page(reach.number), areas[reach.number])
-  prove span.lowest < upper.lowest < span.limit
   prove fills(after.page(reach.number), split[reach.number])
   prove fills(after.page(upper.number), split[upper.number])
 }

@@ -2,33 +2,6 @@
 
 part of disk
 
-pub proof fn leaf_has_its_area(disk: Disk, areas: [Area], number: Int) {
-  require disk.is_chain(areas), 0 <= number < areas.size
-  claim every entry: Stored {
-    disk.page(number).has(entry) == (disk.has(entry) and areas[number].span.covers(entry.key))
-  }
-
-  prove every other in 0..areas.size {
-    every entry: Stored {
-      if disk.page(other).has(entry) {
-        areas[other].span.lowest <= entry.key < areas[other].span.limit
-      }
-    }
-  }
-}
-
-pub proof fn keys_are_unique(disk: Disk, areas: [Area], a: Stored, b: Stored) {
-  require disk.is_chain(areas)
-  claim if disk.has(a) and disk.has(b) and a.key == b.key { a == b }
-
-  prove every number in 0..areas.size {
-    if disk.page(number).has(a) and disk.has(b) and a.key == b.key { a == b }
-  } by {
-    leaf_has_its_area(disk, areas, number)
-    prove disk.page(number).has(b)
-  }
-}
-
 // An entry that hasn't been passed is further on in this leaf, or else in a later one.
 pub proof fn rest_lies_ahead(disk: Disk, areas: [Area], number: Int, at: Int, bound: Int) {
   spec page = disk.page(number)
@@ -41,8 +14,6 @@ pub proof fn rest_lies_ahead(disk: Disk, areas: [Area], number: Int, at: Int, bo
         or any i in at..page.table.size { page.has_at(i, entry) }
     }
   }
-
-  leaf_has_its_area(disk, areas, number)
 }
 
 // The next entry in the table has the lowest key of those that haven't been passed.
@@ -58,9 +29,6 @@ pub proof fn passing_an_entry(disk: Disk, areas: [Area], number: Int, at: Int, b
   }
 
   claim disk.divides_at(areas, number, at + 1, passed.key + 1)
-
-  prove page.has(passed)
-  rest_lies_ahead(disk, areas, number, at, bound)
 }
 
 pub proof fn passing_a_leaf(disk: Disk, areas: [Area], number: Int, at: Int, bound: Int) {
@@ -70,8 +38,4 @@ pub proof fn passing_a_leaf(disk: Disk, areas: [Area], number: Int, at: Int, bou
   require page.next != 0, every i in at..page.table.size { page.table[i] == empty }
 
   claim disk.divides_at(areas, page.next, 0, bound)
-
-  following = disk.page(page.next)
-  rest_lies_ahead(disk, areas, number, at, bound)
-  prove every slot in following.table { slot == empty or following.has(following.entry(slot)) }
 }

@@ -67,15 +67,6 @@ proof fn shifting_up_keeps_order(
   claim is_in_order(after, heap)
 }
 
-proof fn growing_heap_keeps_entry(after: [u8], before: [u8], slot: Slot) {
-  require before.size <= after.size, after[after.size - before.size..] == before
-  require is_in_heap(slot, before.size)
-  claim entry_in(after, slot) == entry_in(before, slot)
-
-  heap_ends_body(after, before.size, slot)
-  unfold entry_in(after, slot)
-}
-
 proof fn inserting_is_sound(
   after: Page,
   before: Page,
@@ -96,8 +87,6 @@ proof fn inserting_is_sound(
   prove slot != empty and after.table[at] == slot
   prove every each in before.table {
     if each != empty { after.entry(each) == before.entry(each) }
-  } by {
-    growing_heap_keeps_entry(after.heap, before.heap, each)
   }
 
   prove is_placed(after.table, homes) by {
@@ -136,7 +125,6 @@ proof fn shifting_back_keeps_slots(after: [Slot], before: [Slot], at: Int, hole:
   claim space_of(after) == space_of(before) - space_of_slot(before[at])
 
   prove after == before[..at] + before[at + 1..hole + 1] + [empty] + before[hole + 1..]
-  prove before == before[..at] + [before[at]] + before[at + 1..hole + 1] + before[hole + 1..]
 }
 
 proof fn shifting_back_keeps_places(
@@ -150,12 +138,6 @@ proof fn shifting_back_keeps_places(
   require is_shifted_back(after, before, at, hole), is_displaced_run(before, homes, at, hole)
   require is_placed(before, homes), is_in_order(before, heap)
   claim is_placed(after, homes)
-
-  prove every i in hole + 1..before.size {
-    if before[i] != empty { homes.home(slots.hash(before[i])) > hole }
-  } by {
-    prove before[hole + 1] == empty or slots.hash(before[hole + 1]) <= slots.hash(before[i])
-  }
 }
 
 proof fn removing_is_sound(after: Page, before: Page, homes: Homes, at: Int, hole: Int) {
@@ -178,9 +160,6 @@ proof fn removing_is_sound(after: Page, before: Page, homes: Homes, at: Int, hol
 // A slot's depth plays no part in what its record means.
 proof fn moving_keeps_entry(slot: Slot, depth: u16, record: [u8]) {
   claim decoded(slots.moved_to(slot, depth), record) == decoded(slot, record)
-
-  unfold decoded(slots.moved_to(slot, depth), record)
-  unfold decoded(slot, record)
 }
 
 // The heaps differ only in the inode of this slot's record.
@@ -195,23 +174,12 @@ spec fn has_new_inode(after: [u8], before: [u8], slot: Slot, inode: u64) -> Bool
 proof fn new_inode_reads_back(after: [u8], before: [u8], slot: Slot, inode: u64) {
   require has_new_inode(after, before, slot, inode)
   claim entry_in(after, slot) == Stored { ..entry_in(before, slot), inode }
-
-  start = before.size - slots.depth(slot)
-  unfold entry_in(after, slot)
-  unfold entry_in(before, slot)
-  unfold decoded(slot, record_at(after, start, slot))
-  unfold decoded(slot, record_at(before, start, slot))
 }
 
 proof fn new_inode_spares_others(after: [u8], before: [u8], slot: Slot, inode: u64, other: Slot) {
   require has_new_inode(after, before, slot, inode)
   require is_in_heap(other, before.size), are_apart(slot, other)
   claim entry_in(after, other) == entry_in(before, other)
-
-  start = before.size - slots.depth(other)
-  unfold entry_in(after, other)
-  unfold entry_in(before, other)
-  prove record_at(after, start, other) == record_at(before, start, other)
 }
 
 proof fn repointing_is_sound(after: Page, before: Page, homes: Homes, at: Int, inode: u64) {
@@ -225,14 +193,6 @@ proof fn repointing_is_sound(after: Page, before: Page, homes: Homes, at: Int, i
     if other != empty and other != slot { after.entry(other) == before.entry(other) }
   } by {
     new_inode_spares_others(after.heap, before.heap, slot, inode, other)
-  }
-
-  prove every other in before.table {
-    other == empty or after.entry(other).key == before.entry(other).key
-  }
-
-  prove every other in before.table {
-    other == empty or other == slot or before.entry(other).key != before.entry(slot).key
   }
 }
 

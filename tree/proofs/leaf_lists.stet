@@ -16,8 +16,6 @@ proof fn list_has_entries(table: [Slot], heap: [u8]) {
 
 pub proof fn page_has_its_entries(page: Page) {
   claim every entry: Stored { page.has(entry) == page.entries().has(entry) }
-
-  list_has_entries(page.table, page.heap)
 }
 
 proof fn list_keeps_order(table: [Slot], heap: [u8]) {
@@ -25,59 +23,22 @@ proof fn list_keeps_order(table: [Slot], heap: [u8]) {
 
   if table.last() is some(last) {
     rest = table[..table.size - 1]
-    earlier = entries_in(rest, heap)
-    key = entry_in(heap, last).key
     list_keeps_order(rest, heap)
     list_has_entries(rest, heap)
-    prove is_in_order(table, heap)
-      == (is_in_order(rest, heap) and (last == empty or is_below(rest, heap, key)))
-    prove is_below(rest, heap, key) == every entry in earlier { entry.key < key }
-    one_more_rises(earlier, entry_in(heap, last))
   }
-}
-
-proof fn one_more_rises(entries: [Stored], last: Stored) {
-  claim do_keys_rise(entries + [last])
-    == (do_keys_rise(entries) and every entry in entries { entry.key < last.key })
-
-  all = entries + [last]
-  prove all[entries.size] == last and every i in 0..entries.size { all[i] == entries[i] }
 }
 
 proof fn list_keeps_space(table: [Slot], heap: [u8]) {
   require every slot in table { slot == empty or is_in_heap(slot, heap.size) }
   claim space_of(table) == space_for_all(entries_in(table, heap))
 
-  if table.last() is some(last) {
-    list_keeps_space(table[..table.size - 1], heap)
-    unfold entry_in(heap, last)
-  }
-}
-
-proof fn lists_join(a: [Slot], b: [Slot], heap: [u8]) {
-  claim entries_in(a + b, heap) == entries_in(a, heap) + entries_in(b, heap)
-
-  if b.size > 0 { lists_join(a, b[..b.size - 1], heap) }
-}
-
-proof fn list_takes_next_slot(table: [Slot], heap: [u8], first: Int, at: Int) {
-  require 0 <= first <= at < table.size
-
-  spec earlier = entries_in(table[first..at], heap)
-  claim entries_in(table[first..at + 1], heap)
-    == if table[at] == empty { earlier } else { earlier + [entry_in(heap, table[at])] }
-
-  unfold entries_in(table[first..at + 1], heap)
+  if table.last() is some(last) { list_keeps_space(table[..table.size - 1], heap) }
 }
 
 proof fn copied_record_reads_back(body: [u8], heap_size: Int, records: [u8], moved: Moved) {
   require heap_size <= body.size <= records.size, records[..body.size] == body
   require is_in_heap(moved.slot, heap_size), moved.start == body.size - slots.depth(moved.slot)
   claim moved.stored(records) == entry_in(body[body.size - heap_size..], moved.slot)
-
-  unfold moved.stored(records)
-  heap_ends_body(body, heap_size, moved.slot)
-  prove record_at(records, moved.start, moved.slot) == record_at(body, moved.start, moved.slot)
 }
 
 // A page's entries, with a new one before the slot `at`.
@@ -85,13 +46,6 @@ spec fn Page.merged(self, at: Int, added: Stored) -> [Stored] {
   require 0 <= at <= @table.size
 
   entries_in(@table[..at], @heap) + [added] + entries_in(@table[at..], @heap)
-}
-
-proof fn joined_keys_rise(lower: [Stored], added: Stored, upper: [Stored]) {
-  require do_keys_rise(lower), do_keys_rise(upper)
-  require every entry in lower { entry.key < added.key }
-  require every entry in upper { entry.key > added.key }
-  claim do_keys_rise(lower + [added] + upper)
 }
 
 proof fn merging_keeps_order(page: Page, homes: Homes, at: Int, added: Stored) {
@@ -102,11 +56,6 @@ proof fn merging_keeps_order(page: Page, homes: Homes, at: Int, added: Stored) {
   list_keeps_order(page.table[at..], page.heap)
   list_has_entries(page.table[..at], page.heap)
   list_has_entries(page.table[at..], page.heap)
-  joined_keys_rise(
-    entries_in(page.table[..at], page.heap),
-    added,
-    entries_in(page.table[at..], page.heap),
-  )
 }
 
 proof fn merging_adds_entry(page: Page, at: Int, added: Stored) {
@@ -116,8 +65,6 @@ proof fn merging_adds_entry(page: Page, at: Int, added: Stored) {
   }
 
   page_has_its_entries(page)
-  lists_join(page.table[..at], page.table[at..], page.heap)
-  prove page.table[..at] + page.table[at..] == page.table
 }
 
 // The slots that aren't empty.
@@ -153,7 +100,6 @@ proof fn appending_keeps_places(after: [Slot], before: [Slot], slot: Slot, homes
   claim is_placed(after, homes) and live_slots(after) == live_slots(before) + [slot]
 
   empty_slots_add_nothing(after[..after.size - 1], before.size)
-  prove after[..after.size - 1][..before.size] == before
 }
 
 // These slots lead to these entries, by records that don't overlap.
@@ -182,15 +128,6 @@ proof fn packing_one_more(
     packed + [slots.moved_to(slot, u16(after.size))],
     entries + [decoded(slot, record)],
   )
-
-  moved = slots.moved_to(slot, u16(after.size))
-  prove every each in packed { entry_in(after, each) == entry_in(before, each) } by {
-    growing_heap_keeps_entry(after, before, each)
-  }
-
-  moving_keeps_entry(slot, u16(after.size), record)
-  prove record_at(after, 0, moved) == record
-  prove entry_in(after, moved) == decoded(slot, record) by { unfold entry_in(after, moved) }
 }
 
 proof fn fresh_page_is_sound(page: Page, homes: Homes, entries: [Stored]) {
@@ -203,7 +140,6 @@ proof fn fresh_page_is_sound(page: Page, homes: Homes, entries: [Stored]) {
 
   prove page.entries() == entries by { list_follows_live_slots(page.table, page.heap) }
   prove has_own_records(page.table, page.heap.size)
-  prove is_below(page.table, page.heap, page.limit())
 
   list_keeps_order(page.table, page.heap)
   list_keeps_space(page.table, page.heap)
@@ -223,15 +159,6 @@ pub proof fn halves_keep_entries(
   require all[cut - 1].key < lower.limit() <= all[cut].key < upper.limit()
   claim is_split_of(lower, upper, before, added)
 
-  prove every entry: Stored {
-    all[..cut].has(entry) == (all.has(entry) and entry.key < lower.limit())
-  }
-
-  prove every entry: Stored {
-    all[cut..].has(entry) == (all.has(entry) and entry.key >= lower.limit())
-  }
-
   page_has_its_entries(lower)
   page_has_its_entries(upper)
-  prove lower.has(all[0])
 }

@@ -5,21 +5,6 @@ part of leaf
 proof fn homes_rise(homes: Homes, a: u32, b: u32) {
   about homes.home(a), homes.home(b)
   claim if a <= b { homes.home(a) <= homes.home(b) }
-
-  unfold homes.home(a)
-  unfold homes.home(b)
-}
-
-// A record is the same whether it's found from the end of the heap or of the whole body.
-proof fn heap_ends_body(body: [u8], heap_size: Int, slot: Slot) {
-  require heap_size <= body.size, is_in_heap(slot, heap_size)
-  claim entry_in(body[body.size - heap_size..], slot)
-    == decoded(slot, record_at(body, body.size - slots.depth(slot), slot))
-
-  heap = body[body.size - heap_size..]
-  unfold entry_in(heap, slot)
-  prove record_at(heap, heap.size - slots.depth(slot), slot)
-    == record_at(body, body.size - slots.depth(slot), slot)
 }
 
 // From a hash's home on, the slots with lower hashes come before all the others.
@@ -38,10 +23,6 @@ proof fn run_ends_at_place(page: Page, homes: Homes, hash: u32, at: Int) {
   require at == homes.home(hash) or page.table[at - 1] < slots.lowest_with(hash)
   require at == page.table.size or page.table[at] >= slots.lowest_with(hash)
   claim page.is_place_for(homes, at, key_of(hash, 0))
-
-  lower_hashes_come_first(page, homes, hash)
-  prove every i in 0..at { page.table[i] == empty or slots.hash(page.table[i]) < hash }
-  prove every i in at..page.table.size { slots.hash(page.table[i]) >= hash }
 }
 
 // The entries that share a hash are side by side, so there are no more after a slot that isn't one.
