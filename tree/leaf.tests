@@ -115,6 +115,23 @@ test "most records of a leaf that's written afresh are near their likely depths"
   expect near >= 20 * 40 * 3 / 4
 }
 
+// The proofs allow homes that are all in one place, since that too would only be slow.
+test "most entries of a full leaf are among the slots that a probe reads first" {
+  var rng = random.new(1), near = 0, total = 0
+  for _ in 0..20 {
+    var sample = Sample(4096)
+    name = "x".repeat(8 + rng.below(53))
+    while sample.leaf().has_room(name) { sample.add(key_of(u32.wrap(rng.next()), 0), name) }
+
+    for entry in sample.entries() {
+      near += Int(sample.position(entry.key) - home(sample.reach, hash_of(entry.key)) < 4)
+      total += 1
+    }
+  }
+
+  expect near >= total * 3 / 4
+}
+
 type FewKeys = u64 where it < 12
 type NameSize = Int where 0 <= it <= 70
 
