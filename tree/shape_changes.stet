@@ -68,11 +68,6 @@ pub spec fn Shape.with_root_scales(self, scales: Scales) -> Shape {
   Shape { ..self, root: Child { ..@root, scales }, news: News { ..@news, scales: none } }
 }
 
-pub proof fn scaling_root_is_sound(shape: Shape, scales: Scales) {
-  require shape.is_sound(), shape.height == 0, shape.news.level == 0, shape.news.scales == scales
-  claim shape.with_root_scales(scales).is_sound()
-}
-
 // Whether this is the link to the block that the news is about.
 pub spec fn Shape.awaits_news(self, number: Int, slot: Int) -> Bool {
   @is_branch_for(number, @news.key, @news.level + 1)
