@@ -81,16 +81,39 @@ bench/spool.stet times a busy server's spool directory, with 20,000 small direct
 | Peak memory | 440 MB | 364 MB |
 
 ## What's proved, and what's tested
-These are proved:
-- The search behind every call only ever matches an entry that has exactly the name asked for, whatever the hashes are. That it finds each name that's there, and that entries read back as they were written, is only tested.
-- An insert adds no block if its leaf reports that it has room. That this report is exact, and counts the gaps, is only tested.
-- An insert that's refused changes nothing. Which inserts are refused is only tested.
+These are proved of the public calls, down to the bytes in the leaves, for every block size and whatever the hashes are. The claims are in hashdir.stet.
+- A new directory is empty, and no directory has a name twice.
+- `find` returns a name's own inode if it's there, and otherwise none. So names with equal hashes are never confused.
+- `insert` adds just its name, `replace` changes just its name's inode, and `remove` takes out just its name. The last two return the old inode, and change nothing if the name is missing. `size` goes up or down by one with each name.
+- Every name keeps its key, and so its place in listings, however many blocks split.
+- A listing gives just the entries from its bookmark on, each once and in order of their keys. An entry's `resume` leads to just those after it.
+- An insert adds blocks exactly when the entry won't fit beside the live entries of its leaf, so gaps never cause a split.
+- A refused insert changes nothing. `:name_too_long` is given exactly for a name over `max_name_size()`, and `:exists` exactly for another that's already there. `:no_space` is only given if the hash has no keys left, or if a leaf with a free key for it has no room and there are too few blocks left to split every level.
 
-The rest is only tested, including that a listing has each name exactly once:
-- Random changes are compared with a Map, while three paused listings take turns, with small blocks and hashes that collide heavily.
+proved.stet puts those together, by making the real calls in any order. A name that exists throughout a listing appears in it exactly once, and a name that was added is found with its inode until it's replaced or removed. Stet only vouches for these two with the package's own hash, though the claims that they follow from cover yours too.
+
+### Where the proofs stop
+They cover the calls that return. Offsets, indexes and conversions are checked at run time, so a bug there panics and can't touch another block. These are only tested:
+- That no call panics or runs forever. That includes that one split always makes enough room.
+- That a lookup among a million names takes about three reads, that `reads_to_find` counts them rightly, and all else about speed and memory.
+- That a directory keeps to the `block_size` and `max_blocks` that it was given, what `max_name_size()` is, and that `:no_space` waits until the blocks are really needed.
+- That the hash is SipHash.
+
+### The tests
+- Random inserts, replacements and removals are compared with a Map, while three paused listings take turns, with small blocks and hashes that collide heavily.
 - Another random test checks the whole tree after each change, and that it grew exactly when a leaf overflowed.
 - tests/same_answers.tests makes the same calls on this package and on the untuned one in tests/plain. It compares every answer, bookmark and count of blocks or reads.
+- tree/leaf.tests checks that slots and records are near where a lookup first looks.
 - The hash is compared with std's SipHash.
 - test/million.stet lists a directory as it grows to a million names, and then counts the reads of every lookup.
 
-Offsets within a block are checked at run time, so a bug there panics and can't touch another block.
+### How the proofs fit together
+Each layer says what has to be true of it, and each change is proved to keep that. These files in tree/ are never built, and nor are the lemmas in tree/proofs.
+
+| File | What it says |
+|-|-|
+| leaf_model.stet | Which entries a leaf's bytes hold, that each can be reached from its home, and that `used` is what they count for. |
+| disk_model.stet, disk_chain.stet | Writing one leaf leaves the others alone, and the leaves are linked in order of their keys. |
+| index_model.stet | A block's guide leads to the child that a plain scan would find. |
+| shape.stet, shape_changes.stet | Which keys belong under each block, and that its parent has the right range and scales, apart from a split that's under way. |
+| tree_model.stet | The real blocks have that shape, and what a search has to answer. |
