@@ -1,4 +1,5 @@
 // Goes through the entries in order of their keys, a group of slots at a time.
+import cost
 import masks
 import ./disk as disks { Disk }
 import ./index { BlockNumber }
@@ -88,6 +89,14 @@ fn Cursor.next_group(edit self) -> Bool {
   proved require @unlisted == 0
   claim @progress.key == old @progress.key and identical(@disk, old @disk)
   claim result or every entry: Stored { not @has(entry) }
+
+  // However many leaves there are, one call with bounded work gets to the next that has entries.
+  claim cost.steps() <= 2000
+  claim if result {
+    (@progress.number == old @progress.number and @group > old @group)
+      or @block.is_last()
+      or not @block.is_empty()
+  }
 
   spec now = @progress
   spec var number = now.number
