@@ -52,6 +52,8 @@ Each entry has a key that never changes: its name's 32-bit hash, and then the lo
 
 Hashes are evenly spread, so a lookup works out where to look, and hardly searches. Each index block has a guide from a hash to its child (tree/index.stet). The child's link says where in the leaf that hash's slot is, and roughly where its record is, so both are fetched at once. A leaf's layout is at the top of tree/leaf.stet.
 
+Leaves are never merged or given back. A sorted map in memory has those that hold names, so a listing passes any number of emptied ones at once.
+
 A block's size sets how much it holds, and not how it's kept in memory. An entry counts for 20 bytes and its name, a child for 12, and each block has 20 of its own. Index blocks and a directory's first 16 leaves take only about as much memory as they need.
 
 ## Speed
@@ -87,6 +89,7 @@ These are proved of the public calls, down to the bytes in the leaves, for every
 - `insert` adds just its name, `replace` changes just its name's inode, and `remove` takes out just its name. The last two return the old inode, and change nothing if the name is missing. `size` goes up or down by one with each name.
 - Every name keeps its key, and so its place in listings, however many blocks split.
 - A listing gives just the entries from its bookmark on, each once and in order of their keys. An entry's `resume` leads to just those after it.
+- A listing gets from one leaf to the next that has names within a fixed amount of work, however many have been emptied (tree/cursor.stet).
 - An insert adds blocks exactly when the entry won't fit beside the live entries of its leaf, so gaps never cause a split.
 - A refused insert changes nothing. `:name_too_long` is given exactly for a name over `max_name_size()`, and `:exists` exactly for another that's already there. `:no_space` is only given if the hash has no keys left, or if a leaf with a free key for it has no room and there are too few blocks left to split every level.
 
@@ -105,6 +108,7 @@ They cover the calls that return. Offsets, indexes and conversions are checked a
 - tests/same_answers.tests makes the same calls on this package and on the untuned one in tests/plain. It compares every answer, bookmark and count of blocks or reads.
 - tree/leaf.tests checks that slots and records are near where a lookup first looks.
 - The hash is compared with std's SipHash.
+- test/drain.stet times emptying a directory by always taking its first name.
 - test/million.stet lists a directory as it grows to a million names, and then counts the reads of every lookup.
 
 ### How the proofs fit together

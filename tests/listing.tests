@@ -27,6 +27,18 @@ test "an empty or emptied directory lists nothing" {
   expect directory.entries().count() == 0
 }
 
+test "a listing passes emptied leaves, and finds a name that's put back in any of them" {
+  var directory = Directory.with_hash(few_hashes(_, each(1, 3, 1000)), 128)
+  for id in 0..60 { directory.insert("{id}", u64(id)) }
+  for id in 1..60 { _ = directory.remove("{id}") }
+
+  for id in 1..60 {
+    directory.insert("{id}", u64(id))
+    expect directory.entries().map(entry => entry.inode).sorted() == [0, u64(id)]
+    _ = directory.remove("{id}")
+  }
+}
+
 test "any offset from outside is safe to resume from, unless it's negative" {
   var directory = Directory.with_hash(few_hashes(_, 2), 128)
   for id in 0..50 { directory.insert("{id}", 1) }

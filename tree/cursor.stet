@@ -4,16 +4,19 @@ import masks
 import ./disk as disks { Disk }
 import ./index { BlockNumber }
 import ./leaf { Entry, Leaf, Position, Stored, group_size }
+import ./occupied as marks { Occupied }
 import ./shape { Area }
 
 pub type Cursor {
   disk: read Disk,
+  occupied: read Occupied,
   block: Leaf,
   group: Position,  // The group's first slot.
   unlisted: u64,    // A bit for each of the group's entries that's still to come.
   progress: ProofOnly<Progress>,
 }
   claim @progress.is_on(@disk) and @block.page() == @disk.page(@progress.number)
+  claim @occupied.is_for(@disk)
   claim @group <= @progress.at <= @group + group_size
   claim every k in 0..64 {
     has_bit(@unlisted, k)
@@ -33,8 +36,15 @@ pub spec fn Cursor.has(self, entry: Stored) -> Bool {
 }
 
 // Returns a cursor at the first entry from this position on.
-pub fn Cursor.new(disk: Disk, block: Leaf, at: Position, progress: ProofOnly<Progress>) -> Cursor {
+pub fn Cursor.new(
+  disk: Disk,
+  occupied: Occupied,
+  block: Leaf,
+  at: Position,
+  progress: ProofOnly<Progress>,
+) -> Cursor {
   proved require progress.is_on(disk)
+    and occupied.is_for(disk)
     and progress.at == at
     and block.page() == disk.page(progress.number)
   claim every entry: Stored {
@@ -45,6 +55,7 @@ pub fn Cursor.new(disk: Disk, block: Leaf, at: Position, progress: ProofOnly<Pro
   group = at - passed
   Cursor {
     disk,
+    occupied,
     block,
     group,
     unlisted: without_lowest(block.entries_in_group(group), passed),
@@ -94,8 +105,7 @@ fn Cursor.next_group(edit self) -> Bool {
   claim cost.steps() <= 2000
   claim if result {
     (@progress.number == old @progress.number and @group > old @group)
-      or @block.is_last()
-      or not @block.is_empty()
+      or @block.page().has_entries()
   }
 
   spec now = @progress
@@ -103,8 +113,7 @@ fn Cursor.next_group(edit self) -> Bool {
   if @group + group_size < @block.slot_count() {
     @group += group_size
   } else {
-    if @block.is_last() { return false }
-    next = first_with_entries(@disk, @block.next(), proof_only(now))
+    next = next_with_entries(@disk, @occupied, @block, proof_only(now)) else return false
     spec number = Int(next)
     @block = @disk.read(next)
     @group = 0
@@ -120,21 +129,32 @@ fn Cursor.next_group(edit self) -> Bool {
   true
 }
 
-// Returns the first leaf from this one on that has an entry, or else the last leaf.
-inline fn first_with_entries(
+// Returns the first leaf after this one that has an entry.
+inline fn next_with_entries(
   disk: Disk,
-  first: BlockNumber,
+  occupied: Occupied,
+  block: Leaf,
   progress: ProofOnly<Progress>,
-) -> BlockNumber {
-  proved require Progress { ..progress, number: first, at: 0 }.is_on(disk)
-  claim disk.divides_at(progress.areas, result, 0, progress.key)
-
-  var number = first
-  loop {
-    invariant disk.divides_at(progress.areas, number, 0, progress.key)
-
-    block = disk.read(number)
-    if block.is_last() or not block.is_empty() { return number }
-    number = block.next()
+) -> BlockNumber? {
+  spec page = disk.page(progress.number)
+  proved require progress.is_on(disk) and occupied.is_for(disk) and block.page() == page
+  proved require every at in progress.at..page.table.size { not page.is_live(at) }
+  claim if result is some(number) {
+    disk.divides_at(progress.areas, number, 0, progress.key) and disk.page(number).has_entries()
+  } else {
+    every entry: Stored {
+      if disk.has(entry) { entry.key < progress.key }
+    }
   }
+
+  proof disks.rest_lies_ahead(disk, progress.areas, progress.number, progress.at, progress.key)
+  if block.is_last() { return none }
+  proof disks.passing_a_leaf(disk, progress.areas, progress.number, progress.at, progress.key)
+  if not disk.read(block.next()).is_empty() { return block.next() }
+  proof {
+    marks.later_leaves_are_marked(occupied, disk, progress.areas, progress.number)
+    unfold occupied.is_for(disk)
+  }
+
+  occupied.first_after(Int(block.limit()))?.number
 }

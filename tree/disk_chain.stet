@@ -10,6 +10,8 @@ pub spec fn Disk.has(self, entry: Stored) -> Bool {
 pub spec fn Disk.is_chain(self, areas: [Area]) -> Bool {
   @is_laid_out()
     and areas.size == @block_count()
+    and 1 <= areas.size <= 1 << 32
+    and areas[0].span.lowest == 0
     and are_apart(areas)
     and every number in 0..areas.size {
       fills(@page(number), areas[number]) and leads_on(@page(number), areas)

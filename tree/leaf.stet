@@ -109,10 +109,9 @@ pub fn Leaf.next(self) -> BlockNumber { @header.next }
 pub fn Leaf.is_last(self) -> Bool { @header.next == 0 }
 
 pub fn Leaf.is_empty(self) -> Bool {
-  claim if result and @page().used == space_of(@page().table) {
-    every slot in @page().table { slot == empty }
-  }
+  claim if @page().counts_its_entries() { result == not @page().has_entries() }
 
+  prove every slot in @page().table { slot == empty or @page().has(@page().entry(slot)) }
   @header.used == 0
 }
 

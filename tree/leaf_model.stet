@@ -87,6 +87,10 @@ pub spec fn Page.has(self, entry: Stored) -> Bool {
   any at in 0..@table.size { @table[at] != empty and @entry(@table[at]) == entry }
 }
 
+pub spec fn Page.has_entries(self) -> Bool {
+  any entry: Stored { @has(entry) }
+}
+
 // What a leaf's parent knows of where its hashes have their homes.
 pub spec data Homes { low: u32, scale: u32 }
 
@@ -110,8 +114,10 @@ pub spec fn Page.is_sound(self, homes: Homes) -> Bool {
     and has_own_records(@table, @heap.size)
     and is_in_order(@table, @heap)
     and is_below(@table, @heap, @limit())
-    and @used == space_of(@table)
+    and @counts_its_entries()
 }
+
+pub spec fn Page.counts_its_entries(self) -> Bool { @used == space_of(@table) }
 
 // Each entry is at or after its home, with no empty slot between.
 spec fn is_placed(table: [Slot], homes: Homes) -> Bool {

@@ -8,6 +8,7 @@ import ./disk as disks { Disk }
 import ./entry_key { EntryKey, Ordinal, hash_of, key_of }
 import ./index { BlockNumber, Child, Index, Reach, Scales }
 import ./leaf { BlockSize, Position, Stored, homes_of }
+import ./occupied as marks { Occupied }
 import ./root_guide { RootGuide }
 import ./shape as shapes { News, Shape }
 import ./slot as slots { empty }
@@ -22,6 +23,7 @@ pub type Tree {
   indexes: List<Index>,
   root_guide: RootGuide,  // This is used from a height of 2.
   disk: Disk,
+  occupied: Occupied,
   max_blocks: BlockLimit,
   plan: Plan,
 }
@@ -52,7 +54,16 @@ pub fn Tree.new(block_size: BlockSize, max_blocks: BlockLimit) -> Tree {
   (disk, scales) = Disk.with_first_leaf(block_size)
   root = Reach { number: 0, low: 0, high: u32.max_value(), scales }
   plan = Plan { shape: proof_only(Shape.of_one_leaf(scales)) }
-  Tree { root, height: 0, indexes: [], root_guide: RootGuide.unused(), disk, max_blocks, plan }
+  Tree {
+    root,
+    height: 0,
+    indexes: [],
+    root_guide: RootGuide.unused(),
+    disk,
+    occupied: Occupied(),
+    max_blocks,
+    plan,
+  }
 }
 
 pub fn Tree.block_count(self) -> Size { @indexes.size + @disk.block_count() }
@@ -230,7 +241,7 @@ pub fn Tree.seek(self, key: EntryKey) -> Cursor {
 
   Place { reach, at } = @place_of(key)
   spec progress = Progress { areas: @shape().areas, number: reach.number, at, key: Int(key) }
-  Cursor(@disk, @disk.read(reach.number), at, proof_only(progress))
+  Cursor(@disk, @occupied, @disk.read(reach.number), at, proof_only(progress))
 }
 
 // Adds a name at the vacancy that a search for it has just returned. A failure changes nothing.
@@ -272,7 +283,12 @@ inline fn Tree.insert_in_place(edit self, place: Place, entry: leaf.Entry) -> Bo
   }
 
   is_ready = @disk.make_ready(place.reach.number, entry.name)
-  if is_ready { @disk.insert(place.reach, place.at, entry) }
+  if is_ready {
+    was_empty = @disk.read(place.reach.number).is_empty()
+    @disk.insert(place.reach, place.at, entry)
+    if was_empty { @occupied.update(@disk, place.reach.number) }
+  }
+
   proof editing_is_sound(self, old self, place.reach, entry.key)
   is_ready
 }
@@ -284,7 +300,16 @@ fn Tree.refill_for(edit self, place: Place, entry: leaf.Entry) {
   claim @block_count() == (old self).block_count()
 
   scales = @disk.refill(place.reach, place.at, entry)
+  @occupied.update(@disk, place.reach.number)
   proof disks.editing_keeps_chain(@disk, old @disk, @shape().areas, place.reach.number, scales)
+  proof marks.editing_keeps_marks(
+    @occupied,
+    old @occupied,
+    @disk,
+    old @disk,
+    @shape().areas,
+    Reach { ..place.reach, scales },
+  )
   proof shapes.refilling_is_sound(@shape(), place.reach, entry.key, scales)
   @plan.shape = proof_only(@shape().refilled(place.reach.number, entry.key, scales))
   @set_scales(entry.key, scales)
@@ -330,6 +355,9 @@ fn Tree.split_for(edit self, place: Place, entry: leaf.Entry) {
   claim @block_count() > (old self).block_count()
 
   (scales, upper) = @disk.split(place.reach, place.at, entry)
+  @occupied.update(@disk, place.reach.number)
+  spec midway = @occupied
+  @occupied.update(@disk, upper.number)
   proof disks.splitting_keeps_chain(
     @disk,
     old @disk,
@@ -341,6 +369,16 @@ fn Tree.split_for(edit self, place: Place, entry: leaf.Entry) {
   )
   proof shapes.splitting_leaf_is_sound(@shape(), place.reach, entry.key, scales, upper)
   @plan.shape = proof_only(@shape().with_leaf_split(place.reach.number, entry.key, scales, upper))
+  proof marks.splitting_keeps_marks(
+    @occupied,
+    midway,
+    old @occupied,
+    @disk,
+    old @disk,
+    @shape().areas,
+    place.reach.number,
+    upper.number,
+  )
   @set_scales(entry.key, scales)
   @link_new_leaf(entry.key, upper)
 }
@@ -445,6 +483,7 @@ pub fn Tree.set_inode(edit self, place: Place, inode: u64) {
   }
 
   @disk.set_inode(place.reach, place.at, inode)
+  prove @disk.page(place.reach.number).has(Stored { ..changed, inode })
   proof editing_is_sound(self, old self, place.reach, changed.key)
 }
 
@@ -455,5 +494,6 @@ pub inline fn Tree.remove(edit self, place: Place) {
   claim every entry: Stored { @has(entry) == ((old self).has(entry) and entry != removed) }
 
   @disk.remove(place.reach, place.at)
+  if @disk.read(place.reach.number).is_empty() { @occupied.update(@disk, place.reach.number) }
   proof editing_is_sound(self, old self, place.reach, removed.key)
 }

@@ -21,6 +21,7 @@ spec fn Tree.follows_shape(self) -> Bool {
     and @height == @shape().height
     and @root == @shape().root_reach()
     and @disk.is_chain(@shape().areas)
+    and @occupied.is_for(@disk)
     and @indexes.size == @shape().branches.size
     and every number in 0..@indexes.size { @shape().branches[number].is_held_by(@indexes[number]) }
 }
@@ -119,11 +120,14 @@ proof fn editing_is_sound(after: Tree, before: Tree, reach: Reach, key: EntryKey
   spec was = before.disk.page(reach.number)
 
   require before.is_sound(), before.shape().is_leaf_for(reach, key)
-  require identical(after, Tree { ..before, disk: after.disk }),
+  require identical(after, Tree { ..before, disk: after.disk, occupied: after.occupied }),
     after.disk.is_edit_of(before.disk, reach)
   require every entry: Stored {
     if now.has(entry) { was.has(entry) or entry.key == key }
   }
+
+  require after.occupied.is_update_of(before.occupied, after.disk, reach.number)
+    or (identical(after.occupied, before.occupied) and now.has_entries() == was.has_entries())
 
   claim after.is_sound()
   claim every entry: Stored {
@@ -132,4 +136,5 @@ proof fn editing_is_sound(after: Tree, before: Tree, reach: Reach, key: EntryKey
 
   areas = before.shape().areas
   disks.editing_keeps_chain(after.disk, before.disk, areas, reach.number, reach.scales)
+  marks.editing_keeps_marks(after.occupied, before.occupied, after.disk, before.disk, areas, reach)
 }

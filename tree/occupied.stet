@@ -1,0 +1,77 @@
+// The leaves that have entries, in order of their limits. A leaf is never given back, so a listing
+// uses this to pass any number of emptied ones at once. Nothing comes before leaf 0, so that's left
+// out, and a directory of one block needs no memory here.
+
+part proofs/occupied_edits
+
+import cost
+import sorted { SortedMap }
+import ./disk { Disk }
+import ./index { BlockNumber, Child, Reach, Scales }
+import ./leaf { Stored }
+import ./shape { Area }
+
+pub type Occupied { by_limit: SortedMap<Int, BlockNumber> }
+  claim @by_limit.is_valid()
+
+pub data Mark { limit: Int, number: BlockNumber }
+
+pub spec fn Occupied.has(self, mark: Mark) -> Bool {
+  opaque
+
+  any entry in @by_limit.entries() { entry.key == mark.limit and entry.value == mark.number }
+}
+
+// Whether it has just the leaves that it should.
+pub spec fn Occupied.is_for(self, disk: Disk) -> Bool {
+  opaque
+
+  every mark: Mark { @has(mark) == mark.is_due(disk) }
+}
+
+pub spec fn Mark.is_due(self, disk: Disk) -> Bool {
+  page = disk.page(@number)
+  0 < @number < disk.block_count() and page.has_entries() and page.limit() == @limit
+}
+
+pub spec fn Occupied.is_update_of(self, before: Occupied, disk: Disk, number: BlockNumber) -> Bool {
+  every mark: Mark {
+    @has(mark)
+      == if number != 0 and mark.limit == disk.page(number).limit() {
+        mark.number == number and mark.is_due(disk)
+      } else {
+        before.has(mark)
+      }
+  }
+}
+
+pub fn Occupied.new() -> Occupied {
+  claim every mark: Mark { not result.has(mark) }
+
+  Occupied { by_limit: SortedMap.new() }
+}
+
+// Records whether a leaf has entries, in place of any leaf that had its limit before.
+pub fn Occupied.update(edit self, disk: Disk, number: BlockNumber) {
+  proved require disk.page(number).counts_its_entries()
+  claim @is_update_of(old self, disk, number)
+
+  if number == 0 { return }
+  block = disk.read(number)
+  limit = Int(block.limit())
+  _ = if block.is_empty() { @by_limit.remove(limit) } else { @by_limit.put(limit, number) }
+}
+
+// Returns the first leaf with entries that comes after the one with this limit.
+pub fn Occupied.first_after(self, limit: Int) -> Mark? {
+  claim if result is some(first) { @has(first) and first.limit > limit }
+  claim every mark: Mark {
+    if @has(mark) and mark.limit > limit { result is some(first) and first.limit <= mark.limit }
+  }
+
+  claim cost.steps() <= 200
+
+  var later = @by_limit.iter().greater_than(limit)
+  entry = try later.next()
+  Mark { limit: entry.key, number: entry.value }
+}

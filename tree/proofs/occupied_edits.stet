@@ -1,0 +1,69 @@
+// Lemmas that the occupied leaves stay right when a leaf is edited or split, and that a listing
+// misses nothing by following them.
+
+part of occupied
+
+// An edit only needs an update if it empties its leaf, or gives it a first entry.
+pub proof fn editing_keeps_marks(
+  now: Occupied,
+  was: Occupied,
+  after: Disk,
+  before: Disk,
+  areas: [Area],
+  reach: Reach,
+) {
+  spec is_alike = after.page(reach.number).has_entries() == before.page(reach.number).has_entries()
+
+  require before.is_chain(areas), was.is_for(before), after.is_edit_of(before, reach)
+  require now.is_update_of(was, after, reach.number) or (identical(now, was) and is_alike)
+
+  claim now.is_for(after)
+
+  limits_differ(before, areas)
+  unfold was.is_for(before)
+  unfold now.is_for(after)
+}
+
+pub proof fn splitting_keeps_marks(
+  now: Occupied,
+  midway: Occupied,
+  was: Occupied,
+  after: Disk,
+  before: Disk,
+  areas: [Area],
+  lower: BlockNumber,
+  upper: BlockNumber,
+) {
+  require after.is_chain(areas), was.is_for(before)
+  require lower < upper, upper == before.block_count(), after.block_count() == upper + 1
+  require every other in 0..Int(upper) { other == lower or after.page(other) == before.page(other) }
+  require after.page(upper).limit() == before.page(lower).limit()
+  require midway.is_update_of(was, after, lower), now.is_update_of(midway, after, upper)
+
+  claim now.is_for(after)
+
+  limits_differ(after, areas)
+  unfold was.is_for(before)
+  unfold now.is_for(after)
+}
+
+proof fn limits_differ(disk: Disk, areas: [Area]) {
+  require disk.is_chain(areas)
+  claim every i in 0..disk.block_count() {
+    every j in 0..disk.block_count() { i == j or disk.page(i).limit() != disk.page(j).limit() }
+  }
+}
+
+// Each later leaf with an entry is marked.
+pub proof fn later_leaves_are_marked(occupied: Occupied, disk: Disk, areas: [Area], number: Int) {
+  require disk.is_chain(areas), occupied.is_for(disk), 0 <= number < areas.size
+  claim every later: BlockNumber {
+    if later < areas.size
+        and disk.page(later).has_entries()
+        and areas[later].span.limit > areas[number].span.limit {
+      occupied.has(Mark { limit: Int(areas[later].span.limit), number: later })
+    }
+  }
+
+  unfold occupied.is_for(disk)
+}
