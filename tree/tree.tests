@@ -89,3 +89,32 @@ test "a name is refused once its hash has no ordinals left" {
   vacancy = Vacancy { place: Place { reach: tree.root, at: 0 }, ordinal: (1 << 31) - 1 }
   expect tree.insert(vacancy, 5, "a", 1) fails NoSpace {}
 }
+
+// Returns a copy that panics if it reads an index block off the way down to a hash's first key.
+fn with_one_path(tree: Tree, hash: u32) -> Tree {
+  path = List.filled_by(tree.height, level => tree.block_for_key(key_of(hash, 0), level + 1).number)
+  unreadable = Index([Child { lowest: no_limit, number: u32.max_value() }], u32.max_value())
+  var pruned = copy tree
+  for number in 0..tree.indexes.size {
+    if not path.has(u32(number)) { pruned.indexes[number] = unreadable }
+  }
+
+  pruned
+}
+
+test "a lookup reads no index block that it doesn't count" (
+  block_size: SmallBlock,
+  hashes: HashCount,
+) {
+  var tree = Tree(block_size, most_blocks)
+  for id in 0..100 {
+    hash = u32(id % hashes)
+    :absent(vacancy) = tree.search(hash, [u8(id)]).outcome else panic("the names differ")
+    tree.insert(vacancy, hash, [u8(id)], u64(id))
+  }
+
+  for id in 0..110 {
+    hash = u32(id % hashes)
+    expect with_one_path(tree, hash).search(hash, [u8(id)]) == tree.search(hash, [u8(id)])
+  }
+}
