@@ -6,7 +6,7 @@ import ./tree/cursor { Cursor }
 import ./tree/entry_key { hash_of }
 import ./tree/leaf
 import ./tree/name_hash { NameHash }
-import ./tree/tree { NoSpace, Search, Tree, most_blocks }
+import ./tree/tree { Lookup, NoSpace, Outcome, Tree, most_blocks }
 
 // Any number of bytes from 64 to 65,536.
 pub type BlockSize = leaf.BlockSize
@@ -140,8 +140,7 @@ pub fn Directory.with_hash(
 pub simd fn Directory.find(self, name: [u8]) -> u64? {
   claim @maps(name, result)
 
-  :found(found) = @search(name).outcome else return none
-  found.inode
+  @look_up(name).inode
 }
 
 // Adds a name, which may be any bytes. If it's refused, nothing changes.
@@ -172,7 +171,7 @@ pub simd fn Directory.insert(edit self, name: [u8], inode: u64) fails Refusal {
 
   if name.size > @max_name_size() { fail :name_too_long }
   hash = @hash.of(name)
-  :absent(vacancy) = @tree.search(hash, name, will_insert: true).outcome else fail :exists
+  :absent(vacancy) = @tree.search(hash, name, will_insert: true) else fail :exists
   @tree.insert(vacancy, hash, name, inode) catch NoSpace(_) { fail :no_space }
   @size += 1
 }
@@ -198,7 +197,7 @@ pub simd fn Directory.replace(edit self, name: [u8], inode: u64) -> u64? {
 
   claim @size == old @size and @block_count() == (old self).block_count()
 
-  :found(found) = @search(name).outcome else return none
+  :found(found) = @search(name) else return none
   @tree.set_inode(found.place, inode)
   found.inode
 }
@@ -216,7 +215,7 @@ pub simd fn Directory.remove(edit self, name: [u8]) -> u64? {
   claim if result is not none { @size == old @size - 1 }
   claim @block_count() == (old self).block_count()
 
-  :found(found) = @search(name).outcome else return none
+  :found(found) = @search(name) else return none
   @tree.remove(found.place)
   @size -= 1
   found.inode
@@ -239,6 +238,8 @@ pub fn Directory.max_name_size(self) -> Size { @tree.max_name_size() }
 pub fn Directory.block_count(self) -> Size { @tree.block_count() }
 
 // Looks a name up as `find` does, and returns how many blocks that read, with none of them cached.
-pub fn Directory.reads_to_find(self, name: [u8]) -> Int { @search(name).reads }
+pub fn Directory.reads_to_find(self, name: [u8]) -> Int { @look_up(name).reads }
 
-inline fn Directory.search(self, name: [u8]) -> Search { @tree.search(@hash.of(name), name) }
+inline fn Directory.look_up(self, name: [u8]) -> Lookup { @tree.look_up(@hash.of(name), name) }
+
+inline fn Directory.search(self, name: [u8]) -> Outcome { @tree.search(@hash.of(name), name) }

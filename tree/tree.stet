@@ -5,7 +5,7 @@ part tree_model
 
 import ./cursor { Cursor, Progress }
 import ./disk as disks { Disk }
-import ./entry_key { EntryKey, Ordinal, hash_of, key_of }
+import ./entry_key { EntryKey, Ordinal, hash_of, key_of, no_limit, ordinal_span }
 import ./index { BlockNumber, Child, Index, Reach, Scales }
 import ./leaf { BlockSize, Position, Stored, homes_of }
 import ./occupied as marks { Occupied }
@@ -44,7 +44,11 @@ pub data Found { place: Place, inode: u64 }
 pub data Vacancy { place: Place, ordinal: u64 }
 
 pub type Outcome = found(Found) | absent(Vacancy)
-pub data Search { outcome: Outcome, reads: Int }
+
+pub data Lookup { inode: u64?, reads: Int }
+
+// `ordinal` is the name's own, or the lowest free one if the name isn't there.
+data Scan { lookup: Lookup, ordinal: u64 }
 
 pub data NoSpace {}
 
@@ -150,12 +154,29 @@ inline fn Tree.place_of(self, key: EntryKey) -> Place {
   Place { reach, at: @disk.read(reach.number).position_of_key(reach, key) }
 }
 
-// Looks for a name that has this hash. `will_insert` only changes what's prefetched.
-pub inline fn Tree.search(self, hash: u32, name: [u8], will_insert: Bool = false) -> Search {
+// Looks for a name that has this hash, and counts the blocks that it reads.
+pub inline fn Tree.look_up(self, hash: u32, name: [u8]) -> Lookup {
+  proved require @is_sound()
+  claim @is_answer(result.inode, hash, name)
+
+  outcome = @probe(hash, name, will_insert: false) else return @scan(hash, name).lookup
+  Lookup { inode: if outcome is :found(found) { found.inode } else { none }, reads: @height + 1 }
+}
+
+// Looks for a name, and for the place to edit. `will_insert` only changes what's prefetched.
+pub inline fn Tree.search(self, hash: u32, name: [u8], will_insert: Bool = false) -> Outcome {
   proved require @is_sound()
 
   // Whatever the hashes are, it finds the name if it's there, and never another's entry.
-  claim @is_outcome(result.outcome, hash, name)
+  claim @is_outcome(result, hash, name)
+
+  @probe(hash, name, will_insert) else @search_all_ordinals(hash, name)
+}
+
+// Looks at just the first entry with a hash. Returns none if that doesn't settle it.
+inline fn Tree.probe(self, hash: u32, name: [u8], will_insert: Bool) -> Outcome? {
+  proved require @is_sound()
+  claim if result is some(outcome) { @is_outcome(outcome, hash, name) }
 
   reach = @leaf_for_hash(hash)
   block = @disk.read(reach.number)
@@ -169,21 +190,39 @@ pub inline fn Tree.search(self, hash: u32, name: [u8], will_insert: Bool = false
       proof leaf.hash_ends_at(block.page(), homes_of(reach), hash, at, at)
       proof disks.rest_lies_ahead(@disk, @shape().areas, reach.number, at, key_of(hash, 0))
 
-      return Search { outcome: :absent(Vacancy { place, ordinal: 0 }), reads: @height + 1 }
+      return Outcome.absent(Vacancy { place, ordinal: 0 })
     }
 
     if block.inode_if_named(slot, name) is some(inode) {
-      return Search { outcome: :found(Found { place, inode }), reads: @height + 1 }
+      return Outcome.found(Found { place, inode })
     }
   }
 
-  @search_all_ordinals(hash, name)
+  none
+}
+
+// A scan may end under another parent, so this goes down again to find the place.
+fn Tree.search_all_ordinals(self, hash: u32, name: [u8]) -> Outcome {
+  proved require @is_sound()
+  claim @is_outcome(result, hash, name)
+
+  Scan { lookup, ordinal } = @scan(hash, name)
+  key = key_of(hash, 0) + ordinal
+  place = @place_of(key)
+  inode = lookup.inode else return :absent(Vacancy { place, ordinal })
+  proof entry_is_at_its_place(self, place, Stored { key, name, inode })
+  :found(Found { place, inode })
 }
 
 // Compares a name with each entry that has its hash, however many leaves those are spread over.
-fn Tree.search_all_ordinals(self, hash: u32, name: [u8]) -> Search {
+fn Tree.scan(self, hash: u32, name: [u8]) -> Scan {
   proved require @is_sound()
-  claim @is_outcome(result.outcome, hash, name)
+  claim if result.lookup.inode is some(inode) {
+    result.ordinal < ordinal_span
+      and @has(Stored { key: key_of(hash, 0) + result.ordinal, name, inode })
+  } else {
+    @is_ruled_out_below(no_limit, hash, name, result.ordinal)
+  }
 
   spec areas = @shape().areas
   first_key = key_of(hash, 0)
@@ -205,13 +244,11 @@ fn Tree.search_all_ordinals(self, hash: u32, name: [u8]) -> Search {
       slot = block.slot(at)
       if slot == empty or slots.hash(slot) != hash { break }
       proof disks.passing_an_entry(@disk, areas, number, at, bound)
+      key = block.key(slot)
       if block.inode_if_named(slot, name) is some(inode) {
-        place = Place { reach: @block_for_key(block.key(slot)), at }
-        prove place.reach.number == number
-        return Search { outcome: :found(Found { place, inode }), reads }
+        return Scan { lookup: Lookup { inode, reads }, ordinal: key - first_key }
       }
 
-      key = block.key(slot)
       if key == first_key + ordinal { ordinal += 1 }
       spec bound = key + 1
       at += 1
@@ -224,8 +261,7 @@ fn Tree.search_all_ordinals(self, hash: u32, name: [u8]) -> Search {
         if @has(entry) and hash_of(entry.key) == hash { entry.key < bound }
       }
 
-      vacancy = Vacancy { place: @place_of(first_key + ordinal), ordinal }
-      return Search { outcome: :absent(vacancy), reads }
+      return Scan { lookup: Lookup { inode: none, reads }, ordinal }
     }
 
     proof disks.passing_a_leaf(@disk, areas, number, at, bound)

@@ -1,5 +1,4 @@
 import random
-import ./entry_key { no_limit }
 
 // A leaf, with the keys that the index sends to it and the bytes that its entries need.
 data LeafSummary { number: BlockNumber, lowest: EntryKey, limit: EntryKey, used: Int }
@@ -66,7 +65,7 @@ test "the tree stays sound, and grows exactly when a leaf overflows" (
     id = rng.below(names.size)
     hash = u32(id % hashes)
     before = tree.block_count()
-    match tree.search(hash, names[id]).outcome {
+    match tree.search(hash, names[id]) {
       :found(found) => {
         expect found.inode == u64(id)
         tree.remove(found.place)
@@ -109,12 +108,12 @@ test "a lookup reads no index block that it doesn't count" (
   var tree = Tree(block_size, most_blocks)
   for id in 0..100 {
     hash = u32(id % hashes)
-    :absent(vacancy) = tree.search(hash, [u8(id)]).outcome else panic("the names differ")
+    :absent(vacancy) = tree.search(hash, [u8(id)]) else panic("the names differ")
     tree.insert(vacancy, hash, [u8(id)], u64(id))
   }
 
   for id in 0..110 {
     hash = u32(id % hashes)
-    expect with_one_path(tree, hash).search(hash, [u8(id)]) == tree.search(hash, [u8(id)])
+    expect with_one_path(tree, hash).look_up(hash, [u8(id)]) == tree.look_up(hash, [u8(id)])
   }
 }

@@ -60,6 +60,16 @@ pub spec fn Tree.is_vacancy(self, vacancy: Vacancy, hash: u32) -> Bool {
     }
 }
 
+// Whether this is the inode of the entry with this hash and name, or is none if there's none.
+pub spec fn Tree.is_answer(self, inode: u64?, hash: u32, name: [u8]) -> Bool {
+  (inode is not none) == any entry: Stored {
+    @has(entry)
+      and hash_of(entry.key) == hash
+      and entry.name == name
+      and (inode is none or inode == entry.inode)
+  }
+}
+
 // Whether a search found the entry with this hash and name, or rightly found that there's none.
 pub spec fn Tree.is_outcome(self, outcome: Outcome, hash: u32, name: [u8]) -> Bool {
   match outcome {
@@ -112,6 +122,13 @@ pub spec fn Tree.lacks_space(self, hash: u32, name: [u8]) -> Bool {
   @block_count() + @height + 2 > @max_blocks and any ordinal: Ordinal {
     not @has_key(key_of(hash, ordinal)) and not @has_room(key_of(hash, ordinal), name)
   }
+}
+
+proof fn entry_is_at_its_place(tree: Tree, place: Place, entry: Stored) {
+  require tree.is_sound(), tree.has(entry), tree.is_place_for(place, entry.key)
+  claim tree.has_entry_at(place) and tree.entry_at(place) == entry
+
+  prove tree.disk.page(place.reach.number).has(entry)
 }
 
 // An edit within one leaf leaves the tree sound, and the other leaves' entries alone.
