@@ -88,7 +88,7 @@ These are proved of the public calls, down to the bytes in the leaves, for every
 - `find` returns a name's own inode if it's there, and otherwise none. So names with equal hashes are never confused.
 - `insert` adds just its name, `replace` changes just its name's inode, and `remove` takes out just its name. The last two return the old inode, and change nothing if the name is missing. `size` goes up or down by one with each name.
 - Every name keeps its key, and so its place in listings, however many blocks split.
-- A listing gives just the entries from its bookmark on, each once and in order of their keys. An entry's `resume` leads to just those after it.
+- A listing gives just the entries from its bookmark on, each once and in order of their keys. An entry's `resume` leads to just those after it, and `from_offset` rebuilds just that bookmark.
 - A listing gets from one leaf to the next that has names within a fixed amount of work, however many have been emptied (tree/cursor.stet).
 - An insert adds blocks exactly when the entry won't fit beside the live entries of its leaf, so gaps never cause a split.
 - A refused insert changes nothing. `:name_too_long` is given exactly for a name over `max_name_size()`, and `:exists` exactly for another that's already there. `:no_space` is only given if the hash has no keys left, or if a leaf with a free key for it has no room and there are too few blocks left to split every level.

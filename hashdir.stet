@@ -64,7 +64,11 @@ pub type Offset = Int where it >= 0
 pub fn Bookmark.start() -> Bookmark { Bookmark { offset: 0 } }
 
 // Checks an offset that has come back from outside. Only a negative one is refused.
-pub fn Bookmark.from_offset(offset: Int) -> Bookmark? { Bookmark { offset: try Offset.of(offset) } }
+pub fn Bookmark.from_offset(offset: Int) -> Bookmark? {
+  claim result?.offset == if offset >= 0 { some(offset) } else { none }
+
+  Bookmark { offset: try Offset.of(offset) }
+}
 
 // `name` borrows from the directory, and `resume` is the bookmark just after this entry.
 pub data Entry { name: [u8], inode: u64, resume: Bookmark }

@@ -103,7 +103,7 @@ fn Lister.advance(edit self, directory: Directory, model: Map<Text, u64>, limit:
     expect model.get(name) == entry.inode and not @seen.has(name)
     expect entry.resume.offset > @bookmark.offset
     @seen.add(name)
-    @bookmark = entry.resume
+    @bookmark = Bookmark.from_offset(entry.resume.offset) else panic("an offset was refused")
   }
 }
 
