@@ -31,6 +31,9 @@ pub type Directory {
       if @tree.has(a) and @tree.has(b) and a.name == b.name { a == b }
     }
   }
+  claim every pub method {
+    @block_size() == (old self).block_size() and @max_blocks() == (old self).max_blocks()
+  }
 
 // A name as claims see it, with its `inode`, and the `key` that gives it its place in listings.
 pub type Stored = leaf.Stored
@@ -49,6 +52,11 @@ pub spec fn Directory.maps(self, name: [u8], inode: u64?) -> Bool {
     if @has(entry) and entry.name == name { inode == entry.inode }
   }
 }
+
+// The limits that it was made with.
+pub spec fn Directory.block_size(self) -> Int { @tree.block_size() }
+
+pub spec fn Directory.max_blocks(self) -> Int { @tree.max_blocks }
 
 spec fn has_hash(name: [u8], value: u32, hash: NameHash) -> Bool {
   name.size <= u16.max_value() and if hash.of(name) returns actual { actual == value }
@@ -124,6 +132,8 @@ pub fn Directory.new(
   max_blocks: BlockLimit = most_blocks,
 ) -> Directory {
   claim result.size == 0 and every entry: Stored { not result.has(entry) }
+  claim result.block_size() == block_size and result.max_blocks() == max_blocks
+  claim result.block_count() == 1
 
   Directory { tree: Tree(block_size, max_blocks), hash: NameHash.seeded(seed), size: 0 }
 }
@@ -136,6 +146,8 @@ pub fn Directory.with_hash(
   max_blocks: BlockLimit = most_blocks,
 ) -> Directory {
   claim result.size == 0 and every entry: Stored { not result.has(entry) }
+  claim result.block_size() == block_size and result.max_blocks() == max_blocks
+  claim result.block_count() == 1
 
   Directory { tree: Tree(block_size, max_blocks), hash: :custom(hash), size: 0 }
 }
@@ -237,7 +249,12 @@ pub fn Directory.entries(self, bookmark: Bookmark = Bookmark.start()) -> Listing
 }
 
 // The longest name that it accepts, in bytes, which is a little under half a block.
-pub fn Directory.max_name_size(self) -> Size { @tree.max_name_size() }
+pub fn Directory.max_name_size(self) -> Size {
+  // A block has 20 bytes of its own, and holds two entries that each count for 20 and their names.
+  claim result == (@block_size() - 20) / 2 - 20
+
+  @tree.max_name_size()
+}
 
 pub fn Directory.block_count(self) -> Size { @tree.block_count() }
 

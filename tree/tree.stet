@@ -24,7 +24,7 @@ pub type Tree {
   root_guide: RootGuide,  // This is used from a height of 2.
   disk: Disk,
   occupied: Occupied,
-  max_blocks: BlockLimit,
+  pub readonly max_blocks: BlockLimit,
   plan: Plan,
 }
 
@@ -54,6 +54,8 @@ pub data NoSpace {}
 
 pub fn Tree.new(block_size: BlockSize, max_blocks: BlockLimit) -> Tree {
   claim result.is_sound() and every entry: Stored { not result.has(entry) }
+  claim result.block_size() == block_size and result.max_blocks == max_blocks
+  claim result.block_count() == 1
 
   (disk, scales) = Disk.with_first_leaf(block_size)
   root = Reach { number: 0, low: 0, high: u32.max_value(), scales }

@@ -8,6 +8,8 @@ pub spec fn Tree.has_key(self, key: Int) -> Bool {
   any entry: Stored { @has(entry) and entry.key == key }
 }
 
+pub spec fn Tree.block_size(self) -> Int { @disk.block_size }
+
 // Every change to a tree keeps this true.
 pub spec fn Tree.is_sound(self) -> Bool {
   @follows_shape() and @shape().is_settled() and @has_right_guide()
