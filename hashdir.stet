@@ -22,6 +22,7 @@ pub type Directory {
   pub readonly size: Size,  // How many names it has.
 }
   claim @tree.is_sound()
+  claim @tree.block_count() <= @tree.max_blocks
   // Each name is kept under its own hash, and only once.
   claim every entry: Stored {
     if @tree.has(entry) { has_hash(entry.name, hash_of(entry.key), @hash) }
@@ -176,6 +177,13 @@ pub simd fn Directory.insert(edit self, name: [u8], inode: u64) fails Refusal {
   claim every entry: Stored {
     if succeeds and @has(entry) and entry.name == name {
       (@block_count() == (old self).block_count()) == (old @tree).has_room(entry.key, name)
+    }
+  }
+
+  // Only full blocks split.
+  claim every entry: Stored {
+    if succeeds and @has(entry) and entry.name == name {
+      @block_count() == (old self).block_count() + (old @tree).blocks_needed(entry.key, name)
     }
   }
 

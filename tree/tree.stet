@@ -1,7 +1,7 @@
 // A directory's blocks, as a B+ tree of entry keys. The root starts as a leaf, so a small directory
 // is just a list with no index. Leaves and index blocks are numbered separately.
 
-part tree_model
+part tree_model, tree_space
 
 import ./cursor { Cursor, Progress }
 import ./disk as disks { Disk }
@@ -295,6 +295,11 @@ pub inline fn Tree.insert(edit self, vacancy: Vacancy, hash: u32, name: [u8], in
 
   // Nothing splits while the leaf has room, counting its gaps.
   claim if succeeds { (@block_count() == (old self).block_count()) == had_room }
+  claim if succeeds {
+    @block_count() == (old self).block_count() + (old self).blocks_needed(key, name)
+  }
+
+  claim @block_count() <= max(@max_blocks, (old self).block_count())
 
   ordinal = Ordinal.of(vacancy.ordinal) else fail NoSpace {}
   entry = leaf.Entry { key: key_of(hash, ordinal), name, inode }
@@ -358,6 +363,7 @@ fn Tree.set_scales(edit self, key: EntryKey, scales: Scales) {
   spec sibling = (old self).shape().news.sibling
   proved require @has_news(News { key, scales, sibling })
   claim @has_news(News { key, sibling }) and @indexes.size == old @indexes.size
+  claim every level: Int { @is_full_at(key, level) == (old self).is_full_at(key, level) }
 
   if @height == 0 {
     @root.scales = scales
@@ -376,11 +382,14 @@ fn Tree.set_scales(edit self, key: EntryKey, scales: Scales) {
 // Counts the blocks that `split_for` would add: one for each that splits, and two for the root.
 fn Tree.blocks_to_split(self, key: EntryKey) -> Int {
   proved require @is_sound()
-  claim result <= @height + 2
+  claim result == @split_size(key, 1)
 
-  for level in 1..=@height {
-    parent = @indexes[@block_for_key(key, level).number]
-    if parent.count() < index.max_children(@disk.block_size) { return level }
+  for level in 1..@height + 1 {
+    invariant @split_size(key, level) == @split_size(key, 1)
+
+    parent = @block_for_key(key, level).number
+    proof one_branch_decides(self, parent, key, level)
+    if @indexes[parent].count() < index.max_children(@disk.block_size) { return level }
   }
 
   @height + 2
@@ -390,7 +399,7 @@ fn Tree.blocks_to_split(self, key: EntryKey) -> Int {
 fn Tree.split_for(edit self, place: Place, entry: leaf.Entry) {
   proved require @is_sound() and @has_vacancy(place, entry.key)
   claim @is_sound() and @adds(old self, entry.stored())
-  claim @block_count() > (old self).block_count()
+  claim @block_count() == (old self).block_count() + (old self).split_size(entry.key, 1)
 
   (scales, upper) = @disk.split(place.reach, place.at, entry)
   @occupied.update(@disk, place.reach.number)
@@ -418,18 +427,24 @@ fn Tree.split_for(edit self, place: Place, entry: leaf.Entry) {
     upper.number,
   )
   @set_scales(entry.key, scales)
+  proof same_split_size(self, old self, entry.key, 1)
   @link_new_leaf(entry.key, upper)
 }
 
 // Gives a parent to the upper half of the leaf that this key belonged in.
 fn Tree.link_new_leaf(edit self, key: EntryKey, upper: Child) {
   proved require @has_news(News { key, sibling: upper })
-  claim @is_sound() and @indexes.size >= old @indexes.size
+  claim @is_sound() and @indexes.size == old @indexes.size + (old self).split_size(key, 1) - 1
 
   var sibling = upper
   for level in 1..@height + 1 {
     // The tree is sound, but for one block at the level below that has no parent.
     invariant @has_news(News { level: level - 1, key, sibling })
+    invariant @indexes.size == old @indexes.size + level - 1
+    invariant (old self).split_size(key, level) == (old self).split_size(key, 1)
+    invariant every above in level..@height + 1 {
+      @is_full_at(key, above) == (old self).is_full_at(key, above)
+    }
 
     number = @adopt(key, level, sibling)
     if @indexes[number].count() <= index.max_children(@disk.block_size) { return }
@@ -446,6 +461,11 @@ fn Tree.adopt(edit self, key: EntryKey, level: Size, sibling: Child) -> BlockNum
   claim @is_sound()
     and @shape().is_branch_for(result, key, level)
     and @indexes.size == old @indexes.size
+  claim do_children_fit(@indexes[result].count(), @block_size())
+    == not (old self).is_full_at(key, level)
+  claim every above in level + 1..@height + 1 {
+    @is_full_at(key, above) == (old self).is_full_at(key, above)
+  }
 
   number = @block_for_key(key, level).number
   spec slot = @indexes[number].slot_of(key)
@@ -453,6 +473,7 @@ fn Tree.adopt(edit self, key: EntryKey, level: Size, sibling: Child) -> BlockNum
     shapes.sibling_starts_within_link(@shape(), number, slot, sibling)
     shapes.adopting_is_sound(@shape(), number, slot, sibling)
     shapes.root_is_on_top(@shape())
+    one_branch_decides(self, number, key, level)
     prove @indexes[number].slot_of(sibling.lowest) == slot
   }
 
@@ -473,6 +494,9 @@ fn Tree.split_index(
     and @shape().is_branch_for(number, key, level)
     and @indexes[number].count() >= 2
   claim @has_news(News { level, key, sibling: result }) and @indexes.size == old @indexes.size + 1
+  claim every above in level + 1..@height + 1 {
+    @is_full_at(key, above) == (old self).is_full_at(key, above)
+  }
 
   upper = @indexes[number].split()
   sibling = Child { lowest: upper.child_at(0).lowest, number: @add_index(upper) }

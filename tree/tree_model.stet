@@ -108,24 +108,6 @@ pub spec fn Tree.adds(self, before: Tree, added: Stored) -> Bool {
   every entry: Stored { @has(entry) == (before.has(entry) or entry == added) }
 }
 
-// Whether the leaf that a key belongs in has room for this name, once its gaps are closed. A block
-// has 20 bytes of its own, and each entry counts for 20 and its name.
-pub spec fn Tree.has_room(self, key: EntryKey, name: [u8]) -> Bool {
-  any number, area in @shape().areas {
-    area.span.covers(key)
-      and 20 + leaf.space_for_all(@disk.page(number).entries()) + 20 + name.size <= @disk.block_size
-  }
-}
-
-// Whether a hash has no ordinal left, or else the leaf for a free one has no room for this name,
-// and there are too few blocks left to split one at every level and add a root.
-pub spec fn Tree.lacks_space(self, hash: u32, name: [u8]) -> Bool {
-  if every ordinal: Ordinal { @has_key(key_of(hash, ordinal)) } { return true }
-  @block_count() + @height + 2 > @max_blocks and any ordinal: Ordinal {
-    not @has_key(key_of(hash, ordinal)) and not @has_room(key_of(hash, ordinal), name)
-  }
-}
-
 proof fn entry_is_at_its_place(tree: Tree, place: Place, entry: Stored) {
   require tree.is_sound(), tree.has(entry), tree.is_place_for(place, entry.key)
   claim tree.has_entry_at(place) and tree.entry_at(place) == entry

@@ -1,0 +1,66 @@
+// How much a tree's blocks hold, and how many more an insert needs. Only claims use this. It spells
+// out README.md's sizes, so that it doesn't share a slip in the code's.
+
+part of tree
+
+// Whether the leaf that a key belongs in has room for this name, once its gaps are closed. A block
+// has 20 bytes of its own, and each entry counts for 20 and its name.
+pub spec fn Tree.has_room(self, key: EntryKey, name: [u8]) -> Bool {
+  any number, area in @shape().areas {
+    area.span.covers(key)
+      and 20 + leaf.space_for_all(@disk.page(number).entries()) + 20 + name.size <= @disk.block_size
+  }
+}
+
+spec fn do_children_fit(count: Int, block_size: Int) -> Bool { 20 + 12 * count <= block_size }
+
+// Whether the index block for a key at this level has no room for another child.
+spec fn Tree.is_full_at(self, key: EntryKey, level: Int) -> Bool {
+  any number, branch in @shape().branches {
+    @shape().is_branch_for(number, key, level)
+      and not do_children_fit(branch.children.size + 1, @block_size())
+  }
+}
+
+// The blocks that a split adds, if the blocks below this level are full. That's one for each full
+// block from the leaf up, and a new root if they all are.
+spec fn Tree.split_size(self, key: EntryKey, level: Int) -> Int {
+  decreases max(@height + 1 - level, 0)
+  claim result >= level
+
+  if level > @height { return level + 1 }
+  if @is_full_at(key, level) { @split_size(key, level + 1) } else { level }
+}
+
+pub spec fn Tree.blocks_needed(self, key: EntryKey, name: [u8]) -> Int {
+  if @has_room(key, name) { 0 } else { @split_size(key, 1) }
+}
+
+// Whether a hash has no ordinal left, or its lowest free one needs more blocks than are left.
+pub spec fn Tree.lacks_space(self, hash: u32, name: [u8]) -> Bool {
+  if every ordinal: Ordinal { @has_key(key_of(hash, ordinal)) } { return true }
+  any ordinal: Ordinal {
+    not @has_key(key_of(hash, ordinal))
+      and (every taken in 0..ordinal { @has_key(key_of(hash, 0) + taken) })
+      and @block_count() + @blocks_needed(key_of(hash, ordinal), name) > @max_blocks
+  }
+}
+
+// Only one index block at each level covers a key, so that one says whether the level is full.
+proof fn one_branch_decides(tree: Tree, number: Int, key: EntryKey, level: Int) {
+  require tree.follows_shape(), tree.shape().is_branch_for(number, key, level)
+  claim tree.is_full_at(key, level)
+    == not do_children_fit(tree.shape().branches[number].children.size + 1, tree.block_size())
+
+  unfold tree.shape().is_sound()
+}
+
+proof fn same_split_size(a: Tree, b: Tree, key: EntryKey, level: Int) {
+  require a.height == b.height,
+    every each: Int { a.is_full_at(key, each) == b.is_full_at(key, each) }
+  require level >= 1
+  decreases max(a.height + 1 - level, 0)
+  claim a.split_size(key, level) == b.split_size(key, level)
+
+  if level <= a.height { same_split_size(a, b, key, level + 1) }
+}
