@@ -90,7 +90,8 @@ These are proved of the public calls, down to the bytes in the leaves, for every
 - Every name keeps its key, and so its place in listings, however many blocks split.
 - A listing gives just the entries from its bookmark on, each once and in order of their keys. An entry's `resume` leads to just those after it, and `from_offset` rebuilds just that bookmark.
 - A listing gets from one leaf to the next that has names within a fixed amount of work, however many have been emptied (tree/cursor.stet).
-- An insert adds blocks exactly when the entry won't fit beside the live entries of its leaf, so gaps never cause a split. It adds one for each full block from that leaf up, and a new root if they all are. A directory never has more than `max_blocks`.
+- An insert adds blocks exactly when the entry won't fit beside the live entries of its leaf, so gaps never cause a split. It adds one for each full block from that leaf up, and a new root if they all are.
+- A directory never has more than `max_blocks`, and no block's entries or children count for more than `block_size` allows.
 - `max_name_size()` is the longest name of which two fit in a block of the size that you gave.
 - A refused insert changes nothing. `:name_too_long` is given exactly for a name over `max_name_size()`, and `:exists` exactly for another that's already there. `:no_space` is only given if the hash has no keys left, or if its lowest free key needs more blocks than are left.
 
@@ -98,9 +99,8 @@ proved.stet puts those together, by making the real calls in any order. A name t
 
 ### Where the proofs stop
 They cover the calls that return. Offsets, indexes and conversions are checked at run time, so a bug there panics and can't touch another block. These are only tested:
-- That no call panics or runs forever. That includes that one split always makes enough room.
+- That no call panics or runs forever.
 - That a lookup among a million names takes about three reads, that `reads_to_find` counts them rightly, and all else about speed and memory.
-- That a directory keeps to the `block_size` that it was given.
 - That the hash is SipHash.
 
 ### The tests

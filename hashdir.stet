@@ -22,7 +22,7 @@ pub type Directory {
   pub readonly size: Size,  // How many names it has.
 }
   claim @tree.is_sound()
-  claim @tree.block_count() <= @tree.max_blocks
+  claim @tree.block_count() <= @tree.max_blocks and @tree.do_blocks_fit()
   // Each name is kept under its own hash, and only once.
   claim every entry: Stored {
     if @tree.has(entry) { has_hash(entry.name, hash_of(entry.key), @hash) }

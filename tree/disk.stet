@@ -177,6 +177,12 @@ pub fn Disk.split(edit self, reach: Reach, at: Position, entry: Entry) -> (Scale
   // Every entry is kept, with its key.
   claim @is_split_of(old self, reach, entry.stored(), result.0, result.1)
 
+  // One split makes enough room.
+  claim if (old self).page(reach.number).fits(@block_size)
+      and leaf.fits_twice(entry.name, @block_size) {
+    @page(reach.number).fits(@block_size) and @page(result.1.number).fits(@block_size)
+  }
+
   var all = Contents(@read(reach.number), reach, at, entry)
   prove every each in all.entries() {
     all.entries().has(each) and each.key < all.whole().bounds.limit
@@ -193,6 +199,13 @@ pub fn Disk.split(edit self, reach: Reach, at: Position, entry: Entry) -> (Scale
     entry.stored(),
     all.entries(),
     lower.end,
+  )
+  proof leaf.halves_fit(
+    all.entries(),
+    lower.end,
+    (old self).page(reach.number),
+    entry.stored(),
+    @block_size,
   )
   (lower_scales, Child { lowest: lower.bounds.limit, number: added, scales })
 }

@@ -22,6 +22,10 @@ pub spec fn Disk.is_laid_out(self) -> Bool {
     and @bodies.size == max(@start_of(@headers.size), 0)
 }
 
+pub spec fn Disk.do_leaves_fit(self) -> Bool {
+  every number in 0..@block_count() { @page(number).fits(@block_size) }
+}
+
 pub spec fn Disk.has_sound_leaf(self, reach: Reach) -> Bool {
   @is_laid_out() and reach.number < @block_count() and @page(reach.number).is_sound(homes_of(reach))
 }

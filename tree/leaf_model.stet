@@ -193,17 +193,19 @@ pub spec fn Page.is_linked_like(self, other: Page) -> Bool {
 
 // Whether this has the entries of an earlier page, and one more.
 pub spec fn Page.adds(self, before: Page, added: Stored) -> Bool {
-  every entry: Stored { @has(entry) == (before.has(entry) or entry == added) }
+  @used == before.used + 20 + added.name.size
+    and every entry: Stored { @has(entry) == (before.has(entry) or entry == added) }
 }
 
 // Whether this has the entries of an earlier page, but for one.
 pub spec fn Page.drops(self, before: Page, dropped: Stored) -> Bool {
-  every entry: Stored { @has(entry) == (before.has(entry) and entry != dropped) }
+  @used <= before.used
+    and every entry: Stored { @has(entry) == (before.has(entry) and entry != dropped) }
 }
 
 // Whether this has the entries of an earlier page, with a new inode in one.
 pub spec fn Page.repoints(self, before: Page, changed: Stored, inode: u64) -> Bool {
-  every entry: Stored {
+  @used == before.used and every entry: Stored {
     @has(entry)
       == ((before.has(entry) and entry != changed) or entry == Stored { ..changed, inode })
   }
@@ -229,6 +231,22 @@ pub spec fn do_keys_rise(entries: [Stored]) -> Bool {
 // The bytes of a block that some entries count for.
 // It spells out README.md's 20 bytes, so that it doesn't share a slip in space_for.
 pub spec fn space_for_all(entries: [Stored]) -> Int { entries.sum(entry => 20 + entry.name.size) }
+
+pub spec fn Page.has_room(self, name: [u8], block_size: Int) -> Bool {
+  20 + @used + 20 + name.size <= block_size
+}
+
+// Whether two entries with this name would fit in a block, beside its own 20 bytes.
+pub spec fn fits_twice(name: [u8], block_size: Int) -> Bool {
+  20 + 2 * (20 + name.size) <= block_size
+}
+
+// Whether a block of this size can hold the page, and split it for any name that `fits_twice`.
+pub spec fn Page.fits(self, block_size: Int) -> Bool {
+  20 + @used <= block_size and every entry: Stored {
+    if @has(entry) { fits_twice(entry.name, block_size) }
+  }
+}
 
 // Whether two pages have an earlier one's entries and one more, divided at the lower one's limit.
 pub spec fn is_split_of(lower: Page, upper: Page, before: Page, added: Stored) -> Bool {

@@ -49,6 +49,7 @@ spec fn Moved.stored(self, records: [u8]) -> Stored {
   opaque
 
   claim hash_of(result.key) == slots.hash(@slot)
+  claim if @is_in(records) { result.name.size == slots.name_size(@slot) }
 
   decoded(@slot, record_at(records, @start, @slot))
 }
@@ -66,6 +67,7 @@ pub fn Contents.new(leaf: Leaf, reach: Reach, at: Position, entry: Entry) -> Con
     result.entries().has(each) == (page.has(each) or each == entry.stored())
   }
 
+  claim space_for_all(result.entries()) == page.used + 20 + entry.name.size
   claim result.whole().bounds == Bounds { low: reach.low, limit: page.limit() }
   claim result.whole().next == page.next
 
@@ -74,6 +76,7 @@ pub fn Contents.new(leaf: Leaf, reach: Reach, at: Position, entry: Entry) -> Con
   proof {
     merging_keeps_order(page, homes_of(reach), at, entry.stored())
     merging_adds_entry(page, at, entry.stored())
+    merging_adds_space(page, homes_of(reach), at, entry.stored())
   }
 
   sorted = merged_slots(leaf, at, added, proof_only(records))
@@ -169,8 +172,9 @@ pub fn Contents.whole(self) -> Share {
 pub fn Contents.halves(self, upper_number: BlockNumber) -> (Share, Share) {
   proved require @is_sound()
   claim are_halves(result.0, result.1, @whole(), @entries()) and result.0.next == upper_number
+  claim is_balanced(@entries(), result.0.end)
 
-  cut = balanced_cut(@sorted)
+  cut = balanced_cut(@sorted, proof_only(@entries()))
   boundary = separator(@key(cut - 1), @key(cut))
   below = Bounds { ..@bounds, limit: boundary }
   above = Bounds { ..@bounds, low: hash_below(boundary) }
@@ -203,15 +207,34 @@ fn Contents.key(self, number: Size) -> EntryKey {
 
 // Puts each entry on the side that its middle byte is on. The entries come to at most one and a
 // half leaves, and the cut is off by at most a quarter of one, so each side fits in a leaf.
-fn balanced_cut(all: [Moved]) -> Size {
+fn balanced_cut(all: [Moved], entries: ProofOnly<List<Stored>>) -> Size {
+  proved require are_sized_like(all, entries)
+  claim is_balanced(entries, result)
+
+  proof moved_keep_space(all, entries)
   total = all.sum(entry => entry.space())
   var cut: Size = 0, below = 0
   while 2 * below + all[cut].space() <= total {
+    invariant cut <= all.size and below == space_for_all(entries[..cut])
+    invariant cut == 0 or 2 * below <= total + 20 + entries[cut - 1].name.size
+
     below += all[cut].space()
     cut += 1
   }
 
   cut
+}
+
+spec fn are_sized_like(sorted: [Moved], entries: [Stored]) -> Bool {
+  sorted.size == entries.size
+    and every i in 0..sorted.size { slots.name_size(sorted[i].slot) == entries[i].name.size }
+}
+
+// Whether each side of a cut outweighs the other by at most its entry that's next to the cut.
+pub spec fn is_balanced(entries: [Stored], cut: Int) -> Bool {
+  if not (0 <= cut < entries.size) { return false }
+  excess = 2 * space_for_all(entries[..cut]) - space_for_all(entries)
+  -excess <= 20 + entries[cut].name.size and (cut == 0 or excess <= 20 + entries[cut - 1].name.size)
 }
 
 fn Moved.space(self) -> Int { space_for(slots.name_size(@slot)) }
@@ -266,6 +289,7 @@ pub spec fn Page.holds_share(self, share: Share, entries: [Stored], scales: Scal
   @is_sound(Homes { low: share.bounds.low, scale: scales.home })
     and share.first <= share.end <= entries.size
     and @entries() == entries[share.first..share.end]
+    and @used == space_for_all(entries[share.first..share.end])
     and @limit() == share.bounds.limit
     and @next == share.next
 }

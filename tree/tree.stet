@@ -55,7 +55,7 @@ pub data NoSpace {}
 pub fn Tree.new(block_size: BlockSize, max_blocks: BlockLimit) -> Tree {
   claim result.is_sound() and every entry: Stored { not result.has(entry) }
   claim result.block_size() == block_size and result.max_blocks == max_blocks
-  claim result.block_count() == 1
+  claim result.block_count() == 1 and result.do_blocks_fit()
 
   (disk, scales) = Disk.with_first_leaf(block_size)
   root = Reach { number: 0, low: 0, high: u32.max_value(), scales }
@@ -289,6 +289,7 @@ pub inline fn Tree.insert(edit self, vacancy: Vacancy, hash: u32, name: [u8], in
   spec had_room = (old self).has_room(key, name)
   proved require @is_sound() and @is_vacancy(vacancy, hash)
   claim @is_sound()
+  claim if (old self).do_blocks_fit() and leaf.fits_twice(name, @block_size()) { @do_blocks_fit() }
   claim if succeeds { @adds(old self, Stored { key, name, inode }) }
   claim if fails { identical(self, old self) }
   claim if fails { @lacks_space(hash, name) }
@@ -318,7 +319,12 @@ pub inline fn Tree.insert(edit self, vacancy: Vacancy, hash: u32, name: [u8], in
 // Adds an entry to its leaf as that stands. Returns false if the leaf isn't ready for it.
 inline fn Tree.insert_in_place(edit self, place: Place, entry: leaf.Entry) -> Bool {
   proved require @is_sound() and @has_vacancy(place, entry.key)
+  proved require @disk.page(place.reach.number).has_room(entry.name, @block_size())
   claim @is_sound() and @block_count() == (old self).block_count()
+  claim if (old self).do_blocks_fit() and leaf.fits_twice(entry.name, @block_size()) {
+    @do_blocks_fit()
+  }
+
   claim if result {
     @adds(old self, entry.stored())
   } else {
@@ -339,8 +345,12 @@ inline fn Tree.insert_in_place(edit self, place: Place, entry: leaf.Entry) -> Bo
 // Adds an entry to a leaf that has room for it but isn't ready, by writing the leaf afresh.
 fn Tree.refill_for(edit self, place: Place, entry: leaf.Entry) {
   proved require @is_sound() and @has_vacancy(place, entry.key)
+  proved require @disk.page(place.reach.number).has_room(entry.name, @block_size())
   claim @is_sound() and @adds(old self, entry.stored())
   claim @block_count() == (old self).block_count()
+  claim if (old self).do_blocks_fit() and leaf.fits_twice(entry.name, @block_size()) {
+    @do_blocks_fit()
+  }
 
   scales = @disk.refill(place.reach, place.at, entry)
   @occupied.update(@disk, place.reach.number)
@@ -363,6 +373,7 @@ fn Tree.set_scales(edit self, key: EntryKey, scales: Scales) {
   spec sibling = (old self).shape().news.sibling
   proved require @has_news(News { key, scales, sibling })
   claim @has_news(News { key, sibling }) and @indexes.size == old @indexes.size
+  claim if (old self).do_indexes_fit() { @do_indexes_fit() }
   claim every level: Int { @is_full_at(key, level) == (old self).is_full_at(key, level) }
 
   if @height == 0 {
@@ -400,6 +411,9 @@ fn Tree.split_for(edit self, place: Place, entry: leaf.Entry) {
   proved require @is_sound() and @has_vacancy(place, entry.key)
   claim @is_sound() and @adds(old self, entry.stored())
   claim @block_count() == (old self).block_count() + (old self).split_size(entry.key, 1)
+  claim if (old self).do_blocks_fit() and leaf.fits_twice(entry.name, @block_size()) {
+    @do_blocks_fit()
+  }
 
   (scales, upper) = @disk.split(place.reach, place.at, entry)
   @occupied.update(@disk, place.reach.number)
@@ -435,12 +449,14 @@ fn Tree.split_for(edit self, place: Place, entry: leaf.Entry) {
 fn Tree.link_new_leaf(edit self, key: EntryKey, upper: Child) {
   proved require @has_news(News { key, sibling: upper })
   claim @is_sound() and @indexes.size == old @indexes.size + (old self).split_size(key, 1) - 1
+  claim if (old self).do_indexes_fit() { @do_indexes_fit() }
 
   var sibling = upper
   for level in 1..@height + 1 {
     // The tree is sound, but for one block at the level below that has no parent.
     invariant @has_news(News { level: level - 1, key, sibling })
     invariant @indexes.size == old @indexes.size + level - 1
+    invariant if (old self).do_indexes_fit() { @do_indexes_fit() }
     invariant (old self).split_size(key, level) == (old self).split_size(key, 1)
     invariant every above in level..@height + 1 {
       @is_full_at(key, above) == (old self).is_full_at(key, above)
@@ -461,6 +477,7 @@ fn Tree.adopt(edit self, key: EntryKey, level: Size, sibling: Child) -> BlockNum
   claim @is_sound()
     and @shape().is_branch_for(result, key, level)
     and @indexes.size == old @indexes.size
+  claim if (old self).do_indexes_fit() { @do_indexes_fit_but(result) }
   claim do_children_fit(@indexes[result].count(), @block_size())
     == not (old self).is_full_at(key, level)
   claim every above in level + 1..@height + 1 {
@@ -494,6 +511,7 @@ fn Tree.split_index(
     and @shape().is_branch_for(number, key, level)
     and @indexes[number].count() >= 2
   claim @has_news(News { level, key, sibling: result }) and @indexes.size == old @indexes.size + 1
+  claim if (old self).do_indexes_fit_but(number) { @do_indexes_fit() }
   claim every above in level + 1..@height + 1 {
     @is_full_at(key, above) == (old self).is_full_at(key, above)
   }
@@ -509,6 +527,7 @@ fn Tree.split_index(
 fn Tree.add_root(edit self, sibling: Child) {
   proved require @follows_shape() and @shape().has_split_root(sibling)
   claim @is_sound() and @indexes.size == old @indexes.size + 1
+  claim if (old self).do_indexes_fit() { @do_indexes_fit() }
 
   old_root = Child { lowest: 0, number: @root.number, scales: @root.scales }
   number = @add_index(Index([old_root, sibling], @root.high))
@@ -539,6 +558,7 @@ pub fn Tree.set_inode(edit self, place: Place, inode: u64) {
   spec changed = (old self).entry_at(place)
   proved require @is_sound() and @has_entry_at(place)
   claim @is_sound() and @block_count() == (old self).block_count()
+  claim if (old self).do_blocks_fit() { @do_blocks_fit() }
   claim every entry: Stored {
     @has(entry)
       == (((old self).has(entry) and entry != changed) or entry == Stored { ..changed, inode })
@@ -553,6 +573,7 @@ pub inline fn Tree.remove(edit self, place: Place) {
   spec removed = (old self).entry_at(place)
   proved require @is_sound() and @has_entry_at(place)
   claim @is_sound() and @block_count() == (old self).block_count()
+  claim if (old self).do_blocks_fit() { @do_blocks_fit() }
   claim every entry: Stored { @has(entry) == ((old self).has(entry) and entry != removed) }
 
   @disk.remove(place.reach, place.at)

@@ -14,6 +14,20 @@ pub spec fn Tree.has_room(self, key: EntryKey, name: [u8]) -> Bool {
 
 spec fn do_children_fit(count: Int, block_size: Int) -> Bool { 20 + 12 * count <= block_size }
 
+// Whether no block holds more than the block size allows.
+pub spec fn Tree.do_blocks_fit(self) -> Bool { @disk.do_leaves_fit() and @do_indexes_fit() }
+
+spec fn Tree.do_indexes_fit(self) -> Bool {
+  every branch in @shape().branches { do_children_fit(branch.children.size, @block_size()) }
+}
+
+// `overfull` may have one child too many, until it's split.
+spec fn Tree.do_indexes_fit_but(self, overfull: BlockNumber) -> Bool {
+  every number, branch in @shape().branches {
+    do_children_fit(branch.children.size - Int(overfull == number), @block_size())
+  }
+}
+
 // Whether the index block for a key at this level has no room for another child.
 spec fn Tree.is_full_at(self, key: EntryKey, level: Int) -> Bool {
   any number, branch in @shape().branches {

@@ -41,6 +41,15 @@ proof fn copied_record_reads_back(body: [u8], heap_size: Int, records: [u8], mov
   claim moved.stored(records) == entry_in(body[body.size - heap_size..], moved.slot)
 }
 
+proof fn moved_keep_space(sorted: [Moved], entries: [Stored]) {
+  require are_sized_like(sorted, entries)
+  claim sorted.sum(entry => entry.space()) == space_for_all(entries)
+
+  if sorted.size > 0 {
+    moved_keep_space(sorted[..sorted.size - 1], entries[..sorted.size - 1])
+  }
+}
+
 // A page's entries, with a new one before the slot `at`.
 spec fn Page.merged(self, at: Int, added: Stored) -> [Stored] {
   require 0 <= at <= @table.size
@@ -65,6 +74,14 @@ proof fn merging_adds_entry(page: Page, at: Int, added: Stored) {
   }
 
   page_has_its_entries(page)
+}
+
+proof fn merging_adds_space(page: Page, homes: Homes, at: Int, added: Stored) {
+  require page.is_sound(homes), 0 <= at <= page.table.size
+  claim space_for_all(page.merged(at, added)) == page.used + 20 + added.name.size
+
+  list_keeps_space(page.table[..at], page.heap)
+  list_keeps_space(page.table[at..], page.heap)
 }
 
 // The slots that aren't empty.
@@ -161,4 +178,16 @@ pub proof fn halves_keep_entries(
 
   page_has_its_entries(lower)
   page_has_its_entries(upper)
+}
+
+pub proof fn halves_fit(all: [Stored], cut: Int, before: Page, added: Stored, block_size: Int) {
+  require 0 < cut < all.size, is_balanced(all, cut)
+  require space_for_all(all) == before.used + 20 + added.name.size
+  require every entry: Stored { all.has(entry) == (before.has(entry) or entry == added) }
+  claim if before.fits(block_size) and fits_twice(added.name, block_size) {
+    20 + space_for_all(all[..cut]) <= block_size and 20 + space_for_all(all[cut..]) <= block_size
+  }
+
+  prove all.has(all[cut - 1]) and all.has(all[cut])
+  prove space_for_all(all) == space_for_all(all[..cut]) + space_for_all(all[cut..])
 }
