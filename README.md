@@ -94,12 +94,13 @@ These are proved of the public calls, down to the bytes in the leaves, for every
 - A directory never has more than `max_blocks`, and no block's entries or children count for more than `block_size` allows.
 - `max_name_size()` is the longest name of which two fit in a block of the size that you gave.
 - A refused insert changes nothing. `:name_too_long` is given exactly for a name over `max_name_size()`, and `:exists` exactly for another that's already there. `:no_space` is only given if the hash has no keys left, or if its lowest free key needs more blocks than are left.
+- No lookup, change or step of a listing runs forever, unless a hash of your own does.
 
 proved.stet puts those together, by making the real calls in any order. A name that exists throughout a listing appears in it exactly once, and a name that was added is found with its inode until it's replaced or removed. Stet only vouches for these two with the package's own hash, though the claims that they follow from cover yours too.
 
 ### Where the proofs stop
 They cover the calls that return. Offsets, indexes and conversions are checked at run time, so a bug there panics and can't touch another block. These are only tested:
-- That no call panics or runs forever.
+- That no call panics.
 - That a lookup among a million names takes about three reads, that `reads_to_find` counts them rightly, and all else about speed and memory.
 - That the hash is SipHash.
 

@@ -95,6 +95,8 @@ pub spec fn Entry.stored(self) -> Stored {
 
 pub Listing is Iterator {
   fn next(edit self) -> Entry? {
+    claim terminates
+
     // It takes out one of the entries that were still to come, whose bookmark leads to the rest.
     claim if result is some(listed) {
       (old self).has(listed.stored()) and listed.resume.offset > 0 and every other: Stored {
@@ -156,6 +158,7 @@ pub fn Directory.with_hash(
 // Returns a name's inode.
 pub simd fn Directory.find(self, name: [u8]) -> u64? {
   claim @maps(name, result)
+  claim terminates
 
   @look_up(name).inode
 }
@@ -192,6 +195,7 @@ pub simd fn Directory.insert(edit self, name: [u8], inode: u64) fails Refusal {
   claim (fails :exists) == (name.size <= @max_name_size() and (old self).has_name(name))
   claim if fails :no_space { @tree.lacks_space(@hash.of(name), name) }
   claim if fails { identical(self, old self) }
+  claim terminates
 
   if name.size > @max_name_size() { fail :name_too_long }
   hash = @hash.of(name)
@@ -220,6 +224,7 @@ pub simd fn Directory.replace(edit self, name: [u8], inode: u64) -> u64? {
   }
 
   claim @size == old @size and @block_count() == (old self).block_count()
+  claim terminates
 
   :found(found) = @search(name) else return none
   @tree.set_inode(found.place, inode)
@@ -238,6 +243,7 @@ pub simd fn Directory.remove(edit self, name: [u8]) -> u64? {
 
   claim if result is not none { @size == old @size - 1 }
   claim @block_count() == (old self).block_count()
+  claim terminates
 
   :found(found) = @search(name) else return none
   @tree.remove(found.place)
@@ -249,6 +255,7 @@ pub simd fn Directory.remove(edit self, name: [u8]) -> u64? {
 // that you used. The directory may change in any way before you list from there, and a name that
 // it had throughout still appears exactly once.
 pub fn Directory.entries(self, bookmark: Bookmark = Bookmark.start()) -> Listing {
+  claim terminates
   claim every entry: Stored {
     result.has(entry) == (@has(entry) and entry.key >= bookmark.offset)
   }

@@ -35,6 +35,10 @@ pub spec fn Cursor.has(self, entry: Stored) -> Bool {
   @disk.has(entry) and entry.key >= @progress.key
 }
 
+spec fn Cursor.has_more_in_leaf(self) -> Bool {
+  any at in @progress.at..@block.page().table.size { @block.page().is_live(at) }
+}
+
 // Returns a cursor at the first entry from this position on.
 pub fn Cursor.new(
   disk: Disk,
@@ -82,6 +86,8 @@ pub inline fn Cursor.next(edit self) -> Entry? {
   }
 
   while @unlisted == 0 {
+    decreases (Int(not @has_more_in_leaf()), max(@block.slot_count() - @group, 0))
+
     if not @next_group() { return none }
   }
 
@@ -104,8 +110,10 @@ fn Cursor.next_group(edit self) -> Bool {
   // However many leaves there are, one call with bounded work gets to the next that has entries.
   claim cost.steps() <= 2000
   claim if result {
-    (@progress.number == old @progress.number and @group > old @group)
-      or @block.page().has_entries()
+    (@block.page() == (old @block).page()
+        and @group > old @group
+        and @has_more_in_leaf() == (old self).has_more_in_leaf())
+      or (@has_more_in_leaf() and not (old self).has_more_in_leaf())
   }
 
   spec now = @progress

@@ -222,6 +222,7 @@ pub inline fn Leaf.probe(self, reach: Reach, hash: u32) -> (Position, Slot) {
   for ahead in 0..3 { passed += Int(near.load_le64(ahead * slot_size) < target) }
   var at = first + passed, slot = near.load_le64(passed * slot_size)
   while slot < target {
+    decreases page.table.size - at
     invariant first <= at <= page.table.size and slot == slot_at(@body, at)
     invariant at == first or slot_at(@body, at - 1) < target
 

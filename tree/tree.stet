@@ -233,6 +233,7 @@ fn Tree.scan(self, hash: u32, name: [u8]) -> Scan {
   var reads = @height + 1, ordinal: u64 = 0
   spec var bound: Int = first_key
   loop {
+    decreases no_limit - areas[number].span.limit
     invariant @disk.divides_at(areas, number, start, bound)
     invariant @disk.page(number).is_place_for(areas[number].homes(), start, first_key)
       and first_key <= bound
