@@ -159,10 +159,6 @@ inline fn next_with_entries(
   if block.is_last() { return none }
   proof disks.passing_a_leaf(disk, progress.areas, progress.number, progress.at, progress.key)
   if not disk.read(block.next()).is_empty() { return block.next() }
-  proof {
-    marks.later_leaves_are_marked(occupied, disk, progress.areas, progress.number)
-    unfold occupied.is_for(disk)
-  }
-
+  proof marks.later_leaves_are_marked(occupied, disk, progress.areas, progress.number)
   occupied.first_after(Int(block.limit()))?.number
 }

@@ -93,8 +93,4 @@ spec fn Disk.has_other_bytes_of(self, before: Disk, number: BlockNumber) -> Bool
 proof fn editing_spares_pages(after: Disk, before: Disk, number: BlockNumber) {
   require before.is_laid_out(), after.has_other_bytes_of(before, number)
   claim after.differs_only_in(before, number)
-
-  prove every other in 0..after.block_count() {
-    if other != number { after.page(other) == before.page(other) }
-  }
 }

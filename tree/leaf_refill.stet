@@ -216,7 +216,6 @@ fn balanced_cut(all: [Moved], entries: ProofOnly<List<Stored>>) -> Size {
   var cut: Size = 0, below = 0
   while 2 * below + all[cut].space() <= total {
     invariant cut <= all.size and below == space_for_all(entries[..cut])
-    invariant cut == 0 or 2 * below <= total + 20 + entries[cut - 1].name.size
 
     below += all[cut].space()
     cut += 1

@@ -134,7 +134,6 @@ fn Tree.block_for_key(self, key: EntryKey, level: Size = 0) -> Reach {
   proved require @follows_shape() and @shape().is_settled_to(level) and level <= @height
   claim @shape().is_block_for(result, key, level)
 
-  proof shapes.root_covers_every_key(@shape(), key)
   var reach = @root
   for depth in 0..@height - level {
     // Each block on the way down covers the key.
@@ -212,7 +211,6 @@ fn Tree.search_all_ordinals(self, hash: u32, name: [u8]) -> Outcome {
   key = key_of(hash, 0) + ordinal
   place = @place_of(key)
   inode = lookup.inode else return :absent(Vacancy { place, ordinal })
-  proof entry_is_at_its_place(self, place, Stored { key, name, inode })
   :found(Found { place, inode })
 }
 
@@ -234,6 +232,8 @@ fn Tree.scan(self, hash: u32, name: [u8]) -> Scan {
   spec var bound: Int = first_key
   loop {
     decreases no_limit - areas[number].span.limit
+
+    // It has passed just the entries whose keys are below `bound`.
     invariant @disk.divides_at(areas, number, start, bound)
     invariant @disk.page(number).is_place_for(areas[number].homes(), start, first_key)
       and first_key <= bound
@@ -457,7 +457,6 @@ fn Tree.link_new_leaf(edit self, key: EntryKey, upper: Child) {
     // The tree is sound, but for one block at the level below that has no parent.
     invariant @has_news(News { level: level - 1, key, sibling })
     invariant @indexes.size == old @indexes.size + level - 1
-    invariant if (old self).do_indexes_fit() { @do_indexes_fit() }
     invariant (old self).split_size(key, level) == (old self).split_size(key, 1)
     invariant every above in level..@height + 1 {
       @is_full_at(key, above) == (old self).is_full_at(key, above)
@@ -492,7 +491,6 @@ fn Tree.adopt(edit self, key: EntryKey, level: Size, sibling: Child) -> BlockNum
     shapes.adopting_is_sound(@shape(), number, slot, sibling)
     shapes.root_is_on_top(@shape())
     one_branch_decides(self, number, key, level)
-    prove @indexes[number].slot_of(sibling.lowest) == slot
   }
 
   @indexes[number].insert(sibling)

@@ -108,13 +108,6 @@ pub spec fn Tree.adds(self, before: Tree, added: Stored) -> Bool {
   every entry: Stored { @has(entry) == (before.has(entry) or entry == added) }
 }
 
-proof fn entry_is_at_its_place(tree: Tree, place: Place, entry: Stored) {
-  require tree.is_sound(), tree.has(entry), tree.is_place_for(place, entry.key)
-  claim tree.has_entry_at(place) and tree.entry_at(place) == entry
-
-  prove tree.disk.page(place.reach.number).has(entry)
-}
-
 // An edit within one leaf leaves the tree sound, and the other leaves' entries alone.
 proof fn editing_is_sound(after: Tree, before: Tree, reach: Reach, key: EntryKey) {
   spec now = after.disk.page(reach.number)

@@ -65,8 +65,6 @@ proof fn one_branch_decides(tree: Tree, number: Int, key: EntryKey, level: Int) 
   require tree.follows_shape(), tree.shape().is_branch_for(number, key, level)
   claim tree.is_full_at(key, level)
     == not do_children_fit(tree.shape().branches[number].children.size + 1, tree.block_size())
-
-  unfold tree.shape().is_sound()
 }
 
 proof fn same_split_size(a: Tree, b: Tree, key: EntryKey, level: Int) {

@@ -81,7 +81,6 @@ proof fn merging_adds_space(page: Page, homes: Homes, at: Int, added: Stored) {
   claim space_for_all(page.merged(at, added)) == page.used + 20 + added.name.size
 
   list_keeps_space(page.table[..at], page.heap)
-  list_keeps_space(page.table[at..], page.heap)
 }
 
 // The slots that aren't empty.
@@ -187,7 +186,4 @@ pub proof fn halves_fit(all: [Stored], cut: Int, before: Page, added: Stored, bl
   claim if before.fits(block_size) and fits_twice(added.name, block_size) {
     20 + space_for_all(all[..cut]) <= block_size and 20 + space_for_all(all[cut..]) <= block_size
   }
-
-  prove all.has(all[cut - 1]) and all.has(all[cut])
-  prove space_for_all(all) == space_for_all(all[..cut]) + space_for_all(all[cut..])
 }

@@ -20,8 +20,6 @@ pub proof fn editing_keeps_marks(
   claim now.is_for(after)
 
   limits_differ(before, areas)
-  unfold was.is_for(before)
-  unfold now.is_for(after)
 }
 
 pub proof fn splitting_keeps_marks(
@@ -41,10 +39,6 @@ pub proof fn splitting_keeps_marks(
   require midway.is_update_of(was, after, lower), now.is_update_of(midway, after, upper)
 
   claim now.is_for(after)
-
-  limits_differ(after, areas)
-  unfold was.is_for(before)
-  unfold now.is_for(after)
 }
 
 proof fn limits_differ(disk: Disk, areas: [Area]) {
@@ -64,6 +58,4 @@ pub proof fn later_leaves_are_marked(occupied: Occupied, disk: Disk, areas: [Are
       occupied.has(Mark { limit: Int(areas[later].span.limit), number: later })
     }
   }
-
-  unfold occupied.is_for(disk)
 }
