@@ -52,7 +52,7 @@ Each entry has a key that never changes: its name's 32-bit hash, and then the lo
 
 Hashes are evenly spread, so a lookup works out where to look, and hardly searches. Each index block has a guide from a hash to its child (tree/index.stet). The child's link says where in the leaf that hash's slot is, and roughly where its record is, so both are fetched at once. A leaf's layout is at the top of tree/leaf.stet.
 
-Leaves are never merged or given back. A sorted map in memory has those that hold names, so a listing passes any number of emptied ones at once.
+Leaves are never merged or given back. A sorted map in memory has those that hold names, so a listing passes any number of emptied ones at once. A directory whose names keep changing can still grow while its `size` doesn't. Above all, avoid a hash that rises with time, such as a job's number, since new names then never reuse the emptied leaves.
 
 A block's size sets how much it holds, and not how it's kept in memory. An entry counts for 20 bytes and its name, a child for 12, and each block has 20 of its own. Index blocks and a directory's first 16 leaves take only about as much memory as they need.
 
@@ -67,7 +67,7 @@ The times are rough, and are for blocks of 4,096 bytes on a processor with AVX-5
 | 5 million, of 20 bytes | 3 | 71,595 | 0.3 µs | 0.2 µs |
 | 30 million, of 20 bytes | 4 | 429,423 | 0.4 µs | 0.4 µs |
 
-Blocks of 8,192 bytes bring the third row down to three reads. Fewer than one name in 30,000 takes an extra read, because its hash spans two leaves. A poor hash of your own is slow, since the names that share a hash are compared one by one.
+Blocks of 8,192 bytes bring the third row down to three reads. In these runs, fewer than one name in 30,000 takes an extra read, because its hash spans two leaves. A poor hash of your own is slow, since the names that share a hash are compared one by one.
 
 bench/spool.stet times a busy server's spool directory, with 20,000 small directories beside it. Most of its names have 8 to 60 bytes.
 
@@ -107,6 +107,7 @@ They cover the calls that return. Offsets, indexes and conversions are checked a
 ### The tests
 - Random inserts, replacements and removals are compared with a Map, while three paused listings take turns, with small blocks and hashes that collide heavily.
 - Another random test checks the whole tree after each change, and that it grew exactly when a leaf overflowed.
+- A lookup is run with every index block that it doesn't count made unreadable.
 - tests/same_answers.tests makes the same calls on this package and on the untuned one in tests/plain. It compares every answer, bookmark and count of blocks or reads.
 - tree/leaf.tests checks that slots and records are near where a lookup first looks.
 - The hash is compared with std's SipHash.
@@ -123,3 +124,4 @@ Each layer says what has to be true of it, and each change is proved to keep tha
 | index_model.stet | A block's guide leads to the child that a plain scan would find. |
 | shape.stet, shape_changes.stet | Which keys belong under each block, and that its parent has the right range and scales, apart from a split that's under way. |
 | tree_model.stet | The real blocks have that shape, and what a search has to answer. |
+| tree_space.stet | How much a block may hold, and how many blocks an insert needs. |
