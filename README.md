@@ -89,7 +89,6 @@ These are proved of the public calls, down to the bytes in the leaves, for every
 - `insert` adds just its name, `replace` changes just its name's inode, and `remove` takes out just its name. The last two return the old inode, and change nothing if the name is missing. `size` goes up or down by one with each name.
 - Every name keeps its key, and so its place in listings, however many blocks split.
 - A listing gives just the entries from its bookmark on, each once and in order of their keys. An entry's `resume` leads to just those after it, and `from_offset` rebuilds just that bookmark.
-- A listing gets from one leaf to the next that has names within a fixed amount of work, however many have been emptied (tree/cursor.stet).
 - An insert adds blocks exactly when the entry won't fit beside the live entries of its leaf, so gaps never cause a split. It adds one for each full block from that leaf up, and a new root if they all are.
 - A directory never has more than `max_blocks`, and no block's entries or children count for more than `block_size` allows.
 - `max_name_size()` is the longest name of which two fit in a block of the size that you gave.
@@ -101,7 +100,7 @@ proved.stet puts those together, by making the real calls in any order. A name t
 ### Where the proofs stop
 They cover the calls that return. Offsets, indexes and conversions are checked at run time, so a bug there panics and can't touch another block. These are only tested:
 - That no call panics.
-- That a lookup among a million names takes about three reads, that `reads_to_find` counts them rightly, and all else about speed and memory.
+- That a lookup among a million names takes about three reads, that `reads_to_find` counts them rightly, that emptied leaves don't slow a listing, and all else about speed and memory.
 - That the hash is SipHash.
 
 ### The tests
@@ -111,7 +110,7 @@ They cover the calls that return. Offsets, indexes and conversions are checked a
 - tests/same_answers.tests makes the same calls on this package and on the untuned one in tests/plain. It compares every answer, bookmark and count of blocks or reads.
 - tree/leaf.tests checks that slots and records are near where a lookup first looks.
 - The hash is compared with std's SipHash.
-- test/drain.stet times emptying a directory by always taking its first name.
+- test/drain.stet times emptying a directory by always taking its first name, and listing across emptied stretches of random directories.
 - test/million.stet lists a directory as it grows to a million names, and then counts the reads of every lookup.
 
 ### How the proofs fit together

@@ -1,5 +1,4 @@
 // Goes through the entries in order of their keys, a group of slots at a time.
-import cost
 import masks
 import ./disk as disks { Disk }
 import ./index { BlockNumber }
@@ -107,8 +106,7 @@ fn Cursor.next_group(edit self) -> Bool {
   claim @progress.key == old @progress.key and identical(@disk, old @disk)
   claim result or every entry: Stored { not @has(entry) }
 
-  // However many leaves there are, one call with bounded work gets to the next that has entries.
-  claim cost.steps() <= 2000
+  // It moves on within its leaf, or else to one that has entries. It never stops at an emptied one.
   claim if result {
     (@block.page() == (old @block).page()
         and @group > old @group

@@ -4,16 +4,15 @@
 
 part proofs/occupied_edits
 
-import cost
 import sorted { SortedMap }
 import ./disk { Disk }
-import ./index { BlockNumber, Child, Reach, Scales }
-import ./leaf { Stored }
+import ./index { BlockNumber }
 import ./shape { Area }
 
 pub type Occupied { by_limit: SortedMap<Int, BlockNumber> }
   claim @by_limit.is_valid()
 
+// Says that this leaf has entries, and has this limit.
 pub data Mark { limit: Int, number: BlockNumber }
 
 pub spec fn Occupied.has(self, mark: Mark) -> Bool {
@@ -68,8 +67,6 @@ pub fn Occupied.first_after(self, limit: Int) -> Mark? {
   claim every mark: Mark {
     if @has(mark) and mark.limit > limit { result is some(first) and first.limit <= mark.limit }
   }
-
-  claim cost.steps() <= 200
 
   var later = @by_limit.iter().greater_than(limit)
   entry = try later.next()

@@ -10,7 +10,7 @@ pub proof fn editing_keeps_marks(
   after: Disk,
   before: Disk,
   areas: [Area],
-  reach: Reach,
+  reach: index.Reach,
 ) {
   spec is_alike = after.page(reach.number).has_entries() == before.page(reach.number).has_entries()
 
