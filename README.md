@@ -47,6 +47,53 @@ demo/main.stet lists a directory in pages. Build it with `stet build demo/main.s
 
 A block has 64 to 65,536 bytes. A name can take nearly half of one, which is 2,018 bytes by default. A name that's added or removed during a listing may or may not appear in it. A listing borrows the directory, so leave the loop before you change anything, and resume from the bookmark.
 
+## Keeping it on disk
+The package does no input or output. You give it functions that write or read a block by its number, and a failure of theirs comes back to you as it is. A saved directory is its blocks, numbered from 0 without holes, and a label of at most 128 bytes.
+
+| Call | What it does |
+|-|-|
+| `save(write_block, write_label)` | Hands over the blocks that have changed since the last successful save or load, in order of their numbers, and then the label. |
+| `save_all(write_block, write_label)` | The same, with every block. |
+
+A replacement, a removal or an insert that splits nothing changes one block, and an insert that adds k blocks changes at most 2k + 1. If any write fails, even the label's, all of that save's blocks stay due. A save isn't atomic, so put its writes in one transaction of your journal.
+
+### The layout
+Numbers are unsigned and little-endian. A *key* is a name's hash times 2^31, plus an ordinal below 2^31 - 1 that tells apart the names with that hash. The package's own hash is the low 32 bits of SipHash-1-3, keyed by the seed, of eight zero bytes and then the name. `crc32(start, bytes)` is zlib's.
+
+The label has 56 bytes. Later versions will keep the first three fields.
+
+| At | Bytes | Field |
+|-:|-:|-|
+| 0 | 4 | `crc32(0, the rest of the label)` |
+| 4 | 4 | `hdir` in ASCII |
+| 8 | 4 | The version, which is 1 |
+| 12 | 4 | The block size |
+| 16 | 8 | `max_blocks` |
+| 24 | 8 | How many blocks there are, from 1 to `max_blocks` |
+| 32 | 4 | The root's number |
+| 36 | 2 | The root's level, up to 31 |
+| 38 | 2 | 1 for the package's own hash, or 0 for a caller's |
+| 40 | 8 | SipHash-2-4 of `hashdir seed` in ASCII, keyed by the seed, or 0 for a caller's hash |
+| 48 | 8 | The sum, modulo 2^64, of each whole block's SipHash-2-4 under a key of zeros |
+
+Each block starts with this header.
+
+| At | Bytes | Field |
+|-:|-:|-|
+| 0 | 4 | `crc32(the block's number, the rest of the block)` |
+| 4 | 2 | Its level, which is 0 for a leaf, and for an index block is one more than its children's |
+| 6 | 2 | How many entries or children it has |
+| 8 | 8 | A leaf's *limit*, which is the lowest key that belongs in the next leaf, or 2^63 - 1 in the last. An index block has 0. |
+| 16 | 4 | The next leaf's number. The last leaf and an index block have 0. |
+
+Its entries or children follow, with rising keys and no padding, and the rest is zeros.
+- An entry is its key (8 bytes), its inode (8), its name's size (4) and its name. No name is over `max_name_size()`, or is in the directory twice. A leaf may be empty.
+- A child is the lowest key that belongs under it (8 bytes) and its block's number (4). The root index has at least two. Any other has at least half of the `(block size - 20) / 12` that fit, rounded up.
+
+The root's range of keys is from 0 up to, but not including, 2^63 - 1. A child's is from its own key to the next child's, or to the end of its parent's range. A first child's key is the start of its parent's range, and no range is empty. A leaf's keys are within its range, and its limit is the end of that range. Every block is in the tree exactly once.
+
+A boundary between leaves is the key of a name that was there when they split, and it stays if that name is removed. That hash is all that a removed name can leave behind.
+
 ## How it works
 Each entry has a key that never changes: its name's 32-bit hash, and then the lowest number that no other name with that hash is using. The blocks are a B+ tree of those keys, and a bookmark is just the next key. A split moves entries but doesn't reorder them, so a bookmark stays exact, even among names with equal hashes.
 

@@ -4,6 +4,7 @@ pub module
 
 import ./tree/cursor { Cursor }
 import ./tree/entry_key { hash_of }
+import ./tree/index
 import ./tree/leaf
 import ./tree/name_hash { NameHash }
 import ./tree/tree { Lookup, NoSpace, Outcome, Tree, most_blocks }
@@ -13,6 +14,9 @@ pub type BlockSize = leaf.BlockSize
 
 // How many blocks a directory may grow to, from 1 to 2^32.
 pub type BlockLimit = tree.BlockLimit
+
+// Where a saved block goes. A directory's are numbered from 0, without holes.
+pub type BlockNumber = index.BlockNumber
 
 pub const default_block_size = 4096
 
@@ -52,6 +56,13 @@ pub spec fn Directory.maps(self, name: [u8], inode: u64?) -> Bool {
   (inode is not none) == @has_name(name) and every entry: Stored {
     if @has(entry) and entry.name == name { inode == entry.inode }
   }
+}
+
+// Whether they have the same names, inodes and places in listings, in as many blocks.
+pub spec fn Directory.is_like(self, other: Directory) -> Bool {
+  @size == other.size
+    and @block_count() == other.block_count()
+    and every entry: Stored { @has(entry) == other.has(entry) }
 }
 
 // The limits that it was made with.
@@ -275,6 +286,30 @@ pub fn Directory.block_count(self) -> Size { @tree.block_count() }
 
 // Looks a name up as `find` does, and returns how many blocks that read, with none of them cached.
 pub fn Directory.reads_to_find(self, name: [u8]) -> Int { @look_up(name).reads }
+
+// Hands over each block that has changed since the last successful save or load, in order of their
+// numbers, and then the label. If a write fails, all of those blocks stay due.
+pub fn Directory.save<E>(
+  edit self,
+  write_block: fn(BlockNumber, [u8]) fails E,
+  write_label: fn([u8]) fails E,
+) fails E {
+  claim @is_like(old self)
+
+  @tree.save(@hash.seed_check(), write_block, write_label)
+}
+
+// Saves every block, whether or not it has changed.
+pub fn Directory.save_all<E>(
+  edit self,
+  write_block: fn(BlockNumber, [u8]) fails E,
+  write_label: fn([u8]) fails E,
+) fails E {
+  claim @is_like(old self)
+
+  @tree.make_all_due()
+  @save(write_block, write_label)
+}
 
 inline fn Directory.look_up(self, name: [u8]) -> Lookup { @tree.look_up(@hash.of(name), name) }
 

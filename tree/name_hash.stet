@@ -22,6 +22,12 @@ pub fn NameHash.seeded(seed: [u8; 16]) -> NameHash {
   :sip(state, seed)
 }
 
+// Returns a number that tells seeds apart without giving one away, or none for a caller's own hash.
+pub fn NameHash.seed_check(self) -> u64? {
+  :sip(_, seed) = self else return none
+  siphash.siphash(seed, "hashdir seed")
+}
+
 pub inline fn NameHash.of(self, name: [u8]) -> u32 {
   simd512.enable()  // AVX-512 can rotate a vector.
   match self {

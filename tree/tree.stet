@@ -1,8 +1,11 @@
 // A directory's blocks, as a B+ tree of entry keys. The root starts as a leaf, so a small directory
 // is just a list with no index. Leaves and index blocks are numbered separately.
 
-part tree_model, tree_space
+part tree_model, tree_space, tree_save
 
+import ../stored/label as labels { Label, digest_of }
+import ../stored/layout { StoredLeaf }
+import ../stored/ledger as ledgers { Ledger }
 import ./cursor { Cursor, Progress }
 import ./disk as disks { Disk }
 import ./entry_key { EntryKey, Ordinal, hash_of, key_of, no_limit, ordinal_span }
@@ -25,6 +28,7 @@ pub type Tree {
   disk: Disk,
   occupied: Occupied,
   pub readonly max_blocks: BlockLimit,
+  ledger: Ledger,
   plan: Plan,
 }
 
@@ -68,6 +72,7 @@ pub fn Tree.new(block_size: BlockSize, max_blocks: BlockLimit) -> Tree {
     disk,
     occupied: Occupied(),
     max_blocks,
+    ledger: Ledger(),
     plan,
   }
 }
@@ -315,6 +320,8 @@ pub inline fn Tree.insert(edit self, vacancy: Vacancy, hash: u32, name: [u8], in
   } else if not @insert_in_place(place, entry) {
     @refill_for(place, entry)
   }
+
+  @ledger.mark(:leaf(place.reach.number))
 }
 
 // Adds an entry to its leaf as that stands. Returns false if the leaf isn't ready for it.
@@ -494,6 +501,7 @@ fn Tree.adopt(edit self, key: EntryKey, level: Size, sibling: Child) -> BlockNum
   }
 
   @indexes[number].insert(sibling)
+  @ledger.mark(:index(number))
   @plan.shape = proof_only(@shape().with_sibling(number, slot, sibling))
   if level == @height { @update_root_guide() }
   number
@@ -566,6 +574,7 @@ pub fn Tree.set_inode(edit self, place: Place, inode: u64) {
   @disk.set_inode(place.reach, place.at, inode)
   prove @disk.page(place.reach.number).has(Stored { ..changed, inode })
   proof editing_is_sound(self, old self, place.reach, changed.key)
+  @ledger.mark(:leaf(place.reach.number))
 }
 
 pub inline fn Tree.remove(edit self, place: Place) {
@@ -578,4 +587,5 @@ pub inline fn Tree.remove(edit self, place: Place) {
   @disk.remove(place.reach, place.at)
   if @disk.read(place.reach.number).is_empty() { @occupied.update(@disk, place.reach.number) }
   proof editing_is_sound(self, old self, place.reach, removed.key)
+  @ledger.mark(:leaf(place.reach.number))
 }

@@ -1,0 +1,43 @@
+// A caller's disk, for the tests of saving and loading.
+import hashdir { BlockNumber, Directory }
+
+pub const seed = [u8(7); 16]
+
+pub data Drive { label: List<u8> = [], blocks: List<List<u8>> = [] }
+
+// The caller's own failure.
+pub data Broken { code: Int }
+
+// Returns the numbers of the blocks that were handed over.
+pub fn Drive.save(edit self, edit directory: Directory, all: Bool = false) -> List<BlockNumber> {
+  var written = List<(BlockNumber, List<u8>)>()
+  if all {
+    directory.save_all((n, bytes) => written.push((n, bytes)), label => @label = label)
+  } else {
+    directory.save((n, bytes) => written.push((n, bytes)), label => @label = label)
+  }
+
+  for (number, bytes) in written {
+    if number == @blocks.size { @blocks.push(bytes) } else { @blocks[number] = bytes }
+  }
+
+  expect @label.size <= 128 and @blocks.size == directory.block_count()
+  written.map(each => each.0)
+}
+
+pub fn Drive.contains(self, bytes: [u8]) -> Bool {
+  @label.contains(bytes) or @blocks.any(block => block.contains(bytes))
+}
+
+pub fn name(n: Int) -> Text { "file-{n.zero_pad(15)}" }
+
+pub fn with_names(count: Int) -> Directory {
+  var directory = Directory(seed)
+  for n in 0..count { directory.insert(name(n), u64(n)) }
+  directory
+}
+
+pub fn same_hash(_name: [u8], hash: u32) -> u32 { hash }
+
+// Spreads names over `count` hashes.
+pub fn few_hashes(name: [u8], count: Int) -> u32 { u32(name.sum() % count) *% 0x9e37_79b9 }

@@ -1,0 +1,88 @@
+// Hands over the blocks that have changed, in their stored form.
+
+part of tree
+
+pub fn Tree.save<E>(
+  edit self,
+  seed_check: u64?,
+  write_block: fn(BlockNumber, [u8]) fails E,
+  write_label: fn([u8]) fails E,
+) fails E {
+  proved require @is_sound()
+  claim identical(self, Tree { ..old self, ledger: @ledger })
+
+  @ledger.enter_new_blocks(@disk.block_count(), @indexes.size)
+  for block in @ledger.due_in_order() {
+    bytes = match block {
+      :leaf(at) => @stored_leaf(at)
+      :index(at) => @stored_index(at)
+    }
+
+    @ledger.set_digest(block, digest_of(bytes))
+    write_block(@ledger.number_of(block), bytes)
+  }
+
+  write_label(@label(seed_check).bytes())
+
+  // This comes last, so that every block stays due if any write fails.
+  @ledger.settle()
+}
+
+pub fn Tree.make_all_due(edit self) { @ledger.mark_all() }
+
+fn Tree.label(self, seed_check: u64?) -> Label {
+  Label {
+    block_size: @disk.block_size,
+    max_blocks: @max_blocks,
+    block_count: @block_count(),
+    root: @stored_number(@root.number, @height),
+    height: @height,
+    seed_check,
+    digest: @ledger.digest,
+  }
+}
+
+// Returns the number that a block at this level has on the caller's disk.
+fn Tree.stored_number(self, number: BlockNumber, level: Size) -> BlockNumber {
+  @ledger.number_of(if level == 0 { :leaf(number) } else { :index(number) })
+}
+
+fn Tree.stored_leaf(self, number: BlockNumber) -> List<u8> {
+  proved require @is_sound()
+
+  block = @disk.read(number)
+  var entries = List<leaf.Entry>()
+  for at in 0..block.slot_count() {
+    slot = block.slot(at)
+    if slot != empty { entries.push(block.entry(slot)) }
+  }
+
+  next = if block.is_last() { 0 } else { @stored_number(block.next(), 0) }
+  stored = StoredLeaf { entries, limit: block.limit(), next }
+  layout.write_leaf(stored, @stored_number(number, 0), @disk.block_size)
+}
+
+fn Tree.stored_index(self, number: BlockNumber) -> List<u8> {
+  proved require @is_sound()
+
+  block = @indexes[number]
+  level = @level_of(number)
+  children = List.filled_by(block.count(), slot => {
+    child = block.child_at(slot)
+    Child { lowest: child.lowest, number: @stored_number(child.number, level - 1) }
+  })
+
+  layout.write_index(children, level, @stored_number(number, level), @disk.block_size)
+}
+
+// An index block doesn't keep its level, so this looks for it on the way to its lowest key.
+fn Tree.level_of(self, number: BlockNumber) -> Size {
+  proved require @is_sound()
+
+  lowest = @indexes[number].child_at(0).lowest
+  for level in 1..@height {
+    if @block_for_key(lowest, level).number == number { return level }
+  }
+
+  @height
+}
