@@ -54,6 +54,8 @@ The package does no input or output. You give it functions that write or read a 
 |-|-|
 | `save(write_block, write_label)` | Hands over the blocks that have changed since the last successful save or load, in order of their numbers, and then the label. |
 | `save_all(write_block, write_label)` | The same, with every block. |
+| `find_saved(name, label, seed, read_block)` | Returns a name's inode, or none, without loading. It reads the blocks that `reads_to_find` counts. |
+| `find_saved_with_hash(name, label, hash, read_block)` | The same, with your own hash. |
 
 A replacement, a removal or an insert that splits nothing changes one block, and an insert that adds k blocks changes at most 2k + 1. If any write fails, even the label's, all of that save's blocks stay due. A save isn't atomic, so put its writes in one transaction of your journal.
 

@@ -2,6 +2,8 @@
 
 pub module
 
+import ./stored/reader
+import ./stored/unreadable
 import ./tree/cursor { Cursor }
 import ./tree/entry_key { hash_of }
 import ./tree/index
@@ -309,6 +311,40 @@ pub fn Directory.save_all<E>(
 
   @tree.make_all_due()
   @save(write_block, write_label)
+}
+
+// Why a saved directory was refused: :damaged_label, :unknown_version, :wrong_hash,
+// :damaged_block(number) or :mixed_saves. A read's own failure is passed on instead.
+pub type Unreadable = unreadable.Unreadable
+
+// Looks a name up in a saved directory, and reads just the blocks that `reads_to_find` counts. It
+// can't see every mix of saves, so use it on a disk that your journal has made whole.
+pub fn find_saved<E>(
+  name: [u8],
+  label: [u8],
+  seed: [u8; 16],
+  read_block: fn(BlockNumber) -> List<u8> fails E,
+) -> u64? fails E | Unreadable {
+  find_saved_by(name, label, NameHash.seeded(seed), read_block)
+}
+
+// The same, for a directory with your own hash. With the wrong one, it may miss the name.
+pub fn find_saved_with_hash<E>(
+  name: [u8],
+  label: [u8],
+  take hash: fn([u8]) -> u32,
+  read_block: fn(BlockNumber) -> List<u8> fails E,
+) -> u64? fails E | Unreadable {
+  find_saved_by(name, label, :custom(hash), read_block)
+}
+
+fn find_saved_by<E>(
+  name: [u8],
+  label: [u8],
+  hash: NameHash,
+  read_block: fn(BlockNumber) -> List<u8> fails E,
+) -> u64? fails E | Unreadable {
+  reader.find(reader.open(label, hash), hash.of(name), name, read_block)
 }
 
 inline fn Directory.look_up(self, name: [u8]) -> Lookup { @tree.look_up(@hash.of(name), name) }

@@ -1,5 +1,5 @@
 // A caller's disk, for the tests of saving and loading.
-import hashdir { BlockNumber, Directory }
+import hashdir { BlockNumber, Directory, find_saved, find_saved_with_hash }
 
 pub const seed = [u8(7); 16]
 
@@ -24,6 +24,51 @@ pub fn Drive.save(edit self, edit directory: Directory, all: Bool = false) -> Li
   expect @label.size <= 128 and @blocks.size == directory.block_count()
   written.map(each => each.0)
 }
+
+pub fn Drive.read(self, number: BlockNumber) -> List<u8> {
+  @blocks.get(number) else fail Broken { code: number }
+}
+
+// Looks a name up without loading, and counts the reads.
+pub fn Drive.find(self, name: [u8], key: [u8; 16] = seed) -> (u64?, Int) {
+  var reads = 0
+  inode = find_saved(name, @label, key, number => {
+    reads += 1
+    @read(number)
+  })
+
+  (inode, reads)
+}
+
+pub fn Drive.find_with_hash(self, name: [u8], take hash: fn([u8]) -> u32) -> (u64?, Int) {
+  var reads = 0
+  inode = find_saved_with_hash(name, @label, hash, number => {
+    reads += 1
+    @read(number)
+  })
+
+  (inode, reads)
+}
+
+pub fn saved(take directory: Directory) -> Drive {
+  var drive = Drive {}
+  _ = drive.save(edit directory)
+  drive
+}
+
+// Damages block 1 in one of the ways that have to be noticed.
+pub fn Drive.damage_block_1(edit self, way: Int) {
+  match way {
+    4096 => @blocks[1].truncate(4095)
+    4097 => @blocks[1].push(0)
+    4098 => @blocks[1] = @blocks[2]
+    4099 => @blocks[1] = @blocks[0]
+    4100 => @blocks[1].fill(0)
+    else => @blocks[1][way] ^= u8(1 + way % 255)
+  }
+}
+
+pub const ways_to_damage = 4101
 
 pub fn Drive.contains(self, bytes: [u8]) -> Bool {
   @label.contains(bytes) or @blocks.any(block => block.contains(bytes))
