@@ -54,6 +54,8 @@ The package does no input or output. You give it functions that write or read a 
 |-|-|
 | `save(write_block, write_label)` | Hands over the blocks that have changed since the last successful save or load, in order of their numbers, and then the label. |
 | `save_all(write_block, write_label)` | The same, with every block. |
+| `Directory.load(label, seed, read_block)` | Reads each block once, and returns a directory that answers every call as the saved one would have. Its bookmarks still work. |
+| `Directory.load_with_hash(label, hash, read_block)` | The same, with your own hash. |
 | `find_saved(name, label, seed, read_block)` | Returns a name's inode, or none, without loading. It reads the blocks that `reads_to_find` counts. |
 | `find_saved_with_hash(name, label, hash, read_block)` | The same, with your own hash. |
 

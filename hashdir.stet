@@ -317,6 +317,57 @@ pub fn Directory.save_all<E>(
 // :damaged_block(number) or :mixed_saves. A read's own failure is passed on instead.
 pub type Unreadable = unreadable.Unreadable
 
+// Reads each block of a saved directory once, and returns one that answers as that would have.
+pub fn Directory.load<E>(
+  label: [u8],
+  seed: [u8; 16],
+  read_block: fn(BlockNumber) -> List<u8> fails E,
+) -> Directory fails E | Unreadable {
+  load_by(label, NameHash.seeded(seed), read_block)
+}
+
+// The same, for a directory with your own hash. That's given whatever names are on the disk.
+pub fn Directory.load_with_hash<E>(
+  label: [u8],
+  take hash: fn([u8]) -> u32,
+  read_block: fn(BlockNumber) -> List<u8> fails E,
+) -> Directory fails E | Unreadable {
+  load_by(label, :custom(hash), read_block)
+}
+
+fn load_by<E>(
+  label: [u8],
+  take hash: NameHash,
+  read_block: fn(BlockNumber) -> List<u8> fails E,
+) -> Directory fails E | Unreadable {
+  loaded = Tree.load(reader.open(label, hash), read_block)
+  size = count_checked_names(loaded, hash)
+  Directory { tree: loaded, hash, size }
+}
+
+// Checks that each name is under its own hash, and is there only once.
+fn count_checked_names(loaded: Tree, hash: NameHash) -> Size fails Unreadable {
+  var cursor = loaded.seek(0), count: Size = 0
+  var latest_hash: u32 = 0, names_with_it = Set<List<u8>>()
+  while cursor.next() is some(entry) {
+    value = hash.of(entry.name)
+    if value != hash_of(entry.key) {
+      // A seed has been checked already, so it isn't to blame.
+      fail if hash is :custom(_) {
+        :wrong_hash
+      } else {
+        :damaged_block(loaded.stored_leaf_for(entry.key))
+      }
+    }
+
+    if value != latest_hash { (latest_hash, names_with_it) = (value, Set()) }
+    if not names_with_it.add(entry.name) { fail :damaged_block(loaded.stored_leaf_for(entry.key)) }
+    count += 1
+  }
+
+  count
+}
+
 // Looks a name up in a saved directory, and reads just the blocks that `reads_to_find` counts. It
 // can't see every mix of saves, so use it on a disk that your journal has made whole.
 pub fn find_saved<E>(

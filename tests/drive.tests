@@ -29,6 +29,22 @@ pub fn Drive.read(self, number: BlockNumber) -> List<u8> {
   @blocks.get(number) else fail Broken { code: number }
 }
 
+// Loads the directory, and checks that each block was read once.
+pub fn Drive.load(self, key: [u8; 16] = seed) -> Directory {
+  var reads = List<Int>()
+  loaded = Directory.load(@label, key, number => {
+    reads.push(number)
+    @read(number)
+  })
+
+  expect reads.sorted() == List.filled_by(loaded.block_count(), number => number)
+  loaded
+}
+
+pub fn Drive.load_with_hash(self, take hash: fn([u8]) -> u32) -> Directory {
+  Directory.load_with_hash(@label, hash, number => @read(number))
+}
+
 // Looks a name up without loading, and counts the reads.
 pub fn Drive.find(self, name: [u8], key: [u8; 16] = seed) -> (u64?, Int) {
   var reads = 0

@@ -6,7 +6,7 @@ part disk_model, disk_chain, proofs/disk_walks, proofs/disk_edits
 import ./entry_key { EntryKey, hash_below, no_limit }
 import ./index { BlockNumber, Child, Reach, Scales }
 import ./leaf {
-  BlockSize, BodySize, Contents, Entry, Header, Homes, Leaf, Page, Position, Share, Stored,
+  BlockSize, BodySize, Bounds, Contents, Entry, Header, Homes, Leaf, Page, Position, Share, Stored,
   homes_of, page_of,
 }
 import ./shape { Area, are_apart, split_areas }
@@ -33,6 +33,19 @@ pub fn Disk.with_first_leaf(block_size: BlockSize) -> (Disk, Scales) {
 
   (header, body, scales) = leaf.first(block_size)
   (Disk { block_size, headers: [header], short_bodies: [body], bodies: [] }, scales)
+}
+
+pub fn Disk.without_leaves(block_size: BlockSize) -> Disk {
+  Disk { block_size, headers: [], short_bodies: [], bodies: [] }
+}
+
+// Adds a leaf for the keys from `lowest` up to `limit`. The next to be added comes after it.
+pub fn Disk.append(edit self, entries: [Entry], lowest: EntryKey, limit: EntryKey) -> Child {
+  number = @allocate()
+  next = if limit == no_limit { 0 } else { number + 1 }
+  var all = Contents.of(entries, Bounds { low: hash_below(lowest), limit }, next, @block_size)
+  whole = all.whole()
+  Child { lowest, number, scales: @write(number, edit all, whole) }
 }
 
 pub fn Disk.block_count(self) -> Size { @headers.size }

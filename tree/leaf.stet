@@ -321,13 +321,15 @@ pub fn first(block_size: BlockSize) -> (Header, List<u8>, Scales) {
   claim page.is_sound(Homes { low: 0, scale: result.2.home })
   claim page.entries().is_empty() and page.limit() == no_limit and page.next == 0
 
-  homes = max(block_size / 200, 2)
+  homes = homes_when_empty(block_size)
   var body = List.filled(with_room_to_grow(offset_of(homes + 2), block_size), u8(0))
   var header = Header {}
   scales = write_table(edit header, edit body, [], homes, Bounds { low: 0, limit: no_limit })
   proof fresh_page_is_sound(page_of(header, body), Homes { low: 0, scale: scales.home }, [])
   (header, body, scales)
 }
+
+fn homes_when_empty(block_size: BlockSize) -> Size { max(block_size / 200, 2) }
 
 // Returns the size for a short body that needs this many bytes. It grows by quarters of a block,
 // since each step costs a copy. It has at least a word to spare, which `probe` may read.

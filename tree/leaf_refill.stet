@@ -5,7 +5,7 @@ part of leaf
 // An entry that's being moved. Its record is at `start`, and not where its slot says.
 data Moved { slot: Slot, start: Int }
 
-// A copy of a leaf's entries, and of one that's being added.
+// A copy of the entries that are to be written, such as a leaf's and one that's being added.
 pub type Contents {
   records: List<u8>,
   sorted: List<Moved>,
@@ -87,6 +87,24 @@ pub fn Contents.new(leaf: Leaf, reach: Reach, at: Position, entry: Entry) -> Con
     next: leaf.next(),
     block_size: leaf.block_size,
   }
+}
+
+// Copies the entries of a leaf that's being loaded.
+pub fn Contents.of(
+  entries: [Entry],
+  bounds: Bounds,
+  next: BlockNumber,
+  block_size: BlockSize,
+) -> Contents {
+  var records = List<u8>(), sorted = List<Moved>()
+  for entry in entries {
+    moved = Moved { slot: slot_for(entry), start: records.size }
+    records.grow_by(record_size(moved.slot), 0)
+    write_record(edit records[moved.start..], entry)
+    sorted.push(moved)
+  }
+
+  Contents { records, sorted, bounds, next, block_size }
 }
 
 // Returns a copy of a body, followed by an entry's record.
@@ -249,6 +267,7 @@ pub fn Contents.short_size(self, share: Share) -> Size {
 // If a leaf filled up with entries like those that it has, their records would leave a certain size
 // for its table. A tenth of that is held back, in case the names get longer.
 fn homes_for(used: Size, heap_size: Size, block_size: BlockSize) -> Size {
+  if used == 0 { return homes_when_empty(block_size) }
   table_size = capacity(block_size) * (used - heap_size) / used
   max(table_size * 9 / 10 / slot_size - 1, 1)
 }

@@ -50,6 +50,12 @@ pub fn Occupied.new() -> Occupied {
   Occupied { by_limit: SortedMap.new() }
 }
 
+pub fn Occupied.of(disk: Disk) -> Occupied {
+  var occupied = Occupied()
+  for number in 0..disk.block_count() { occupied.update(disk, u32(number)) }
+  occupied
+}
+
 // Records whether a leaf has entries, in place of any leaf that had its limit before.
 pub fn Occupied.update(edit self, disk: Disk, number: BlockNumber) {
   proved require disk.page(number).counts_its_entries()

@@ -1,14 +1,16 @@
 // A directory's blocks, as a B+ tree of entry keys. The root starts as a leaf, so a small directory
 // is just a list with no index. Leaves and index blocks are numbered separately.
 
-part tree_model, tree_space, tree_save
+part tree_model, tree_space, tree_save, tree_load
 
 import ../stored/label as labels { Label, digest_of }
 import ../stored/layout { StoredLeaf }
 import ../stored/ledger as ledgers { Ledger }
+import ../stored/reader { Link }
+import ../stored/unreadable { Unreadable }
 import ./cursor { Cursor, Progress }
 import ./disk as disks { Disk }
-import ./entry_key { EntryKey, Ordinal, hash_of, key_of, no_limit, ordinal_span }
+import ./entry_key { EntryKey, Ordinal, hash_below, hash_of, key_of, no_limit, ordinal_span }
 import ./index { BlockNumber, Child, Index, Reach, Scales }
 import ./leaf { BlockSize, Position, Stored, homes_of }
 import ./occupied as marks { Occupied }
