@@ -17,12 +17,14 @@ pub fn Drive.save(edit self, edit directory: Directory, all: Bool = false) -> Li
     directory.save((n, bytes) => written.push((n, bytes)), label => @label = label)
   }
 
-  for (number, bytes) in written {
-    if number == @blocks.size { @blocks.push(bytes) } else { @blocks[number] = bytes }
-  }
-
+  for (number, bytes) in written { @write(number, bytes) }
   expect @label.size <= 128 and @blocks.size == directory.block_count()
   written.map(each => each.0)
+}
+
+// This panics if a write would leave a hole.
+pub fn Drive.write(edit self, number: BlockNumber, bytes: [u8]) {
+  if number == @blocks.size { @blocks.push(bytes) } else { @blocks[number] = bytes }
 }
 
 pub fn Drive.read(self, number: BlockNumber) -> List<u8> {

@@ -1,0 +1,135 @@
+// Makes the same calls on a directory that stays in memory and on one that's saved and loaded.
+import hashdir { Bookmark, Directory, Refusal, Unreadable }
+import random
+import ./drive { Broken, Drive, few_hashes, seed }
+
+// `hashes` is how many a caller's own hash has, or none for the package's.
+data Twins { steady: Directory, reloaded: Directory, drive: Drive, hashes: Int? }
+
+fn Twins.new(block_size: Int, edit rng: random.Rng) -> Twins {
+  hashes = [none, none, some(1), some(3), some(300)][rng.below(5)]
+  max_blocks = if rng.below(4) == 0 { 1 + rng.below(30) } else { 1 << 32 }
+  steady = match hashes {
+    some(count) => Directory.with_hash(few_hashes(_, count), block_size, max_blocks)
+    none => Directory(seed, block_size, max_blocks)
+  }
+
+  Twins { steady, reloaded: steady, drive: Drive {}, hashes }
+}
+
+fn Twins.load(self, drive: Drive) -> Directory {
+  count = @hashes else return drive.load()
+  drive.load_with_hash(few_hashes(_, count))
+}
+
+fn refusal_of(edit directory: Directory, name: [u8], inode: u64) -> Refusal? {
+  directory.insert(name, inode) catch refusal { return refusal }
+  none
+}
+
+fn Twins.change(edit self, name: [u8], edit rng: random.Rng) {
+  inode = rng.next()
+  match rng.below(6) {
+    0 | 1 => expect @steady.remove(name) == @reloaded.remove(name)
+    2 => expect @steady.replace(name, inode) == @reloaded.replace(name, inode)
+    else => expect refusal_of(edit @steady, name, inode) == refusal_of(edit @reloaded, name, inode)
+  }
+
+  expect @steady.find(name) == @reloaded.find(name)
+  expect @steady.reads_to_find(name) == @reloaded.reads_to_find(name)
+  expect @steady.size == @reloaded.size and @steady.block_count() == @reloaded.block_count()
+}
+
+// Writes up to this many blocks, and never the label.
+fn Twins.fail_to_save(edit self, writes: Int) {
+  var left = writes
+  expect @reloaded.save(
+    (number, bytes) => {
+      if left == 0 { fail Broken { code: 0 } }
+      left -= 1
+      @drive.write(number, bytes)
+    },
+    _ => fail Broken { code: 0 },
+  ) fails Broken { code: 0 }
+}
+
+fn random_names(longest: Int, edit rng: random.Rng) -> List<List<u8>> {
+  List.filled_by(100, _ => rng.bytes(rng.below(longest + 2)))
+}
+
+type SmallBlock = Int where 64 <= it <= 300
+
+test "after any changes, saves and loads, the disk loads as the directory last saved" (
+  key: u64,
+  block_size: SmallBlock,
+) {
+  var rng = random.new(key), twins = Twins(block_size, edit rng)
+  names = random_names(twins.steady.max_name_size(), edit rng)
+  for _ in 0..25 {
+    for _ in 0..rng.below(25) { twins.change(names[rng.below(names.size)], edit rng) }
+    if rng.below(4) == 0 {
+      twins.fail_to_save(rng.below(4))
+      continue
+    }
+
+    _ = twins.drive.save(edit twins.reloaded, all: rng.below(8) == 0)
+    var loaded = twins.load(twins.drive), whole = Drive {}
+    expect loaded.entries().list() == twins.steady.entries().list()
+    if rng.below(2) == 0 { twins.reloaded = loaded }
+
+    // Each block has kept its number, and its bytes don't depend on how it's kept in memory.
+    _ = whole.save(edit loaded, all: true)
+    expect whole == twins.drive
+  }
+}
+
+test "a lasting name is listed exactly once, with a save and a load between any two entries" (
+  key: u64,
+  block_size: SmallBlock,
+) {
+  var rng = random.new(key), twins = Twins(block_size, edit rng)
+  names = random_names(twins.steady.max_name_size(), edit rng)
+  for name in names[..30] { twins.change(name, edit rng) }
+  lasting = twins.reloaded.entries().map(entry => copy entry.name)
+  others = names.filter(name => not lasting.has(name))
+
+  var listed = List<List<u8>>(), offset = 0
+  while twins.reloaded.entries(try Bookmark.from_offset(offset)).first() is some(entry) {
+    listed.push(entry.name)
+    offset = entry.resume.offset
+    for _ in 0..3 { twins.change(try rng.choice(others), edit rng) }
+    _ = twins.drive.save(edit twins.reloaded)
+    twins.reloaded = twins.load(twins.drive)
+  }
+
+  for name in lasting { expect listed.count(each => each == name) == 1 }
+}
+
+test "a disk with parts of three saves only loads if it has all of its label's" (
+  key: u64,
+  block_size: SmallBlock,
+) {
+  var rng = random.new(key), twins = Twins(block_size, edit rng)
+  names = random_names(twins.steady.max_name_size(), edit rng)
+  var saves = List<Drive>()
+  for changes in [100, rng.below(20), rng.below(5)] {
+    for _ in 0..changes { twins.change(names[rng.below(names.size)], edit rng) }
+    _ = twins.drive.save(edit twins.reloaded)
+    saves.push(twins.drive)
+  }
+
+  for _ in 0..20 {
+    labeled = saves[rng.below(3)]
+    var torn = Drive { ..twins.drive, label: labeled.label }
+    for number in 0..torn.blocks.size {
+      source = if rng.below(4) == 0 { saves[rng.below(3)] } else { labeled }
+      if source.blocks.get(number) is some(block) { torn.blocks[number] = block }
+    }
+
+    if torn.blocks[..labeled.blocks.size] == labeled.blocks {
+      expect twins.load(torn) == twins.load(labeled)
+    } else {
+      expect twins.load(torn) fails Unreadable.mixed_saves
+    }
+  }
+}
