@@ -5,7 +5,7 @@ pub module
 import ./stored/reader
 import ./stored/unreadable
 import ./tree/cursor { Cursor }
-import ./tree/entry_key { hash_of }
+import ./tree/entry_key { hash_of, no_limit }
 import ./tree/index
 import ./tree/leaf
 import ./tree/name_hash { NameHash }
@@ -323,6 +323,8 @@ pub fn Directory.load<E>(
   seed: [u8; 16],
   read_block: fn(BlockNumber) -> List<u8> fails E,
 ) -> Directory fails E | Unreadable {
+  claim terminates
+
   load_by(label, NameHash.seeded(seed), read_block)
 }
 
@@ -332,6 +334,8 @@ pub fn Directory.load_with_hash<E>(
   take hash: fn([u8]) -> u32,
   read_block: fn(BlockNumber) -> List<u8> fails E,
 ) -> Directory fails E | Unreadable {
+  claim terminates
+
   load_by(label, :custom(hash), read_block)
 }
 
@@ -347,9 +351,52 @@ fn load_by<E>(
 
 // Checks that each name is under its own hash, and is there only once.
 fn count_checked_names(loaded: Tree, hash: NameHash) -> Size fails Unreadable {
+  proved require loaded.is_sound()
+  claim if succeeds {
+    every entry: Stored {
+      if loaded.has(entry) { has_hash(entry.name, hash_of(entry.key), hash) }
+    }
+  }
+
+  claim if succeeds {
+    every a: Stored {
+      every b: Stored {
+        if loaded.has(a) and loaded.has(b) and a.name == b.name { a == b }
+      }
+    }
+  }
+
   var cursor = loaded.seek(0), count: Size = 0
   var latest_hash: u32 = 0, names_with_it = Set<List<u8>>()
+  spec var passed: Int = 0
   while cursor.next() is some(entry) {
+    decreases no_limit + 1 - passed
+    invariant every ahead: Stored {
+      if cursor.has(ahead) {
+        loaded.has(ahead) and ahead.key >= passed and hash_of(ahead.key) >= latest_hash
+      }
+    }
+
+    invariant every done: Stored {
+      if loaded.has(done) and not cursor.has(done) {
+        has_hash(done.name, hash_of(done.key), hash)
+          and hash_of(done.key) <= latest_hash
+          and (hash_of(done.key) < latest_hash or names_with_it.has(done.name))
+      }
+    }
+
+    invariant every a: Stored {
+      every b: Stored {
+        if loaded.has(a)
+            and not cursor.has(a)
+            and loaded.has(b)
+            and not cursor.has(b)
+            and a.name == b.name {
+          a == b
+        }
+      }
+    }
+
     value = hash.of(entry.name)
     if value != hash_of(entry.key) {
       // A seed has been checked already, so it isn't to blame.
@@ -363,6 +410,7 @@ fn count_checked_names(loaded: Tree, hash: NameHash) -> Size fails Unreadable {
     if value != latest_hash { (latest_hash, names_with_it) = (value, Set()) }
     if not names_with_it.add(entry.name) { fail :damaged_block(loaded.stored_leaf_for(entry.key)) }
     count += 1
+    spec passed = entry.key + 1
   }
 
   count
@@ -376,6 +424,8 @@ pub fn find_saved<E>(
   seed: [u8; 16],
   read_block: fn(BlockNumber) -> List<u8> fails E,
 ) -> u64? fails E | Unreadable {
+  claim terminates
+
   find_saved_by(name, label, NameHash.seeded(seed), read_block)
 }
 
@@ -386,6 +436,8 @@ pub fn find_saved_with_hash<E>(
   take hash: fn([u8]) -> u32,
   read_block: fn(BlockNumber) -> List<u8> fails E,
 ) -> u64? fails E | Unreadable {
+  claim terminates
+
   find_saved_by(name, label, :custom(hash), read_block)
 }
 

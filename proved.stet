@@ -1,8 +1,16 @@
 // Rules that span several calls. Each function here makes the real calls, and its claim is proved
 // for every directory and every list of steps.
-import ./hashdir { Bookmark, Directory, Stored }
+import ./hashdir { BlockNumber, Bookmark, Directory, Stored, find_saved }
 
-pub type Change = insert(List<u8>, u64) | replace(List<u8>, u64) | remove(List<u8>)
+// A save's writer fails at this block, if there is one.
+pub type Change =
+  | insert(List<u8>, u64)
+  | replace(List<u8>, u64)
+  | remove(List<u8>)
+  | save(BlockNumber?)
+
+// The failure of a caller's disk.
+pub data DiskError {}
 
 // A listing takes some entries and pauses, or else the directory changes.
 pub type Step = list(Size) | change(Change)
@@ -49,6 +57,21 @@ pub fn find_after(edit directory: Directory, name: [u8], inode: u64, changes: [C
   directory.find(name)
 }
 
+// Looks a name up on a disk that may have any bytes at all.
+pub fn find_on(label: [u8], blocks: [List<u8>], seed: [u8; 16], name: [u8]) -> u64? {
+  claim never panics
+  claim terminates
+
+  find_saved(name, label, seed, number => blocks.get(number) else fail DiskError {})
+}
+
+// Loads such a disk. Whatever it returns is a Directory, so all of that type's claims hold of it.
+pub fn load_from(label: [u8], blocks: [List<u8>], seed: [u8; 16]) -> Directory {
+  claim terminates
+
+  Directory.load(label, seed, number => blocks.get(number) else fail DiskError {})
+}
+
 spec fn Change.removes(self, name: [u8]) -> Bool { self is :remove(removed) and removed == name }
 
 spec fn Change.replaces(self, name: [u8]) -> Bool {
@@ -76,6 +99,10 @@ fn apply(edit directory: Directory, change: Change) {
     :insert(name, inode) => directory.insert(name, inode) catch _ {}
     :replace(name, inode) => _ = directory.replace(name, inode)
     :remove(name) => _ = directory.remove(name)
+    :save(failing) => directory.save(
+      (number, _) => if number == failing { fail DiskError {} },
+      _ => {},
+    ) catch _ {}
   }
 }
 

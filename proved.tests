@@ -2,12 +2,14 @@
 
 fn hash_by_size(name: [u8]) -> u32 { u32.wrap(name.size) *% 0x5555_5555 }
 
-// Adds 200 names that share three hashes, and then replaces or removes two thirds of them.
+// Adds 200 names that share three hashes, and then replaces or removes two thirds of them. Some of
+// the saves in between fail.
 fn churn() -> List<Change> {
   var changes = List.filled_by(200, n => Change.insert("{n}".into_bytes(), u64(n)))
   for n in 0..200 by 3 {
     changes.push(:replace("{n}".into_bytes(), 0))
     changes.push(:remove("{n + 1}".into_bytes()))
+    changes.push(:save(if n % 2 == 0 { u32(n % 7) } else { none }))
   }
 
   changes
@@ -26,4 +28,13 @@ test "a lasting name is listed once, even if the blocks run out meanwhile" {
 test "a name keeps its inode while others with its hash come and go" {
   var directory = Directory.with_hash(hash_by_size, 80, each(20, 1000))
   expect find_after(edit directory, each("", "a", "ab", "abc"), 7, churn()) == 7
+}
+
+test "a saved name is found and loaded" {
+  var directory = Directory([7; 16], 80), label = List<u8>(), blocks = List<List<u8>>()
+  for n in 0..20 { directory.insert("{n}", u64(n)) }
+  directory.save((_, bytes) => blocks.push(bytes), bytes => label = bytes)
+  expect find_on(label, blocks, [7; 16], "12") == 12
+  expect load_from(label, blocks, [7; 16]).find("12") == 12
+  expect load_from(label, [], [7; 16]) fails DiskError {}
 }

@@ -3,7 +3,7 @@
 import crc
 import ../tree/entry_key { EntryKey, Ordinal, no_limit, ordinal_of }
 import ../tree/index { BlockNumber, Child, max_children }
-import ../tree/leaf { BlockSize, Entry, max_name_size }
+import ../tree/leaf { BlockSize, Entry, max_name_size, space_for_all, stored_all }
 
 // Where each field of the header starts. The checksum comes first.
 const level_at = 4
@@ -58,6 +58,7 @@ fn header(level: Size, count: Size, limit: u64, next: u32, block_size: BlockSize
 
 // Fills the rest of a block with zeros, and sets its checksum.
 fn sealed(take block: List<u8>, number: BlockNumber, block_size: BlockSize) -> List<u8> {
+  require block.size <= block_size
   claim result.size == block_size
 
   block.grow_by(block_size - block.size, 0)
@@ -72,6 +73,20 @@ pub fn is_intact(block: [u8], number: BlockNumber, block_size: BlockSize) -> Boo
   block.size == block_size and block.load_le32(0) == checksum(block, number)
 }
 
+// No block is still intact after one of its bytes has changed.
+pub proof fn one_changed_byte_shows(block: [u8], changed: [u8], at: Size, number: BlockNumber) {
+  require 64 <= block.size <= 65536, at < block.size, changed.size == block.size
+  require changed[at] != block[at], changed == block.with_item_at(at, changed[at])
+  claim not (is_intact(block, number, block.size) and is_intact(changed, number, block.size))
+
+  if at >= level_at {
+    prove changed[level_at..] == block[level_at..].with_item_at(at - level_at, changed[at])
+    crc.crc32_shows_change(number, block[level_at..], at - level_at, changed[at])
+  } else {
+    prove changed[level_at..] == block[level_at..]
+  }
+}
+
 // How many index blocks there are from this one down to a leaf.
 pub fn level_of(block: [u8]) -> Size {
   require block.size >= header_size
@@ -82,6 +97,9 @@ pub fn level_of(block: [u8]) -> Size {
 // Returns none for anything that `write_leaf` wouldn't make of a sound leaf.
 pub fn read_leaf(block: [u8], block_size: BlockSize) -> StoredLeaf? {
   require block.size == block_size
+  claim if result is some(stored) {
+    leaf.can_share_leaf(stored.entries, stored.limit, block_size)
+  }
 
   limit = try EntryKey.of(block.load_le64(limit_at))
   next = block.load_le32(next_at)
@@ -89,6 +107,9 @@ pub fn read_leaf(block: [u8], block_size: BlockSize) -> StoredLeaf? {
 
   var entries = List<Entry>(), at: Size = header_size
   for _ in 0..block.load_le16(count_at) {
+    invariant at == 20 + space_for_all(stored_all(entries))
+    invariant leaf.can_share_leaf(entries, limit, block_size)
+
     if block.size - at < entry_size { return none }
     key = try EntryKey.of(block.load_le64(at))
     if key >= limit or Ordinal.of(ordinal_of(key)) is none { return none }
@@ -107,6 +128,9 @@ pub fn read_leaf(block: [u8], block_size: BlockSize) -> StoredLeaf? {
 // Returns none for anything that `write_index` wouldn't make of a sound index block.
 pub fn read_index(block: [u8], block_size: BlockSize) -> List<Child>? {
   require block.size == block_size
+  claim if result is some(children) {
+    children.size >= 2 and 20 + 12 * children.size <= block_size and do_keys_rise(children)
+  }
 
   count = Int(block.load_le16(count_at))
   if count < 2 or count > max_children(block_size) { return none }
@@ -114,6 +138,8 @@ pub fn read_index(block: [u8], block_size: BlockSize) -> List<Child>? {
 
   var children = List<Child>()
   for slot in 0..count {
+    invariant children.size == slot and do_keys_rise(children)
+
     at = header_size + slot * child_size
     lowest = try EntryKey.of(block.load_le64(at))
     if children.last() is some(previous) and lowest <= previous.lowest { return none }
@@ -121,6 +147,12 @@ pub fn read_index(block: [u8], block_size: BlockSize) -> List<Child>? {
   }
 
   if is_blank(block[header_size + count * child_size..]) { children } else { none }
+}
+
+pub spec fn do_keys_rise(children: [Child]) -> Bool {
+  every j in 0..children.size {
+    every i in 0..j { children[i].lowest < children[j].lowest }
+  }
 }
 
 fn is_blank(bytes: [u8]) -> Bool { bytes.all(byte => byte == 0) }

@@ -2,6 +2,7 @@
 // damaged. Good blocks that don't fit together are a mix of saves.
 import ../tree/entry_key { EntryKey, hash_of, key_of, no_limit }
 import ../tree/index { BlockNumber, max_children }
+import ../tree/leaf
 import ../tree/name_hash { NameHash }
 import ./label as labels { Height, Label }
 import ./layout { StoredLeaf }
@@ -12,6 +13,8 @@ pub data Link { number: BlockNumber, level: Height, lowest: EntryKey, limit: Ent
 
 // Reads a label, and checks that it goes with this hash.
 pub fn open(bytes: [u8], hash: NameHash) -> Label fails Unreadable {
+  claim if succeeds { result.block_count <= result.max_blocks }
+
   label = Label.read(bytes)
   if label.seed_check != hash.seed_check() { fail :wrong_hash }
   label
@@ -37,9 +40,21 @@ pub fn fetch<E>(
   block
 }
 
+pub spec fn Link.is_divided_by(self, links: [Link]) -> Bool {
+  links.size > 0 and links[0].lowest == @lowest and every j in 0..links.size {
+    links[j].level == @level - 1
+      and links[j].limit == (if j + 1 < links.size { links[j + 1].lowest } else { @limit })
+      and links[j].lowest < @limit
+      and every i in 0..j { links[i].lowest < links[j].lowest }
+  }
+}
+
 // Returns the links in an index block, which divide up its own range of keys.
 pub fn links_in(block: [u8], link: Link, label: Label) -> List<Link> fails Unreadable {
   require block.size == label.block_size and link.level > 0
+  claim if succeeds {
+    link.is_divided_by(result) and 20 + 12 * result.size <= label.block_size
+  }
 
   children = layout.read_index(block, label.block_size) else fail :damaged_block(link.number)
   if children[0].lowest != link.lowest or children[children.size - 1].lowest >= link.limit {
@@ -62,6 +77,9 @@ pub fn links_in(block: [u8], link: Link, label: Label) -> List<Link> fails Unrea
 fn leaf_from(block: [u8], number: BlockNumber, lowest: EntryKey, label: Label) -> StoredLeaf
     fails Unreadable {
   require block.size == label.block_size
+  claim if succeeds {
+    leaf.can_fill(result.entries, lowest, result.limit, label.block_size)
+  }
 
   stored = layout.read_leaf(block, label.block_size) else fail :damaged_block(number)
   if stored.limit <= lowest { fail :mixed_saves }
@@ -71,6 +89,9 @@ fn leaf_from(block: [u8], number: BlockNumber, lowest: EntryKey, label: Label) -
 
 pub fn leaf_in(block: [u8], link: Link, label: Label) -> StoredLeaf fails Unreadable {
   require block.size == label.block_size
+  claim if succeeds {
+    leaf.can_fill(result.entries, link.lowest, link.limit, label.block_size)
+  }
 
   stored = leaf_from(block, link.number, link.lowest, label)
   if stored.limit != link.limit { fail :mixed_saves }
@@ -85,13 +106,19 @@ pub fn find<E>(
   read_block: fn(BlockNumber) -> List<u8> fails E,
 ) -> u64? fails E | Unreadable {
   var link = root_of(label)
-  for _ in 0..label.height {
+  while link.level > 0 {
+    decreases link.level
+    invariant link.lowest <= key_of(hash, 0)
+
     links = links_in(fetch(label, link.number, link.level, read_block), link, label)
     link = links[links.partition_point(child => child.lowest <= key_of(hash, 0)) - 1]
   }
 
   var step = search(leaf_in(fetch(label, link.number, 0, read_block), link, label), hash, name)
   loop {
+    // Each leaf starts above the one before, so a chain can't go in a circle.
+    decreases if step is :go_on(_, lowest) { no_limit - lowest } else { 0 }
+
     match step {
       :answer(inode) => return inode
       :go_on(number, lowest) => {

@@ -9,7 +9,7 @@ import ./leaf {
   BlockSize, BodySize, Bounds, Contents, Entry, Header, Homes, Leaf, Page, Position, Share, Stored,
   homes_of, page_of,
 }
-import ./shape { Area, are_apart, split_areas }
+import ./shape { Area, Span, are_apart, split_areas }
 import ./slot as slots { empty }
 
 // Most directories have no more leaves than this.
@@ -36,16 +36,25 @@ pub fn Disk.with_first_leaf(block_size: BlockSize) -> (Disk, Scales) {
 }
 
 pub fn Disk.without_leaves(block_size: BlockSize) -> Disk {
+  claim result.is_chain_to([], 0) and result.block_size == block_size
+
   Disk { block_size, headers: [], short_bodies: [], bodies: [] }
 }
 
 // Adds a leaf for the keys from `lowest` up to `limit`. The next to be added comes after it.
 pub fn Disk.append(edit self, entries: [Entry], lowest: EntryKey, limit: EntryKey) -> Child {
+  proved require @is_laid_out() and leaf.can_fill(entries, lowest, limit, @block_size)
+  claim @is_one_longer(old self) and result.number == (old self).block_count()
+  claim @has_appended(result.number, Area { span: Span { lowest, limit }, scales: result.scales })
+  claim result.lowest == lowest
+
   number = @allocate()
   next = if limit == no_limit { 0 } else { number + 1 }
   var all = Contents.of(entries, Bounds { low: hash_below(lowest), limit }, next, @block_size)
   whole = all.whole()
-  Child { lowest, number, scales: @write(number, edit all, whole) }
+  scales = @write(number, edit all, whole)
+  proof leaf.page_has_its_entries(@page(number))
+  Child { lowest, number, scales }
 }
 
 pub fn Disk.block_count(self) -> Size { @headers.size }

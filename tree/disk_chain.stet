@@ -43,3 +43,33 @@ pub spec fn Disk.divides_at(self, areas: [Area], number: Int, at: Int, bound: In
       if @has(entry) and entry.key < areas[number].span.lowest { entry.key < bound }
     }
 }
+
+// Whether the leaves are the start of a chain, in the order of their numbers, as far as this key.
+pub spec fn Disk.is_chain_to(self, areas: [Area], key: Int) -> Bool {
+  opaque
+
+  claim if result {
+    @is_laid_out() and areas.size == @block_count() and are_apart(areas)
+  }
+
+  @is_laid_out()
+    and areas.size == @block_count()
+    and areas.size <= 1 << 32
+    and are_apart(areas)
+    and key == lowest_at(areas, areas.size)
+    and every number in 0..areas.size {
+      @has_appended(number, areas[number])
+        and areas[number].span.lowest == lowest_at(areas, number)
+        and areas[number].span.limit <= key
+    }
+}
+
+spec fn lowest_at(areas: [Area], number: Int) -> Int { areas.get(number - 1)?.span.limit else 0 }
+
+// Whether a leaf is sound for its area, and leads to the next number unless it's the last.
+pub spec fn Disk.has_appended(self, number: Int, area: Area) -> Bool {
+  page = @page(number)
+  fills(page, area)
+    and page.fits(@block_size)
+    and page.next == if area.span.limit == no_limit { 0 } else { number + 1 }
+}

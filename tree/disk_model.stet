@@ -44,6 +44,15 @@ pub spec fn Disk.differs_only_in(self, before: Disk, number: BlockNumber) -> Boo
     and every other in 0..@block_count() { other == number or @page(other) == before.page(other) }
 }
 
+// Whether it has the leaves of an earlier disk, and one more.
+pub spec fn Disk.is_one_longer(self, before: Disk) -> Bool {
+  @is_laid_out()
+    and @block_size == before.block_size
+    and @block_count() == before.block_count() + 1
+    and @block_count() <= 1 << 32
+    and every other in 0..before.block_count() { @page(other) == before.page(other) }
+}
+
 // Whether just one leaf has changed, and it's still sound and in its place in the chain.
 pub spec fn Disk.is_edit_of(self, before: Disk, reach: Reach) -> Bool {
   @differs_only_in(before, reach.number)

@@ -248,6 +248,28 @@ pub spec fn Page.fits(self, block_size: Int) -> Bool {
   }
 }
 
+pub spec fn stored_all(entries: [Entry]) -> [Stored] {
+  opaque
+
+  claim result.size == entries.size
+  claim every i in 0..entries.size { result[i] == entries[i].stored() }
+
+  entries.map(entry => entry.stored())
+}
+
+// Whether these entries could be all of a leaf that's for the keys from `lowest` up to `limit`.
+pub spec fn can_fill(entries: [Entry], lowest: Int, limit: Int, block_size: Int) -> Bool {
+  lowest < limit
+    and (every entry in entries { lowest <= entry.key })
+    and can_share_leaf(entries, limit, block_size)
+}
+
+pub spec fn can_share_leaf(entries: [Entry], limit: Int, block_size: Int) -> Bool {
+  do_keys_rise(stored_all(entries))
+    and 20 + space_for_all(stored_all(entries)) <= block_size
+    and every entry in entries { entry.key < limit and fits_twice(entry.name, block_size) }
+}
+
 // Whether two pages have an earlier one's entries and one more, divided at the lower one's limit.
 pub spec fn is_split_of(lower: Page, upper: Page, before: Page, added: Stored) -> Bool {
   upper.is_linked_like(before)

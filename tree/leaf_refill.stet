@@ -96,15 +96,34 @@ pub fn Contents.of(
   next: BlockNumber,
   block_size: BlockSize,
 ) -> Contents {
+  proved require do_keys_rise(stored_all(entries))
+  claim result.is_sound() and result.entries() == stored_all(entries)
+  claim result.whole().bounds == bounds and result.whole().next == next
+
   var records = List<u8>(), sorted = List<Moved>()
-  for entry in entries {
-    moved = Moved { slot: slot_for(entry), start: records.size }
-    records.grow_by(record_size(moved.slot), 0)
-    write_record(edit records[moved.start..], entry)
-    sorted.push(moved)
+  for done, entry in entries {
+    invariant sorted.size == done and every i in 0..done {
+      sorted[i].is_in(records) and sorted[i].stored(records) == entries[i].stored()
+    }
+
+    sorted.push(append_record(edit records, entry))
   }
 
   Contents { records, sorted, bounds, next, block_size }
+}
+
+inline fn append_record(edit records: List<u8>, entry: Entry) -> Moved {
+  claim result.is_in(records) and result.stored(records) == entry.stored()
+  claim every earlier: Moved {
+    if earlier.is_in(old records) {
+      earlier.is_in(records) and earlier.stored(records) == earlier.stored(old records)
+    }
+  }
+
+  added = Moved { slot: slot_for(entry), start: records.size }
+  records.grow_by(record_size(added.slot), 0)
+  write_record(edit records[added.start..], entry)
+  added
 }
 
 // Returns a copy of a body, followed by an entry's record.

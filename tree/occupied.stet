@@ -50,9 +50,20 @@ pub fn Occupied.new() -> Occupied {
   Occupied { by_limit: SortedMap.new() }
 }
 
-pub fn Occupied.of(disk: Disk) -> Occupied {
+pub fn Occupied.of(disk: Disk, areas: ProofOnly<List<Area>>) -> Occupied {
+  proved require disk.is_chain(areas)
+  claim result.is_for(disk)
+
+  proof limits_differ(disk, areas)
   var occupied = Occupied()
-  for number in 0..disk.block_count() { occupied.update(disk, u32(number)) }
+  for number in 0..disk.block_count() {
+    invariant every mark: Mark {
+      occupied.has(mark) == (mark.is_due(disk) and mark.number < number)
+    }
+
+    occupied.update(disk, u32(number))
+  }
+
   occupied
 }
 

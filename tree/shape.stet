@@ -1,6 +1,6 @@
 // Which keys belong under each block of the tree. Only claims use this, and it takes no memory.
 
-part shape_changes
+part shape_changes, shape_loading
 
 import ./entry_key { EntryKey, hash_below, no_limit }
 import ./index { BlockNumber, Child, Index, Reach, Scales }
@@ -124,7 +124,7 @@ spec fn Shape.is_link(self, level: Int, child: Child, span: Span) -> Bool {
     and @is_block(level, sibling, Span { ..span, lowest: sibling.lowest })
 }
 
-spec fn Shape.is_block(self, level: Int, child: Child, span: Span) -> Bool {
+pub spec fn Shape.is_block(self, level: Int, child: Child, span: Span) -> Bool {
   if level == 0 {
     return child.number < @areas.size
       and @areas[child.number] == Area { span, scales: child.scales }

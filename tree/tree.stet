@@ -15,7 +15,7 @@ import ./index { BlockNumber, Child, Index, Reach, Scales }
 import ./leaf { BlockSize, Position, Stored, homes_of }
 import ./occupied as marks { Occupied }
 import ./root_guide { RootGuide }
-import ./shape as shapes { News, Shape }
+import ./shape as shapes { Area, Branch, News, Shape, Span }
 import ./slot as slots { empty }
 
 // There's always a root block, and block numbers have 32 bits.

@@ -6,23 +6,32 @@ part of tree
 // Reads each block once. The caller still has to check the names against their hashes.
 pub fn Tree.load<E>(label: Label, read_block: fn(BlockNumber) -> List<u8> fails E) -> Tree
     fails E | Unreadable {
-  var loader = Loader { label, disk: Disk.without_leaves(label.block_size), ledger: Ledger() }
+  claim if succeeds { result.is_sound() and result.do_blocks_fit() }
+  claim if succeeds {
+    result.block_size() == label.block_size
+      and result.max_blocks == label.max_blocks
+      and result.block_count() == label.block_count
+  }
+
+  var loader = Loader(label)
   top = loader.add_block(reader.root_of(label), read_block)
-  Loader { disk, indexes, ledger, .. } = take loader
+  Loader { disk, indexes, ledger, shape, .. } = take loader
   if indexes.size + disk.block_count() != label.block_count or ledger.digest != label.digest {
     fail Unreadable.mixed_saves
   }
 
+  proof shapes.rooting_is_sound(shape, top)
+  proof disks.chain_is_whole(disk, shape.areas)
   var tree = Tree {
     root: Reach { number: top.number, low: 0, high: u32.max_value(), scales: top.scales },
     height: label.height,
     indexes,
     root_guide: RootGuide.unused(),
-    occupied: Occupied.of(disk),
+    occupied: Occupied.of(disk, proof_only(shape.areas)),
     disk,
     max_blocks: label.max_blocks,
     ledger,
-    plan: Plan { shape: proof_only(Shape.of_one_leaf(top.scales)) },
+    plan: Plan { shape: proof_only(Shape { ..shape, root: top }) },
   }
 
   tree.update_root_guide()
@@ -37,6 +46,41 @@ type Loader {
   indexes: List<Index> = [],
   seen: Set<BlockNumber> = Set(),
   next_leaf: BlockNumber? = none,  // What the latest leaf says comes after it.
+  shape: ProofOnly<Shape>,
+}
+
+// Whether it has sound leaves for just the keys below this one, and sound index blocks over them.
+spec fn Loader.has_reached(self, key: Int) -> Bool {
+  @shape.is_loaded_to(key)
+    and @shape.height == @label.height
+    and @disk.block_size == @label.block_size
+    and @disk.is_chain_to(@shape.areas, key)
+    and @indexes.size == @shape.branches.size
+    and every number in 0..@indexes.size {
+      @shape.branches[number].is_held_by(@indexes[number])
+        and do_children_fit(@shape.branches[number].children.size, @label.block_size)
+    }
+}
+
+// Whether it has gone on from an earlier state to the end of a link, whose block is this child.
+spec fn Loader.has_added(self, before: Loader, link: Link, child: Child) -> Bool {
+  @has_reached(link.limit)
+    and @label == before.label
+    and @shape.extends(before.shape, link.level)
+    and @has_block(link, child)
+}
+
+spec fn Loader.has_block(self, link: Link, child: Child) -> Bool {
+  child.lowest == link.lowest and @shape.is_block(link.level, child, span_of(link))
+}
+
+spec fn span_of(link: Link) -> Span { Span { lowest: link.lowest, limit: link.limit } }
+
+fn Loader.new(label: Label) -> Loader {
+  claim result.has_reached(0) and result.label == label
+
+  shape: ProofOnly<Shape> = proof_only(Shape.without_blocks(label.height))
+  Loader { label, disk: Disk.without_leaves(label.block_size), ledger: Ledger(), shape }
 }
 
 // Loads a block and all that's under it, and returns it as its parent's child.
@@ -45,6 +89,9 @@ fn Loader.add_block<E>(
   link: Link,
   read_block: fn(BlockNumber) -> List<u8> fails E,
 ) -> Child fails E | Unreadable {
+  proved require @has_reached(link.lowest) and link.level <= @label.height
+  claim if succeeds { @has_added(old self, link, result) }
+  claim terminates
   decreases link.level
 
   if not @seen.add(link.number) { fail Unreadable.mixed_saves }
@@ -53,23 +100,49 @@ fn Loader.add_block<E>(
     return @add_leaf(reader.leaf_in(block, link, @label), link, digest_of(block))
   }
 
+  proof shapes.branches_end_by(@shape, link.lowest)
   links = reader.links_in(block, link, @label)
   var children = List<Child>()
-  for child in links { children.push(@add_block(child, read_block)) }
+  for done, below in links {
+    invariant @has_reached(if done < links.size { links[done].lowest } else { link.limit })
+    invariant @label == old @label and @shape.extends(old @shape, link.level - 1)
+    invariant children.size == done
+      and every slot in 0..done { @has_block(links[slot], children[slot]) }
+
+    // allow(deep-input): The level falls with each call, and a label's is at most 31.
+    children.push(@add_block(below, read_block))
+  }
+
   @add_index(children, link, digest_of(block))
 }
 
 fn Loader.add_leaf(edit self, stored: StoredLeaf, link: Link, digest: u64) -> Child
     fails Unreadable {
+  proved require @has_reached(link.lowest) and link.level == 0
+  proved require leaf.can_fill(stored.entries, link.lowest, link.limit, @label.block_size)
+  claim if succeeds { @has_added(old self, link, result) }
+
   if @next_leaf is some(expected) and expected != link.number { fail :mixed_saves }
   @next_leaf = stored.next
   @ledger.enter_leaf(link.number, digest)
-  @disk.append(stored.entries, link.lowest, link.limit)
+  child = @disk.append(stored.entries, link.lowest, link.limit)
+  spec area = Area { span: span_of(link), scales: child.scales }
+  proof disks.appending_keeps_chain(@disk, old @disk, @shape.areas, area)
+  proof shapes.adding_leaf_is_sound(@shape, area)
+  @shape = proof_only(@shape.with_leaf(area))
+  child
 }
 
 fn Loader.add_index(edit self, children: [Child], link: Link, digest: u64) -> Child {
+  spec branch = Branch { level: link.level, span: span_of(link), children }
+  proved require @has_reached(link.limit) and @shape.is_ready_for(branch)
+  proved require do_children_fit(children.size, @label.block_size)
+  claim @has_added(old self, link, result)
+
   @ledger.enter_index(link.number, digest)
   @indexes.push(Index(children, hash_below(link.limit)))
+  proof shapes.adding_branch_is_sound(@shape, branch)
+  @shape = proof_only(@shape.with_branch(branch))
   Child { lowest: link.lowest, number: u32(@indexes.size - 1) }
 }
 

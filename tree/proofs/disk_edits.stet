@@ -47,3 +47,14 @@ pub proof fn splitting_keeps_chain(
   prove fills(after.page(reach.number), split[reach.number])
   prove fills(after.page(upper.number), split[upper.number])
 }
+
+pub proof fn appending_keeps_chain(after: Disk, before: Disk, areas: [Area], area: Area) {
+  require before.is_chain_to(areas, area.span.lowest), area.span.lowest < area.span.limit
+  require after.is_one_longer(before), after.has_appended(before.block_count(), area)
+  claim after.is_chain_to(areas + [area], area.span.limit)
+}
+
+pub proof fn chain_is_whole(disk: Disk, areas: [Area]) {
+  require disk.is_chain_to(areas, no_limit)
+  claim disk.is_chain(areas) and disk.do_leaves_fit()
+}
