@@ -80,10 +80,7 @@ pub proof fn one_changed_byte_shows(block: [u8], changed: [u8], at: Size, number
   claim not (is_intact(block, number, block.size) and is_intact(changed, number, block.size))
 
   if at >= level_at {
-    prove changed[level_at..] == block[level_at..].with_item_at(at - level_at, changed[at])
     crc.crc32_shows_change(number, block[level_at..], at - level_at, changed[at])
-  } else {
-    prove changed[level_at..] == block[level_at..]
   }
 }
 
@@ -138,8 +135,6 @@ pub fn read_index(block: [u8], block_size: BlockSize) -> List<Child>? {
 
   var children = List<Child>()
   for slot in 0..count {
-    invariant children.size == slot and do_keys_rise(children)
-
     at = header_size + slot * child_size
     lowest = try EntryKey.of(block.load_le64(at))
     if children.last() is some(previous) and lowest <= previous.lowest { return none }

@@ -57,6 +57,7 @@ pub fn Occupied.of(disk: Disk, areas: ProofOnly<List<Area>>) -> Occupied {
   proof limits_differ(disk, areas)
   var occupied = Occupied()
   for number in 0..disk.block_count() {
+    // It has just the leaves so far that have entries.
     invariant every mark: Mark {
       occupied.has(mark) == (mark.is_due(disk) and mark.number < number)
     }

@@ -54,11 +54,6 @@ pub proof fn adding_branch_is_sound(shape: Shape, branch: Branch) {
   claim shape.with_branch(branch).is_loaded_to(branch.span.limit)
 }
 
-pub proof fn branches_end_by(shape: Shape, key: Int) {
-  require shape.is_loaded_to(key)
-  claim every branch in shape.branches { branch.span.limit <= key }
-}
-
 pub proof fn rooting_is_sound(shape: Shape, root: Child) {
   require shape.is_loaded_to(no_limit), root.lowest == 0
   require shape.is_block(shape.height, root, Span { lowest: 0, limit: no_limit })

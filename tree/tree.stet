@@ -466,6 +466,8 @@ fn Tree.link_new_leaf(edit self, key: EntryKey, upper: Child) {
     // The tree is sound, but for one block at the level below that has no parent.
     invariant @has_news(News { level: level - 1, key, sibling })
     invariant @indexes.size == old @indexes.size + level - 1
+
+    // Every level so far was full, so the count of new blocks is still to be settled.
     invariant (old self).split_size(key, level) == (old self).split_size(key, 1)
     invariant every above in level..@height + 1 {
       @is_full_at(key, above) == (old self).is_full_at(key, above)

@@ -100,7 +100,6 @@ fn Loader.add_block<E>(
     return @add_leaf(reader.leaf_in(block, link, @label), link, digest_of(block))
   }
 
-  proof shapes.branches_end_by(@shape, link.lowest)
   links = reader.links_in(block, link, @label)
   var children = List<Child>()
   for done, below in links {
