@@ -24,6 +24,7 @@
 - A bookmark isn't tied to its directory. In another one it's accepted, and lists from an arbitrary place.
 - `:no_space` is about one name's leaf, so another name may still fit. It's also the answer once 2^31 - 1 names share a hash.
 - A replacement, a removal or an insert that splits nothing makes one block due for saving, even if it leaves the bytes as they were. An insert that adds k blocks makes at most 2k + 1 due. Refused calls and misses make none.
-- A save takes time for the blocks that it hands over, and not for the rest. A directory that's never saved is no slower for being able to be.
+- A save takes time for the blocks that it hands over, and not for the rest. A directory that's never saved stays as fast as one that couldn't be.
+- The label is written through a function too, so if its write fails, that save's blocks stay due. After a failed `save_all`, every block is due.
 - A block gets its number when it's first saved, so the numbers depend on when the saves were made.
 - Neither loading nor finding asks for a block beyond the label's count. So a crash that only wrote new blocks leaves a disk that loads as the save before.

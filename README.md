@@ -1,5 +1,5 @@
 # hashdir
-A directory for file systems, as a Stet package. It maps names to inode numbers in simulated blocks. It starts as a list in one block, and becomes a tree ordered by name hash when that block overflows. Finding a name among a million takes about three block reads, and a listing can be paused while the directory changes.
+A directory for file systems, as a Stet package. It maps names to inode numbers in simulated blocks. It starts as a list in one block, and becomes a tree ordered by name hash when that block overflows. Finding a name among a million takes about three block reads, and a listing can be paused while the directory changes. Its blocks can be saved to your own disk, and loaded or searched there.
 
 Add it to your program with `stet add DIR fs/hashdir`, where DIR is this folder.
 
@@ -48,7 +48,28 @@ demo/main.stet lists a directory in pages. Build it with `stet build demo/main.s
 A block has 64 to 65,536 bytes. A name can take nearly half of one, which is 2,018 bytes by default. A name that's added or removed during a listing may or may not appear in it. A listing borrows the directory, so leave the loop before you change anything, and resume from the bookmark.
 
 ## Keeping it on disk
-The package does no input or output. You give it functions that write or read a block by its number, and a failure of theirs comes back to you as it is. A saved directory is its blocks, numbered from 0 without holes, and a label of at most 128 bytes.
+The package does no input or output. You give it functions that write or read a block by its number, and a failure of theirs comes back to you as it is. A saved directory is its blocks, numbered from 0 without holes, and a label of at most 128 bytes. Neither has the seed, so keep that yourself.
+
+```stet
+import fs/hashdir { Directory, find_saved }
+
+type NoSuchBlock {}
+
+fn main() {
+  var seed = [u8(0); 16]
+  seed.copy_from(Random.bytes(16))
+  var directory = Directory.new(seed)
+  directory.insert("notes.txt", 12)
+
+  // These stand for your disk.
+  var blocks = Map<u32, List<u8>>(), label = List<u8>()
+  directory.save((number, bytes) => blocks[number] = bytes, bytes => label = bytes)
+
+  inode = find_saved("notes.txt", label, seed, n => blocks.get(n) else fail NoSuchBlock {})
+  loaded = Directory.load(label, seed, n => blocks.get(n) else fail NoSuchBlock {})
+  Console.print("both find the same inode: {inode == loaded.find("notes.txt")}")
+}
+```
 
 | Call | What it does |
 |-|-|
@@ -60,6 +81,20 @@ The package does no input or output. You give it functions that write or read a 
 | `find_saved_with_hash(name, label, hash, read_block)` | The same, with your own hash. |
 
 A replacement, a removal or an insert that splits nothing changes one block, and an insert that adds k blocks changes at most 2k + 1. If any write fails, even the label's, all of that save's blocks stay due. A save isn't atomic, so put its writes in one transaction of your journal.
+
+Loading and finding fail with your read's own failure, or else with an `Unreadable`.
+
+| Case | What it means |
+|-|-|
+| `:damaged_label` | The label has a bad checksum, length or field. |
+| `:unknown_version` | The label is intact, but of another version. |
+| `:wrong_hash` | The seed is wrong, or you gave the wrong kind of hash. Loading also checks your own hash against every name. |
+| `:damaged_block(number)` | That block has a changed byte or the wrong length, belongs at another number, or has contents that no save would write. |
+| `:mixed_saves` | The label and the blocks are each intact, but don't belong together, as after a crash halfway through a save. |
+
+**A lookup only checks the blocks that it reads.** It notices a leaf that doesn't match its parent, but not one that's merely from an older or a newer save, and then gives that save's answer. Nor can it tell that a hash of your own is the wrong one, and then it may say that a name isn't there. Loading refuses any mix, and any hash that disagrees about a stored name.
+
+The checksums catch accidents, and anyone can forge them. A forged disk may load with other names or inodes, but only as a directory that keeps every rule. Your own hash is given the names that are on the disk, so it has to accept any bytes.
 
 ### The layout
 Numbers are unsigned and little-endian. A *key* is a name's hash times 2^31, plus an ordinal below 2^31 - 1 that tells apart the names with that hash. The package's own hash is the low 32 bits of SipHash-1-3, keyed by the seed, of eight zero bytes and then the name. `crc32(start, bytes)` is zlib's.
@@ -96,7 +131,7 @@ Its entries or children follow, with rising keys and no padding, and the rest is
 
 The root's range of keys is from 0 up to, but not including, 2^63 - 1. A child's is from its own key to the next child's, or to the end of its parent's range. A first child's key is the start of its parent's range, and no range is empty. A leaf's keys are within its range, and its limit is the end of that range. Every block is in the tree exactly once.
 
-A boundary between leaves is the key of a name that was there when they split, and it stays if that name is removed. That hash is all that a removed name can leave behind.
+A boundary between leaves has the hash of a name that was there when they split, and it stays if that name is removed. That hash is all that a removed name can leave behind.
 
 ## How it works
 Each entry has a key that never changes: its name's 32-bit hash, and then the lowest number that no other name with that hash is using. The blocks are a B+ tree of those keys, and a bookmark is just the next key. A split moves entries but doesn't reorder them, so a bookmark stays exact, even among names with equal hashes.
@@ -104,6 +139,8 @@ Each entry has a key that never changes: its name's 32-bit hash, and then the lo
 Hashes are evenly spread, so a lookup works out where to look, and hardly searches. Each index block has a guide from a hash to its child (tree/index.stet). The child's link says where in the leaf that hash's slot is, and roughly where its record is, so both are fetched at once. A leaf's layout is at the top of tree/leaf.stet.
 
 Leaves are never merged or given back. A sorted map in memory has those that hold names, so a listing passes any number of emptied ones at once. A directory whose names keep changing can still grow while its `size` doesn't. Above all, avoid a hash that rises with time, such as a job's number, since new names then never reuse the emptied leaves.
+
+A save writes each due block afresh from its entries or children (stored/layout.stet), and loading builds the homes and guides again. The label has a sum of the blocks' digests, which a save updates for just the blocks that it writes.
 
 A block's size sets how much it holds, and not how it's kept in memory. An entry counts for 20 bytes and its name, a child for 12, and each block has 20 of its own. Index blocks and a directory's first 16 leaves take only about as much memory as they need.
 
@@ -119,6 +156,8 @@ The times are rough, and are for blocks of 4,096 bytes on a processor with AVX-5
 | 30 million, of 20 bytes | 4 | 429,423 | 0.4 µs | 0.4 µs |
 
 Blocks of 8,192 bytes bring the third row down to three reads. In these runs, fewer than one name in 30,000 takes an extra read, because its hash spans two leaves. A poor hash of your own is slow, since the names that share a hash are compared one by one.
+
+Saving all of the first row takes 0.1 s, and loading it 0.2 s (test/on_disk.stet).
 
 bench/spool.stet times a busy server's spool directory, with 20,000 small directories beside it. Most of its names have 8 to 60 bytes.
 
@@ -145,12 +184,17 @@ These are proved of the public calls, down to the bytes in the leaves, for every
 - `max_name_size()` is the longest name of which two fit in a block of the size that you gave.
 - A refused insert changes nothing. `:name_too_long` is given exactly for a name over `max_name_size()`, and `:exists` exactly for another that's already there. `:no_space` is only given if the hash has no keys left, or if its lowest free key needs more blocks than are left.
 - No lookup, change or step of a listing runs forever, unless a hash of your own does.
+- A save changes no name, inode or place in listings, whether or not its writes fail.
+- Whatever loads, from any bytes, is a directory that all of the above is true of. That's because loading checks each block and each name, and refuses the rest.
+- Neither `load` nor `find_saved` runs forever on any bytes, and `find_saved` never panics.
+- A block that had a good checksum never has one after one byte changes (stored/layout.stet).
 
-proved.stet puts those together, by making the real calls in any order. A name that exists throughout a listing appears in it exactly once, and a name that was added is found with its inode until it's replaced or removed. Stet only vouches for these two with the package's own hash, though the claims that they follow from cover yours too.
+proved.stet puts those together, by making the real calls in any order. A name that exists throughout a listing appears in it exactly once, and a name that was added is found with its inode until it's replaced or removed. Those calls include saves, but not loads. Stet only vouches for these two with the package's own hash, though the claims that they follow from cover yours too. What's proved of saving, loading and `find_saved` is for the package's own hash too, and for the readers and writers in this package: proved.stet's reader gives any bytes or fails, and its writer fails at any block.
 
 ### Where the proofs stop
 They cover the calls that return. Offsets, indexes and conversions are checked at run time, so a bug there panics and can't touch another block. These are only tested:
-- That no call panics.
+- That no call panics, apart from `find_saved`. That includes loading a forged disk.
+- That a saved disk loads, as the directory that was saved, and so that a listing can resume after a load. Also that `find_saved` gives the right answer, which blocks a save hands over, what they leave out, and which refusal each fault gets.
 - That a lookup among a million names takes about three reads, that `reads_to_find` counts them rightly, that emptied leaves don't slow a listing, and all else about speed and memory.
 - That the hash is SipHash.
 
@@ -160,6 +204,10 @@ They cover the calls that return. Offsets, indexes and conversions are checked a
 - A lookup is run with every index block that it doesn't count made unreadable.
 - tests/same_answers.tests makes the same calls on this package and on the untuned one in tests/plain. It compares every answer, bookmark and count of blocks or reads.
 - tree/leaf.tests checks that slots and records are near where a lookup first looks.
+- tests/round_trip.tests makes the same random calls on a directory in memory and on one that's saved and loaded, with failed saves, paused listings and mixes of saves.
+- tests/saving.tests checks after each random call that few blocks were handed over, and that no other block's bytes changed.
+- tests/forged.tests changes disks at random and forges their checksums. Each is refused, or else agrees with a Map from then on.
+- test/on_disk.stet saves, searches and loads a million names, and times a one-block save of a large tree.
 - The hash is compared with std's SipHash.
 - test/drain.stet times emptying a directory by always taking its first name, and listing across emptied stretches of random directories.
 - test/million.stet lists a directory as it grows to a million names, and then counts the reads of every lookup.
@@ -173,5 +221,6 @@ Each layer says what has to be true of it, and each change is proved to keep tha
 | disk_model.stet, disk_chain.stet | Writing one leaf leaves the others alone, and the leaves are linked in order of their keys. |
 | index_model.stet | A block's guide leads to the child that a plain scan would find. |
 | shape.stet, shape_changes.stet | Which keys belong under each block, and that its parent has the right range and scales, apart from a split that's under way. |
+| shape_loading.stet | The part of that shape which has been loaded so far. |
 | tree_model.stet | The real blocks have that shape, and what a search has to answer. |
 | tree_space.stet | How much a block may hold, and how many blocks an insert needs. |
