@@ -46,7 +46,11 @@ pub fn Label.bytes(self) -> List<u8> {
   bytes
 }
 
-fn checksum(bytes: [u8]) -> u32 { crc.crc32(0, bytes[4..]) }
+fn checksum(bytes: [u8]) -> u32 {
+  require bytes.size >= 4
+
+  crc.crc32(0, bytes[4..])
+}
 
 // The checksum is tested first, so a damaged version isn't taken for a later one.
 pub fn Label.read(bytes: [u8]) -> Label fails Unreadable {
