@@ -1,18 +1,20 @@
 # Notes
 
 ## Open questions
-- **May a boundary between two leaves outlive the name that it came from?** We assume so. A leaf splits at a name's key, which holds that name's 32-bit hash, and the boundary stays when the name is removed. None of the name's bytes stay, nor its inode or its size. But someone with the seed could test a guess at the name, and a caller's own hash shows whatever it shows. Moving the boundary would make a removal change more than one block.
+None.
 
 ## Rules that must always hold
 1. A name that exists throughout a listing appears in it exactly once, however many blocks split along the way, and even across a save and a load.
 2. Names with equal hashes are never confused.
 3. A leaf splits only when the new entry won't fit after its gaps are closed.
-4. A name that was added is found, with its own inode, until it's removed.
+4. A name that was added is found, with its own inode, until it's removed, renamed or given another inode.
 5. A call that's refused changes nothing.
 6. Finding a name among a million takes about three block reads. Four is "about three".
 7. After any changes, saves and loads, writing just what each save hands over leaves a disk that loads as the directory last saved: the same names, inodes and places in listings.
 8. No bytes, however damaged, crash a caller or load as a directory that breaks a rule.
-9. The stored bytes contain neither the seed nor anything of a removed name, apart from the boundaries above.
+9. The stored bytes contain neither the seed nor anything of a removed name, apart from its hash in a boundary between leaves. That goes for a rename's old name too.
+10. After a rename, the new name has the inode that the old name had, and every name but those two is as it was.
+11. A rename that's been saved is there when the disk is loaded or searched.
 
 ## Other rules
 - The one-block list is in hash order, and not in the order that names were added.
@@ -21,9 +23,12 @@
 - A name is any bytes, compared exactly. It may be empty or contain `/` or a zero byte, and `.` and `..` aren't special. Refusing those is left to the file system.
 - An inode is any 64-bit number, including 0, and several names may have the same one.
 - A name that's removed and inserted again is a new entry, so one listing may show it twice, or not at all.
+- A rename to a name that wasn't there makes a new entry too, so one listing may show the file under both names, or under neither. A name that's renamed over exists throughout, so it keeps its place.
+- A rename places a new name just as an insert would once the old name had gone. So it's refused for space just when that insert would be, and a rename over a name that's there never is.
+- A rename takes no more than about as long as a lookup, a removal and an insert together.
 - A bookmark isn't tied to its directory. In another one it's accepted, and lists from an arbitrary place.
 - `:no_space` is about one name's leaf, so another name may still fit. It's also the answer once 2^31 - 1 names share a hash.
-- A replacement, a removal or an insert that splits nothing makes one block due for saving, even if it leaves the bytes as they were. An insert that adds k blocks makes at most 2k + 1 due. Refused calls and misses make none.
+- A replacement, a removal or an insert that splits nothing makes one block due for saving, even if it leaves the bytes as they were. An insert that adds k blocks makes at most 2k + 1 due, and a rename at most 2k + 2. Refused calls, misses and renaming a name to itself make none.
 - A save takes time for the blocks that it hands over, and not for the rest. A directory that's never saved stays as fast as one that couldn't be.
 - The label is written through a function too, so if its write fails, that save's blocks stay due. After a failed `save_all`, every block is due.
 - A block gets its number when it's first saved, so the numbers depend on when the saves were made.
