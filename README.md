@@ -40,12 +40,15 @@ demo/main.stet lists a directory in pages. Build it with `stet build demo/main.s
 | `find(name)` | Returns the name's inode, or none. |
 | `replace(name, inode)` | Changes an existing name's inode and returns the old one, without moving it in listings. |
 | `remove(name)` | Removes a name and returns its inode, or none. |
+| `rename(old_name, new_name)` | Moves an inode to a new name, and returns the inode that it replaced there, or none. Fails with the first that applies of `:missing`, `:name_too_long` and `:no_space`, which are a `RenameRefusal`. |
 | `entries(bookmark)` | Iterates in hash order. Each entry has a `name`, an `inode`, and a bookmark to `resume` after it. |
 | `Bookmark.from_offset(n)` | Rebuilds a bookmark from its `offset`, a 63-bit number that suits `telldir`. |
 | `reads_to_find(name)` | Counts the blocks that a lookup reads, with none of them cached. |
 | `size`, `block_count()`, `max_name_size()` | How many names and blocks it has, and the longest name that it accepts. |
 
 A block has 64 to 65,536 bytes. A name can take nearly half of one, which is 2,018 bytes by default. A name that's added or removed during a listing may or may not appear in it. A listing borrows the directory, so leave the loop before you change anything, and resume from the bookmark.
+
+A rename over a name that's there needs no space, and that name keeps its place in listings. Any other new name goes where an insert would put it once the old name had gone, so it can use the old one's room. For a listing, that's one name removed and another added. Renaming a name to itself changes nothing, and returns none.
 
 ## Keeping it on disk
 The package does no input or output. You give it functions that write or read a block by its number, and a failure of theirs comes back to you as it is. A saved directory is its blocks, numbered from 0 without holes, and a label of at most 128 bytes. Neither has the seed, so keep that yourself.
@@ -80,7 +83,7 @@ fn main() {
 | `find_saved(name, label, seed, read_block)` | Returns a name's inode, or none, without loading. It reads the blocks that `reads_to_find` counts. |
 | `find_saved_with_hash(name, label, hash, read_block)` | The same, with your own hash. |
 
-A replacement, a removal or an insert that splits nothing changes one block, and an insert that adds k blocks changes at most 2k + 1. If any write fails, even the label's, all of that save's blocks stay due. A save isn't atomic, so put its writes in one transaction of your journal.
+A replacement, a removal or an insert that splits nothing changes one block, and an insert that adds k blocks changes at most 2k + 1. A rename that adds k changes at most 2k + 2. If any write fails, even the label's, all of that save's blocks stay due. A save isn't atomic, so put its writes in one transaction of your journal.
 
 Loading and finding fail with your read's own failure, or else with an `Unreadable`.
 

@@ -140,6 +140,18 @@ Refusal is Shown {
   }
 }
 
+pub type RenameRefusal = missing | name_too_long | no_space
+
+RenameRefusal is Shown {
+  fn text(self) -> Text {
+    match self {
+      :missing => "the directory doesn't have the name to be renamed"
+      :name_too_long => "{Refusal.name_too_long}"
+      :no_space => "{Refusal.no_space}"
+    }
+  }
+}
+
 // Returns an empty directory that hashes names with SipHash. Keep the seed secret if other people
 // choose the names, or they can slow the directory down with names that collide.
 pub fn Directory.new(
@@ -262,6 +274,33 @@ pub simd fn Directory.remove(edit self, name: [u8]) -> u64? {
   @tree.remove(found.place)
   @size -= 1
   found.inode
+}
+
+// Moves a name's inode to a new name, and returns the inode that this replaces, if the new name was
+// already there. That name then keeps its place in paused listings. Otherwise it's placed as an
+// insert would place it once the old name had gone. If it's refused, nothing changes.
+pub simd fn Directory.rename(edit self, old_name: [u8], new_name: [u8]) -> u64?
+    fails RenameRefusal {
+  :found(source) = @search(old_name) else fail :missing
+  if new_name.size > @max_name_size() { fail :name_too_long }
+  if new_name == old_name { return none }
+
+  hash = @hash.of(new_name)
+  match @tree.search(hash, new_name, will_insert: true) {
+    :found(target) => {
+      @tree.set_inode(target.place, source.inode)
+      @tree.remove(source.place)
+      @size -= 1
+      target.inode
+    }
+    :absent(vacancy) => {
+      @tree.exchange(source.place, vacancy, hash, new_name, source.inode) catch NoSpace(_) {
+        fail :no_space
+      }
+
+      none
+    }
+  }
 }
 
 // Lists the names from a bookmark on, in hash order. To pause, keep the `resume` of the last entry

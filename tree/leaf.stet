@@ -285,6 +285,12 @@ pub fn Leaf.has_room(self, name: [u8]) -> Bool {
   Int(@header.used) + space_for(name.size) <= capacity(@block_size)
 }
 
+// The same, once the entry at this position had gone.
+pub fn Leaf.has_room_without(self, at: Position, name: [u8]) -> Bool {
+  freed = space_for(slots.name_size(@slot(at)))
+  Int(@header.used) - freed + space_for(name.size) <= capacity(@block_size)
+}
+
 // Whether an entry with this name can be added with the gaps and the homes left as they are.
 pub fn Leaf.is_ready_for(self, name: [u8]) -> Bool {
   claim if result { has_free_space(@header, @body, name) }

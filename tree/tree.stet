@@ -1,7 +1,7 @@
 // A directory's blocks, as a B+ tree of entry keys. The root starts as a leaf, so a small directory
 // is just a list with no index. Leaves and index blocks are numbered separately.
 
-part tree_model, tree_space, tree_save, tree_load
+part tree_model, tree_space, tree_exchange, tree_save, tree_load
 
 import ../stored/label as labels { Label, digest_of }
 import ../stored/layout { StoredLeaf }
@@ -10,7 +10,9 @@ import ../stored/reader { Link }
 import ../stored/unreadable { Unreadable }
 import ./cursor { Cursor, Progress }
 import ./disk as disks { Disk }
-import ./entry_key { EntryKey, Ordinal, hash_below, hash_of, key_of, no_limit, ordinal_span }
+import ./entry_key {
+  EntryKey, Ordinal, hash_below, hash_of, key_of, no_limit, ordinal_of, ordinal_span,
+}
 import ./index { BlockNumber, Child, Index, Reach, Scales }
 import ./leaf { BlockSize, Position, Stored, homes_of }
 import ./occupied as marks { Occupied }
