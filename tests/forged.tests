@@ -169,6 +169,14 @@ fn expect_rules_hold(take directory: Directory, names: [List<u8>], edit rng: ran
     }
   }
 
+  for each in model.keys() {
+    new_name = names[rng.below(names.size)]
+    replaced = directory.rename(each, new_name) catch :no_space { continue }
+    inode = model.swap_remove(each) else panic("only its own rename takes a name away")
+    expect replaced == model.get(new_name)
+    model[new_name] = inode
+  }
+
   expect Map.of(directory.entries().list(), entry => (copy entry.name, entry.inode)) == model
 }
 

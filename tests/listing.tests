@@ -120,9 +120,9 @@ test "it agrees with a Map while three listings take turns with its changes" (
   var listers = List.filled(3, Lister(model))
   names = List.filled_by(150, id => "{id}" + "-".repeat(rng.below(directory.max_name_size() - 2)))
 
-  for step in 0..600 {
+  for step in 0..750 {
     name = names[rng.below(names.size)]
-    match rng.below(9) {
+    match rng.below(11) {
       0..=3 => if model.has(name) {
         expect directory.insert(name, u64(step)) fails :exists
       } else {
@@ -137,6 +137,22 @@ test "it agrees with a Map while three listings take turns with its changes" (
         inode = rng.next()
         expect directory.replace(name, inode) == model.get(name)
         if model.has(name) { model[name] = inode }
+      }
+      7 | 8 => {
+        new_name = names[rng.below(names.size)]
+        inode = model.swap_remove(name) else {
+          expect directory.rename(name, new_name) fails :missing
+          continue
+        }
+
+        expect directory.rename(name, new_name) == model.get(new_name)
+        model[new_name] = inode
+        expect directory.find(new_name) == inode
+
+        // A name that's renamed over is still owed.
+        if new_name != name {
+          for edit lister in listers { lister.forget(name) }
+        }
       }
       else => listers[rng.below(3)].advance(directory, model, 1 + rng.below(6))
     }

@@ -40,6 +40,15 @@ fn Twins.change(edit self, name: [u8], edit rng: random.Rng) {
   expect @steady.size == @reloaded.size and @steady.block_count() == @reloaded.block_count()
 }
 
+fn Twins.rename(edit self, old_name: [u8], new_name: [u8]) {
+  replaced = @steady.rename(old_name, new_name) catch refusal {
+    expect @reloaded.rename(old_name, new_name) fails refusal
+    return
+  }
+
+  expect @reloaded.rename(old_name, new_name) == replaced
+}
+
 // Writes up to this many blocks, and never the label.
 fn Twins.fail_to_save(edit self, writes: Int) {
   var left = writes
@@ -67,6 +76,7 @@ test "after any changes, saves and loads, the disk loads as the directory last s
   names = random_names(twins.steady.max_name_size(), edit rng)
   for _ in 0..25 {
     for _ in 0..rng.below(25) { twins.change(names[rng.below(names.size)], edit rng) }
+    for _ in 0..rng.below(8) { twins.rename(try rng.choice(names), try rng.choice(names)) }
     if rng.below(4) == 0 {
       twins.fail_to_save(rng.below(4))
       continue
@@ -98,6 +108,7 @@ test "a lasting name is listed exactly once, with a save and a load between any 
     listed.push(entry.name)
     offset = entry.resume.offset
     for _ in 0..3 { twins.change(try rng.choice(others), edit rng) }
+    twins.rename(try rng.choice(others), try rng.choice(names))
     _ = twins.drive.save(edit twins.reloaded)
     twins.reloaded = twins.load(twins.drive)
   }

@@ -1,6 +1,6 @@
 // Makes the same calls on a directory and on the plain one, and compares everything that a caller
 // can see, down to the bookmarks and the counts of blocks and reads.
-import hashdir { Bookmark, Directory }
+import hashdir { Bookmark, Directory, RenameRefusal }
 import random
 import siphash
 import ./plain/directory as plain
@@ -36,6 +36,20 @@ fn Pair.insert(edit self, name: [u8], inode: u64) {
   expect refusal == refusal_of(() => @plain.insert(name, inode))
 }
 
+// A refusal has to leave even the bytes in memory as they were.
+fn Pair.rename(edit self, old_name: [u8], new_name: [u8]) {
+  before = copy @fast
+  replaced = @plain.rename(old_name, new_name) catch refusal {
+    same = RenameRefusal.from_name(refusal.name) else panic("both have the same refusals")
+    expect @fast.rename(old_name, new_name) fails same
+    expect @fast == before
+    return
+  }
+
+  expect @fast.rename(old_name, new_name) == replaced
+  @compare_lookup(new_name)
+}
+
 fn Pair.compare_lookup(self, name: [u8]) {
   expect @fast.find(name) == @plain.find(name)
   expect @fast.reads_to_find(name) == @plain.reads_to_find(name)
@@ -69,6 +83,12 @@ fn Pair.compare_random_calls(edit self, names: [List<u8>], edit rng: random.Rng)
     }
 
     @compare_lookup(name)
+    if step % 3 == 0 {
+      renamed = names[rng.below(names.size)]
+      @rename(renamed, name)
+      @compare_lookup(renamed)
+    }
+
     if step % 8 == 0 { offset = @compare_page(offset, 1 + rng.below(9)) }
     if step % 32 == 0 { _ = @compare_page(Int(rng.next() >> 1), 2) }
   }

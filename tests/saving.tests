@@ -95,3 +95,36 @@ test "each call changes as few blocks as it should, and no other block's bytes" 
     expect whole == drive and drive.blocks.all(block => block.size == block_size)
   }
 }
+
+test "a rename changes as few blocks as it should, and is there when the disk is searched" (
+  key: u64,
+  block_size: SmallBlock,
+  hashes: HashCount,
+) {
+  var rng = random.new(key), drive = Drive {}
+  var directory = Directory.with_hash(few_hashes(_, hashes), block_size, 1 + rng.below(100))
+  names = List.filled_by(150, _ => rng.bytes(rng.below(directory.max_name_size() + 2)))
+  for each in names[..40] {
+    directory.insert(each, rng.next()) catch _ {}
+  }
+
+  _ = drive.save(edit directory)
+  for _ in 0..60 {
+    entry = rng.choice(directory.entries().map(each => (copy each.name, each.inode))) else return
+    (old_name, inode) = entry
+    (new_name, before) = (names[rng.below(names.size)], directory.block_count())
+    _ = directory.rename(old_name, new_name) catch _ {
+      expect drive.save(edit directory) == []
+      continue
+    }
+
+    most = if new_name == old_name { 0 } else { 2 * (directory.block_count() - before) + 2 }
+    expect drive.save(edit directory).size <= most
+    expect drive.find_with_hash(new_name, few_hashes(_, hashes)).0 == inode
+    expect new_name == old_name or drive.find_with_hash(old_name, few_hashes(_, hashes)).0 is none
+
+    var twin = copy directory, whole = Drive {}
+    _ = whole.save(edit twin, all: true)
+    expect whole == drive
+  }
+}

@@ -56,6 +56,8 @@ Refusal is Shown {
   }
 }
 
+pub type RenameRefusal = missing | name_too_long | no_space
+
 // Returns an empty directory that hashes names with SipHash. Keep the seed secret if other people
 // choose the names, or they can slow the directory down with names that collide.
 pub fn Directory.new(
@@ -108,6 +110,22 @@ pub fn Directory.remove(edit self, name: [u8]) -> u64? {
   @tree.remove(found.place)
   @size -= 1
   found.inode
+}
+
+// Pieces a rename together from the other calls, on a copy that's dropped if it's refused.
+pub fn Directory.rename(edit self, old_name: [u8], new_name: [u8]) -> u64? fails RenameRefusal {
+  var renamed = copy self
+  inode = renamed.remove(old_name) else fail :missing
+  if new_name == old_name { return none }
+  replaced = renamed.replace(new_name, inode)
+  if replaced is none {
+    renamed.insert(new_name, inode) catch refusal {
+      fail if refusal is :name_too_long { :name_too_long } else { :no_space }
+    }
+  }
+
+  self = renamed
+  replaced
 }
 
 // Lists the names from a bookmark on, in hash order. To pause, keep the `resume` of the last entry
