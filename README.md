@@ -180,12 +180,15 @@ These are proved of the public calls, down to the bytes in the leaves, for every
 - A new directory is empty, and no directory has a name twice.
 - `find` returns a name's own inode if it's there, and otherwise none. So names with equal hashes are never confused.
 - `insert` adds just its name, `replace` changes just its name's inode, and `remove` takes out just its name. The last two return the old inode, and change nothing if the name is missing. `size` goes up or down by one with each name.
-- Every name keeps its key, and so its place in listings, however many blocks split.
+- After a `rename`, the new name has the old name's inode, the old name is gone unless they're the same, and every other name is as it was. It returns the inode that the new name had, and `size` goes down by one just if there was one. Renaming a name to itself changes nothing, and returns none.
+- Every name keeps its key, and so its place in listings, however many blocks split, and even if it's renamed over.
 - A listing gives just the entries from its bookmark on, each once and in order of their keys. An entry's `resume` leads to just those after it, and `from_offset` rebuilds just that bookmark.
 - An insert adds blocks exactly when the entry won't fit beside the live entries of its leaf, so gaps never cause a split. It adds one for each full block from that leaf up, and a new root if they all are.
 - A directory never has more than `max_blocks`, and no block's entries or children count for more than `block_size` allows.
 - `max_name_size()` is the longest name of which two fit in a block of the size that you gave.
 - A refused insert changes nothing. `:name_too_long` is given exactly for a name over `max_name_size()`, and `:exists` exactly for another that's already there. `:no_space` is only given if the hash has no keys left, or if its lowest free key needs more blocks than are left.
+- A rename to a name that wasn't there takes the lowest key that's free without the old name, and adds just the blocks that an insert would without it. A rename over a name adds none.
+- A refused rename changes nothing. `:missing` is given exactly if the old name isn't there, and otherwise `:name_too_long` exactly for a new name over `max_name_size()`. `:no_space` is only given if the new name isn't there, and would lack a key or blocks even without the old name.
 - No lookup, change or step of a listing runs forever, unless a hash of your own does.
 - A save changes no name, inode or place in listings, whether or not its writes fail.
 - Whatever loads, from any bytes, is a directory that all of the above is true of. That's because loading checks each block and each name, and refuses the rest.

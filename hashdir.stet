@@ -281,6 +281,66 @@ pub simd fn Directory.remove(edit self, name: [u8]) -> u64? {
 // insert would place it once the old name had gone. If it's refused, nothing changes.
 pub simd fn Directory.rename(edit self, old_name: [u8], new_name: [u8]) -> u64?
     fails RenameRefusal {
+  spec moves = succeeds and new_name != old_name
+
+  // The new name has the inode that the old name had, and the old name is gone.
+  claim every source: Stored {
+    if succeeds and (old self).has(source) and source.name == old_name {
+      @maps(new_name, source.inode)
+    }
+  }
+
+  claim if moves { not @has_name(old_name) }
+
+  // Every name but those two keeps its inode and its key.
+  claim every entry: Stored {
+    if entry.name != old_name and entry.name != new_name { @has(entry) == (old self).has(entry) }
+  }
+
+  // It returns the inode that it replaced, and that name keeps its key.
+  claim if moves { (old self).maps(new_name, result) }
+  claim if moves and result is some(replaced) {
+    @size == old @size - 1 and @block_count() == (old self).block_count() and every entry: Stored {
+      if @has(entry) and entry.name == new_name {
+        (old self).has(Stored { ..entry, inode: replaced })
+      }
+    }
+  }
+
+  // Otherwise the name takes the key and the blocks that an insert would, without the old name.
+  claim if moves and result is none {
+    @size == old @size and every source: Stored {
+      every entry: Stored {
+        if (old self).has(source)
+            and source.name == old_name
+            and @has(entry)
+            and entry.name == new_name {
+          (old @tree).is_lowest_free_without(source, entry.key)
+            and @block_count()
+              == (old self).block_count()
+                + (old @tree).blocks_needed_without(source, entry.key, new_name)
+        }
+      }
+    }
+  }
+
+  claim if succeeds and new_name == old_name { result is none and identical(self, old self) }
+
+  // Each refusal has its reason, and changes nothing.
+  claim (fails :missing) == not (old self).has_name(old_name)
+  claim (fails :name_too_long)
+    == ((old self).has_name(old_name) and new_name.size > @max_name_size())
+  claim if fails :no_space {
+    not @has_name(new_name) and every source: Stored {
+      if @has(source) and source.name == old_name {
+        @tree.lacks_space_without(source, @hash.of(new_name), new_name)
+      }
+    }
+  }
+
+  claim if fails { identical(self, old self) }
+  claim terminates
+
   :found(source) = @search(old_name) else fail :missing
   if new_name.size > @max_name_size() { fail :name_too_long }
   if new_name == old_name { return none }
@@ -290,6 +350,7 @@ pub simd fn Directory.rename(edit self, old_name: [u8], new_name: [u8]) -> u64?
     :found(target) => {
       @tree.set_inode(target.place, source.inode)
       @tree.remove(source.place)
+      prove @has(Stored { ..(old @tree).entry_at(target.place), inode: source.inode })
       @size -= 1
       target.inode
     }
@@ -298,6 +359,7 @@ pub simd fn Directory.rename(edit self, old_name: [u8], new_name: [u8]) -> u64?
         fail :no_space
       }
 
+      prove @has_name(new_name)
       none
     }
   }

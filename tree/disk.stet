@@ -142,6 +142,7 @@ pub fn Disk.set_inode(edit self, reach: Reach, at: Position, inode: u64) {
   proved require @has_sound_leaf(reach) and before.is_live(at)
   claim @is_edit_of(old self, reach)
     and @page(reach.number).repoints(before, before.entry(before.table[at]), inode)
+  claim @page(reach.number).keeps_others(before, at)
 
   homes: ProofOnly<Homes> = proof_only(homes_of(reach))
   proof unfold @page(reach.number)

@@ -287,6 +287,10 @@ pub fn Leaf.has_room(self, name: [u8]) -> Bool {
 
 // The same, once the entry at this position had gone.
 pub fn Leaf.has_room_without(self, at: Position, name: [u8]) -> Bool {
+  spec page = @page()
+  proved require page.is_live(at) and @can_read(page.table[at])
+  claim result == (20 + page.used - page.entry(page.table[at]).name.size + name.size <= @block_size)
+
   freed = space_for(slots.name_size(@slot(at)))
   Int(@header.used) - freed + space_for(name.size) <= capacity(@block_size)
 }
@@ -497,6 +501,7 @@ pub fn set_inode(
   proved require before.is_sound(homes) and before.is_live(at)
   claim page_of(header, body).is_sound(homes) and page_of(header, body).is_linked_like(before)
   claim page_of(header, body).repoints(before, before.entry(before.table[at]), inode)
+  claim page_of(header, body).keeps_others(before, at)
 
   start = start_of(load_slot(body, at), body)
   body.store_le64(start, inode)

@@ -199,7 +199,7 @@ pub spec fn Page.adds(self, before: Page, added: Stored) -> Bool {
 
 // Whether this has the entries of an earlier page, but for one.
 pub spec fn Page.drops(self, before: Page, dropped: Stored) -> Bool {
-  @used <= before.used
+  @used == before.used - 20 - dropped.name.size
     and every entry: Stored { @has(entry) == (before.has(entry) and entry != dropped) }
 }
 
@@ -208,6 +208,13 @@ pub spec fn Page.repoints(self, before: Page, changed: Stored, inode: u64) -> Bo
   @used == before.used and every entry: Stored {
     @has(entry)
       == ((before.has(entry) and entry != changed) or entry == Stored { ..changed, inode })
+  }
+}
+
+// Whether every entry of an earlier page is still in its slot, but for the one at `changed`.
+pub spec fn Page.keeps_others(self, before: Page, changed: Int) -> Bool {
+  every at in 0..before.table.size {
+    if at != changed and before.is_live(at) { @has_at(at, before.entry(before.table[at])) }
   }
 }
 

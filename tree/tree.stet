@@ -577,6 +577,13 @@ pub fn Tree.set_inode(edit self, place: Place, inode: u64) {
       == (((old self).has(entry) and entry != changed) or entry == Stored { ..changed, inode })
   }
 
+  // The other entries stay at their places.
+  claim every other: Place {
+    if (old self).has_entry_at(other) and (old self).entry_at(other) != changed {
+      @has_entry_at(other) and @entry_at(other) == (old self).entry_at(other)
+    }
+  }
+
   @disk.set_inode(place.reach, place.at, inode)
   prove @disk.page(place.reach.number).has(Stored { ..changed, inode })
   proof editing_is_sound(self, old self, place.reach, changed.key)
@@ -589,6 +596,10 @@ pub inline fn Tree.remove(edit self, place: Place) {
   claim @is_sound() and @block_count() == (old self).block_count()
   claim if (old self).do_blocks_fit() { @do_blocks_fit() }
   claim every entry: Stored { @has(entry) == ((old self).has(entry) and entry != removed) }
+
+  // It frees just that entry's room, and every block keeps its range.
+  claim @shape() == (old self).shape() and @disk.differs_only_in(old @disk, place.reach.number)
+  claim @disk.page(place.reach.number).drops((old @disk).page(place.reach.number), removed)
 
   @disk.remove(place.reach, place.at)
   if @disk.read(place.reach.number).is_empty() { @occupied.update(@disk, place.reach.number) }

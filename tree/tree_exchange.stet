@@ -15,7 +15,29 @@ pub inline fn Tree.exchange(
   name: [u8],
   inode: u64,
 ) fails NoSpace {
+  spec gone = (old self).entry_at(leaving)
   proved require @is_sound() and @has_entry_at(leaving) and @is_vacancy(vacancy, hash)
+  claim @is_sound()
+  claim if (old self).do_blocks_fit() and leaf.fits_twice(name, @block_size()) { @do_blocks_fit() }
+  claim if succeeds {
+    any key: EntryKey {
+      @has(Stored { key, name, inode })
+        and hash_of(key) == hash
+        and (old self).is_lowest_free_without(gone, key)
+        and @block_count()
+          == (old self).block_count() + (old self).blocks_needed_without(gone, key, name)
+        and every entry: Stored {
+          @has(entry)
+            == (((old self).has(entry) and entry != gone) or entry == Stored { key, name, inode })
+        }
+    }
+  }
+
+  claim if fails {
+    identical(self, old self) and @lacks_space_without(gone, hash, name)
+  }
+
+  claim @block_count() <= max(@max_blocks, (old self).block_count())
 
   // A removal can't be undone, since its key may not be the lowest free one, and its leaf is left
   // due for saving. So this makes sure of the insert first.
@@ -27,6 +49,7 @@ pub inline fn Tree.exchange(
   }
 
   @remove(leaving)
+  proof removing_frees_room(self, old self, leaving, reach, key, name)
 
   // The removal may have moved this leaf's slots.
   at = @disk.read(reach.number).position_of_key(reach, key)
@@ -35,7 +58,16 @@ pub inline fn Tree.exchange(
 
 // Finds a hash's lowest free key once an entry has gone, which may be that entry's own.
 inline fn Tree.destination(self, leaving: Place, vacancy: Vacancy, hash: u32) -> Destination? {
+  spec gone = @entry_at(leaving)
   proved require @is_sound() and @has_entry_at(leaving) and @is_vacancy(vacancy, hash)
+  claim if result is some(found) {
+    @is_lowest_free_without(gone, key_of(hash, found.ordinal))
+      and @shape().is_leaf_for(found.reach, key_of(hash, found.ordinal))
+  } else {
+    every ordinal: Ordinal {
+      key_of(hash, ordinal) != gone.key and @has_key(key_of(hash, ordinal))
+    }
+  }
 
   block = @disk.read(leaving.reach.number)
   freed = block.key(block.slot(leaving.at))
@@ -48,10 +80,45 @@ inline fn Tree.destination(self, leaving: Place, vacancy: Vacancy, hash: u32) ->
 
 // Whether a leaf will have room for a name once an entry has gone, from that leaf or another.
 inline fn Tree.will_have_room(self, leaving: Place, reach: Reach, name: [u8]) -> Bool {
+  proved require @is_sound() and @has_entry_at(leaving) and reach.number < @disk.block_count()
+  claim every key: EntryKey {
+    if @shape().is_leaf_for(reach, key) {
+      result == @has_room_without(@entry_at(leaving), key, name)
+    }
+  }
+
+  proof leaf.page_counts_its_entries(@disk.page(reach.number), @shape().areas[reach.number].homes())
   block = @disk.read(reach.number)
   if reach.number == leaving.reach.number {
     block.has_room_without(leaving.at, name)
   } else {
     block.has_room(name)
   }
+}
+
+// What was worked out before a removal is what an insert finds after it.
+proof fn removing_frees_room(
+  after: Tree,
+  before: Tree,
+  leaving: Place,
+  reach: Reach,
+  key: EntryKey,
+  name: [u8],
+) {
+  spec gone = before.entry_at(leaving)
+  spec number = leaving.reach.number
+
+  require before.is_sound(), before.has_entry_at(leaving), before.shape().is_leaf_for(reach, key)
+  require after.is_sound(),
+    after.shape() == before.shape(),
+    after.block_size() == before.block_size()
+  require after.disk.differs_only_in(before.disk, number)
+  require after.disk.page(number).drops(before.disk.page(number), gone)
+
+  claim after.blocks_needed(key, name) == before.blocks_needed_without(gone, key, name)
+
+  homes = before.shape().areas[reach.number].homes()
+  leaf.page_counts_its_entries(before.disk.page(reach.number), homes)
+  leaf.page_counts_its_entries(after.disk.page(reach.number), homes)
+  same_split_size(after, before, key, 1)
 }

@@ -60,6 +60,39 @@ pub spec fn Tree.lacks_space(self, hash: u32, name: [u8]) -> Bool {
   }
 }
 
+// Whether this is its hash's lowest free key, once an entry has gone.
+pub spec fn Tree.is_lowest_free_without(self, gone: Stored, key: EntryKey) -> Bool {
+  (key == gone.key or not @has_key(key))
+    and every taken in key_of(hash_of(key), 0)..key { taken != gone.key and @has_key(taken) }
+}
+
+// What `has_room` would say once an entry had gone. That only helps if it's in the key's leaf.
+spec fn Tree.has_room_without(self, gone: Stored, key: EntryKey, name: [u8]) -> Bool {
+  any number, area in @shape().areas {
+    freed = if area.span.covers(gone.key) { 20 + gone.name.size } else { 0 }
+    used = leaf.space_for_all(@disk.page(number).entries()) - freed
+    area.span.covers(key) and 20 + used + 20 + name.size <= @disk.block_size
+  }
+}
+
+pub spec fn Tree.blocks_needed_without(self, gone: Stored, key: EntryKey, name: [u8]) -> Int {
+  if @has_room_without(gone, key, name) { 0 } else { @split_size(key, 1) }
+}
+
+// What `lacks_space` would say once an entry had gone.
+pub spec fn Tree.lacks_space_without(self, gone: Stored, hash: u32, name: [u8]) -> Bool {
+  if every ordinal: Ordinal {
+    key_of(hash, ordinal) != gone.key and @has_key(key_of(hash, ordinal))
+  } {
+    return true
+  }
+
+  any ordinal: Ordinal {
+    @is_lowest_free_without(gone, key_of(hash, ordinal))
+      and @block_count() + @blocks_needed_without(gone, key_of(hash, ordinal), name) > @max_blocks
+  }
+}
+
 // Only one index block at each level covers a key, so that one says whether the level is full.
 proof fn one_branch_decides(tree: Tree, number: Int, key: EntryKey, level: Int) {
   require tree.follows_shape(), tree.shape().is_branch_for(number, key, level)

@@ -186,6 +186,7 @@ proof fn repointing_is_sound(after: Page, before: Page, homes: Homes, at: Int, i
   require before.is_sound(homes), before.is_live(at), after == Page { ..before, heap: after.heap }
   require has_new_inode(after.heap, before.heap, before.table[at], inode)
   claim after.is_sound(homes) and after.repoints(before, before.entry(before.table[at]), inode)
+  claim after.keeps_others(before, at)
 
   slot = before.table[at]
   new_inode_reads_back(after.heap, before.heap, slot, inode)

@@ -18,6 +18,13 @@ pub proof fn page_has_its_entries(page: Page) {
   claim every entry: Stored { page.has(entry) == page.entries().has(entry) }
 }
 
+pub proof fn page_counts_its_entries(page: Page, homes: Homes) {
+  require page.is_sound(homes)
+  claim page.used == space_for_all(page.entries())
+
+  list_keeps_space(page.table, page.heap)
+}
+
 proof fn list_keeps_order(table: [Slot], heap: [u8]) {
   claim is_in_order(table, heap) == do_keys_rise(entries_in(table, heap))
 
