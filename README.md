@@ -160,6 +160,8 @@ The times are rough, and are for blocks of 4,096 bytes on a processor with AVX-5
 
 Blocks of 8,192 bytes bring the third row down to three reads. In these runs, fewer than one name in 30,000 takes an extra read, because its hash spans two leaves. A poor hash of your own is slow, since the names that share a hash are compared one by one.
 
+A rename takes about as long as a lookup, a removal and an insert together, or a little less (test/renaming.stet).
+
 Saving all of the first row takes 0.1 s, and loading it 0.2 s (test/on_disk.stet).
 
 bench/spool.stet times a busy server's spool directory, with 20,000 small directories beside it. Most of its names have 8 to 60 bytes.
@@ -195,25 +197,26 @@ These are proved of the public calls, down to the bytes in the leaves, for every
 - Neither `load` nor `find_saved` runs forever on any bytes, and `find_saved` never panics.
 - A block that had a good checksum never has one after one byte changes (stored/layout.stet).
 
-proved.stet puts those together, by making the real calls in any order. A name that exists throughout a listing appears in it exactly once, and a name that was added is found with its inode until it's replaced or removed. Those calls include saves, but not loads. Stet only vouches for these two with the package's own hash, though the claims that they follow from cover yours too. What's proved of saving, loading and `find_saved` is for the package's own hash too, and for the readers and writers in this package: proved.stet's reader gives any bytes or fails, and its writer fails at any block.
+proved.stet puts those together, by making the real calls in any order. A name that exists throughout a listing appears in it exactly once, and a name that was added is found with its inode until it's replaced, removed or renamed. Those calls include renames and saves, but not loads. And a rename loses no file: each inode still has a name, or is the one that's returned. Stet only vouches for these three with the package's own hash, though the claims that they follow from cover yours too. What's proved of saving, loading and `find_saved` is for the package's own hash too, and for the readers and writers in this package: proved.stet's reader gives any bytes or fails, and its writer fails at any block.
 
 ### Where the proofs stop
 They cover the calls that return. Offsets, indexes and conversions are checked at run time, so a bug there panics and can't touch another block. These are only tested:
 - That no call panics, apart from `find_saved`. That includes loading a forged disk.
-- That a saved disk loads, as the directory that was saved, and so that a listing can resume after a load. Also that `find_saved` gives the right answer, which blocks a save hands over, what they leave out, and which refusal each fault gets.
+- That a saved disk loads, as the directory that was saved, and so that a saved rename is there and a listing can resume after a load. Also that `find_saved` gives the right answer, which blocks a save hands over, what they leave out, and which refusal each fault gets.
 - That a lookup among a million names takes about three reads, that `reads_to_find` counts them rightly, that emptied leaves don't slow a listing, and all else about speed and memory.
 - That the hash is SipHash.
 
 ### The tests
-- Random inserts, replacements and removals are compared with a Map, while three paused listings take turns, with small blocks and hashes that collide heavily.
+- Random inserts, replacements, removals and renames are compared with a Map, while three paused listings take turns, with small blocks and hashes that collide heavily.
 - Another random test checks the whole tree after each change, and that it grew exactly when a leaf overflowed.
 - A lookup is run with every index block that it doesn't count made unreadable.
-- tests/same_answers.tests makes the same calls on this package and on the untuned one in tests/plain. It compares every answer, bookmark and count of blocks or reads.
+- tests/same_answers.tests makes the same calls on this package and on the untuned one in tests/plain. That one renames by its other calls. The test compares every answer, bookmark and count of blocks or reads.
 - tree/leaf.tests checks that slots and records are near where a lookup first looks.
 - tests/round_trip.tests makes the same random calls on a directory in memory and on one that's saved and loaded, with failed saves, paused listings and mixes of saves.
 - tests/saving.tests checks after each random call that few blocks were handed over, and that no other block's bytes changed.
 - tests/forged.tests changes disks at random and forges their checksums. Each is refused, or else agrees with a Map from then on.
 - test/on_disk.stet saves, searches and loads a million names, and times a one-block save of a large tree.
+- test/renaming.stet renames a million names, and times that against a lookup, a removal and an insert.
 - The hash is compared with std's SipHash.
 - test/drain.stet times emptying a directory by always taking its first name, and listing across emptied stretches of random directories.
 - test/million.stet lists a directory as it grows to a million names, and then counts the reads of every lookup.
@@ -229,4 +232,4 @@ Each layer says what has to be true of it, and each change is proved to keep tha
 | shape.stet, shape_changes.stet | Which keys belong under each block, and that its parent has the right range and scales, apart from a split that's under way. |
 | shape_loading.stet | The part of that shape which has been loaded so far. |
 | tree_model.stet | The real blocks have that shape, and what a search has to answer. |
-| tree_space.stet | How much a block may hold, and how many blocks an insert needs. |
+| tree_space.stet | How much a block may hold, and how many blocks an insert or a rename needs. |

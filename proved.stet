@@ -7,6 +7,7 @@ pub type Change =
   | insert(List<u8>, u64)
   | replace(List<u8>, u64)
   | remove(List<u8>)
+  | rename(List<u8>, List<u8>)
   | save(BlockNumber?)
 
 // The failure of a caller's disk.
@@ -57,6 +58,23 @@ pub fn find_after(edit directory: Directory, name: [u8], inode: u64, changes: [C
   directory.find(name)
 }
 
+// Renames a name, and returns the inode that the caller is told to release.
+pub fn released_by_rename(edit directory: Directory, old_name: [u8], new_name: [u8]) -> u64? {
+  // No file is lost. Each still has a name unless it's released, even if the rename is refused.
+  claim every entry: Stored {
+    if (old directory).has(entry) and result != entry.inode {
+      any kept: Stored { directory.has(kept) and kept.inode == entry.inode }
+    }
+  }
+
+  // Only the file that had the new name is released, and never through a rename to itself.
+  claim if result is not none {
+    (old directory).maps(new_name, result) and new_name != old_name
+  }
+
+  directory.rename(old_name, new_name) catch _ { none }
+}
+
 // Looks a name up on a disk that may have any bytes at all.
 pub fn find_on(label: [u8], blocks: [List<u8>], seed: [u8; 16], name: [u8]) -> u64? {
   claim never panics
@@ -72,10 +90,17 @@ pub fn load_from(label: [u8], blocks: [List<u8>], seed: [u8; 16]) -> Directory {
   Directory.load(label, seed, number => blocks.get(number) else fail DiskError {})
 }
 
-spec fn Change.removes(self, name: [u8]) -> Bool { self is :remove(removed) and removed == name }
+spec fn Change.removes(self, name: [u8]) -> Bool {
+  (self is :remove(removed) and removed == name)
+    or (self is :rename(old_name, new_name) and old_name == name and new_name != name)
+}
+
+spec fn Change.renames_over(self, name: [u8]) -> Bool {
+  self is :rename(old_name, new_name) and new_name == name and old_name != name
+}
 
 spec fn Change.replaces(self, name: [u8]) -> Bool {
-  self is :replace(replaced, _) and replaced == name
+  (self is :replace(replaced, _) and replaced == name) or @renames_over(name)
 }
 
 spec fn Change.applied_to(self, entry: Stored) -> Stored {
@@ -90,7 +115,13 @@ fn apply(edit directory: Directory, change: Change) {
   // An entry keeps its key until it's removed, and its inode until it's replaced.
   claim every entry: Stored {
     if (old directory).has(entry) and not change.removes(entry.name) {
-      directory.has(change.applied_to(entry))
+      if change.renames_over(entry.name) {
+        any kept: Stored {
+          directory.has(kept) and kept.key == entry.key and kept.name == entry.name
+        }
+      } else {
+        directory.has(change.applied_to(entry))
+      }
     }
   }
 
@@ -99,6 +130,7 @@ fn apply(edit directory: Directory, change: Change) {
     :insert(name, inode) => directory.insert(name, inode) catch _ {}
     :replace(name, inode) => _ = directory.replace(name, inode)
     :remove(name) => _ = directory.remove(name)
+    :rename(old_name, new_name) => _ = directory.rename(old_name, new_name) catch _ {}
     :save(failing) => directory.save(
       (number, _) => if number == failing { fail DiskError {} },
       _ => {},

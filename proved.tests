@@ -2,13 +2,14 @@
 
 fn hash_by_size(name: [u8]) -> u32 { u32.wrap(name.size) *% 0x5555_5555 }
 
-// Adds 200 names that share three hashes, and then replaces or removes two thirds of them. Some of
-// the saves in between fail.
+// Adds 200 names that share three hashes, and then replaces, removes or renames each of them.
+// Some of the saves in between fail.
 fn churn() -> List<Change> {
   var changes = List.filled_by(200, n => Change.insert("{n}".into_bytes(), u64(n)))
   for n in 0..200 by 3 {
     changes.push(:replace("{n}".into_bytes(), 0))
     changes.push(:remove("{n + 1}".into_bytes()))
+    changes.push(:rename("{n + 2}".into_bytes(), "{n * 2}".into_bytes()))
     changes.push(:save(if n % 2 == 0 { u32(n % 7) } else { none }))
   }
 
@@ -23,6 +24,19 @@ test "a lasting name is listed once, even if the blocks run out meanwhile" {
   var steps = List<Step>()
   for n, change in churn() { steps.extend([:change(change), :list(Int(n % 4 == 0))]) }
   expect times_listed(edit directory, name, steps) == 1
+}
+
+test "a name that's renamed over again and again is listed once" {
+  var directory = Directory.with_hash(hash_by_size, 80), steps = List<Step>()
+  for n in 10..60 { directory.insert("{n}", u64(n)) }
+  directory.insert("ab", 7)
+  for n in 10..60 by 2 {
+    steps.extend([:list(1), :change(:rename("{n}".into_bytes(), copy "ab".bytes))])
+  }
+
+  expect times_listed(edit directory, "ab", steps) == 1
+  expect released_by_rename(edit directory, "11", "ab") == 58
+  expect released_by_rename(edit directory, "11", "ab") is none
 }
 
 test "a name keeps its inode while others with its hash come and go" {

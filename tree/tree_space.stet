@@ -1,5 +1,5 @@
-// How much a tree's blocks hold, and how many more an insert needs. Only claims use this. It spells
-// out README.md's sizes, so that it doesn't share a slip in the code's.
+// How much a tree's blocks hold, and how many more an insert or a rename needs. Only claims use
+// this. It spells out README.md's sizes, so that it doesn't share a slip in the code's.
 
 part of tree
 
