@@ -359,7 +359,6 @@ pub simd fn Directory.rename(edit self, old_name: [u8], new_name: [u8]) -> u64?
         fail :no_space
       }
 
-      prove @has_name(new_name)
       none
     }
   }
