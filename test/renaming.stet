@@ -2,6 +2,7 @@
 import hashdir { Directory }
 
 const seed = [u8(7); 16]
+const batches = 50
 
 fn verify(holds: Bool, rule: Str) {
   if not holds { panic("broken: {rule}") }
@@ -19,42 +20,41 @@ fn rename_in_pieces(edit directory: Directory, old_name: [u8], new_name: [u8]) {
   directory.insert(new_name, inode)
 }
 
-// Gives each name in the first half of the list the matching one in the second.
-fn time_to_rename(full: Directory, names: [Text], is_whole: Bool) -> Duration {
-  var directory = copy full
-  count = names.size / 2
+fn time<E>(work: fn() fails E) -> Duration fails E {
   start = Clock.monotonic()
-  for n in 0..count {
-    if is_whole {
-      rename_whole(edit directory, names[n], names[count + n])
-    } else {
-      rename_in_pieces(edit directory, names[n], names[count + n])
-    }
+  work()
+  Clock.monotonic() - start
+}
+
+fn median(times: [Duration]) -> Duration { times.sorted()[times.size / 2] }
+
+// Fills a directory, and gives each name a new one. `count` is a multiple of `batches`.
+fn check(label: Str, take directory: Directory, count: Int, name_size: Int) {
+  names = List.filled_by(2 * count, n => "{n}".pad_end(name_size, '-'))
+  for n in 0..count { directory.insert(names[n], u64(n)) }
+
+  // The two ways take turns, so that a busy machine slows them alike.
+  var twin = copy directory, whole = List<Duration>(), pieces = List<Duration>()
+  size = count / batches
+  for first in 0..count by size {
+    whole.push(time(() => {
+      for n in first..first + size { rename_whole(edit directory, names[n], names[count + n]) }
+    }))
+
+    pieces.push(time(() => {
+      for n in first..first + size { rename_in_pieces(edit twin, names[n], names[count + n]) }
+    }))
   }
 
-  taken = Clock.monotonic() - start
   verify(directory.size == count, "there are as many names as before")
+  verify(directory.block_count() == twin.block_count(), "both ways take as many blocks")
   for n in 0..count {
     verify(directory.find(names[count + n]) == u64(n), "each new name has the old one's inode")
     verify(directory.find(names[n]) is none, "no old name is left")
   }
 
-  taken
-}
-
-fn check(label: Str, take directory: Directory, count: Int, name_size: Int) {
-  names = List.filled_by(2 * count, n => "{n}".pad_end(name_size, '-'))
-  for n in 0..count { directory.insert(names[n], u64(n)) }
-
-  // The best of five, in case the machine is busy.
-  var whole = 1h, pieces = 1h
-  for _ in 0..5 {
-    whole = min(whole, time_to_rename(directory, names, true))
-    pieces = min(pieces, time_to_rename(directory, names, false))
-  }
-
-  Console.print("{label}: {whole} by rename, and {pieces} in pieces")
-  verify(whole < pieces * 2, "a rename takes about as long as its pieces")
+  Console.print("{label}: {median(whole)} a batch by rename, and {median(pieces)} in pieces")
+  verify(median(whole) < median(pieces) * 2, "a rename takes about as long as its pieces")
 }
 
 fn main() {
