@@ -95,7 +95,7 @@ Loading and finding fail with your read's own failure, or else with an `Unreadab
 | `:damaged_block(number)` | That block has a changed byte or the wrong length, belongs at another number, or has contents that no save would write. |
 | `:mixed_saves` | The label and the blocks are each intact, but don't belong together, as after a crash halfway through a save. |
 
-**A lookup only checks the blocks that it reads.** It notices a leaf that doesn't match its parent, but not one that's merely from an older or a newer save, and then gives that save's answer. Nor can it tell that a hash of your own is the wrong one, and then it may say that a name isn't there. Loading refuses any mix, and any hash that disagrees about a stored name.
+**A lookup only checks the blocks that it reads.** It notices a leaf that doesn't match its parent, but not one that's merely from an older or a newer save, or from another directory. It may then give a wrong inode, or miss a name, even one that both saves have. Nor can it tell that a hash of your own is the wrong one, and then it may say that a name isn't there. Loading refuses any mix, and any hash that disagrees about a stored name.
 
 The checksums catch accidents, and anyone can forge them. A forged disk may load with other names or inodes, but only as a directory that keeps every rule. Your own hash is given the names that are on the disk, so it has to accept any bytes.
 
@@ -178,7 +178,7 @@ bench/spool.stet times a busy server's spool directory, with 20,000 small direct
 | Peak memory | 440 MB | 364 MB |
 
 ## What's proved, and what's tested
-These are proved of the public calls, down to the bytes in the leaves, for every block size and whatever the hashes are. The claims are in hashdir.stet.
+These are proved of a directory in memory, down to the bytes in the leaves, for every block size and whatever the hashes are. The claims are in hashdir.stet.
 - A new directory is empty, and no directory has a name twice.
 - `find` returns a name's own inode if it's there, and otherwise none. So names with equal hashes are never confused.
 - `insert` adds just its name, `replace` changes just its name's inode, and `remove` takes out just its name. The last two return the old inode, and change nothing if the name is missing. `size` goes up or down by one with each name.
@@ -192,17 +192,27 @@ These are proved of the public calls, down to the bytes in the leaves, for every
 - A rename to a name that wasn't there takes the lowest key that's free without the old name, and adds just the blocks that an insert would without it. A rename over a name adds none.
 - A refused rename changes nothing. `:missing` is given exactly if the old name isn't there, and otherwise `:name_too_long` exactly for a new name over `max_name_size()`. `:no_space` is only given if the new name isn't there, and would lack a key or blocks even without the old name.
 - No lookup, change or step of a listing runs forever, unless a hash of your own does.
-- A save changes no name, inode or place in listings, whether or not its writes fail.
-- Whatever loads, from any bytes, is a directory that all of the above is true of. That's because loading checks each block and each name, and refuses the rest.
+
+The rules below are proved with the package's own hash. Stet doesn't vouch for them with one of yours.
+
+These rules span several calls. proved.stet proves the first two for any series of inserts, replacements, removals, renames and saves, but not across a load.
+- A name that exists throughout a listing appears in it exactly once.
+- A name that was added is found with its inode until it's replaced, removed, renamed or renamed over.
+- A rename loses no file: each inode still has a name, or is the one that's returned.
+
+These are about the disk. They're proved with proved.stet's stand-ins for your functions: a reader that gives any bytes or fails, and a writer that may fail at any block.
+- A save changes no name, inode or place in listings in memory, whether or not its writes fail.
+- Whatever loads, from any bytes, keeps the rules above from then on. That's because loading checks each block and each name, and refuses the rest. That its `size` starts out right is only tested.
 - Neither `load` nor `find_saved` runs forever on any bytes, and `find_saved` never panics.
 - A block that had a good checksum never has one after one byte changes (stored/layout.stet).
-
-proved.stet puts those together, by making the real calls in any order. A name that exists throughout a listing appears in it exactly once, and a name that was added is found with its inode until it's replaced, removed or renamed. Those calls include renames and saves, but not loads. And a rename loses no file: each inode still has a name, or is the one that's returned. Stet only vouches for these three with the package's own hash, though the claims that they follow from cover yours too. What's proved of saving, loading and `find_saved` is for the package's own hash too, and for the readers and writers in this package: proved.stet's reader gives any bytes or fails, and its writer fails at any block.
 
 ### Where the proofs stop
 They cover the calls that return. Offsets, indexes and conversions are checked at run time, so a bug there panics and can't touch another block. These are only tested:
 - That no call panics, apart from `find_saved`. That includes loading a forged disk.
-- That a saved disk loads, as the directory that was saved, and so that a saved rename is there and a listing can resume after a load. Also that `find_saved` gives the right answer, which blocks a save hands over, what they leave out, and which refusal each fault gets.
+- That a saved disk loads as the directory that was saved. So it's only tested that a saved rename is there, and that a listing can resume after a load.
+- That `find_saved` gives the right answer.
+- Which blocks a save hands over, and that they hold neither the seed nor a removed name.
+- That a damaged block or label, a mix of saves or a wrong hash is refused, and with which refusal.
 - That a lookup among a million names takes about three reads, that `reads_to_find` counts them rightly, that emptied leaves don't slow a listing, and all else about speed and memory.
 - That the hash is SipHash.
 
