@@ -24,3 +24,45 @@ Each was seen, and the tickets, README.md or NOTES.md allow it, but it could hur
 
 ### What's called proved
 Each sentence was read against its claims. One said too much: that all the rules hold of whatever loads. No claim says that a loaded directory's `size` is its number of names, and in a scratch copy that halved it, hashdir.stet's claims were still proved. It was right in every run above.
+
+## 2027-01-07, second review, at db684b5
+Two bugs were found. Neither loses data. Name n is as above, and the seed is sixteen 7s.
+
+### Bugs
+1. **A program that calls `rename` can't be released.** Run `stet new app tool`, add the package as README.md says, and make this src/main.stet:
+
+   ```stet
+   import fs/hashdir { Directory }
+
+   fn main() {
+     var directory = Directory.new([7; 16])
+     directory.insert("a", 1)
+     _ = directory.rename("a", "b")
+     Console.print("{directory.find("b") else 0}")
+   }
+   ```
+
+   `stet release` should build it, since SPEC.md asks for a package that other programs import, and README.md offers `rename` with the other calls. It builds nothing, and ends with `FAILED: the claim at deps/fs.hashdir/tree/tree_exchange.stet:36 isn't proved`, having reached the limit of its search. `stet prove` stops there too, even with `--thorough`, and leaves the program's own claims unchecked.
+   - It failed every time, for three programs that rename, and also with the package's proofs/found copied in. With a removal and an insert in place of the rename, the program above is released. So are README.md's two examples.
+   - `stet run` prints the right answer, 1. `stet prove deps`, the package's own release and the gate all pass, so nothing here shows it.
+2. **A torn save can be reported as a damaged block.** Insert names 0 to 101, and save. Insert names 102 to 29,999, and save, but lose the write of block 2, so that it keeps the first save's bytes. Load.
+
+   The answer should be `:mixed_saves`, which README.md gives when the label and the blocks "are each intact, but don't belong together". Block 2 is just what the first save wrote, and each save loads by itself. The answer is `:damaged_block(2)`, which README.md keeps for changed bytes, a wrong length or number, or "contents that no save would write". A caller would blame the disk, and not the crash.
+   - `find_saved` gives that refusal too, for 54 of the first 102 names. Losing block 0 or 1 instead gives `:mixed_saves`.
+   - It happened with 16 of 40 seeds. For a small case, use blocks of 80 bytes and hash a name to its one byte. Save "a" to "c", add "d" to "k", and lose block 2 of the next save.
+
+### What was tried
+- A reader and a writer in another language, made from README.md's layout alone, against a caller that keeps its blocks in real files. The writer made 5,287 disks, with shuffled numbers, empty leaves, odd boundaries, sparse and highest ordinals, and blocks of 64 to 65,536 bytes. Each was loaded, searched, changed, saved and read back. In 2.4 million random steps, no answer or key differed from a model's, and every block and label kept to the layout.
+- 80 of those under valgrind, which has no AVX-512, so they took the other machine code. The answers were right there too.
+- Releasing programs that import the package, and the package itself.
+- Saves that lose a write as the tree gains a level, and 9,000 random mixes of three saves. No mix loaded. The random ones didn't meet bug 2.
+- One directory's blocks kept as names in another, and loaded from there. Renaming 3,000 names away and back, which left the disk's bytes as they were.
+- The first table of speeds in README.md, up to 30 million names. Its blocks and reads are right, and its times are close.
+
+README.md's list of what's proved wasn't checked again.
+
+### More gaps for the owner to decide
+8. **A transaction that aborts after `save` has returned loses those changes.** README.md says to put a save's writes in one transaction, but not that it has to commit before `write_label` returns. Save names 0 to 101. Give name 7 inode 777, save into a transaction, and abort it. Saving again succeeds with just a label. The disk then doesn't load (`:mixed_saves`), and `find_saved` gives 7. `save_all` mends it.
+9. **So does going back to a copy.** Save names 0 to 101, and copy the directory. Remove name 7, and save. Go back to the copy, and save. Every call succeeds, but the disk doesn't load, and `find_saved` misses name 7. Like gap 4, this has no warning in README.md.
+10. **A label can't be read back from a slot of 128 bytes.** README.md promises a label of "at most 128 bytes", so a file system may keep that much room for it. Padded with zeros, it's a `:damaged_label`, and it has no field for its length. The caller has to store that too.
+11. **Colliding names slow lookups even once they're gone.** With a constant hash, insert names 0 to 9,999, and remove them all. A lookup in that empty directory reads 197 blocks.
