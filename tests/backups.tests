@@ -1,0 +1,29 @@
+// Saving every block to another disk, between ordinary saves to the main one.
+import ./drive { Broken, Drive, name, with_names }
+
+test "a backup leaves the main disk its changes" {
+  var directory = with_names(102), main = Drive {}, backup = Drive {}
+  _ = main.save(edit directory)
+  _ = directory.replace(name(7), 777)
+  expect backup.save(edit directory, all: true) == [0, 1, 2]
+  expect main.save(edit directory).size == 1
+
+  for drive in [main, backup] {
+    loaded = drive.load()
+    expect loaded.size == 102 and loaded.find(name(7)) == 777 and drive.find(name(7)).0 == 777
+  }
+
+  expect main.save(edit directory) == []
+}
+
+test "a backup doesn't count as the first save, and a failed one makes every block due" {
+  var directory = with_names(102), main = Drive {}, backup = Drive {}
+  _ = backup.save(edit directory, all: true)
+  expect main.save(edit directory) == [0, 1, 2]
+
+  _ = backup.save(edit directory, all: true)
+  expect main.save(edit directory) == []
+
+  expect directory.save_all((_, _) => fail Broken { code: 5 }, _ => {}) fails Broken { code: 5 }
+  expect main.save(edit directory) == [0, 1, 2]
+}
