@@ -74,6 +74,17 @@ pub fn saved(take directory: Directory) -> Drive {
   drive
 }
 
+// Returns the blocks that an ordinary save would hand over.
+pub fn due_in(take directory: Directory) -> List<BlockNumber> {
+  var due = List<BlockNumber>()
+  directory.save((number, _) => due.push(number), _ => {})
+  due
+}
+
+pub fn every_block(directory: Directory) -> List<BlockNumber> {
+  List.filled_by(directory.block_count(), number => u32(number))
+}
+
 // Damages block 1 in one of the ways that have to be noticed.
 pub fn Drive.damage_block_1(edit self, way: Int) {
   match way {

@@ -1,7 +1,7 @@
 // Makes the same calls on a directory that stays in memory and on one that's saved and loaded.
 import hashdir { Bookmark, Directory, Refusal, Unreadable }
 import random
-import ./drive { Broken, Drive, few_hashes, seed }
+import ./drive { Broken, Drive, due_in, every_block, few_hashes, seed }
 
 // `hashes` is how many a caller's own hash has, or none for the package's.
 data Twins { steady: Directory, reloaded: Directory, drive: Drive, hashes: Int? }
@@ -90,6 +90,47 @@ test "after any changes, saves and loads, the disk loads as the directory last s
     // Each block has kept its number, and its bytes don't depend on how it's kept in memory.
     _ = whole.save(edit loaded, all: true)
     expect whole == twins.drive
+  }
+}
+
+// Saves every block to a disk of its own, and checks that and what it leaves due.
+fn Twins.back_up(edit self) {
+  due = due_in(@reloaded)
+  var backup = Drive {}
+  expect backup.save(edit @reloaded, all: true) == every_block(@reloaded)
+  expect due_in(@reloaded) == due
+  expect @load(backup).entries().list() == @steady.entries().list()
+}
+
+// Fails at this block, or else at the label.
+fn Twins.fail_to_back_up(edit self, failing: Int) {
+  expect @reloaded.save_all(
+    (number, _) => if number == failing { fail Broken { code: 0 } },
+    _ => fail Broken { code: 0 },
+  ) fails Broken { code: 0 }
+  expect due_in(@reloaded) == every_block(@reloaded)
+}
+
+test "whatever backups are taken in between, the main disk loads as the directory last saved" (
+  key: u64,
+  block_size: SmallBlock,
+) {
+  var rng = random.new(key), twins = Twins(block_size, edit rng)
+  names = random_names(twins.steady.max_name_size(), edit rng)
+  for _ in 0..40 {
+    for _ in 0..rng.below(8) { twins.change(names[rng.below(names.size)], edit rng) }
+    if rng.below(3) == 0 { twins.rename(try rng.choice(names), try rng.choice(names)) }
+    match rng.below(10) {
+      0..=4 => twins.back_up()
+      5 => twins.fail_to_back_up(rng.below(2 * twins.steady.block_count()))
+      6 => twins.fail_to_save(rng.below(4))
+      else => {
+        _ = twins.drive.save(edit twins.reloaded)
+        loaded = twins.load(twins.drive)
+        expect loaded.entries().list() == twins.steady.entries().list()
+        if rng.below(3) == 0 { twins.reloaded = loaded }
+      }
+    }
   }
 }
 
