@@ -10,7 +10,7 @@ None.
 4. A name that was added is found, with its own inode, until it's removed, renamed or given another inode.
 5. A call that's refused changes nothing.
 6. Finding a name among a million takes about three block reads. Four is "about three".
-7. After any changes, saves and loads, writing just what each save hands over leaves a disk that loads as the directory last saved: the same names, inodes and places in listings.
+7. After any changes, saves and loads, and however many backups are taken in between, writing just what each ordinary save hands over leaves a main disk that loads as the directory last saved there: the same names, inodes and places in listings.
 8. No bytes, however damaged, crash a caller or load as a directory that breaks a rule.
 9. The stored bytes contain neither the seed nor anything of a removed name, apart from its hash in a boundary between leaves. That goes for a rename's old name too.
 10. After a rename, the new name has the inode that the old name had, and every name but those two is as it was.
@@ -30,6 +30,6 @@ None.
 - `:no_space` is about one name's leaf, so another name may still fit. It's also the answer once 2^31 - 1 names share a hash.
 - A replacement, a removal or an insert that splits nothing makes one block due for saving, even if it leaves the bytes as they were. An insert that adds k blocks makes at most 2k + 1 due, and a rename at most 2k + 2. Refused calls, misses and renaming a name to itself make none.
 - A save takes time for the blocks that it hands over, and not for the rest. A directory that's never saved stays as fast as one that couldn't be.
-- The label is written through a function too, so if its write fails, that save's blocks stay due. After a failed `save_all`, every block is due.
-- A block gets its number when it's first saved, so the numbers depend on when the saves were made.
+- `save_all` can't tell a backup from a move to a new disk. So after a move, the first ordinary save hands over again what was due before it, which is every block if there had been no ordinary save.
+- A block gets its number when it's first saved, by either kind of save, so the numbers depend on when the saves were made.
 - Neither loading nor finding asks for a block beyond the label's count. So a crash that only wrote new blocks leaves a disk that loads as the save before.

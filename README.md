@@ -76,8 +76,8 @@ fn main() {
 
 | Call | What it does |
 |-|-|
-| `save(write_block, write_label)` | Hands over the blocks that have changed since the last successful save or load, in order of their numbers, and then the label. |
-| `save_all(write_block, write_label)` | The same, with every block. |
+| `save(write_block, write_label)` | Hands over the blocks that are *due*, which are those that have changed since the last successful `save` or load, in order of their numbers, and then the label. |
+| `save_all(write_block, write_label)` | The same, with every block. If it succeeds, just the same blocks are due as before, so it can take a backup on another disk. If it fails, every block is due. |
 | `Directory.load(label, seed, read_block)` | Reads each block once, and returns a directory that answers every call as the saved one would have. Its bookmarks still work. |
 | `Directory.load_with_hash(label, hash, read_block)` | The same, with your own hash. |
 | `find_saved(name, label, seed, read_block)` | Returns a name's inode, or none, without loading. It reads the blocks that `reads_to_find` counts. |
@@ -211,7 +211,7 @@ They cover the calls that return. Offsets, indexes and conversions are checked a
 - That no call panics, apart from `find_saved`. That includes loading a forged disk.
 - That a saved disk loads as the directory that was saved. So it's only tested that a saved rename is there, and that a listing can resume after a load.
 - That `find_saved` gives the right answer.
-- Which blocks a save hands over, and that they hold neither the seed nor a removed name.
+- Which blocks a save hands over, even after a backup, and that they hold neither the seed nor a removed name.
 - That a damaged block or label, a mix of saves or a wrong hash is refused, and with which refusal.
 - That a lookup among a million names takes about three reads, that `reads_to_find` counts them rightly, that emptied leaves don't slow a listing, and all else about speed and memory.
 - That the hash is SipHash.
@@ -222,7 +222,7 @@ They cover the calls that return. Offsets, indexes and conversions are checked a
 - A lookup is run with every index block that it doesn't count made unreadable.
 - tests/same_answers.tests makes the same calls on this package and on the untuned one in tests/plain. That one renames by its other calls. The test compares every answer, bookmark and count of blocks or reads.
 - tree/leaf.tests checks that slots and records are near where a lookup first looks.
-- tests/round_trip.tests makes the same random calls on a directory in memory and on one that's saved and loaded, with failed saves, paused listings and mixes of saves.
+- tests/round_trip.tests makes the same random calls on a directory in memory and on one that's saved and loaded, with failed saves, backups, paused listings and mixes of saves.
 - tests/saving.tests checks after each random call that few blocks were handed over, and that no other block's bytes changed.
 - tests/forged.tests changes disks at random and forges their checksums. Each is refused, or else agrees with a Map from then on.
 - test/on_disk.stet saves, searches and loads a million names, and times a one-block save of a large tree.

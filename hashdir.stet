@@ -389,8 +389,8 @@ pub fn Directory.block_count(self) -> Size { @tree.block_count() }
 // Looks a name up as `find` does, and returns how many blocks that read, with none of them cached.
 pub fn Directory.reads_to_find(self, name: [u8]) -> Int { @look_up(name).reads }
 
-// Hands over each block that has changed since the last successful save or load, in order of their
-// numbers, and then the label. If a write fails, all of those blocks stay due.
+// Hands over each block that has changed since the last successful `save` or load, in order of
+// their numbers, and then the label. If a write fails, all of those blocks stay due.
 pub fn Directory.save<E>(
   edit self,
   write_block: fn(BlockNumber, [u8]) fails E,
@@ -401,7 +401,8 @@ pub fn Directory.save<E>(
   @tree.save(@hash.seed_check(), write_block, write_label)
 }
 
-// Saves every block, whether or not it has changed.
+// Saves every block, whether or not it has changed. It leaves due just what was due before, so it
+// can take a backup on another disk. If a write fails, every block is due.
 pub fn Directory.save_all<E>(
   edit self,
   write_block: fn(BlockNumber, [u8]) fails E,
@@ -409,8 +410,7 @@ pub fn Directory.save_all<E>(
 ) fails E {
   claim @is_like(old self)
 
-  @tree.make_all_due()
-  @save(write_block, write_label)
+  @tree.save_all(@hash.seed_check(), write_block, write_label)
 }
 
 // Why a saved directory was refused: :damaged_label, :unknown_version, :wrong_hash,

@@ -11,7 +11,7 @@ data Record { number: BlockNumber, digest: u64, is_due: Bool = false }
 pub type Ledger {
   leaves: List<Record> = [],
   indexes: List<Record> = [],
-  due: List<Block> = [],
+  pub readonly due: List<Block> = [],
   pub readonly digest: u64 = 0,  // The sum of the blocks' digests.
 }
 

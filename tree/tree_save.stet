@@ -28,7 +28,22 @@ pub fn Tree.save<E>(
   @ledger.settle()
 }
 
-pub fn Tree.make_all_due(edit self) { @ledger.mark_all() }
+// This may go to another disk, so what was due stays due. If a write fails, every block is.
+pub fn Tree.save_all<E>(
+  edit self,
+  seed_check: u64?,
+  write_block: fn(BlockNumber, [u8]) fails E,
+  write_label: fn([u8]) fails E,
+) fails E {
+  proved require @is_sound()
+  claim identical(self, Tree { ..old self, ledger: @ledger })
+
+  @ledger.enter_new_blocks(@disk.block_count(), @indexes.size)
+  were_due = @ledger.due
+  @ledger.mark_all()
+  @save(seed_check, write_block, write_label)
+  for block in were_due { @ledger.mark(block) }
+}
 
 fn Tree.label(self, seed_check: u64?) -> Label {
   Label {
