@@ -56,7 +56,7 @@ The package does no input or output. You give it functions that write or read a 
 ```stet
 import fs/hashdir { Directory, find_saved }
 
-type NoSuchBlock {}
+data NoSuchBlock {}
 
 fn main() {
   var seed = [u8(0); 16]
@@ -78,13 +78,63 @@ fn main() {
 |-|-|
 | `save(write_block, write_label)` | Hands over the blocks that are *due*, which are those that have changed since the last successful `save` or load, in order of their numbers, and then the label. |
 | `save_all(write_block, write_label)` | The same, with every block. If it succeeds, just the same blocks are due as before, so it can take a backup on another disk. If it fails, every block is due. |
+| `save_through(write)`, `save_all_through(write)` | The same two saves, through one function. It's given each `Write`, which is `:block(number, bytes)` or, last, `:label(bytes)`. |
 | `Directory.load(label, seed, read_block)` | Reads each block once, and returns a directory that answers every call as the saved one would have. Its bookmarks still work. |
 | `Directory.load_with_hash(label, hash, read_block)` | The same, with your own hash. |
 | `find_saved(name, label, seed, read_block)` | Returns a name's inode, or none, without loading. It reads the blocks that `reads_to_find` counts. |
 | `find_saved_with_hash(name, label, hash, read_block)` | The same, with your own hash. |
 
-A replacement, a removal or an insert that splits nothing changes one block, and an insert that adds k blocks changes at most 2k + 1. A rename that adds k changes at most 2k + 2. If any write fails, even the label's, all of that save's blocks stay due. A save isn't atomic, so put its writes in one transaction of your journal.
+A replacement, a removal or an insert that splits nothing changes one block, and an insert that adds k blocks changes at most 2k + 1. A rename that adds k changes at most 2k + 2. If any write fails, even the label's, all of that save's blocks stay due.
 
+### Saving into a journal
+A save isn't atomic, so put its writes in one transaction of your journal. Two closures can't both change one value, so use `save_through` or `save_all_through`, and commit when you get the label. If the commit fails, the save fails with it, and its blocks stay due.
+
+```stet
+import fs/hashdir { BlockNumber, Directory, Write }
+
+data DiskFull {}
+data NoSuchBlock {}
+
+// This stands for your journal, and the disk behind it.
+type Journal {
+  pending: List<(BlockNumber, List<u8>)> = [],
+  blocks: Map<BlockNumber, List<u8>> = Map(),
+  label: List<u8> = [],
+  is_full: Bool = false,
+}
+
+fn Journal.add(edit self, write: Write) {
+  match write {
+    :block(number, bytes) => @pending.push((number, bytes))
+    :label(bytes) => @commit(bytes)
+  }
+}
+
+fn Journal.commit(edit self, label: [u8]) {
+  writes = replace(edit @pending, [])
+  if @is_full { fail DiskFull {} }
+  for (number, bytes) in writes { @blocks[number] = bytes }
+  @label = label
+}
+
+fn main() {
+  var seed = [u8(0); 16]
+  seed.copy_from(Random.bytes(16))
+  var directory = Directory.new(seed), journal = Journal { is_full: true }
+  directory.insert("notes.txt", 12)
+
+  directory.save_through(write => journal.add(write)) catch _ { Console.print("the commit failed") }
+
+  // The block is still due, so saving again is enough.
+  journal.is_full = false
+  directory.save_through(write => journal.add(write))
+
+  loaded = Directory.load(journal.label, seed, n => journal.blocks.get(n) else fail NoSuchBlock {})
+  if loaded.find("notes.txt") is some(inode) { Console.print("notes.txt is inode {inode}") }
+}
+```
+
+### When a disk is refused
 Loading and finding fail with your read's own failure, or else with an `Unreadable`.
 
 | Case | What it means |
@@ -224,6 +274,7 @@ They cover the calls that return. Offsets, indexes and conversions are checked a
 - tree/leaf.tests checks that slots and records are near where a lookup first looks.
 - tests/round_trip.tests makes the same random calls on a directory in memory and on one that's saved and loaded, with failed saves, backups, paused listings and mixes of saves.
 - tests/saving.tests checks after each random call that few blocks were handed over, and that no other block's bytes changed.
+- tests/journal.tests makes both kinds of save through a journal whose writes and commits fail at random.
 - tests/forged.tests changes disks at random and forges their checksums. Each is refused, or else agrees with a Map from then on.
 - test/on_disk.stet saves, searches and loads a million names, and times a one-block save of a large tree.
 - test/renaming.stet renames a million names, and times that against a lookup, a removal and an insert.

@@ -398,7 +398,7 @@ pub fn Directory.save<E>(
 ) fails E {
   claim @is_like(old self)
 
-  @tree.save(@hash.seed_check(), write_block, write_label)
+  @save_through(write => route(write, write_block, write_label))
 }
 
 // Saves every block, whether or not it has changed. It leaves due just what was due before, so it
@@ -410,7 +410,33 @@ pub fn Directory.save_all<E>(
 ) fails E {
   claim @is_like(old self)
 
-  @tree.save_all(@hash.seed_check(), write_block, write_label)
+  @save_all_through(write => route(write, write_block, write_label))
+}
+
+// One of a save's writes: :block(number, bytes), or :label(bytes), which is always the last.
+pub type Write = tree.Write
+
+// Does what `save` does, through one function. So the blocks and the label can all go to one value,
+// such as a journal that commits when it gets the label.
+pub fn Directory.save_through<E>(edit self, write: fn(Write) fails E) fails E {
+  claim @is_like(old self)
+
+  @tree.save(@hash.seed_check(), write)
+}
+
+// Does what `save_all` does, through one function.
+pub fn Directory.save_all_through<E>(edit self, write: fn(Write) fails E) fails E {
+  claim @is_like(old self)
+
+  @tree.save_all(@hash.seed_check(), write)
+}
+
+fn route<E>(write: Write, write_block: fn(BlockNumber, [u8]) fails E, write_label: fn([u8]) fails E)
+    fails E {
+  match write {
+    :block(number, bytes) => write_block(number, bytes)
+    :label(bytes) => write_label(bytes)
+  }
 }
 
 // Why a saved directory was refused: :damaged_label, :unknown_version, :wrong_hash,

@@ -2,12 +2,9 @@
 
 part of tree
 
-pub fn Tree.save<E>(
-  edit self,
-  seed_check: u64?,
-  write_block: fn(BlockNumber, [u8]) fails E,
-  write_label: fn([u8]) fails E,
-) fails E {
+pub type Write = block(BlockNumber, [u8]) | label([u8])
+
+pub fn Tree.save<E>(edit self, seed_check: u64?, write: fn(Write) fails E) fails E {
   proved require @is_sound()
   claim identical(self, Tree { ..old self, ledger: @ledger })
 
@@ -19,29 +16,24 @@ pub fn Tree.save<E>(
     }
 
     @ledger.set_digest(block, digest_of(bytes))
-    write_block(@ledger.number_of(block), bytes)
+    write(:block(@ledger.number_of(block), bytes))
   }
 
-  write_label(@label(seed_check).bytes())
+  write(:label(@label(seed_check).bytes()))
 
   // This comes last, so that every block stays due if any write fails.
   @ledger.settle()
 }
 
 // This may go to another disk, so what was due stays due. If a write fails, every block is.
-pub fn Tree.save_all<E>(
-  edit self,
-  seed_check: u64?,
-  write_block: fn(BlockNumber, [u8]) fails E,
-  write_label: fn([u8]) fails E,
-) fails E {
+pub fn Tree.save_all<E>(edit self, seed_check: u64?, write: fn(Write) fails E) fails E {
   proved require @is_sound()
   claim identical(self, Tree { ..old self, ledger: @ledger })
 
   @ledger.enter_new_blocks(@disk.block_count(), @indexes.size)
   were_due = @ledger.due
   @ledger.mark_all()
-  @save(seed_check, write_block, write_label)
+  @save(seed_check, write)
   for block in were_due { @ledger.mark(block) }
 }
 
