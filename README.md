@@ -281,6 +281,7 @@ They cover the calls that return. Offsets, indexes and conversions are checked a
 - The hash is compared with std's SipHash.
 - test/drain.stet times emptying a directory by always taking its first name, and listing across emptied stretches of random directories.
 - test/million.stet lists a directory as it grows to a million names, and then counts the reads of every lookup.
+- test/readme.sh runs the examples above, from a program that has added the package.
 
 ### How the proofs fit together
 Each layer says what has to be true of it, and each change is proved to keep that. These files in tree/ are never built, and nor are the lemmas in tree/proofs.
