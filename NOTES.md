@@ -10,7 +10,7 @@ None.
 4. A name that was added is found, with its own inode, until it's removed, renamed or given another inode.
 5. A call that's refused changes nothing.
 6. Finding a name among a million takes about three block reads. Four is "about three".
-7. After any changes, saves and loads, and however many backups are taken in between, writing just what each ordinary save hands over leaves a main disk that loads as the directory last saved there: the same names, inodes and places in listings.
+7. After any changes, saves and loads, and however many backups are taken in between, writing just what each ordinary save hands over leaves a main disk that loads as the directory last saved there: the same names, inodes and places in listings. After any other history of that disk, saving every block does.
 8. No bytes, however damaged, crash a caller or load as a directory that breaks a rule.
 9. The stored bytes contain neither the seed nor anything of a removed name, apart from its hash in a boundary between leaves. That goes for a rename's old name too.
 10. After a rename, the new name has the inode that the old name had, and every name but those two is as it was.

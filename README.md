@@ -86,6 +86,13 @@ fn main() {
 
 A replacement, a removal or an insert that splits nothing changes one block, and an insert that adds k blocks changes at most 2k + 1. A rename that adds k changes at most 2k + 2. If any write fails, even the label's, all of that save's blocks stay due.
 
+### When to save every block
+**An ordinary save is only right for a disk that holds what this very directory last saved or loaded.** The package can't see your disk. On any other, the save succeeds, but changes are lost and the disk may no longer load.
+- **So a transaction has to commit before the label's write returns.** After that, the save has succeeded, and its blocks are no longer due.
+- **After any other history, save every block.** Do that if a transaction was aborted after its save had returned, if you've gone back to an earlier copy of the directory, or if you loaded it from another disk. Ordinary saves are then right for that disk again. Any blocks there from `block_count()` on are no longer used, and are yours to erase.
+
+Two things don't count as another history. One is a backup, by saving every block to another disk, and the other is a save that failed. After either, an ordinary save is still right for the main disk.
+
 ### Saving into a journal
 A save isn't atomic, so put its writes in one transaction of your journal. Two closures can't both change one value, so use `save_through` or `save_all_through`, and commit when you get the label. If the commit fails, the save fails with it, and its blocks stay due.
 
@@ -275,6 +282,7 @@ They cover the calls that return. Offsets, indexes and conversions are checked a
 - tests/round_trip.tests makes the same random calls on a directory in memory and on one that's saved and loaded, with failed saves, backups, paused listings and mixes of saves.
 - tests/saving.tests checks after each random call that few blocks were handed over, and that no other block's bytes changed.
 - tests/journal.tests makes both kinds of save through a journal whose writes and commits fail at random.
+- tests/going_back.tests aborts saves and goes back to copies at random, and checks that saving every block mends the disk.
 - tests/forged.tests changes disks at random and forges their checksums. Each is refused, or else agrees with a Map from then on.
 - test/on_disk.stet saves, searches and loads a million names, and times a one-block save of a large tree.
 - test/renaming.stet renames a million names, and times that against a lookup, a removal and an insert.

@@ -391,6 +391,9 @@ pub fn Directory.reads_to_find(self, name: [u8]) -> Int { @look_up(name).reads }
 
 // Hands over each block that has changed since the last successful `save` or load, in order of
 // their numbers, and then the label. If a write fails, all of those blocks stay due.
+//
+// It's only right for a disk that holds what this very directory last saved or loaded, so commit a
+// transaction before the label's write returns. After any other history, use `save_all`.
 pub fn Directory.save<E>(
   edit self,
   write_block: fn(BlockNumber, [u8]) fails E,
