@@ -1,7 +1,8 @@
 # Notes
 
 ## Open questions
-None.
+- **Does rule 12 cover a label that's been forged?** It's taken not to. A label with a good checksum and another block size makes every block the wrong length. And if a forged label's sum matches two leaves that share a name, loading can't tell which was forged, and names the later one.
+- **Is a block from another directory, with another block size, damaged?** It's taken to be, as README.md says of any block of the wrong length. With the same block size, loading calls it a mix of saves.
 
 ## Rules that must always hold
 1. A name that exists throughout a listing appears in it exactly once, however many blocks split along the way, and even across a save and a load.
@@ -15,6 +16,7 @@ None.
 9. The stored bytes contain neither the seed nor anything of a removed name, apart from its hash in a boundary between leaves. That goes for a rename's old name too.
 10. After a rename, the new name has the inode that the old name had, and every name but those two is as it was.
 11. A rename that's been saved is there when the disk is loaded or searched.
+12. A block that's just as one of its directory's saves wrote it, at its own number, is never called damaged.
 
 ## Other rules
 - The one-block list is in hash order, and not in the order that names were added.

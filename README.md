@@ -152,6 +152,8 @@ Loading and finding fail with your read's own failure, or else with an `Unreadab
 | `:damaged_block(number)` | That block has a changed byte or the wrong length, belongs at another number, or has contents that no save would write. |
 | `:mixed_saves` | The label and the blocks are each intact, but don't belong together, as after a crash halfway through a save. |
 
+Where the label and every block are each as one of the directory's saves wrote them there, nothing is called damaged. So `:mixed_saves` calls for replaying your journal, and not for a new disk.
+
 **A lookup only checks the blocks that it reads.** It notices a leaf that doesn't match its parent, but not one that's merely from an older or a newer save, or from another directory. It may then give a wrong inode, or miss a name, even one that both saves have. Nor can it tell that a hash of your own is the wrong one, and then it may say that a name isn't there. Loading refuses any mix, and any hash that disagrees about a stored name.
 
 The checksums catch accidents, and anyone can forge them. A forged disk may load with other names or inodes, but only as a directory that keeps every rule. Your own hash is given the names that are on the disk, so it has to accept any bytes.
@@ -283,6 +285,7 @@ They cover the calls that return. Offsets, indexes and conversions are checked a
 - tests/saving.tests checks after each random call that few blocks were handed over, and that no other block's bytes changed.
 - tests/journal.tests makes both kinds of save through a journal whose writes and commits fail at random.
 - tests/going_back.tests aborts saves and goes back to copies at random, and checks that saving every block mends the disk.
+- tests/torn_saves.tests mixes the saves of a growing directory, and checks that no load or lookup blames an intact block.
 - tests/forged.tests changes disks at random and forges their checksums. Each is refused, or else agrees with a Map from then on.
 - test/on_disk.stet saves, searches and loads a million names, and times a one-block save of a large tree.
 - test/renaming.stet renames a million names, and times that against a lookup, a removal and an insert.

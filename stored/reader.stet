@@ -63,7 +63,10 @@ pub fn links_in(block: [u8], link: Link, label: Label) -> List<Link> fails Unrea
 
   // A split leaves at least this many, and it's what keeps a tree shallow.
   fewest = (max_children(label.block_size) + 1) / 2
-  if link.level < label.height and children.size < fewest { fail :damaged_block(link.number) }
+  if link.level < label.height and children.size < fewest {
+    // A root may have fewer, so one that starts at key 0 could be the root of another save.
+    fail if link.lowest == 0 { :mixed_saves } else { :damaged_block(link.number) }
+  }
 
   List.filled_by(children.size, slot => Link {
     number: children[slot].number,

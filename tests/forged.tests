@@ -79,11 +79,18 @@ test "an index block with fewer children than a split leaves is refused" {
   var directory = Directory.with_hash(same_hash(_, 0), 80)
   while directory.reads_to_find("0") < 3 { directory.insert("{directory.size}", 1) }
   var drive = saved(directory)
-  thin = try drive.blocks.find_where(block => block[4] == 1)
+
+  // The first of a level's blocks could then be an earlier root, but no save writes such a second.
+  is_first = each(true, false)
+  thin = try drive.blocks.find_where(block => {
+    block[4] == 1 and (block.load_le64(20) == 0) == is_first
+  })
+
+  why: Unreadable = if is_first { :mixed_saves } else { :damaged_block(u32(thin)) }
   drive.blocks[thin][6] = 2
   drive.blocks[thin][44..].fill(0)
   reseal(edit drive)
-  expect refusal_of(() => _ = drive.load_with_hash(same_hash(_, 0))) == :damaged_block(u32(thin))
+  expect refusal_of(() => _ = drive.load_with_hash(same_hash(_, 0))) == why
 }
 
 test "a lookup doesn't follow a chain in a circle" {
