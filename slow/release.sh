@@ -18,6 +18,7 @@ release() {
   if (
     cd "$work/app" &&
       stet add "$package" fs/hashdir &&
+      stet check --fix &&
       stet release --fresh &&
       test "$(out/main | head -n 1)" = "$2"
   ) > "$work/log" 2>&1; then
@@ -39,5 +40,73 @@ fn main() {
   Console.print("{directory.find("b") else 0}")
 }
 END
+
+# Each of the public calls, as a line of a program. What a release has to prove depends on which of
+# them the program makes.
+calls='directory.insert("a", 1)
+_ = directory.replace("a", 2)
+_ = directory.rename("a", "b") catch :missing { none }
+_ = (directory.find("b"), directory.reads_to_find("b"), directory.max_name_size())
+_ = directory.entries(Bookmark.from_offset(0) else Bookmark.start()).count() + directory.size
+_ = directory.remove("b")
+directory.save((n, bytes) => blocks[n] = bytes, bytes => label = bytes)
+directory.save_all((n, bytes) => blocks[n] = bytes, bytes => label = bytes)
+directory.save_through(write => if write is :block(n, bytes) { blocks[n] = bytes })
+directory.save_all_through(write => if write is :label(bytes) { label = bytes })
+_ = Directory.loadKIND(label, KEY, n => blocks.get(n) else fail Lost {}) catch _ { directory }
+_ = hashdir.find_savedKIND("b", label, KEY, n => blocks.get(n) else fail Lost {}) catch _ { none }'
+
+seeded() {
+  echo "var directory = Directory.new([7; 16])"
+  echo "$1" | sed 's/KIND//; s/KEY/[7; 16]/'
+}
+
+own() {
+  echo "var directory = Directory.with_hash(own_hash, 80, 100)"
+  echo "$1" | sed 's/KIND/_with_hash/; s/KEY/own_hash/'
+}
+
+# Prints a program that makes these calls, with each of the kinds of hash that follow.
+program() {
+  lines=$1
+  shift
+  cat <<'END'
+import fs/hashdir { Bookmark, Directory }
+
+data Lost {}
+
+fn own_hash(name: [u8]) -> u32 {
+  var hash = u32(name[0])
+  for byte in name { hash = (hash ^ u32(byte)) *% 16_777_619 }
+  hash
+}
+
+END
+  for kind in "$@"; do
+    echo "fn use_$kind() -> Int {"
+    echo "  var blocks = Map<u32, List<u8>>(), label = List<u8>()"
+    $kind "$lines" | sed 's/^/  /'
+    echo "  directory.block_count()"
+    echo "}"
+  done
+
+  echo "fn main() {"
+  for kind in "$@"; do echo "  Console.print(\"{use_$kind()}\")"; done
+  echo "}"
+}
+
+release "every call, with both kinds of hash" 1 <<END
+$(program "$calls" seeded own)
+END
+
+for kind in seeded own; do
+  while read -r call; do
+    release "with the $kind hash, $call" 1 <<END
+$(program "$call" $kind)
+END
+  done <<END
+$calls
+END
+done
 
 exit $status
