@@ -304,6 +304,11 @@ pub inline fn Tree.insert(edit self, vacancy: Vacancy, hash: u32, name: [u8], in
   claim if fails { identical(self, old self) }
   claim if fails { @lacks_space(hash, name) }
 
+  // With a key to take, it only fails for a split that it hasn't the blocks for.
+  claim if fails and Ordinal.of(vacancy.ordinal) is not none {
+    not had_room and (old self).block_count() + (old self).split_size(key, 1) > @max_blocks
+  }
+
   // Nothing splits while the leaf has room, counting its gaps.
   claim if succeeds { (@block_count() == (old self).block_count()) == had_room }
   claim if succeeds {
