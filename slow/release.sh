@@ -2,7 +2,8 @@
 # Releases new programs that have added the package, and runs them. Run it from the package's top.
 #
 # A program's release proves the package's claims again, without proofs/found. So the package's own
-# proofs can pass while a program's don't.
+# proofs can pass while a program's don't. A proof that takes a long search in these programs may
+# reach its limit in another, so that fails too. Stet shows one by making proofs/found.
 set -eu
 
 package=$PWD
@@ -20,6 +21,7 @@ release() {
       stet add "$package" fs/hashdir &&
       stet check --fix &&
       stet release --fresh &&
+      ! ls proofs/found/* &&
       test "$(out/main | head -n 1)" = "$2"
   ) > "$work/log" 2>&1; then
     echo "released: $1"

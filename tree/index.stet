@@ -102,6 +102,12 @@ pub inline fn Index.reach_for_hash(self, hash: u32) -> Reach {
   // Which side of a boundary a hash is on is a coin toss, so this counts them without branching.
   var skipped: Size = 0
   for ahead in 1..=max_skipped { skipped += Int(near[ahead].low < hash) }
+
+  spec slot = first + skipped
+  prove near[skipped] == @links[slot] and near[skipped + 1] == @links[slot + 1]
+  prove hash <= @links[slot + 1].low
+  prove slot < @count() and (slot == 0 or @links[slot].low < hash)
+  proof links_decide_slot(self, slot, hash)
   reach_of(near[skipped], near[skipped + 1])
 }
 

@@ -45,6 +45,8 @@ pub inline fn Tree.exchange(
   key = key_of(hash, ordinal)
   if not @will_have_room(leaving, reach, name)
       and @blocks_to_split(key) > @max_blocks - @block_count() {
+    prove @blocks_needed_without(gone, key, name) == @split_size(key, 1)
+    prove @lacks_space_without(gone, hash, name)
     fail NoSpace {}
   }
 
@@ -53,7 +55,23 @@ pub inline fn Tree.exchange(
 
   // The removal may have moved this leaf's slots.
   at = @disk.read(reach.number).position_of_key(reach, key)
+  prove @is_place_for(Place { reach, at }, key)
+  prove every entry: Stored {
+    if (old self).has(entry) and entry.key == gone.key { entry == gone }
+  }
+
+  prove not @has_key(key)
+  prove every taken in 0..ordinal { @has_key(key_of(hash, 0) + taken) }
+  prove @has_room(key, name) or @block_count() + @split_size(key, 1) <= @max_blocks
   @insert(Vacancy { place: Place { reach, at }, ordinal }, hash, name, inode)
+  prove @has(Stored { key, name, inode })
+  prove (old self).is_lowest_free_without(gone, key)
+  prove @block_count()
+    == (old self).block_count() + (old self).blocks_needed_without(gone, key, name)
+  prove every entry: Stored {
+    @has(entry)
+      == (((old self).has(entry) and entry != gone) or entry == Stored { key, name, inode })
+  }
 }
 
 // Finds a hash's lowest free key once an entry has gone, which may be that entry's own.
