@@ -526,11 +526,6 @@ fn count_checked_names(loaded: Tree, hash: NameHash) -> Size fails Unreadable {
       }
     }
 
-    prove loaded.has(entry.stored()) and entry.key >= passed and hash_of(entry.key) >= latest_hash
-    prove every ahead: Stored {
-      if cursor.has(ahead) { loaded.has(ahead) and ahead.key > entry.key }
-    }
-
     prove entry.name.size <= u16.max_value()
     value = hash.of(entry.name)
     if value != hash_of(entry.key) {
@@ -543,10 +538,8 @@ fn count_checked_names(loaded: Tree, hash: NameHash) -> Size fails Unreadable {
     }
 
     prove has_hash(entry.name, hash_of(entry.key), hash) and value >= latest_hash
-    prove every ahead: Stored {
-      if cursor.has(ahead) { hash_of(ahead.key) >= value }
-    }
 
+    // The earlier names are as the invariant had them, and stay so when the hash moves on.
     prove every done: Stored {
       if loaded.has(done) and not cursor.has(done) and done != entry.stored() {
         has_hash(done.name, hash_of(done.key), hash)
@@ -562,19 +555,7 @@ fn count_checked_names(loaded: Tree, hash: NameHash) -> Size fails Unreadable {
       }
     }
 
-    prove every done: Stored {
-      if has_hash(done.name, hash_of(done.key), hash) and done.name == entry.name {
-        hash_of(done.key) == value
-      }
-    }
-
     if not names_with_it.add(entry.name) { fail :damaged_block(loaded.stored_leaf_for(entry.key)) }
-    prove every done: Stored {
-      if loaded.has(done) and not cursor.has(done) and done != entry.stored() {
-        done.name != entry.name
-      }
-    }
-
     prove names_with_it.has(entry.stored().name) and has_hash(entry.stored().name, value, hash)
     count += 1
     spec passed = entry.key + 1

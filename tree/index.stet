@@ -103,11 +103,11 @@ pub inline fn Index.reach_for_hash(self, hash: u32) -> Reach {
   var skipped: Size = 0
   for ahead in 1..=max_skipped { skipped += Int(near[ahead].low < hash) }
 
+  // The hash lies between this child's link and the next.
   spec slot = first + skipped
   prove near[skipped] == @links[slot] and near[skipped + 1] == @links[slot + 1]
   prove hash <= @links[slot + 1].low
   prove slot < @count() and (slot == 0 or @links[slot].low < hash)
-  proof links_decide_slot(self, slot, hash)
   reach_of(near[skipped], near[skipped + 1])
 }
 

@@ -96,12 +96,3 @@ spec fn Index.is_first_for(self, cell: Int, slot: Int) -> Bool {
     and (slot == 0 or @cell(@links[slot].low) < cell)
     and cell <= @cell(@links[slot + 1].low)
 }
-
-// The two links on either side of a hash say which child a plain scan would find.
-proof fn links_decide_slot(index: Index, slot: Size, hash: u32) {
-  require index.is_sound(), index.covers(key_of(hash, 0)), slot < index.count()
-  require slot == 0 or index.links[slot].low < hash, hash <= index.links[slot + 1].low
-
-  claim index.slot_of(key_of(hash, 0)) == slot
-  claim index.reach_of_child(slot) == reach_of(index.links[slot], index.links[slot + 1])
-}

@@ -239,7 +239,6 @@ fn Tree.scan(self, hash: u32, name: [u8]) -> Scan {
   var number = first_leaf.number, start = @disk.read(number).position_of_hash(first_leaf, hash)
   var reads = @height + 1, ordinal: u64 = 0
   spec var bound: Int = first_key
-  prove @disk.divides_at(areas, number, start, bound)
   loop {
     decreases no_limit - areas[number].span.limit
 
@@ -253,21 +252,16 @@ fn Tree.scan(self, hash: u32, name: [u8]) -> Scan {
     var at = start
     while at < block.slot_count() {
       invariant start <= at and first_key <= bound and @disk.divides_at(areas, number, at, bound)
-      invariant @is_ruled_out_below(bound, hash, name, ordinal)
 
       slot = block.slot(at)
       if slot == empty or slots.hash(slot) != hash { break }
       proof disks.passing_an_entry(@disk, areas, number, at, bound)
       key = block.key(slot)
-      prove key >= bound and hash_of(key) == hash
       if block.inode_if_named(slot, name) is some(inode) {
-        prove block.page().entry(slot) == Stored { key, name, inode }
         return Scan { lookup: Lookup { inode, reads }, ordinal: key - first_key }
       }
 
-      prove @has_key(key)
       if key == first_key + ordinal { ordinal += 1 }
-      prove every taken in 0..ordinal { @has_key(first_key + taken) }
       spec bound = key + 1
       at += 1
     }
@@ -290,7 +284,6 @@ fn Tree.scan(self, hash: u32, name: [u8]) -> Scan {
     prove every i in at..block.page().table.size { block.page().table[i] == empty }
     proof disks.passing_a_leaf(@disk, areas, number, at, bound)
     prove areas[block.next()].span.lowest == block.limit()
-    prove areas[block.next()].homes().home(hash) == 0
     (number, start) = (block.next(), 0)
     reads += 1
   }

@@ -45,8 +45,8 @@ pub inline fn Tree.exchange(
   key = key_of(hash, ordinal)
   if not @will_have_room(leaving, reach, name)
       and @blocks_to_split(key) > @max_blocks - @block_count() {
+    // This key is the one that lacks blocks.
     prove @blocks_needed_without(gone, key, name) == @split_size(key, 1)
-    prove @lacks_space_without(gone, hash, name)
     fail NoSpace {}
   }
 
@@ -56,18 +56,24 @@ pub inline fn Tree.exchange(
   // The removal may have moved this leaf's slots.
   at = @disk.read(reach.number).position_of_key(reach, key)
   prove @is_place_for(Place { reach, at }, key)
+
+  // The key is free now, even if it was the old entry's, and each lower one is still taken.
   prove every entry: Stored {
     if (old self).has(entry) and entry.key == gone.key { entry == gone }
   }
 
-  prove not @has_key(key)
-  prove every taken in 0..ordinal { @has_key(key_of(hash, 0) + taken) }
+  prove not @has_key(key) and every taken in 0..ordinal { @has_key(key_of(hash, 0) + taken) }
+
+  // So the insert can't fail.
   prove @has_room(key, name) or @block_count() + @split_size(key, 1) <= @max_blocks
   @insert(Vacancy { place: Place { reach, at }, ordinal }, hash, name, inode)
-  prove @has(Stored { key, name, inode })
-  prove (old self).is_lowest_free_without(gone, key)
+
+  // This is the key that the claim speaks of.
+  prove @has(Stored { key, name, inode }) and (old self).is_lowest_free_without(gone, key)
   prove @block_count()
     == (old self).block_count() + (old self).blocks_needed_without(gone, key, name)
+
+  // And it's the only entry that's new.
   prove every entry: Stored {
     @has(entry)
       == (((old self).has(entry) and entry != gone) or entry == Stored { key, name, inode })

@@ -24,21 +24,10 @@ proof fn shifting_up_keeps_slots(after: [Slot], before: [Slot], at: Int, gap: In
   claim every each in before { each == empty or after.has(each) }
   claim space_of(after) == space_of(before) + space_of_slot(slot)
 
-  prove every i in 0..before.size {
-    before[i] == empty or after[if at <= i < gap { i + 1 } else { i }] == before[i]
-  }
-
   rest = before[min(gap + 1, before.size)..]
   prove after == before[..at] + [slot] + before[at..gap] + rest
   prove space_of(after)
     == space_of(before[..at]) + space_of_slot(slot) + space_of(before[at..gap]) + space_of(rest)
-  if gap < before.size {
-    prove before == before[..at] + before[at..gap] + [empty] + rest
-  } else {
-    prove before == before[..at] + before[at..gap]
-  }
-
-  prove space_of(before) == space_of(before[..at]) + space_of(before[at..gap]) + space_of(rest)
 }
 
 proof fn shifting_up_keeps_places(
@@ -97,6 +86,7 @@ proof fn inserting_is_sound(
     if each != empty { after.entry(each) == before.entry(each) }
   }
 
+  // Each part of a sound page has a step of its own.
   prove is_placed(after.table, homes) by {
     shifting_up_keeps_places(after.table, before.table, at, gap, slot, homes)
   }
@@ -110,10 +100,6 @@ proof fn inserting_is_sound(
   prove every each in before.table { each == empty or are_apart(each, slot) }
   prove has_own_records(after.table, after.heap.size)
   prove is_below(after.table, after.heap, after.limit())
-  prove every entry: Stored {
-    if before.has(entry) { after.has(entry) }
-  }
-
   prove every entry: Stored {
     if after.has(entry) { before.has(entry) or entry == after.entry(slot) }
   }
