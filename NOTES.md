@@ -17,6 +17,7 @@
 10. After a rename, the new name has the inode that the old name had, and every name but those two is as it was.
 11. A rename that's been saved is there when the disk is loaded or searched.
 12. A block that's just as one of its directory's saves wrote it, at its own number, is never called damaged.
+13. A program that uses the package as README.md describes can be released, with nothing marked as trusted.
 
 ## Other rules
 - The one-block list is in hash order, and not in the order that names were added.

@@ -271,9 +271,10 @@ They cover the calls that return. Offsets, indexes and conversions are checked a
 - That a saved disk loads as the directory that was saved. So it's only tested that a saved rename is there, and that a listing can resume after a load.
 - That `find_saved` gives the right answer.
 - Which blocks a save hands over, even after a backup, and that they hold neither the seed nor a removed name.
-- That a damaged block or label, a mix of saves or a wrong hash is refused, and with which refusal.
+- That a damaged block or label, a mix of saves or a wrong hash is refused, and with which refusal. So it's only tested that an intact block is never called damaged.
 - That a lookup among a million names takes about three reads, that `reads_to_find` counts them rightly, that emptied leaves don't slow a listing, and all else about speed and memory.
 - That the hash is SipHash.
+- That a program which has added the package can be released.
 
 ### The tests
 - Random inserts, replacements, removals and renames are compared with a Map, while three paused listings take turns, with small blocks and hashes that collide heavily.
@@ -293,6 +294,7 @@ They cover the calls that return. Offsets, indexes and conversions are checked a
 - test/drain.stet times emptying a directory by always taking its first name, and listing across emptied stretches of random directories.
 - test/million.stet lists a directory as it grows to a million names, and then counts the reads of every lookup.
 - test/readme.sh runs the examples above, from a program that has added the package.
+- slow/release.sh releases those examples, and a program for each public call with each kind of hash. A program's release proves the package's claims again, so run it after you change a claim, a proof or proved code. It takes about a quarter of an hour.
 
 ### How the proofs fit together
 Each layer says what has to be true of it, and each change is proved to keep that. These files in tree/ are never built, and nor are the lemmas in tree/proofs.

@@ -43,6 +43,17 @@ fn main() {
 }
 END
 
+# Takes the example's place in README.md, and its first line of output.
+release_example() {
+  release "README.md's example $1" "$2" <<END
+$(awk -v wanted="$1" '/^```$/ { on = 0 } on; /^```stet$/ { on = ++n == wanted }' README.md)
+END
+}
+
+release_example 1 "notes.txt is inode 12"
+release_example 2 "both find the same inode: true"
+release_example 3 "the commit failed"
+
 # Each of the public calls, as a line of a program. What a release has to prove depends on which of
 # them the program makes.
 calls='directory.insert("a", 1)
