@@ -76,7 +76,7 @@ fn main() {
 
 | Call | What it does |
 |-|-|
-| `save(write_block, write_label)` | Hands over the blocks that are *due*, which are those that have changed since the last successful `save` or load, in order of their numbers, and then the label. |
+| `save(write_block, write_label)` | Hands over the blocks that are *due*, which are those that have changed since the last successful `save` or load, in order of their numbers, and then the label. Until there's been one, every block is due. |
 | `save_all(write_block, write_label)` | The same, with every block. If it succeeds, just the same blocks are due as before, so it can take a backup on another disk. If it fails, every block is due. |
 | `save_through(write)`, `save_all_through(write)` | The same two saves, through one function. It's given each `Write`, which is `:block(number, bytes)` or, last, `:label(bytes)`. |
 | `Directory.load(label, seed, read_block)` | Reads each block once, and returns a directory that answers every call as the saved one would have. Its bookmarks still work. |
@@ -87,7 +87,7 @@ fn main() {
 A replacement, a removal or an insert that splits nothing changes one block, and an insert that adds k blocks changes at most 2k + 1. A rename that adds k changes at most 2k + 2. If any write fails, even the label's, all of that save's blocks stay due.
 
 ### When to save every block
-**An ordinary save is only right for a disk that holds what this very directory last saved or loaded.** The package can't see your disk. On any other, the save succeeds, but changes are lost and the disk may no longer load.
+**An ordinary save is only right for a disk that holds what this very directory last saved or loaded.** The package can't see your disk. On any other, the save still succeeds, but it may lose changes, and leave a disk that doesn't load.
 - **So a transaction has to commit before the label's write returns.** After that, the save has succeeded, and its blocks are no longer due.
 - **After any other history, save every block.** Do that if a transaction was aborted after its save had returned, if you've gone back to an earlier copy of the directory, or if you loaded it from another disk. Ordinary saves are then right for that disk again. Any blocks there from `block_count()` on are no longer used, and are yours to erase.
 
