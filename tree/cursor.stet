@@ -1,21 +1,21 @@
 // Goes through the entries in order of their keys, a group of slots at a time.
 import masks
-import ./disk as disks { Disk }
+import ./leaves as chain { Leaves }
 import ./index { BlockNumber }
 import ./leaf { Entry, Leaf, Position, Stored, group_size }
 import ./occupied as marks { Occupied }
 import ./shape { Area }
 
 pub type Cursor {
-  disk: read Disk,
+  leaves: read Leaves,
   occupied: read Occupied,
   block: Leaf,
   group: Position,  // The group's first slot.
   unlisted: u64,    // A bit for each of the group's entries that's still to come.
   progress: ProofOnly<Progress>,
 }
-  claim @progress.is_on(@disk) and @block.page() == @disk.page(@progress.number)
-  claim @occupied.is_for(@disk)
+  claim @progress.is_on(@leaves) and @block.page() == @leaves.page(@progress.number)
+  claim @occupied.is_for(@leaves)
   claim @group <= @progress.at <= @group + group_size
   claim every k in 0..64 {
     has_bit(@unlisted, k)
@@ -25,13 +25,13 @@ pub type Cursor {
 // How far a cursor has got: its leaf, the first slot that it hasn't passed, and the lowest key.
 pub spec data Progress { areas: List<Area>, number: Int, at: Int, key: Int }
 
-pub spec fn Progress.is_on(self, disk: Disk) -> Bool {
-  disk.is_chain(@areas) and disk.divides_at(@areas, @number, @at, @key)
+pub spec fn Progress.is_on(self, leaves: Leaves) -> Bool {
+  leaves.is_chain(@areas) and leaves.divides_at(@areas, @number, @at, @key)
 }
 
 // Whether an entry is still to come.
 pub spec fn Cursor.has(self, entry: Stored) -> Bool {
-  @disk.has(entry) and entry.key >= @progress.key
+  @leaves.has(entry) and entry.key >= @progress.key
 }
 
 spec fn Cursor.has_more_in_leaf(self) -> Bool {
@@ -40,24 +40,24 @@ spec fn Cursor.has_more_in_leaf(self) -> Bool {
 
 // Returns a cursor at the first entry from this position on.
 pub fn Cursor.new(
-  disk: Disk,
+  leaves: Leaves,
   occupied: Occupied,
   block: Leaf,
   at: Position,
   progress: ProofOnly<Progress>,
 ) -> Cursor {
-  proved require progress.is_on(disk)
-    and occupied.is_for(disk)
+  proved require progress.is_on(leaves)
+    and occupied.is_for(leaves)
     and progress.at == at
-    and block.page() == disk.page(progress.number)
+    and block.page() == leaves.page(progress.number)
   claim every entry: Stored {
-    result.has(entry) == (disk.has(entry) and entry.key >= progress.key)
+    result.has(entry) == (leaves.has(entry) and entry.key >= progress.key)
   }
 
   passed = at % group_size
   group = at - passed
   Cursor {
-    disk,
+    leaves,
     occupied,
     block,
     group,
@@ -93,7 +93,7 @@ pub inline fn Cursor.next(edit self) -> Entry? {
   at = @group + masks.first_set_bit(@unlisted)
   slot = @block.slot(at)
 
-  proof disks.passing_an_entry(@disk, @progress.areas, @progress.number, at, @progress.key)
+  proof chain.passing_an_entry(@leaves, @progress.areas, @progress.number, at, @progress.key)
   next = @block.entry(slot)
   @unlisted = masks.clear_first_set_bit(@unlisted)
   @progress = proof_only(Progress { ..@progress, at: at + 1, key: Int(next.key) + 1 })
@@ -103,7 +103,7 @@ pub inline fn Cursor.next(edit self) -> Entry? {
 // Returns false at the end of the directory.
 fn Cursor.next_group(edit self) -> Bool {
   proved require @unlisted == 0
-  claim @progress.key == old @progress.key and identical(@disk, old @disk)
+  claim @progress.key == old @progress.key and identical(@leaves, old @leaves)
   claim result or every entry: Stored { not @has(entry) }
 
   // It moves on within its leaf, or else to one that has entries. It never stops at an emptied one.
@@ -119,15 +119,15 @@ fn Cursor.next_group(edit self) -> Bool {
   if @group + group_size < @block.slot_count() {
     @group += group_size
   } else {
-    next = next_with_entries(@disk, @occupied, @block, proof_only(now)) else return false
+    next = next_with_entries(@leaves, @occupied, @block, proof_only(now)) else return false
     spec number = Int(next)
-    @block = @disk.read(next)
+    @block = @leaves.read(next)
     @group = 0
   }
 
   // Fetching the next leaf a part at a time keeps the memory busy while the caller works.
   if not @block.is_last() {
-    @disk.read(@block.next()).prefetch_part(@group, @block.slot_count())
+    @leaves.read(@block.next()).prefetch_part(@group, @block.slot_count())
   }
 
   @unlisted = @block.entries_in_group(@group)
@@ -137,26 +137,26 @@ fn Cursor.next_group(edit self) -> Bool {
 
 // Returns the first leaf after this one that has an entry.
 inline fn next_with_entries(
-  disk: Disk,
+  leaves: Leaves,
   occupied: Occupied,
   block: Leaf,
   progress: ProofOnly<Progress>,
 ) -> BlockNumber? {
-  spec page = disk.page(progress.number)
-  proved require progress.is_on(disk) and occupied.is_for(disk) and block.page() == page
+  spec page = leaves.page(progress.number)
+  proved require progress.is_on(leaves) and occupied.is_for(leaves) and block.page() == page
   proved require every at in progress.at..page.table.size { not page.is_live(at) }
   claim if result is some(number) {
-    disk.divides_at(progress.areas, number, 0, progress.key) and disk.page(number).has_entries()
+    leaves.divides_at(progress.areas, number, 0, progress.key) and leaves.page(number).has_entries()
   } else {
     every entry: Stored {
-      if disk.has(entry) { entry.key < progress.key }
+      if leaves.has(entry) { entry.key < progress.key }
     }
   }
 
-  proof disks.rest_lies_ahead(disk, progress.areas, progress.number, progress.at, progress.key)
+  proof chain.rest_lies_ahead(leaves, progress.areas, progress.number, progress.at, progress.key)
   if block.is_last() { return none }
-  proof disks.passing_a_leaf(disk, progress.areas, progress.number, progress.at, progress.key)
-  if not disk.read(block.next()).is_empty() { return block.next() }
-  proof marks.later_leaves_are_marked(occupied, disk, progress.areas, progress.number)
+  proof chain.passing_a_leaf(leaves, progress.areas, progress.number, progress.at, progress.key)
+  if not leaves.read(block.next()).is_empty() { return block.next() }
+  proof marks.later_leaves_are_marked(occupied, leaves, progress.areas, progress.number)
   occupied.first_after(Int(block.limit()))?.number
 }

@@ -5,7 +5,7 @@
 part proofs/occupied_edits
 
 import sorted { SortedMap }
-import ./disk { Disk }
+import ./leaves { Leaves }
 import ./index { BlockNumber }
 import ./shape { Area }
 
@@ -22,22 +22,27 @@ pub spec fn Occupied.has(self, mark: Mark) -> Bool {
 }
 
 // Whether it has just the leaves that it should.
-pub spec fn Occupied.is_for(self, disk: Disk) -> Bool {
+pub spec fn Occupied.is_for(self, leaves: Leaves) -> Bool {
   opaque
 
-  every mark: Mark { @has(mark) == mark.is_due(disk) }
+  every mark: Mark { @has(mark) == mark.is_due(leaves) }
 }
 
-pub spec fn Mark.is_due(self, disk: Disk) -> Bool {
-  page = disk.page(@number)
-  0 < @number < disk.block_count() and page.has_entries() and page.limit() == @limit
+pub spec fn Mark.is_due(self, leaves: Leaves) -> Bool {
+  page = leaves.page(@number)
+  0 < @number < leaves.block_count() and page.has_entries() and page.limit() == @limit
 }
 
-pub spec fn Occupied.is_update_of(self, before: Occupied, disk: Disk, number: BlockNumber) -> Bool {
+pub spec fn Occupied.is_update_of(
+  self,
+  before: Occupied,
+  leaves: Leaves,
+  number: BlockNumber,
+) -> Bool {
   every mark: Mark {
     @has(mark)
-      == if number != 0 and mark.limit == disk.page(number).limit() {
-        mark.number == number and mark.is_due(disk)
+      == if number != 0 and mark.limit == leaves.page(number).limit() {
+        mark.number == number and mark.is_due(leaves)
       } else {
         before.has(mark)
       }
@@ -50,31 +55,31 @@ pub fn Occupied.new() -> Occupied {
   Occupied { by_limit: SortedMap.new() }
 }
 
-pub fn Occupied.of(disk: Disk, areas: ProofOnly<List<Area>>) -> Occupied {
-  proved require disk.is_chain(areas)
-  claim result.is_for(disk)
+pub fn Occupied.of(leaves: Leaves, areas: ProofOnly<List<Area>>) -> Occupied {
+  proved require leaves.is_chain(areas)
+  claim result.is_for(leaves)
 
-  proof limits_differ(disk, areas)
+  proof limits_differ(leaves, areas)
   var occupied = Occupied()
-  for number in 0..disk.block_count() {
+  for number in 0..leaves.block_count() {
     // It has just the leaves so far that have entries.
     invariant every mark: Mark {
-      occupied.has(mark) == (mark.is_due(disk) and mark.number < number)
+      occupied.has(mark) == (mark.is_due(leaves) and mark.number < number)
     }
 
-    occupied.update(disk, u32(number))
+    occupied.update(leaves, u32(number))
   }
 
   occupied
 }
 
 // Records whether a leaf has entries, in place of any leaf that had its limit before.
-pub fn Occupied.update(edit self, disk: Disk, number: BlockNumber) {
-  proved require disk.page(number).counts_its_entries()
-  claim @is_update_of(old self, disk, number)
+pub fn Occupied.update(edit self, leaves: Leaves, number: BlockNumber) {
+  proved require leaves.page(number).counts_its_entries()
+  claim @is_update_of(old self, leaves, number)
 
   if number == 0 { return }
-  block = disk.read(number)
+  block = leaves.read(number)
   limit = Int(block.limit())
   _ = if block.is_empty() { @by_limit.remove(limit) } else { @by_limit.put(limit, number) }
 }

@@ -9,7 +9,7 @@ import ../stored/ledger as ledgers { Ledger }
 import ../stored/reader { Link }
 import ../stored/unreadable { Unreadable }
 import ./cursor { Cursor, Progress }
-import ./disk as disks { Disk }
+import ./leaves as chain { Leaves }
 import ./entry_key {
   EntryKey, Ordinal, hash_below, hash_of, key_of, no_limit, ordinal_of, ordinal_span,
 }
@@ -29,7 +29,7 @@ pub type Tree {
   height: Size,  // How many index blocks are above each leaf.
   indexes: List<Index>,
   root_guide: RootGuide,  // This is used from a height of 2.
-  disk: Disk,
+  leaves: Leaves,
   occupied: Occupied,
   pub readonly max_blocks: BlockLimit,
   ledger: Ledger,
@@ -65,7 +65,7 @@ pub fn Tree.new(block_size: BlockSize, max_blocks: BlockLimit) -> Tree {
   claim result.block_size() == block_size and result.max_blocks == max_blocks
   claim result.block_count() == 1 and result.do_blocks_fit()
 
-  (disk, scales) = Disk.with_first_leaf(block_size)
+  (leaves, scales) = Leaves.with_first_leaf(block_size)
   root = Reach { number: 0, low: 0, high: u32.max_value(), scales }
   plan = Plan { shape: proof_only(Shape.of_one_leaf(scales)) }
   Tree {
@@ -73,7 +73,7 @@ pub fn Tree.new(block_size: BlockSize, max_blocks: BlockLimit) -> Tree {
     height: 0,
     indexes: [],
     root_guide: RootGuide.unused(),
-    disk,
+    leaves,
     occupied: Occupied(),
     max_blocks,
     ledger: Ledger(),
@@ -81,9 +81,9 @@ pub fn Tree.new(block_size: BlockSize, max_blocks: BlockLimit) -> Tree {
   }
 }
 
-pub fn Tree.block_count(self) -> Size { @indexes.size + @disk.block_count() }
+pub fn Tree.block_count(self) -> Size { @indexes.size + @leaves.block_count() }
 
-pub fn Tree.max_name_size(self) -> Size { leaf.max_name_size(@disk.block_size) }
+pub fn Tree.max_name_size(self) -> Size { leaf.max_name_size(@leaves.block_size) }
 
 // Reads its way down to the leaf that a hash's first key belongs in.
 inline fn Tree.leaf_for_hash(self, hash: u32) -> Reach {
@@ -161,7 +161,7 @@ inline fn Tree.place_of(self, key: EntryKey) -> Place {
   claim @is_place_for(result, key)
 
   reach = @block_for_key(key)
-  Place { reach, at: @disk.read(reach.number).position_of_key(reach, key) }
+  Place { reach, at: @leaves.read(reach.number).position_of_key(reach, key) }
 }
 
 // Looks for a name that has this hash, and counts the blocks that it reads.
@@ -189,7 +189,7 @@ inline fn Tree.probe(self, hash: u32, name: [u8], will_insert: Bool) -> Outcome?
   claim if result is some(outcome) { @is_outcome(outcome, hash, name) }
 
   reach = @leaf_for_hash(hash)
-  block = @disk.read(reach.number)
+  block = @leaves.read(reach.number)
   if will_insert { block.prefetch_new_record(name) } else { block.prefetch_entry(reach, hash) }
   (at, slot) = block.probe(reach, hash)
   place = Place { reach, at }
@@ -198,7 +198,7 @@ inline fn Tree.probe(self, hash: u32, name: [u8], will_insert: Bool) -> Outcome?
   if hash < reach.high {
     if slots.hash(slot) != hash {
       proof leaf.hash_ends_at(block.page(), homes_of(reach), hash, at, at)
-      proof disks.rest_lies_ahead(@disk, @shape().areas, reach.number, at, key_of(hash, 0))
+      proof chain.rest_lies_ahead(@leaves, @shape().areas, reach.number, at, key_of(hash, 0))
 
       return Outcome.absent(Vacancy { place, ordinal: 0 })
     }
@@ -236,26 +236,26 @@ fn Tree.scan(self, hash: u32, name: [u8]) -> Scan {
   spec areas = @shape().areas
   first_key = key_of(hash, 0)
   first_leaf = @leaf_for_hash(hash)
-  var number = first_leaf.number, start = @disk.read(number).position_of_hash(first_leaf, hash)
+  var number = first_leaf.number, start = @leaves.read(number).position_of_hash(first_leaf, hash)
   var reads = @height + 1, ordinal: u64 = 0
   spec var bound: Int = first_key
   loop {
     decreases no_limit - areas[number].span.limit
 
     // It has passed just the entries whose keys are below `bound`.
-    invariant @disk.divides_at(areas, number, start, bound)
-    invariant @disk.page(number).is_place_for(areas[number].homes(), start, first_key)
+    invariant @leaves.divides_at(areas, number, start, bound)
+    invariant @leaves.page(number).is_place_for(areas[number].homes(), start, first_key)
       and first_key <= bound
     invariant @is_ruled_out_below(bound, hash, name, ordinal)
 
-    block = @disk.read(number)
+    block = @leaves.read(number)
     var at = start
     while at < block.slot_count() {
-      invariant start <= at and first_key <= bound and @disk.divides_at(areas, number, at, bound)
+      invariant start <= at and first_key <= bound and @leaves.divides_at(areas, number, at, bound)
 
       slot = block.slot(at)
       if slot == empty or slots.hash(slot) != hash { break }
-      proof disks.passing_an_entry(@disk, areas, number, at, bound)
+      proof chain.passing_an_entry(@leaves, areas, number, at, bound)
       key = block.key(slot)
       if block.inode_if_named(slot, name) is some(inode) {
         return Scan { lookup: Lookup { inode, reads }, ordinal: key - first_key }
@@ -268,7 +268,7 @@ fn Tree.scan(self, hash: u32, name: [u8]) -> Scan {
 
     proof leaf.hash_ends_at(block.page(), areas[number].homes(), hash, start, at)
     if block.is_last() or hash_of(block.limit()) != hash {
-      proof disks.rest_lies_ahead(@disk, areas, number, at, bound)
+      proof chain.rest_lies_ahead(@leaves, areas, number, at, bound)
       prove block.is_last() or hash_of(block.limit()) > hash
       prove every i in at..block.page().table.size {
         block.page().table[i] == empty or slots.hash(block.page().table[i]) > hash
@@ -282,7 +282,7 @@ fn Tree.scan(self, hash: u32, name: [u8]) -> Scan {
     }
 
     prove every i in at..block.page().table.size { block.page().table[i] == empty }
-    proof disks.passing_a_leaf(@disk, areas, number, at, bound)
+    proof chain.passing_a_leaf(@leaves, areas, number, at, bound)
     prove areas[block.next()].span.lowest == block.limit()
     (number, start) = (block.next(), 0)
     reads += 1
@@ -296,7 +296,7 @@ pub fn Tree.seek(self, key: EntryKey) -> Cursor {
 
   Place { reach, at } = @place_of(key)
   spec progress = Progress { areas: @shape().areas, number: reach.number, at, key: Int(key) }
-  Cursor(@disk, @occupied, @disk.read(reach.number), at, proof_only(progress))
+  Cursor(@leaves, @occupied, @leaves.read(reach.number), at, proof_only(progress))
 }
 
 // Adds a name at the vacancy that a search for it has just returned. A failure changes nothing.
@@ -327,7 +327,7 @@ pub inline fn Tree.insert(edit self, vacancy: Vacancy, hash: u32, name: [u8], in
   ordinal = Ordinal.of(vacancy.ordinal) else fail NoSpace {}
   entry = leaf.Entry { key: key_of(hash, ordinal), name, inode }
   place = vacancy.place
-  block = @disk.read(place.reach.number)
+  block = @leaves.read(place.reach.number)
   prove every slot in block.page().table { slot == empty or @has(block.page().entry(slot)) }
   prove had_room == block.has_room(name)
   if not block.has_room(name) {
@@ -343,7 +343,7 @@ pub inline fn Tree.insert(edit self, vacancy: Vacancy, hash: u32, name: [u8], in
 // Adds an entry to its leaf as that stands. Returns false if the leaf isn't ready for it.
 inline fn Tree.insert_in_place(edit self, place: Place, entry: leaf.Entry) -> Bool {
   proved require @is_sound() and @has_vacancy(place, entry.key)
-  proved require @disk.page(place.reach.number).has_room(entry.name, @block_size())
+  proved require @leaves.page(place.reach.number).has_room(entry.name, @block_size())
   claim @is_sound() and @block_count() == (old self).block_count()
   claim if (old self).do_blocks_fit() and leaf.fits_twice(entry.name, @block_size()) {
     @do_blocks_fit()
@@ -355,11 +355,11 @@ inline fn Tree.insert_in_place(edit self, place: Place, entry: leaf.Entry) -> Bo
     @has_vacancy(place, entry.key) and every each: Stored { @has(each) == (old self).has(each) }
   }
 
-  is_ready = @disk.make_ready(place.reach.number, entry.name)
+  is_ready = @leaves.make_ready(place.reach.number, entry.name)
   if is_ready {
-    was_empty = @disk.read(place.reach.number).is_empty()
-    @disk.insert(place.reach, place.at, entry)
-    if was_empty { @occupied.update(@disk, place.reach.number) }
+    was_empty = @leaves.read(place.reach.number).is_empty()
+    @leaves.insert(place.reach, place.at, entry)
+    if was_empty { @occupied.update(@leaves, place.reach.number) }
   }
 
   proof editing_is_sound(self, old self, place.reach, entry.key)
@@ -369,21 +369,21 @@ inline fn Tree.insert_in_place(edit self, place: Place, entry: leaf.Entry) -> Bo
 // Adds an entry to a leaf that has room for it but isn't ready, by writing the leaf afresh.
 fn Tree.refill_for(edit self, place: Place, entry: leaf.Entry) {
   proved require @is_sound() and @has_vacancy(place, entry.key)
-  proved require @disk.page(place.reach.number).has_room(entry.name, @block_size())
+  proved require @leaves.page(place.reach.number).has_room(entry.name, @block_size())
   claim @is_sound() and @adds(old self, entry.stored())
   claim @block_count() == (old self).block_count()
   claim if (old self).do_blocks_fit() and leaf.fits_twice(entry.name, @block_size()) {
     @do_blocks_fit()
   }
 
-  scales = @disk.refill(place.reach, place.at, entry)
-  @occupied.update(@disk, place.reach.number)
-  proof disks.editing_keeps_chain(@disk, old @disk, @shape().areas, place.reach.number, scales)
+  scales = @leaves.refill(place.reach, place.at, entry)
+  @occupied.update(@leaves, place.reach.number)
+  proof chain.editing_keeps_chain(@leaves, old @leaves, @shape().areas, place.reach.number, scales)
   proof marks.editing_keeps_marks(
     @occupied,
     old @occupied,
-    @disk,
-    old @disk,
+    @leaves,
+    old @leaves,
     @shape().areas,
     Reach { ..place.reach, scales },
   )
@@ -424,7 +424,7 @@ fn Tree.blocks_to_split(self, key: EntryKey) -> Int {
 
     parent = @block_for_key(key, level).number
     proof one_branch_decides(self, parent, key, level)
-    if @indexes[parent].count() < index.max_children(@disk.block_size) { return level }
+    if @indexes[parent].count() < index.max_children(@leaves.block_size) { return level }
   }
 
   @height + 2
@@ -439,13 +439,13 @@ fn Tree.split_for(edit self, place: Place, entry: leaf.Entry) {
     @do_blocks_fit()
   }
 
-  (scales, upper) = @disk.split(place.reach, place.at, entry)
-  @occupied.update(@disk, place.reach.number)
+  (scales, upper) = @leaves.split(place.reach, place.at, entry)
+  @occupied.update(@leaves, place.reach.number)
   spec midway = @occupied
-  @occupied.update(@disk, upper.number)
-  proof disks.splitting_keeps_chain(
-    @disk,
-    old @disk,
+  @occupied.update(@leaves, upper.number)
+  proof chain.splitting_keeps_chain(
+    @leaves,
+    old @leaves,
     @shape().areas,
     place.reach,
     entry.stored(),
@@ -458,8 +458,8 @@ fn Tree.split_for(edit self, place: Place, entry: leaf.Entry) {
     @occupied,
     midway,
     old @occupied,
-    @disk,
-    old @disk,
+    @leaves,
+    old @leaves,
     @shape().areas,
     place.reach.number,
     upper.number,
@@ -488,7 +488,7 @@ fn Tree.link_new_leaf(edit self, key: EntryKey, upper: Child) {
     }
 
     number = @adopt(key, level, sibling)
-    if @indexes[number].count() <= index.max_children(@disk.block_size) { return }
+    if @indexes[number].count() <= index.max_children(@leaves.block_size) { return }
     sibling = @split_index(number, proof_only(key), proof_only(level))
   }
 
@@ -596,8 +596,8 @@ pub fn Tree.set_inode(edit self, place: Place, inode: u64) {
     }
   }
 
-  @disk.set_inode(place.reach, place.at, inode)
-  prove @disk.page(place.reach.number).has(Stored { ..changed, inode })
+  @leaves.set_inode(place.reach, place.at, inode)
+  prove @leaves.page(place.reach.number).has(Stored { ..changed, inode })
   proof editing_is_sound(self, old self, place.reach, changed.key)
   @ledger.mark(:leaf(place.reach.number))
 }
@@ -610,11 +610,11 @@ pub inline fn Tree.remove(edit self, place: Place) {
   claim every entry: Stored { @has(entry) == ((old self).has(entry) and entry != removed) }
 
   // It frees just that entry's room, and every block keeps its range.
-  claim @shape() == (old self).shape() and @disk.differs_only_in(old @disk, place.reach.number)
-  claim @disk.page(place.reach.number).drops((old @disk).page(place.reach.number), removed)
+  claim @shape() == (old self).shape() and @leaves.differs_only_in(old @leaves, place.reach.number)
+  claim @leaves.page(place.reach.number).drops((old @leaves).page(place.reach.number), removed)
 
-  @disk.remove(place.reach, place.at)
-  if @disk.read(place.reach.number).is_empty() { @occupied.update(@disk, place.reach.number) }
+  @leaves.remove(place.reach, place.at)
+  if @leaves.read(place.reach.number).is_empty() { @occupied.update(@leaves, place.reach.number) }
   proof editing_is_sound(self, old self, place.reach, removed.key)
   @ledger.mark(:leaf(place.reach.number))
 }

@@ -13,7 +13,7 @@ fn checked_leaves(
 ) -> List<LeafSummary> {
   expect reach.low == entry_key.hash_below(lowest) and reach.high == entry_key.hash_below(limit)
   if level == 0 {
-    block = tree.disk.read(reach.number)
+    block = tree.leaves.read(reach.number)
     var entries = List<leaf.Entry>()
     for at in 0..block.slot_count() {
       if block.slot(at) == empty { continue }
@@ -32,14 +32,14 @@ fn checked_leaves(
   block = tree.indexes[reach.number]
   keys = List.filled_by(block.count(), slot => block.child_at(slot).lowest) + [limit]
   expect_in_order(lowest, keys)
-  expect keys[0] == lowest and 2 <= block.count() <= (tree.disk.block_size - 20) / 12
+  expect keys[0] == lowest and 2 <= block.count() <= (tree.leaves.block_size - 20) / 12
   var leaves = List<LeafSummary>()
   for slot in 0..block.count() {
     leaves.append(checked_leaves(tree, block.reach_at(slot), level - 1, keys[slot], keys[slot + 1]))
   }
 
   for i in 1..leaves.size {
-    expect tree.disk.read(leaves[i - 1].number).next() == leaves[i].number
+    expect tree.leaves.read(leaves[i - 1].number).next() == leaves[i].number
   }
 
   leaves

@@ -15,20 +15,20 @@ pub fn Tree.load<E>(label: Label, read_block: fn(BlockNumber) -> List<u8> fails 
 
   var loader = Loader(label)
   top = loader.add_block(reader.root_of(label), read_block)
-  Loader { disk, indexes, ledger, shape, .. } = take loader
-  if indexes.size + disk.block_count() != label.block_count or ledger.digest != label.digest {
+  Loader { leaves, indexes, ledger, shape, .. } = take loader
+  if indexes.size + leaves.block_count() != label.block_count or ledger.digest != label.digest {
     fail Unreadable.mixed_saves
   }
 
   proof shapes.rooting_is_sound(shape, top)
-  proof disks.chain_is_whole(disk, shape.areas)
+  proof chain.chain_is_whole(leaves, shape.areas)
   var tree = Tree {
     root: Reach { number: top.number, low: 0, high: u32.max_value(), scales: top.scales },
     height: label.height,
     indexes,
     root_guide: RootGuide.unused(),
-    occupied: Occupied.of(disk, proof_only(shape.areas)),
-    disk,
+    occupied: Occupied.of(leaves, proof_only(shape.areas)),
+    leaves,
     max_blocks: label.max_blocks,
     ledger,
     plan: Plan { shape: proof_only(Shape { ..shape, root: top }) },
@@ -41,7 +41,7 @@ pub fn Tree.load<E>(label: Label, read_block: fn(BlockNumber) -> List<u8> fails 
 // It only grows as blocks are read, and never by what the label says is to come.
 type Loader {
   label: Label,
-  disk: Disk,
+  leaves: Leaves,
   ledger: Ledger,
   indexes: List<Index> = [],
   seen: Set<BlockNumber> = Set(),
@@ -53,8 +53,8 @@ type Loader {
 spec fn Loader.has_reached(self, key: Int) -> Bool {
   @shape.is_loaded_to(key)
     and @shape.height == @label.height
-    and @disk.block_size == @label.block_size
-    and @disk.is_chain_to(@shape.areas, key)
+    and @leaves.block_size == @label.block_size
+    and @leaves.is_chain_to(@shape.areas, key)
     and @indexes.size == @shape.branches.size
     and every number in 0..@indexes.size {
       @shape.branches[number].is_held_by(@indexes[number])
@@ -80,7 +80,7 @@ fn Loader.new(label: Label) -> Loader {
   claim result.has_reached(0) and result.label == label
 
   shape: ProofOnly<Shape> = proof_only(Shape.without_blocks(label.height))
-  Loader { label, disk: Disk.without_leaves(label.block_size), ledger: Ledger(), shape }
+  Loader { label, leaves: Leaves.without_leaves(label.block_size), ledger: Ledger(), shape }
 }
 
 // Loads a block and all that's under it, and returns it as its parent's child.
@@ -124,9 +124,9 @@ fn Loader.add_leaf(edit self, stored: StoredLeaf, link: Link, digest: u64) -> Ch
   if @next_leaf is some(expected) and expected != link.number { fail :mixed_saves }
   @next_leaf = stored.next
   @ledger.enter_leaf(link.number, digest)
-  child = @disk.append(stored.entries, link.lowest, link.limit)
+  child = @leaves.append(stored.entries, link.lowest, link.limit)
   spec area = Area { span: span_of(link), scales: child.scales }
-  proof disks.appending_keeps_chain(@disk, old @disk, @shape.areas, area)
+  proof chain.appending_keeps_chain(@leaves, old @leaves, @shape.areas, area)
   proof shapes.adding_leaf_is_sound(@shape, area)
   @shape = proof_only(@shape.with_leaf(area))
   child

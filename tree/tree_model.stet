@@ -2,13 +2,13 @@
 
 part of tree
 
-pub spec fn Tree.has(self, entry: Stored) -> Bool { @disk.has(entry) }
+pub spec fn Tree.has(self, entry: Stored) -> Bool { @leaves.has(entry) }
 
 pub spec fn Tree.has_key(self, key: Int) -> Bool {
   any entry: Stored { @has(entry) and entry.key == key }
 }
 
-pub spec fn Tree.block_size(self) -> Int { @disk.block_size }
+pub spec fn Tree.block_size(self) -> Int { @leaves.block_size }
 
 // Every change to a tree keeps this true.
 pub spec fn Tree.is_sound(self) -> Bool {
@@ -22,8 +22,8 @@ spec fn Tree.follows_shape(self) -> Bool {
   @shape().is_sound()
     and @height == @shape().height
     and @root == @shape().root_reach()
-    and @disk.is_chain(@shape().areas)
-    and @occupied.is_for(@disk)
+    and @leaves.is_chain(@shape().areas)
+    and @occupied.is_for(@leaves)
     and @indexes.size == @shape().branches.size
     and every number in 0..@indexes.size { @shape().branches[number].is_held_by(@indexes[number]) }
 }
@@ -38,12 +38,12 @@ spec fn Tree.has_right_guide(self) -> Bool {
 }
 
 pub spec fn Tree.entry_at(self, place: Place) -> Stored {
-  page = @disk.page(place.reach.number)
+  page = @leaves.page(place.reach.number)
   page.entry(page.table.get(place.at) else empty)
 }
 
 pub spec fn Tree.has_entry_at(self, place: Place) -> Bool {
-  @disk.page(place.reach.number).is_live(place.at)
+  @leaves.page(place.reach.number).is_live(place.at)
     and @shape().is_leaf_for(place.reach, @entry_at(place).key)
     and @has(@entry_at(place))
 }
@@ -51,7 +51,7 @@ pub spec fn Tree.has_entry_at(self, place: Place) -> Bool {
 // Whether this is where a key's entry is, or else where it would go.
 spec fn Tree.is_place_for(self, place: Place, key: EntryKey) -> Bool {
   @shape().is_leaf_for(place.reach, key)
-    and @disk.page(place.reach.number).is_place_for(homes_of(place.reach), place.at, key)
+    and @leaves.page(place.reach.number).is_place_for(homes_of(place.reach), place.at, key)
 }
 
 // Whether the vacancy has a hash's lowest free ordinal, and the place for that key.
@@ -100,7 +100,7 @@ spec fn Tree.is_ruled_out_below(self, bound: Int, hash: u32, name: [u8], ordinal
 
 // Whether a key is new, and belongs at this place.
 spec fn Tree.has_vacancy(self, place: Place, key: EntryKey) -> Bool {
-  @shape().is_leaf_for(place.reach, key) and @disk.has_vacancy(place.reach, place.at, key)
+  @shape().is_leaf_for(place.reach, key) and @leaves.has_vacancy(place.reach, place.at, key)
 }
 
 // Whether this has the entries of an earlier tree, and one more.
@@ -110,17 +110,17 @@ pub spec fn Tree.adds(self, before: Tree, added: Stored) -> Bool {
 
 // An edit within one leaf leaves the tree sound, and the other leaves' entries alone.
 proof fn editing_is_sound(after: Tree, before: Tree, reach: Reach, key: EntryKey) {
-  spec now = after.disk.page(reach.number)
-  spec was = before.disk.page(reach.number)
+  spec now = after.leaves.page(reach.number)
+  spec was = before.leaves.page(reach.number)
 
   require before.is_sound(), before.shape().is_leaf_for(reach, key)
-  require identical(after, Tree { ..before, disk: after.disk, occupied: after.occupied }),
-    after.disk.is_edit_of(before.disk, reach)
+  require identical(after, Tree { ..before, leaves: after.leaves, occupied: after.occupied }),
+    after.leaves.is_edit_of(before.leaves, reach)
   require every entry: Stored {
     if now.has(entry) { was.has(entry) or entry.key == key }
   }
 
-  require after.occupied.is_update_of(before.occupied, after.disk, reach.number)
+  require after.occupied.is_update_of(before.occupied, after.leaves, reach.number)
     or (identical(after.occupied, before.occupied) and now.has_entries() == was.has_entries())
 
   claim after.is_sound()
@@ -129,6 +129,8 @@ proof fn editing_is_sound(after: Tree, before: Tree, reach: Reach, key: EntryKey
   }
 
   areas = before.shape().areas
-  disks.editing_keeps_chain(after.disk, before.disk, areas, reach.number, reach.scales)
-  marks.editing_keeps_marks(after.occupied, before.occupied, after.disk, before.disk, areas, reach)
+  chain.editing_keeps_chain(after.leaves, before.leaves, areas, reach.number, reach.scales)
+  marks.editing_keeps_marks(
+    after.occupied, before.occupied, after.leaves, before.leaves, areas, reach,
+  )
 }

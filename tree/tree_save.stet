@@ -8,7 +8,7 @@ pub fn Tree.save<E>(edit self, seed_check: u64?, write: fn(Write) fails E) fails
   proved require @is_sound()
   claim identical(self, Tree { ..old self, ledger: @ledger })
 
-  @ledger.enter_new_blocks(@disk.block_count(), @indexes.size)
+  @ledger.enter_new_blocks(@leaves.block_count(), @indexes.size)
   for block in @ledger.due_in_order() {
     bytes = match block {
       :leaf(at) => @stored_leaf(at)
@@ -30,7 +30,7 @@ pub fn Tree.save_all<E>(edit self, seed_check: u64?, write: fn(Write) fails E) f
   proved require @is_sound()
   claim identical(self, Tree { ..old self, ledger: @ledger })
 
-  @ledger.enter_new_blocks(@disk.block_count(), @indexes.size)
+  @ledger.enter_new_blocks(@leaves.block_count(), @indexes.size)
   were_due = @ledger.due
   @ledger.mark_all()
   @save(seed_check, write)
@@ -39,7 +39,7 @@ pub fn Tree.save_all<E>(edit self, seed_check: u64?, write: fn(Write) fails E) f
 
 fn Tree.label(self, seed_check: u64?) -> Label {
   Label {
-    block_size: @disk.block_size,
+    block_size: @leaves.block_size,
     max_blocks: @max_blocks,
     block_count: @block_count(),
     root: @stored_number(@root.number, @height),
@@ -57,7 +57,7 @@ fn Tree.stored_number(self, number: BlockNumber, level: Size) -> BlockNumber {
 fn Tree.stored_leaf(self, number: BlockNumber) -> List<u8> {
   proved require @is_sound()
 
-  block = @disk.read(number)
+  block = @leaves.read(number)
   var entries = List<leaf.Entry>()
   for at in 0..block.slot_count() {
     slot = block.slot(at)
@@ -66,7 +66,7 @@ fn Tree.stored_leaf(self, number: BlockNumber) -> List<u8> {
 
   next = if block.is_last() { 0 } else { @stored_number(block.next(), 0) }
   stored = StoredLeaf { entries, limit: block.limit(), next }
-  layout.write_leaf(stored, @stored_number(number, 0), @disk.block_size)
+  layout.write_leaf(stored, @stored_number(number, 0), @leaves.block_size)
 }
 
 fn Tree.stored_index(self, number: BlockNumber) -> List<u8> {
@@ -79,7 +79,7 @@ fn Tree.stored_index(self, number: BlockNumber) -> List<u8> {
     Child { lowest: child.lowest, number: @stored_number(child.number, level - 1) }
   })
 
-  layout.write_index(children, level, @stored_number(number, level), @disk.block_size)
+  layout.write_index(children, level, @stored_number(number, level), @leaves.block_size)
 }
 
 // An index block doesn't keep its level, so this looks for it on the way to its lowest key.

@@ -8,14 +8,15 @@ part of tree
 pub spec fn Tree.has_room(self, key: EntryKey, name: [u8]) -> Bool {
   any number, area in @shape().areas {
     area.span.covers(key)
-      and 20 + leaf.space_for_all(@disk.page(number).entries()) + 20 + name.size <= @disk.block_size
+      and 20 + leaf.space_for_all(@leaves.page(number).entries()) + 20 + name.size
+        <= @leaves.block_size
   }
 }
 
 spec fn do_children_fit(count: Int, block_size: Int) -> Bool { 20 + 12 * count <= block_size }
 
 // Whether no block holds more than the block size allows.
-pub spec fn Tree.do_blocks_fit(self) -> Bool { @disk.do_leaves_fit() and @do_indexes_fit() }
+pub spec fn Tree.do_blocks_fit(self) -> Bool { @leaves.do_leaves_fit() and @do_indexes_fit() }
 
 spec fn Tree.do_indexes_fit(self) -> Bool {
   every branch in @shape().branches { do_children_fit(branch.children.size, @block_size()) }
@@ -70,8 +71,8 @@ pub spec fn Tree.is_lowest_free_without(self, gone: Stored, key: EntryKey) -> Bo
 spec fn Tree.has_room_without(self, gone: Stored, key: EntryKey, name: [u8]) -> Bool {
   any number, area in @shape().areas {
     freed = if area.span.covers(gone.key) { 20 + gone.name.size } else { 0 }
-    used = leaf.space_for_all(@disk.page(number).entries()) - freed
-    area.span.covers(key) and 20 + used + 20 + name.size <= @disk.block_size
+    used = leaf.space_for_all(@leaves.page(number).entries()) - freed
+    area.span.covers(key) and 20 + used + 20 + name.size <= @leaves.block_size
   }
 }
 

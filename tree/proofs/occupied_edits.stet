@@ -7,8 +7,8 @@ part of occupied
 pub proof fn editing_keeps_marks(
   now: Occupied,
   was: Occupied,
-  after: Disk,
-  before: Disk,
+  after: Leaves,
+  before: Leaves,
   areas: [Area],
   reach: index.Reach,
 ) {
@@ -26,8 +26,8 @@ pub proof fn splitting_keeps_marks(
   now: Occupied,
   midway: Occupied,
   was: Occupied,
-  after: Disk,
-  before: Disk,
+  after: Leaves,
+  before: Leaves,
   areas: [Area],
   lower: BlockNumber,
   upper: BlockNumber,
@@ -41,19 +41,26 @@ pub proof fn splitting_keeps_marks(
   claim now.is_for(after)
 }
 
-proof fn limits_differ(disk: Disk, areas: [Area]) {
-  require disk.is_chain(areas)
-  claim every i in 0..disk.block_count() {
-    every j in 0..disk.block_count() { i == j or disk.page(i).limit() != disk.page(j).limit() }
+proof fn limits_differ(leaves: Leaves, areas: [Area]) {
+  require leaves.is_chain(areas)
+  claim every i in 0..leaves.block_count() {
+    every j in 0..leaves.block_count() {
+      i == j or leaves.page(i).limit() != leaves.page(j).limit()
+    }
   }
 }
 
 // Each later leaf with an entry is marked.
-pub proof fn later_leaves_are_marked(occupied: Occupied, disk: Disk, areas: [Area], number: Int) {
-  require disk.is_chain(areas), occupied.is_for(disk), 0 <= number < areas.size
+pub proof fn later_leaves_are_marked(
+  occupied: Occupied,
+  leaves: Leaves,
+  areas: [Area],
+  number: Int,
+) {
+  require leaves.is_chain(areas), occupied.is_for(leaves), 0 <= number < areas.size
   claim every later: BlockNumber {
     if later < areas.size
-        and disk.page(later).has_entries()
+        and leaves.page(later).has_entries()
         and areas[later].span.limit > areas[number].span.limit {
       occupied.has(Mark { limit: Int(areas[later].span.limit), number: later })
     }

@@ -1,13 +1,13 @@
 // The leaves as a chain that's in order of their keys. Only claims use this.
 
-part of disk
+part of leaves
 
-pub spec fn Disk.has(self, entry: Stored) -> Bool {
+pub spec fn Leaves.has(self, entry: Stored) -> Bool {
   any number in 0..@block_count() { @page(number).has(entry) }
 }
 
 // Whether each leaf is sound, has only the keys of its area, and leads to the area after that.
-pub spec fn Disk.is_chain(self, areas: [Area]) -> Bool {
+pub spec fn Leaves.is_chain(self, areas: [Area]) -> Bool {
   @is_laid_out()
     and areas.size == @block_count()
     and 1 <= areas.size <= 1 << 32
@@ -31,7 +31,7 @@ spec fn leads_on(page: Page, areas: [Area]) -> Bool {
 
 // Whether the entries before this slot, in this leaf and the earlier ones, are just those with keys
 // below `bound`.
-pub spec fn Disk.divides_at(self, areas: [Area], number: Int, at: Int, bound: Int) -> Bool {
+pub spec fn Leaves.divides_at(self, areas: [Area], number: Int, at: Int, bound: Int) -> Bool {
   page = @page(number)
   0 <= number < areas.size
     and 0 <= at
@@ -45,7 +45,7 @@ pub spec fn Disk.divides_at(self, areas: [Area], number: Int, at: Int, bound: In
 }
 
 // Whether the leaves are the start of a chain, in the order of their numbers, as far as this key.
-pub spec fn Disk.is_chain_to(self, areas: [Area], key: Int) -> Bool {
+pub spec fn Leaves.is_chain_to(self, areas: [Area], key: Int) -> Bool {
   opaque
 
   claim if result {
@@ -67,7 +67,7 @@ pub spec fn Disk.is_chain_to(self, areas: [Area], key: Int) -> Bool {
 spec fn lowest_at(areas: [Area], number: Int) -> Int { areas.get(number - 1)?.span.limit else 0 }
 
 // Whether a leaf is sound for its area, and leads to the next number unless it's the last.
-pub spec fn Disk.has_appended(self, number: Int, area: Area) -> Bool {
+pub spec fn Leaves.has_appended(self, number: Int, area: Area) -> Bool {
   page = @page(number)
   fills(page, area)
     and page.fits(@block_size)

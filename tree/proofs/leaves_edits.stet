@@ -1,10 +1,10 @@
 // Lemmas that the leaves stay a chain when one is edited or split.
 
-part of disk
+part of leaves
 
 pub proof fn editing_keeps_chain(
-  after: Disk,
-  before: Disk,
+  after: Leaves,
+  before: Leaves,
   areas: [Area],
   number: BlockNumber,
   scales: Scales,
@@ -25,8 +25,8 @@ pub proof fn editing_keeps_chain(
 }
 
 pub proof fn splitting_keeps_chain(
-  after: Disk,
-  before: Disk,
+  after: Leaves,
+  before: Leaves,
   areas: [Area],
   reach: Reach,
   added: Stored,
@@ -48,13 +48,13 @@ pub proof fn splitting_keeps_chain(
   prove fills(after.page(upper.number), split[upper.number])
 }
 
-pub proof fn appending_keeps_chain(after: Disk, before: Disk, areas: [Area], area: Area) {
+pub proof fn appending_keeps_chain(after: Leaves, before: Leaves, areas: [Area], area: Area) {
   require before.is_chain_to(areas, area.span.lowest), area.span.lowest < area.span.limit
   require after.is_one_longer(before), after.has_appended(before.block_count(), area)
   claim after.is_chain_to(areas + [area], area.span.limit)
 }
 
-pub proof fn chain_is_whole(disk: Disk, areas: [Area]) {
-  require disk.is_chain_to(areas, no_limit)
-  claim disk.is_chain(areas) and disk.do_leaves_fit()
+pub proof fn chain_is_whole(leaves: Leaves, areas: [Area]) {
+  require leaves.is_chain_to(areas, no_limit)
+  claim leaves.is_chain(areas) and leaves.do_leaves_fit()
 }

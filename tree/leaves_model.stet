@@ -1,51 +1,51 @@
-// The disk as a row of pages, and why writing one leaves the others alone. Only claims use this.
+// The leaves as a row of pages, and why writing one leaves the others alone. Only claims use this.
 
-part of disk
+part of leaves
 
-pub spec fn Disk.page(self, number: Int) -> Page {
+pub spec fn Leaves.page(self, number: Int) -> Page {
   opaque
 
   page_of(@headers.get(number) else Header.blank(), @body_of(number))
 }
 
-spec fn Disk.body_of(self, number: Int) -> [u8] {
+spec fn Leaves.body_of(self, number: Int) -> [u8] {
   if number < few_leaves { return @short_bodies.get(number) else [] }
   start = @start_of(number)
   if start + @body_size() <= @bodies.size { @bodies[start..start + @body_size()] } else { [] }
 }
 
-spec fn Disk.start_of(self, number: Int) -> Int { (number - few_leaves) * @body_size() }
+spec fn Leaves.start_of(self, number: Int) -> Int { (number - few_leaves) * @body_size() }
 
 // Whether there's a body for each header.
-pub spec fn Disk.is_laid_out(self) -> Bool {
+pub spec fn Leaves.is_laid_out(self) -> Bool {
   @short_bodies.size == min(@headers.size, few_leaves)
     and @bodies.size == max(@start_of(@headers.size), 0)
 }
 
-pub spec fn Disk.do_leaves_fit(self) -> Bool {
+pub spec fn Leaves.do_leaves_fit(self) -> Bool {
   every number in 0..@block_count() { @page(number).fits(@block_size) }
 }
 
-pub spec fn Disk.has_sound_leaf(self, reach: Reach) -> Bool {
+pub spec fn Leaves.has_sound_leaf(self, reach: Reach) -> Bool {
   @is_laid_out() and reach.number < @block_count() and @page(reach.number).is_sound(homes_of(reach))
 }
 
-pub spec fn Disk.has_vacancy(self, reach: Reach, at: Int, key: EntryKey) -> Bool {
+pub spec fn Leaves.has_vacancy(self, reach: Reach, at: Int, key: EntryKey) -> Bool {
   @has_sound_leaf(reach) and @page(reach.number).is_vacancy(homes_of(reach), at, key)
 }
 
-pub spec fn Disk.has_free_space(self, number: BlockNumber, name: [u8]) -> Bool {
+pub spec fn Leaves.has_free_space(self, number: BlockNumber, name: [u8]) -> Bool {
   number < @headers.size and leaf.has_free_space(@headers[number], @body_of(number), name)
 }
 
-pub spec fn Disk.differs_only_in(self, before: Disk, number: BlockNumber) -> Bool {
+pub spec fn Leaves.differs_only_in(self, before: Leaves, number: BlockNumber) -> Bool {
   @is_laid_out()
     and @block_count() == before.block_count()
     and every other in 0..@block_count() { other == number or @page(other) == before.page(other) }
 }
 
-// Whether it has the leaves of an earlier disk, and one more.
-pub spec fn Disk.is_one_longer(self, before: Disk) -> Bool {
+// Whether it has the leaves that it had before, and one more.
+pub spec fn Leaves.is_one_longer(self, before: Leaves) -> Bool {
   @is_laid_out()
     and @block_size == before.block_size
     and @block_count() == before.block_count() + 1
@@ -54,16 +54,16 @@ pub spec fn Disk.is_one_longer(self, before: Disk) -> Bool {
 }
 
 // Whether just one leaf has changed, and it's still sound and in its place in the chain.
-pub spec fn Disk.is_edit_of(self, before: Disk, reach: Reach) -> Bool {
+pub spec fn Leaves.is_edit_of(self, before: Leaves, reach: Reach) -> Bool {
   @differs_only_in(before, reach.number)
     and @has_sound_leaf(reach)
     and @page(reach.number).is_linked_like(before.page(reach.number))
 }
 
 // Whether just one leaf has changed, by sharing its entries and one more with a new leaf after it.
-pub spec fn Disk.is_split_of(
+pub spec fn Leaves.is_split_of(
   self,
-  before: Disk,
+  before: Leaves,
   reach: Reach,
   added: Stored,
   scales: Scales,
@@ -84,7 +84,7 @@ pub spec fn Disk.is_split_of(
 }
 
 // Whether every byte outside one leaf is as it was.
-spec fn Disk.has_other_bytes_of(self, before: Disk, number: BlockNumber) -> Bool {
+spec fn Leaves.has_other_bytes_of(self, before: Leaves, number: BlockNumber) -> Bool {
   start = before.start_of(number)
   @block_size == before.block_size
     and @headers.size == before.headers.size
@@ -99,7 +99,7 @@ spec fn Disk.has_other_bytes_of(self, before: Disk, number: BlockNumber) -> Bool
     }
 }
 
-proof fn editing_spares_pages(after: Disk, before: Disk, number: BlockNumber) {
+proof fn editing_spares_pages(after: Leaves, before: Leaves, number: BlockNumber) {
   require before.is_laid_out(), after.has_other_bytes_of(before, number)
   claim after.differs_only_in(before, number)
 }

@@ -1,7 +1,7 @@
-// The simulated blocks that hold the leaves. Their headers are kept apart from their bodies, in a
-// list that's small enough to stay in the processor's cache.
+// All of a tree's leaves, in memory. Their headers are kept apart from their bodies, in a list that's
+// small enough to stay in the processor's cache.
 
-part disk_model, disk_chain, proofs/disk_walks, proofs/disk_edits
+part leaves_model, leaves_chain, proofs/leaves_walks, proofs/leaves_edits
 
 import ./entry_key { EntryKey, hash_below, no_limit }
 import ./index { BlockNumber, Child, Reach, Scales }
@@ -15,7 +15,7 @@ import ./slot as slots { empty }
 // Most directories have no more leaves than this.
 const few_leaves = 16
 
-pub type Disk {
+pub type Leaves {
   pub readonly block_size: BlockSize,
   headers: List<Header>,
   // The first few bodies. Each leaves out most of its free middle, until that's needed.
@@ -24,25 +24,25 @@ pub type Disk {
   bodies: List<u8>,
 }
 
-// Returns a disk with one empty leaf, and that leaf's scales.
-pub fn Disk.with_first_leaf(block_size: BlockSize) -> (Disk, Scales) {
+// Starts with one empty leaf, and returns that leaf's scales too.
+pub fn Leaves.with_first_leaf(block_size: BlockSize) -> (Leaves, Scales) {
   spec page = result.0.page(0)
   claim result.0.is_laid_out() and result.0.block_count() == 1 and result.0.block_size == block_size
   claim page.is_sound(Homes { low: 0, scale: result.1.home })
   claim page.limit() == no_limit and page.next == 0 and every entry: Stored { not page.has(entry) }
 
   (header, body, scales) = leaf.first(block_size)
-  (Disk { block_size, headers: [header], short_bodies: [body], bodies: [] }, scales)
+  (Leaves { block_size, headers: [header], short_bodies: [body], bodies: [] }, scales)
 }
 
-pub fn Disk.without_leaves(block_size: BlockSize) -> Disk {
+pub fn Leaves.without_leaves(block_size: BlockSize) -> Leaves {
   claim result.is_chain_to([], 0) and result.block_size == block_size
 
-  Disk { block_size, headers: [], short_bodies: [], bodies: [] }
+  Leaves { block_size, headers: [], short_bodies: [], bodies: [] }
 }
 
 // Adds a leaf for the keys from `lowest` up to `limit`. The next to be added comes after it.
-pub fn Disk.append(edit self, entries: [Entry], lowest: EntryKey, limit: EntryKey) -> Child {
+pub fn Leaves.append(edit self, entries: [Entry], lowest: EntryKey, limit: EntryKey) -> Child {
   proved require @is_laid_out() and leaf.can_fill(entries, lowest, limit, @block_size)
   claim @is_one_longer(old self) and result.number == (old self).block_count()
   claim @has_appended(result.number, Area { span: Span { lowest, limit }, scales: result.scales })
@@ -57,12 +57,12 @@ pub fn Disk.append(edit self, entries: [Entry], lowest: EntryKey, limit: EntryKe
   Child { lowest, number, scales }
 }
 
-pub fn Disk.block_count(self) -> Size { @headers.size }
+pub fn Leaves.block_count(self) -> Size { @headers.size }
 
-fn Disk.body_size(self) -> BodySize { leaf.body_size(@block_size) }
+fn Leaves.body_size(self) -> BodySize { leaf.body_size(@block_size) }
 
 // Adds a leaf, which has to be written before it's read.
-fn Disk.allocate(edit self) -> BlockNumber {
+fn Leaves.allocate(edit self) -> BlockNumber {
   proved require @is_laid_out()
   claim @is_laid_out() and result == (old self).block_count() and @block_count() == result + 1
   claim every other in 0..Int(result) { @page(other) == (old self).page(other) }
@@ -73,7 +73,7 @@ fn Disk.allocate(edit self) -> BlockNumber {
   number
 }
 
-pub inline fn Disk.read(self, number: BlockNumber) -> Leaf {
+pub inline fn Leaves.read(self, number: BlockNumber) -> Leaf {
   claim number < @block_count() and result.block_size == @block_size
   claim result.page() == @page(number)
 
@@ -87,7 +87,7 @@ pub inline fn Disk.read(self, number: BlockNumber) -> Leaf {
   Leaf { header: @headers[number], body, block_size: @block_size }
 }
 
-inline fn Disk.edit_leaf<R: Owned>(
+inline fn Leaves.edit_leaf<R: Owned>(
   edit self,
   number: BlockNumber,
   change: fn(edit Header, edit [u8]) -> R,
@@ -103,7 +103,7 @@ inline fn Disk.edit_leaf<R: Owned>(
 }
 
 // Adds an entry to a leaf that's ready for it.
-pub inline fn Disk.insert(edit self, reach: Reach, at: Position, entry: Entry) {
+pub inline fn Leaves.insert(edit self, reach: Reach, at: Position, entry: Entry) {
   spec before = (old self).page(reach.number)
   proved require @has_vacancy(reach, at, entry.key) and @has_free_space(reach.number, entry.name)
   claim @is_edit_of(old self, reach) and @page(reach.number).adds(before, entry.stored())
@@ -120,7 +120,7 @@ pub inline fn Disk.insert(edit self, reach: Reach, at: Position, entry: Entry) {
   }
 }
 
-pub inline fn Disk.remove(edit self, reach: Reach, at: Position) {
+pub inline fn Leaves.remove(edit self, reach: Reach, at: Position) {
   spec before = (old self).page(reach.number)
   proved require @has_sound_leaf(reach) and before.is_live(at)
   claim @is_edit_of(old self, reach)
@@ -137,7 +137,7 @@ pub inline fn Disk.remove(edit self, reach: Reach, at: Position) {
   }
 }
 
-pub fn Disk.set_inode(edit self, reach: Reach, at: Position, inode: u64) {
+pub fn Leaves.set_inode(edit self, reach: Reach, at: Position, inode: u64) {
   spec before = (old self).page(reach.number)
   proved require @has_sound_leaf(reach) and before.is_live(at)
   claim @is_edit_of(old self, reach)
@@ -158,7 +158,7 @@ pub fn Disk.set_inode(edit self, reach: Reach, at: Position, inode: u64) {
 
 // Returns whether a leaf is ready for this name. A short body first gets more of its free middle,
 // if that's all it lacks.
-pub inline fn Disk.make_ready(edit self, number: BlockNumber, name: [u8]) -> Bool {
+pub inline fn Leaves.make_ready(edit self, number: BlockNumber, name: [u8]) -> Bool {
   proved require @is_laid_out() and @page(number).is_whole
   claim @differs_only_in(old self, number) and @page(number) == (old self).page(number)
   claim if result { @has_free_space(number, name) }
@@ -166,7 +166,7 @@ pub inline fn Disk.make_ready(edit self, number: BlockNumber, name: [u8]) -> Boo
   @read(number).is_ready_for(name) or @widen_for(number, name)
 }
 
-fn Disk.widen_for(edit self, number: BlockNumber, name: [u8]) -> Bool {
+fn Leaves.widen_for(edit self, number: BlockNumber, name: [u8]) -> Bool {
   proved require @is_laid_out() and @page(number).is_whole
   claim @differs_only_in(old self, number) and @page(number) == (old self).page(number)
   claim if result { @has_free_space(number, name) }
@@ -177,7 +177,7 @@ fn Disk.widen_for(edit self, number: BlockNumber, name: [u8]) -> Bool {
 }
 
 // Writes a leaf afresh with one more entry, and returns its scales.
-pub fn Disk.refill(edit self, reach: Reach, at: Position, entry: Entry) -> Scales {
+pub fn Leaves.refill(edit self, reach: Reach, at: Position, entry: Entry) -> Scales {
   proved require @has_vacancy(reach, at, entry.key)
   claim @is_edit_of(old self, Reach { ..reach, scales: result })
 
@@ -194,7 +194,7 @@ pub fn Disk.refill(edit self, reach: Reach, at: Position, entry: Entry) -> Scale
 
 // Divides a leaf's entries, and one more, between it and a new leaf. Returns the old leaf's scales,
 // and the new leaf.
-pub fn Disk.split(edit self, reach: Reach, at: Position, entry: Entry) -> (Scales, Child) {
+pub fn Leaves.split(edit self, reach: Reach, at: Position, entry: Entry) -> (Scales, Child) {
   proved require @has_vacancy(reach, at, entry.key)
 
   // Every entry is kept, with its key.
@@ -234,7 +234,7 @@ pub fn Disk.split(edit self, reach: Reach, at: Position, entry: Entry) -> (Scale
 }
 
 // Replaces a leaf's entries, and returns its scales.
-fn Disk.write(edit self, number: BlockNumber, edit all: Contents, share: Share) -> Scales {
+fn Leaves.write(edit self, number: BlockNumber, edit all: Contents, share: Share) -> Scales {
   proved require @is_laid_out() and all.is_sound() and share.is_part_of(all.entries())
   claim all.is_sound() and all.entries() == (old all).entries()
   claim @differs_only_in(old self, number)
