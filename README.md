@@ -154,7 +154,7 @@ Loading and finding fail with your read's own failure, or else with an `Unreadab
 
 Where the label and every block are each as one of the directory's saves wrote them there, nothing is called damaged. So `:mixed_saves` calls for replaying your journal, and not for a new disk.
 
-**A lookup only checks the blocks that it reads.** It notices a leaf that doesn't match its parent, but not one that's merely from an older or a newer save, or from another directory. It may then give a wrong inode, or miss a name, even one that both saves have. Nor can it tell that a hash of your own is the wrong one, and then it may say that a name isn't there. Loading refuses any mix, and any hash that disagrees about a stored name.
+**A lookup only checks the blocks that it reads.** It notices a leaf that doesn't match its parent, but not one that's merely from an older or a newer save, or from another directory. It may then give a wrong inode, or miss a name, even one that both saves have. Nor can it tell that a hash of your own is the wrong one, and then it may say that a name isn't there. Loading refuses any mix, and any hash that disagrees about a saved name.
 
 The checksums catch accidents, and anyone can forge them. A forged disk may load with other names or inodes, but only as a directory that keeps every rule. Your own hash is given the names that are on the disk, so it has to accept any bytes.
 
@@ -202,7 +202,7 @@ Hashes are evenly spread, so a lookup works out where to look, and hardly search
 
 Leaves are never merged or given back. A sorted map in memory has those that hold names, so a listing passes any number of emptied ones at once. A directory whose names keep changing can still grow while its `size` doesn't. Above all, avoid a hash that rises with time, such as a job's number, since new names then never reuse the emptied leaves.
 
-A save writes each due block afresh from its entries or children (stored/layout.stet), and loading builds the homes and guides again. The label has a sum of the blocks' digests, which a save updates for just the blocks that it writes.
+A save writes each due block afresh from its entries or children (saved/layout.stet), and loading builds the homes and guides again. The label has a sum of the blocks' digests, which a save updates for just the blocks that it writes.
 
 A block's size sets how much it holds, and not how it's kept in memory. An entry counts for 20 bytes and its name, a child for 12, and each block has 20 of its own. Index blocks and a directory's first 16 leaves take only about as much memory as they need.
 
@@ -263,7 +263,7 @@ These are about the disk. They're proved with proved.stet's stand-ins for your f
 - A save changes no name, inode or place in listings in memory, whether or not its writes fail.
 - Whatever loads, from any bytes, keeps the rules above from then on. That's because loading checks each block and each name, and refuses the rest. That its `size` starts out right is only tested.
 - Neither `load` nor `find_saved` runs forever on any bytes, and `find_saved` never panics.
-- A block that had a good checksum never has one after one byte changes (stored/layout.stet).
+- A block that had a good checksum never has one after one byte changes (saved/layout.stet).
 
 ### Where the proofs stop
 They cover the calls that return. Offsets, indexes and conversions are checked at run time, so a bug there panics and can't touch another block. These are only tested:

@@ -2,8 +2,8 @@
 
 pub module
 
-import ./stored/reader
-import ./stored/unreadable
+import ./saved/reader
+import ./saved/unreadable
 import ./tree/cursor { Cursor }
 import ./tree/entry_key { hash_of, no_limit }
 import ./tree/index
@@ -533,7 +533,7 @@ fn count_checked_names(loaded: Tree, hash: NameHash) -> Size fails Unreadable {
       fail if hash is :custom(_) {
         :wrong_hash
       } else {
-        :damaged_block(loaded.stored_leaf_for(entry.key))
+        :damaged_block(loaded.saved_leaf_for(entry.key))
       }
     }
 
@@ -555,7 +555,7 @@ fn count_checked_names(loaded: Tree, hash: NameHash) -> Size fails Unreadable {
       }
     }
 
-    if not names_with_it.add(entry.name) { fail :damaged_block(loaded.stored_leaf_for(entry.key)) }
+    if not names_with_it.add(entry.name) { fail :damaged_block(loaded.saved_leaf_for(entry.key)) }
     prove names_with_it.has(entry.stored().name) and has_hash(entry.stored().name, value, hash)
     count += 1
     spec passed = entry.key + 1

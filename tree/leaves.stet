@@ -1,5 +1,5 @@
-// All of a tree's leaves, in memory. Their headers are kept apart from their bodies, in a list that's
-// small enough to stay in the processor's cache.
+// All of a tree's leaves, in memory. Their headers are kept apart from their bodies, in a list
+// that's small enough to stay in the processor's cache.
 
 part leaves_model, leaves_chain, proofs/leaves_walks, proofs/leaves_edits
 

@@ -3,11 +3,11 @@
 
 part tree_model, tree_space, tree_exchange, tree_save, tree_load
 
-import ../stored/label as labels { Label, digest_of }
-import ../stored/layout { StoredLeaf }
-import ../stored/ledger as ledgers { Ledger }
-import ../stored/reader { Link }
-import ../stored/unreadable { Unreadable }
+import ../saved/label as labels { Label, digest_of }
+import ../saved/layout { SavedLeaf }
+import ../saved/ledger as ledgers { Ledger }
+import ../saved/reader { Link }
+import ../saved/unreadable { Unreadable }
 import ./cursor { Cursor, Progress }
 import ./leaves as chain { Leaves }
 import ./entry_key {

@@ -115,16 +115,15 @@ fn Loader.add_block<E>(
   @add_index(children, link, digest_of(block))
 }
 
-fn Loader.add_leaf(edit self, stored: StoredLeaf, link: Link, digest: u64) -> Child
-    fails Unreadable {
+fn Loader.add_leaf(edit self, saved: SavedLeaf, link: Link, digest: u64) -> Child fails Unreadable {
   proved require @has_reached(link.lowest) and link.level == 0
-  proved require leaf.can_fill(stored.entries, link.lowest, link.limit, @label.block_size)
+  proved require leaf.can_fill(saved.entries, link.lowest, link.limit, @label.block_size)
   claim if succeeds { @has_added(old self, link, result) }
 
   if @next_leaf is some(expected) and expected != link.number { fail :mixed_saves }
-  @next_leaf = stored.next
+  @next_leaf = saved.next
   @ledger.enter_leaf(link.number, digest)
-  child = @leaves.append(stored.entries, link.lowest, link.limit)
+  child = @leaves.append(saved.entries, link.lowest, link.limit)
   spec area = Area { span: span_of(link), scales: child.scales }
   proof chain.appending_keeps_chain(@leaves, old @leaves, @shape.areas, area)
   proof shapes.adding_leaf_is_sound(@shape, area)
@@ -146,8 +145,8 @@ fn Loader.add_index(edit self, children: [Child], link: Link, digest: u64) -> Ch
 }
 
 // Returns the number that a key's leaf has on the caller's disk, in a tree that was just loaded.
-pub fn Tree.stored_leaf_for(self, key: EntryKey) -> BlockNumber {
+pub fn Tree.saved_leaf_for(self, key: EntryKey) -> BlockNumber {
   proved require @is_sound()
 
-  @stored_number(@block_for_key(key).number, 0)
+  @saved_number(@block_for_key(key).number, 0)
 }

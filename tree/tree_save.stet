@@ -1,4 +1,4 @@
-// Hands over the blocks that have changed, in their stored form.
+// Hands over the blocks that have changed, in their saved form.
 
 part of tree
 
@@ -11,8 +11,8 @@ pub fn Tree.save<E>(edit self, seed_check: u64?, write: fn(Write) fails E) fails
   @ledger.enter_new_blocks(@leaves.block_count(), @indexes.size)
   for block in @ledger.due_in_order() {
     bytes = match block {
-      :leaf(at) => @stored_leaf(at)
-      :index(at) => @stored_index(at)
+      :leaf(at) => @leaf_bytes(at)
+      :index(at) => @index_bytes(at)
     }
 
     @ledger.set_digest(block, digest_of(bytes))
@@ -42,7 +42,7 @@ fn Tree.label(self, seed_check: u64?) -> Label {
     block_size: @leaves.block_size,
     max_blocks: @max_blocks,
     block_count: @block_count(),
-    root: @stored_number(@root.number, @height),
+    root: @saved_number(@root.number, @height),
     height: @height,
     seed_check,
     digest: @ledger.digest,
@@ -50,11 +50,11 @@ fn Tree.label(self, seed_check: u64?) -> Label {
 }
 
 // Returns the number that a block at this level has on the caller's disk.
-fn Tree.stored_number(self, number: BlockNumber, level: Size) -> BlockNumber {
+fn Tree.saved_number(self, number: BlockNumber, level: Size) -> BlockNumber {
   @ledger.number_of(if level == 0 { :leaf(number) } else { :index(number) })
 }
 
-fn Tree.stored_leaf(self, number: BlockNumber) -> List<u8> {
+fn Tree.leaf_bytes(self, number: BlockNumber) -> List<u8> {
   proved require @is_sound()
 
   block = @leaves.read(number)
@@ -64,22 +64,22 @@ fn Tree.stored_leaf(self, number: BlockNumber) -> List<u8> {
     if slot != empty { entries.push(block.entry(slot)) }
   }
 
-  next = if block.is_last() { 0 } else { @stored_number(block.next(), 0) }
-  stored = StoredLeaf { entries, limit: block.limit(), next }
-  layout.write_leaf(stored, @stored_number(number, 0), @leaves.block_size)
+  next = if block.is_last() { 0 } else { @saved_number(block.next(), 0) }
+  saved = SavedLeaf { entries, limit: block.limit(), next }
+  layout.write_leaf(saved, @saved_number(number, 0), @leaves.block_size)
 }
 
-fn Tree.stored_index(self, number: BlockNumber) -> List<u8> {
+fn Tree.index_bytes(self, number: BlockNumber) -> List<u8> {
   proved require @is_sound()
 
   block = @indexes[number]
   level = @level_of(number)
   children = List.filled_by(block.count(), slot => {
     child = block.child_at(slot)
-    Child { lowest: child.lowest, number: @stored_number(child.number, level - 1) }
+    Child { lowest: child.lowest, number: @saved_number(child.number, level - 1) }
   })
 
-  layout.write_index(children, level, @stored_number(number, level), @leaves.block_size)
+  layout.write_index(children, level, @saved_number(number, level), @leaves.block_size)
 }
 
 // An index block doesn't keep its level, so this looks for it on the way to its lowest key.
