@@ -3,7 +3,7 @@ import masks
 import ./leaves as chain { Leaves }
 import ./index { BlockNumber }
 import ./leaf { Entry, Leaf, Position, Stored, group_size }
-import ./occupied as marks { Occupied }
+import ./occupied as occupancy { Occupied }
 import ./shape { Area }
 
 pub type Cursor {
@@ -157,6 +157,6 @@ inline fn next_with_entries(
   if block.is_last() { return none }
   proof chain.passing_a_leaf(leaves, progress.areas, progress.number, progress.at, progress.key)
   if not leaves.read(block.next()).is_empty() { return block.next() }
-  proof marks.later_leaves_are_marked(occupied, leaves, progress.areas, progress.number)
+  proof occupancy.later_leaves_are_occupants(occupied, leaves, progress.areas, progress.number)
   occupied.first_after(Int(block.limit()))?.number
 }

@@ -12,23 +12,25 @@ import ./shape { Area }
 pub type Occupied { by_limit: SortedMap<Int, BlockNumber> }
   claim @by_limit.is_valid()
 
-// Says that this leaf has entries, and has this limit.
-pub data Mark { limit: Int, number: BlockNumber }
+// A leaf that has entries, and its limit.
+pub data Occupant { limit: Int, number: BlockNumber }
 
-pub spec fn Occupied.has(self, mark: Mark) -> Bool {
+pub spec fn Occupied.has(self, occupant: Occupant) -> Bool {
   opaque
 
-  any entry in @by_limit.entries() { entry.key == mark.limit and entry.value == mark.number }
+  any entry in @by_limit.entries() {
+    entry.key == occupant.limit and entry.value == occupant.number
+  }
 }
 
 // Whether it has just the leaves that it should.
 pub spec fn Occupied.is_for(self, leaves: Leaves) -> Bool {
   opaque
 
-  every mark: Mark { @has(mark) == mark.is_due(leaves) }
+  every occupant: Occupant { @has(occupant) == occupant.is_in(leaves) }
 }
 
-pub spec fn Mark.is_due(self, leaves: Leaves) -> Bool {
+pub spec fn Occupant.is_in(self, leaves: Leaves) -> Bool {
   page = leaves.page(@number)
   0 < @number < leaves.block_count() and page.has_entries() and page.limit() == @limit
 }
@@ -39,18 +41,18 @@ pub spec fn Occupied.is_update_of(
   leaves: Leaves,
   number: BlockNumber,
 ) -> Bool {
-  every mark: Mark {
-    @has(mark)
-      == if number != 0 and mark.limit == leaves.page(number).limit() {
-        mark.number == number and mark.is_due(leaves)
+  every occupant: Occupant {
+    @has(occupant)
+      == if number != 0 and occupant.limit == leaves.page(number).limit() {
+        occupant.number == number and occupant.is_in(leaves)
       } else {
-        before.has(mark)
+        before.has(occupant)
       }
   }
 }
 
 pub fn Occupied.new() -> Occupied {
-  claim every mark: Mark { not result.has(mark) }
+  claim every occupant: Occupant { not result.has(occupant) }
 
   Occupied { by_limit: SortedMap.new() }
 }
@@ -63,8 +65,8 @@ pub fn Occupied.of(leaves: Leaves, areas: ProofOnly<List<Area>>) -> Occupied {
   var occupied = Occupied()
   for number in 0..leaves.block_count() {
     // It has just the leaves so far that have entries.
-    invariant every mark: Mark {
-      occupied.has(mark) == (mark.is_due(leaves) and mark.number < number)
+    invariant every occupant: Occupant {
+      occupied.has(occupant) == (occupant.is_in(leaves) and occupant.number < number)
     }
 
     occupied.update(leaves, u32(number))
@@ -85,13 +87,15 @@ pub fn Occupied.update(edit self, leaves: Leaves, number: BlockNumber) {
 }
 
 // Returns the first leaf with entries that comes after the one with this limit.
-pub fn Occupied.first_after(self, limit: Int) -> Mark? {
+pub fn Occupied.first_after(self, limit: Int) -> Occupant? {
   claim if result is some(first) { @has(first) and first.limit > limit }
-  claim every mark: Mark {
-    if @has(mark) and mark.limit > limit { result is some(first) and first.limit <= mark.limit }
+  claim every occupant: Occupant {
+    if @has(occupant) and occupant.limit > limit {
+      result is some(first) and first.limit <= occupant.limit
+    }
   }
 
   var later = @by_limit.iter().greater_than(limit)
   entry = try later.next()
-  Mark { limit: entry.key, number: entry.value }
+  Occupant { limit: entry.key, number: entry.value }
 }

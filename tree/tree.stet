@@ -6,7 +6,7 @@ part tree_model, tree_space, tree_exchange, tree_save, tree_load
 import ../saved/label as labels { Label, digest_of }
 import ../saved/layout { SavedLeaf }
 import ../saved/ledger as ledgers { Ledger }
-import ../saved/reader { Link }
+import ../saved/reader { Subtree }
 import ../saved/unreadable { Unreadable }
 import ./cursor { Cursor, Progress }
 import ./leaves as chain { Leaves }
@@ -15,7 +15,7 @@ import ./entry_key {
 }
 import ./index { BlockNumber, Child, Index, Reach, Scales }
 import ./leaf { BlockSize, Position, Stored, homes_of }
-import ./occupied as marks { Occupied }
+import ./occupied as occupancy { Occupied }
 import ./root_guide { RootGuide }
 import ./shape as shapes { Area, Branch, News, Shape, Span }
 import ./slot as slots { empty }
@@ -379,7 +379,7 @@ fn Tree.refill_for(edit self, place: Place, entry: leaf.Entry) {
   scales = @leaves.refill(place.reach, place.at, entry)
   @occupied.update(@leaves, place.reach.number)
   proof chain.editing_keeps_chain(@leaves, old @leaves, @shape().areas, place.reach.number, scales)
-  proof marks.editing_keeps_marks(
+  proof occupancy.editing_keeps_occupants(
     @occupied,
     old @occupied,
     @leaves,
@@ -454,7 +454,7 @@ fn Tree.split_for(edit self, place: Place, entry: leaf.Entry) {
   )
   proof shapes.splitting_leaf_is_sound(@shape(), place.reach, entry.key, scales, upper)
   @plan.shape = proof_only(@shape().with_leaf_split(place.reach.number, entry.key, scales, upper))
-  proof marks.splitting_keeps_marks(
+  proof occupancy.splitting_keeps_occupants(
     @occupied,
     midway,
     old @occupied,

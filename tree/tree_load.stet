@@ -62,19 +62,19 @@ spec fn Loader.has_reached(self, key: Int) -> Bool {
     }
 }
 
-// Whether it has gone on from an earlier state to the end of a link, whose block is this child.
-spec fn Loader.has_added(self, before: Loader, link: Link, child: Child) -> Bool {
-  @has_reached(link.limit)
+// Whether it has gone on from an earlier state to the end of a subtree, whose top is this child.
+spec fn Loader.has_added(self, before: Loader, subtree: Subtree, child: Child) -> Bool {
+  @has_reached(subtree.limit)
     and @label == before.label
-    and @shape.extends(before.shape, link.level)
-    and @has_block(link, child)
+    and @shape.extends(before.shape, subtree.level)
+    and @has_block(subtree, child)
 }
 
-spec fn Loader.has_block(self, link: Link, child: Child) -> Bool {
-  child.lowest == link.lowest and @shape.is_block(link.level, child, span_of(link))
+spec fn Loader.has_block(self, subtree: Subtree, child: Child) -> Bool {
+  child.lowest == subtree.lowest and @shape.is_block(subtree.level, child, span_of(subtree))
 }
 
-spec fn span_of(link: Link) -> Span { Span { lowest: link.lowest, limit: link.limit } }
+spec fn span_of(subtree: Subtree) -> Span { Span { lowest: subtree.lowest, limit: subtree.limit } }
 
 fn Loader.new(label: Label) -> Loader {
   claim result.has_reached(0) and result.label == label
@@ -86,62 +86,63 @@ fn Loader.new(label: Label) -> Loader {
 // Loads a block and all that's under it, and returns it as its parent's child.
 fn Loader.add_block<E>(
   edit self,
-  link: Link,
+  subtree: Subtree,
   read_block: fn(BlockNumber) -> List<u8> fails E,
 ) -> Child fails E | Unreadable {
-  proved require @has_reached(link.lowest) and link.level <= @label.height
-  claim if succeeds { @has_added(old self, link, result) }
+  proved require @has_reached(subtree.lowest) and subtree.level <= @label.height
+  claim if succeeds { @has_added(old self, subtree, result) }
   claim terminates
-  decreases link.level
+  decreases subtree.level
 
-  if not @seen.add(link.number) { fail Unreadable.mixed_saves }
-  block = reader.fetch(@label, link.number, link.level, read_block)
-  if link.level == 0 {
-    return @add_leaf(reader.leaf_in(block, link, @label), link, digest_of(block))
+  if not @seen.add(subtree.number) { fail Unreadable.mixed_saves }
+  block = reader.fetch(@label, subtree.number, subtree.level, read_block)
+  if subtree.level == 0 {
+    return @add_leaf(reader.leaf_in(block, subtree, @label), subtree, digest_of(block))
   }
 
-  links = reader.links_in(block, link, @label)
+  subtrees = reader.subtrees_in(block, subtree, @label)
   var children = List<Child>()
-  for done, below in links {
-    invariant @has_reached(if done < links.size { links[done].lowest } else { link.limit })
-    invariant @label == old @label and @shape.extends(old @shape, link.level - 1)
+  for done, below in subtrees {
+    invariant @has_reached(if done < subtrees.size { subtrees[done].lowest } else { subtree.limit })
+    invariant @label == old @label and @shape.extends(old @shape, subtree.level - 1)
     invariant children.size == done
-      and every slot in 0..done { @has_block(links[slot], children[slot]) }
+      and every slot in 0..done { @has_block(subtrees[slot], children[slot]) }
 
     // allow(deep-input): The level falls with each call, and a label's is at most 31.
     children.push(@add_block(below, read_block))
   }
 
-  @add_index(children, link, digest_of(block))
+  @add_index(children, subtree, digest_of(block))
 }
 
-fn Loader.add_leaf(edit self, saved: SavedLeaf, link: Link, digest: u64) -> Child fails Unreadable {
-  proved require @has_reached(link.lowest) and link.level == 0
-  proved require leaf.can_fill(saved.entries, link.lowest, link.limit, @label.block_size)
-  claim if succeeds { @has_added(old self, link, result) }
+fn Loader.add_leaf(edit self, saved: SavedLeaf, subtree: Subtree, digest: u64) -> Child
+    fails Unreadable {
+  proved require @has_reached(subtree.lowest) and subtree.level == 0
+  proved require leaf.can_fill(saved.entries, subtree.lowest, subtree.limit, @label.block_size)
+  claim if succeeds { @has_added(old self, subtree, result) }
 
-  if @next_leaf is some(expected) and expected != link.number { fail :mixed_saves }
+  if @next_leaf is some(expected) and expected != subtree.number { fail :mixed_saves }
   @next_leaf = saved.next
-  @ledger.enter_leaf(link.number, digest)
-  child = @leaves.append(saved.entries, link.lowest, link.limit)
-  spec area = Area { span: span_of(link), scales: child.scales }
+  @ledger.enter_leaf(subtree.number, digest)
+  child = @leaves.append(saved.entries, subtree.lowest, subtree.limit)
+  spec area = Area { span: span_of(subtree), scales: child.scales }
   proof chain.appending_keeps_chain(@leaves, old @leaves, @shape.areas, area)
   proof shapes.adding_leaf_is_sound(@shape, area)
   @shape = proof_only(@shape.with_leaf(area))
   child
 }
 
-fn Loader.add_index(edit self, children: [Child], link: Link, digest: u64) -> Child {
-  spec branch = Branch { level: link.level, span: span_of(link), children }
-  proved require @has_reached(link.limit) and @shape.is_ready_for(branch)
+fn Loader.add_index(edit self, children: [Child], subtree: Subtree, digest: u64) -> Child {
+  spec branch = Branch { level: subtree.level, span: span_of(subtree), children }
+  proved require @has_reached(subtree.limit) and @shape.is_ready_for(branch)
   proved require do_children_fit(children.size, @label.block_size)
-  claim @has_added(old self, link, result)
+  claim @has_added(old self, subtree, result)
 
-  @ledger.enter_index(link.number, digest)
-  @indexes.push(Index(children, hash_below(link.limit)))
+  @ledger.enter_index(subtree.number, digest)
+  @indexes.push(Index(children, hash_below(subtree.limit)))
   proof shapes.adding_branch_is_sound(@shape, branch)
   @shape = proof_only(@shape.with_branch(branch))
-  Child { lowest: link.lowest, number: u32(@indexes.size - 1) }
+  Child { lowest: subtree.lowest, number: u32(@indexes.size - 1) }
 }
 
 // Returns the number that a key's leaf has on the caller's disk, in a tree that was just loaded.

@@ -130,7 +130,7 @@ proof fn editing_is_sound(after: Tree, before: Tree, reach: Reach, key: EntryKey
 
   areas = before.shape().areas
   chain.editing_keeps_chain(after.leaves, before.leaves, areas, reach.number, reach.scales)
-  marks.editing_keeps_marks(
+  occupancy.editing_keeps_occupants(
     after.occupied, before.occupied, after.leaves, before.leaves, areas, reach,
   )
 }

@@ -4,7 +4,7 @@
 part of occupied
 
 // An edit only needs an update if it empties its leaf, or gives it a first entry.
-pub proof fn editing_keeps_marks(
+pub proof fn editing_keeps_occupants(
   now: Occupied,
   was: Occupied,
   after: Leaves,
@@ -22,7 +22,7 @@ pub proof fn editing_keeps_marks(
   limits_differ(before, areas)
 }
 
-pub proof fn splitting_keeps_marks(
+pub proof fn splitting_keeps_occupants(
   now: Occupied,
   midway: Occupied,
   was: Occupied,
@@ -50,8 +50,8 @@ proof fn limits_differ(leaves: Leaves, areas: [Area]) {
   }
 }
 
-// Each later leaf with an entry is marked.
-pub proof fn later_leaves_are_marked(
+// No later leaf with an entry is left out.
+pub proof fn later_leaves_are_occupants(
   occupied: Occupied,
   leaves: Leaves,
   areas: [Area],
@@ -62,7 +62,7 @@ pub proof fn later_leaves_are_marked(
     if later < areas.size
         and leaves.page(later).has_entries()
         and areas[later].span.limit > areas[number].span.limit {
-      occupied.has(Mark { limit: Int(areas[later].span.limit), number: later })
+      occupied.has(Occupant { limit: Int(areas[later].span.limit), number: later })
     }
   }
 }
