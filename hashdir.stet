@@ -2,11 +2,11 @@
 
 pub module
 
+import ./saved/layout
 import ./saved/reader
 import ./saved/unreadable
 import ./tree/cursor { Cursor }
 import ./tree/entry_key { hash_of, no_limit }
-import ./tree/index
 import ./tree/leaf
 import ./tree/name_hash { NameHash }
 import ./tree/tree { Lookup, NoSpace, Outcome, Tree, most_blocks }
@@ -18,7 +18,7 @@ pub type BlockSize = leaf.BlockSize
 pub type BlockLimit = tree.BlockLimit
 
 // Where a saved block goes. A directory's are numbered from 0, without holes.
-pub type BlockNumber = index.BlockNumber
+pub type BlockNumber = layout.BlockNumber
 
 pub const default_block_size = 4096
 

@@ -1,7 +1,7 @@
 // Goes through the entries in order of their keys, a group of slots at a time.
 import masks
 import ./leaves as chain { Leaves }
-import ./index { BlockNumber }
+import ./index { BlockId }
 import ./leaf { Entry, Leaf, Position, Stored, group_size }
 import ./occupied as occupancy { Occupied }
 import ./shape { Area }
@@ -141,7 +141,7 @@ inline fn next_with_entries(
   occupied: Occupied,
   block: Leaf,
   progress: ProofOnly<Progress>,
-) -> BlockNumber? {
+) -> BlockId? {
   spec page = leaves.page(progress.number)
   proved require progress.is_on(leaves) and occupied.is_for(leaves) and block.page() == page
   proved require every at in progress.at..page.table.size { not page.is_live(at) }

@@ -5,7 +5,9 @@ part index_model
 
 import ./entry_key { EntryKey, hash_below, hash_of, key_of }
 
-pub type BlockNumber = u32
+// Where a block is in memory, among the leaves or among the index blocks. It's never saved, and has
+// nothing to do with the BlockNumber that the block has on a caller's disk.
+pub type BlockId = u32
 
 // An index block holds as many children as fit after its header, at a key and a number each.
 const header_size = 20
@@ -15,16 +17,16 @@ const child_size = 12
 const max_skipped = 3
 
 // What a lookup needs of a child. `low` is the hash of the last key before the child's own.
-data Link { low: u32, number: BlockNumber, scales: Scales }
+data Link { low: u32, number: BlockId, scales: Scales }
 
 // These turn a hash into places in a leaf (leaf.stet): its home in the table, and the depth that
 // its record is likely to have. Each is in 2^-32 parts for each hash. An index block's are 0.
 pub data Scales { home: u32 = 0, depth: u32 = 0 }
 
-pub data Child { lowest: EntryKey, number: BlockNumber, scales: Scales = Scales {} }
+pub data Child { lowest: EntryKey, number: BlockId, scales: Scales = Scales {} }
 
 // A block, and the range of hashes that it may hold. Its neighbors may hold `low` and `high` too.
-pub data Reach { number: BlockNumber, low: u32, high: u32, scales: Scales }
+pub data Reach { number: BlockId, low: u32, high: u32, scales: Scales }
 
 pub type Index {
   // One for each child, and then a few whose `low` is the block's highest hash.

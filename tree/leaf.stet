@@ -20,7 +20,7 @@ part leaf_model, leaf_refill, proofs/leaf_search, proofs/leaf_edits, proofs/leaf
 import ./entry_key {
   EntryKey, hash_below, hash_of, key_of, no_limit, ordinal_of, ordinal_span, separator,
 }
-import ./index { BlockNumber, Reach, Scales }
+import ./index { BlockId, Reach, Scales }
 import ./slot as slots { Slot, empty }
 
 const header_size = 12
@@ -50,11 +50,11 @@ pub type Position = Int where 0 <= it < 1 << 33
 pub data Entry { key: EntryKey, name: [u8], inode: u64 }
 
 pub type Header {
-  used: u16 = 0,          // The bytes that the entries count for (space_for).
-  heap_size: u16 = 0,     // The bytes taken by records and gaps.
-  slot_count: u16 = 0,    // This is at least two more than the last home.
-  spare_slots: u16 = 0,   // How many more entries the table takes before it's too crowded.
-  next: BlockNumber = 0,  // The next leaf, or 0 in the last, since leaf 0 is always the first.
+  used: u16 = 0,         // The bytes that the entries count for (space_for).
+  heap_size: u16 = 0,    // The bytes taken by records and gaps.
+  slot_count: u16 = 0,   // This is at least two more than the last home.
+  spare_slots: u16 = 0,  // How many more entries the table takes before it's too crowded.
+  next: BlockId = 0,     // The next leaf, or 0 in the last, since leaf 0 is always the first.
 }
 
 // A block that's being read. `body` is all that follows its header and may be short, which means
@@ -104,7 +104,7 @@ pub inline fn Leaf.slot(self, at: Position) -> Slot {
 
 pub fn Leaf.limit(self) -> EntryKey { @slot(@slot_count()) >> 1 }
 
-pub fn Leaf.next(self) -> BlockNumber { @header.next }
+pub fn Leaf.next(self) -> BlockId { @header.next }
 
 pub fn Leaf.is_last(self) -> Bool { @header.next == 0 }
 

@@ -13,7 +13,7 @@ pub spec data Page {
   limit_slot: Slot,
   heap: List<u8>,
   used: Int,
-  next: BlockNumber,
+  next: BlockId,
   is_whole: Bool,  // The table and the limit end before the heap starts.
 }
 

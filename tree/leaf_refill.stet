@@ -10,7 +10,7 @@ pub type Contents {
   records: List<u8>,
   sorted: List<Moved>,
   bounds: Bounds,
-  next: BlockNumber,
+  next: BlockId,
   block_size: BlockSize,
 }
 
@@ -18,7 +18,7 @@ pub type Contents {
 pub data Bounds { low: u32, limit: EntryKey }
 
 // The entries from `first` up to `end` of some Contents, which are to go in one leaf.
-pub data Share { first: Size, end: Size, bounds: Bounds, next: BlockNumber }
+pub data Share { first: Size, end: Size, bounds: Bounds, next: BlockId }
 
 pub spec fn Contents.entries(self) -> [Stored] { entries_among(@records, @sorted) }
 
@@ -93,7 +93,7 @@ pub fn Contents.new(leaf: Leaf, reach: Reach, at: Position, entry: Entry) -> Con
 pub fn Contents.of(
   entries: [Entry],
   bounds: Bounds,
-  next: BlockNumber,
+  next: BlockId,
   block_size: BlockSize,
 ) -> Contents {
   proved require do_keys_rise(stored_all(entries))
@@ -206,7 +206,7 @@ pub fn Contents.whole(self) -> Share {
 }
 
 // Gives the upper half of the bytes to a new leaf, which is linked in after the old one.
-pub fn Contents.halves(self, upper_number: BlockNumber) -> (Share, Share) {
+pub fn Contents.halves(self, upper_number: BlockId) -> (Share, Share) {
   proved require @is_sound()
   claim are_halves(result.0, result.1, @whole(), @entries()) and result.0.next == upper_number
   claim is_balanced(@entries(), result.0.end)

@@ -4,7 +4,7 @@
 part leaves_model, leaves_chain, proofs/leaves_walks, proofs/leaves_edits
 
 import ./entry_key { EntryKey, hash_below, no_limit }
-import ./index { BlockNumber, Child, Reach, Scales }
+import ./index { BlockId, Child, Reach, Scales }
 import ./leaf {
   BlockSize, BodySize, Bounds, Contents, Entry, Header, Homes, Leaf, Page, Position, Share, Stored,
   homes_of, page_of,
@@ -62,7 +62,7 @@ pub fn Leaves.block_count(self) -> Size { @headers.size }
 fn Leaves.body_size(self) -> BodySize { leaf.body_size(@block_size) }
 
 // Adds a leaf, which has to be written before it's read.
-fn Leaves.allocate(edit self) -> BlockNumber {
+fn Leaves.allocate(edit self) -> BlockId {
   proved require @is_laid_out()
   claim @is_laid_out() and result == (old self).block_count() and @block_count() == result + 1
   claim every other in 0..Int(result) { @page(other) == (old self).page(other) }
@@ -73,7 +73,7 @@ fn Leaves.allocate(edit self) -> BlockNumber {
   number
 }
 
-pub inline fn Leaves.read(self, number: BlockNumber) -> Leaf {
+pub inline fn Leaves.read(self, number: BlockId) -> Leaf {
   claim number < @block_count() and result.block_size == @block_size
   claim result.page() == @page(number)
 
@@ -89,7 +89,7 @@ pub inline fn Leaves.read(self, number: BlockNumber) -> Leaf {
 
 inline fn Leaves.edit_leaf<R: Owned>(
   edit self,
-  number: BlockNumber,
+  number: BlockId,
   change: fn(edit Header, edit [u8]) -> R,
 ) -> R {
   size = @body_size()
@@ -158,7 +158,7 @@ pub fn Leaves.set_inode(edit self, reach: Reach, at: Position, inode: u64) {
 
 // Returns whether a leaf is ready for this name. A short body first gets more of its free middle,
 // if that's all it lacks.
-pub inline fn Leaves.make_ready(edit self, number: BlockNumber, name: [u8]) -> Bool {
+pub inline fn Leaves.make_ready(edit self, number: BlockId, name: [u8]) -> Bool {
   proved require @is_laid_out() and @page(number).is_whole
   claim @differs_only_in(old self, number) and @page(number) == (old self).page(number)
   claim if result { @has_free_space(number, name) }
@@ -166,7 +166,7 @@ pub inline fn Leaves.make_ready(edit self, number: BlockNumber, name: [u8]) -> B
   @read(number).is_ready_for(name) or @widen_for(number, name)
 }
 
-fn Leaves.widen_for(edit self, number: BlockNumber, name: [u8]) -> Bool {
+fn Leaves.widen_for(edit self, number: BlockId, name: [u8]) -> Bool {
   proved require @is_laid_out() and @page(number).is_whole
   claim @differs_only_in(old self, number) and @page(number) == (old self).page(number)
   claim if result { @has_free_space(number, name) }
@@ -234,7 +234,7 @@ pub fn Leaves.split(edit self, reach: Reach, at: Position, entry: Entry) -> (Sca
 }
 
 // Replaces a leaf's entries, and returns its scales.
-fn Leaves.write(edit self, number: BlockNumber, edit all: Contents, share: Share) -> Scales {
+fn Leaves.write(edit self, number: BlockId, edit all: Contents, share: Share) -> Scales {
   proved require @is_laid_out() and all.is_sound() and share.is_part_of(all.entries())
   claim all.is_sound() and all.entries() == (old all).entries()
   claim @differs_only_in(old self, number)

@@ -34,11 +34,11 @@ pub spec fn Leaves.has_vacancy(self, reach: Reach, at: Int, key: EntryKey) -> Bo
   @has_sound_leaf(reach) and @page(reach.number).is_vacancy(homes_of(reach), at, key)
 }
 
-pub spec fn Leaves.has_free_space(self, number: BlockNumber, name: [u8]) -> Bool {
+pub spec fn Leaves.has_free_space(self, number: BlockId, name: [u8]) -> Bool {
   number < @headers.size and leaf.has_free_space(@headers[number], @body_of(number), name)
 }
 
-pub spec fn Leaves.differs_only_in(self, before: Leaves, number: BlockNumber) -> Bool {
+pub spec fn Leaves.differs_only_in(self, before: Leaves, number: BlockId) -> Bool {
   @is_laid_out()
     and @block_count() == before.block_count()
     and every other in 0..@block_count() { other == number or @page(other) == before.page(other) }
@@ -84,7 +84,7 @@ pub spec fn Leaves.is_split_of(
 }
 
 // Whether every byte outside one leaf is as it was.
-spec fn Leaves.has_other_bytes_of(self, before: Leaves, number: BlockNumber) -> Bool {
+spec fn Leaves.has_other_bytes_of(self, before: Leaves, number: BlockId) -> Bool {
   start = before.start_of(number)
   @block_size == before.block_size
     and @headers.size == before.headers.size
@@ -99,7 +99,7 @@ spec fn Leaves.has_other_bytes_of(self, before: Leaves, number: BlockNumber) -> 
     }
 }
 
-proof fn editing_spares_pages(after: Leaves, before: Leaves, number: BlockNumber) {
+proof fn editing_spares_pages(after: Leaves, before: Leaves, number: BlockId) {
   require before.is_laid_out(), after.has_other_bytes_of(before, number)
   claim after.differs_only_in(before, number)
 }

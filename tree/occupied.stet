@@ -6,14 +6,14 @@ part proofs/occupied_edits
 
 import sorted { SortedMap }
 import ./leaves { Leaves }
-import ./index { BlockNumber }
+import ./index { BlockId }
 import ./shape { Area }
 
-pub type Occupied { by_limit: SortedMap<Int, BlockNumber> }
+pub type Occupied { by_limit: SortedMap<Int, BlockId> }
   claim @by_limit.is_valid()
 
 // A leaf that has entries, and its limit.
-pub data Occupant { limit: Int, number: BlockNumber }
+pub data Occupant { limit: Int, number: BlockId }
 
 pub spec fn Occupied.has(self, occupant: Occupant) -> Bool {
   opaque
@@ -35,12 +35,7 @@ pub spec fn Occupant.is_in(self, leaves: Leaves) -> Bool {
   0 < @number < leaves.block_count() and page.has_entries() and page.limit() == @limit
 }
 
-pub spec fn Occupied.is_update_of(
-  self,
-  before: Occupied,
-  leaves: Leaves,
-  number: BlockNumber,
-) -> Bool {
+pub spec fn Occupied.is_update_of(self, before: Occupied, leaves: Leaves, number: BlockId) -> Bool {
   every occupant: Occupant {
     @has(occupant)
       == if number != 0 and occupant.limit == leaves.page(number).limit() {
@@ -76,7 +71,7 @@ pub fn Occupied.of(leaves: Leaves, areas: ProofOnly<List<Area>>) -> Occupied {
 }
 
 // Records whether a leaf has entries, in place of any leaf that had its limit before.
-pub fn Occupied.update(edit self, leaves: Leaves, number: BlockNumber) {
+pub fn Occupied.update(edit self, leaves: Leaves, number: BlockId) {
   proved require leaves.page(number).counts_its_entries()
   claim @is_update_of(old self, leaves, number)
 

@@ -1,16 +1,16 @@
 // A finer guide for the root, once its children are index blocks. Every lookup passes through the
 // root, and this takes most hashes straight to a block's number, with nothing to compare.
 import ./entry_key { key_of }
-import ./index { BlockNumber, Index }
+import ./index { BlockId, Index }
 
 // About one cell in this many has a boundary between two children.
 const cells_per_child = 32
 
 // Any cell may hold this, so it doesn't matter if a block has the same number.
-const undecided: BlockNumber = u32.max_value()
+const undecided: BlockId = u32.max_value()
 
 // It divides all the hashes into cells of 2^shift.
-pub type RootGuide { cells: List<BlockNumber> = [], shift: Shift = 0 }
+pub type RootGuide { cells: List<BlockId> = [], shift: Shift = 0 }
 
 type Shift = Int where 0 <= it < 32
 
@@ -19,7 +19,7 @@ pub fn RootGuide.unused() -> RootGuide { RootGuide {} }
 // Whether each cell that has a block's number has the right one for all of its hashes.
 pub spec fn RootGuide.is_for(self, root: Index) -> Bool { are_right(@cells, @shift, root) }
 
-spec fn are_right(cells: [BlockNumber], shift: Shift, root: Index) -> Bool {
+spec fn are_right(cells: [BlockId], shift: Shift, root: Index) -> Bool {
   every hash: u32 {
     if cells.get(hash >> shift) is some(number) {
       number == undecided or number == root.child_of(key_of(hash, 0)).number
@@ -46,7 +46,7 @@ pub fn RootGuide.new(root: Index) -> RootGuide {
 }
 
 // Returns the child that a hash's first key belongs under, unless it's too close to a boundary.
-pub inline fn RootGuide.child_for(self, hash: u32) -> BlockNumber? {
+pub inline fn RootGuide.child_for(self, hash: u32) -> BlockId? {
   claim every root: Index {
     if @is_for(root) and result is some(child) { child == root.child_of(key_of(hash, 0)).number }
   }

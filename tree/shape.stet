@@ -3,7 +3,7 @@
 part shape_changes, shape_loading
 
 import ./entry_key { EntryKey, hash_below, no_limit }
-import ./index { BlockNumber, Child, Index, Reach, Scales }
+import ./index { BlockId, Child, Index, Reach, Scales }
 import ./leaf { Homes }
 
 pub spec data Span { lowest: EntryKey, limit: EntryKey }
@@ -24,7 +24,7 @@ pub spec fn Area.homes(self) -> Homes {
   Homes { low: hash_below(@span.lowest), scale: @scales.home }
 }
 
-pub spec fn Area.reach(self, number: BlockNumber) -> Reach {
+pub spec fn Area.reach(self, number: BlockId) -> Reach {
   Reach { number, low: hash_below(@span.lowest), high: hash_below(@span.limit), scales: @scales }
 }
 

@@ -3,7 +3,7 @@
 part of shape
 
 // A leaf has been written afresh.
-pub spec fn Shape.refilled(self, number: BlockNumber, key: EntryKey, scales: Scales) -> Shape {
+pub spec fn Shape.refilled(self, number: BlockId, key: EntryKey, scales: Scales) -> Shape {
   require number < @areas.size
 
   Shape {
@@ -21,7 +21,7 @@ pub proof fn refilling_is_sound(shape: Shape, reach: Reach, key: EntryKey, scale
 // A leaf has given its upper keys to a new one.
 pub spec fn Shape.with_leaf_split(
   self,
-  number: BlockNumber,
+  number: BlockId,
   key: EntryKey,
   scales: Scales,
   upper: Child,
@@ -35,12 +35,7 @@ pub spec fn Shape.with_leaf_split(
   }
 }
 
-pub spec fn split_areas(
-  areas: [Area],
-  number: BlockNumber,
-  scales: Scales,
-  upper: Child,
-) -> [Area] {
+pub spec fn split_areas(areas: [Area], number: BlockId, scales: Scales, upper: Child) -> [Area] {
   require number < areas.size
 
   span = areas[number].span
@@ -194,7 +189,7 @@ pub proof fn splitting_branch_is_sound(
 }
 
 // The root has split, and both halves are under a new root.
-pub spec fn Shape.with_new_root(self, number: BlockNumber, sibling: Child) -> Shape {
+pub spec fn Shape.with_new_root(self, number: BlockId, sibling: Child) -> Shape {
   top = Branch {
     level: @height + 1,
     span: Span { lowest: 0, limit: no_limit },
@@ -210,7 +205,7 @@ pub spec fn Shape.with_new_root(self, number: BlockNumber, sibling: Child) -> Sh
   }
 }
 
-pub proof fn growing_is_sound(shape: Shape, number: BlockNumber, sibling: Child) {
+pub proof fn growing_is_sound(shape: Shape, number: BlockId, sibling: Child) {
   require shape.is_sound(), shape.has_split_root(sibling), number == shape.branches.size
   claim shape.with_new_root(number, sibling).is_sound()
 }

@@ -1,10 +1,10 @@
 // A directory's blocks, as a B+ tree of entry keys. The root starts as a leaf, so a small directory
-// is just a list with no index. Leaves and index blocks are numbered separately.
+// is just a list with no index. Leaves and index blocks each have their own ids.
 
 part tree_model, tree_space, tree_exchange, tree_save, tree_load
 
 import ../saved/label as labels { Label, digest_of }
-import ../saved/layout { SavedLeaf }
+import ../saved/layout { BlockNumber, SavedChild, SavedLeaf }
 import ../saved/ledger as ledgers { Ledger }
 import ../saved/reader { Subtree }
 import ../saved/unreadable { Unreadable }
@@ -13,7 +13,7 @@ import ./leaves as chain { Leaves }
 import ./entry_key {
   EntryKey, Ordinal, hash_below, hash_of, key_of, no_limit, ordinal_of, ordinal_span,
 }
-import ./index { BlockNumber, Child, Index, Reach, Scales }
+import ./index { BlockId, Child, Index, Reach, Scales }
 import ./leaf { BlockSize, Position, Stored, homes_of }
 import ./occupied as occupancy { Occupied }
 import ./root_guide { RootGuide }
@@ -95,7 +95,7 @@ inline fn Tree.leaf_for_hash(self, hash: u32) -> Reach {
 }
 
 // Returns the index block that's just above that leaf.
-inline fn Tree.parent_for_hash(self, hash: u32) -> BlockNumber {
+inline fn Tree.parent_for_hash(self, hash: u32) -> BlockId {
   proved require @is_sound() and @height >= 1
   claim @shape().is_branch_for(result, key_of(hash, 0), 1)
 
@@ -104,7 +104,7 @@ inline fn Tree.parent_for_hash(self, hash: u32) -> BlockNumber {
   @descend_to_parent(hash)
 }
 
-fn Tree.descend_to_parent(self, hash: u32) -> BlockNumber {
+fn Tree.descend_to_parent(self, hash: u32) -> BlockId {
   proved require @is_sound() and @height >= 2
   claim @shape().is_branch_for(result, key_of(hash, 0), 1)
 
@@ -119,14 +119,14 @@ fn Tree.descend_to_parent(self, hash: u32) -> BlockNumber {
   number
 }
 
-inline fn Tree.guided_child(self, hash: u32) -> BlockNumber? {
+inline fn Tree.guided_child(self, hash: u32) -> BlockId? {
   proved require @is_sound() and @height >= 2
   claim if result is some(number) { @shape().is_branch_for(number, key_of(hash, 0), @height - 1) }
 
   @root_guide.child_for(hash)
 }
 
-inline fn Tree.child_for_hash(self, parent: BlockNumber, hash: u32) -> Reach {
+inline fn Tree.child_for_hash(self, parent: BlockId, hash: u32) -> Reach {
   spec level = @shape().branches[parent].level
   proved require @is_sound()
     and parent < @indexes.size
@@ -497,7 +497,7 @@ fn Tree.link_new_leaf(edit self, key: EntryKey, upper: Child) {
 
 // Adds a child's new sibling to the index block that has this key and level, and returns its
 // number.
-fn Tree.adopt(edit self, key: EntryKey, level: Size, sibling: Child) -> BlockNumber {
+fn Tree.adopt(edit self, key: EntryKey, level: Size, sibling: Child) -> BlockId {
   proved require @has_news(News { level: level - 1, key, sibling }) and 1 <= level <= @height
   claim @is_sound()
     and @shape().is_branch_for(result, key, level)
@@ -528,7 +528,7 @@ fn Tree.adopt(edit self, key: EntryKey, level: Size, sibling: Child) -> BlockNum
 // Moves the upper half of an index block to a new one, which has no parent yet.
 fn Tree.split_index(
   edit self,
-  number: BlockNumber,
+  number: BlockId,
   key: ProofOnly<EntryKey>,
   level: ProofOnly<Size>,
 ) -> Child {
@@ -570,7 +570,7 @@ fn Tree.update_root_guide(edit self) {
   if @height >= 2 { @root_guide = RootGuide(@indexes[@root.number]) }
 }
 
-fn Tree.add_index(edit self, take block: Index) -> BlockNumber {
+fn Tree.add_index(edit self, take block: Index) -> BlockId {
   claim @indexes == old @indexes + [block] and result == old @indexes.size
 
   // Most trees only ever have a root.

@@ -1,7 +1,7 @@
 import random
 
 // A leaf, with the keys that the index sends to it and the bytes that its entries need.
-data LeafSummary { number: BlockNumber, lowest: EntryKey, limit: EntryKey, used: Int }
+data LeafSummary { number: BlockId, lowest: EntryKey, limit: EntryKey, used: Int }
 
 // Checks the blocks under this one, whose keys have to be in lowest..limit, and lists their leaves.
 fn checked_leaves(

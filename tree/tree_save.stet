@@ -50,11 +50,11 @@ fn Tree.label(self, seed_check: u64?) -> Label {
 }
 
 // Returns the number that a block at this level has on the caller's disk.
-fn Tree.saved_number(self, number: BlockNumber, level: Size) -> BlockNumber {
+fn Tree.saved_number(self, number: BlockId, level: Size) -> BlockNumber {
   @ledger.number_of(if level == 0 { :leaf(number) } else { :index(number) })
 }
 
-fn Tree.leaf_bytes(self, number: BlockNumber) -> List<u8> {
+fn Tree.leaf_bytes(self, number: BlockId) -> List<u8> {
   proved require @is_sound()
 
   block = @leaves.read(number)
@@ -69,21 +69,21 @@ fn Tree.leaf_bytes(self, number: BlockNumber) -> List<u8> {
   layout.write_leaf(saved, @saved_number(number, 0), @leaves.block_size)
 }
 
-fn Tree.index_bytes(self, number: BlockNumber) -> List<u8> {
+fn Tree.index_bytes(self, number: BlockId) -> List<u8> {
   proved require @is_sound()
 
   block = @indexes[number]
   level = @level_of(number)
   children = List.filled_by(block.count(), slot => {
     child = block.child_at(slot)
-    Child { lowest: child.lowest, number: @saved_number(child.number, level - 1) }
+    SavedChild { lowest: child.lowest, number: @saved_number(child.number, level - 1) }
   })
 
   layout.write_index(children, level, @saved_number(number, level), @leaves.block_size)
 }
 
 // An index block doesn't keep its level, so this looks for it on the way to its lowest key.
-fn Tree.level_of(self, number: BlockNumber) -> Size {
+fn Tree.level_of(self, number: BlockId) -> Size {
   proved require @is_sound()
 
   lowest = @indexes[number].child_at(0).lowest

@@ -23,7 +23,7 @@ spec fn Tree.do_indexes_fit(self) -> Bool {
 }
 
 // `overfull` may have one child too many, until it's split.
-spec fn Tree.do_indexes_fit_but(self, overfull: BlockNumber) -> Bool {
+spec fn Tree.do_indexes_fit_but(self, overfull: BlockId) -> Bool {
   every number, branch in @shape().branches {
     do_children_fit(branch.children.size - Int(overfull == number), @block_size())
   }

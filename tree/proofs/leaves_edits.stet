@@ -6,7 +6,7 @@ pub proof fn editing_keeps_chain(
   after: Leaves,
   before: Leaves,
   areas: [Area],
-  number: BlockNumber,
+  number: BlockId,
   scales: Scales,
 ) {
   spec area = Area { ..areas[number], scales }

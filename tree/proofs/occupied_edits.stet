@@ -29,8 +29,8 @@ pub proof fn splitting_keeps_occupants(
   after: Leaves,
   before: Leaves,
   areas: [Area],
-  lower: BlockNumber,
-  upper: BlockNumber,
+  lower: BlockId,
+  upper: BlockId,
 ) {
   require after.is_chain(areas), was.is_for(before)
   require lower < upper, upper == before.block_count(), after.block_count() == upper + 1
@@ -58,7 +58,7 @@ pub proof fn later_leaves_are_occupants(
   number: Int,
 ) {
   require leaves.is_chain(areas), occupied.is_for(leaves), 0 <= number < areas.size
-  claim every later: BlockNumber {
+  claim every later: BlockId {
     if later < areas.size
         and leaves.page(later).has_entries()
         and areas[later].span.limit > areas[number].span.limit {
