@@ -14,7 +14,7 @@ pub type Cursor {
   unlisted: u64,    // A bit for each of the group's entries that's still to come.
   progress: ProofOnly<Progress>,
 }
-  claim @progress.is_on(@leaves) and @block.page() == @leaves.page(@progress.number)
+  claim @progress.is_on(@leaves) and @block.page() == @leaves.page(@progress.id)
   claim @occupied.is_for(@leaves)
   claim @group <= @progress.at <= @group + group_size
   claim every k in 0..64 {
@@ -23,10 +23,10 @@ pub type Cursor {
   }
 
 // How far a cursor has got: its leaf, the first slot that it hasn't passed, and the lowest key.
-pub spec data Progress { areas: List<Area>, number: Int, at: Int, key: Int }
+pub spec data Progress { areas: List<Area>, id: Int, at: Int, key: Int }
 
 pub spec fn Progress.is_on(self, leaves: Leaves) -> Bool {
-  leaves.is_chain(@areas) and leaves.divides_at(@areas, @number, @at, @key)
+  leaves.is_chain(@areas) and leaves.divides_at(@areas, @id, @at, @key)
 }
 
 // Whether an entry is still to come.
@@ -49,7 +49,7 @@ pub fn Cursor.new(
   proved require progress.is_on(leaves)
     and occupied.is_for(leaves)
     and progress.at == at
-    and block.page() == leaves.page(progress.number)
+    and block.page() == leaves.page(progress.id)
   claim every entry: Stored {
     result.has(entry) == (leaves.has(entry) and entry.key >= progress.key)
   }
@@ -93,7 +93,7 @@ pub inline fn Cursor.next(edit self) -> Entry? {
   at = @group + masks.first_set_bit(@unlisted)
   slot = @block.slot(at)
 
-  proof chain.passing_an_entry(@leaves, @progress.areas, @progress.number, at, @progress.key)
+  proof chain.passing_an_entry(@leaves, @progress.areas, @progress.id, at, @progress.key)
   next = @block.entry(slot)
   @unlisted = masks.clear_first_set_bit(@unlisted)
   @progress = proof_only(Progress { ..@progress, at: at + 1, key: Int(next.key) + 1 })
@@ -115,12 +115,12 @@ fn Cursor.next_group(edit self) -> Bool {
   }
 
   spec now = @progress
-  spec var number = now.number
+  spec var id = now.id
   if @group + group_size < @block.slot_count() {
     @group += group_size
   } else {
     next = next_with_entries(@leaves, @occupied, @block, proof_only(now)) else return false
-    spec number = Int(next)
+    spec id = Int(next)
     @block = @leaves.read(next)
     @group = 0
   }
@@ -131,7 +131,7 @@ fn Cursor.next_group(edit self) -> Bool {
   }
 
   @unlisted = @block.entries_in_group(@group)
-  @progress = proof_only(Progress { ..now, number, at: @group })
+  @progress = proof_only(Progress { ..now, id, at: @group })
   true
 }
 
@@ -142,21 +142,21 @@ inline fn next_with_entries(
   block: Leaf,
   progress: ProofOnly<Progress>,
 ) -> BlockId? {
-  spec page = leaves.page(progress.number)
+  spec page = leaves.page(progress.id)
   proved require progress.is_on(leaves) and occupied.is_for(leaves) and block.page() == page
   proved require every at in progress.at..page.table.size { not page.is_live(at) }
-  claim if result is some(number) {
-    leaves.divides_at(progress.areas, number, 0, progress.key) and leaves.page(number).has_entries()
+  claim if result is some(id) {
+    leaves.divides_at(progress.areas, id, 0, progress.key) and leaves.page(id).has_entries()
   } else {
     every entry: Stored {
       if leaves.has(entry) { entry.key < progress.key }
     }
   }
 
-  proof chain.rest_lies_ahead(leaves, progress.areas, progress.number, progress.at, progress.key)
+  proof chain.rest_lies_ahead(leaves, progress.areas, progress.id, progress.at, progress.key)
   if block.is_last() { return none }
-  proof chain.passing_a_leaf(leaves, progress.areas, progress.number, progress.at, progress.key)
+  proof chain.passing_a_leaf(leaves, progress.areas, progress.id, progress.at, progress.key)
   if not leaves.read(block.next()).is_empty() { return block.next() }
-  proof occupancy.later_leaves_are_occupants(occupied, leaves, progress.areas, progress.number)
-  occupied.first_after(Int(block.limit()))?.number
+  proof occupancy.later_leaves_are_occupants(occupied, leaves, progress.areas, progress.id)
+  occupied.first_after(Int(block.limit()))?.id
 }

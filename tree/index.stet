@@ -17,16 +17,16 @@ const child_size = 12
 const max_skipped = 3
 
 // What a lookup needs of a child. `low` is the hash of the last key before the child's own.
-data Link { low: u32, number: BlockId, scales: Scales }
+data Link { low: u32, id: BlockId, scales: Scales }
 
 // These turn a hash into places in a leaf (leaf.stet): its home in the table, and the depth that
 // its record is likely to have. Each is in 2^-32 parts for each hash. An index block's are 0.
 pub data Scales { home: u32 = 0, depth: u32 = 0 }
 
-pub data Child { lowest: EntryKey, number: BlockId, scales: Scales = Scales {} }
+pub data Child { lowest: EntryKey, id: BlockId, scales: Scales = Scales {} }
 
 // A block, and the range of hashes that it may hold. Its neighbors may hold `low` and `high` too.
-pub data Reach { number: BlockId, low: u32, high: u32, scales: Scales }
+pub data Reach { id: BlockId, low: u32, high: u32, scales: Scales }
 
 pub type Index {
   // One for each child, and then a few whose `low` is the block's highest hash.
@@ -56,7 +56,7 @@ pub fn Index.new(sorted: [Child], high: u32) -> Index {
     links.push(link_to(child))
   }
 
-  links.grow_by(max_skipped + 1, Link { low: high, number: 0, scales: Scales {} })
+  links.grow_by(max_skipped + 1, Link { low: high, id: 0, scales: Scales {} })
 
   lowest_keys = sorted.map(child => child.lowest)
   var index = Index { low: links[0].low, links, guide: [], shift: 0, lowest_keys }
@@ -65,7 +65,7 @@ pub fn Index.new(sorted: [Child], high: u32) -> Index {
 }
 
 fn link_to(child: Child) -> Link {
-  Link { low: hash_below(child.lowest), number: child.number, scales: child.scales }
+  Link { low: hash_below(child.lowest), id: child.id, scales: child.scales }
 }
 
 pub fn Index.count(self) -> Size { @lowest_keys.size }
@@ -73,7 +73,7 @@ pub fn Index.count(self) -> Size { @lowest_keys.size }
 pub fn Index.child_at(self, slot: Size) -> Child {
   claim slot < @children().size and result == @children()[slot]
 
-  Child { lowest: @lowest_keys[slot], number: @links[slot].number, scales: @links[slot].scales }
+  Child { lowest: @lowest_keys[slot], id: @links[slot].id, scales: @links[slot].scales }
 }
 
 pub fn Index.reach_at(self, slot: Size) -> Reach {
@@ -114,7 +114,7 @@ pub inline fn Index.reach_for_hash(self, hash: u32) -> Reach {
 }
 
 inline fn reach_of(link: Link, next: Link) -> Reach {
-  Reach { number: link.number, low: link.low, high: next.low, scales: link.scales }
+  Reach { id: link.id, low: link.low, high: next.low, scales: link.scales }
 }
 
 fn Index.slot_for_hash(self, hash: u32) -> Size {

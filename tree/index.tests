@@ -2,7 +2,7 @@ import random
 import ./entry_key { key_of }
 
 fn child(hash: u32, ordinal: u64 = 0) -> Child {
-  Child { lowest: key_of(hash, ordinal), number: hash +% 100 }
+  Child { lowest: key_of(hash, ordinal), id: hash +% 100 }
 }
 
 fn full_block() -> Index {
@@ -16,10 +16,10 @@ fn children(index: Index) -> List<Child> {
 }
 
 test "a key leads to the last child that starts at or below it" {
-  (hash, number) = each((0, 100), (9, 100), (10, 110), (19, 110), (20, 120), (99, 120))
+  (hash, id) = each((0, 100), (9, 100), (10, 110), (19, 110), (20, 120), (99, 120))
   index = full_block()
-  expect index.reach_for_hash(u32(hash)).number == number
-  expect index.reach_at(index.slot_for_key(key_of(u32(hash), each(0, 7)))).number == number
+  expect index.reach_for_hash(u32(hash)).id == id
+  expect index.reach_at(index.slot_for_key(key_of(u32(hash), each(0, 7)))).id == id
 }
 
 test "a full block splits evenly, wherever the new child goes" {

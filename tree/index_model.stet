@@ -16,7 +16,7 @@ spec fn children_of(lowest_keys: [EntryKey], links: [Link]) -> [Child] {
 }
 
 spec fn child_from(lowest: EntryKey, link: Link?) -> Child {
-  Child { lowest, number: link?.number else 0, scales: link?.scales else Scales {} }
+  Child { lowest, id: link?.id else 0, scales: link?.scales else Scales {} }
 }
 
 pub spec fn Index.highest_hash(self) -> u32 { @links.get(@lowest_keys.size)?.low else 0 }
@@ -40,7 +40,7 @@ spec fn last_at_or_below(children: [Child], key: EntryKey) -> Int {
 }
 
 pub spec fn Index.child_of(self, key: EntryKey) -> Child {
-  @children().get(@slot_of(key)) else Child { lowest: 0, number: 0 }
+  @children().get(@slot_of(key)) else Child { lowest: 0, id: 0 }
 }
 
 pub spec fn Index.reach_of_child(self, slot: Int) -> Reach {
@@ -53,7 +53,7 @@ pub spec fn Index.reach_of_child(self, slot: Int) -> Reach {
     @highest_hash()
   }
 
-  Reach { number: child.number, low: hash_below(child.lowest), high, scales: child.scales }
+  Reach { id: child.id, low: hash_below(child.lowest), high, scales: child.scales }
 }
 
 // Whether there are children, their keys rise, and none starts above the highest hash.

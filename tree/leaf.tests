@@ -5,7 +5,7 @@ data Sample { header: Header, body: List<u8>, block_size: BlockSize, reach: Reac
 
 fn Sample.new(block_size: BlockSize) -> Sample {
   (header, body, scales) = first(block_size)
-  reach = Reach { number: 0, low: 0, high: u32.max_value(), scales }
+  reach = Reach { id: 0, low: 0, high: u32.max_value(), scales }
   Sample { header, body, block_size, reach }
 }
 

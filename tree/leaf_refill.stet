@@ -206,16 +206,16 @@ pub fn Contents.whole(self) -> Share {
 }
 
 // Gives the upper half of the bytes to a new leaf, which is linked in after the old one.
-pub fn Contents.halves(self, upper_number: BlockId) -> (Share, Share) {
+pub fn Contents.halves(self, upper_id: BlockId) -> (Share, Share) {
   proved require @is_sound()
-  claim are_halves(result.0, result.1, @whole(), @entries()) and result.0.next == upper_number
+  claim are_halves(result.0, result.1, @whole(), @entries()) and result.0.next == upper_id
   claim is_balanced(@entries(), result.0.end)
 
   cut = balanced_cut(@sorted, proof_only(@entries()))
   boundary = separator(@key(cut - 1), @key(cut))
   below = Bounds { ..@bounds, limit: boundary }
   above = Bounds { ..@bounds, low: hash_below(boundary) }
-  lower = Share { first: 0, end: cut, bounds: below, next: upper_number }
+  lower = Share { first: 0, end: cut, bounds: below, next: upper_id }
   (lower, Share { ..@whole(), first: cut, bounds: above })
 }
 
@@ -484,7 +484,7 @@ fn try_table(
   high = hash_below(bounds.limit)
   hashes = Int(high - bounds.low) + 1
   scales = Scales { home: scale_for(homes, hashes), depth: scale_for(header.heap_size, hashes) }
-  reach = Reach { number: 0, low: bounds.low, high, scales }
+  reach = Reach { id: 0, low: bounds.low, high, scales }
 
   prove homes_of(reach).home(high) < homes
   clear_slots(edit front, homes + 1)

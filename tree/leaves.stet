@@ -44,17 +44,17 @@ pub fn Leaves.without_leaves(block_size: BlockSize) -> Leaves {
 // Adds a leaf for the keys from `lowest` up to `limit`. The next to be added comes after it.
 pub fn Leaves.append(edit self, entries: [Entry], lowest: EntryKey, limit: EntryKey) -> Child {
   proved require @is_laid_out() and leaf.can_fill(entries, lowest, limit, @block_size)
-  claim @is_one_longer(old self) and result.number == (old self).block_count()
-  claim @has_appended(result.number, Area { span: Span { lowest, limit }, scales: result.scales })
+  claim @is_one_longer(old self) and result.id == (old self).block_count()
+  claim @has_appended(result.id, Area { span: Span { lowest, limit }, scales: result.scales })
   claim result.lowest == lowest
 
-  number = @allocate()
-  next = if limit == no_limit { 0 } else { number + 1 }
+  id = @allocate()
+  next = if limit == no_limit { 0 } else { id + 1 }
   var all = Contents.of(entries, Bounds { low: hash_below(lowest), limit }, next, @block_size)
   whole = all.whole()
-  scales = @write(number, edit all, whole)
-  proof leaf.page_has_its_entries(@page(number))
-  Child { lowest, number, scales }
+  scales = @write(id, edit all, whole)
+  proof leaf.page_has_its_entries(@page(id))
+  Child { lowest, id, scales }
 }
 
 pub fn Leaves.block_count(self) -> Size { @headers.size }
@@ -67,113 +67,110 @@ fn Leaves.allocate(edit self) -> BlockId {
   claim @is_laid_out() and result == (old self).block_count() and @block_count() == result + 1
   claim every other in 0..Int(result) { @page(other) == (old self).page(other) }
 
-  number = u32(@block_count())
-  if number < few_leaves { @short_bodies.push([]) } else { @bodies.grow_by(@body_size(), 0) }
+  id = u32(@block_count())
+  if id < few_leaves { @short_bodies.push([]) } else { @bodies.grow_by(@body_size(), 0) }
   @headers.push(Header.blank())
-  number
+  id
 }
 
-pub inline fn Leaves.read(self, number: BlockId) -> Leaf {
-  claim number < @block_count() and result.block_size == @block_size
-  claim result.page() == @page(number)
+pub inline fn Leaves.read(self, id: BlockId) -> Leaf {
+  claim id < @block_count() and result.block_size == @block_size
+  claim result.page() == @page(id)
 
-  body = if number < few_leaves {
-    @short_bodies[number][..]
+  body = if id < few_leaves {
+    @short_bodies[id][..]
   } else {
-    start = (Int(number) - few_leaves) * @body_size()
+    start = (Int(id) - few_leaves) * @body_size()
     @bodies[start..start + @body_size()]
   }
 
-  Leaf { header: @headers[number], body, block_size: @block_size }
+  Leaf { header: @headers[id], body, block_size: @block_size }
 }
 
 inline fn Leaves.edit_leaf<R: Owned>(
   edit self,
-  number: BlockId,
+  id: BlockId,
   change: fn(edit Header, edit [u8]) -> R,
 ) -> R {
   size = @body_size()
-  edit body = if number < few_leaves {
-    @short_bodies[number][..]
+  edit body = if id < few_leaves {
+    @short_bodies[id][..]
   } else {
-    @bodies.chunk(number - few_leaves, size)
+    @bodies.chunk(id - few_leaves, size)
   }
 
-  change(edit @headers[number], edit body)
+  change(edit @headers[id], edit body)
 }
 
 // Adds an entry to a leaf that's ready for it.
 pub inline fn Leaves.insert(edit self, reach: Reach, at: Position, entry: Entry) {
-  spec before = (old self).page(reach.number)
-  proved require @has_vacancy(reach, at, entry.key) and @has_free_space(reach.number, entry.name)
-  claim @is_edit_of(old self, reach) and @page(reach.number).adds(before, entry.stored())
+  spec before = (old self).page(reach.id)
+  proved require @has_vacancy(reach, at, entry.key) and @has_free_space(reach.id, entry.name)
+  claim @is_edit_of(old self, reach) and @page(reach.id).adds(before, entry.stored())
 
   homes: ProofOnly<Homes> = proof_only(homes_of(reach))
-  proof unfold @page(reach.number)
+  proof unfold @page(reach.id)
   @edit_leaf(
-    reach.number,
+    reach.id,
     (edit header, edit body) => leaf.insert(edit header, edit body, homes, at, entry),
   )
   proof {
-    unfold @page(reach.number)
-    editing_spares_pages(self, old self, reach.number)
+    unfold @page(reach.id)
+    editing_spares_pages(self, old self, reach.id)
   }
 }
 
 pub inline fn Leaves.remove(edit self, reach: Reach, at: Position) {
-  spec before = (old self).page(reach.number)
+  spec before = (old self).page(reach.id)
   proved require @has_sound_leaf(reach) and before.is_live(at)
   claim @is_edit_of(old self, reach)
-    and @page(reach.number).drops(before, before.entry(before.table[at]))
+    and @page(reach.id).drops(before, before.entry(before.table[at]))
 
-  proof unfold @page(reach.number)
-  @edit_leaf(
-    reach.number,
-    (edit header, edit body) => leaf.remove(edit header, edit body, reach, at),
-  )
+  proof unfold @page(reach.id)
+  @edit_leaf(reach.id, (edit header, edit body) => leaf.remove(edit header, edit body, reach, at))
   proof {
-    unfold @page(reach.number)
-    editing_spares_pages(self, old self, reach.number)
+    unfold @page(reach.id)
+    editing_spares_pages(self, old self, reach.id)
   }
 }
 
 pub fn Leaves.set_inode(edit self, reach: Reach, at: Position, inode: u64) {
-  spec before = (old self).page(reach.number)
+  spec before = (old self).page(reach.id)
   proved require @has_sound_leaf(reach) and before.is_live(at)
   claim @is_edit_of(old self, reach)
-    and @page(reach.number).repoints(before, before.entry(before.table[at]), inode)
-  claim @page(reach.number).keeps_others(before, at)
+    and @page(reach.id).repoints(before, before.entry(before.table[at]), inode)
+  claim @page(reach.id).keeps_others(before, at)
 
   homes: ProofOnly<Homes> = proof_only(homes_of(reach))
-  proof unfold @page(reach.number)
+  proof unfold @page(reach.id)
   @edit_leaf(
-    reach.number,
+    reach.id,
     (edit header, edit body) => leaf.set_inode(header, edit body, homes, at, inode),
   )
   proof {
-    unfold @page(reach.number)
-    editing_spares_pages(self, old self, reach.number)
+    unfold @page(reach.id)
+    editing_spares_pages(self, old self, reach.id)
   }
 }
 
 // Returns whether a leaf is ready for this name. A short body first gets more of its free middle,
 // if that's all it lacks.
-pub inline fn Leaves.make_ready(edit self, number: BlockId, name: [u8]) -> Bool {
-  proved require @is_laid_out() and @page(number).is_whole
-  claim @differs_only_in(old self, number) and @page(number) == (old self).page(number)
-  claim if result { @has_free_space(number, name) }
+pub inline fn Leaves.make_ready(edit self, id: BlockId, name: [u8]) -> Bool {
+  proved require @is_laid_out() and @page(id).is_whole
+  claim @differs_only_in(old self, id) and @page(id) == (old self).page(id)
+  claim if result { @has_free_space(id, name) }
 
-  @read(number).is_ready_for(name) or @widen_for(number, name)
+  @read(id).is_ready_for(name) or @widen_for(id, name)
 }
 
-fn Leaves.widen_for(edit self, number: BlockId, name: [u8]) -> Bool {
-  proved require @is_laid_out() and @page(number).is_whole
-  claim @differs_only_in(old self, number) and @page(number) == (old self).page(number)
-  claim if result { @has_free_space(number, name) }
+fn Leaves.widen_for(edit self, id: BlockId, name: [u8]) -> Bool {
+  proved require @is_laid_out() and @page(id).is_whole
+  claim @differs_only_in(old self, id) and @page(id) == (old self).page(id)
+  claim if result { @has_free_space(id, name) }
 
-  if number >= few_leaves { return false }
-  leaf.widen_for(@headers[number], edit @short_bodies[number], name, @block_size)
-  @read(number).is_ready_for(name)
+  if id >= few_leaves { return false }
+  leaf.widen_for(@headers[id], edit @short_bodies[id], name, @block_size)
+  @read(id).is_ready_for(name)
 }
 
 // Writes a leaf afresh with one more entry, and returns its scales.
@@ -182,13 +179,13 @@ pub fn Leaves.refill(edit self, reach: Reach, at: Position, entry: Entry) -> Sca
   claim @is_edit_of(old self, Reach { ..reach, scales: result })
 
   // Every entry is kept, with its key.
-  claim @page(reach.number).adds((old self).page(reach.number), entry.stored())
+  claim @page(reach.id).adds((old self).page(reach.id), entry.stored())
 
-  var all = Contents(@read(reach.number), reach, at, entry)
+  var all = Contents(@read(reach.id), reach, at, entry)
   whole = all.whole()
   prove every each in all.entries() { all.entries().has(each) and each.key < whole.bounds.limit }
-  scales = @write(reach.number, edit all, whole)
-  proof leaf.page_has_its_entries(@page(reach.number))
+  scales = @write(reach.id, edit all, whole)
+  proof leaf.page_has_its_entries(@page(reach.id))
   scales
 }
 
@@ -201,24 +198,24 @@ pub fn Leaves.split(edit self, reach: Reach, at: Position, entry: Entry) -> (Sca
   claim @is_split_of(old self, reach, entry.stored(), result.0, result.1)
 
   // One split makes enough room.
-  claim if (old self).page(reach.number).fits(@block_size)
+  claim if (old self).page(reach.id).fits(@block_size)
       and leaf.fits_twice(entry.name, @block_size) {
-    @page(reach.number).fits(@block_size) and @page(result.1.number).fits(@block_size)
+    @page(reach.id).fits(@block_size) and @page(result.1.id).fits(@block_size)
   }
 
-  var all = Contents(@read(reach.number), reach, at, entry)
+  var all = Contents(@read(reach.id), reach, at, entry)
   prove every each in all.entries() {
     all.entries().has(each) and each.key < all.whole().bounds.limit
   }
 
   added = @allocate()
   (lower, upper) = all.halves(added)
-  lower_scales = @write(reach.number, edit all, lower)
+  lower_scales = @write(reach.id, edit all, lower)
   scales = @write(added, edit all, upper)
   proof leaf.halves_keep_entries(
-    @page(reach.number),
+    @page(reach.id),
     @page(added),
-    (old self).page(reach.number),
+    (old self).page(reach.id),
     entry.stored(),
     all.entries(),
     lower.end,
@@ -226,28 +223,27 @@ pub fn Leaves.split(edit self, reach: Reach, at: Position, entry: Entry) -> (Sca
   proof leaf.halves_fit(
     all.entries(),
     lower.end,
-    (old self).page(reach.number),
+    (old self).page(reach.id),
     entry.stored(),
     @block_size,
   )
-  (lower_scales, Child { lowest: lower.bounds.limit, number: added, scales })
+  (lower_scales, Child { lowest: lower.bounds.limit, id: added, scales })
 }
 
 // Replaces a leaf's entries, and returns its scales.
-fn Leaves.write(edit self, number: BlockId, edit all: Contents, share: Share) -> Scales {
+fn Leaves.write(edit self, id: BlockId, edit all: Contents, share: Share) -> Scales {
   proved require @is_laid_out() and all.is_sound() and share.is_part_of(all.entries())
   claim all.is_sound() and all.entries() == (old all).entries()
-  claim @differs_only_in(old self, number)
-    and @page(number).holds_share(share, all.entries(), result)
+  claim @differs_only_in(old self, id) and @page(id).holds_share(share, all.entries(), result)
 
-  if number < few_leaves {
-    @short_bodies[number] = List.filled(all.short_size(share), u8(0))
+  if id < few_leaves {
+    @short_bodies[id] = List.filled(all.short_size(share), u8(0))
   }
 
-  scales = @edit_leaf(number, (edit header, edit body) => all.write(share, edit header, edit body))
+  scales = @edit_leaf(id, (edit header, edit body) => all.write(share, edit header, edit body))
   proof {
-    unfold @page(number)
-    editing_spares_pages(self, old self, number)
+    unfold @page(id)
+    editing_spares_pages(self, old self, id)
   }
 
   scales

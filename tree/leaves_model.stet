@@ -2,19 +2,19 @@
 
 part of leaves
 
-pub spec fn Leaves.page(self, number: Int) -> Page {
+pub spec fn Leaves.page(self, id: Int) -> Page {
   opaque
 
-  page_of(@headers.get(number) else Header.blank(), @body_of(number))
+  page_of(@headers.get(id) else Header.blank(), @body_of(id))
 }
 
-spec fn Leaves.body_of(self, number: Int) -> [u8] {
-  if number < few_leaves { return @short_bodies.get(number) else [] }
-  start = @start_of(number)
+spec fn Leaves.body_of(self, id: Int) -> [u8] {
+  if id < few_leaves { return @short_bodies.get(id) else [] }
+  start = @start_of(id)
   if start + @body_size() <= @bodies.size { @bodies[start..start + @body_size()] } else { [] }
 }
 
-spec fn Leaves.start_of(self, number: Int) -> Int { (number - few_leaves) * @body_size() }
+spec fn Leaves.start_of(self, id: Int) -> Int { (id - few_leaves) * @body_size() }
 
 // Whether there's a body for each header.
 pub spec fn Leaves.is_laid_out(self) -> Bool {
@@ -23,25 +23,25 @@ pub spec fn Leaves.is_laid_out(self) -> Bool {
 }
 
 pub spec fn Leaves.do_leaves_fit(self) -> Bool {
-  every number in 0..@block_count() { @page(number).fits(@block_size) }
+  every id in 0..@block_count() { @page(id).fits(@block_size) }
 }
 
 pub spec fn Leaves.has_sound_leaf(self, reach: Reach) -> Bool {
-  @is_laid_out() and reach.number < @block_count() and @page(reach.number).is_sound(homes_of(reach))
+  @is_laid_out() and reach.id < @block_count() and @page(reach.id).is_sound(homes_of(reach))
 }
 
 pub spec fn Leaves.has_vacancy(self, reach: Reach, at: Int, key: EntryKey) -> Bool {
-  @has_sound_leaf(reach) and @page(reach.number).is_vacancy(homes_of(reach), at, key)
+  @has_sound_leaf(reach) and @page(reach.id).is_vacancy(homes_of(reach), at, key)
 }
 
-pub spec fn Leaves.has_free_space(self, number: BlockId, name: [u8]) -> Bool {
-  number < @headers.size and leaf.has_free_space(@headers[number], @body_of(number), name)
+pub spec fn Leaves.has_free_space(self, id: BlockId, name: [u8]) -> Bool {
+  id < @headers.size and leaf.has_free_space(@headers[id], @body_of(id), name)
 }
 
-pub spec fn Leaves.differs_only_in(self, before: Leaves, number: BlockId) -> Bool {
+pub spec fn Leaves.differs_only_in(self, before: Leaves, id: BlockId) -> Bool {
   @is_laid_out()
     and @block_count() == before.block_count()
-    and every other in 0..@block_count() { other == number or @page(other) == before.page(other) }
+    and every other in 0..@block_count() { other == id or @page(other) == before.page(other) }
 }
 
 // Whether it has the leaves that it had before, and one more.
@@ -55,9 +55,9 @@ pub spec fn Leaves.is_one_longer(self, before: Leaves) -> Bool {
 
 // Whether just one leaf has changed, and it's still sound and in its place in the chain.
 pub spec fn Leaves.is_edit_of(self, before: Leaves, reach: Reach) -> Bool {
-  @differs_only_in(before, reach.number)
+  @differs_only_in(before, reach.id)
     and @has_sound_leaf(reach)
-    and @page(reach.number).is_linked_like(before.page(reach.number))
+    and @page(reach.id).is_linked_like(before.page(reach.id))
 }
 
 // Whether just one leaf has changed, by sharing its entries and one more with a new leaf after it.
@@ -69,37 +69,35 @@ pub spec fn Leaves.is_split_of(
   scales: Scales,
   upper: Child,
 ) -> Bool {
-  (below, above) = (@page(reach.number), @page(upper.number))
+  (below, above) = (@page(reach.id), @page(upper.id))
   @is_laid_out()
-    and upper.number == before.block_count()
-    and @block_count() == upper.number + 1
+    and upper.id == before.block_count()
+    and @block_count() == upper.id + 1
     and (every other in 0..before.block_count() {
-      other == reach.number or @page(other) == before.page(other)
+      other == reach.id or @page(other) == before.page(other)
     })
     and below.is_sound(Homes { low: reach.low, scale: scales.home })
     and above.is_sound(Homes { low: hash_below(upper.lowest), scale: upper.scales.home })
-    and below.next == upper.number
+    and below.next == upper.id
     and below.limit() == upper.lowest
-    and leaf.is_split_of(below, above, before.page(reach.number), added)
+    and leaf.is_split_of(below, above, before.page(reach.id), added)
 }
 
 // Whether every byte outside one leaf is as it was.
-spec fn Leaves.has_other_bytes_of(self, before: Leaves, number: BlockId) -> Bool {
-  start = before.start_of(number)
+spec fn Leaves.has_other_bytes_of(self, before: Leaves, id: BlockId) -> Bool {
+  start = before.start_of(id)
   @block_size == before.block_size
     and @headers.size == before.headers.size
     and @short_bodies.size == before.short_bodies.size
     and @bodies.size == before.bodies.size
-    and (every i in 0..@headers.size { i == number or @headers[i] == before.headers[i] })
-    and (every i in 0..@short_bodies.size {
-      i == number or @short_bodies[i] == before.short_bodies[i]
-    })
+    and (every i in 0..@headers.size { i == id or @headers[i] == before.headers[i] })
+    and (every i in 0..@short_bodies.size { i == id or @short_bodies[i] == before.short_bodies[i] })
     and every i in 0..@bodies.size {
       start <= i < start + @body_size() or @bodies[i] == before.bodies[i]
     }
 }
 
-proof fn editing_spares_pages(after: Leaves, before: Leaves, number: BlockId) {
-  require before.is_laid_out(), after.has_other_bytes_of(before, number)
-  claim after.differs_only_in(before, number)
+proof fn editing_spares_pages(after: Leaves, before: Leaves, id: BlockId) {
+  require before.is_laid_out(), after.has_other_bytes_of(before, id)
+  claim after.differs_only_in(before, id)
 }

@@ -13,14 +13,12 @@ pub type Occupied { by_limit: SortedMap<Int, BlockId> }
   claim @by_limit.is_valid()
 
 // A leaf that has entries, and its limit.
-pub data Occupant { limit: Int, number: BlockId }
+pub data Occupant { limit: Int, id: BlockId }
 
 pub spec fn Occupied.has(self, occupant: Occupant) -> Bool {
   opaque
 
-  any entry in @by_limit.entries() {
-    entry.key == occupant.limit and entry.value == occupant.number
-  }
+  any entry in @by_limit.entries() { entry.key == occupant.limit and entry.value == occupant.id }
 }
 
 // Whether it has just the leaves that it should.
@@ -31,15 +29,15 @@ pub spec fn Occupied.is_for(self, leaves: Leaves) -> Bool {
 }
 
 pub spec fn Occupant.is_in(self, leaves: Leaves) -> Bool {
-  page = leaves.page(@number)
-  0 < @number < leaves.block_count() and page.has_entries() and page.limit() == @limit
+  page = leaves.page(@id)
+  0 < @id < leaves.block_count() and page.has_entries() and page.limit() == @limit
 }
 
-pub spec fn Occupied.is_update_of(self, before: Occupied, leaves: Leaves, number: BlockId) -> Bool {
+pub spec fn Occupied.is_update_of(self, before: Occupied, leaves: Leaves, id: BlockId) -> Bool {
   every occupant: Occupant {
     @has(occupant)
-      == if number != 0 and occupant.limit == leaves.page(number).limit() {
-        occupant.number == number and occupant.is_in(leaves)
+      == if id != 0 and occupant.limit == leaves.page(id).limit() {
+        occupant.id == id and occupant.is_in(leaves)
       } else {
         before.has(occupant)
       }
@@ -58,27 +56,27 @@ pub fn Occupied.of(leaves: Leaves, areas: ProofOnly<List<Area>>) -> Occupied {
 
   proof limits_differ(leaves, areas)
   var occupied = Occupied()
-  for number in 0..leaves.block_count() {
+  for id in 0..leaves.block_count() {
     // It has just the leaves so far that have entries.
     invariant every occupant: Occupant {
-      occupied.has(occupant) == (occupant.is_in(leaves) and occupant.number < number)
+      occupied.has(occupant) == (occupant.is_in(leaves) and occupant.id < id)
     }
 
-    occupied.update(leaves, u32(number))
+    occupied.update(leaves, u32(id))
   }
 
   occupied
 }
 
 // Records whether a leaf has entries, in place of any leaf that had its limit before.
-pub fn Occupied.update(edit self, leaves: Leaves, number: BlockId) {
-  proved require leaves.page(number).counts_its_entries()
-  claim @is_update_of(old self, leaves, number)
+pub fn Occupied.update(edit self, leaves: Leaves, id: BlockId) {
+  proved require leaves.page(id).counts_its_entries()
+  claim @is_update_of(old self, leaves, id)
 
-  if number == 0 { return }
-  block = leaves.read(number)
+  if id == 0 { return }
+  block = leaves.read(id)
   limit = Int(block.limit())
-  _ = if block.is_empty() { @by_limit.remove(limit) } else { @by_limit.put(limit, number) }
+  _ = if block.is_empty() { @by_limit.remove(limit) } else { @by_limit.put(limit, id) }
 }
 
 // Returns the first leaf with entries that comes after the one with this limit.
@@ -92,5 +90,5 @@ pub fn Occupied.first_after(self, limit: Int) -> Occupant? {
 
   var later = @by_limit.iter().greater_than(limit)
   entry = try later.next()
-  Occupant { limit: entry.key, number: entry.value }
+  Occupant { limit: entry.key, id: entry.value }
 }

@@ -1,12 +1,12 @@
 // A finer guide for the root, once its children are index blocks. Every lookup passes through the
-// root, and this takes most hashes straight to a block's number, with nothing to compare.
+// root, and this takes most hashes straight to a block's id, with nothing to compare.
 import ./entry_key { key_of }
 import ./index { BlockId, Index }
 
 // About one cell in this many has a boundary between two children.
 const cells_per_child = 32
 
-// Any cell may hold this, so it doesn't matter if a block has the same number.
+// Any cell may hold this, so it doesn't matter if a block has the same id.
 const undecided: BlockId = u32.max_value()
 
 // It divides all the hashes into cells of 2^shift.
@@ -16,13 +16,13 @@ type Shift = Int where 0 <= it < 32
 
 pub fn RootGuide.unused() -> RootGuide { RootGuide {} }
 
-// Whether each cell that has a block's number has the right one for all of its hashes.
+// Whether each cell that has a block's id has the right one for all of its hashes.
 pub spec fn RootGuide.is_for(self, root: Index) -> Bool { are_right(@cells, @shift, root) }
 
 spec fn are_right(cells: [BlockId], shift: Shift, root: Index) -> Bool {
   every hash: u32 {
-    if cells.get(hash >> shift) is some(number) {
-      number == undecided or number == root.child_of(key_of(hash, 0)).number
+    if cells.get(hash >> shift) is some(id) {
+      id == undecided or id == root.child_of(key_of(hash, 0)).id
     }
   }
 }
@@ -39,7 +39,7 @@ pub fn RootGuide.new(root: Index) -> RootGuide {
     child = root.reach_at(slot)
     first = (Int(child.low) >> shift) + 1
     end = (Int(child.high) + 1) >> shift
-    if first < end { cells[first..end].fill(child.number) }
+    if first < end { cells[first..end].fill(child.id) }
   }
 
   RootGuide { cells, shift }
@@ -48,9 +48,9 @@ pub fn RootGuide.new(root: Index) -> RootGuide {
 // Returns the child that a hash's first key belongs under, unless it's too close to a boundary.
 pub inline fn RootGuide.child_for(self, hash: u32) -> BlockId? {
   claim every root: Index {
-    if @is_for(root) and result is some(child) { child == root.child_of(key_of(hash, 0)).number }
+    if @is_for(root) and result is some(child) { child == root.child_of(key_of(hash, 0)).id }
   }
 
-  number = @cells[hash >> @shift]
-  if number == undecided { none } else { number }
+  id = @cells[hash >> @shift]
+  if id == undecided { none } else { id }
 }

@@ -13,12 +13,12 @@ test "it agrees with the root, and answers for most hashes" (seed: u64) {
   var keys = hashes.filter(_ => rng.chance(0.3)).map(hash => key_of(hash, u64(rng.below(2))))
   keys = (keys + [0]).sorted()
   keys.dedup()
-  children = List.filled_by(keys.size, slot => Child { lowest: keys[slot], number: u32(slot) })
+  children = List.filled_by(keys.size, slot => Child { lowest: keys[slot], id: u32(slot) })
   root = Index(children, u32.max_value())
   guide = RootGuide(root)
 
   for hash in hashes {
-    if guide.child_for(hash) is some(number) { expect number == root.reach_for_hash(hash).number }
+    if guide.child_for(hash) is some(id) { expect id == root.reach_for_hash(hash).id }
   }
 
   expect guide.cells.count(cell => cell == undecided) <= guide.cells.size / 8

@@ -24,8 +24,8 @@ pub spec fn Area.homes(self) -> Homes {
   Homes { low: hash_below(@span.lowest), scale: @scales.home }
 }
 
-pub spec fn Area.reach(self, number: BlockId) -> Reach {
-  Reach { number, low: hash_below(@span.lowest), high: hash_below(@span.limit), scales: @scales }
+pub spec fn Area.reach(self, id: BlockId) -> Reach {
+  Reach { id, low: hash_below(@span.lowest), high: hash_below(@span.limit), scales: @scales }
 }
 
 pub spec fn are_apart(areas: [Area]) -> Bool {
@@ -62,7 +62,7 @@ pub spec data News {
   sibling: Child? = none,
 }
 
-// The leaves and the index blocks are listed by their numbers.
+// The leaves and the index blocks are listed by their ids.
 pub spec data Shape {
   root: Child,
   height: Int,
@@ -74,7 +74,7 @@ pub spec data Shape {
 pub spec fn Shape.of_one_leaf(scales: Scales) -> Shape {
   area = Area { span: Span { lowest: 0, limit: no_limit }, scales }
   Shape {
-    root: Child { lowest: 0, number: 0, scales },
+    root: Child { lowest: 0, id: 0, scales },
     height: 0,
     areas: [area],
     branches: [],
@@ -126,30 +126,27 @@ spec fn Shape.is_link(self, level: Int, child: Child, span: Span) -> Bool {
 
 pub spec fn Shape.is_block(self, level: Int, child: Child, span: Span) -> Bool {
   if level == 0 {
-    return child.number < @areas.size
-      and @areas[child.number] == Area { span, scales: child.scales }
+    return child.id < @areas.size and @areas[child.id] == Area { span, scales: child.scales }
   }
 
-  child.number < @branches.size
-    and @branches[child.number].level == level
-    and @branches[child.number].span == span
+  child.id < @branches.size
+    and @branches[child.id].level == level
+    and @branches[child.id].span == span
 }
 
 // Whether this is the leaf that a key belongs in, with the right range of hashes and scales.
 pub spec fn Shape.is_leaf_for(self, reach: Reach, key: Int) -> Bool {
-  reach.number < @areas.size
-    and reach == @areas[reach.number].reach(reach.number)
-    and @areas[reach.number].span.covers(key)
+  reach.id < @areas.size
+    and reach == @areas[reach.id].reach(reach.id)
+    and @areas[reach.id].span.covers(key)
 }
 
-pub spec fn Shape.is_branch_for(self, number: Int, key: Int, level: Int) -> Bool {
-  0 <= number < @branches.size
-    and @branches[number].level == level
-    and @branches[number].span.covers(key)
+pub spec fn Shape.is_branch_for(self, id: Int, key: Int, level: Int) -> Bool {
+  0 <= id < @branches.size and @branches[id].level == level and @branches[id].span.covers(key)
 }
 
 pub spec fn Shape.is_block_for(self, reach: Reach, key: Int, level: Int) -> Bool {
-  if level == 0 { @is_leaf_for(reach, key) } else { @is_branch_for(reach.number, key, level) }
+  if level == 0 { @is_leaf_for(reach, key) } else { @is_branch_for(reach.id, key, level) }
 }
 
 // Whether the links down to this level have nothing left to be told.
@@ -161,7 +158,7 @@ pub proof fn root_covers_every_key(shape: Shape, key: EntryKey) {
 }
 
 pub spec fn Shape.root_reach(self) -> Reach {
-  Reach { number: @root.number, low: 0, high: u32.max_value(), scales: @root.scales }
+  Reach { id: @root.id, low: 0, high: u32.max_value(), scales: @root.scales }
 }
 
 // Whether an index block has just what its branch says.
@@ -172,11 +169,11 @@ pub spec fn Branch.is_held_by(self, block: Index) -> Bool {
 }
 
 // The child that an index block chooses for a key covers that key.
-pub proof fn descending(shape: Shape, number: Int, block: Index, key: EntryKey, level: Int) {
+pub proof fn descending(shape: Shape, id: Int, block: Index, key: EntryKey, level: Int) {
   require shape.is_sound(),
-    shape.is_branch_for(number, key, level),
-    shape.branches[number].is_held_by(block)
-  claim block.covers(key) and shape.branches[number].span_of(block.slot_of(key)).covers(key)
+    shape.is_branch_for(id, key, level),
+    shape.branches[id].is_held_by(block)
+  claim block.covers(key) and shape.branches[id].span_of(block.slot_of(key)).covers(key)
   claim if shape.is_settled_to(level - 1) {
     shape.is_block_for(block.reach_of_child(block.slot_of(key)), key, level - 1)
   }

@@ -3,7 +3,7 @@
 part of shape
 
 pub spec fn Shape.without_blocks(height: Int) -> Shape {
-  Shape { root: Child { lowest: 0, number: 0 }, height, areas: [], branches: [], news: News {} }
+  Shape { root: Child { lowest: 0, id: 0 }, height, areas: [], branches: [], news: News {} }
 }
 
 // Whether the blocks so far are sound, and no index block goes beyond this key.

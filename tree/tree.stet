@@ -66,7 +66,7 @@ pub fn Tree.new(block_size: BlockSize, max_blocks: BlockLimit) -> Tree {
   claim result.block_count() == 1 and result.do_blocks_fit()
 
   (leaves, scales) = Leaves.with_first_leaf(block_size)
-  root = Reach { number: 0, low: 0, high: u32.max_value(), scales }
+  root = Reach { id: 0, low: 0, high: u32.max_value(), scales }
   plan = Plan { shape: proof_only(Shape.of_one_leaf(scales)) }
   Tree {
     root,
@@ -99,8 +99,8 @@ inline fn Tree.parent_for_hash(self, hash: u32) -> BlockId {
   proved require @is_sound() and @height >= 1
   claim @shape().is_branch_for(result, key_of(hash, 0), 1)
 
-  if @height == 1 { return @root.number }
-  if @height == 2 and @guided_child(hash) is some(number) { return number }
+  if @height == 1 { return @root.id }
+  if @height == 2 and @guided_child(hash) is some(id) { return id }
   @descend_to_parent(hash)
 }
 
@@ -109,19 +109,19 @@ fn Tree.descend_to_parent(self, hash: u32) -> BlockId {
   claim @shape().is_branch_for(result, key_of(hash, 0), 1)
 
   proof shapes.root_covers_every_key(@shape(), key_of(hash, 0))
-  var number = @guided_child(hash) else @child_for_hash(@root.number, hash).number
+  var id = @guided_child(hash) else @child_for_hash(@root.id, hash).id
   for depth in 2..@height {
-    invariant @shape().is_branch_for(number, key_of(hash, 0), @height + 1 - depth)
+    invariant @shape().is_branch_for(id, key_of(hash, 0), @height + 1 - depth)
 
-    number = @child_for_hash(number, hash).number
+    id = @child_for_hash(id, hash).id
   }
 
-  number
+  id
 }
 
 inline fn Tree.guided_child(self, hash: u32) -> BlockId? {
   proved require @is_sound() and @height >= 2
-  claim if result is some(number) { @shape().is_branch_for(number, key_of(hash, 0), @height - 1) }
+  claim if result is some(id) { @shape().is_branch_for(id, key_of(hash, 0), @height - 1) }
 
   @root_guide.child_for(hash)
 }
@@ -148,8 +148,8 @@ fn Tree.block_for_key(self, key: EntryKey, level: Size = 0) -> Reach {
     // Each block on the way down covers the key.
     invariant @shape().is_block_for(reach, key, @height - depth)
 
-    block = @indexes[reach.number]
-    proof shapes.descending(@shape(), reach.number, block, key, @height - depth)
+    block = @indexes[reach.id]
+    proof shapes.descending(@shape(), reach.id, block, key, @height - depth)
     reach = block.reach_at(block.slot_for_key(key))
   }
 
@@ -161,7 +161,7 @@ inline fn Tree.place_of(self, key: EntryKey) -> Place {
   claim @is_place_for(result, key)
 
   reach = @block_for_key(key)
-  Place { reach, at: @leaves.read(reach.number).position_of_key(reach, key) }
+  Place { reach, at: @leaves.read(reach.id).position_of_key(reach, key) }
 }
 
 // Looks for a name that has this hash, and counts the blocks that it reads.
@@ -189,7 +189,7 @@ inline fn Tree.probe(self, hash: u32, name: [u8], will_insert: Bool) -> Outcome?
   claim if result is some(outcome) { @is_outcome(outcome, hash, name) }
 
   reach = @leaf_for_hash(hash)
-  block = @leaves.read(reach.number)
+  block = @leaves.read(reach.id)
   if will_insert { block.prefetch_new_record(name) } else { block.prefetch_entry(reach, hash) }
   (at, slot) = block.probe(reach, hash)
   place = Place { reach, at }
@@ -198,7 +198,7 @@ inline fn Tree.probe(self, hash: u32, name: [u8], will_insert: Bool) -> Outcome?
   if hash < reach.high {
     if slots.hash(slot) != hash {
       proof leaf.hash_ends_at(block.page(), homes_of(reach), hash, at, at)
-      proof chain.rest_lies_ahead(@leaves, @shape().areas, reach.number, at, key_of(hash, 0))
+      proof chain.rest_lies_ahead(@leaves, @shape().areas, reach.id, at, key_of(hash, 0))
 
       return Outcome.absent(Vacancy { place, ordinal: 0 })
     }
@@ -236,26 +236,26 @@ fn Tree.scan(self, hash: u32, name: [u8]) -> Scan {
   spec areas = @shape().areas
   first_key = key_of(hash, 0)
   first_leaf = @leaf_for_hash(hash)
-  var number = first_leaf.number, start = @leaves.read(number).position_of_hash(first_leaf, hash)
+  var id = first_leaf.id, start = @leaves.read(id).position_of_hash(first_leaf, hash)
   var reads = @height + 1, ordinal: u64 = 0
   spec var bound: Int = first_key
   loop {
-    decreases no_limit - areas[number].span.limit
+    decreases no_limit - areas[id].span.limit
 
     // It has passed just the entries whose keys are below `bound`.
-    invariant @leaves.divides_at(areas, number, start, bound)
-    invariant @leaves.page(number).is_place_for(areas[number].homes(), start, first_key)
+    invariant @leaves.divides_at(areas, id, start, bound)
+    invariant @leaves.page(id).is_place_for(areas[id].homes(), start, first_key)
       and first_key <= bound
     invariant @is_ruled_out_below(bound, hash, name, ordinal)
 
-    block = @leaves.read(number)
+    block = @leaves.read(id)
     var at = start
     while at < block.slot_count() {
-      invariant start <= at and first_key <= bound and @leaves.divides_at(areas, number, at, bound)
+      invariant start <= at and first_key <= bound and @leaves.divides_at(areas, id, at, bound)
 
       slot = block.slot(at)
       if slot == empty or slots.hash(slot) != hash { break }
-      proof chain.passing_an_entry(@leaves, areas, number, at, bound)
+      proof chain.passing_an_entry(@leaves, areas, id, at, bound)
       key = block.key(slot)
       if block.inode_if_named(slot, name) is some(inode) {
         return Scan { lookup: Lookup { inode, reads }, ordinal: key - first_key }
@@ -266,9 +266,9 @@ fn Tree.scan(self, hash: u32, name: [u8]) -> Scan {
       at += 1
     }
 
-    proof leaf.hash_ends_at(block.page(), areas[number].homes(), hash, start, at)
+    proof leaf.hash_ends_at(block.page(), areas[id].homes(), hash, start, at)
     if block.is_last() or hash_of(block.limit()) != hash {
-      proof chain.rest_lies_ahead(@leaves, areas, number, at, bound)
+      proof chain.rest_lies_ahead(@leaves, areas, id, at, bound)
       prove block.is_last() or hash_of(block.limit()) > hash
       prove every i in at..block.page().table.size {
         block.page().table[i] == empty or slots.hash(block.page().table[i]) > hash
@@ -282,9 +282,9 @@ fn Tree.scan(self, hash: u32, name: [u8]) -> Scan {
     }
 
     prove every i in at..block.page().table.size { block.page().table[i] == empty }
-    proof chain.passing_a_leaf(@leaves, areas, number, at, bound)
+    proof chain.passing_a_leaf(@leaves, areas, id, at, bound)
     prove areas[block.next()].span.lowest == block.limit()
-    (number, start) = (block.next(), 0)
+    (id, start) = (block.next(), 0)
     reads += 1
   }
 }
@@ -295,8 +295,8 @@ pub fn Tree.seek(self, key: EntryKey) -> Cursor {
   claim every entry: Stored { result.has(entry) == (@has(entry) and entry.key >= key) }
 
   Place { reach, at } = @place_of(key)
-  spec progress = Progress { areas: @shape().areas, number: reach.number, at, key: Int(key) }
-  Cursor(@leaves, @occupied, @leaves.read(reach.number), at, proof_only(progress))
+  spec progress = Progress { areas: @shape().areas, id: reach.id, at, key: Int(key) }
+  Cursor(@leaves, @occupied, @leaves.read(reach.id), at, proof_only(progress))
 }
 
 // Adds a name at the vacancy that a search for it has just returned. A failure changes nothing.
@@ -327,7 +327,7 @@ pub inline fn Tree.insert(edit self, vacancy: Vacancy, hash: u32, name: [u8], in
   ordinal = Ordinal.of(vacancy.ordinal) else fail NoSpace {}
   entry = leaf.Entry { key: key_of(hash, ordinal), name, inode }
   place = vacancy.place
-  block = @leaves.read(place.reach.number)
+  block = @leaves.read(place.reach.id)
   prove every slot in block.page().table { slot == empty or @has(block.page().entry(slot)) }
   prove had_room == block.has_room(name)
   if not block.has_room(name) {
@@ -337,13 +337,13 @@ pub inline fn Tree.insert(edit self, vacancy: Vacancy, hash: u32, name: [u8], in
     @refill_for(place, entry)
   }
 
-  @ledger.mark(:leaf(place.reach.number))
+  @ledger.mark(:leaf(place.reach.id))
 }
 
 // Adds an entry to its leaf as that stands. Returns false if the leaf isn't ready for it.
 inline fn Tree.insert_in_place(edit self, place: Place, entry: leaf.Entry) -> Bool {
   proved require @is_sound() and @has_vacancy(place, entry.key)
-  proved require @leaves.page(place.reach.number).has_room(entry.name, @block_size())
+  proved require @leaves.page(place.reach.id).has_room(entry.name, @block_size())
   claim @is_sound() and @block_count() == (old self).block_count()
   claim if (old self).do_blocks_fit() and leaf.fits_twice(entry.name, @block_size()) {
     @do_blocks_fit()
@@ -355,11 +355,11 @@ inline fn Tree.insert_in_place(edit self, place: Place, entry: leaf.Entry) -> Bo
     @has_vacancy(place, entry.key) and every each: Stored { @has(each) == (old self).has(each) }
   }
 
-  is_ready = @leaves.make_ready(place.reach.number, entry.name)
+  is_ready = @leaves.make_ready(place.reach.id, entry.name)
   if is_ready {
-    was_empty = @leaves.read(place.reach.number).is_empty()
+    was_empty = @leaves.read(place.reach.id).is_empty()
     @leaves.insert(place.reach, place.at, entry)
-    if was_empty { @occupied.update(@leaves, place.reach.number) }
+    if was_empty { @occupied.update(@leaves, place.reach.id) }
   }
 
   proof editing_is_sound(self, old self, place.reach, entry.key)
@@ -369,7 +369,7 @@ inline fn Tree.insert_in_place(edit self, place: Place, entry: leaf.Entry) -> Bo
 // Adds an entry to a leaf that has room for it but isn't ready, by writing the leaf afresh.
 fn Tree.refill_for(edit self, place: Place, entry: leaf.Entry) {
   proved require @is_sound() and @has_vacancy(place, entry.key)
-  proved require @leaves.page(place.reach.number).has_room(entry.name, @block_size())
+  proved require @leaves.page(place.reach.id).has_room(entry.name, @block_size())
   claim @is_sound() and @adds(old self, entry.stored())
   claim @block_count() == (old self).block_count()
   claim if (old self).do_blocks_fit() and leaf.fits_twice(entry.name, @block_size()) {
@@ -377,8 +377,8 @@ fn Tree.refill_for(edit self, place: Place, entry: leaf.Entry) {
   }
 
   scales = @leaves.refill(place.reach, place.at, entry)
-  @occupied.update(@leaves, place.reach.number)
-  proof chain.editing_keeps_chain(@leaves, old @leaves, @shape().areas, place.reach.number, scales)
+  @occupied.update(@leaves, place.reach.id)
+  proof chain.editing_keeps_chain(@leaves, old @leaves, @shape().areas, place.reach.id, scales)
   proof occupancy.editing_keeps_occupants(
     @occupied,
     old @occupied,
@@ -388,7 +388,7 @@ fn Tree.refill_for(edit self, place: Place, entry: leaf.Entry) {
     Reach { ..place.reach, scales },
   )
   proof shapes.refilling_is_sound(@shape(), place.reach, entry.key, scales)
-  @plan.shape = proof_only(@shape().refilled(place.reach.number, entry.key, scales))
+  @plan.shape = proof_only(@shape().refilled(place.reach.id, entry.key, scales))
   @set_scales(entry.key, scales)
 }
 
@@ -406,12 +406,12 @@ fn Tree.set_scales(edit self, key: EntryKey, scales: Scales) {
     return
   }
 
-  number = @block_for_key(key, 1).number
-  proof shapes.descending(@shape(), number, @indexes[number], key, 1)
-  slot = @indexes[number].slot_for_key(key)
-  @indexes[number].set_scales(slot, scales)
-  proof shapes.scaling_is_sound(@shape(), number, slot, scales)
-  @plan.shape = proof_only(@shape().with_scales(number, slot, scales))
+  id = @block_for_key(key, 1).id
+  proof shapes.descending(@shape(), id, @indexes[id], key, 1)
+  slot = @indexes[id].slot_for_key(key)
+  @indexes[id].set_scales(slot, scales)
+  proof shapes.scaling_is_sound(@shape(), id, slot, scales)
+  @plan.shape = proof_only(@shape().with_scales(id, slot, scales))
 }
 
 // Counts the blocks that `split_for` would add: one for each that splits, and two for the root.
@@ -422,7 +422,7 @@ fn Tree.blocks_to_split(self, key: EntryKey) -> Int {
   for level in 1..@height + 1 {
     invariant @split_size(key, level) == @split_size(key, 1)
 
-    parent = @block_for_key(key, level).number
+    parent = @block_for_key(key, level).id
     proof one_branch_decides(self, parent, key, level)
     if @indexes[parent].count() < index.max_children(@leaves.block_size) { return level }
   }
@@ -440,9 +440,9 @@ fn Tree.split_for(edit self, place: Place, entry: leaf.Entry) {
   }
 
   (scales, upper) = @leaves.split(place.reach, place.at, entry)
-  @occupied.update(@leaves, place.reach.number)
+  @occupied.update(@leaves, place.reach.id)
   spec midway = @occupied
-  @occupied.update(@leaves, upper.number)
+  @occupied.update(@leaves, upper.id)
   proof chain.splitting_keeps_chain(
     @leaves,
     old @leaves,
@@ -453,7 +453,7 @@ fn Tree.split_for(edit self, place: Place, entry: leaf.Entry) {
     upper,
   )
   proof shapes.splitting_leaf_is_sound(@shape(), place.reach, entry.key, scales, upper)
-  @plan.shape = proof_only(@shape().with_leaf_split(place.reach.number, entry.key, scales, upper))
+  @plan.shape = proof_only(@shape().with_leaf_split(place.reach.id, entry.key, scales, upper))
   proof occupancy.splitting_keeps_occupants(
     @occupied,
     midway,
@@ -461,8 +461,8 @@ fn Tree.split_for(edit self, place: Place, entry: leaf.Entry) {
     @leaves,
     old @leaves,
     @shape().areas,
-    place.reach.number,
-    upper.number,
+    place.reach.id,
+    upper.id,
   )
   @set_scales(entry.key, scales)
   proof same_split_size(self, old self, entry.key, 1)
@@ -487,16 +487,15 @@ fn Tree.link_new_leaf(edit self, key: EntryKey, upper: Child) {
       @is_full_at(key, above) == (old self).is_full_at(key, above)
     }
 
-    number = @adopt(key, level, sibling)
-    if @indexes[number].count() <= index.max_children(@leaves.block_size) { return }
-    sibling = @split_index(number, proof_only(key), proof_only(level))
+    id = @adopt(key, level, sibling)
+    if @indexes[id].count() <= index.max_children(@leaves.block_size) { return }
+    sibling = @split_index(id, proof_only(key), proof_only(level))
   }
 
   @add_root(sibling)
 }
 
-// Adds a child's new sibling to the index block that has this key and level, and returns its
-// number.
+// Adds a child's new sibling to the index block that has this key and level, and returns its id.
 fn Tree.adopt(edit self, key: EntryKey, level: Size, sibling: Child) -> BlockId {
   proved require @has_news(News { level: level - 1, key, sibling }) and 1 <= level <= @height
   claim @is_sound()
@@ -509,42 +508,42 @@ fn Tree.adopt(edit self, key: EntryKey, level: Size, sibling: Child) -> BlockId 
     @is_full_at(key, above) == (old self).is_full_at(key, above)
   }
 
-  number = @block_for_key(key, level).number
-  spec slot = @indexes[number].slot_of(key)
+  id = @block_for_key(key, level).id
+  spec slot = @indexes[id].slot_of(key)
   proof {
-    shapes.sibling_starts_within_link(@shape(), number, slot, sibling)
-    shapes.adopting_is_sound(@shape(), number, slot, sibling)
+    shapes.sibling_starts_within_link(@shape(), id, slot, sibling)
+    shapes.adopting_is_sound(@shape(), id, slot, sibling)
     shapes.root_is_on_top(@shape())
-    one_branch_decides(self, number, key, level)
+    one_branch_decides(self, id, key, level)
   }
 
-  @indexes[number].insert(sibling)
-  @ledger.mark(:index(number))
-  @plan.shape = proof_only(@shape().with_sibling(number, slot, sibling))
+  @indexes[id].insert(sibling)
+  @ledger.mark(:index(id))
+  @plan.shape = proof_only(@shape().with_sibling(id, slot, sibling))
   if level == @height { @update_root_guide() }
-  number
+  id
 }
 
 // Moves the upper half of an index block to a new one, which has no parent yet.
 fn Tree.split_index(
   edit self,
-  number: BlockId,
+  id: BlockId,
   key: ProofOnly<EntryKey>,
   level: ProofOnly<Size>,
 ) -> Child {
   proved require @is_sound()
-    and @shape().is_branch_for(number, key, level)
-    and @indexes[number].count() >= 2
+    and @shape().is_branch_for(id, key, level)
+    and @indexes[id].count() >= 2
   claim @has_news(News { level, key, sibling: result }) and @indexes.size == old @indexes.size + 1
-  claim if (old self).do_indexes_fit_but(number) { @do_indexes_fit() }
+  claim if (old self).do_indexes_fit_but(id) { @do_indexes_fit() }
   claim every above in level + 1..@height + 1 {
     @is_full_at(key, above) == (old self).is_full_at(key, above)
   }
 
-  upper = @indexes[number].split()
-  sibling = Child { lowest: upper.child_at(0).lowest, number: @add_index(upper) }
-  proof shapes.splitting_branch_is_sound(@shape(), number, key, level, sibling)
-  @plan.shape = proof_only(@shape().with_branch_split(number, key, sibling))
+  upper = @indexes[id].split()
+  sibling = Child { lowest: upper.child_at(0).lowest, id: @add_index(upper) }
+  proof shapes.splitting_branch_is_sound(@shape(), id, key, level, sibling)
+  @plan.shape = proof_only(@shape().with_branch_split(id, key, sibling))
   sibling
 }
 
@@ -554,12 +553,12 @@ fn Tree.add_root(edit self, sibling: Child) {
   claim @is_sound() and @indexes.size == old @indexes.size + 1
   claim if (old self).do_indexes_fit() { @do_indexes_fit() }
 
-  old_root = Child { lowest: 0, number: @root.number, scales: @root.scales }
-  number = @add_index(Index([old_root, sibling], @root.high))
-  @root = Reach { ..@root, number, scales: Scales {} }
+  old_root = Child { lowest: 0, id: @root.id, scales: @root.scales }
+  id = @add_index(Index([old_root, sibling], @root.high))
+  @root = Reach { ..@root, id, scales: Scales {} }
   @height += 1
-  proof shapes.growing_is_sound(@shape(), number, sibling)
-  @plan.shape = proof_only(@shape().with_new_root(number, sibling))
+  proof shapes.growing_is_sound(@shape(), id, sibling)
+  @plan.shape = proof_only(@shape().with_new_root(id, sibling))
   @update_root_guide()
 }
 
@@ -567,7 +566,7 @@ fn Tree.update_root_guide(edit self) {
   proved require @follows_shape()
   claim @has_right_guide()
 
-  if @height >= 2 { @root_guide = RootGuide(@indexes[@root.number]) }
+  if @height >= 2 { @root_guide = RootGuide(@indexes[@root.id]) }
 }
 
 fn Tree.add_index(edit self, take block: Index) -> BlockId {
@@ -597,9 +596,9 @@ pub fn Tree.set_inode(edit self, place: Place, inode: u64) {
   }
 
   @leaves.set_inode(place.reach, place.at, inode)
-  prove @leaves.page(place.reach.number).has(Stored { ..changed, inode })
+  prove @leaves.page(place.reach.id).has(Stored { ..changed, inode })
   proof editing_is_sound(self, old self, place.reach, changed.key)
-  @ledger.mark(:leaf(place.reach.number))
+  @ledger.mark(:leaf(place.reach.id))
 }
 
 pub inline fn Tree.remove(edit self, place: Place) {
@@ -610,11 +609,11 @@ pub inline fn Tree.remove(edit self, place: Place) {
   claim every entry: Stored { @has(entry) == ((old self).has(entry) and entry != removed) }
 
   // It frees just that entry's room, and every block keeps its range.
-  claim @shape() == (old self).shape() and @leaves.differs_only_in(old @leaves, place.reach.number)
-  claim @leaves.page(place.reach.number).drops((old @leaves).page(place.reach.number), removed)
+  claim @shape() == (old self).shape() and @leaves.differs_only_in(old @leaves, place.reach.id)
+  claim @leaves.page(place.reach.id).drops((old @leaves).page(place.reach.id), removed)
 
   @leaves.remove(place.reach, place.at)
-  if @leaves.read(place.reach.number).is_empty() { @occupied.update(@leaves, place.reach.number) }
+  if @leaves.read(place.reach.id).is_empty() { @occupied.update(@leaves, place.reach.id) }
   proof editing_is_sound(self, old self, place.reach, removed.key)
-  @ledger.mark(:leaf(place.reach.number))
+  @ledger.mark(:leaf(place.reach.id))
 }

@@ -1,7 +1,7 @@
 import random
 
 // A leaf, with the keys that the index sends to it and the bytes that its entries need.
-data LeafSummary { number: BlockId, lowest: EntryKey, limit: EntryKey, used: Int }
+data LeafSummary { id: BlockId, lowest: EntryKey, limit: EntryKey, used: Int }
 
 // Checks the blocks under this one, whose keys have to be in lowest..limit, and lists their leaves.
 fn checked_leaves(
@@ -13,7 +13,7 @@ fn checked_leaves(
 ) -> List<LeafSummary> {
   expect reach.low == entry_key.hash_below(lowest) and reach.high == entry_key.hash_below(limit)
   if level == 0 {
-    block = tree.leaves.read(reach.number)
+    block = tree.leaves.read(reach.id)
     var entries = List<leaf.Entry>()
     for at in 0..block.slot_count() {
       if block.slot(at) == empty { continue }
@@ -26,10 +26,10 @@ fn checked_leaves(
     expect block.limit() == limit and block.is_last() == (limit == no_limit)
     expect block.is_empty() == entries.is_empty()
     used = 20 + entries.sum(entry => 20 + entry.name.size)
-    return [LeafSummary { number: reach.number, lowest, limit, used }]
+    return [LeafSummary { id: reach.id, lowest, limit, used }]
   }
 
-  block = tree.indexes[reach.number]
+  block = tree.indexes[reach.id]
   keys = List.filled_by(block.count(), slot => block.child_at(slot).lowest) + [limit]
   expect_in_order(lowest, keys)
   expect keys[0] == lowest and 2 <= block.count() <= (tree.leaves.block_size - 20) / 12
@@ -39,7 +39,7 @@ fn checked_leaves(
   }
 
   for i in 1..leaves.size {
-    expect tree.leaves.read(leaves[i - 1].number).next() == leaves[i].number
+    expect tree.leaves.read(leaves[i - 1].id).next() == leaves[i].id
   }
 
   leaves
@@ -59,22 +59,22 @@ test "the tree stays sound, and grows exactly when a leaf overflows" (
   hashes: HashCount,
 ) {
   var rng = random.new(seed), tree = Tree(block_size, most_blocks)
-  names = List.filled_by(120, id => List.filled(1 + rng.below(tree.max_name_size()), u8(id)))
+  names = List.filled_by(120, n => List.filled(1 + rng.below(tree.max_name_size()), u8(n)))
   var leaves = checked_leaves(tree, tree.root, tree.height, 0, no_limit)
   for _ in 0..200 {
-    id = rng.below(names.size)
-    hash = u32(id % hashes)
+    n = rng.below(names.size)
+    hash = u32(n % hashes)
     before = tree.block_count()
-    match tree.search(hash, names[id]) {
+    match tree.search(hash, names[n]) {
       :found(found) => {
-        expect found.inode == u64(id)
+        expect found.inode == u64(n)
         tree.remove(found.place)
       }
       :absent(vacancy) => {
         key = key_of(hash, vacancy.ordinal)
         home = try leaves.first_where(each => each.lowest <= key < each.limit)
-        tree.insert(vacancy, hash, names[id], u64(id))
-        expect (tree.block_count() > before) == (home.used + 20 + names[id].size > block_size)
+        tree.insert(vacancy, hash, names[n], u64(n))
+        expect (tree.block_count() > before) == (home.used + 20 + names[n].size > block_size)
       }
     }
 
@@ -91,11 +91,11 @@ test "a name is refused once its hash has no ordinals left" {
 
 // Returns a copy that panics if it reads an index block off the way down to a hash's first key.
 fn with_one_path(tree: Tree, hash: u32) -> Tree {
-  path = List.filled_by(tree.height, level => tree.block_for_key(key_of(hash, 0), level + 1).number)
-  unreadable = Index([Child { lowest: no_limit, number: u32.max_value() }], u32.max_value())
+  path = List.filled_by(tree.height, level => tree.block_for_key(key_of(hash, 0), level + 1).id)
+  unreadable = Index([Child { lowest: no_limit, id: u32.max_value() }], u32.max_value())
   var pruned = copy tree
-  for number in 0..tree.indexes.size {
-    if not path.has(u32(number)) { pruned.indexes[number] = unreadable }
+  for id in 0..tree.indexes.size {
+    if not path.has(u32(id)) { pruned.indexes[id] = unreadable }
   }
 
   pruned
@@ -106,14 +106,14 @@ test "a lookup reads no index block that it doesn't count" (
   hashes: HashCount,
 ) {
   var tree = Tree(block_size, most_blocks)
-  for id in 0..100 {
-    hash = u32(id % hashes)
-    :absent(vacancy) = tree.search(hash, [u8(id)]) else panic("the names differ")
-    tree.insert(vacancy, hash, [u8(id)], u64(id))
+  for n in 0..100 {
+    hash = u32(n % hashes)
+    :absent(vacancy) = tree.search(hash, [u8(n)]) else panic("the names differ")
+    tree.insert(vacancy, hash, [u8(n)], u64(n))
   }
 
-  for id in 0..110 {
-    hash = u32(id % hashes)
-    expect with_one_path(tree, hash).look_up(hash, [u8(id)]) == tree.look_up(hash, [u8(id)])
+  for n in 0..110 {
+    hash = u32(n % hashes)
+    expect with_one_path(tree, hash).look_up(hash, [u8(n)]) == tree.look_up(hash, [u8(n)])
   }
 }

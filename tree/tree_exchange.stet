@@ -54,7 +54,7 @@ pub inline fn Tree.exchange(
   proof removing_frees_room(self, old self, leaving, reach, key, name)
 
   // The removal may have moved this leaf's slots.
-  at = @leaves.read(reach.number).position_of_key(reach, key)
+  at = @leaves.read(reach.id).position_of_key(reach, key)
   prove @is_place_for(Place { reach, at }, key)
 
   // The key is free now, even if it was the old entry's, and each lower one is still taken.
@@ -93,7 +93,7 @@ inline fn Tree.destination(self, leaving: Place, vacancy: Vacancy, hash: u32) ->
     }
   }
 
-  block = @leaves.read(leaving.reach.number)
+  block = @leaves.read(leaving.reach.id)
   freed = block.key(block.slot(leaving.at))
   if hash_of(freed) == hash and ordinal_of(freed) < vacancy.ordinal {
     return Destination { reach: leaving.reach, ordinal: try Ordinal.of(ordinal_of(freed)) }
@@ -104,19 +104,16 @@ inline fn Tree.destination(self, leaving: Place, vacancy: Vacancy, hash: u32) ->
 
 // Whether a leaf will have room for a name once an entry has gone, from that leaf or another.
 inline fn Tree.will_have_room(self, leaving: Place, reach: Reach, name: [u8]) -> Bool {
-  proved require @is_sound() and @has_entry_at(leaving) and reach.number < @leaves.block_count()
+  proved require @is_sound() and @has_entry_at(leaving) and reach.id < @leaves.block_count()
   claim every key: EntryKey {
     if @shape().is_leaf_for(reach, key) {
       result == @has_room_without(@entry_at(leaving), key, name)
     }
   }
 
-  proof leaf.page_counts_its_entries(
-    @leaves.page(reach.number),
-    @shape().areas[reach.number].homes(),
-  )
-  block = @leaves.read(reach.number)
-  if reach.number == leaving.reach.number {
+  proof leaf.page_counts_its_entries(@leaves.page(reach.id), @shape().areas[reach.id].homes())
+  block = @leaves.read(reach.id)
+  if reach.id == leaving.reach.id {
     block.has_room_without(leaving.at, name)
   } else {
     block.has_room(name)
@@ -133,19 +130,19 @@ proof fn removing_frees_room(
   name: [u8],
 ) {
   spec gone = before.entry_at(leaving)
-  spec number = leaving.reach.number
+  spec id = leaving.reach.id
 
   require before.is_sound(), before.has_entry_at(leaving), before.shape().is_leaf_for(reach, key)
   require after.is_sound(),
     after.shape() == before.shape(),
     after.block_size() == before.block_size()
-  require after.leaves.differs_only_in(before.leaves, number)
-  require after.leaves.page(number).drops(before.leaves.page(number), gone)
+  require after.leaves.differs_only_in(before.leaves, id)
+  require after.leaves.page(id).drops(before.leaves.page(id), gone)
 
   claim after.blocks_needed(key, name) == before.blocks_needed_without(gone, key, name)
 
-  homes = before.shape().areas[reach.number].homes()
-  leaf.page_counts_its_entries(before.leaves.page(reach.number), homes)
-  leaf.page_counts_its_entries(after.leaves.page(reach.number), homes)
+  homes = before.shape().areas[reach.id].homes()
+  leaf.page_counts_its_entries(before.leaves.page(reach.id), homes)
+  leaf.page_counts_its_entries(after.leaves.page(reach.id), homes)
   same_split_size(after, before, key, 1)
 }

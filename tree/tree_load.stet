@@ -23,7 +23,7 @@ pub fn Tree.load<E>(label: Label, read_block: fn(BlockNumber) -> List<u8> fails 
   proof shapes.rooting_is_sound(shape, top)
   proof chain.chain_is_whole(leaves, shape.areas)
   var tree = Tree {
-    root: Reach { number: top.number, low: 0, high: u32.max_value(), scales: top.scales },
+    root: Reach { id: top.id, low: 0, high: u32.max_value(), scales: top.scales },
     height: label.height,
     indexes,
     root_guide: RootGuide.unused(),
@@ -56,9 +56,9 @@ spec fn Loader.has_reached(self, key: Int) -> Bool {
     and @leaves.block_size == @label.block_size
     and @leaves.is_chain_to(@shape.areas, key)
     and @indexes.size == @shape.branches.size
-    and every number in 0..@indexes.size {
-      @shape.branches[number].is_held_by(@indexes[number])
-        and do_children_fit(@shape.branches[number].children.size, @label.block_size)
+    and every id in 0..@indexes.size {
+      @shape.branches[id].is_held_by(@indexes[id])
+        and do_children_fit(@shape.branches[id].children.size, @label.block_size)
     }
 }
 
@@ -142,12 +142,12 @@ fn Loader.add_index(edit self, children: [Child], subtree: Subtree, digest: u64)
   @indexes.push(Index(children, hash_below(subtree.limit)))
   proof shapes.adding_branch_is_sound(@shape, branch)
   @shape = proof_only(@shape.with_branch(branch))
-  Child { lowest: subtree.lowest, number: u32(@indexes.size - 1) }
+  Child { lowest: subtree.lowest, id: u32(@indexes.size - 1) }
 }
 
 // Returns the number that a key's leaf has on the caller's disk, in a tree that was just loaded.
 pub fn Tree.saved_leaf_for(self, key: EntryKey) -> BlockNumber {
   proved require @is_sound()
 
-  @saved_number(@block_for_key(key).number, 0)
+  @saved_number(@block_for_key(key).id, 0)
 }

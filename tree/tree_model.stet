@@ -25,7 +25,7 @@ spec fn Tree.follows_shape(self) -> Bool {
     and @leaves.is_chain(@shape().areas)
     and @occupied.is_for(@leaves)
     and @indexes.size == @shape().branches.size
-    and every number in 0..@indexes.size { @shape().branches[number].is_held_by(@indexes[number]) }
+    and every id in 0..@indexes.size { @shape().branches[id].is_held_by(@indexes[id]) }
 }
 
 // Whether this news is all that keeps it from being sound. A root that has split needs no guide.
@@ -34,16 +34,16 @@ spec fn Tree.has_news(self, news: News) -> Bool {
 }
 
 spec fn Tree.has_right_guide(self) -> Bool {
-  @height < 2 or (@root.number < @indexes.size and @root_guide.is_for(@indexes[@root.number]))
+  @height < 2 or (@root.id < @indexes.size and @root_guide.is_for(@indexes[@root.id]))
 }
 
 pub spec fn Tree.entry_at(self, place: Place) -> Stored {
-  page = @leaves.page(place.reach.number)
+  page = @leaves.page(place.reach.id)
   page.entry(page.table.get(place.at) else empty)
 }
 
 pub spec fn Tree.has_entry_at(self, place: Place) -> Bool {
-  @leaves.page(place.reach.number).is_live(place.at)
+  @leaves.page(place.reach.id).is_live(place.at)
     and @shape().is_leaf_for(place.reach, @entry_at(place).key)
     and @has(@entry_at(place))
 }
@@ -51,7 +51,7 @@ pub spec fn Tree.has_entry_at(self, place: Place) -> Bool {
 // Whether this is where a key's entry is, or else where it would go.
 spec fn Tree.is_place_for(self, place: Place, key: EntryKey) -> Bool {
   @shape().is_leaf_for(place.reach, key)
-    and @leaves.page(place.reach.number).is_place_for(homes_of(place.reach), place.at, key)
+    and @leaves.page(place.reach.id).is_place_for(homes_of(place.reach), place.at, key)
 }
 
 // Whether the vacancy has a hash's lowest free ordinal, and the place for that key.
@@ -110,8 +110,8 @@ pub spec fn Tree.adds(self, before: Tree, added: Stored) -> Bool {
 
 // An edit within one leaf leaves the tree sound, and the other leaves' entries alone.
 proof fn editing_is_sound(after: Tree, before: Tree, reach: Reach, key: EntryKey) {
-  spec now = after.leaves.page(reach.number)
-  spec was = before.leaves.page(reach.number)
+  spec now = after.leaves.page(reach.id)
+  spec was = before.leaves.page(reach.id)
 
   require before.is_sound(), before.shape().is_leaf_for(reach, key)
   require identical(after, Tree { ..before, leaves: after.leaves, occupied: after.occupied }),
@@ -120,7 +120,7 @@ proof fn editing_is_sound(after: Tree, before: Tree, reach: Reach, key: EntryKey
     if now.has(entry) { was.has(entry) or entry.key == key }
   }
 
-  require after.occupied.is_update_of(before.occupied, after.leaves, reach.number)
+  require after.occupied.is_update_of(before.occupied, after.leaves, reach.id)
     or (identical(after.occupied, before.occupied) and now.has_entries() == was.has_entries())
 
   claim after.is_sound()
@@ -129,7 +129,7 @@ proof fn editing_is_sound(after: Tree, before: Tree, reach: Reach, key: EntryKey
   }
 
   areas = before.shape().areas
-  chain.editing_keeps_chain(after.leaves, before.leaves, areas, reach.number, reach.scales)
+  chain.editing_keeps_chain(after.leaves, before.leaves, areas, reach.id, reach.scales)
   occupancy.editing_keeps_occupants(
     after.occupied, before.occupied, after.leaves, before.leaves, areas, reach,
   )

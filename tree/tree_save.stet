@@ -11,8 +11,8 @@ pub fn Tree.save<E>(edit self, seed_check: u64?, write: fn(Write) fails E) fails
   @ledger.enter_new_blocks(@leaves.block_count(), @indexes.size)
   for block in @ledger.due_in_order() {
     bytes = match block {
-      :leaf(at) => @leaf_bytes(at)
-      :index(at) => @index_bytes(at)
+      :leaf(id) => @leaf_bytes(id)
+      :index(id) => @index_bytes(id)
     }
 
     @ledger.set_digest(block, digest_of(bytes))
@@ -42,7 +42,7 @@ fn Tree.label(self, seed_check: u64?) -> Label {
     block_size: @leaves.block_size,
     max_blocks: @max_blocks,
     block_count: @block_count(),
-    root: @saved_number(@root.number, @height),
+    root: @saved_number(@root.id, @height),
     height: @height,
     seed_check,
     digest: @ledger.digest,
@@ -50,14 +50,14 @@ fn Tree.label(self, seed_check: u64?) -> Label {
 }
 
 // Returns the number that a block at this level has on the caller's disk.
-fn Tree.saved_number(self, number: BlockId, level: Size) -> BlockNumber {
-  @ledger.number_of(if level == 0 { :leaf(number) } else { :index(number) })
+fn Tree.saved_number(self, id: BlockId, level: Size) -> BlockNumber {
+  @ledger.number_of(if level == 0 { :leaf(id) } else { :index(id) })
 }
 
-fn Tree.leaf_bytes(self, number: BlockId) -> List<u8> {
+fn Tree.leaf_bytes(self, id: BlockId) -> List<u8> {
   proved require @is_sound()
 
-  block = @leaves.read(number)
+  block = @leaves.read(id)
   var entries = List<leaf.Entry>()
   for at in 0..block.slot_count() {
     slot = block.slot(at)
@@ -66,29 +66,29 @@ fn Tree.leaf_bytes(self, number: BlockId) -> List<u8> {
 
   next = if block.is_last() { 0 } else { @saved_number(block.next(), 0) }
   saved = SavedLeaf { entries, limit: block.limit(), next }
-  layout.write_leaf(saved, @saved_number(number, 0), @leaves.block_size)
+  layout.write_leaf(saved, @saved_number(id, 0), @leaves.block_size)
 }
 
-fn Tree.index_bytes(self, number: BlockId) -> List<u8> {
+fn Tree.index_bytes(self, id: BlockId) -> List<u8> {
   proved require @is_sound()
 
-  block = @indexes[number]
-  level = @level_of(number)
+  block = @indexes[id]
+  level = @level_of(id)
   children = List.filled_by(block.count(), slot => {
     child = block.child_at(slot)
-    SavedChild { lowest: child.lowest, number: @saved_number(child.number, level - 1) }
+    SavedChild { lowest: child.lowest, number: @saved_number(child.id, level - 1) }
   })
 
-  layout.write_index(children, level, @saved_number(number, level), @leaves.block_size)
+  layout.write_index(children, level, @saved_number(id, level), @leaves.block_size)
 }
 
 // An index block doesn't keep its level, so this looks for it on the way to its lowest key.
-fn Tree.level_of(self, number: BlockId) -> Size {
+fn Tree.level_of(self, id: BlockId) -> Size {
   proved require @is_sound()
 
-  lowest = @indexes[number].child_at(0).lowest
+  lowest = @indexes[id].child_at(0).lowest
   for level in 1..@height {
-    if @block_for_key(lowest, level).number == number { return level }
+    if @block_for_key(lowest, level).id == id { return level }
   }
 
   @height

@@ -6,10 +6,9 @@ part of tree
 // Whether the leaf that a key belongs in has room for this name, once its gaps are closed. A block
 // has 20 bytes of its own, and each entry counts for 20 and its name.
 pub spec fn Tree.has_room(self, key: EntryKey, name: [u8]) -> Bool {
-  any number, area in @shape().areas {
+  any id, area in @shape().areas {
     area.span.covers(key)
-      and 20 + leaf.space_for_all(@leaves.page(number).entries()) + 20 + name.size
-        <= @leaves.block_size
+      and 20 + leaf.space_for_all(@leaves.page(id).entries()) + 20 + name.size <= @leaves.block_size
   }
 }
 
@@ -24,15 +23,15 @@ spec fn Tree.do_indexes_fit(self) -> Bool {
 
 // `overfull` may have one child too many, until it's split.
 spec fn Tree.do_indexes_fit_but(self, overfull: BlockId) -> Bool {
-  every number, branch in @shape().branches {
-    do_children_fit(branch.children.size - Int(overfull == number), @block_size())
+  every id, branch in @shape().branches {
+    do_children_fit(branch.children.size - Int(overfull == id), @block_size())
   }
 }
 
 // Whether the index block for a key at this level has no room for another child.
 spec fn Tree.is_full_at(self, key: EntryKey, level: Int) -> Bool {
-  any number, branch in @shape().branches {
-    @shape().is_branch_for(number, key, level)
+  any id, branch in @shape().branches {
+    @shape().is_branch_for(id, key, level)
       and not do_children_fit(branch.children.size + 1, @block_size())
   }
 }
@@ -69,9 +68,9 @@ pub spec fn Tree.is_lowest_free_without(self, gone: Stored, key: EntryKey) -> Bo
 
 // What `has_room` would say once an entry had gone. That only helps if it's in the key's leaf.
 spec fn Tree.has_room_without(self, gone: Stored, key: EntryKey, name: [u8]) -> Bool {
-  any number, area in @shape().areas {
+  any id, area in @shape().areas {
     freed = if area.span.covers(gone.key) { 20 + gone.name.size } else { 0 }
-    used = leaf.space_for_all(@leaves.page(number).entries()) - freed
+    used = leaf.space_for_all(@leaves.page(id).entries()) - freed
     area.span.covers(key) and 20 + used + 20 + name.size <= @leaves.block_size
   }
 }
@@ -95,10 +94,10 @@ pub spec fn Tree.lacks_space_without(self, gone: Stored, hash: u32, name: [u8]) 
 }
 
 // Only one index block at each level covers a key, so that one says whether the level is full.
-proof fn one_branch_decides(tree: Tree, number: Int, key: EntryKey, level: Int) {
-  require tree.follows_shape(), tree.shape().is_branch_for(number, key, level)
+proof fn one_branch_decides(tree: Tree, id: Int, key: EntryKey, level: Int) {
+  require tree.follows_shape(), tree.shape().is_branch_for(id, key, level)
   claim tree.is_full_at(key, level)
-    == not do_children_fit(tree.shape().branches[number].children.size + 1, tree.block_size())
+    == not do_children_fit(tree.shape().branches[id].children.size + 1, tree.block_size())
 }
 
 proof fn same_split_size(a: Tree, b: Tree, key: EntryKey, level: Int) {

@@ -6,21 +6,20 @@ pub proof fn editing_keeps_chain(
   after: Leaves,
   before: Leaves,
   areas: [Area],
-  number: BlockId,
+  id: BlockId,
   scales: Scales,
 ) {
-  spec area = Area { ..areas[number], scales }
+  spec area = Area { ..areas[id], scales }
 
-  require before.is_chain(areas), number < areas.size, after.is_edit_of(before, area.reach(number))
+  require before.is_chain(areas), id < areas.size, after.is_edit_of(before, area.reach(id))
   require every entry: Stored {
-    if after.page(number).has(entry) { area.span.lowest <= entry.key }
+    if after.page(id).has(entry) { area.span.lowest <= entry.key }
   }
 
-  claim after.is_chain(areas.with_item_at(number, area))
+  claim after.is_chain(areas.with_item_at(id, area))
   claim every entry: Stored {
     after.has(entry)
-      == (after.page(number).has(entry)
-        or (before.has(entry) and not before.page(number).has(entry)))
+      == (after.page(id).has(entry) or (before.has(entry) and not before.page(id).has(entry)))
   }
 }
 
@@ -33,19 +32,19 @@ pub proof fn splitting_keeps_chain(
   scales: Scales,
   upper: Child,
 ) {
-  spec span = areas[reach.number].span
+  spec span = areas[reach.id].span
 
-  require before.is_chain(areas), reach.number < areas.size, reach.low == hash_below(span.lowest)
+  require before.is_chain(areas), reach.id < areas.size, reach.low == hash_below(span.lowest)
   require span.covers(added.key), after.is_split_of(before, reach, added, scales, upper)
 
   claim span.lowest < upper.lowest < span.limit
-  claim after.is_chain(split_areas(areas, reach.number, scales, upper))
+  claim after.is_chain(split_areas(areas, reach.id, scales, upper))
   claim every entry: Stored { after.has(entry) == (before.has(entry) or entry == added) }
 
-  split = split_areas(areas, reach.number, scales, upper)
-  prove fills(before.page(reach.number), areas[reach.number])
-  prove fills(after.page(reach.number), split[reach.number])
-  prove fills(after.page(upper.number), split[upper.number])
+  split = split_areas(areas, reach.id, scales, upper)
+  prove fills(before.page(reach.id), areas[reach.id])
+  prove fills(after.page(reach.id), split[reach.id])
+  prove fills(after.page(upper.id), split[upper.id])
 }
 
 pub proof fn appending_keeps_chain(after: Leaves, before: Leaves, areas: [Area], area: Area) {

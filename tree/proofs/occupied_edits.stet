@@ -12,10 +12,10 @@ pub proof fn editing_keeps_occupants(
   areas: [Area],
   reach: index.Reach,
 ) {
-  spec is_alike = after.page(reach.number).has_entries() == before.page(reach.number).has_entries()
+  spec is_alike = after.page(reach.id).has_entries() == before.page(reach.id).has_entries()
 
   require before.is_chain(areas), was.is_for(before), after.is_edit_of(before, reach)
-  require now.is_update_of(was, after, reach.number) or (identical(now, was) and is_alike)
+  require now.is_update_of(was, after, reach.id) or (identical(now, was) and is_alike)
 
   claim now.is_for(after)
 
@@ -55,14 +55,14 @@ pub proof fn later_leaves_are_occupants(
   occupied: Occupied,
   leaves: Leaves,
   areas: [Area],
-  number: Int,
+  id: Int,
 ) {
-  require leaves.is_chain(areas), occupied.is_for(leaves), 0 <= number < areas.size
+  require leaves.is_chain(areas), occupied.is_for(leaves), 0 <= id < areas.size
   claim every later: BlockId {
     if later < areas.size
         and leaves.page(later).has_entries()
-        and areas[later].span.limit > areas[number].span.limit {
-      occupied.has(Occupant { limit: Int(areas[later].span.limit), number: later })
+        and areas[later].span.limit > areas[id].span.limit {
+      occupied.has(Occupant { limit: Int(areas[later].span.limit), id: later })
     }
   }
 }
