@@ -9,10 +9,11 @@ import ./tree/cursor { Cursor }
 import ./tree/entry_key { hash_of, no_limit }
 import ./tree/leaf
 import ./tree/name_hash { NameHash }
+import ./tree/sizes
 import ./tree/tree { Lookup, NoSpace, Outcome, Tree, most_blocks }
 
 // Any number of bytes from 64 to 65,536.
-pub type BlockSize = leaf.BlockSize
+pub type BlockSize = sizes.BlockSize
 
 // How many blocks a directory may grow to, from 1 to 2^32.
 pub type BlockLimit = tree.BlockLimit

@@ -9,10 +9,6 @@ import ./entry_key { EntryKey, hash_below, hash_of, key_of }
 // nothing to do with the BlockNumber that the block has on a caller's disk.
 pub type BlockId = u32
 
-// An index block holds as many children as fit after its header, at a key and a number each.
-const header_size = 20
-const child_size = 12
-
 // A hash is nearly always within this many children of where the guide points.
 const max_skipped = 3
 
@@ -41,8 +37,6 @@ pub type Index {
 }
 
 type Shift = Int where 0 <= it <= 32
-
-pub fn max_children(block_size: Size) -> Int { (block_size - header_size) / child_size }
 
 pub fn Index.new(sorted: [Child], high: u32) -> Index {
   proved require are_in_order(sorted, high)

@@ -21,13 +21,17 @@ import ./entry_key {
   EntryKey, hash_below, hash_of, key_of, no_limit, ordinal_of, ordinal_span, separator,
 }
 import ./index { BlockId, Reach, Scales }
+import ./sizes { BlockSize, capacity, space_for }
 import ./slot as slots { Slot, empty }
 
-const header_size = 12
 const slot_size = 8
 const inode_size = 8
 const ordinal_size = 4
 const cache_line_size = 64
+
+// A leaf has to hold all that its saved form does, so an entry can't take more than it counts for.
+// It counts for an ordinal even if it needs none, and those bytes pay for the empty slots.
+claim slot_size + inode_size + ordinal_size <= sizes.entry_size
 
 // An entry is seldom this far from its home, unless a caller's own hash is uneven.
 const long_run = 16
@@ -37,10 +41,6 @@ const depth_margin = 3 * cache_line_size
 
 // How many slots a listing looks at together.
 pub const group_size = 32
-
-// The smallest block holds three children, so that an index block splits into two that both branch.
-// The largest is as far as a slot's depth reaches.
-pub type BlockSize = Int where 64 <= it <= 65536
 
 pub type BodySize = Int where 0 <= it < 65536
 
@@ -63,16 +63,8 @@ pub data Leaf { header: read Header, body: [u8], block_size: BlockSize }
 
 pub fn Header.blank() -> Header { Header {} }
 
-pub fn body_size(block_size: BlockSize) -> BodySize { block_size - header_size }
-
-// An entry counts for an ordinal even if it needs none, and those bytes pay for the empty slots.
-fn space_for(name_size: Size) -> Int { slot_size + inode_size + ordinal_size + name_size }
-
-// The bytes that a leaf's entries share, which is all but the header and the limit.
-fn capacity(block_size: BlockSize) -> Size { body_size(block_size) - slot_size }
-
-// An entry takes at most half of a leaf, so that a single split always makes room for it.
-pub fn max_name_size(block_size: BlockSize) -> Size { capacity(block_size) / 2 - space_for(0) }
+// A body has the bytes that the entries share, and a slot for the limit.
+pub fn body_size(block_size: BlockSize) -> BodySize { capacity(block_size) + slot_size }
 
 fn offset_of(at: Position) -> Size { at * slot_size }
 

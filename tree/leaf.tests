@@ -1,4 +1,5 @@
 import random
+import ./sizes { max_name_size }
 
 // A leaf, with what its parent would know of it.
 data Sample { header: Header, body: List<u8>, block_size: BlockSize, reach: Reach }

@@ -6,10 +6,11 @@ part leaves_model, leaves_chain, proofs/leaves_walks, proofs/leaves_edits
 import ./entry_key { EntryKey, hash_below, no_limit }
 import ./index { BlockId, Child, Reach, Scales }
 import ./leaf {
-  BlockSize, BodySize, Bounds, Contents, Entry, Header, Homes, Leaf, Page, Position, Share, Stored,
-  homes_of, page_of,
+  BodySize, Bounds, Contents, Entry, Header, Homes, Leaf, Page, Position, Share, Stored, homes_of,
+  page_of,
 }
 import ./shape { Area, Span, are_apart, split_areas }
+import ./sizes { BlockSize }
 import ./slot as slots { empty }
 
 // Most directories have no more leaves than this.

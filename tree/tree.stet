@@ -14,10 +14,11 @@ import ./entry_key {
   EntryKey, Ordinal, hash_below, hash_of, key_of, no_limit, ordinal_of, ordinal_span,
 }
 import ./index { BlockId, Child, Index, Reach, Scales }
-import ./leaf { BlockSize, Position, Stored, homes_of }
+import ./leaf { Position, Stored, homes_of }
 import ./occupied as occupancy { Occupied }
 import ./root_guide { RootGuide }
 import ./shape as shapes { Area, Branch, News, Shape, Span }
+import ./sizes { BlockSize, max_children }
 import ./slot as slots { empty }
 
 // There's always a root block, and block numbers have 32 bits.
@@ -83,7 +84,7 @@ pub fn Tree.new(block_size: BlockSize, max_blocks: BlockLimit) -> Tree {
 
 pub fn Tree.block_count(self) -> Size { @indexes.size + @leaves.block_count() }
 
-pub fn Tree.max_name_size(self) -> Size { leaf.max_name_size(@leaves.block_size) }
+pub fn Tree.max_name_size(self) -> Size { sizes.max_name_size(@leaves.block_size) }
 
 // Reads its way down to the leaf that a hash's first key belongs in.
 inline fn Tree.leaf_for_hash(self, hash: u32) -> Reach {
@@ -424,7 +425,7 @@ fn Tree.blocks_to_split(self, key: EntryKey) -> Int {
 
     parent = @block_for_key(key, level).id
     proof one_branch_decides(self, parent, key, level)
-    if @indexes[parent].count() < index.max_children(@leaves.block_size) { return level }
+    if @indexes[parent].count() < max_children(@leaves.block_size) { return level }
   }
 
   @height + 2
@@ -488,7 +489,7 @@ fn Tree.link_new_leaf(edit self, key: EntryKey, upper: Child) {
     }
 
     id = @adopt(key, level, sibling)
-    if @indexes[id].count() <= index.max_children(@leaves.block_size) { return }
+    if @indexes[id].count() <= max_children(@leaves.block_size) { return }
     sibling = @split_index(id, proof_only(key), proof_only(level))
   }
 
