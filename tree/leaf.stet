@@ -33,11 +33,24 @@ const cache_line_size = 64
 // It counts for an ordinal even if it needs none, and those bytes pay for the empty slots.
 claim slot_size + inode_size + ordinal_size <= sizes.entry_size
 
+// How many slots `probe` reads at once from a hash's home, and so how many `prefetch_entry`
+// fetches. Most entries are among them. More could pass the end of a body, where the last home need
+// only be followed by one slot, the limit and one word.
+const probe_width = 4
+
 // An entry is seldom this far from its home, unless a caller's own hash is uneven.
 const long_run = 16
 
 // A record is usually within this many bytes of its likely depth, in a block of 4,096.
 const depth_margin = 3 * cache_line_size
+
+// An empty leaf has a home for this many bytes of its block, so 20 in a block of 4,096. That's a
+// few times fewer than it would need when full, since most directories stay small, and a listing
+// has to pass every empty slot.
+const bytes_per_first_home = 200
+
+// A short body grows to its full size in this many steps. Each costs a copy, so there are few.
+const growth_steps = 4
 
 // How many slots a listing looks at together.
 pub const group_size = 32
@@ -201,17 +214,17 @@ pub inline fn Leaf.probe(self, reach: Reach, hash: u32) -> (Position, Slot) {
 
   target = slots.lowest_with(hash)
   first = home(reach, hash)
-  near = @body[first * slot_size..(first + 4) * slot_size]
+  near = @body[first * slot_size..(first + probe_width) * slot_size]
   proof lower_hashes_come_first(page, homes_of(reach), hash)
   prove page.limit_slot >= target
-  prove every ahead in 0..4 {
+  prove every ahead in 0..probe_width {
     near.load_le64(ahead * slot_size) == slot_at(@body, first + ahead)
   }
 
   // Every slot from the answer on is at least the target, so this counts those below it, which
-  // needs no branch. The fourth only matters if the other three are entries.
+  // needs no branch. The last only matters if the others are entries.
   var passed: Size = 0
-  for ahead in 0..3 { passed += Int(near.load_le64(ahead * slot_size) < target) }
+  for ahead in 0..probe_width - 1 { passed += Int(near.load_le64(ahead * slot_size) < target) }
   var at = first + passed, slot = near.load_le64(passed * slot_size)
   while slot < target {
     decreases page.table.size - at
@@ -302,7 +315,7 @@ fn Leaf.free_size(self) -> Int { @heap_start() - offset_of(@slot_count() + 1) }
 pub inline fn Leaf.prefetch_entry(self, reach: Reach, hash: u32) {
   first = home(reach, hash)
   @body.prefetch(offset_of(first))
-  @body.prefetch(offset_of(first + 3))
+  @body.prefetch(offset_of(first + probe_width - 1))
 
   start = @body.size - likely_depth(reach, hash) - depth_margin
   for line in 0..=2 * depth_margin / cache_line_size {
@@ -331,12 +344,12 @@ pub fn first(block_size: BlockSize) -> (Header, List<u8>, Scales) {
   (header, body, scales)
 }
 
-fn homes_when_empty(block_size: BlockSize) -> Size { max(block_size / 200, 2) }
+fn homes_when_empty(block_size: BlockSize) -> Size { max(block_size / bytes_per_first_home, 2) }
 
-// Returns the size for a short body that needs this many bytes. It grows by quarters of a block,
-// since each step costs a copy. It has at least a word to spare, which `probe` may read.
+// Returns the size for a short body that needs this many bytes. It has at least a word to spare,
+// which `probe` may read.
 fn with_room_to_grow(needed: Size, block_size: BlockSize) -> Size {
-  min((needed + slot_size).round_up(block_size / 4), body_size(block_size))
+  min((needed + slot_size).round_up(block_size / growth_steps), body_size(block_size))
 }
 
 // Adds enough of a short body's free middle for this name, or as much as there is.

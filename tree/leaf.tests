@@ -125,7 +125,8 @@ test "most entries of a full leaf are among the slots that a probe reads first" 
     while sample.leaf().has_room(name) { sample.add(key_of(u32.wrap(rng.next()), 0), name) }
 
     for entry in sample.entries() {
-      near += Int(sample.position(entry.key) - home(sample.reach, hash_of(entry.key)) < 4)
+      distance = sample.position(entry.key) - home(sample.reach, hash_of(entry.key))
+      near += Int(distance < probe_width)
       total += 1
     }
   }

@@ -2,6 +2,18 @@
 
 part of leaf
 
+// A record of up to this size is moved by copying exactly this many bytes, which is a few
+// instructions with no branch to mispredict. It covers a name of 72 bytes, and few are longer.
+const fixed_copy_size = 80
+
+// A table is crowded once its entries come to this many eighths of its homes. Beyond that, the runs
+// of full slots that a probe or an insert has to pass grow quickly.
+const crowded_eighths = 7
+
+// Even a crowded table takes a new entry for every this many that it was written with. Otherwise a
+// leaf with no room for more homes would be written afresh at every insert.
+const entries_per_spare_slot = 4
+
 // An entry that's being moved. Its record is at `start`, and not where its slot says.
 data Moved { slot: Slot, start: Int }
 
@@ -412,9 +424,8 @@ inline fn copy_last(edit target: [u8], source: [u8], size: Size) {
   claim size <= min(target.size, source.size)
     and target[target.size - size..] == source[source.size - size..]
 
-  // A fixed size is a few instructions, with no branch to mispredict.
-  if size <= 80 and target.size >= 80 and source.size >= 80 {
-    target[target.size - 80..].copy_from(source[source.size - 80..])
+  if size <= fixed_copy_size and target.size >= fixed_copy_size and source.size >= fixed_copy_size {
+    target[target.size - fixed_copy_size..].copy_from(source[source.size - fixed_copy_size..])
   } else {
     target[target.size - size..].copy_from(source[source.size - size..])
   }
@@ -509,8 +520,13 @@ fn try_table(
   prove table_of(front, slot_count)[..end] == filled
   proof empty_slots_add_nothing(table_of(front, slot_count), end)
   header.slot_count = u16(slot_count)
-  header.spare_slots = u16(max(homes * 7 / 8 - sorted.size, sorted.size / 4 + 1))
+  header.spare_slots = u16(spare_slots_for(homes, sorted.size))
   scales
+}
+
+// How many more entries a new table takes before its leaf is written afresh.
+fn spare_slots_for(homes: Size, entries: Size) -> Int {
+  max(homes * crowded_eighths / 8 - entries, entries / entries_per_spare_slot + 1)
 }
 
 inline fn clear_slots(edit front: [u8], count: Position) {

@@ -2,6 +2,9 @@
 import siphash
 import cpu/simd512
 
+// A longer name leaves nothing to overlap with the next lookup, and is quicker without vectors.
+const longest_vector_name = 256
+
 pub type NameHash = sip(SipState, [u8; 16]) | custom(fn([u8]) -> u32)
 
 // SipHash's four words, as the pairs that each half of a round treats alike: [v0, v2] and [v1, v3].
@@ -31,8 +34,7 @@ pub fn NameHash.seed_check(self) -> u64? {
 pub inline fn NameHash.of(self, name: [u8]) -> u32 {
   simd512.enable()  // AVX-512 can rotate a vector.
   match self {
-    :sip(state, _) if name.size <= 256 => state.finish(name)
-    // A long name leaves nothing to overlap, and is quicker without vectors.
+    :sip(state, _) if name.size <= longest_vector_name => state.finish(name)
     :sip(_, seed) => u32.wrap(siphash.siphash13(seed, 0, name))
     :custom(hash) => hash(name)
   }
