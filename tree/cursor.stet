@@ -1,8 +1,8 @@
 // Goes through the entries in order of their keys, a group of slots at a time.
 import masks
-import ./leaves as chain { Leaves }
 import ./index { BlockId }
 import ./leaf { Entry, Leaf, Position, Stored, group_size }
+import ./leaves as chain { Leaves }
 import ./occupied as occupancy { Occupied }
 import ./shape { Area }
 

@@ -5,8 +5,8 @@
 part proofs/occupied_edits
 
 import sorted { SortedMap }
-import ./leaves { Leaves }
 import ./index { BlockId }
+import ./leaves { Leaves }
 import ./shape { Area }
 
 pub type Occupied { by_limit: SortedMap<Int, BlockId> }

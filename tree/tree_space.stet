@@ -109,3 +109,30 @@ proof fn same_split_size(a: Tree, b: Tree, key: EntryKey, level: Int) {
 
   if level <= a.height { same_split_size(a, b, key, level + 1) }
 }
+
+// What was worked out before a removal is what an insert finds after it.
+proof fn removing_frees_room(
+  after: Tree,
+  before: Tree,
+  leaving: Place,
+  reach: Reach,
+  key: EntryKey,
+  name: [u8],
+) {
+  spec gone = before.entry_at(leaving)
+  spec id = leaving.reach.id
+
+  require before.is_sound(), before.has_entry_at(leaving), before.shape().is_leaf_for(reach, key)
+  require after.is_sound(),
+    after.shape() == before.shape(),
+    after.block_size() == before.block_size()
+  require after.leaves.differs_only_in(before.leaves, id)
+  require after.leaves.page(id).drops(before.leaves.page(id), gone)
+
+  claim after.blocks_needed(key, name) == before.blocks_needed_without(gone, key, name)
+
+  homes = before.shape().areas[reach.id].homes()
+  leaf.page_counts_its_entries(before.leaves.page(reach.id), homes)
+  leaf.page_counts_its_entries(after.leaves.page(reach.id), homes)
+  same_split_size(after, before, key, 1)
+}
