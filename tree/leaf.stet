@@ -274,12 +274,13 @@ pub fn Leaf.position_of_key(self, reach: Reach, key: EntryKey) -> Position {
   at
 }
 
-// Whether an entry with this name would fit once the gaps were closed.
-pub fn Leaf.has_room(self, name: [u8]) -> Bool {
+// Whether an entry with this name would fit once the gaps were closed, and an entry that counts for
+// `freed` bytes had gone.
+pub fn Leaf.has_room(self, name: [u8], freed: Size = 0) -> Bool {
   // This is exact. Only the live entries count, and not the gaps that others have left.
   claim every homes: Homes {
     if @page().is_sound(homes) {
-      result == (20 + space_for_all(@page().entries()) + 20 + name.size <= @block_size)
+      result == (20 + space_for_all(@page().entries()) - freed + 20 + name.size <= @block_size)
     }
   } by {
     if has_own_records(@page().table, @page().heap.size) {
@@ -287,17 +288,16 @@ pub fn Leaf.has_room(self, name: [u8]) -> Bool {
     }
   }
 
-  Int(@header.used) + space_for(name.size) <= capacity(@block_size)
+  Int(@header.used) - freed + space_for(name.size) <= capacity(@block_size)
 }
 
-// The same, once the entry at this position had gone.
-pub fn Leaf.has_room_without(self, at: Position, name: [u8]) -> Bool {
+// The bytes that the entry at this position counts for.
+pub fn Leaf.space_at(self, at: Position) -> Size {
   spec page = @page()
   proved require page.is_live(at) and @can_read(page.table[at])
-  claim result == (20 + page.used - page.entry(page.table[at]).name.size + name.size <= @block_size)
+  claim result == 20 + page.entry(page.table[at]).name.size
 
-  freed = space_for(slots.name_size(@slot(at)))
-  Int(@header.used) - freed + space_for(name.size) <= capacity(@block_size)
+  space_for(slots.name_size(@slot(at)))
 }
 
 // Whether an entry with this name can be added with the gaps and the homes left as they are.

@@ -39,7 +39,7 @@ pub inline fn Tree.insert(edit self, vacancy: Vacancy, hash: u32, name: [u8], in
   prove every slot in block.page().table { slot == empty or @has(block.page().entry(slot)) }
   prove had_room == block.has_room(name)
   if not block.has_room(name) {
-    if @blocks_to_split(entry.key) > @max_blocks - @block_count() { fail NoSpace {} }
+    if not @can_split(entry.key) { fail NoSpace {} }
     @split_for(place, entry)
   } else if not @insert_in_place(place, entry) {
     @refill_for(place, entry)
@@ -200,8 +200,7 @@ pub inline fn Tree.exchange(
   // due for saving. So this makes sure of the insert first.
   Destination { reach, ordinal } = @destination(leaving, vacancy, hash) else fail NoSpace {}
   key = key_of(hash, ordinal)
-  if not @will_have_room(leaving, reach, name)
-      and @blocks_to_split(key) > @max_blocks - @block_count() {
+  if not @will_have_room(leaving, reach, name) and not @can_split(key) {
     // This key is the one that lacks blocks.
     prove @blocks_needed_without(gone, key, name) == @split_size(key, 1)
     fail NoSpace {}
@@ -270,9 +269,6 @@ inline fn Tree.will_have_room(self, leaving: Place, reach: Reach, name: [u8]) ->
 
   proof leaf.page_counts_its_entries(@leaves.page(reach.id), @shape().areas[reach.id].homes())
   block = @leaves.read(reach.id)
-  if reach.id == leaving.reach.id {
-    block.has_room_without(leaving.at, name)
-  } else {
-    block.has_room(name)
-  }
+  freed = if reach.id == leaving.reach.id { block.space_at(leaving.at) } else { 0 }
+  block.has_room(name, freed)
 }

@@ -2,6 +2,14 @@
 
 part of tree
 
+// Whether there are enough blocks left to split this key's leaf, and each full block above it.
+inline fn Tree.can_split(self, key: EntryKey) -> Bool {
+  proved require @is_sound()
+  claim result == (@block_count() + @split_size(key, 1) <= @max_blocks)
+
+  @blocks_to_split(key) <= @max_blocks - @block_count()
+}
+
 // Counts the blocks that `split_for` would add: one for each that splits, and two for the root.
 fn Tree.blocks_to_split(self, key: EntryKey) -> Int {
   proved require @is_sound()
