@@ -11,33 +11,26 @@ data Destination { reach: Reach, ordinal: Ordinal }
 pub inline fn Tree.insert(edit self, vacancy: Vacancy, hash: u32, name: [u8], inode: u64)
     fails NoSpace {
   spec key = key_of(hash, Ordinal.of(vacancy.ordinal) else 0)
-  spec had_room = (old self).has_room(key, name)
+  spec needed = (old self).blocks_needed(key, name)
   proved require @is_sound() and @is_vacancy(vacancy, hash)
   claim @is_sound()
   claim if (old self).do_blocks_fit() and leaf.fits_twice(name, @block_size()) { @do_blocks_fit() }
   claim if succeeds { @adds(old self, Stored { key, name, inode }) }
+  claim if succeeds { @block_count() == (old self).block_count() + needed }
   claim if fails { identical(self, old self) }
-  claim if fails { @lacks_space(hash, name) }
 
-  // With a key to take, it only fails for a split that it hasn't the blocks for.
-  claim if fails and Ordinal.of(vacancy.ordinal) is not none {
-    not had_room and (old self).block_count() + (old self).split_size(key, 1) > @max_blocks
-  }
-
-  // Nothing splits while the leaf has room, counting its gaps.
-  claim if succeeds { (@block_count() == (old self).block_count()) == had_room }
-  claim if succeeds {
-    @block_count() == (old self).block_count() + (old self).blocks_needed(key, name)
-  }
-
-  claim @block_count() <= max(@max_blocks, (old self).block_count())
+  // `exchange` needs this to show that its insert can't fail, so it speaks of just this one key. If
+  // it only said `lacks_space`, that proof would be too long a search for a caller's release.
+  claim fails
+    == (Ordinal.of(vacancy.ordinal) is none
+      or needed > max(@max_blocks - (old self).block_count(), 0))
 
   ordinal = Ordinal.of(vacancy.ordinal) else fail NoSpace {}
   entry = leaf.Entry { key: key_of(hash, ordinal), name, inode }
   place = vacancy.place
   block = @leaves.read(place.reach.id)
   prove every slot in block.page().table { slot == empty or @has(block.page().entry(slot)) }
-  prove had_room == block.has_room(name)
+  prove @has_room(key, name) == block.has_room(name)
   if not block.has_room(name) {
     if not @can_split(entry.key) { fail NoSpace {} }
     @split_for(place, entry)
