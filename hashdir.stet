@@ -6,11 +6,11 @@ import ./saved/layout
 import ./saved/reader
 import ./saved/unreadable
 import ./tree/cursor { Cursor }
-import ./tree/entry_key { hash_of, no_limit }
+import ./tree/entry_key { hash_of }
 import ./tree/leaf
-import ./tree/name_hash { NameHash }
+import ./tree/name_hash { NameHash, has_hash }
 import ./tree/sizes
-import ./tree/tree { Lookup, NoSpace, Outcome, Tree, most_blocks }
+import ./tree/tree { Lookup, NoSpace, Outcome, Tree, most_blocks, route }
 
 // Any number of bytes from 64 to 65,536.
 pub type BlockSize = sizes.BlockSize
@@ -72,10 +72,6 @@ pub spec fn Directory.is_like(self, other: Directory) -> Bool {
 pub spec fn Directory.block_size(self) -> Int { @tree.block_size() }
 
 pub spec fn Directory.max_blocks(self) -> Int { @tree.max_blocks }
-
-spec fn has_hash(name: [u8], value: u32, hash: NameHash) -> Bool {
-  name.size <= u16.max_value() and if hash.of(name) returns actual { actual == value }
-}
 
 // Where a listing resumes. The directory keeps nothing for it, so it never expires and needn't be
 // closed. It's one number, which can be handed out as a `telldir` offset or an NFS cookie.
@@ -435,14 +431,6 @@ pub fn Directory.save_all_through<E>(edit self, write: fn(Write) fails E) fails 
   @tree.save_all(@hash.seed_check(), write)
 }
 
-fn route<E>(write: Write, write_block: fn(BlockNumber, [u8]) fails E, write_label: fn([u8]) fails E)
-    fails E {
-  match write {
-    :block(number, bytes) => write_block(number, bytes)
-    :label(bytes) => write_label(bytes)
-  }
-}
-
 // Why a saved directory was refused: :damaged_label, :unknown_version, :wrong_hash,
 // :damaged_block(number) or :mixed_saves. A read's own failure is passed on instead.
 pub type Unreadable = unreadable.Unreadable
@@ -469,102 +457,6 @@ pub fn Directory.load_with_hash<E>(
   load_by(label, :custom(hash), read_block)
 }
 
-fn load_by<E>(
-  label: [u8],
-  take hash: NameHash,
-  read_block: fn(BlockNumber) -> List<u8> fails E,
-) -> Directory fails E | Unreadable {
-  loaded = Tree.load(reader.open(label, hash), read_block)
-  size = count_checked_names(loaded, hash)
-  Directory { tree: loaded, hash, size }
-}
-
-// Checks that each name is under its own hash, and is there only once.
-fn count_checked_names(loaded: Tree, hash: NameHash) -> Size fails Unreadable {
-  proved require loaded.is_sound()
-  claim if succeeds {
-    every entry: Stored {
-      if loaded.has(entry) { has_hash(entry.name, hash_of(entry.key), hash) }
-    }
-  }
-
-  claim if succeeds {
-    every a: Stored {
-      every b: Stored {
-        if loaded.has(a) and loaded.has(b) and a.name == b.name { a == b }
-      }
-    }
-  }
-
-  var cursor = loaded.seek(0), count: Size = 0
-  var latest_hash: u32 = 0, names_with_it = Set<List<u8>>()
-  spec var passed: Int = 0
-  while cursor.next() is some(entry) {
-    decreases no_limit + 1 - passed
-    invariant every ahead: Stored {
-      if cursor.has(ahead) {
-        loaded.has(ahead) and ahead.key >= passed and hash_of(ahead.key) >= latest_hash
-      }
-    }
-
-    invariant every done: Stored {
-      if loaded.has(done) and not cursor.has(done) {
-        has_hash(done.name, hash_of(done.key), hash)
-          and hash_of(done.key) <= latest_hash
-          and (hash_of(done.key) < latest_hash or names_with_it.has(done.name))
-      }
-    }
-
-    invariant every a: Stored {
-      every b: Stored {
-        if loaded.has(a)
-            and not cursor.has(a)
-            and loaded.has(b)
-            and not cursor.has(b)
-            and a.name == b.name {
-          a == b
-        }
-      }
-    }
-
-    prove entry.name.size <= u16.max_value()
-    value = hash.of(entry.name)
-    if value != hash_of(entry.key) {
-      // A seed has been checked already, so it isn't to blame.
-      fail if hash is :custom(_) {
-        :wrong_hash
-      } else {
-        :damaged_block(loaded.saved_leaf_for(entry.key))
-      }
-    }
-
-    prove has_hash(entry.name, hash_of(entry.key), hash) and value >= latest_hash
-
-    // The earlier names are as the invariant had them, and stay so when the hash moves on.
-    prove every done: Stored {
-      if loaded.has(done) and not cursor.has(done) and done != entry.stored() {
-        has_hash(done.name, hash_of(done.key), hash)
-          and hash_of(done.key) <= latest_hash
-          and (hash_of(done.key) < latest_hash or names_with_it.has(done.name))
-      }
-    }
-
-    if value != latest_hash { (latest_hash, names_with_it) = (value, Set()) }
-    prove every done: Stored {
-      if loaded.has(done) and not cursor.has(done) and done != entry.stored() {
-        hash_of(done.key) < value or (hash_of(done.key) == value and names_with_it.has(done.name))
-      }
-    }
-
-    if not names_with_it.add(entry.name) { fail :damaged_block(loaded.saved_leaf_for(entry.key)) }
-    prove names_with_it.has(entry.stored().name) and has_hash(entry.stored().name, value, hash)
-    count += 1
-    spec passed = entry.key + 1
-  }
-
-  count
-}
-
 // Looks a name up in a saved directory, and reads just the blocks that `reads_to_find` counts. It
 // can't see every mix of saves, so use it on a disk that your journal has made whole.
 pub fn find_saved<E>(
@@ -575,7 +467,7 @@ pub fn find_saved<E>(
 ) -> u64? fails E | Unreadable {
   claim terminates
 
-  find_saved_by(name, label, NameHash.seeded(seed), read_block)
+  reader.find(name, label, NameHash.seeded(seed), read_block)
 }
 
 // The same, for a directory with your own hash. With the wrong one, it may miss the name.
@@ -587,16 +479,18 @@ pub fn find_saved_with_hash<E>(
 ) -> u64? fails E | Unreadable {
   claim terminates
 
-  find_saved_by(name, label, :custom(hash), read_block)
+  reader.find(name, label, :custom(hash), read_block)
 }
 
-fn find_saved_by<E>(
-  name: [u8],
+// The rest is private.
+
+fn load_by<E>(
   label: [u8],
-  hash: NameHash,
+  take hash: NameHash,
   read_block: fn(BlockNumber) -> List<u8> fails E,
-) -> u64? fails E | Unreadable {
-  reader.find(reader.open(label, hash), hash.of(name), name, read_block)
+) -> Directory fails E | Unreadable {
+  (loaded, size) = Tree.load(reader.open(label, hash), hash, read_block)
+  Directory { tree: loaded, hash, size }
 }
 
 inline fn Directory.look_up(self, name: [u8]) -> Lookup { @tree.look_up(@hash.of(name), name) }

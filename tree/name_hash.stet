@@ -40,6 +40,11 @@ pub inline fn NameHash.of(self, name: [u8]) -> u32 {
   }
 }
 
+// Whether a name has this hash, and is short enough to be in a block.
+pub spec fn has_hash(name: [u8], value: u32, hash: NameHash) -> Bool {
+  name.size <= u16.max_value() and if hash.of(name) returns actual { actual == value }
+}
+
 // In a caller that's a `simd fn`, each pair is a vector. That's no quicker by itself, but it takes
 // fewer instructions and registers, so the processor gets as far as the next lookup while this one
 // is still waiting for memory.

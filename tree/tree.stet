@@ -15,6 +15,7 @@ import ./entry_key {
 import ./index { BlockId, Child, Index, Reach, Scales }
 import ./leaf { Position, Stored, homes_of }
 import ./leaves as chain { Leaves }
+import ./name_hash { NameHash, has_hash }
 import ./occupied as occupancy { Occupied }
 import ./root_guide { RootGuide }
 import ./shape as shapes { Area, Branch, News, Shape, Span }

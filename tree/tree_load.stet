@@ -3,19 +3,25 @@
 
 part of tree
 
-// Reads each block once. The caller still has to check the names against their hashes.
-pub fn Tree.load<E>(label: Label, read_block: fn(BlockNumber) -> List<u8> fails E) -> Tree
-    fails E | Unreadable {
-  claim if succeeds { result.is_sound() and result.do_blocks_fit() }
+// Reads each block once, and returns the tree and how many entries it has.
+pub fn Tree.load<E>(
+  label: Label,
+  hash: NameHash,
+  read_block: fn(BlockNumber) -> List<u8> fails E,
+) -> (Tree, Size) fails E | Unreadable {
   claim if succeeds {
-    result.block_size() == label.block_size
-      and result.max_blocks == label.max_blocks
-      and result.block_count() == label.block_count
+    result.0.is_sound() and result.0.do_blocks_fit() and result.0.has_sound_names(hash)
+  }
+
+  claim if succeeds {
+    result.0.block_size() == label.block_size
+      and result.0.max_blocks == label.max_blocks
+      and result.0.block_count() == label.block_count
   }
 
   var loader = Loader(label)
   top = loader.add_block(reader.root_of(label), read_block)
-  Loader { leaves, indexes, ledger, shape, .. } = take loader
+  Loader { leaves, indexes, ledger, entry_count, shape, .. } = take loader
   if indexes.size + leaves.block_count() != label.block_count or ledger.digest != label.digest {
     fail Unreadable.mixed_saves
   }
@@ -35,7 +41,8 @@ pub fn Tree.load<E>(label: Label, read_block: fn(BlockNumber) -> List<u8> fails 
   }
 
   tree.update_root_guide()
-  tree
+  tree.check_names(hash)
+  (tree, entry_count)
 }
 
 // It only grows as blocks are read, and never by what the label says is to come.
@@ -44,6 +51,7 @@ type Loader {
   leaves: Leaves,
   ledger: Ledger,
   indexes: List<Index> = [],
+  entry_count: Size = 0,
   seen: Set<BlockNumber> = Set(),
   next_leaf: BlockNumber? = none,  // What the latest leaf says comes after it.
   shape: ProofOnly<Shape>,
@@ -123,6 +131,7 @@ fn Loader.add_leaf(edit self, saved: SavedLeaf, subtree: Subtree, digest: u64) -
 
   if @next_leaf is some(expected) and expected != subtree.number { fail :mixed_saves }
   @next_leaf = saved.next
+  @entry_count += saved.entries.size
   @ledger.enter_leaf(subtree.number, digest)
   child = @leaves.append(saved.entries, subtree.lowest, subtree.limit)
   spec area = Area { span: span_of(subtree), scales: child.scales }
@@ -145,9 +154,68 @@ fn Loader.add_index(edit self, children: [Child], subtree: Subtree, digest: u64)
   Child { lowest: subtree.lowest, id: u32(@indexes.size - 1) }
 }
 
-// Returns the number that a key's leaf has on the caller's disk, in a tree that was just loaded.
-pub fn Tree.saved_leaf_for(self, key: EntryKey) -> BlockNumber {
+// Checks that each name is under its own hash, and is there only once. This comes after the other
+// checks, so that a mix of saves is never taken for damage or for a wrong hash.
+fn Tree.check_names(self, hash: NameHash) fails Unreadable {
   proved require @is_sound()
+  claim if succeeds { @has_sound_names(hash) }
 
-  @saved_number(@block_for_key(key).id, 0)
+  var cursor = @seek(0)
+  var latest_hash: u32 = 0, names_with_it = Set<List<u8>>()
+  spec var passed: Int = 0
+  while cursor.next() is some(entry) {
+    decreases no_limit + 1 - passed
+    invariant every ahead: Stored {
+      if cursor.has(ahead) {
+        @has(ahead) and ahead.key >= passed and hash_of(ahead.key) >= latest_hash
+      }
+    }
+
+    invariant every done: Stored {
+      if @has(done) and not cursor.has(done) {
+        has_hash(done.name, hash_of(done.key), hash)
+          and hash_of(done.key) <= latest_hash
+          and (hash_of(done.key) < latest_hash or names_with_it.has(done.name))
+      }
+    }
+
+    invariant every a: Stored {
+      every b: Stored {
+        if @has(a) and not cursor.has(a) and @has(b) and not cursor.has(b) and a.name == b.name {
+          a == b
+        }
+      }
+    }
+
+    prove entry.name.size <= u16.max_value()
+    value = hash_of(entry.key)
+    is_under_its_hash = hash.of(entry.name) == value
+
+    // A seed has been checked already, so only a caller's own hash can be the wrong one.
+    if not is_under_its_hash and hash is :custom(_) { fail :wrong_hash }
+    prove value >= latest_hash and if is_under_its_hash { has_hash(entry.name, value, hash) }
+
+    // The earlier names are as the invariant had them, and stay so when the hash moves on.
+    prove every done: Stored {
+      if @has(done) and not cursor.has(done) and done != entry.stored() {
+        has_hash(done.name, hash_of(done.key), hash)
+          and hash_of(done.key) <= latest_hash
+          and (hash_of(done.key) < latest_hash or names_with_it.has(done.name))
+      }
+    }
+
+    if value != latest_hash { (latest_hash, names_with_it) = (value, Set()) }
+    prove every done: Stored {
+      if @has(done) and not cursor.has(done) and done != entry.stored() {
+        hash_of(done.key) < value or (hash_of(done.key) == value and names_with_it.has(done.name))
+      }
+    }
+
+    if not is_under_its_hash or not names_with_it.add(entry.name) {
+      fail :damaged_block(@saved_number(@block_for_key(entry.key).id, 0))
+    }
+
+    prove names_with_it.has(entry.stored().name) and has_hash(entry.stored().name, value, hash)
+    spec passed = entry.key + 1
+  }
 }

@@ -15,6 +15,18 @@ pub spec fn Tree.is_sound(self) -> Bool {
   @follows_shape() and @shape().is_settled() and @has_right_guide()
 }
 
+// Whether each name is under its own hash, and is there only once.
+pub spec fn Tree.has_sound_names(self, hash: NameHash) -> Bool {
+  (every entry: Stored {
+    if @has(entry) { has_hash(entry.name, hash_of(entry.key), hash) }
+  })
+    and every a: Stored {
+      every b: Stored {
+        if @has(a) and @has(b) and a.name == b.name { a == b }
+      }
+    }
+}
+
 spec fn Tree.shape(self) -> Shape { @plan.shape }
 
 // This also holds partway through an insert.

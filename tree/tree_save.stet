@@ -4,6 +4,18 @@ part of tree
 
 pub type Write = block(BlockNumber, [u8]) | label([u8])
 
+// Gives a write to the one of two functions that takes its kind.
+pub fn route<E>(
+  write: Write,
+  write_block: fn(BlockNumber, [u8]) fails E,
+  write_label: fn([u8]) fails E,
+) fails E {
+  match write {
+    :block(number, bytes) => write_block(number, bytes)
+    :label(bytes) => write_label(bytes)
+  }
+}
+
 pub fn Tree.save<E>(edit self, seed_check: u64?, write: fn(Write) fails E) fails E {
   proved require @is_sound()
   claim identical(self, Tree { ..old self, ledger: @ledger })
