@@ -1,6 +1,4 @@
-const seed = [u8(7); 16]
-
-fn same_hash(_name: [u8], hash: u32) -> u32 { hash }
+import ./tests/names { same_hash, seed }
 
 test "a name is found until it's removed" {
   var directory = Directory(seed)

@@ -1,16 +1,13 @@
 // Checks the rules at full size: one listing is paused after each name while the directory grows to
 // a million, and then every name is looked up and removed.
 import hashdir { Bookmark, Directory }
+import ../tests/checks { verify }
 
 const first_batch = 100_000
 const total = 1_000_000
 
 // The names have from 1 to 255 bytes.
 fn name_of(id: Int) -> Text { "{id}".pad_end(1 + id % 255, '-') }
-
-fn verify(holds: Bool, rule: Str) {
-  if not holds { panic("broken: {rule}") }
-}
 
 // Fills the directory, and returns how often each name was listed meanwhile.
 fn grow_while_listing(edit directory: Directory) -> List<Int> {

@@ -1,7 +1,8 @@
 // Checks saving, loading and finding at full size, and every lookup past every damaged byte.
 import hashdir { BlockNumber, Directory, Unreadable, find_saved }
+import ../tests/checks { verify }
+import ../tests/names { name, seed, with_names }
 
-const seed = [u8(7); 16]
 const total = 1_000_000
 
 type Drive { label: List<u8> = [], blocks: List<List<u8>> = [], reads: Int = 0 }
@@ -34,18 +35,6 @@ fn Drive.load(edit self) -> Directory {
   label = copy @label
   @reads = 0
   Directory.load(label, seed, number => @read(number))
-}
-
-fn name(n: Int) -> Text { "file-{n.zero_pad(15)}" }
-
-fn with_names(count: Int) -> Directory {
-  var directory = Directory(seed)
-  for n in 0..count { directory.insert(name(n), u64(n)) }
-  directory
-}
-
-fn verify(holds: Bool, rule: Str) {
-  if not holds { panic("broken: {rule}") }
 }
 
 fn check_a_million() {

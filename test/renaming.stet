@@ -1,14 +1,9 @@
 // Renames every name of a large directory, and times that against the calls that a rename replaces.
 import hashdir { Directory }
+import ../tests/checks { verify }
+import ../tests/names { same_hash, seed }
 
-const seed = [u8(7); 16]
 const batches = 50
-
-fn verify(holds: Bool, rule: Str) {
-  if not holds { panic("broken: {rule}") }
-}
-
-fn same_hash(_name: [u8]) -> u32 { 5 }
 
 fn rename_whole(edit directory: Directory, old_name: [u8], new_name: [u8]) {
   verify(directory.rename(old_name, new_name) is none, "nothing is replaced")
@@ -59,7 +54,7 @@ fn check(label: Str, take directory: Directory, count: Int, name_size: Int) {
 
 fn main() {
   check("a million names", Directory(seed), 1_000_000, 20)
-  check("one hash", Directory.with_hash(same_hash), 3000, 20)
+  check("one hash", Directory.with_hash(same_hash(_, 5)), 3000, 20)
   check("small blocks", Directory(seed, 72), 20_000, 6)
   check("the longest names", Directory(seed, 65536), 1000, 32738)
 }

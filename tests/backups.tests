@@ -1,5 +1,7 @@
+import ./drive { Broken, Drive }
+import ./names { name, with_names }
+
 // Saving every block to another disk, between ordinary saves to the main one.
-import ./drive { Broken, Drive, name, with_names }
 
 test "a backup leaves the main disk its changes" {
   var directory = with_names(102), main = Drive {}, backup = Drive {}

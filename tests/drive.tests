@@ -1,7 +1,6 @@
 // A caller's disk, for the tests of saving and loading.
 import hashdir { BlockNumber, Directory, find_saved, find_saved_with_hash }
-
-pub const seed = [u8(7); 16]
+import ./names { seed }
 
 pub data Drive { label: List<u8> = [], blocks: List<List<u8>> = [] }
 
@@ -102,16 +101,3 @@ pub const ways_to_damage = 4101
 pub fn Drive.contains(self, bytes: [u8]) -> Bool {
   @label.contains(bytes) or @blocks.any(block => block.contains(bytes))
 }
-
-pub fn name(n: Int) -> Text { "file-{n.zero_pad(15)}" }
-
-pub fn with_names(count: Int) -> Directory {
-  var directory = Directory(seed)
-  for n in 0..count { directory.insert(name(n), u64(n)) }
-  directory
-}
-
-pub fn same_hash(_name: [u8], hash: u32) -> u32 { hash }
-
-// Spreads names over `count` hashes.
-pub fn few_hashes(name: [u8], count: Int) -> u32 { u32(name.sum() % count) *% 0x9e37_79b9 }

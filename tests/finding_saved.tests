@@ -1,8 +1,7 @@
 import hashdir { Directory, Unreadable, find_saved }
 import random
-import ./drive {
-  Broken, Drive, few_hashes, name, same_hash, saved, seed, ways_to_damage, with_names,
-}
+import ./drive { Broken, Drive, saved, ways_to_damage }
+import ./names { few_hashes, name, random_names, same_hash, seed, with_names }
 
 test "a lookup reads one block of a list, and two of a small tree" {
   expect saved(Directory(seed)).find("a") == (none, 1)
@@ -21,7 +20,7 @@ test "a lookup gives the directory's own answer, in as many reads as that counts
   hashes: HashCount,
 ) {
   var rng = random.new(key), directory = Directory.with_hash(few_hashes(_, hashes), block_size)
-  names = List.filled_by(100, _ => rng.bytes(rng.below(directory.max_name_size() + 2)))
+  names = random_names(100, directory.max_name_size() + 1, edit rng)
   for each in names {
     directory.insert(each, rng.next()) catch _ {}
   }

@@ -3,7 +3,8 @@ import crc
 import hashdir { Directory, Unreadable }
 import random
 import siphash
-import ./drive { Broken, Drive, few_hashes, name, same_hash, saved, with_names }
+import ./drive { Drive, saved }
+import ./names { few_hashes, random_names, same_hash, with_names }
 
 fn reseal(edit drive: Drive) {
   var digest: u64 = 0
@@ -51,12 +52,7 @@ test "loading refuses each forgery that would break a rule" {
   var drive = six_names()
   drive.blocks[number][at] = u8(byte)
   reseal(edit drive)
-  expect refusal_of(() => _ = drive.load_with_hash(same_hash(_, 0))) == why
-}
-
-fn refusal_of(call: fn() fails Unreadable | Broken) -> Unreadable? {
-  call() catch Unreadable(why) { return why }
-  none
+  expect Directory.load_with_hash(drive.label, same_hash(_, 0), n => drive.blocks[n]) fails why
 }
 
 test "a name that isn't under its seeded hash is damage" {
@@ -90,7 +86,7 @@ test "an index block with fewer children than a split leaves is refused" {
   drive.blocks[thin][6] = 2
   drive.blocks[thin][44..].fill(0)
   reseal(edit drive)
-  expect refusal_of(() => _ = drive.load_with_hash(same_hash(_, 0))) == why
+  expect Directory.load_with_hash(drive.label, same_hash(_, 0), n => drive.blocks[n]) fails why
 }
 
 test "a lookup doesn't follow a chain in a circle" {
@@ -196,7 +192,7 @@ test "a forged disk is refused, or loads as just that disk and keeps the rules" 
   var rng = random.new(key)
   hashes = try rng.choice([1, 1, 3, 300])
   var directory = Directory.with_hash(few_hashes(_, hashes), block_size)
-  names = List.filled_by(40, _ => rng.bytes(rng.below(directory.max_name_size() + 1)))
+  names = random_names(40, directory.max_name_size(), edit rng)
   for each in names[..rng.below(names.size)] {
     directory.insert(each, 1) catch :exists {}
   }

@@ -1,7 +1,8 @@
 // Disks that don't hold what the directory last saved, and README.md's way out.
 import hashdir { Directory, Unreadable, Write }
 import random
-import ./drive { Drive, name, seed, with_names }
+import ./drive { Drive }
+import ./names { name, seed, with_names }
 
 test "after going back to a copy, an ordinary save spoils the disk, and saving all mends it" {
   var directory = with_names(102), drive = Drive {}

@@ -1,7 +1,8 @@
 // Saves that send their blocks and their label to one value.
 import hashdir { BlockNumber, Directory, Write }
 import random
-import ./drive { Broken, Drive, due_in, every_block, name, seed, with_names }
+import ./drive { Broken, Drive, due_in, every_block }
+import ./names { name, seed, with_names }
 
 // Collects writes, and commits them to its drive when it's given the label.
 data Journal {

@@ -1,6 +1,7 @@
 // The limits that README.md gives, and disks at the edges of its refusals.
 import hashdir { Directory, Unreadable }
-import ./drive { Drive, name, same_hash, saved, seed, with_names }
+import ./drive { Drive, saved }
+import ./names { name, same_hash, seed, with_names }
 
 test "a label is refused if it's padded, and accepted at its own length" {
   var drive = saved(with_names(102))

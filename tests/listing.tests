@@ -2,7 +2,7 @@ import hashdir { Bookmark, Directory }
 import random
 
 // Spreads `count` hashes from the lowest to the highest. Every name here starts with its number.
-fn few_hashes(name: [u8], count: Int) -> u32 {
+fn hash_by_id(name: [u8], count: Int) -> u32 {
   id = name.cut('-').0.to_int() else panic("a test's name starts with a number")
   u32(0xffff_ffff - id % count * 0xffff_ffff / max(count - 1, 1))
 }
@@ -28,7 +28,7 @@ test "an empty or emptied directory lists nothing" {
 }
 
 test "a listing passes emptied leaves, and finds a name that's put back in any of them" {
-  var directory = Directory.with_hash(few_hashes(_, each(1, 3, 1000)), 128)
+  var directory = Directory.with_hash(hash_by_id(_, each(1, 3, 1000)), 128)
   for id in 0..60 { directory.insert("{id}", u64(id)) }
   for id in 1..60 { _ = directory.remove("{id}") }
 
@@ -40,7 +40,7 @@ test "a listing passes emptied leaves, and finds a name that's put back in any o
 }
 
 test "any offset from outside is safe to resume from, unless it's negative" {
-  var directory = Directory.with_hash(few_hashes(_, 2), 128)
+  var directory = Directory.with_hash(hash_by_id(_, 2), 128)
   for id in 0..50 { directory.insert("{id}", 1) }
   expect Bookmark.from_offset(-1) is none
   expect directory.entries(try Bookmark.from_offset(0)).count() == 50
@@ -49,7 +49,7 @@ test "any offset from outside is safe to resume from, unless it's negative" {
 }
 
 test "a listing paused anywhere in the list resumes in the tree, even if what it listed is gone" {
-  var directory = Directory.with_hash(few_hashes(_, each(1, 3, 1000)), 256)
+  var directory = Directory.with_hash(hash_by_id(_, each(1, 3, 1000)), 256)
   for id in 0..10 { directory.insert("{id}", u64(id)) }
   expect directory.block_count() == 1
 
@@ -65,7 +65,7 @@ test "a listing paused anywhere in the list resumes in the tree, even if what it
 }
 
 test "a name that's given a new inode keeps its place in a listing" {
-  var directory = Directory.with_hash(few_hashes(_, 1)), bookmark = Bookmark.start()
+  var directory = Directory.with_hash(hash_by_id(_, 1)), bookmark = Bookmark.start()
   for id in 0..4 { directory.insert("{id}", u64(id)) }
   expect read_page(directory, edit bookmark, 2) == [0, 1]
 
@@ -116,7 +116,7 @@ test "it agrees with a Map while three listings take turns with its changes" (
   hashes: HashCount,
 ) {
   var rng = random.new(seed), model = Map<Text, u64>()
-  var directory = Directory.with_hash(few_hashes(_, hashes), block_size)
+  var directory = Directory.with_hash(hash_by_id(_, hashes), block_size)
   var listers = List.filled(3, Lister(model))
   names = List.filled_by(150, id => "{id}" + "-".repeat(rng.below(directory.max_name_size() - 2)))
 

@@ -1,5 +1,6 @@
 import hashdir { Bookmark, Directory, Unreadable }
-import ./drive { Broken, Drive, name, same_hash, saved, seed, ways_to_damage, with_names }
+import ./drive { Broken, Drive, saved, ways_to_damage }
+import ./names { name, same_hash, seed, with_names }
 
 fn names_from(directory: Directory, bookmark: Bookmark) -> List<Text> {
   directory.entries(bookmark).map(entry => entry.name.utf8_lossy())

@@ -1,5 +1,6 @@
 import hashdir { Bookmark, Directory, RenameRefusal }
-import ./drive { Drive, name, same_hash, seed, with_names }
+import ./drive { Drive }
+import ./names { first_byte, name, same_hash, seed, with_names }
 
 fn listed(directory: Directory, bookmark: Bookmark = Bookmark.start()) -> List<(Text, u64)> {
   directory.entries(bookmark).map(entry => (entry.name.utf8_lossy(), entry.inode))
@@ -87,8 +88,6 @@ test "a rename with no space changes nothing, and leaves nothing to save" {
   expect directory.rename(name(7), "x".repeat(56)) is none
   expect directory.rename(name(8), "x".repeat(56)) == 7
 }
-
-fn first_byte(name: [u8]) -> u32 { name.first() else 0 }
 
 test "room in the old name's leaf is no use to a new name that belongs in another" {
   // These fill both leaves.

@@ -1,7 +1,9 @@
 // Makes the same calls on a directory that stays in memory and on one that's saved and loaded.
-import hashdir { Bookmark, Directory, Refusal, Unreadable }
+import hashdir { Bookmark, Directory, Unreadable }
 import random
-import ./drive { Broken, Drive, due_in, every_block, few_hashes, seed }
+import ./checks { failure_of }
+import ./drive { Broken, Drive, due_in, every_block }
+import ./names { few_hashes, random_names, seed }
 
 // `hashes` is how many a caller's own hash has, or none for the package's.
 data Twins { steady: Directory, reloaded: Directory, drive: Drive, hashes: Int? }
@@ -22,17 +24,15 @@ fn Twins.load(self, drive: Drive) -> Directory {
   drive.load_with_hash(few_hashes(_, count))
 }
 
-fn refusal_of(edit directory: Directory, name: [u8], inode: u64) -> Refusal? {
-  directory.insert(name, inode) catch refusal { return refusal }
-  none
-}
-
 fn Twins.change(edit self, name: [u8], edit rng: random.Rng) {
   inode = rng.next()
   match rng.below(6) {
     0 | 1 => expect @steady.remove(name) == @reloaded.remove(name)
     2 => expect @steady.replace(name, inode) == @reloaded.replace(name, inode)
-    else => expect refusal_of(edit @steady, name, inode) == refusal_of(edit @reloaded, name, inode)
+    else => {
+      refusal = failure_of(() => @steady.insert(name, inode))
+      expect refusal == failure_of(() => @reloaded.insert(name, inode))
+    }
   }
 
   expect @steady.find(name) == @reloaded.find(name)
@@ -62,10 +62,6 @@ fn Twins.fail_to_save(edit self, writes: Int) {
   ) fails Broken { code: 0 }
 }
 
-fn random_names(longest: Int, edit rng: random.Rng) -> List<List<u8>> {
-  List.filled_by(100, _ => rng.bytes(rng.below(longest + 2)))
-}
-
 type SmallBlock = Int where 64 <= it <= 300
 
 test "after any changes, saves and loads, the disk loads as the directory last saved" (
@@ -73,7 +69,7 @@ test "after any changes, saves and loads, the disk loads as the directory last s
   block_size: SmallBlock,
 ) {
   var rng = random.new(key), twins = Twins(block_size, edit rng)
-  names = random_names(twins.steady.max_name_size(), edit rng)
+  names = random_names(100, twins.steady.max_name_size() + 1, edit rng)
   for _ in 0..25 {
     for _ in 0..rng.below(25) { twins.change(names[rng.below(names.size)], edit rng) }
     for _ in 0..rng.below(8) { twins.rename(try rng.choice(names), try rng.choice(names)) }
@@ -116,7 +112,7 @@ test "whatever backups are taken in between, the main disk loads as the director
   block_size: SmallBlock,
 ) {
   var rng = random.new(key), twins = Twins(block_size, edit rng)
-  names = random_names(twins.steady.max_name_size(), edit rng)
+  names = random_names(100, twins.steady.max_name_size() + 1, edit rng)
   for _ in 0..40 {
     for _ in 0..rng.below(8) { twins.change(names[rng.below(names.size)], edit rng) }
     if rng.below(3) == 0 { twins.rename(try rng.choice(names), try rng.choice(names)) }
@@ -139,7 +135,7 @@ test "a lasting name is listed exactly once, with a save and a load between any 
   block_size: SmallBlock,
 ) {
   var rng = random.new(key), twins = Twins(block_size, edit rng)
-  names = random_names(twins.steady.max_name_size(), edit rng)
+  names = random_names(100, twins.steady.max_name_size() + 1, edit rng)
   for name in names[..30] { twins.change(name, edit rng) }
   lasting = twins.reloaded.entries().map(entry => copy entry.name)
   others = names.filter(name => not lasting.has(name))
@@ -162,7 +158,7 @@ test "a disk with parts of three saves only loads if it has all of its label's" 
   block_size: SmallBlock,
 ) {
   var rng = random.new(key), twins = Twins(block_size, edit rng)
-  names = random_names(twins.steady.max_name_size(), edit rng)
+  names = random_names(100, twins.steady.max_name_size() + 1, edit rng)
   var saves = List<Drive>()
   for changes in [100, rng.below(20), rng.below(5)] {
     for _ in 0..changes { twins.change(names[rng.below(names.size)], edit rng) }

@@ -3,6 +3,7 @@
 import hashdir { Bookmark, Directory, RenameRefusal }
 import random
 import siphash
+import ./checks { failure_of }
 import ./plain/directory as plain
 
 data Pair { fast: Directory, plain: plain.Directory }
@@ -26,14 +27,10 @@ fn hash_among(name: [u8], hashes: Hashes) -> u32 {
   hashes.first +% hashes.step *% u32(siphash.siphash([0; 16], name) % u64(hashes.count))
 }
 
-fn refusal_of<E: Shown>(call: fn() fails E) -> Text? {
-  call() catch refusal { return "{refusal}" }
-  none
-}
-
+// Each has its own type of refusal, so this compares their messages.
 fn Pair.insert(edit self, name: [u8], inode: u64) {
-  refusal = refusal_of(() => @fast.insert(name, inode))
-  expect refusal == refusal_of(() => @plain.insert(name, inode))
+  message = failure_of(() => @fast.insert(name, inode)).map(refusal => "{refusal}")
+  expect message == failure_of(() => @plain.insert(name, inode)).map(refusal => "{refusal}")
 }
 
 // A refusal has to leave even the bytes in memory as they were.
@@ -97,8 +94,9 @@ fn Pair.compare_random_calls(edit self, names: [List<u8>], edit rng: random.Rng)
   expect @compare_page(0, @plain.size + 1) == 0
 }
 
-// Names are mostly short in some runs and long in others, and a few are a byte too long.
-fn random_names(count: Int, longest: Int, edit rng: random.Rng) -> List<List<u8>> {
+// These are all x's but for a byte or two. They're mostly short in some runs and long in others,
+// and a few are a byte too long.
+fn similar_names(count: Int, longest: Int, edit rng: random.Rng) -> List<List<u8>> {
   usual = min(longest, rng.choice([2, 8, 70, longest]) else longest)
   List.filled_by(count, _ => {
     size = if rng.below(20) == 0 { longest + 1 - rng.below(3) } else { rng.below(usual + 1) }
@@ -113,7 +111,7 @@ type SmallBlock = Int where 64 <= it <= 700
 test "the same answers with SipHash" (key: [u8; 16], seed: u64, block_size: SmallBlock) {
   var pair = Pair.seeded(key, block_size), rng = random.new(seed)
   expect pair.fast.max_name_size() == pair.plain.max_name_size()
-  pair.compare_random_calls(random_names(200, pair.fast.max_name_size(), edit rng), edit rng)
+  pair.compare_random_calls(similar_names(200, pair.fast.max_name_size(), edit rng), edit rng)
 }
 
 test "the same answers with crowded hashes, and with few blocks" (
@@ -129,7 +127,7 @@ test "the same answers with crowded hashes, and with few blocks" (
 
   max_blocks = try rng.choice([1 + rng.below(30), 1 << 32])
   var pair = Pair.with_hashes(hashes, block_size, max_blocks)
-  pair.compare_random_calls(random_names(150, pair.fast.max_name_size(), edit rng), edit rng)
+  pair.compare_random_calls(similar_names(150, pair.fast.max_name_size(), edit rng), edit rng)
 }
 
 test "the same answers with large blocks" {
@@ -144,7 +142,7 @@ test "the same answers with large blocks" {
 
   short_names = List.filled_by(count, n => "{n}".into_bytes())
   for name in short_names { pair.insert(name, rng.next()) }
-  names = random_names(200, pair.fast.max_name_size(), edit rng) + short_names[..100]
+  names = similar_names(200, pair.fast.max_name_size(), edit rng) + short_names[..100]
   pair.compare_random_calls(names, edit rng)
 }
 

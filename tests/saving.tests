@@ -1,6 +1,7 @@
 import hashdir { Directory }
 import random
-import ./drive { Broken, Drive, few_hashes, name, seed, with_names }
+import ./drive { Broken, Drive }
+import ./names { few_hashes, name, random_names, seed, with_names }
 
 test "a new directory saves as one block, and then as none" {
   var directory = Directory(seed), drive = Drive {}
@@ -72,7 +73,7 @@ test "each call changes as few blocks as it should, and no other block's bytes" 
 ) {
   var rng = random.new(key), drive = Drive {}
   var directory = Directory.with_hash(few_hashes(_, hashes), block_size, 1 + rng.below(100))
-  names = List.filled_by(80, _ => rng.bytes(rng.below(directory.max_name_size() + 2)))
+  names = random_names(80, directory.max_name_size() + 1, edit rng)
   _ = drive.save(edit directory)
   for _ in 0..150 {
     (picked, before) = (names[rng.below(names.size)], directory.block_count())
@@ -103,7 +104,7 @@ test "a rename changes as few blocks as it should, and is there when the disk is
 ) {
   var rng = random.new(key), drive = Drive {}
   var directory = Directory.with_hash(few_hashes(_, hashes), block_size, 1 + rng.below(100))
-  names = List.filled_by(150, _ => rng.bytes(rng.below(directory.max_name_size() + 2)))
+  names = random_names(150, directory.max_name_size() + 1, edit rng)
   for each in names[..40] {
     directory.insert(each, rng.next()) catch _ {}
   }

@@ -1,7 +1,8 @@
 // Disks whose label and blocks are each as some save wrote them, as after a crash.
 import hashdir { Directory, Unreadable }
 import random
-import ./drive { Broken, Drive, name, seed, with_names }
+import ./drive { Broken, Drive }
+import ./names { first_byte, name, seed, with_names }
 
 // Makes a load or a lookup, which may only blame the block that was really damaged, if one was.
 fn expect_fair_blame(damaged: u32?, call: fn() fails Unreadable | Broken) {
@@ -22,10 +23,8 @@ test "a root that's left over from a smaller tree isn't called damaged" {
   for n in 0..102 { expect_fair_blame(none, () => _ = drive.find(name(n))) }
 }
 
-fn only_byte(name: [u8]) -> u32 { name[0] }
-
 test "such a root is only damaged once one of its bytes changes" {
-  var directory = Directory.with_hash(only_byte, 80), drive = Drive {}
+  var directory = Directory.with_hash(first_byte, 80), drive = Drive {}
   for letter in "abc".bytes { directory.insert([letter], 1) }
   _ = drive.save(edit directory)
   first_root = copy drive.blocks[2]
@@ -33,16 +32,16 @@ test "such a root is only damaged once one of its bytes changes" {
   _ = drive.save(edit directory)
   drive.blocks[2] = first_root
 
-  expect drive.load_with_hash(only_byte) fails Unreadable.mixed_saves
+  expect drive.load_with_hash(first_byte) fails Unreadable.mixed_saves
   for letter in "abcdefghijk".bytes {
-    expect_fair_blame(none, () => _ = drive.find_with_hash([letter], only_byte))
+    expect_fair_blame(none, () => _ = drive.find_with_hash([letter], first_byte))
   }
 
   for at in 0..80 {
     for flipped in 1..256 {
       var damaged = copy drive
       damaged.blocks[2][at] ^= u8(flipped)
-      expect damaged.load_with_hash(only_byte) fails Unreadable.damaged_block(2)
+      expect damaged.load_with_hash(first_byte) fails Unreadable.damaged_block(2)
     }
   }
 }
