@@ -1,69 +1,41 @@
 // Checks saving, loading and finding at full size, and every lookup past every damaged byte.
-import hashdir { BlockNumber, Directory, Unreadable, find_saved }
+import hashdir { Directory, Unreadable }
 import ../tests/checks { verify }
+import ../tests/drive { Drive, every_block }
 import ../tests/names { name, seed, with_names }
 
 const total = 1_000_000
 
-type Drive { label: List<u8> = [], blocks: List<List<u8>> = [], reads: Int = 0 }
-
-// Returns how many blocks were handed over.
-fn Drive.save(edit self, edit directory: Directory) -> Int {
-  var written = 0
-  directory.save(
-    (number, bytes) => {
-      if number == @blocks.size { @blocks.push(bytes) } else { @blocks[number] = bytes }
-      written += 1
-    },
-    label => @label = label,
-  )
-  written
-}
-
-fn Drive.read(edit self, number: BlockNumber) -> List<u8> {
-  @reads += 1
-  @blocks[number]
-}
-
-fn Drive.find(edit self, name: [u8]) -> u64? {
-  label = copy @label
-  @reads = 0
-  find_saved(name, label, seed, number => @read(number))
-}
-
-fn Drive.load(edit self) -> Directory {
-  label = copy @label
-  @reads = 0
-  Directory.load(label, seed, number => @read(number))
-}
-
 fn check_a_million() {
   var directory = with_names(total), drive = Drive {}
   start = Clock.monotonic()
-  verify(drive.save(edit directory) == directory.block_count(), "the first save has every block")
+  verify(drive.save(edit directory) == every_block(directory), "the first save has every block")
   Console.print("saving took {Clock.monotonic() - start}")
 
   for n in [0, 500_000, 999_999] {
-    verify(drive.find(name(n)) == u64(n) and drive.reads == 3, "a lookup takes three reads")
+    verify(drive.find(name(n)) == (u64(n), 3), "a lookup takes three reads")
   }
 
   for n in 0..total {
     reads = directory.reads_to_find(name(n))
     if reads == 3 and n % 100 != 0 { continue }
-    verify(drive.find(name(n)) == u64(n) and drive.reads == reads, "it reads what's counted")
+    verify(drive.find(name(n)) == (u64(n), reads), "it reads what's counted")
   }
 
   loading = Clock.monotonic()
   var loaded = drive.load()
   Console.print("loading took {Clock.monotonic() - loading}")
-  verify(drive.reads == directory.block_count(), "loading reads each block once")
+  verify(loaded.block_count() == directory.block_count(), "every block is loaded")
   verify(loaded.size == total, "every name is counted")
   for n in 0..total {
     verify(loaded.find(name(n)) == u64(n), "every name has its inode")
     verify(loaded.reads_to_find(name(n)) == directory.reads_to_find(name(n)), "and its reads")
   }
 
-  verify(loaded.remove(name(7)) == 7 and drive.save(edit loaded) == 1, "a removal is one block")
+  verify(
+    loaded.remove(name(7)) == 7 and drive.save(edit loaded).size == 1,
+    "a removal is one block",
+  )
 }
 
 // The best of five, in case the machine is busy.
@@ -77,7 +49,7 @@ fn time_to_save_one_block(count: Int) -> Duration {
     start = Clock.monotonic()
     for inode in 0..10_000 {
       _ = directory.replace([0, 0], u64(inode))
-      verify(drive.save(edit directory) == 1, "a replacement is one block")
+      verify(drive.save(edit directory).size == 1, "a replacement is one block")
     }
 
     best = min(best, Clock.monotonic() - start)
@@ -93,7 +65,7 @@ fn check_damage() {
   for at in 0..4096 {
     drive.blocks[1][at] ^= 0x10
     for n, each in names {
-      inode = drive.find(each) catch Unreadable(why) {
+      (inode, _) = drive.find(each) catch Unreadable(why) {
         verify(why == :damaged_block(1), "a lookup names the damaged block")
         continue
       }

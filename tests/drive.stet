@@ -1,5 +1,6 @@
-// A caller's disk, for the tests of saving and loading.
+// A caller's disk, for the tests and scripts that save and load.
 import hashdir { BlockNumber, Directory, find_saved, find_saved_with_hash }
+import ./checks { verify }
 import ./names { seed }
 
 pub data Drive { label: List<u8> = [], blocks: List<List<u8>> = [] }
@@ -17,7 +18,8 @@ pub fn Drive.save(edit self, edit directory: Directory, all: Bool = false) -> Li
   }
 
   for (number, bytes) in written { @write(number, bytes) }
-  expect @label.size <= 128 and @blocks.size == directory.block_count()
+  verify(@label.size <= 128, "a label has at most 128 bytes")
+  verify(@blocks.size == directory.block_count(), "the disk has just the directory's blocks")
   written.map(each => each.0)
 }
 
@@ -32,13 +34,13 @@ pub fn Drive.read(self, number: BlockNumber) -> List<u8> {
 
 // Loads the directory, and checks that each block was read once.
 pub fn Drive.load(self, key: [u8; 16] = seed) -> Directory {
-  var reads = List<Int>()
+  var reads = List<BlockNumber>()
   loaded = Directory.load(@label, key, number => {
     reads.push(number)
     @read(number)
   })
 
-  expect reads.sorted() == List.filled_by(loaded.block_count(), number => number)
+  verify(reads.sorted() == every_block(loaded), "loading reads each block once")
   loaded
 }
 
