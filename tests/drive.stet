@@ -1,5 +1,5 @@
 // A caller's disk, for the tests and scripts that save and load.
-import hashdir { BlockNumber, Directory, find_saved, find_saved_with_hash }
+import hashdir { BlockNumber, Directory, Write, find_saved, find_saved_with_hash }
 import ./checks { verify }
 import ./names { seed }
 
@@ -8,24 +8,82 @@ pub data Drive { label: List<u8> = [], blocks: List<List<u8>> = [] }
 // The caller's own failure.
 pub data Broken { code: Int }
 
-// Returns the numbers of the blocks that were handed over.
-pub fn Drive.save(edit self, edit directory: Directory, all: Bool = false) -> List<BlockNumber> {
-  var written = List<(BlockNumber, List<u8>)>()
+// Where a save is to fail. A block beyond `room` fails with code 0, and the label with code 1. The
+// writes before that stay made.
+pub data Faults { room: Int = Int.max_value(), at_label: Bool = false }
+
+// Returns the failure that a save of this many blocks has to end with.
+pub fn Faults.failure_for(self, block_count: Int) -> Broken? {
+  if block_count > @room { return Broken { code: 0 } }
+  if @at_label { Broken { code: 1 } } else { none }
+}
+
+// Saves through two functions, and checks the disk. Returns the blocks that were handed over.
+pub fn Drive.save(
+  edit self,
+  edit directory: Directory,
+  all: Bool = false,
+  faults: Faults = Faults {},
+) -> List<BlockNumber> {
+  var written = List<BlockNumber>(), label = List<u8>()
   if all {
-    directory.save_all((n, bytes) => written.push((n, bytes)), label => @label = label)
+    directory.save_all(
+      (n, bytes) => @write(n, bytes, faults, edit written),
+      bytes => write_label(edit label, bytes, faults),
+    )
   } else {
-    directory.save((n, bytes) => written.push((n, bytes)), label => @label = label)
+    directory.save(
+      (n, bytes) => @write(n, bytes, faults, edit written),
+      bytes => write_label(edit label, bytes, faults),
+    )
   }
 
-  for (number, bytes) in written { @write(number, bytes) }
+  @label = label
   verify(@label.size <= 128, "a label has at most 128 bytes")
   verify(@blocks.size == directory.block_count(), "the disk has just the directory's blocks")
-  written.map(each => each.0)
+  written
+}
+
+// Saves through one function, onto a disk that may have blocks left from a larger directory.
+pub fn Drive.save_through(
+  edit self,
+  edit directory: Directory,
+  all: Bool = false,
+  faults: Faults = Faults {},
+) -> List<BlockNumber> {
+  var written = List<BlockNumber>()
+  if all {
+    directory.save_all_through(write => @apply(write, faults, edit written))
+  } else {
+    directory.save_through(write => @apply(write, faults, edit written))
+  }
+
+  written
+}
+
+fn Drive.apply(edit self, write: Write, faults: Faults, edit written: List<BlockNumber>) {
+  match write {
+    :block(number, bytes) => @write(number, bytes, faults, edit written)
+    :label(bytes) => write_label(edit @label, bytes, faults)
+  }
 }
 
 // This panics if a write would leave a hole.
-pub fn Drive.write(edit self, number: BlockNumber, bytes: [u8]) {
+fn Drive.write(
+  edit self,
+  number: BlockNumber,
+  bytes: [u8],
+  faults: Faults,
+  edit written: List<BlockNumber>,
+) {
+  if written.size == faults.room { fail Broken { code: 0 } }
   if number == @blocks.size { @blocks.push(bytes) } else { @blocks[number] = bytes }
+  written.push(number)
+}
+
+fn write_label(edit label: List<u8>, bytes: [u8], faults: Faults) {
+  if faults.at_label { fail Broken { code: 1 } }
+  label = bytes
 }
 
 pub fn Drive.read(self, number: BlockNumber) -> List<u8> {

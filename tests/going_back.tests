@@ -1,5 +1,5 @@
 // Disks that don't hold what the directory last saved, and README.md's way out.
-import hashdir { Directory, Unreadable, Write }
+import hashdir { Directory, Unreadable }
 import random
 import ./drive { Drive }
 import ./names { name, seed, with_names }
@@ -33,14 +33,6 @@ test "so does a transaction that's aborted after the save has returned" {
   expect drive.load().find(name(7)) == 777
 }
 
-// Unlike `Drive.save`, this allows for blocks that a larger directory has left behind.
-fn apply(edit drive: Drive, write: Write) {
-  match write {
-    :block(number, bytes) => drive.write(number, bytes)
-    :label(bytes) => drive.label = bytes
-  }
-}
-
 type SmallBlock = Int where 64 <= it <= 200
 
 test "after any other history, saving every block makes ordinary saves right again" (
@@ -63,12 +55,7 @@ test "after any other history, saving every block makes ordinary saves right aga
         is_in_step = false
       }
       else => {
-        if is_in_step {
-          directory.save_through(write => apply(edit drive, write))
-        } else {
-          directory.save_all_through(write => apply(edit drive, write))
-        }
-
+        _ = drive.save_through(edit directory, all: not is_in_step)
         is_in_step = true
         expect drive.load().entries().list() == directory.entries().list()
       }

@@ -2,7 +2,7 @@
 import hashdir { Bookmark, Directory, Unreadable }
 import random
 import ./checks { failure_of }
-import ./drive { Broken, Drive, due_in, every_block }
+import ./drive { Broken, Drive, Faults, due_in, every_block }
 import ./names { few_hashes, random_names, seed }
 
 // `hashes` is how many a caller's own hash has, or none for the package's.
@@ -51,15 +51,9 @@ fn Twins.rename(edit self, old_name: [u8], new_name: [u8]) {
 
 // Writes up to this many blocks, and never the label.
 fn Twins.fail_to_save(edit self, writes: Int) {
-  var left = writes
-  expect @reloaded.save(
-    (number, bytes) => {
-      if left == 0 { fail Broken { code: 0 } }
-      left -= 1
-      @drive.write(number, bytes)
-    },
-    _ => fail Broken { code: 0 },
-  ) fails Broken { code: 0 }
+  faults = Faults { room: writes, at_label: true }
+  owed = faults.failure_for(due_in(@reloaded).size)
+  expect failure_of(() => _ = @drive.save(edit @reloaded, faults: faults)) == owed
 }
 
 type SmallBlock = Int where 64 <= it <= 300
