@@ -144,19 +144,24 @@ pub fn every_block(directory: Directory) -> List<BlockNumber> {
   List.filled_by(directory.block_count(), number => u32(number))
 }
 
-// Damages block 1 in one of the ways that have to be noticed.
-pub fn Drive.damage_block_1(edit self, way: Int) {
-  match way {
-    4096 => @blocks[1].truncate(4095)
-    4097 => @blocks[1].push(0)
-    4098 => @blocks[1] = @blocks[2]
-    4099 => @blocks[1] = @blocks[0]
-    4100 => @blocks[1].fill(0)
-    else => @blocks[1][way] ^= u8(1 + way % 255)
-  }
+// The ways of damaging a block that have to be noticed.
+pub type Damage = changed_byte(Int) | too_short | too_long | copy_of(BlockNumber) | zeroed
+
+// This is for block 1 of three, which have 4,096 bytes each.
+pub fn every_damage() -> List<Damage> {
+  List.filled_by(4096, at => Damage.changed_byte(at))
+    + [:too_short, :too_long, :copy_of(2), :copy_of(0), :zeroed]
 }
 
-pub const ways_to_damage = 4101
+pub fn Drive.damage_block_1(edit self, damage: Damage) {
+  match damage {
+    :changed_byte(at) => @blocks[1][at] ^= u8(1 + at % 255)
+    :too_short => _ = @blocks[1].pop()
+    :too_long => @blocks[1].push(0)
+    :copy_of(number) => @blocks[1] = @blocks[number]
+    :zeroed => @blocks[1].fill(0)
+  }
+}
 
 pub fn Drive.contains(self, bytes: [u8]) -> Bool {
   @label.contains(bytes) or @blocks.any(block => block.contains(bytes))

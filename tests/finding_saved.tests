@@ -1,6 +1,6 @@
 import hashdir { Directory, Unreadable, find_saved }
 import random
-import ./drive { Broken, Drive, saved, ways_to_damage }
+import ./drive { Broken, Drive, every_damage, saved }
 import ./names { few_hashes, name, random_names, same_hash, seed, with_names }
 
 test "a lookup reads one block of a list, and two of a small tree" {
@@ -64,9 +64,9 @@ fn meets_damage(drive: Drive, n: Int) -> Bool {
 test "a lookup names a damaged block, or else gives the right inode" {
   intact = saved(with_names(102))
   is_in_block_1 = List.filled_by(102, n => intact.blocks[1].contains(name(n)))
-  for way in 0..ways_to_damage {
+  for way, damage in every_damage() {
     var drive = copy intact
-    drive.damage_block_1(way)
+    drive.damage_block_1(damage)
     for n in way % 34..102 by 34 { expect meets_damage(drive, n) == is_in_block_1[n] }
   }
 }

@@ -1,5 +1,5 @@
 import hashdir { Bookmark, Directory, Unreadable }
-import ./drive { Broken, Drive, saved, ways_to_damage }
+import ./drive { Broken, Drive, every_damage, saved }
 import ./names { name, same_hash, seed, with_names }
 
 fn names_from(directory: Directory, bookmark: Bookmark) -> List<Text> {
@@ -79,9 +79,9 @@ test "loading passes on a failed read" {
 
 test "loading names a damaged block" {
   intact = saved(with_names(102))
-  for way in 0..ways_to_damage {
+  for damage in every_damage() {
     var drive = copy intact
-    drive.damage_block_1(way)
+    drive.damage_block_1(damage)
     expect drive.load() fails Unreadable.damaged_block(1)
   }
 }
