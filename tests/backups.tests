@@ -18,13 +18,24 @@ test "a backup leaves the main disk its changes" {
   expect main.save(edit directory) == []
 }
 
-test "a backup doesn't count as the first save, and a failed one makes every block due" {
+test "a backup doesn't count as the first save" {
   var directory = with_names(102), main = Drive {}, backup = Drive {}
   _ = backup.save(edit directory, all: true)
   expect main.save(edit directory) == [0, 1, 2]
 
   _ = backup.save(edit directory, all: true)
   expect main.save(edit directory) == []
+}
+
+test "after a failed save of all the blocks, all are due" {
+  var directory = with_names(102), main = Drive {}, backup = Drive {}
+
+  // It's never been saved, or has been saved, or has also been backed up before each save.
+  (saves, backs_up) = each((0, false), (1, false), (2, true))
+  for _ in 0..saves {
+    if backs_up { _ = backup.save(edit directory, all: true) }
+    _ = main.save(edit directory)
+  }
 
   expect directory.save_all((_, _) => fail Broken { code: 5 }, _ => {}) fails Broken { code: 5 }
   expect main.save(edit directory) == [0, 1, 2]

@@ -39,13 +39,6 @@ test "if any write fails, the caller gets that failure, and all of the blocks st
   expect drive.save(edit directory) == [0, 1]
 }
 
-test "after a failed save of all the blocks, all are due" {
-  var directory = with_names(102), drive = Drive {}
-  if each(false, true) { _ = drive.save(edit directory) }
-  expect directory.save_all((_, _) => fail Broken { code: 5 }, _ => {}) fails Broken { code: 5 }
-  expect drive.save(edit directory) == [0, 1, 2]
-}
-
 test "neither the seed nor a removed name is on the disk" (key: u64) {
   var rng = random.new(key), secret = [u8(0); 16]
   secret.copy_from(rng.bytes(16))
