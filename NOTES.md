@@ -16,7 +16,6 @@
 - A name is any bytes, compared exactly. It may be empty or contain `/` or a zero byte, and `.` and `..` aren't special. Refusing those is left to the file system.
 - An inode is any 64-bit number, including 0, and several names may have the same one.
 - A name that's removed and inserted again is a new entry, so one listing may show it twice, or not at all.
-- A name takes its hash's lowest free key, even if that leaf is full and another with the same hash has room. So at `max_blocks`, a colliding name that was just removed may be refused when it's put back.
 - A bookmark isn't tied to its directory. In another one it's accepted, and lists from an arbitrary place.
 - `:no_space` is about one name's leaf, so another name may still fit. It's also the answer once 2^31 - 1 names share a hash. A rename to a new name gets it just when an insert would, once the old name had gone.
 - A change makes its block due for saving even if it leaves the bytes as they were. Refused calls, misses and renaming a name to itself make none due.

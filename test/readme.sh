@@ -1,24 +1,25 @@
 #!/bin/sh
-# Runs each of README.md's examples as a new program that has added the package.
+# Runs each of README.md's examples as a new program that has added the package, and compares what
+# it prints with the text that's shown after it.
 set -eu
 
 package=$PWD
 work=$(mktemp -d)
 trap 'rm -rf "$work"' EXIT
 cd "$work"
-awk '/^```$/ { file = "" } file { print > file } /^```stet$/ { file = "example" ++n ".stet" }' \
-  "$package/README.md"
+awk '
+  /^```$/ { file = "" }
+  file { print > file }
+  /^```stet$/ { file = "example" ++n ".stet" }
+  /^```text$/ { file = "example" n ".shown" }
+' "$package/README.md"
 
 stet new app tool empty
 cd app
 stet add "$package" fs/hashdir
+test -f ../example3.stet
 for example in ../example*.stet; do
   cp "$example" src/main.stet
-  stet run > "${example%.stet}.out"
+  stet run > ../printed
+  diff "${example%.stet}.shown" ../printed
 done
-
-cd ..
-test "$(head -n 1 example1.out)" = "notes.txt is inode 12"
-test "$(cat example2.out)" = "both find the same inode: true"
-test "$(cat example3.out)" = "the commit failed
-notes.txt is inode 12"
