@@ -207,10 +207,7 @@ pub inline fn Tree.exchange(
   prove @is_place_for(Place { reach, at }, key)
 
   // The key is free now, even if it was the old entry's, and each lower one is still taken.
-  prove every entry: Stored {
-    if (old self).has(entry) and entry.key == gone.key { entry == gone }
-  }
-
+  proof only_one_has_its_key(old self, gone)
   prove not @has_key(key) and every taken in 0..ordinal { @has_key(key_of(hash, 0) + taken) }
 
   // So the insert can't fail.

@@ -146,3 +146,10 @@ proof fn editing_is_sound(after: Tree, before: Tree, reach: Reach, key: EntryKey
     after.occupied, before.occupied, after.leaves, before.leaves, areas, reach,
   )
 }
+
+proof fn only_one_has_its_key(tree: Tree, one: Stored) {
+  require tree.is_sound(), tree.has(one)
+  claim every entry: Stored {
+    if tree.has(entry) and entry.key == one.key { entry == one }
+  }
+}
