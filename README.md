@@ -228,7 +228,7 @@ These are about the disk. They're proved with proved.stet's stand-ins for your f
 - A save changes no name, inode or place in listings in memory, whether or not its writes fail.
 - Whatever loads, from any bytes, keeps the rules above from then on. That's because loading checks each block and each name, and refuses the rest. That its `size` starts out right is only tested.
 - Neither `load` nor `find_saved` runs forever on any bytes, and `find_saved` never panics.
-- A block that had a good checksum never has one after one byte changes (saved/layout.stet).
+- A block that had a good checksum never has one after one byte changes (disk/layout.stet).
 
 ### Where the proofs stop
 They cover the calls that return. Offsets, indexes and conversions are checked at run time, so a bug there panics and can't touch another block. These are only tested:
@@ -280,7 +280,7 @@ Hashes are evenly spread, so a lookup works out where to look, and hardly search
 
 A sorted map in memory has the leaves that hold names, so a listing passes any number of emptied ones at once.
 
-A save writes each due block afresh from its entries or children (saved/layout.stet), and loading builds the homes and guides again. The label has a sum of the blocks' digests, which a save updates for just the blocks that it writes.
+A save writes each due block afresh from its entries or children (disk/layout.stet), and loading builds the homes and guides again. The label has a sum of the blocks' digests, which a save updates for just the blocks that it writes.
 
 A block's size sets how much it holds, and not how it's kept in memory. An entry counts for 20 bytes and its name, a child for 12, and each block has 20 of its own (tree/sizes.stet). Index blocks and a directory's first 16 leaves take only about as much memory as they need.
 
@@ -329,7 +329,7 @@ To check a change, run `stet prove --thorough`, and then `stet test --thorough -
 | hashdir.stet | It has the public calls and their claims. |
 | proved.stet | It has the claims that span several calls. |
 | tree/ | This is the directory in memory. Start at tree.stet, whose parts find, edit, split, save and load. |
-| saved/ | This is the form on disk, the checks on reading it, and the ledger of which blocks are due. |
+| disk/ | This is the form on disk, the checks on reading it, and the ledger of which blocks are due. |
 | tests/ | These tests use only the public calls. They share drive.stet, names.stet and checks.stet with the scripts in test/. |
 
 In the code, a *disk* is always the caller's. A block has an *id* in memory and a *number* on disk. *Saved* means the form on disk, while `Stored` is an entry as claims see it.

@@ -2,9 +2,9 @@
 
 pub module
 
-import ./saved/layout
-import ./saved/reader
-import ./saved/unreadable
+import ./disk/layout
+import ./disk/reader
+import ./disk/unreadable
 import ./tree/cursor { Cursor }
 import ./tree/entry_key { hash_of }
 import ./tree/leaf

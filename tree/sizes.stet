@@ -1,4 +1,4 @@
-// How much a block holds. These are the sizes of the saved form (saved/layout.stet). A block in
+// How much a block holds. These are the sizes of the saved form (disk/layout.stet). A block in
 // memory is laid out differently, but it's full just when its saved form is, so both go by these.
 // Claims spell them out again, so that they don't share a slip here.
 

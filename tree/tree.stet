@@ -3,11 +3,11 @@
 
 part tree_find, tree_edit, tree_split, tree_save, tree_load, tree_model, tree_space
 
-import ../saved/label as labels { Label, digest_of }
-import ../saved/layout { BlockNumber, SavedChild, SavedLeaf }
-import ../saved/ledger as ledgers { Ledger }
-import ../saved/reader { Subtree }
-import ../saved/unreadable { Unreadable }
+import ../disk/label as labels { Label, digest_of }
+import ../disk/layout { BlockNumber, SavedChild, SavedLeaf }
+import ../disk/ledger as ledgers { Ledger }
+import ../disk/reader { Subtree }
+import ../disk/unreadable { Unreadable }
 import ./cursor { Cursor, Progress }
 import ./entry_key {
   EntryKey, Ordinal, hash_below, hash_of, key_of, no_limit, ordinal_of, ordinal_span,
